@@ -1,0 +1,32 @@
+// A rectangle on the plan, in centimeters. `x` grows to the east and `y` to the south.
+pub data Rect { x: Int, y: Int, width: Int, depth: Int }
+
+pub fn Rect.right(self) -> Int { @x + @width }
+pub fn Rect.bottom(self) -> Int { @y + @depth }
+pub fn Rect.area(self) -> Int { @width * @depth }
+
+// Rectangles that only share an edge don't overlap.
+pub fn Rect.overlaps(self, other: Rect) -> Bool {
+  @x < other.right() and other.x < @right() and @y < other.bottom() and other.y < @bottom()
+}
+
+pub fn Rect.touches(self, other: Rect) -> Bool { @grown(1).overlaps(other) }
+
+pub fn Rect.contains(self, other: Rect) -> Bool {
+  @x <= other.x and other.right() <= @right() and @y <= other.y and other.bottom() <= @bottom()
+}
+
+pub fn Rect.grown(self, margin: Int) -> Rect {
+  Rect { x: @x - margin, y: @y - margin, width: @width + 2 * margin, depth: @depth + 2 * margin }
+}
+
+pub fn Rect.moved(self, dx: Int, dy: Int) -> Rect { Rect { ..self, x: @x + dx, y: @y + dy } }
+
+// The smallest rectangle that holds all of these.
+pub fn around(rects: [Rect]) -> Rect? {
+  x = try rects.map(rect => rect.x).min()
+  y = try rects.map(rect => rect.y).min()
+  right = try rects.map(rect => rect.right()).max()
+  bottom = try rects.map(rect => rect.bottom()).max()
+  Rect { x, y, width: right - x, depth: bottom - y }
+}

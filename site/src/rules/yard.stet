@@ -1,0 +1,45 @@
+// A yard that could really be built.
+import ./item { Flaw, Item, Kind }
+import ./rect { Rect }
+
+pub type Refusal = flawed(Item, Flaw) | clash(Item, Item)
+
+// Only `Yard.of` makes one, so no edit can put two things in the same place.
+pub type Yard { pub readonly items: List<Item> }
+  claim every item in @items { item.flaw() is none }
+  claim every later in 0..@items.size {
+    every earlier in 0..later { can_coexist(@items[earlier], @items[later]) }
+  }
+
+fn can_coexist(a: Item, b: Item) -> Bool { a.id != b.id and not a.clashes_with(b) }
+
+pub fn Yard.empty() -> Yard { Yard { items: [] } }
+
+pub fn Yard.of(take items: List<Item>) -> Yard fails Refusal {
+  claim if succeeds { result.items == old items }
+
+  for item in items {
+    if item.flaw() is some(flaw) { fail Refusal.flawed(item, flaw) }
+  }
+
+  for later in 0..items.size {
+    for earlier in 0..later {
+      if not can_coexist(items[earlier], items[later]) {
+        fail Refusal.clash(items[earlier], items[later])
+      }
+    }
+  }
+
+  Yard { items }
+}
+
+pub fn Yard.find(self, id: Int) -> Item? { @items.first_where(item => item.id == id) }
+
+pub fn Yard.all(self, kind: Kind) -> List<Item> { @items.filter(item => item.kind == kind) }
+
+// How far an item's underside is above the ground.
+pub fn Yard.base_of(self, item: Item) -> Int {
+  @items.first_where(other => item.stands_on(other))?.height else 0
+}
+
+pub fn Yard.extent(self) -> Rect? { rect.around(@items.map(item => item.rect)) }
