@@ -33,13 +33,6 @@ fn Solid.volume_below(self, level: Int) -> Int {
   @area * (level.clamp(base, top) - base)
 }
 
-// The liters that it pushes aside. Everything here is rounded toward less storage.
-pub fn Solid.displaced(self, level: Int) -> Int {
-  claim result * liter >= submerged(self, level)
-
-  @volume_below(level).ceil_div(liter)
-}
-
 // The liters that stay in it, if it's a tank that has failed.
 pub fn Solid.retained(self, level: Int) -> Int {
   claim result >= 0 and result == submerged(self, level) / liter
@@ -47,29 +40,27 @@ pub fn Solid.retained(self, level: Int) -> Int {
   @volume_below(level) / liter
 }
 
-// The liters that it would hold if nothing stood in it.
-pub fn Basin.gross(self, level: Int) -> Int {
-  claim result * liter <= enclosed(self, level)
+fn Basin.volume_below(self, level: Int) -> Int {
+  claim result == enclosed(self, level)
 
   var volume = @floor * level
   for ledge in @ledges {
     volume += ledge.area * max(0, level - ledge.top * microns_per_cm)
   }
 
-  volume.floor_div(liter)
+  volume
 }
 
-// Whether these liters fit below a level together with everything that stands there.
-pub spec fn fits(basin: Basin, level: Int, liters: Int) -> Bool {
+// The whole liters that fit below a level, together with everything that stands there.
+pub spec fn free_liters(basin: Basin, level: Int) -> Int {
   taken = basin.solids.sum(solid => submerged(solid, level))
-  liters == 0 or liters * 10_000_000 + taken <= enclosed(basin, level)
+  max(0, enclosed(basin, level) - taken) / 10_000_000
 }
 
-// The liters that it can store below a level.
 pub fn Basin.room(self, level: Int) -> Int {
-  claim result >= 0 and fits(self, level, result)
+  claim result == free_liters(self, level)
 
-  var room = @gross(level)
-  for solid in @solids { room -= solid.displaced(level) }
-  max(room, 0)
+  var volume = @volume_below(level)
+  for solid in @solids { volume -= solid.volume_below(level) }
+  max(volume, 0) / liter
 }

@@ -23,6 +23,6 @@ test "there's room above a low wall, once it's covered" {
 }
 
 test "part of a liter is never counted as room" {
-  basin = Basin { floor: 10_999, solids: [Solid { id: 1, area: 1, base: 0, top: 9 }] }
-  expect basin.room(1 * cm) == 10 - 1
+  basin = Basin { floor: 10_000, solids: [Solid { id: 1, area: 1, base: 0, top: 9 }] }
+  expect basin.room(1 * cm) == 9
 }

@@ -1,0 +1,39 @@
+// A yard as the liquid meets it: basins, and the walls between them.
+import ./basin { Basin, microns_per_cm }
+
+// Basin 0 is all the ground that no wall surrounds. The others are the compartments.
+pub const outside = 0
+
+// The lowest place at which liquid can pass between two basins. Its height is in centimeters.
+pub data Sill { a: Size, b: Size, height: Size }
+
+pub fn Sill.level(self) -> Int { @height * microns_per_cm }
+
+pub data Network { basins: List<Basin>, sills: List<Sill> }
+  where basins.size > 0 and sills.all(sill => sill.a < basins.size and sill.b < basins.size)
+
+// Liquid going over a sill.
+pub data Crossing { from: Size, to: Size, height: Size }
+
+pub fn Crossing.level(self) -> Int { @height * microns_per_cm }
+
+// Every way out of the basins that have been reached, into one that hasn't.
+pub fn Network.ways_out(self, reached: [Bool]) -> List<Crossing> {
+  require reached.size == @basins.size
+  claim every way in result {
+    way.from < reached.size and way.to < reached.size and reached[way.from] and not reached[way.to]
+  }
+
+  claim every sill in @sills {
+    reached[sill.a] == reached[sill.b] or any way in result { way.height == sill.height }
+  }
+
+  var ways = List<Crossing>()
+  for sill in @sills {
+    Sill { a, b, height } = sill
+    if reached[a] and not reached[b] { ways.push(Crossing { from: a, to: b, height }) }
+    if reached[b] and not reached[a] { ways.push(Crossing { from: b, to: a, height }) }
+  }
+
+  ways
+}
