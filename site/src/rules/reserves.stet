@@ -1,0 +1,55 @@
+// Two walls of the same height can't tell a spill which way to go, so the page assumes the worse.
+// This works out which that is.
+import ./basin { microns_per_cm }
+import ./network { Network, outside }
+
+const unknown = Int.max_value()
+
+// For each basin, the fewest liters that could be poured into it before any more would escape.
+pub fn reserves(network: Network) -> List<Int> {
+  drains = drain_heights(network)
+  stored = List.filled_by(drains.size, basin => stored_below(network, basin, drains[basin]))
+
+  // A basin shares its reserve with those that fill along with it. Then they overflow together.
+  least_cost(network, (basin, height, beyond) => {
+    if height < drains[basin] { return beyond }
+    if height == drains[basin] { stored[basin] + beyond } else { unknown }
+  })
+}
+
+// For each basin, how high it has to be filled for the liquid to find a way outside.
+fn drain_heights(network: Network) -> List<Int> {
+  least_cost(network, (_, height, beyond) => max(height, beyond))
+}
+
+// The cheapest way outside from each basin. `step` gives the cost from a basin by way of a sill of
+// some height, given the cost from the far side.
+fn least_cost(network: Network, step: fn(Int, Int, Int) -> Int) -> List<Int> {
+  var costs = List.filled(network.basins.size, unknown), has_changed = true
+  costs[outside] = 0
+  while has_changed {
+    has_changed = false
+    for sill in network.sills {
+      for (from, to) in [(sill.a, sill.b), (sill.b, sill.a)] {
+        if costs[to] == unknown { continue }
+        cost = step(from, sill.height, costs[to])
+        if cost < costs[from] { (costs[from], has_changed) = (cost, true) }
+      }
+    }
+  }
+
+  costs
+}
+
+// The liters in a basin at this height, and in all those that it covers a wall to reach.
+fn stored_below(network: Network, start: Int, height: Int) -> Int {
+  var reached = List.filled(network.basins.size, false)
+  reached[start] = true
+  var liters = network.basins[start].room(height * microns_per_cm)
+  while network.ways_out(reached).first_where(way => way.height < height) is some(way) {
+    reached[way.to] = true
+    liters += network.basins[way.to].room(height * microns_per_cm)
+  }
+
+  liters
+}
