@@ -52,7 +52,10 @@ pub fn Grid.cells_under(self, wall: Rect) -> List<Int> {
   cells
 }
 
-// The cells that share a side with this one. At the grid's edge, it's given as its own neighbor.
+// North, west, east and south.
+pub const sides = [(0, -1), (-1, 0), (1, 0), (0, 1)]
+
+// The cell on each of this one's `sides`. At the grid's edge, it's given as its own neighbor.
 pub fn Grid.neighbors(self, cell: Int) -> [Int; 4] {
   columns = @columns()
   column = cell % columns

@@ -1,0 +1,101 @@
+// Adds the walls' heights to a layout, to find where liquid would pass from one basin to the next.
+import ./basin { Ledge }
+import ./grid { Grid }
+import ./item { Item }
+import ./layout { Layout }
+import ./network { Crossing, Network, Sill }
+import ./rect { Rect }
+
+// Each cell belongs to the basin whose liquid would cover it at the lowest level, which is its
+// `height`. Going by cells deals with doubled walls, corners and notches without a rule for each.
+pub data Shore { basin: Size, height: Size }
+
+pub type Terrain {
+  pub readonly grid: Grid,
+  pub readonly shores: List<Shore>,
+  pub readonly network: Network,
+}
+
+pub fn Terrain.new(layout: Layout, walls: [Item]) -> Terrain {
+  grid = layout.grid
+  shores = find_shores(layout, wall_tops(grid, walls))
+  var basins = copy layout.basins
+  for cell, shore in shores {
+    if shore.height == 0 { continue }
+    basins[shore.basin].ledges.push(Ledge { area: grid.rect_of(cell).area(), top: shore.height })
+  }
+
+  Terrain { grid, shores, network: Network { basins, sills: find_sills(grid, shores) } }
+}
+
+fn wall_tops(grid: Grid, walls: [Item]) -> List<Int> {
+  var tops = List.filled(grid.cell_count(), 0)
+  for wall in walls {
+    for cell in grid.cells_under(wall.rect) { tops[cell] = max(tops[cell], wall.height) }
+  }
+
+  tops
+}
+
+// Floods every basin at once, through each of the walls' heights in turn. The nearest basin gets to
+// a cell first, and the outside wins a tie.
+fn find_shores(layout: Layout, tops: [Int]) -> List<Shore> {
+  var shores = List.filled(tops.size, Shore { basin: 0, height: 0 })
+  var is_seen = tops.map(top => top == 0)
+  var waiting = Map<Int, Deque<Int>>()
+  for basin, cells in layout.floors {
+    for cell in cells {
+      shores[cell].basin = basin
+      waiting.get_or_insert(0, Deque()).push_back(cell)
+    }
+  }
+
+  for level in Set.of(tops).keys().sorted() {
+    while waiting.get_or_insert(level, Deque()).pop_front() is some(cell) {
+      for next in layout.grid.neighbors(cell) {
+        if is_seen[next] { continue }
+        is_seen[next] = true
+        shores[next] = Shore { basin: shores[cell].basin, height: max(level, tops[next]) }
+        waiting.get_or_insert(shores[next].height, Deque()).push_back(next)
+      }
+    }
+  }
+
+  shores
+}
+
+fn find_sills(grid: Grid, shores: [Shore]) -> List<Sill> {
+  var lowest = Map<(Size, Size), Size>()
+  for cell, here in shores {
+    for next in grid.neighbors(cell) {
+      there = shores[next]
+      if here.basin >= there.basin { continue }
+      height = max(here.height, there.height)
+      edit least = lowest.get_or_insert((here.basin, there.basin), height)
+      least = min(least, height)
+    }
+  }
+
+  lowest.map(((a, b), height) => Sill { a, b, height })
+}
+
+// A stretch of wall that liquid pours over, and the way that it's going, such as (1, 0) for east.
+pub data Lip { rect: Rect, direction: (Int, Int) }
+
+pub fn Terrain.lips(self, crossing: Crossing) -> List<Lip> {
+  var lips = List<Lip>()
+  for cell, here in @shores {
+    if here.basin != crossing.from { continue }
+    for side, next in @grid.neighbors(cell) {
+      there = @shores[next]
+      if there.basin != crossing.to or max(here.height, there.height) != crossing.height {
+        continue
+      }
+
+      rect = @grid.rect_of(if here.height == crossing.height { cell } else { next })
+      lips.push(Lip { rect, direction: grid.sides[side] })
+    }
+  }
+
+  lips
+}
