@@ -11,8 +11,9 @@ const liter = 10_000_000
 // An upright tank, plinth or pump, from its `base` to its `top`.
 pub data Solid { id: Int, area: Int, base: Int, top: Int } where area >= 0 and 0 <= base <= top
 
-// The top of a low wall, which becomes floor once the liquid is over it.
-pub data Ledge { area: Int, top: Int }
+// The top of a low wall, which becomes floor once the liquid is over `rim`. That's the same as
+// `top`, unless the wall is hidden behind a higher one.
+pub data Ledge { area: Int, top: Int, rim: Int }
 
 pub data Basin { floor: Int, ledges: List<Ledge> = [], solids: List<Solid> = [] }
 
@@ -23,7 +24,11 @@ pub spec fn submerged(solid: Solid, level: Int) -> Int {
 
 // The exact volume between a compartment's walls and below a level, as if it were empty.
 pub spec fn enclosed(basin: Basin, level: Int) -> Int {
-  basin.floor * level + basin.ledges.sum(ledge => ledge.area * max(0, level - ledge.top * 10_000))
+  basin.floor * level + basin.ledges.sum(ledge => if level > ledge.rim * 10_000 {
+    ledge.area * (level - ledge.top * 10_000)
+  } else {
+    0
+  })
 }
 
 fn Solid.volume_below(self, level: Int) -> Int {
@@ -45,7 +50,9 @@ fn Basin.volume_below(self, level: Int) -> Int {
 
   var volume = @floor * level
   for ledge in @ledges {
-    volume += ledge.area * max(0, level - ledge.top * microns_per_cm)
+    if level > ledge.rim * microns_per_cm {
+      volume += ledge.area * (level - ledge.top * microns_per_cm)
+    }
   }
 
   volume

@@ -17,7 +17,7 @@ test "only the part of a solid that's under the liquid takes up room" {
 }
 
 test "there's room above a low wall, once it's covered" {
-  basin = Basin { floor: 200_000, ledges: [Ledge { area: 10_000, top: 40 }] }
+  basin = Basin { floor: 200_000, ledges: [Ledge { area: 10_000, top: 40, rim: 40 }] }
   expect basin.room(40 * cm) == 8_000
   expect basin.room(50 * cm) == 10_000 + 100
 }

@@ -47,7 +47,9 @@ spec fn is_full(network: Network, spill: Spill) -> Bool {
 
 // The failed tank drains until it's level with the liquid around it.
 pub spec fn is_drained(leak: Leak, spill: Spill) -> Bool {
-  spill.in_tank == min(leak.liters, submerged(leak.tank, spill.levels[leak.basin]) / 10_000_000)
+  leak.basin < spill.levels.size
+    and spill.in_tank
+      == min(leak.liters, submerged(leak.tank, spill.levels[leak.basin]) / 10_000_000)
 }
 
 spec fn is_shared_out(network: Network, leak: Leak, spill: Spill) -> Bool {

@@ -18,11 +18,13 @@ pub type Terrain {
 
 pub fn Terrain.new(layout: Layout, walls: [Item]) -> Terrain {
   grid = layout.grid
-  shores = find_shores(layout, wall_tops(grid, walls))
+  tops = wall_tops(grid, walls)
+  shores = find_shores(layout, tops)
   var basins = copy layout.basins
   for cell, shore in shores {
     if shore.height == 0 { continue }
-    basins[shore.basin].ledges.push(Ledge { area: grid.rect_of(cell).area(), top: shore.height })
+    ledge = Ledge { area: grid.rect_of(cell).area(), top: tops[cell], rim: shore.height }
+    basins[shore.basin].ledges.push(ledge)
   }
 
   Terrain { grid, shores, network: Network { basins, sills: find_sills(grid, shores) } }

@@ -40,3 +40,10 @@ test "the top of a covered divider is counted once" {
   walls = bund(0, 0, 600, 400, 90) + [block(:wall, 200, -20, 20, 440, 30)]
   expect terrain_of(walls).network.basins[1..].sum(basin => basin.room(900_000)) == 21_600 - 240
 }
+
+test "a low wall behind a higher one is only covered once that one is" {
+  inner = [block(:wall, 560, 0, 20, 400, 50), block(:wall, 580, 0, 20, 400, 10)]
+  basin = terrain_of(bund(0, 0, 600, 400, 90) + inner).network.basins[1]
+  expect basin.room(500_000) == 11_200
+  expect basin.room(900_000) == 21_600 - 400 - 80
+}

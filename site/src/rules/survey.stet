@@ -1,0 +1,75 @@
+// Fails each tank in turn, and finds the worst.
+import ./item { Item }
+import ./layout { Layout, solid_of }
+import ./reserves { reserves }
+import ./spill { Leak, Spill, accounts_for, has_room, is_at_rest, is_drained, pour }
+import ./terrain { Terrain }
+import ./yard { Yard }
+
+// It's far more than the whole site could hold.
+const endless = 1_000_000_000_000
+
+// `spare` is how many more liters it would have taken for some to escape.
+pub data Trial { tank: Item, leak: Leak, spill: Spill, spare: Int }
+
+// `trials` has the worst first.
+pub type Survey {
+  pub readonly layout: Layout,
+  pub readonly terrain: Terrain,
+  pub readonly reserves: List<Int>,
+  pub readonly trials: List<Trial>,
+}
+
+spec fn is_sound(terrain: Terrain, trial: Trial) -> Bool {
+  accounts_for(trial.spill, trial.tank.contents())
+    and has_room(terrain.network, trial.spill)
+    and is_at_rest(terrain.network, trial.spill.levels)
+    and is_drained(trial.leak, trial.spill)
+}
+
+// The worse of two tanks is the one that lets more escape, or else has less room to spare.
+spec fn is_no_better(a: Trial, b: Trial) -> Bool {
+  a.spill.escaped > b.spill.escaped or (a.spill.escaped == b.spill.escaped and a.spare <= b.spare)
+}
+
+pub fn Survey.new(yard: Yard) -> Survey {
+  claim is_permutation(result.trials.map(it => it.tank), yard.items.filter(it => it.kind == :tank))
+  claim every trial in result.trials { is_sound(result.terrain, trial) }
+  claim every trial in result.trials { is_no_better(result.trials[0], trial) }
+
+  layout = Layout(yard)
+  terrain = Terrain(layout, yard.all(:wall))
+  ties = reserves(terrain.network)
+  var trials = List<Trial>()
+  for tank in yard.all(:tank) {
+    leak = Leak {
+      tank: solid_of(yard, tank),
+      basin: layout.basin_of(tank),
+      liters: tank.contents(),
+    }
+
+    trials.push(try_tank(terrain, ties, tank, leak))
+  }
+
+  trials.sort_by(trial => (-trial.spill.escaped, trial.spare))
+  Survey { layout, terrain, reserves: ties, trials }
+}
+
+fn try_tank(terrain: Terrain, ties: [Int], tank: Item, leak: Leak) -> Trial {
+  proved require leak.liters == tank.contents()
+  claim result.tank == tank and is_sound(terrain, result)
+
+  spill = pour(terrain.network, leak, ties)
+  most = endless - pour(terrain.network, Leak { ..leak, liters: endless }, ties).escaped
+  Trial { tank, leak, spill, spare: max(0, most - leak.liters) }
+}
+
+// How things stand when this many thousandths of the tank have gone. The rest is still in the tank.
+pub fn Survey.partway(self, trial: Trial, thousandths: Int) -> Spill {
+  require 0 <= thousandths <= 1_000
+  claim accounts_for(result, trial.leak.liters)
+
+  liters = trial.leak.liters * thousandths / 1_000
+  spill = pour(@terrain.network, Leak { ..trial.leak, liters }, @reserves)
+  Spill { ..spill, in_tank: spill.in_tank + trial.leak.liters - liters }
+}

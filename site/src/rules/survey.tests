@@ -1,0 +1,42 @@
+import ./helpers { block, bund, tank, yard_of }
+
+fn ranking(items: [Item]) -> List<(Int, Int, Int)> {
+  Survey(yard_of(items)).trials.map(it => (it.tank.id, it.spill.escaped, it.spare))
+}
+
+test "the worst tank needn't be the biggest, nor the first" {
+  tanks = [tank(0, 0, 200, 300), tank(1_000, 0, 100, 300)]
+  walls = bund(0, 0, 600, 400, 50) + bund(1_000, 0, 200, 200, 50)
+  expect ranking(tanks + walls) == [(2, 2_356 - 1_999, 0), (1, 0, 11_999 - 9_424)]
+}
+
+test "if every tank is held, the worst is the one with the least to spare" {
+  // Each fails into 24 m² × 0.5 m, less half a meter of the other.
+  tanks = [tank(0, 0, 100, 300), tank(300, 0, 200, 300)]
+  expect ranking(tanks + bund(0, 0, 600, 400, 50))
+    == [(2, 0, 11_606 - 9_424), (1, 0, 10_428 - 2_356)]
+}
+
+test "a tank that's raised above the spill drains dry, and its plinth still takes up room" {
+  items = [tank(0, 0, 200, 300), block(:plinth, 0, 0, 300, 300, 60)] + bund(0, 0, 600, 400, 50)
+  spill = Survey(yard_of(items)).trials[0].spill
+  expect (spill.held, spill.in_tank, spill.escaped) == ([0, 7_500], 0, 1_924)
+}
+
+test "an empty tank spills nothing, even with no wall around it" {
+  expect ranking([Item { ..tank(0, 0, 200, 300), percent_full: 0 }]) == [(1, 0, 0)]
+  expect ranking([]) == []
+}
+
+test "the largest tank in the largest bund is worked out to the liter" {
+  items = [tank(-19_000, -19_000, 38_000, 3_000)] + bund(-19_900, -19_900, 39_800, 39_800, 1_000)
+  expect ranking(items)[0].1 == items[0].contents() - 1_584_040_000
+}
+
+test "a leak that's partway through has the rest still in its tank" {
+  survey = Survey(yard_of([tank(0, 0, 200, 300)] + bund(0, 0, 600, 400, 20)))
+  trial = survey.trials[0]
+  expect survey.partway(trial, 0).in_tank == 9_424
+  expect survey.partway(trial, 500).escaped == 0
+  expect survey.partway(trial, 1_000) == trial.spill
+}
