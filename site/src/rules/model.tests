@@ -3,6 +3,7 @@
 import ./helpers { block, bund, tank, yard_of }
 import ./item { Item }
 import ./rect { Rect }
+import ./remedy { Remedy, remedy }
 import ./survey { Survey }
 import ./yard { Yard }
 
@@ -29,6 +30,16 @@ fn thing_item(thing: Thing) -> Item {
   (x, y, size) = (thing.x * square, thing.y * square, thing.size * square)
   if thing.is_tank { return tank(x, y, size, thing.height * 90) }
   block(:plinth, x, y, size, size, thing.height * 10)
+}
+
+fn yard_with(dividers: [Divider], things: [Thing], outer: Step) -> Yard {
+  floor = Rect { x: 0, y: 0, width: squares * square, depth: squares * square }
+  var items = bund(0, 0, floor.width, floor.depth, outer * 10) + dividers.map(divider_item)
+  for item in things.map(thing_item) {
+    if floor.contains(item.rect) and not items.any(it => it.clashes_with(item)) { items.push(item) }
+  }
+
+  yard_of(items)
 }
 
 fn square_under(item: Item) -> (Int, Int) {
@@ -72,14 +83,7 @@ test "each tank loses what a flood of small squares says" (
   things: [Thing; 6],
   outer: Step,
 ) {
-  set_time_limit(2m)
-  floor = Rect { x: 0, y: 0, width: squares * square, depth: squares * square }
-  var items = bund(0, 0, floor.width, floor.depth, outer * 10) + dividers.map(divider_item)
-  for item in things.map(thing_item) {
-    if floor.contains(item.rect) and not items.any(it => it.clashes_with(item)) { items.push(item) }
-  }
-
-  yard = yard_of(items)
+  yard = yard_with(dividers, things, outer)
   for trial in Survey(yard).trials {
     capacity = model_capacity(yard, trial.tank, outer * 10) else continue
     room = F64(trial.tank.contents() - trial.spill.escaped + trial.spare)
@@ -87,5 +91,25 @@ test "each tank loses what a flood of small squares says" (
     // The survey rounds down, by up to a liter for the tank and for each compartment.
     expect capacity - F64(trial.spill.held.size + 1) < room <= capacity + 0.1
     expect trial.spill.escaped == 0 or trial.spare == 0
+  }
+}
+
+fn escaped_after(fix: Remedy, yard: Yard, tank_id: Int) -> Int? {
+  trials = Survey(Yard.of(fix.applied_to(yard))).trials
+  trials.first_where(trial => trial.tank.id == tank_id)?.spill.escaped
+}
+
+test "walls that are raised as advised hold the tank, and a centimeter less wouldn't" (
+  dividers: [Divider; 4],
+  things: [Thing; 6],
+  outer: Step,
+) {
+  yard = yard_with(dividers, things, outer)
+  survey = Survey(yard)
+  for trial in survey.trials {
+    if trial.spill.escaped == 0 { continue }
+    fix = remedy(yard, survey, trial) else panic("no remedy")
+    expect escaped_after(fix, yard, trial.tank.id) == 0
+    expect escaped_after(Remedy { ..fix, height: fix.height - 1 }, yard, trial.tank.id) != 0
   }
 }

@@ -1,0 +1,76 @@
+// The height of outer wall that would contain a tank.
+import ./item { Item, max_height }
+import ./layout { Layout }
+import ./network { Network, outside }
+import ./reserves { reserves }
+import ./spill { Leak, pour }
+import ./survey { Survey, Trial }
+import ./terrain { Terrain }
+import ./yard { Yard }
+
+// `walls` has the ids of the outer walls of the tank's bund.
+pub data Remedy { height: Int, walls: List<Int> }
+
+// A bund that leaks has its low walls raised. One that holds has its high walls cut down, to find
+// how much of them it needs.
+type Work = raise | cut_down
+data Rebuild { layout: Layout, walls: List<Item>, outer: List<Int>, work: Work, leak: Leak }
+
+// It's none if there's no bund around the tank, or no wall could be high enough.
+pub fn remedy(yard: Yard, survey: Survey, trial: Trial) -> Remedy? {
+  if trial.leak.basin == outside { return none }
+  (layout, walls) = (survey.layout, yard.all(:wall))
+  bund = bund_around(survey.terrain.network, trial.leak.basin)
+  outer = layout.outer_walls(walls, bund).map(wall => wall.id)
+  work: Work = if trial.spill.escaped > 0 { :raise } else { :cut_down }
+  height = try Rebuild { layout, walls, outer, work, leak: trial.leak }.least_height()
+  Remedy { height, walls: outer }
+}
+
+// The compartments that share walls with this one, directly or through others.
+fn bund_around(network: Network, start: Int) -> List<Int> {
+  var reached = List.filled(network.basins.size, false), found: List<Int> = [start]
+  reached[start] = true
+  while network.ways_out(reached).first_where(way => way.to != outside) is some(way) {
+    reached[way.to] = true
+    found.push(way.to)
+  }
+
+  found
+}
+
+fn Rebuild.least_height(self) -> Int? {
+  claim match result {
+    some(height) => @holds_at(height) and (height == 1 or not @holds_at(height - 1))
+    none => not @holds_at(max_height)
+  }
+
+  if not @holds_at(max_height) { return none }
+  var too_low = 0, enough = max_height
+  while enough - too_low > 1 {
+    middle = (too_low + enough) / 2
+    if @holds_at(middle) { enough = middle } else { too_low = middle }
+  }
+
+  enough
+}
+
+// The leak is run again from the start, since a higher wall can send it another way.
+fn Rebuild.holds_at(self, height: Int) -> Bool {
+  walls = @walls.map(wall => rebuilt(wall, @outer, @work, height))
+  network = Terrain(@layout, walls).network
+  pour(network, @leak, reserves(network)).escaped == 0
+}
+
+fn rebuilt(item: Item, outer: [Int], work: Work, height: Int) -> Item {
+  if not outer.has(item.id) { return item }
+  match work {
+    :raise => Item { ..item, height: max(item.height, height) }
+    :cut_down => Item { ..item, height: min(item.height, height) }
+  }
+}
+
+// The yard's items, with the walls that were too low built up.
+pub fn Remedy.applied_to(self, yard: Yard) -> List<Item> {
+  yard.items.map(item => rebuilt(item, @walls, :raise, @height))
+}

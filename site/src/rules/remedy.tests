@@ -1,0 +1,41 @@
+import ./helpers { block, bund, tank, yard_of }
+
+fn height_needed(items: [Item]) -> Int? {
+  yard = yard_of(items)
+  survey = Survey(yard)
+  remedy(yard, survey, survey.trials[0])?.height
+}
+
+test "the height is the same whether the walls are now too low or too high" {
+  // 9,424 liters over 24 m² are 39.3 cm deep.
+  expect height_needed([tank(0, 0, 200, 300)] + bund(0, 0, 600, 400, each(10, 39, 40, 200))) == 40
+}
+
+test "the other tanks and the plinths push the height up" {
+  // 9.424 m³ and a plinth of 1.2 m³ spread over 24 m² less a tank of 3.14 m², 50.9 cm deep.
+  things = [
+    tank(0, 0, 200, 300),
+    Item { ..tank(200, 0, 200, 300), percent_full: 10 },
+    block(:plinth, 400, 0, 200, 200, 30),
+  ]
+  expect height_needed(things + bund(0, 0, 600, 400, 20)) == 51
+}
+
+test "the outer walls have to be higher than a divider that the spill must cross" {
+  // The tank's own 8 m² hold 5,600 liters at 70 cm, and the rest lies shallow next door.
+  walls = bund(0, 0, 600, 400, 20) + [block(:wall, 200, 0, 20, 400, 70)]
+  expect height_needed([tank(0, 0, 200, 300)] + walls) == 71
+}
+
+test "no height helps a bund that has a gap in it" {
+  expect height_needed([tank(0, 0, 200, 300)] + bund(0, 0, 600, 400, 50)[1..]) is none
+}
+
+test "only the low outer walls of the tank's own bund are raised" {
+  var walls = bund(0, 0, 600, 400, 20) + [block(:wall, 400, 0, 20, 400, 10)]
+  walls[0].height = 90
+  yard = yard_of(walls + bund(900, 0, 100, 100, 15) + [tank(0, 0, 200, 300)])
+  survey = Survey(yard)
+  fix = remedy(yard, survey, survey.trials[0]) else panic("no remedy")
+  expect fix.applied_to(yard).map(it => it.height) == [90, 40, 40, 40, 10, 15, 15, 15, 15, 300]
+}
