@@ -1,0 +1,25 @@
+import ./helpers { block, tank, yard_of }
+
+test "setting one measure changes that one and no other" {
+  item = each(
+    tank(10, 20, 201, 300),
+    block(:plinth, 10, 20, 200, 100, 30),
+    block(:wall, 10, 20, 400, 20, 30),
+    block(:wall, 10, 20, 20, 400, 30),
+  )
+  yard = yard_of([item])
+  for changed in measures_of(item.kind) {
+    after = with_measure(yard, yard.items[0], changed, 77).items[0]
+    for measure in measures_of(item.kind) {
+      expect measured(after, measure)
+        == if measure == changed { 77 } else { measured(item, measure) }
+    }
+  }
+}
+
+test "a wall's length is along it, whichever way it runs" {
+  wall = each(block(:wall, 0, 0, 400, 20, 30), block(:wall, 0, 0, 20, 400, 30))
+  expect (measured(wall, :length), measured(wall, :thickness)) == (400, 20)
+  yard = yard_of([wall])
+  expect with_measure(yard, yard.items[0], :length, 10) fails Refusal.flawed(_, :too_short)
+}
