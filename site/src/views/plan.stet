@@ -1,0 +1,83 @@
+// The yard from above.
+import page
+import extra/gestures
+import extra/zoomable/buttons
+import ../rules/item { site }
+import ../state/camera
+import ../state/document
+import ./pieces { Block, Piece, Shadow, WallHeight }
+
+pub view Plan() {
+  var pointers = gestures.Pointers.new()
+
+  task follow_size {
+    await page.watch_rect("#plan", found => if found is some(it) {
+      camera.resize(it.width, it.height)
+    })
+  }
+
+  <div class="plan">
+    <svg
+      id="plan"
+      role="group"
+      aria-label="Yard plan"
+      on.pointerdown={@pointers.press(event)}
+      on.pointermove={if @pointers.move(event) is some(motion) { camera.follow(motion) }}
+      on.pointerup={@pointers.lift(event)}
+      on.pointercancel={@pointers.cancel(event)}
+      on.wheel={
+        event.prevent_default()
+        camera.follow(gestures.wheel(event))
+      }
+    >
+      <Paints/>
+      <g transform="translate({camera.placement.x} {camera.placement.y}) scale({camera.placement.scale})">
+        <Block class="ground" area={site} fill="url(#grid)"/>
+        <Layers/>
+      </g>
+    </svg>
+    <ScaleBar/>
+    <buttons.Buttons
+      can_zoom_in={true}
+      can_zoom_out={true}
+      on.zoom={if value == 0.0 { camera.fit() } else { camera.zoom(value.sqrt()) }}
+    />
+  </div>
+}
+
+// They're drawn from the ground up, so that a higher wall covers a lower one where they meet.
+view Layers() {
+  live yard = document.yard
+  live low = @yard.all(:plinth) + @yard.all(:wall).sorted_by(wall => wall.height)
+  live high = @yard.all(:pump) + @yard.all(:tank)
+
+  for item in @low { <Shadow item={item}/> }
+  for item in @low { <Piece item={item}/> }
+  for item in @high { <Shadow item={item}/> }
+  for item in @high { <Piece item={item}/> }
+  for wall in @yard.all(:wall) { <WallHeight wall={wall}/> }
+}
+
+// A square of the grid, and the scale bar, are this many meters long.
+live grid_meters = if camera.pixel < 8.0 { 1 } else if camera.pixel < 40.0 { 5 } else { 25 }
+
+view Paints() {
+  side = @grid_meters * 100
+
+  <defs>
+    <pattern id="grid" width={side} height={side} patternUnits="userSpaceOnUse">
+      <path class="grid-line" d="M {side} 0 H 0 V {side}" stroke-width={camera.pixel * 2.0}/>
+    </pattern>
+    <radialGradient id="copper" cx="0.35" cy="0.3" r="0.85">
+      <stop offset="0" stop-color="#f6cfa9"/>
+      <stop offset="0.6" stop-color="#dc9a66"/>
+      <stop offset="1" stop-color="#b46a3c"/>
+    </radialGradient>
+  </defs>
+}
+
+view ScaleBar() {
+  <p class="scale-bar" style.width="{F64(@grid_meters * 200) / camera.pixel}px">
+    "{@grid_meters * 2} m"
+  </p>
+}

@@ -1,0 +1,19 @@
+/* The bar along the top, the drawings on the left and the findings on the right. */
+.app {
+  display: grid;
+  grid-template: "top top" auto "bench findings" minmax(0, 1fr) / minmax(0, 1fr) 26rem;
+  height: 100dvh;
+}
+
+.top {
+  grid-area: top;
+  display: flex;
+  align-items: center;
+  gap: 0.25rem;
+  padding: 0.45rem 1rem;
+  border-bottom: 1px solid var(--border);
+
+  h1 { margin: 0 auto 0 0; font-size: 1.3rem; white-space: nowrap }
+}
+
+.bench { grid-area: bench; display: flex; flex-direction: column; min-width: 0 }
