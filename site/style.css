@@ -1,6 +1,7 @@
 @import "stet/look";
 @import "./styles/frame.css";
 @import "./styles/plan.css";
+@import "./styles/liquid.css";
 
 @palette { color: #a8541f; gray: warm }
 

@@ -1,8 +1,9 @@
 import ./views/plan { Plan }
+import ./views/playback { Playback }
 
 view Page() {
   <div class="app">
     <header class="top"><h1>"Spill Wall Planner"</h1></header>
-    <main class="bench"><Plan/></main>
+    <main class="bench"><Plan/><Playback/></main>
   </div>
 }

@@ -1,5 +1,5 @@
 // Adds the walls' heights to a layout, to find where liquid would pass from one basin to the next.
-import ./basin { Ledge }
+import ./basin { Ledge, microns_per_cm }
 import ./grid { Grid }
 import ./item { Item }
 import ./layout { Layout }
@@ -79,6 +79,18 @@ fn find_sills(grid: Grid, shores: [Shore]) -> List<Sill> {
   }
 
   lowest.map(((a, b), height) => Sill { a, b, height })
+}
+
+// The tops of the walls that are under the liquid.
+pub fn Terrain.covered(self, levels: [Int]) -> List<Rect> {
+  var rects = List<Rect>()
+  for cell, shore in @shores {
+    if shore.height > 0 and levels[shore.basin] > shore.height * microns_per_cm {
+      rects.push(@grid.rect_of(cell))
+    }
+  }
+
+  rects
 }
 
 // A stretch of wall that liquid pours over, and the way that it's going, such as (1, 0) for east.

@@ -3,11 +3,9 @@ import ../rules/item { Item }
 import ../rules/moving { runs_east }
 import ../rules/rect { Rect }
 import ../state/camera
+import ../state/scenario
 import ../words { liters, meters }
-
-pub fn center(rect: Rect) -> (F64, F64) {
-  (F64(rect.x) + F64(rect.width) / 2.0, F64(rect.y) + F64(rect.depth) / 2.0)
-}
+import ./spots { center }
 
 pub view Block(area: Rect, ...rect) {
   <rect x={area.x} y={area.y} width={area.width} height={area.depth} .../>
@@ -34,7 +32,12 @@ pub view Shadow(item: Item) {
 }
 
 pub view Piece(item: Item) {
-  <g class="piece" data-kind={item.kind.name} aria-label={item.name}>
+  <g
+    class="piece"
+    data-kind={item.kind.name}
+    class.failed={scenario.trial?.tank.id == item.id}
+    aria-label={item.name}
+  >
     <Outline class="body" item={item}/>
     match item.kind {
       :tank => <TankTop tank={item}/>
@@ -48,7 +51,20 @@ view TankTop(tank: Item) {
   (x, y) = center(tank.rect)
 
   <circle class="lid" cx={x} cy={y} r={F64(tank.rect.width) * 0.41}/>
-  <Caption item={tank} detail={liters(tank.contents())}/>
+  if scenario.trial?.tank.id == tank.id and scenario.spill is some(spill) {
+    radius = F64(tank.rect.width) * 0.455
+    <circle
+      class="gauge"
+      r={radius}
+      stroke-width={radius * 0.16}
+      pathLength="100"
+      stroke-dasharray="{spill.in_tank * tank.percent_full / max(tank.contents(), 1)} 100"
+      transform="translate({x} {y}) rotate(-90)"
+    />
+    <Caption item={tank} detail="{liters(spill.in_tank)} left"/>
+  } else {
+    <Caption item={tank} detail={liters(tank.contents())}/>
+  }
 }
 
 // A name is left out if the piece is too small on the screen to hold it.

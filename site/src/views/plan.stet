@@ -5,6 +5,7 @@ import extra/zoomable/buttons
 import ../rules/item { site }
 import ../state/camera
 import ../state/document
+import ./liquid { Floors, Overflow, Puddle, SpillLabels }
 import ./pieces { Block, Piece, Shadow, WallHeight }
 
 pub view Plan() {
@@ -51,11 +52,15 @@ view Layers() {
   live low = @yard.all(:plinth) + @yard.all(:wall).sorted_by(wall => wall.height)
   live high = @yard.all(:pump) + @yard.all(:tank)
 
+  <Puddle/>
+  <Floors/>
   for item in @low { <Shadow item={item}/> }
   for item in @low { <Piece item={item}/> }
+  <Overflow/>
   for item in @high { <Shadow item={item}/> }
   for item in @high { <Piece item={item}/> }
   for wall in @yard.all(:wall) { <WallHeight wall={wall}/> }
+  <SpillLabels/>
 }
 
 // A square of the grid, and the scale bar, are this many meters long.
@@ -67,6 +72,9 @@ view Paints() {
   <defs>
     <pattern id="grid" width={side} height={side} patternUnits="userSpaceOnUse">
       <path class="grid-line" d="M {side} 0 H 0 V {side}" stroke-width={camera.pixel * 2.0}/>
+    </pattern>
+    <pattern id="ripples" width="150" height="110" patternUnits="userSpaceOnUse">
+      <path class="ripple" d="M10 25q12-9 24 0t24 0M85 80q12-9 24 0t24 0"/>
     </pattern>
     <radialGradient id="copper" cx="0.35" cy="0.3" r="0.85">
       <stop offset="0" stop-color="#f6cfa9"/>

@@ -1,0 +1,46 @@
+// Which tank has failed, and how far its leak has got.
+import ../rules/survey { Survey, Trial }
+import ./document
+
+pub const finished = 1_000
+
+const thousandths_per_ms = 0.2
+
+// The id of the tank that someone chose. Until they do, the page follows the worst one.
+var picked: Int? = none
+
+// How much of the leak has happened, in thousandths.
+pub var progress = finished
+
+pub live survey = Survey(document.yard)
+pub live worst = @survey.trials.first()
+pub live trial: Trial? = @survey.trials.first_where(it => it.tank.id == @picked) else @worst
+pub live is_leaking = @progress < finished
+pub live spill = @trial.map(it => @survey.partway(it, @progress))
+
+pub fn pick(id: Int?) {
+  @picked = id
+  show_leak()
+}
+
+pub fn show_leak() {
+  if Window.matches_media("(prefers-reduced-motion: reduce)") { skip_to(finished) } else { play(0) }
+}
+
+pub action play(from: Int) {
+  restart if running
+
+  @progress = from
+  start = await Window.next_frame()
+  while @progress < finished {
+    elapsed = (await Window.next_frame()) - start
+    @progress = (F64(from) + elapsed * thousandths_per_ms).to_int_clamped(0, finished)
+  }
+}
+
+pub fn skip_to(thousandths: Int) {
+  play.stop()
+  @progress = thousandths.clamp(0, finished)
+}
+
+task open_with_a_leak { show_leak() }

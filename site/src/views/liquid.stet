@@ -1,0 +1,149 @@
+// The spill, as it's drawn on the plan.
+import ../rules/basin { microns_per_cm }
+import ../rules/network { outside }
+import ../rules/rect { Rect }
+import ../state/camera
+import ../state/document
+import ../state/scenario
+import ../words { depth, letter, liters }
+import ./pieces { Outline, Pinned }
+import ./spots { Spout, center, clearing, path_of, spout }
+
+// Liquid is drawn spreading across a floor until it's this deep, in micrometers.
+const spread_depth = 120_000.0
+
+live layout = scenario.survey.layout
+live terrain = scenario.survey.terrain
+
+live floors: List<List<Rect>> =
+  @layout.floors.map(cells => cells.map(cell => @layout.grid.rect_of(cell)))
+
+live levels = scenario.spill?.levels else List.filled(@floors.size, 0)
+live crossings = scenario.spill?.crossings else []
+live escaped = scenario.spill?.escaped else 0
+
+// Where the liquid comes into a basin: over a wall, or out of the tank.
+fn inlet(basin: Int) -> Spout? {
+  if @crossings.first_where(it => it.to == basin) is some(crossing) {
+    return spout(@terrain.lips(crossing))
+  }
+
+  trial = try scenario.trial
+  if trial.leak.basin == basin { Spout { at: center(trial.tank.rect), turn: 90 } } else { none }
+}
+
+pub view Floors() {
+  for basin in 1..@floors.size { <Floor basin={basin} floor={@floors[basin]}/> }
+}
+
+view Floor(basin: Int, floor: [Rect]) {
+  live path = path_of(floor)
+  live extent = rect.around(floor) else floor[0]
+  live source = inlet(basin)
+
+  <path class="slab" d={@path}/>
+
+  level = F64(@levels.get(basin) else return)
+  (x, y) = @source?.at else return
+  reach = F64(@extent.width + @extent.depth)
+  spread = if @crossings.any(it => it.from == basin) or not scenario.is_leaking {
+    1.0
+  } else {
+    min(level / spread_depth, 1.0)
+  }
+
+  if level > 0.0 {
+    <clipPath id="wet-{basin}"><circle cx={x} cy={y} r={reach * spread}/></clipPath>
+    <g class="pool" data-basin={letter(basin)} clip-path="url(#wet-{basin})">
+      <path d={@path} fill-opacity={min(0.4 + level / 1_400_000.0, 0.95)}/>
+      <path d={@path} fill="url(#ripples)"/>
+    </g>
+  }
+}
+
+// The liquid that's on top of something: a wall that it's crossing, or anything that it covers.
+pub view Overflow() {
+  <path class="film" d={path_of(@terrain.covered(@levels))}/>
+  for plinth in document.yard.all(:plinth) {
+    if @levels[@layout.basin_of(plinth)] > plinth.height * microns_per_cm {
+      <Outline class="film" item={plinth}/>
+    }
+  }
+  for crossing in @crossings key crossing.to {
+    <path
+      class="lip"
+      class.escaping={crossing.to == outside}
+      d={path_of(@terrain.lips(crossing).map(it => it.rect))}
+    />
+  }
+}
+
+// Its size only hints at the amount, since nothing is known about the ground outside.
+live puddle_radius = {
+  least = if scenario.trial is some(it) and it.leak.basin == outside {
+    F64(it.tank.rect.width) * 0.8
+  } else {
+    0.0
+  }
+
+  least + (30.0 + min(F64(@escaped).sqrt(), 70.0)) * camera.pixel
+}
+
+pub view Puddle() {
+  if @escaped == 0 { return }
+
+  Spout { at, turn } = inlet(outside) else return
+
+  <path
+    class="puddle"
+    transform="translate({at.0} {at.1}) rotate({turn}) scale({@puddle_radius / 100.0})"
+    d="M0-120C25-150 62-128 64-92S112-62 102-20 112 44 78 66 62 134 22 132-30 90-62 72-92 20-84-16-80-62-48-78-20-96 0-120z"
+  />
+}
+
+pub view SpillLabels() {
+  live obstacles = document.yard.items.map(item => item.rect)
+
+  for basin in 1..@floors.size {
+    <FloorLabel basin={basin} floor={@floors[basin]} obstacles={@obstacles}/>
+  }
+  for crossing in @crossings key crossing.to {
+    Spout { at, turn } = spout(@terrain.lips(crossing))
+    <Pinned class="spout" class.escaping={crossing.to == outside} at={at} turn={turn}>
+      <title>
+        "From {letter(crossing.from)} to {if crossing.to == outside { "the outside" } else { letter(crossing.to) }}"
+      </title>
+      <circle r="13"/>
+      <path d="M-7 0H6M1-6 7 0 1 6"/>
+    </Pinned>
+  }
+  if @escaped > 0 and inlet(outside) is some(Spout { at, turn }) {
+    (angle, reach) = (F64(turn).to_radians(), @puddle_radius * 0.5 + 10.0 * camera.pixel)
+    <Pinned
+      class="escaped"
+      at={
+        (
+          at.0 + angle.cos() * max(reach, 52.0 * camera.pixel),
+          at.1 + angle.sin() * max(reach, 34.0 * camera.pixel),
+        )
+      }
+    >
+      <text class="name" y="-7">{liters(@escaped)}</text>
+      <text y="8">"escaped"</text>
+    </Pinned>
+  }
+}
+
+view FloorLabel(basin: Int, floor: [Rect], obstacles: [Rect]) {
+  live spot = clearing(floor, obstacles)
+
+  level = @levels.get(basin) else return
+  has_depth = level > 0 and F64(@spot.room) / camera.pixel > 22.0
+
+  <Pinned class="compartment" class.wet={level > 0} at={@spot.at}>
+    <text class="name" y={if has_depth { -8 } else { 0 }}>
+      {letter(basin)}
+    </text>
+    if has_depth { <text y="11">{depth(level)}</text> }
+  </Pinned>
+}

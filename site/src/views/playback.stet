@@ -1,0 +1,37 @@
+// Plays the leak, or stops it at any moment.
+import icons { Icon }
+import ../state/scenario { finished }
+
+pub view Playback() {
+  trial = scenario.trial else return
+
+  <div class="playback">
+    if scenario.play.running {
+      <button class="icon" aria-label="Pause" on.click={scenario.play.stop()}>
+        <Icon name={icons.pause}/>
+      </button>
+    } else {
+      <button
+        class="icon"
+        aria-label="Play the leak"
+        on.click={scenario.play(scenario.progress % finished)}
+      >
+        <Icon name={icons.play}/>
+      </button>
+    }
+    <strong>"{trial.tank.name} fails"</strong>
+    <input
+      type="range"
+      aria-label="How far the leak has got"
+      aria-valuetext="{scenario.progress / 10}%"
+      min="0"
+      max={finished}
+      step="5"
+      value={scenario.progress}
+      on.input={scenario.skip_to(value)}
+    />
+    <span class="muted">
+      if scenario.is_leaking { "Leaking" } else { "At rest" }
+    </span>
+  </div>
+}
