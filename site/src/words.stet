@@ -5,6 +5,8 @@ pub type Meters = Decimal(2)
 
 pub fn meters(cm: Int) -> Text { "{Meters.units(cm)} m" }
 
+pub fn square_meters(square_cm: Int) -> Text { "{(F64(square_cm) / 10_000.0).to_fixed(2)} m²" }
+
 pub fn liters(count: Int) -> Text { "{count.with_commas()} L" }
 
 // A level is rounded up, so that it never looks safer than it is.

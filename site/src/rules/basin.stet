@@ -71,3 +71,23 @@ pub fn Basin.room(self, level: Int) -> Int {
   for solid in @solids { volume -= solid.volume_below(level) }
   max(volume, 0) / liter
 }
+
+// The sum that gives a compartment's room, in whole liters, for someone to check by hand.
+// `taken` has an entry for each solid.
+pub data Working { over_floor: Int, over_walls: Int, taken: List<Int>, room: Int }
+
+// Each line is the change in a rounded running total, so that the lines add up exactly.
+pub fn Basin.working(self, level: Int) -> Working {
+  claim result.room == free_liters(self, level)
+  claim result.over_floor + result.over_walls - result.taken.sum() == result.room
+
+  var volume = @volume_below(level), taken = List<Int>()
+  (over_floor, gross) = (@floor * level / liter, max(volume, 0) / liter)
+  for solid in @solids {
+    before = max(volume, 0) / liter
+    volume -= solid.volume_below(level)
+    taken.push(before - max(volume, 0) / liter)
+  }
+
+  Working { over_floor, over_walls: gross - over_floor, taken, room: max(volume, 0) / liter }
+}

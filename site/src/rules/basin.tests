@@ -26,3 +26,8 @@ test "part of a liter is never counted as room" {
   basin = Basin { floor: 10_000, solids: [Solid { id: 1, area: 1, base: 0, top: 9 }] }
   expect basin.room(1 * cm) == 9
 }
+
+test "the working has a line for each solid" {
+  expect bay.working(50 * cm)
+    == Working { over_floor: 10_000, over_walls: 0, taken: [1_200, 600], room: 8_200 }
+}

@@ -37,3 +37,8 @@ pub fn Network.ways_out(self, reached: [Bool]) -> List<Crossing> {
 
   ways
 }
+
+pub fn Network.lowest_wall(self, basin: Int) -> Int {
+  heights = @sills.filter(sill => sill.a == basin or sill.b == basin).map(sill => Int(sill.height))
+  heights.min() else panic("a compartment has no walls")
+}

@@ -1,0 +1,49 @@
+// Reads back the figures for the first example. They were worked out by hand, from its sizes.
+import test_tabs { BrowserTab, css, open_blank_tab }
+
+with test_tabs
+
+fn open_at_rest() -> BrowserTab {
+  tab = open_blank_tab()
+  tab.set_reduced_motion(true)
+  tab.visit("/")
+  tab
+}
+
+test "the ledger accounts for every liter" {
+  tab = open_at_rest()
+
+  // A is 48 m² × 0.70 m, less plinths of 14.44 and 10.24 m² × 0.30 m, and vats of 9.079 and
+  // 6.158 m² × 0.40 m. B is 38.4 m² less 5.309 and 4.155, × 0.55 m. C is 30.4 less 2.72, × 0.40 m.
+  expect tab.texts(css(".ledger .line")) == [
+    "Left in the tank 3,631 L",
+    "Compartment A 0.70 m deep 20,101 L",
+    "Compartment B 0.55 m deep 15,914 L",
+    "Compartment C 0.40 m deep 11,072 L",
+    "Escaped 6,481 L",
+    "The tank held 57,199 L",
+  ]
+}
+
+test "a compartment shows the working for its room" {
+  tab = open_at_rest()
+  tab.click(css("details:first-of-type summary"))
+  expect tab.texts(css("details[open] li")) == [
+    "48.00 m² of floor × 0.70 m 33,600 L",
+    "Vat 1 plinth −4,332 L",
+    "Spirit vat 1 −3,632 L",
+    "Vat 2 plinth −3,072 L",
+    "Spirit vat 2 −2,463 L",
+    "Room up to 0.70 m 20,101 L",
+  ]
+}
+
+test "the ledger adds up at any moment of the leak" {
+  tab = open_at_rest()
+  for progress in [0, 135, 500, 905] {
+    tab.type("How far the leak has got", "{progress}")
+    amounts = tab.texts(css(".ledger .line b"))
+      .map(it => it.replace(",", "").replace(" L", "").to_int() else -1)
+    expect amounts[..5].sum() == 57_199
+  }
+}
