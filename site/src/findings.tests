@@ -47,3 +47,50 @@ test "the ledger adds up at any moment of the leak" {
     expect amounts[..5].sum() == 57_199
   }
 }
+
+test "every tank is listed, the worst first" {
+  tab = open_at_rest()
+  expect tab.texts(css(".ranking td")).chunks(3).map(row => row.join(" | ")) == [
+    "Spirit vat 1 | 6,481 L escapes | 0.59 m",
+    "Low wines | 1,661 L spare | –",
+    "Feints | 11,821 L spare | –",
+    "Spirit vat 2 | 14,452 L spare | –",
+  ]
+}
+
+test "choosing another tank changes the ledger, but not the worst case" {
+  tab = open_at_rest()
+  tab.click("Fail Low wines")
+  expect tab.texts(css(".ledger .line")) == [
+    "Left in the tank 2,920 L",
+    "Compartment B 0.55 m deep 15,914 L",
+    "Compartment C 0.34 m deep 9,411 L",
+    "Escaped 0 L",
+    "The tank held 28,245 L",
+  ]
+  expect tab.texts(css(".failed .name")) == ["Low wines"]
+  expect tab.texts(css(".verdict h2")) == ["Spirit vat 1 would lose 6,481 L"]
+  tab.click("Show this leak")
+  expect tab.is_visible("If Spirit vat 1 fails")
+}
+
+test "raising the walls as advised contains the worst tank" {
+  tab = open_at_rest()
+  expect tab.has_text(
+    css(".verdict"),
+    "over the 0.40 m wall of compartment C. Raising “East wall” to 0.59 m would",
+  )
+
+  // B and C have to take 33,467 L on 56.616 m², with 64 L above the divider between them.
+  tab.click("Raise 1 wall to 0.59 m")
+  expect tab.texts(css(".verdict h2")) == ["The walls hold every tank"]
+  expect tab.texts(css(".wall-height"))
+    == ["0.90 m", "0.90 m", "0.90 m", "0.59 m", "0.70 m", "0.55 m"]
+  expect tab.count(css(".puddle")) == 0
+
+  // The spill still has to cross a divider of 0.70 m before it crosses an outer wall.
+  expect tab.has_text(
+    css(".verdict"),
+    "Spirit vat 1, with 0 L to spare. Its outer walls need be no higher than 0.71 m",
+  )
+}

@@ -60,3 +60,25 @@ summary .line small::after { content: " · sums ▸"; color: var(--primary-text)
   li > :last-child { white-space: nowrap }
   li:last-child { border-top: 1px solid var(--border); font-weight: 600 }
 }
+
+.verdict {
+  --tone: var(--muted-foreground);
+  padding: 0.85rem 1rem;
+  border-radius: calc(var(--radius) * 1.5);
+  outline: none;
+  background: color-mix(in srgb, var(--tone) 9%, var(--background));
+  box-shadow: inset 0 0 0 1px color-mix(in srgb, var(--tone) 30%, transparent);
+
+  &.escapes { --tone: var(--escape) }
+  &.holds { --tone: var(--safe) }
+  h2 { margin: 0.2rem 0 0.35rem; font-size: 1.5rem; line-height: 1.15 }
+  p { margin: 0 }
+  strong { white-space: nowrap }
+  .eyebrow { display: flex; align-items: center; gap: 0.4rem; color: var(--tone); font-weight: 600 }
+  .row:not(:empty) { margin-top: 0.7rem }
+}
+
+.ranking {
+  :is(th, td) { padding-inline: 0.5rem }
+  .row-link { max-width: 8.5rem; overflow: hidden; text-overflow: ellipsis }
+}

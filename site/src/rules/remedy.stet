@@ -16,9 +16,9 @@ pub data Remedy { height: Int, walls: List<Int> }
 type Work = raise | cut_down
 data Rebuild { layout: Layout, walls: List<Item>, outer: List<Int>, work: Work, leak: Leak }
 
-// It's none if there's no bund around the tank, or no wall could be high enough.
+// It's none if the tank is empty or has no bund around it, or if no wall could be high enough.
 pub fn remedy(yard: Yard, survey: Survey, trial: Trial) -> Remedy? {
-  if trial.leak.basin == outside { return none }
+  if trial.leak.basin == outside or trial.leak.liters == 0 { return none }
   (layout, walls) = (survey.layout, yard.all(:wall))
   bund = bund_around(survey.terrain.network, trial.leak.basin)
   outer = layout.outer_walls(walls, bund).map(wall => wall.id)
@@ -68,6 +68,10 @@ fn rebuilt(item: Item, outer: [Int], work: Work, height: Int) -> Item {
     :raise => Item { ..item, height: max(item.height, height) }
     :cut_down => Item { ..item, height: min(item.height, height) }
   }
+}
+
+pub fn Remedy.low_walls(self, yard: Yard) -> List<Item> {
+  yard.items.filter(item => @walls.has(item.id) and item.height < @height)
 }
 
 // The yard's items, with the walls that were too low built up.

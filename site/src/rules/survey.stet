@@ -28,8 +28,10 @@ spec fn is_sound(terrain: Terrain, trial: Trial) -> Bool {
 }
 
 // The worse of two tanks is the one that lets more escape, or else has less room to spare.
+// An empty tank is no danger, however little room it has.
 spec fn is_no_better(a: Trial, b: Trial) -> Bool {
-  a.spill.escaped > b.spill.escaped or (a.spill.escaped == b.spill.escaped and a.spare <= b.spare)
+  if a.spill.escaped != b.spill.escaped { return a.spill.escaped > b.spill.escaped }
+  b.leak.liters == 0 or (a.leak.liters > 0 and a.spare <= b.spare)
 }
 
 pub fn Survey.new(yard: Yard) -> Survey {
@@ -51,7 +53,7 @@ pub fn Survey.new(yard: Yard) -> Survey {
     trials.push(try_tank(terrain, ties, tank, leak))
   }
 
-  trials.sort_by(trial => (-trial.spill.escaped, trial.spare))
+  trials.sort_by(trial => (-trial.spill.escaped, trial.leak.liters == 0, trial.spare))
   Survey { layout, terrain, reserves: ties, trials }
 }
 

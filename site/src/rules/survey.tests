@@ -28,6 +28,11 @@ test "an empty tank spills nothing, even with no wall around it" {
   expect ranking([]) == []
 }
 
+test "an empty tank isn't the worst for having no room to spare" {
+  tanks = [Item { ..tank(900, 0, 200, 300), percent_full: 0 }, tank(0, 0, 200, 300)]
+  expect ranking(tanks + bund(0, 0, 600, 400, 50)).map(it => it.0) == [2, 1]
+}
+
 test "the largest tank in the largest bund is worked out to the liter" {
   items = [tank(-19_000, -19_000, 38_000, 3_000)] + bund(-19_900, -19_900, 39_800, 39_800, 1_000)
   expect ranking(items)[0].1 == items[0].contents() - 1_584_040_000

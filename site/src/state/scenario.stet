@@ -1,4 +1,5 @@
 // Which tank has failed, and how far its leak has got.
+import ../rules/remedy { Remedy, remedy }
 import ../rules/survey { Survey, Trial }
 import ./document
 
@@ -15,8 +16,11 @@ pub var progress = finished
 pub live survey = Survey(document.yard)
 pub live worst = @survey.trials.first()
 pub live trial: Trial? = @survey.trials.first_where(it => it.tank.id == @picked) else @worst
+pub live remedy_for_worst: Remedy? = if @worst is some(it) { remedy_for(it) } else { none }
 pub live is_leaking = @progress < finished
 pub live spill = @trial.map(it => @survey.partway(it, @progress))
+
+pub fn remedy_for(trial: Trial) -> Remedy? { remedy(document.yard, @survey, trial) }
 
 pub fn pick(id: Int?) {
   @picked = id

@@ -1,0 +1,58 @@
+// Every tank, with what would happen if it failed.
+import fields
+import extra/data_table
+import ../rules/survey { Trial }
+import ../state/scenario
+import ../words { liters, meters }
+
+// `margin` is the liters to spare, and is negative if some escape.
+data Row { id: Int, name: Text, margin: Int, wall: Int? }
+Row is fields.Fields
+
+fn row_of(trial: Trial) -> Row {
+  Row {
+    id: trial.tank.id,
+    name: trial.tank.name,
+    margin: trial.spare - trial.spill.escaped,
+    wall: if trial.spill.escaped > 0 { scenario.remedy_for(trial)?.height } else { none },
+  }
+}
+
+pub view Ranking() {
+  live rows = scenario.survey.trials.map(trial => row_of(trial))
+  live columns = [
+    data_table.column("name", "Tank"),
+    data_table.column("margin", "If it fails"),
+    data_table.column("wall", "Raise to"),
+  ]
+  live table = data_table.table(@rows, row => "{row.id}", @columns, is_paged: false)
+
+  if @rows.is_empty() { return }
+  <section class="ranking">
+    <h2>"Pick a tank to fail"</h2>
+    <data_table.Table table={@table} label="Every tank" cards={false}>
+      view cell(row, field) {
+        match field {
+          "name" => <button
+            class="plain row-link"
+            aria-label="Fail {row.name}"
+            aria-current={scenario.trial?.tank.id == row.id}
+            on.click={scenario.pick(row.id)}
+          >
+            {row.name}
+          </button>
+          "margin" => <Margin amount={row.margin}/>
+          else => "{row.wall.map(meters) else "–"}"
+        }
+      }
+    </data_table.Table>
+  </section>
+}
+
+view Margin(amount: Int) {
+  if amount < 0 {
+    <strong class="danger">"{liters(-amount)} escapes"</strong>
+  } else {
+    "{liters(amount)} spare"
+  }
+}

@@ -1,0 +1,89 @@
+// The worst tank, and the wall that would contain it.
+import icons { Icon }
+import ../rules/remedy { Remedy }
+import ../rules/survey { Trial }
+import ../rules/yard { Yard }
+import ../state/document
+import ../state/scenario
+import ../words { letter, liters, meters }
+
+pub view Verdict() {
+  live count = scenario.survey.trials.size
+  live leaks = scenario.survey.trials.count(trial => trial.spill.escaped > 0)
+
+  <section
+    class="verdict"
+    class.escapes={@leaks > 0}
+    class.holds={@leaks == 0 and @count > 0}
+    tabindex="-1"
+  >
+    if scenario.worst is some(worst) {
+      <p class="eyebrow">
+        <Icon name={if @leaks > 0 { icons.triangle_alert } else { icons.shield_check }}/>
+        "{@count.with_noun("tank", "tanks")} tried, {if @leaks == 0 { "all held" } else { "{@leaks} not held" }}"
+      </p>
+      <div role="status">
+        if @leaks > 0 { <Escape worst={worst}/> } else { <Held worst={worst}/> }
+      </div>
+      <Actions worst={worst}/>
+    } else {
+      <h2>"There are no tanks yet"</h2>
+      <p>"Draw a bund, put a tank in it, and this will say whether the walls would hold a leak."</p>
+    }
+  </section>
+}
+
+view Escape(worst: Trial) {
+  <h2>"{worst.tank.name} would lose {liters(worst.spill.escaped)}"</h2>
+  <p>
+    if worst.spill.crossings.last() is some(exit) {
+      "It's the worst case, and gets out over the {meters(exit.height)} wall of compartment {letter(exit.from)}. "
+      if scenario.remedy_for_worst is some(remedy) {
+        "Raising {low_walls(remedy)} to "
+        <strong>{meters(remedy.height)}</strong>
+        " would contain it."
+      } else {
+        "No wall that can be built here would contain it, so it needs a bigger bund."
+      }
+    } else {
+      "It's the worst case, since no walls close it in. Draw a bund around it, or close the gap in the one it has."
+    }
+  </p>
+}
+
+fn low_walls(remedy: Remedy) -> Text {
+  match remedy.low_walls(document.yard) {
+    [only] => "“{only.name}”"
+    walls => "the {walls.size} lowest outer walls"
+  }
+}
+
+view Held(worst: Trial) {
+  <h2>"The walls hold every tank"</h2>
+  <p>
+    if scenario.remedy_for_worst is some(remedy) {
+      "The worst case is {worst.tank.name}, with {liters(worst.spare)} to spare. Its outer walls need be no higher than "
+      <strong>{meters(remedy.height)}</strong> " to contain it."
+    } else {
+      "There's nothing in them to spill."
+    }
+  </p>
+}
+
+fn raise_walls(remedy: Remedy) {
+  document.commit(Yard.of(remedy.applied_to(document.yard)))
+  scenario.pick(none)
+}
+
+view Actions(worst: Trial) {
+  <div class="row">
+    if worst.spill.escaped > 0 and scenario.remedy_for_worst is some(remedy) {
+      <button class="primary" on.click={raise_walls(remedy)}>
+        "Raise {remedy.low_walls(document.yard).size.with_noun("wall", "walls")} to {meters(remedy.height)}"
+      </button>
+    }
+    if scenario.trial?.tank.id != worst.tank.id {
+      <button on.click={scenario.pick(none)}>"Show this leak"</button>
+    }
+  </div>
+}
