@@ -1,13 +1,26 @@
+import widgets/toasts
+import widgets/tooltips
+import ./state/document
 import ./views/ledger { Ledger }
 import ./views/plan { Plan }
 import ./views/playback { Playback }
 import ./views/ranking { Ranking }
+import ./views/top_bar { TopBar }
 import ./views/verdict { Verdict }
 
 view Page() {
   <div class="app">
-    <header class="top"><h1>"Spill Wall Planner"</h1></header>
+    <TopBar/>
     <main class="bench"><Plan/><Playback/></main>
-    <aside class="findings" aria-label="Findings"><Verdict/><Ranking/><Ledger/></aside>
+    <aside class="findings" aria-label="Findings">
+      if document.is_unreadable {
+        <p class="alert warning" role="alert">
+          "The yard that was saved here couldn't be read, so this is an example."
+        </p>
+      }
+      <Verdict/><Ranking/><Ledger/>
+    </aside>
+    <toasts.ToastList/>
+    <tooltips.Tooltips/>
   </div>
 }

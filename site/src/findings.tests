@@ -1,14 +1,8 @@
 // Reads back the figures for the first example. They were worked out by hand, from its sizes.
-import test_tabs { BrowserTab, css, open_blank_tab }
+import test_tabs { css }
+import ./driving { open_at_rest }
 
 with test_tabs
-
-fn open_at_rest() -> BrowserTab {
-  tab = open_blank_tab()
-  tab.set_reduced_motion(true)
-  tab.visit("/")
-  tab
-}
 
 test "the ledger accounts for every liter" {
   tab = open_at_rest()

@@ -13,7 +13,7 @@
   padding: 0.45rem 1rem;
   border-bottom: 1px solid var(--border);
 
-  h1 { margin: 0 auto 0 0; font-size: 1.3rem; white-space: nowrap }
+  h1 { margin: 0 auto 0 0.4rem; font-size: 1.3rem; white-space: nowrap }
 }
 
 .bench { grid-area: bench; display: flex; flex-direction: column; min-width: 0 }

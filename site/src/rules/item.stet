@@ -1,4 +1,5 @@
 // The things that stand in a yard. Every length is in centimeters.
+import json { Json }
 import ./rect { Rect }
 
 // These limits keep every volume well inside an Int. A site is 400 m square.
@@ -23,6 +24,8 @@ pub data Item {
   height: Int,
   percent_full: Int = 100,
 }
+
+Item is Json
 
 pub type Flaw = too_narrow | too_low | too_high | off_site | not_round | too_short | overfilled
 

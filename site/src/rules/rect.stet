@@ -1,5 +1,8 @@
+import json { Json }
+
 // A rectangle on the plan, in centimeters. `x` grows to the east and `y` to the south.
 pub data Rect { x: Int, y: Int, width: Int, depth: Int }
+Rect is Json
 
 pub fn Rect.right(self) -> Int { @x + @width }
 pub fn Rect.bottom(self) -> Int { @y + @depth }

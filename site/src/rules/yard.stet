@@ -1,15 +1,19 @@
 // A yard that could really be built.
+import json { Json }
 import ./item { Flaw, Item, Kind }
 import ./rect { Rect }
 
 pub type Refusal = flawed(Item, Flaw) | clash(Item, Item)
 
-// Only `Yard.of` makes one, so no edit can put two things in the same place.
+// Every edit goes through `Yard.of`, and a saved yard is checked as it's read, so no two things
+// are ever in the same place.
 pub type Yard { pub readonly items: List<Item> }
   claim every item in @items { item.flaw() is none }
   claim every later in 0..@items.size {
     every earlier in 0..later { can_coexist(@items[earlier], @items[later]) }
   }
+
+pub Yard is Json
 
 fn can_coexist(a: Item, b: Item) -> Bool { a.id != b.id and not a.clashes_with(b) }
 
