@@ -7,11 +7,12 @@ import ./views/playback { Playback }
 import ./views/ranking { Ranking }
 import ./views/top_bar { TopBar }
 import ./views/verdict { Verdict }
+import ./views/workbar { Workbar }
 
 view Page() {
   <div class="app">
     <TopBar/>
-    <main class="bench"><Plan/><Playback/></main>
+    <main class="bench"><Workbar/><Plan/><Playback/></main>
     <aside class="findings" aria-label="Findings">
       if document.is_unreadable {
         <p class="alert warning" role="alert">

@@ -17,6 +17,7 @@ test "the leak fills each compartment in turn, and then gets out" {
   tab.type("How far the leak has got", "600")
   expect tab.count(css(".pool")) == 2 and tab.count(css(".spout")) == 1
   expect tab.count(css(".puddle")) == 0
+  tab.set_frame_rate(5)
   tab.click("Play the leak")
   wait(3s)
   expect tab.is_visible("At rest") and tab.count(css(".puddle")) == 1

@@ -1,5 +1,7 @@
 // How the page writes its numbers and names.
 import ./rules/basin { microns_per_cm }
+import ./rules/item { Flaw, Item, max_height, min_width, site }
+import ./rules/yard { Refusal }
 
 pub type Meters = Decimal(2)
 
@@ -18,6 +20,31 @@ pub fn letter(basin: Int) -> Text {
     ""
   } else {
     "{letter((basin - 1) / 26)}{Char(u8(65 + (basin - 1) % 26))}"
+  }
+}
+
+pub fn explain(refusal: Refusal) -> Text {
+  match refusal {
+    :clash(a, b) if is_overhang(a, b) or is_overhang(b, a) =>
+      "{a.name} and {b.name} would partly overlap. Keep things wholly on a plinth or wholly off it."
+    :clash(a, b) => "{a.name} and {b.name} would overlap."
+    :flawed(item, flaw) => "{item.name} {requirement(flaw)}."
+  }
+}
+
+fn is_overhang(plinth: Item, load: Item) -> Bool {
+  plinth.kind == :plinth and load.kind is :tank | :pump
+}
+
+fn requirement(flaw: Flaw) -> Text {
+  match flaw {
+    :too_narrow => "has to be at least {meters(min_width)} across"
+    :too_low => "has to be at least {meters(1)} high"
+    :too_high => "can't be more than {meters(max_height)} high"
+    :off_site => "has to stay on the site, which is {site.width / 100} m square"
+    :not_round => "has to be round"
+    :too_short => "has to be longer than it is thick"
+    :overfilled => "has to be from 0% to 100% full"
   }
 }
 

@@ -1,5 +1,5 @@
 // The sizes and positions that an engineer types in. They're all in centimeters.
-import ./item { Item, Kind }
+import ./item { Item, Kind, site }
 import ./moving { moved, replaced, runs_east }
 import ./rect { Rect }
 import ./yard { Refusal, Yard }
@@ -40,6 +40,7 @@ pub fn measured(item: Item, measure: Measure) -> Int {
 }
 
 pub fn with_measure(yard: Yard, item: Item, measure: Measure, cm: Int) -> Yard fails Refusal {
+  if not (-site.width <= cm <= site.width) { fail Refusal.flawed(item, :off_site) }
   match measure {
     :east => moved(yard, item, cm - measured(item, :east), 0)
     :south => moved(yard, item, 0, cm - measured(item, :south))

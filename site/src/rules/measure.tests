@@ -23,3 +23,10 @@ test "a wall's length is along it, whichever way it runs" {
   yard = yard_of([wall])
   expect with_measure(yard, yard.items[0], :length, 10) fails Refusal.flawed(_, :too_short)
 }
+
+test "any number that's typed is either taken or refused" (measure: Measure, cm: Int) {
+  yard = yard_of([tank(0, 0, 200, 300)])
+  if not measures_of(:tank).has(measure) { return }
+  after = with_measure(yard, yard.items[0], measure, cm) catch _ { return }
+  expect measured(after.items[0], measure) == cm
+}

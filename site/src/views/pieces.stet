@@ -3,6 +3,7 @@ import ../rules/item { Item }
 import ../rules/moving { runs_east }
 import ../rules/rect { Rect }
 import ../state/camera
+import ../state/editor
 import ../state/scenario
 import ../words { liters, meters }
 import ./spots { center }
@@ -36,8 +37,15 @@ pub view Piece(item: Item) {
     class="piece"
     data-kind={item.kind.name}
     class.failed={scenario.trial?.tank.id == item.id}
+    class.selected={editor.selected?.id == item.id}
+    role="button"
+    tabindex="0"
     aria-label={item.name}
+    on.pointerdown={editor.choose(item)}
+    on.keydown.enter={editor.choose(item)}
+    on.keydown.space.prevent={editor.choose(item)}
   >
+    if item.kind == :wall { <Outline class="reach" item={item}/> }
     <Outline class="body" item={item}/>
     match item.kind {
       :tank => <TankTop tank={item}/>

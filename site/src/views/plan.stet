@@ -5,8 +5,9 @@ import extra/zoomable/buttons
 import ../rules/item { site }
 import ../state/camera
 import ../state/document
+import ../state/editor
 import ./liquid { Floors, Overflow, Puddle, SpillLabels }
-import ./pieces { Block, Piece, Shadow, WallHeight }
+import ./pieces { Block, Outline, Piece, Shadow, WallHeight }
 
 pub view Plan() {
   var pointers = gestures.Pointers.new()
@@ -61,6 +62,7 @@ view Layers() {
   for item in @high { <Piece item={item}/> }
   for wall in @yard.all(:wall) { <WallHeight wall={wall}/> }
   <SpillLabels/>
+  if editor.selected is some(item) { <Outline class="selection" item={item}/> }
 }
 
 // A square of the grid, and the scale bar, are this many meters long.

@@ -1,0 +1,51 @@
+// The item that's selected, and the changes that can be made to it.
+import widgets/toasts
+import ../rules/item { Item }
+import ../rules/measure { Measure, with_measure }
+import ../rules/moving { moved, replaced }
+import ../rules/yard { Refusal, Yard }
+import ../words { explain }
+import ./document
+import ./scenario
+
+var selected_id: Int? = none
+
+pub live selected: Item? = if @selected_id is some(id) { document.yard.find(id) } else { none }
+
+pub fn select(id: Int?) { @selected_id = id }
+
+// Choosing a tank on the plan also fails it.
+pub fn choose(item: Item) {
+  select(item.id)
+  if item.kind == :tank { scenario.pick(item.id) }
+}
+
+pub fn refuse(refusal: Refusal) { toasts.show(explain(refusal), kind: :warning) }
+
+fn change_item(id: Int, change: fn(Yard, Item) -> Yard fails Refusal) {
+  item = document.saved.find(id) else return
+  next = change(document.saved, item) catch refusal { return refuse(refusal) }
+  document.commit(next)
+}
+
+pub fn set_measure(id: Int, measure: Measure, cm: Int) {
+  change_item(id, (yard, item) => with_measure(yard, item, measure, cm))
+}
+
+pub fn set_fill(id: Int, percent_full: Int) {
+  change_item(id, (yard, item) => replaced(yard, Item { ..item, percent_full }))
+}
+
+pub fn rename(id: Int, name: Str) {
+  if name.is_blank() { return }
+  change_item(id, (yard, item) => replaced(yard, Item { ..item, name: name.trim() }))
+}
+
+pub fn nudge(id: Int, dx: Int, dy: Int) {
+  change_item(id, (yard, item) => moved(yard, item, dx, dy))
+}
+
+pub fn remove(id: Int) {
+  change_item(id, (yard, _) => Yard.of(yard.items.filter(item => item.id != id)))
+  select(none)
+}

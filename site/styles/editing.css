@@ -1,0 +1,35 @@
+/* It keeps its height, so that the plan doesn't jump under the pointer when something is selected. */
+.workbar {
+  display: grid;
+  align-items: center;
+  flex: none;
+  min-height: 4.9rem;
+  padding: 0.35rem 1rem;
+  border-bottom: 1px solid var(--border);
+}
+
+.hint {
+  margin: 0;
+  color: var(--muted-foreground);
+
+  strong { display: block; color: var(--foreground); font: 700 1.15rem/1.4 var(--font-heading) }
+}
+
+.inspector {
+  display: flex;
+  align-items: end;
+  gap: 0.35rem 0.5rem;
+
+  label { flex: 0 1 6rem; min-width: 0; gap: 0.1rem; color: var(--muted-foreground); font-size: 0.8rem; white-space: nowrap }
+  label.name { flex-basis: 11rem }
+  input { width: 100%; min-width: 0; padding-inline: 0.5rem 0.2rem; color: var(--foreground) }
+  .buttons { display: flex; margin-left: auto }
+}
+
+.piece { outline: none; cursor: move }
+.piece:hover .body { filter: brightness(1.08) }
+
+/* A wall is too thin to hit easily, so this widens it for the pointer. */
+.reach { fill: none; stroke: transparent; stroke-width: 12; vector-effect: non-scaling-stroke; pointer-events: all }
+#plan .piece:focus-visible .body { stroke: var(--chosen); stroke-width: 6; stroke-dasharray: 5 4 }
+.selection { fill: none; stroke: var(--chosen); stroke-width: 3; vector-effect: non-scaling-stroke; pointer-events: none }
