@@ -1,5 +1,6 @@
 import widgets/toasts
 import widgets/tooltips
+import ./state/commands
 import ./state/document
 import ./views/ledger { Ledger }
 import ./views/plan { Plan }
@@ -10,7 +11,7 @@ import ./views/verdict { Verdict }
 import ./views/workbar { Workbar }
 
 view Page() {
-  <div class="app">
+  <div class="app" on.keydown={commands.press(event)}>
     <TopBar/>
     <main class="bench"><Workbar/><Plan/><Playback/></main>
     <aside class="findings" aria-label="Findings">

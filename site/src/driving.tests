@@ -31,3 +31,28 @@ pub fn drawn(tab: BrowserTab, name: Str) -> List<Int> {
   body = css(".piece[aria-label='{name}'] .body")
   ["x", "y", "width", "height"].map(it => tab.attribute(body, it)?.to_int() else panic("no {it}"))
 }
+
+// The pixel of the plan at which a point of the yard is drawn.
+pub fn pixel_of(tab: BrowserTab, x: Int, y: Int) -> (F64, F64) {
+  transform = tab.attribute(css("#plan > g"), "transform") else panic("no plan")
+  numbers =
+    transform.replace("(", " ").replace(")", " ").words().list().filter_map(it => it.to_float())
+  (numbers[0] + F64(x) * numbers[2], numbers[1] + F64(y) * numbers[2])
+}
+
+pub fn point(tab: BrowserTab, x: Int, y: Int) {
+  (across, down) = pixel_of(tab, x, y)
+  tab.point_at(css("#plan"), across, down)
+}
+
+// Leaves the pointer down.
+pub fn pull(tab: BrowserTab, from: (Int, Int), to: (Int, Int)) {
+  point(tab, from.0, from.1)
+  tab.pointer_down()
+  point(tab, to.0, to.1)
+}
+
+pub fn drag(tab: BrowserTab, from: (Int, Int), to: (Int, Int)) {
+  pull(tab, from, to)
+  tab.pointer_up()
+}

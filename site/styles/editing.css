@@ -33,3 +33,16 @@
 .reach { fill: none; stroke: transparent; stroke-width: 12; vector-effect: non-scaling-stroke; pointer-events: all }
 #plan .piece:focus-visible .body { stroke: var(--chosen); stroke-width: 6; stroke-dasharray: 5 4 }
 .selection { fill: none; stroke: var(--chosen); stroke-width: 3; vector-effect: non-scaling-stroke; pointer-events: none }
+
+.handle { cursor: crosshair }
+.knob { fill: var(--background); stroke: var(--chosen); stroke-width: 2.5 }
+
+.refused {
+  fill: var(--escape);
+  fill-opacity: 0.2;
+  stroke: var(--escape);
+  stroke-width: 2;
+  stroke-dasharray: 6 4;
+  vector-effect: non-scaling-stroke;
+  pointer-events: none;
+}

@@ -4,6 +4,7 @@ import ../rules/moving { runs_east }
 import ../rules/rect { Rect }
 import ../state/camera
 import ../state/editor
+import ../state/pointer
 import ../state/scenario
 import ../words { liters, meters }
 import ./spots { center }
@@ -41,7 +42,7 @@ pub view Piece(item: Item) {
     role="button"
     tabindex="0"
     aria-label={item.name}
-    on.pointerdown={editor.choose(item)}
+    on.pointerdown={pointer.grab(event, item.id, :whole)}
     on.keydown.enter={editor.choose(item)}
     on.keydown.space.prevent={editor.choose(item)}
   >

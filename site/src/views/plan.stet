@@ -5,13 +5,12 @@ import extra/zoomable/buttons
 import ../rules/item { site }
 import ../state/camera
 import ../state/document
-import ../state/editor
+import ../state/pointer
+import ./handles { Refused, Selection }
 import ./liquid { Floors, Overflow, Puddle, SpillLabels }
-import ./pieces { Block, Outline, Piece, Shadow, WallHeight }
+import ./pieces { Block, Piece, Shadow, WallHeight }
 
 pub view Plan() {
-  var pointers = gestures.Pointers.new()
-
   task follow_size {
     await page.watch_rect("#plan", found => if found is some(it) {
       camera.resize(it.width, it.height)
@@ -23,10 +22,10 @@ pub view Plan() {
       id="plan"
       role="group"
       aria-label="Yard plan"
-      on.pointerdown={@pointers.press(event)}
-      on.pointermove={if @pointers.move(event) is some(motion) { camera.follow(motion) }}
-      on.pointerup={@pointers.lift(event)}
-      on.pointercancel={@pointers.cancel(event)}
+      on.pointerdown={pointer.press(event)}
+      on.pointermove={pointer.move(event)}
+      on.pointerup={pointer.lift(event)}
+      on.pointercancel={pointer.cancel(event)}
       on.wheel={
         event.prevent_default()
         camera.follow(gestures.wheel(event))
@@ -62,7 +61,8 @@ view Layers() {
   for item in @high { <Piece item={item}/> }
   for wall in @yard.all(:wall) { <WallHeight wall={wall}/> }
   <SpillLabels/>
-  if editor.selected is some(item) { <Outline class="selection" item={item}/> }
+  <Selection/>
+  if pointer.refusal is some(refusal) { <Refused refusal={refusal}/> }
 }
 
 // A square of the grid, and the scale bar, are this many meters long.

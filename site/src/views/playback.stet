@@ -28,6 +28,7 @@ pub view Playback() {
       max={finished}
       step="5"
       value={scenario.progress}
+      on.keydown={if event.key.starts_with("Arrow") { event.stop_propagation() }}
       on.input={scenario.skip_to(value)}
     />
     <span class="muted">
