@@ -46,3 +46,24 @@
   vector-effect: non-scaling-stroke;
   pointer-events: none;
 }
+
+.sketch { fill: var(--chosen); fill-opacity: 0.3; stroke: var(--chosen); vector-effect: non-scaling-stroke }
+.dimensions { fill: var(--chosen); stroke: var(--background); stroke-width: 4; paint-order: stroke; font-weight: 700 }
+#plan.drawing { cursor: crosshair; * { pointer-events: none } }
+.inspector .hint { flex: 1 }
+
+.toolbox {
+  position: absolute;
+  z-index: 1;
+  top: 0.75rem;
+  left: 0.75rem;
+  display: grid;
+  padding: 0.2rem;
+  border-radius: calc(var(--radius) * 1.5);
+  background: var(--background);
+  box-shadow: 0 0 0 1px var(--border), 0 2px 8px #0002;
+
+  button { flex-direction: column; gap: 0.1rem; height: auto; padding: 0.4rem 0.5rem; font-size: 0.8rem }
+  button[aria-pressed="true"] { background: var(--primary); color: var(--primary-foreground) }
+  svg { width: 1.3rem; height: 1.3rem }
+}

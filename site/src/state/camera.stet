@@ -35,6 +35,12 @@ pub fn fit() {
   (@placement, @is_fitted) = (Placement { x, y, scale }, true)
 }
 
+pub fn keep_in_view(rect: Rect) {
+  (left, top) = point_under(0.0, 0.0)
+  (right, bottom) = point_under(@size.0, @size.1)
+  if not Rect { x: left, y: top, width: right - left, depth: bottom - top }.contains(rect) { fit() }
+}
+
 pub fn follow(motion: Motion) {
   @placement.follow(motion, min_scale, max_scale)
   @is_fitted = false

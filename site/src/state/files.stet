@@ -5,10 +5,14 @@ import widgets/toasts
 import ../rules/yard { Yard }
 import ./camera
 import ./document
+import ./editor
 import ./scenario
+import ./tools
 
 pub fn open(next: Yard) {
   document.commit(next)
+  editor.select(none)
+  tools.take_up(none)
   camera.fit()
   scenario.pick(none)
 }

@@ -1,9 +1,13 @@
-// The outline of the selected item, and the handles that resize it.
+// The outlines and handles that are drawn over the plan while it's being edited.
 import ../rules/dragging { handles }
+import ../rules/rect
 import ../rules/yard { Refusal }
+import ../state/document
 import ../state/editor
 import ../state/pointer
+import ../words { Meters, meters }
 import ./pieces { Outline, Pinned }
+import ./spots { center }
 
 pub view Selection() {
   item = editor.selected else return
@@ -33,4 +37,23 @@ pub view Refused(refusal: Refusal) {
       <Outline class="refused" item={item}/>
     }
   }
+}
+
+// What the tool in hand would add, with its overall size.
+pub view Sketch() {
+  live items = pointer.outline.filter(item => item.rect.width > 0 and item.rect.depth > 0)
+
+  extent = rect.around(@items.map(item => item.rect)) else return
+
+  for item in @items {
+    <Outline
+      class={
+        if document.saved.items.any(it => it.clashes_with(item)) { "refused" } else { "sketch" }
+      }
+      item={item}
+    />
+  }
+  <Pinned class="dimensions" at={(center(extent).0, F64(extent.y))}>
+    <text y="-14">"{Meters.units(extent.width)} × {meters(extent.depth)}"</text>
+  </Pinned>
 }

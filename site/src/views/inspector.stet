@@ -3,6 +3,7 @@ import icons { Icon }
 import ../rules/item { Item }
 import ../rules/measure { Measure, measured, measures_of }
 import ../state/editor
+import ../state/tools
 import ../words { Meters }
 
 pub view Inspector(item: Item) {
@@ -25,6 +26,14 @@ pub view Inspector(item: Item) {
       </label>
     }
     <div class="buttons">
+      <button
+        class="ghost icon"
+        aria-label="Duplicate"
+        data-tip="Duplicate"
+        on.click={tools.duplicate(item)}
+      >
+        <Icon name={icons.copy_plus}/>
+      </button>
       <button
         class="ghost icon"
         aria-label="Delete"

@@ -6,9 +6,11 @@ import ../rules/item { site }
 import ../state/camera
 import ../state/document
 import ../state/pointer
-import ./handles { Refused, Selection }
+import ../state/tools
+import ./handles { Refused, Selection, Sketch }
 import ./liquid { Floors, Overflow, Puddle, SpillLabels }
 import ./pieces { Block, Piece, Shadow, WallHeight }
+import ./toolbox { Toolbox }
 
 pub view Plan() {
   task follow_size {
@@ -18,14 +20,17 @@ pub view Plan() {
   }
 
   <div class="plan">
+    <Toolbox/>
     <svg
       id="plan"
+      class.drawing={tools.tool is not none}
       role="group"
       aria-label="Yard plan"
       on.pointerdown={pointer.press(event)}
       on.pointermove={pointer.move(event)}
       on.pointerup={pointer.lift(event)}
       on.pointercancel={pointer.cancel(event)}
+      on.pointerleave={pointer.leave()}
       on.wheel={
         event.prevent_default()
         camera.follow(gestures.wheel(event))
@@ -62,6 +67,7 @@ view Layers() {
   for wall in @yard.all(:wall) { <WallHeight wall={wall}/> }
   <SpillLabels/>
   <Selection/>
+  <Sketch/>
   if pointer.refusal is some(refusal) { <Refused refusal={refusal}/> }
 }
 
