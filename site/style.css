@@ -2,6 +2,7 @@
 @import "./styles/frame.css";
 @import "./styles/plan.css";
 @import "./styles/liquid.css";
+@import "./styles/section.css";
 @import "./styles/editing.css";
 @import "./styles/findings.css";
 

@@ -6,6 +6,7 @@ import ./views/ledger { Ledger }
 import ./views/plan { Plan }
 import ./views/playback { Playback }
 import ./views/ranking { Ranking }
+import ./views/section { Section }
 import ./views/top_bar { TopBar }
 import ./views/verdict { Verdict }
 import ./views/workbar { Workbar }
@@ -13,7 +14,7 @@ import ./views/workbar { Workbar }
 view Page() {
   <div class="app" on.keydown={commands.press(event)}>
     <TopBar/>
-    <main class="bench"><Workbar/><Plan/><Playback/></main>
+    <main class="bench"><Workbar/><Plan/><Playback/><Section/></main>
     <aside class="findings" aria-label="Findings">
       if document.is_unreadable {
         <p class="alert warning" role="alert">

@@ -88,3 +88,19 @@ test "raising the walls as advised contains the worst tank" {
     "Spirit vat 1, with 0 L to spare. Its outer walls need be no higher than 0.71 m",
   )
 }
+
+test "the section draws each level against the walls, to one scale" {
+  tab = open_at_rest()
+  expect tab.texts(css(".section .bay-label"))
+    == ["A · 0.70 m deep", "B · 0.55 m deep", "C · 0.40 m deep", "6,481 L out"]
+  expect tab.texts(css(".section .needed")) == ["0.59 m needed"] and tab.count(css(".stream")) == 3
+
+  tab.click("Fail Low wines")
+  expect tab.texts(css(".section .bay-label")) == ["B · 0.55 m deep", "C · 0.34 m deep", "Outside"]
+  expect tab.count(css(".section .needed")) == 0 and tab.count(css(".stream")) == 1
+  boxes = tab.bounding_boxes(css(".section :is(.liquid, .contents, .wall)"))
+
+  // These are B, the failed tank, C, the divider and the east wall.
+  expect boxes.map(it => (it.height / boxes[0].height * 55.0).round())
+    == [55.0, 55.0, 34.0, 55.0, 40.0]
+}

@@ -1,6 +1,7 @@
 // Fails each tank in turn, and finds the worst.
 import ./item { Item }
 import ./layout { Layout, solid_of }
+import ./network { Crossing }
 import ./reserves { reserves }
 import ./spill { Leak, Spill, accounts_for, has_room, is_at_rest, is_drained, pour }
 import ./terrain { Terrain }
@@ -9,8 +10,9 @@ import ./yard { Yard }
 // It's far more than the whole site could hold.
 const endless = 1_000_000_000_000
 
-// `spare` is how many more liters it would have taken for some to escape.
-pub data Trial { tank: Item, leak: Leak, spill: Spill, spare: Int }
+// `spare` is how many more liters it would have taken for some to escape, and `route` is the way
+// that they'd have gone.
+pub data Trial { tank: Item, leak: Leak, spill: Spill, spare: Int, route: List<Crossing> }
 
 // `trials` has the worst first.
 pub type Survey {
@@ -62,8 +64,14 @@ fn try_tank(terrain: Terrain, ties: [Int], tank: Item, leak: Leak) -> Trial {
   claim result.tank == tank and is_sound(terrain, result)
 
   spill = pour(terrain.network, leak, ties)
-  most = endless - pour(terrain.network, Leak { ..leak, liters: endless }, ties).escaped
-  Trial { tank, leak, spill, spare: max(0, most - leak.liters) }
+  flood = pour(terrain.network, Leak { ..leak, liters: endless }, ties)
+  Trial {
+    tank,
+    leak,
+    spill,
+    spare: max(0, endless - flood.escaped - leak.liters),
+    route: flood.crossings,
+  }
 }
 
 // How things stand when this many thousandths of the tank have gone. The rest is still in the tank.

@@ -1,0 +1,62 @@
+// Lays out the section: the compartments on a spill's route, side by side, in pixels. A thing
+// covers the same share of its bay as it does of the real floor.
+import ../rules/item { Item }
+import ../rules/network { Crossing }
+import ../rules/survey { Survey, Trial }
+import ../rules/yard { Yard }
+
+pub const wall_width = 10.0
+
+const least_width = 96.0
+
+pub data Span { left: F64, width: F64 }
+
+pub fn Span.right(self) -> F64 { @left + @width }
+pub fn Span.middle(self) -> F64 { @left + @width / 2.0 }
+
+pub data Figure { item: Item, span: Span, base: Int }
+
+// `exit` is the wall that's crossed after this compartment has filled.
+pub data Bay { key basin: Size, span: Span, exit: Crossing, figures: List<Figure> }
+
+// The bays share out `space`, but run past its end sooner than get too narrow to label.
+pub fn bays(yard: Yard, survey: Survey, trial: Trial, space: Span) -> List<Bay> {
+  route = trial.route
+  basins = List.filled_by(route.size, i => if i == 0 { trial.leak.basin } else { route[i - 1].to })
+  floors = basins.map(basin => survey.layout.basins[basin].floor)
+  spare = max(0.0, space.width - F64(basins.size) * (least_width + wall_width))
+  var found = List<Bay>(), left = space.left
+  for i, basin in basins {
+    span = Span { left, width: least_width + spare * F64(floors[i]) / F64(floors.sum()) }
+    items = survey.layout.basins[basin].solids.filter_map(solid => yard.find(solid.id))
+    figures = stacked(yard, items, span, span.width / F64(floors[i]))
+    found.push(Bay { basin, span, exit: route[i], figures })
+    left = span.right() + wall_width
+  }
+
+  found
+}
+
+fn stacked(yard: Yard, items: [Item], span: Span, scale: F64) -> List<Figure> {
+  grounded = spaced(items.filter(item => yard.base_of(item) == 0), span, scale, 0)
+  grounded + grounded.flat_map(
+    below => spaced(
+      items.filter(item => item.stands_on(below.item)),
+      below.span,
+      scale,
+      below.item.height,
+    )
+  )
+}
+
+fn spaced(items: [Item], span: Span, scale: F64, base: Int) -> List<Figure> {
+  gap = (span.width - F64(items.sum(item => item.area())) * scale) / F64(items.size + 1)
+  var figures = List<Figure>(), left = span.left + gap
+  for item in items {
+    width = F64(item.area()) * scale
+    figures.push(Figure { item, span: Span { left, width }, base })
+    left += width + gap
+  }
+
+  figures
+}
