@@ -5,6 +5,7 @@
 @import "./styles/section.css";
 @import "./styles/editing.css";
 @import "./styles/findings.css";
+@import "./styles/small.css";
 
 @palette { color: #a8541f; gray: warm }
 
@@ -20,7 +21,7 @@
   --pump: light-dark(#5d8189, #4d747d);
   --copper: #dc9a66;
   --copper-edge: #7d431f;
-  --spirit: light-dark(#f2b230, #dc9a1c);
+  --spirit: light-dark(#f2b230, #b87c14);
   --spirit-edge: light-dark(#9a5f00, #ffd27a);
   --escape: light-dark(#c8321f, #ff7561);
   --safe: light-dark(#2c7049, #72c795);

@@ -7,6 +7,7 @@ import ./views/plan { Plan }
 import ./views/playback { Playback }
 import ./views/ranking { Ranking }
 import ./views/section { Section }
+import ./views/toolbox { Toolbox }
 import ./views/top_bar { TopBar }
 import ./views/verdict { Verdict }
 import ./views/workbar { Workbar }
@@ -14,7 +15,7 @@ import ./views/workbar { Workbar }
 view Page() {
   <div class="app" on.keydown={commands.press(event)}>
     <TopBar/>
-    <main class="bench"><Workbar/><Plan/><Playback/><Section/></main>
+    <main class="bench"><Workbar/><Toolbox/><Plan/><Playback/><Section/></main>
     <aside class="findings" aria-label="Findings">
       if document.is_unreadable {
         <p class="alert warning" role="alert">
@@ -22,6 +23,9 @@ view Page() {
         </p>
       }
       <Verdict/><Ranking/><Ledger/>
+      <p class="caveat">
+        "Heights are the least that work, with no margin for rain, foam or surge."
+      </p>
     </aside>
     <toasts.ToastList/>
     <tooltips.Tooltips/>

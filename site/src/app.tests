@@ -1,4 +1,5 @@
 import test_tabs { css, open_tab, wait }
+import ./driving { open_at_rest, select }
 
 with test_tabs
 
@@ -21,6 +22,25 @@ test "the leak fills each compartment in turn, and then gets out" {
   tab.click("Play the leak")
   wait(3s)
   expect tab.is_visible("At rest") and tab.count(css(".puddle")) == 1
-  expect tab.texts(css(".compartment text")) == ["A", "0.70 m", "B", "0.55 m", "C", "0.40 m"]
+  expect tab.texts(css(".compartment text"))
+    == ["A", "0.70 m deep", "B", "0.55 m deep", "C", "0.40 m deep"]
   expect tab.attribute(css(".lip.escaping"), "d") == "M1500 0h20v800h-20z"
+}
+
+test "the help says what's left out, and its keys don't reach the yard" {
+  tab = open_at_rest()
+  select(tab, "Feints")
+  tab.click("How it works")
+  expect tab.has_text(css("dialog"), "rain, firefighting water")
+  tab.press("delete")
+  tab.click("Close")
+  expect tab.count(css("dialog")) == 0 and tab.is_disabled("Undo")
+}
+
+test "the page fits a phone, and the plan stays put when something is selected" {
+  tab = open_at_rest()
+  tab.resize(each(360, 980, 1_366), 740)
+  top = tab.bounding_box(css("#plan")).y
+  select(tab, "East wall")
+  expect not tab.overflows_horizontally(css("html")) and tab.bounding_box(css("#plan")).y == top
 }

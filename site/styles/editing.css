@@ -55,7 +55,7 @@
 .toolbox {
   position: absolute;
   z-index: 1;
-  top: 0.75rem;
+  top: 5.65rem;
   left: 0.75rem;
   display: grid;
   padding: 0.2rem;

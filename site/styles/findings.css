@@ -2,7 +2,7 @@
   grid-area: findings;
   display: flex;
   flex-direction: column;
-  gap: 1.25rem;
+  gap: 1rem;
   padding: 1rem 1.25rem;
   overflow-y: auto;
   border-left: 1px solid var(--border);
@@ -17,7 +17,7 @@
   .lost, [data-tone="lost"] { --tone: var(--escape) }
 
   details { margin: 0; padding: 0; border: 0 }
-  summary { display: block; padding: 0; font-weight: inherit; cursor: pointer }
+  summary { display: block; min-height: 0; padding: 0; font-weight: inherit; cursor: pointer }
   summary::before, summary::after { content: none }
   summary:hover { background: var(--muted) }
 }
@@ -45,8 +45,8 @@
   &[data-tone="total"] { margin-top: 0.25rem; border-top: 1px solid var(--border); b { font-weight: 700 } }
 }
 
-summary .line small::after { content: " · sums ▸"; color: var(--primary-text) }
-[open] > summary .line small::after { content: " · sums ▾" }
+summary .line small::after { content: " · working ▸"; color: var(--primary-text) }
+[open] > summary .line small::after { content: " · working ▾" }
 
 .working {
   margin: 0.1rem 0 0.5rem 1.15rem;
@@ -80,5 +80,9 @@ summary .line small::after { content: " · sums ▸"; color: var(--primary-text)
 
 .ranking {
   :is(th, td) { padding-inline: 0.5rem }
+  :is(th, td) { height: 2.3rem; padding-block: 0 }
+  tr:has([aria-current="true"]) { --row-background: color-mix(in srgb, var(--spirit) 20%, var(--background)) }
   .row-link { max-width: 8.5rem; overflow: hidden; text-overflow: ellipsis }
 }
+
+.caveat { margin: auto 0 0; color: var(--muted-foreground); font-size: 0.85rem }

@@ -16,4 +16,12 @@
   h1 { margin: 0 auto 0 0.4rem; font-size: 1.3rem; white-space: nowrap }
 }
 
-.bench { grid-area: bench; display: flex; flex-direction: column; min-width: 0 }
+.bench { position: relative; grid-area: bench; display: flex; flex-direction: column; min-width: 0 }
+
+.help {
+  width: min(42rem, 100% - 2rem);
+  max-width: none;
+
+  h2 { outline: none }
+  .shortcuts { display: grid; grid-template-columns: repeat(auto-fill, minmax(16rem, 1fr)); column-gap: 2rem }
+}

@@ -138,12 +138,12 @@ view FloorLabel(basin: Int, floor: [Rect], obstacles: [Rect]) {
   live spot = clearing(floor, obstacles)
 
   level = @levels.get(basin) else return
-  has_depth = level > 0 and F64(@spot.room) / camera.pixel > 22.0
+  has_depth = level > 0 and F64(@spot.room) / camera.pixel > 28.0
 
   <Pinned class="compartment" class.wet={level > 0} at={@spot.at}>
     <text class="name" y={if has_depth { -8 } else { 0 }}>
       {letter(basin)}
     </text>
-    if has_depth { <text y="11">{depth(level)}</text> }
+    if has_depth { <text y="11">"{depth(level)} deep"</text> }
   </Pinned>
 }

@@ -92,14 +92,15 @@ view Caption(item: Item, detail: Str = "") {
   </Pinned>
 }
 
-// It's a quarter of the way along, since any overflow is marked in the middle.
+// It's near the wall's start, since any overflow is marked in the middle.
 pub view WallHeight(wall: Item) {
   Rect { x, y, width, depth } = wall.rect
 
   if F64(max(width, depth)) / camera.pixel < 90.0 { return }
 
   (middle_x, middle_y) = center(wall.rect)
-  at = if runs_east(wall) { (F64(x + width / 4), middle_y) } else { (middle_x, F64(y + depth / 4)) }
+  inset = 42.0 * camera.pixel
+  at = if runs_east(wall) { (F64(x) + inset, middle_y) } else { (middle_x, F64(y) + inset) }
 
   <Pinned class="wall-height" at={at} turn={if runs_east(wall) { 0 } else { -90 }}>
     <rect x="-24" y="-8" width="48" height="16" rx="8"/>

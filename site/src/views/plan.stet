@@ -10,7 +10,6 @@ import ../state/tools
 import ./handles { Refused, Selection, Sketch }
 import ./liquid { Floors, Overflow, Puddle, SpillLabels }
 import ./pieces { Block, Piece, Shadow, WallHeight }
-import ./toolbox { Toolbox }
 
 pub view Plan() {
   task follow_size {
@@ -20,7 +19,6 @@ pub view Plan() {
   }
 
   <div class="plan">
-    <Toolbox/>
     <svg
       id="plan"
       class.drawing={tools.tool is not none}

@@ -20,11 +20,14 @@ fn row_of(trial: Trial) -> Row {
 
 pub view Ranking() {
   live rows = scenario.survey.trials.map(trial => row_of(trial))
-  live columns = [
-    data_table.column("name", "Tank"),
-    data_table.column("margin", "If it fails"),
-    data_table.column("wall", "Raise to"),
-  ]
+  live raise_to: List<data_table.Column> = if @rows.any(row => row.margin < 0) {
+    [data_table.column("wall", "Raise to")]
+  } else {
+    []
+  }
+
+  live columns =
+    [data_table.column("name", "Tank"), data_table.column("margin", "If it fails")] + @raise_to
   live table = data_table.table(@rows, row => "{row.id}", @columns, is_paged: false)
 
   if @rows.is_empty() { return }

@@ -117,8 +117,10 @@ view Exit(bay: Bay, spill: Spill) {
     class="wall-label"
     class.beside={is_last and @needed is not none}
     x={wall.middle()}
-    y={y_of(max(top, in_cm(level))) - 10.0}
+    y={y_of(top) - 11.0}
   >
+    // The liquid may leave from an earlier bay, which is by then one pool with this one.
+    if bay.exit.from != bay.basin { "from {letter(bay.exit.from)}, " }
     {meters(bay.exit.height)}
   </text>
   <text class="bay-label" x={bay.span.middle()} y={ground + 14.0}>

@@ -5,8 +5,11 @@ import ../rules/examples { Example }
 import ../rules/yard { Yard }
 import ../state/document
 import ../state/files
+import ./help { Help }
 
 pub view TopBar() {
+  var shows_help = false
+
   <header class="top">
     <img src="/icon.svg" alt="" width="28" height="28"/>
     <h1>"Spill Wall Planner"</h1>
@@ -37,7 +40,11 @@ pub view TopBar() {
     >
       <Icon name={icons.folder_open}/><span class="wide-only">"Open a file"</span>
     </uploads.FileButton>
+    <button class="ghost" aria-label="How it works" on.click={@shows_help = true}>
+      <Icon name={icons.info}/><span class="wide-only">"How it works"</span>
+    </button>
     <YardMenu/>
+    if @shows_help { <Help on.close={@shows_help = false}/> }
   </header>
 }
 

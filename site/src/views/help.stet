@@ -1,0 +1,30 @@
+// How the page gets its answers, and what it leaves out.
+import widgets/dialog
+import widgets/shortcuts
+import ../state/commands
+
+pub view Help(on.close) {
+  <dialog.Dialog class="help" aria-label="How it works" on.close={on.close()}>
+    <h2 tabindex="-1" autofocus>"How it works"</h2>
+    <p>
+      "A bund is a low wall that catches a leak. Any ground that walls close off is a compartment, "
+      "and its room is the space up to its lowest wall, less the tanks, plinths and pumps in it."
+    </p>
+    <ol>
+      <li>"A tank splits at its base, and drains until it's level with the spill around it."</li>
+      <li>"Its compartment fills, and any excess goes over the lowest wall into the next."</li>
+      <li>"If two walls are equally low, the spill is taken to go the worse way."</li>
+      <li>
+        "Every tank is tried, one at a time. The worst loses the most, or has the least to spare."
+      </li>
+    </ol>
+    <p>
+      "The ground is taken to be level and sealed, and the walls to stay up. Nothing is allowed for "
+      "rain, firefighting water, foam or the surge from a sudden burst, and no code of practice is "
+      "checked. A real wall needs a margin above the height that's given here."
+    </p>
+    <h3>"Keys"</h3>
+    <shortcuts.Sheet commands={commands.commands}/>
+    <footer><button class="primary" on.click={on.close()}>"Close"</button></footer>
+  </dialog.Dialog>
+}
