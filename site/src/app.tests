@@ -44,3 +44,13 @@ test "the page fits a phone, and the plan stays put when something is selected" 
   select(tab, "East wall")
   expect not tab.overflows_horizontally(css("html")) and tab.bounding_box(css("#plan")).y == top
 }
+
+test "the arrows and the escape are drawn at the walls that are crossed" {
+  tab = open_at_rest()
+  marks =
+    [1, 2, 3].map(i => tab.attribute(css(".spout:nth-child({i} of .spout)"), "transform") else "")
+  expect marks.map(it => it.cut(')').0.replace("translate(", ""))
+    == ["610 400", "1110 400", "1510 400"]
+  expect marks.all(it => it.ends_with("rotate(0)"))
+  expect tab.texts(css("#plan .escaped")) == ["6,481 L out"]
+}

@@ -1,6 +1,6 @@
 import test_tabs { css }
 import ./driving {
-  choose_from_menu, drag, drawn, enter, open_at_rest, point, pull, select, verdict,
+  choose_from_menu, drag, drawn, enter, open_at_rest, pixel_of, point, pull, select, verdict,
 }
 
 with test_tabs
@@ -8,8 +8,10 @@ with test_tabs
 test "a yard is built from nothing, and then made safe" {
   tab = open_at_rest()
   choose_from_menu(tab, "Start an empty yard")
+  origin = pixel_of(tab, 0, 0)
   tab.click("Tank tool")
   drag(tab, (400, 300), (400, 300))
+  expect pixel_of(tab, 0, 0) == origin
   expect verdict(tab) == "Tank 1 would lose 12,566 L"
 
   // The floor is 6 × 4 m, so walls of 0.30 m hold 7,200 L, less one for rounding.

@@ -20,8 +20,8 @@
   align-items: end;
   gap: 0.35rem 0.5rem;
 
-  label { flex: 0 1 6rem; min-width: 0; gap: 0.1rem; color: var(--muted-foreground); font-size: 0.8rem; white-space: nowrap }
-  label.name { flex-basis: 11rem }
+  label { flex: 0 0 5rem; min-width: 0; gap: 0.1rem; color: var(--muted-foreground); font-size: 0.8rem; white-space: nowrap }
+  label.name { flex: 0 1 12rem }
   input { width: 100%; min-width: 0; padding-inline: 0.5rem 0.2rem; color: var(--foreground) }
   .buttons { display: flex; margin-left: auto }
 }

@@ -12,6 +12,8 @@
 }
 
 .ledger {
+  container-type: inline-size;
+
   .in-tank, [data-tone="in-tank"] { --tone: light-dark(#6b3a1e, #b9774a) }
   .held, [data-tone="held"] { --tone: var(--spirit) }
   .lost, [data-tone="lost"] { --tone: var(--escape) }
@@ -37,6 +39,7 @@
   align-items: baseline;
   gap: 0.5rem;
   padding: 0.25rem 0;
+  white-space: nowrap;
 
   &::before { content: ""; width: 0.65rem; height: 0.65rem; border-radius: 2px; background: var(--tone) }
   small { color: var(--muted-foreground) }
@@ -47,6 +50,11 @@
 
 summary .line small::after { content: " · working ▸"; color: var(--primary-text) }
 [open] > summary .line small::after { content: " · working ▾" }
+
+@container (width < 22rem) {
+  summary .line small::after { content: " ▸" }
+  [open] > summary .line small::after { content: " ▾" }
+}
 
 .working {
   margin: 0.1rem 0 0.5rem 1.15rem;
@@ -82,7 +90,7 @@ summary .line small::after { content: " · working ▸"; color: var(--primary-te
   :is(th, td) { padding-inline: 0.5rem }
   :is(th, td) { height: 2.3rem; padding-block: 0 }
   tr:has([aria-current="true"]) { --row-background: color-mix(in srgb, var(--spirit) 20%, var(--background)) }
-  .row-link { max-width: 8.5rem; overflow: hidden; text-overflow: ellipsis }
+  .row-link { overflow-wrap: anywhere; white-space: normal }
 }
 
 .caveat { margin: auto 0 0; color: var(--muted-foreground); font-size: 0.85rem }

@@ -1,7 +1,7 @@
 /* The bar along the top, the drawings on the left and the findings on the right. */
 .app {
   display: grid;
-  grid-template: "top top" auto "bench findings" minmax(0, 1fr) / minmax(0, 1fr) 26rem;
+  grid-template: "top top" auto "bench findings" minmax(0, 1fr) / minmax(0, 1fr) clamp(22rem, 31vw, 26rem);
   height: 100dvh;
 }
 

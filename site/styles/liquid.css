@@ -29,16 +29,17 @@
 }
 
 #plan .escaped {
-  fill: light-dark(#9c1f10, #ffb0a4);
-
-  .name { font-size: 13px; font-weight: 700 }
+  rect { fill: #c8321f }
+  text { fill: #fff; font-size: 12px; font-weight: 700 }
 }
 
 .playback {
   display: flex;
   align-items: center;
   gap: 0.75rem;
-  padding: 0.5rem 1rem 0;
+  flex: none;
+  height: 3rem;
+  padding: 0.25rem 1rem 0;
   border-top: 1px solid var(--border);
 
   strong { overflow: hidden; text-overflow: ellipsis; white-space: nowrap }

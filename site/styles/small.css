@@ -1,16 +1,22 @@
-/* On a narrow screen the page scrolls, and the verdict comes first. */
+/*
+On a narrow screen the page scrolls. Whatever changes its height goes below the plan, so that the
+plan never moves under a finger.
+*/
 @media screen and (max-width: 60rem) {
   .app { display: flex; flex-direction: column; height: auto }
-  .top { order: -3; padding-inline: 0.75rem; gap: 0 }
-  .findings { display: contents; > * { margin: 0.75rem } }
-  .verdict, .findings > .alert { order: -2 }
-  .plan { flex: none; height: min(26rem, 80vw + 3rem) }
+  .bench, .findings { display: contents }
+  .findings > * { margin: 0.75rem }
 
-  /* The fields go below the plan, so that it doesn't move when they appear. */
-  .plan { order: -1 }
-  .toolbox { position: static; display: flex; order: -2; border-radius: 0; box-shadow: 0 -1px var(--border) }
+  .top { order: -5; gap: 0; padding-inline: 0.75rem }
+  .toolbox { order: -4; position: static; display: flex; border-radius: 0; box-shadow: none }
+  .plan { order: -3; flex: none; height: min(26rem, 75vw) }
+  .workbar { order: -2 }
+  .verdict, .findings > .alert { order: -1 }
+
   .toolbox button { flex: 1 }
-  .inspector { flex-wrap: wrap; padding-block: 0.3rem; label { flex: 1 1 5rem } .hint { flex-basis: 100% } }
+  .inspector { flex-wrap: wrap; padding-block: 0.3rem }
+  .inspector label, .inspector label.name { flex-grow: 1 }
+  .inspector .hint { flex-basis: 100% }
 }
 
 @media screen and (max-width: 30rem) {
@@ -20,8 +26,9 @@
 
 @media print {
   .app { display: block; height: auto }
-  .top button, .workbar, .toolbox, .plan button, .playback, .verdict button, .selection, .handle { display: none }
-  .plan { height: 9cm }
+  .top button, .workbar, .toolbox, .plan button, .playback, .scale-bar, .verdict button, .selection, .handle { display: none }
+  .plan { flex: none; height: 9cm }
+  .section svg { max-width: 100% }
   .findings { overflow: visible; border: 0; > * { break-inside: avoid } }
   .plan, .verdict, .ledger { print-color-adjust: exact }
 }

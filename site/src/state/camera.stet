@@ -18,18 +18,21 @@ var is_fitted = true
 // How many centimeters one pixel covers, for labels that stay the same size on the screen.
 pub live pixel = 1.0 / @placement.scale
 
+pub live is_narrow = @size.0 < 700.0
+
 pub fn resize(width: F64, height: F64) {
   if (width, height) == @size { return }
   @size = (width, height)
   if @is_fitted { fit() }
 }
 
-// The margin leaves room for the walls' labels and for whatever escapes.
+// The margin leaves room for the tools, the walls' labels and whatever escapes.
 pub fn fit() {
   extent = document.yard.extent() else blank_extent
   (width, height) = @size
   (across, down) = (F64(max(extent.width, 600)), F64(max(extent.depth, 400)))
-  scale = min(width * 0.76 / across, height * 0.76 / down).clamp(min_scale, max_scale)
+  sides = if width < 500.0 { 84.0 } else { width * 0.1 + 130.0 }
+  scale = min((width - sides) / across, (height - 90.0) / down).clamp(min_scale, max_scale)
   x = width / 2.0 - (F64(extent.x) + F64(extent.width) / 2.0) * scale
   y = height / 2.0 - (F64(extent.y) + F64(extent.depth) / 2.0) * scale
   (@placement, @is_fitted) = (Placement { x, y, scale }, true)

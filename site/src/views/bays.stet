@@ -7,7 +7,7 @@ import ../rules/yard { Yard }
 
 pub const wall_width = 10.0
 
-const least_width = 96.0
+const least_width = 68.0
 
 pub data Span { left: F64, width: F64 }
 

@@ -1,6 +1,7 @@
 // The spill, as it's drawn on the plan.
 import ../rules/basin { microns_per_cm }
-import ../rules/network { outside }
+import ../rules/item { site }
+import ../rules/network { Crossing, outside }
 import ../rules/rect { Rect }
 import ../state/camera
 import ../state/document
@@ -22,11 +23,13 @@ live levels = scenario.spill?.levels else List.filled(@floors.size, 0)
 live crossings = scenario.spill?.crossings else []
 live escaped = scenario.spill?.escaped else 0
 
+live middle = center(document.yard.extent() else site)
+
+fn spout_of(crossing: Crossing) -> Spout { spout(@terrain.lips(crossing), @middle) }
+
 // Where the liquid comes into a basin: over a wall, or out of the tank.
 fn inlet(basin: Int) -> Spout? {
-  if @crossings.first_where(it => it.to == basin) is some(crossing) {
-    return spout(@terrain.lips(crossing))
-  }
+  if @crossings.first_where(it => it.to == basin) is some(crossing) { return spout_of(crossing) }
 
   trial = try scenario.trial
   if trial.leak.basin == basin { Spout { at: center(trial.tank.rect), turn: 90 } } else { none }
@@ -86,7 +89,7 @@ live puddle_radius = {
     0.0
   }
 
-  least + (30.0 + min(F64(@escaped).sqrt(), 70.0)) * camera.pixel
+  least + 50.0 + min(F64(@escaped).sqrt() * 2.0, 170.0)
 }
 
 pub view Puddle() {
@@ -108,7 +111,7 @@ pub view SpillLabels() {
     <FloorLabel basin={basin} floor={@floors[basin]} obstacles={@obstacles}/>
   }
   for crossing in @crossings key crossing.to {
-    Spout { at, turn } = spout(@terrain.lips(crossing))
+    Spout { at, turn } = spout_of(crossing)
     <Pinned class="spout" class.escaping={crossing.to == outside} at={at} turn={turn}>
       <title>
         "From {letter(crossing.from)} to {if crossing.to == outside { "the outside" } else { letter(crossing.to) }}"
@@ -117,28 +120,34 @@ pub view SpillLabels() {
       <path d="M-7 0H6M1-6 7 0 1 6"/>
     </Pinned>
   }
-  if @escaped > 0 and inlet(outside) is some(Spout { at, turn }) {
-    (angle, reach) = (F64(turn).to_radians(), @puddle_radius * 0.5 + 10.0 * camera.pixel)
-    <Pinned
-      class="escaped"
-      at={
-        (
-          at.0 + angle.cos() * max(reach, 52.0 * camera.pixel),
-          at.1 + angle.sin() * max(reach, 34.0 * camera.pixel),
-        )
-      }
-    >
-      <text class="name" y="-7">{liters(@escaped)}</text>
-      <text y="8">"escaped"</text>
-    </Pinned>
-  }
+  if @escaped > 0 and inlet(outside) is some(exit) { <EscapeLabel exit={exit}/> }
+}
+
+// On a narrow plan there's only room for it along the wall.
+view EscapeLabel(exit: Spout) {
+  text = "{liters(@escaped)} out"
+  width = F64(text.size) * 6.4 + 12.0
+  is_sideways = exit.turn % 180 == 0
+  is_turned = is_sideways and camera.is_narrow
+  gap = (if is_sideways and not is_turned { width / 2.0 + 16.0 } else { 27.0 }) * camera.pixel
+  reach = if @crossings.is_empty() { @puddle_radius * 0.8 } else { gap }
+  angle = F64(exit.turn).to_radians()
+
+  <Pinned
+    class="escaped"
+    at={(exit.at.0 + angle.cos() * reach, exit.at.1 + angle.sin() * reach)}
+    turn={if is_turned { -90 } else { 0 }}
+  >
+    <rect x={-width / 2.0} y="-10" width={width} height="20" rx="10"/>
+    <text>{text}</text>
+  </Pinned>
 }
 
 view FloorLabel(basin: Int, floor: [Rect], obstacles: [Rect]) {
   live spot = clearing(floor, obstacles)
 
   level = @levels.get(basin) else return
-  has_depth = level > 0 and F64(@spot.room) / camera.pixel > 28.0
+  has_depth = level > 0 and F64(@spot.room) / camera.pixel > 36.0
 
   <Pinned class="compartment" class.wet={level > 0} at={@spot.at}>
     <text class="name" y={if has_depth { -8 } else { 0 }}>

@@ -80,7 +80,7 @@ view TankTop(tank: Item) {
 view Caption(item: Item, detail: Str = "") {
   pixels = F64(item.rect.width) / camera.pixel
 
-  if pixels < 5.4 * F64(item.name.char_count()) + 4.0 { return }
+  if pixels < 5.6 * F64(item.name.char_count()) + 6.0 { return }
 
   has_detail = not detail.is_empty() and pixels > 64.0
 

@@ -21,6 +21,7 @@ pub view Plan() {
   <div class="plan">
     <svg
       id="plan"
+      viewBox="0 0 {camera.size.0} {camera.size.1}"
       class.drawing={tools.tool is not none}
       role="group"
       aria-label="Yard plan"

@@ -26,9 +26,11 @@ pub view Ranking() {
     []
   }
 
-  live columns =
-    [data_table.column("name", "Tank"), data_table.column("margin", "If it fails")] + @raise_to
-  live table = data_table.table(@rows, row => "{row.id}", @columns, is_paged: false)
+  live columns = [
+    data_table.column("name", "Tank", cell_class: "wrap"),
+    data_table.column("margin", "If it fails"),
+  ] + @raise_to
+  live table = data_table.table(@rows, row => "{row.id}", @columns)
 
   if @rows.is_empty() { return }
   <section class="ranking">
@@ -49,6 +51,7 @@ pub view Ranking() {
         }
       }
     </data_table.Table>
+    if @table.page_count > 1 { <data_table.Footer table={@table}/> }
   </section>
 }
 

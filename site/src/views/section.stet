@@ -10,8 +10,8 @@ import ./bays { Bay, Figure, Span, bays, wall_width }
 
 const height = 164.0
 const ground = 138.0
-const left_margin = 34.0
-const outside_width = 112.0
+const left_margin = 20.0
+const outside_width = 104.0
 
 live space = Span { left: left_margin, width: camera.size.0 - left_margin - outside_width }
 
@@ -39,7 +39,13 @@ pub view Section() {
   <div class="section">
     if scenario.spill is some(spill) and @route.last() is some(last) {
       width = max(last.span.right() + wall_width + outside_width, camera.size.0).floor()
-      <svg width={width} height={height} role="img" aria-label="The spill's route, from the side">
+      <svg
+        viewBox="0 0 {width} {height}"
+        width={width}
+        height={height}
+        role="img"
+        aria-label="The spill's route, from the side"
+      >
         <Column
           class="back-wall"
           span={Span { left: left_margin - wall_width, width: wall_width }}
@@ -124,7 +130,8 @@ view Exit(bay: Bay, spill: Spill) {
     {meters(bay.exit.height)}
   </text>
   <text class="bay-label" x={bay.span.middle()} y={ground + 14.0}>
-    "{letter(bay.basin)} · {if level > 0 { "{depth(level)} deep" } else { "dry" }}"
+    "{letter(bay.basin)} · {if level > 0 { depth(level) } else { "dry" }}"
+    if level > 0 and bay.span.width > 100.0 { " deep" }
   </text>
 }
 

@@ -43,10 +43,12 @@ fn gap(rect: Rect, x: Int, y: Int) -> Int {
 // Where to mark an overflow, and its direction in degrees clockwise from east.
 pub data Spout { at: (F64, F64), turn: Int }
 
-// It's as near as it can be to the middle of the side that most of the liquid goes over.
-pub fn spout(lips: [Lip]) -> Spout {
-  main = lips.max_by(lip => lips.filter(it => it.direction == lip.direction).sum(length))
-    else panic("a crossing has no lip")
+// It's as near as it can be to the middle of the side that most of the liquid goes over. Of equal
+// sides it takes the one that faces away from the middle of the yard, where there's room to draw.
+pub fn spout(lips: [Lip], middle: (F64, F64)) -> Spout {
+  main = lips.max_by(
+    lip => (lips.filter(it => it.direction == lip.direction).sum(length), outward(lip, middle))
+  ) else panic("a crossing has no lip")
   side = lips.filter(it => it.direction == main.direction).map(it => it.rect)
   (x, y) = center(rect.around(side) else main.rect)
   nearest = side.min_by(it => gap(it, x.to_int_clamped(), y.to_int_clamped())) else main.rect
@@ -62,6 +64,11 @@ pub fn spout(lips: [Lip]) -> Spout {
 
 fn length(lip: Lip) -> Int {
   if lip.direction.0 == 0 { lip.rect.width } else { lip.rect.depth }
+}
+
+fn outward(lip: Lip, middle: (F64, F64)) -> Int {
+  (x, y) = center(lip.rect)
+  ((x - middle.0) * F64(lip.direction.0) + (y - middle.1) * F64(lip.direction.1)).to_int_clamped()
 }
 
 table turn_of(east: Int, south: Int) -> Int {
