@@ -43,6 +43,8 @@ test "the page fits a phone, and the plan stays put when something is selected" 
   top = tab.bounding_box(css("#plan")).y
   select(tab, "East wall")
   expect not tab.overflows_horizontally(css("html")) and tab.bounding_box(css("#plan")).y == top
+  expect tab.bounding_box(css(".ranking table")).width
+    <= tab.bounding_box(css(".ranking")).width + 1.0
 }
 
 test "the arrows and the escape are drawn at the walls that are crossed" {

@@ -87,8 +87,7 @@ summary .line small::after { content: " · working ▸"; color: var(--primary-te
 }
 
 .ranking {
-  :is(th, td) { padding-inline: 0.5rem }
-  :is(th, td) { height: 2.3rem; padding-block: 0 }
+  :is(th, td) { height: 2.3rem; min-width: 0; padding: 0 0.5rem }
   tr:has([aria-current="true"]) { --row-background: color-mix(in srgb, var(--spirit) 20%, var(--background)) }
   .row-link { overflow-wrap: anywhere; white-space: normal }
 }

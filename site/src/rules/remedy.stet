@@ -2,6 +2,7 @@
 import ./item { Item, max_height }
 import ./layout { Layout }
 import ./network { Network, outside }
+import ./rect
 import ./reserves { reserves }
 import ./spill { Leak, pour }
 import ./survey { Survey, Trial }
@@ -19,12 +20,30 @@ data Rebuild { layout: Layout, walls: List<Item>, outer: List<Int>, work: Work, 
 // It's none if the tank is empty or has no bund around it, or if no wall could be high enough.
 pub fn remedy(yard: Yard, survey: Survey, trial: Trial) -> Remedy? {
   if trial.leak.basin == outside or trial.leak.liters == 0 { return none }
-  (layout, walls) = (survey.layout, yard.all(:wall))
-  bund = bund_around(survey.terrain.network, trial.leak.basin)
+
+  // The leak is run a dozen times, so leave out the rest of a large site.
+  nearby = neighborhood(yard, survey, trial.leak.basin)
+  (layout, walls) = (Layout(nearby), nearby.all(:wall))
+  leak = Leak { ..trial.leak, basin: layout.basin_of(trial.tank) }
+  bund = bund_around(Terrain(layout, walls).network, leak.basin)
   outer = layout.outer_walls(walls, bund).map(wall => wall.id)
   work: Work = if trial.spill.escaped > 0 { :raise } else { :cut_down }
-  height = try Rebuild { layout, walls, outer, work, leak: trial.leak }.least_height()
-  Remedy { height, walls: outer }
+  Remedy { height: try Rebuild { layout, walls, outer, work, leak }.least_height(), walls: outer }
+}
+
+// A compartment's bund, with everything that's in it or joined to it.
+fn neighborhood(yard: Yard, survey: Survey, basin: Int) -> Yard {
+  cells = bund_around(survey.terrain.network, basin).flat_map(it => survey.layout.floors[it])
+  var covered = cells.map(cell => survey.layout.grid.rect_of(cell)), found = List<Item>()
+  loop {
+    extent = rect.around(covered) else panic("a compartment has no floor")
+    touching = yard.items.filter(item => item.rect.touches(extent))
+    if touching.size == found.size { break }
+    found = touching
+    covered = found.map(item => item.rect)
+  }
+
+  Yard.of(found) catch _ { panic("part of a yard can't be built") }
 }
 
 // The compartments that share walls with this one, directly or through others.

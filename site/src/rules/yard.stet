@@ -9,6 +9,7 @@ pub type Refusal = flawed(Item, Flaw) | clash(Item, Item)
 // are ever in the same place.
 pub type Yard { pub readonly items: List<Item> }
   claim every item in @items { item.flaw() is none }
+  // allow(slow-guard): a yard has a few hundred items at most, and is the person's own.
   claim every later in 0..@items.size {
     every earlier in 0..later { can_coexist(@items[earlier], @items[later]) }
   }

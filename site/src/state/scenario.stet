@@ -16,11 +16,16 @@ pub var progress = finished
 pub live survey = Survey(document.yard)
 pub live worst = @survey.trials.first()
 pub live trial: Trial? = @survey.trials.first_where(it => it.tank.id == @picked) else @worst
-pub live remedy_for_worst: Remedy? = if @worst is some(it) { remedy_for(it) } else { none }
 pub live is_leaking = @progress < finished
 pub live spill = @trial.map(it => @survey.partway(it, @progress))
 
-pub fn remedy_for(trial: Trial) -> Remedy? { remedy(document.yard, @survey, trial) }
+// Only the worst tank and those that aren't held have their walls worked out.
+live remedies = Map.of(
+  @survey.trials.filter(it => it.spill.escaped > 0 or it.tank.id == @worst?.tank.id),
+  it => (it.tank.id, remedy(document.yard, @survey, it)),
+)
+
+pub fn remedy_for(trial: Trial) -> Remedy? { @remedies.get(trial.tank.id) else none }
 
 pub fn pick(id: Int?) {
   @picked = id

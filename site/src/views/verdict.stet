@@ -38,7 +38,7 @@ view Escape(worst: Trial) {
   <p>
     if worst.spill.crossings.last() is some(exit) {
       "It's the worst case, and gets out over the {meters(exit.height)} wall of compartment {letter(exit.from)}. "
-      if scenario.remedy_for_worst is some(remedy) {
+      if scenario.remedy_for(worst) is some(remedy) {
         "Raising {low_walls(remedy)} to "
         <strong>{meters(remedy.height)}</strong>
         " would contain it."
@@ -61,7 +61,7 @@ fn low_walls(remedy: Remedy) -> Text {
 view Held(worst: Trial) {
   <h2>"The walls hold every tank"</h2>
   <p>
-    if scenario.remedy_for_worst is some(remedy) {
+    if scenario.remedy_for(worst) is some(remedy) {
       "The worst case is {worst.tank.name}, with {liters(worst.spare)} to spare. Its outer walls need be no higher than "
       <strong>{meters(remedy.height)}</strong> " to contain it."
     } else {
@@ -77,7 +77,7 @@ fn raise_walls(remedy: Remedy) {
 
 view Actions(worst: Trial) {
   <div class="row">
-    if worst.spill.escaped > 0 and scenario.remedy_for_worst is some(remedy) {
+    if worst.spill.escaped > 0 and scenario.remedy_for(worst) is some(remedy) {
       <button class="primary" on.click={raise_walls(remedy)}>
         "Raise {remedy.low_walls(document.yard).size.with_noun("wall", "walls")} to {meters(remedy.height)}"
       </button>
