@@ -104,3 +104,16 @@ test "the section draws each level against the walls, to one scale" {
   expect boxes.map(it => (it.height / boxes[0].height * 55.0).round())
     == [55.0, 55.0, 34.0, 55.0, 40.0]
 }
+
+test "the bar, the tank's gauge and the covered plinths match the ledger" {
+  tab = open_at_rest()
+  widths = tab.bounding_boxes(css(".shares i")).map(it => it.width)
+  whole = tab.bounding_box(css(".shares")).width
+  expect widths.map(it => (it / whole * 100.0).round()) == [6.0, 35.0, 28.0, 19.0, 11.0]
+
+  // There's 0.40 m left in a tank of 7 m.
+  expect tab.attribute(css(".gauge"), "stroke-dasharray") == "5 100"
+  expect tab.count(css("rect.film")) == 2
+  tab.click("Fail Feints")
+  expect tab.count(css("rect.film")) == 0 and tab.attribute(css(".pool"), "data-basin") == "B"
+}

@@ -82,3 +82,17 @@ test "a touch that's canceled, or that turns into a pinch, moves nothing" {
   tab.finger_up()
   expect drawn(tab, "Low wines") == low_wines and pixel_of(tab, 800, 180) != (x, y)
 }
+
+test "the arrows can't slide a joined wall out of its corner" {
+  tab = open_at_rest()
+  select(tab, "East wall")
+  for key in ["down", "down", "down", "right"] { tab.press(key) }
+  expect drawn(tab, "East wall") == [1510, -20, 20, 840]
+}
+
+test "holding an arrow against a wall complains once" {
+  tab = open_at_rest()
+  select(tab, "Vat 1 plinth")
+  for _ in 0..7 { tab.press("left") }
+  expect drawn(tab, "Spirit vat 1") == [20, 50, 340, 340] and tab.count(css(".toast")) == 1
+}

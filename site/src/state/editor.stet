@@ -1,12 +1,15 @@
 // The item that's selected, and the changes that can be made to it.
 import widgets/toasts
+import ../rules/dragging { dragged }
 import ../rules/item { Item }
 import ../rules/measure { Measure, with_measure }
-import ../rules/moving { moved, replaced }
+import ../rules/moving { replaced }
 import ../rules/yard { Refusal, Yard }
 import ../words { explain }
 import ./document
 import ./scenario
+
+const warning_time = 5s
 
 var selected_id: Int? = none
 
@@ -20,7 +23,15 @@ pub fn choose(item: Item) {
   if item.kind == :tank { scenario.pick(item.id) }
 }
 
-pub fn refuse(refusal: Refusal) { toasts.show(explain(refusal), kind: :warning) }
+pub fn refuse(refusal: Refusal) { warn(explain(refusal)) }
+
+// A key that's held down would otherwise bury the page in copies of one message.
+action warn(message: Text) {
+  skip if running for message
+
+  toasts.show(message, kind: :warning, duration: warning_time)
+  await sleep(warning_time)
+}
 
 fn change_item(id: Int, change: fn(Yard, Item) -> Yard fails Refusal) {
   item = document.saved.find(id) else return
@@ -42,7 +53,7 @@ pub fn rename(id: Int, name: Str) {
 }
 
 pub fn nudge(id: Int, dx: Int, dy: Int) {
-  change_item(id, (yard, item) => moved(yard, item, dx, dy))
+  change_item(id, (yard, item) => dragged(yard, item, :whole, (dx, dy)))
 }
 
 pub fn remove(id: Int) {

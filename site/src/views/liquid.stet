@@ -64,7 +64,7 @@ view Floor(basin: Int, floor: [Rect]) {
   }
 }
 
-// The liquid that's on top of something: a wall that it's crossing, or anything that it covers.
+// The liquid that's on top of something: a wall that it's crossing, or a wall or plinth it covers.
 pub view Overflow() {
   <path class="film" d={path_of(@terrain.covered(@levels))}/>
   for plinth in document.yard.all(:plinth) {
