@@ -5,16 +5,23 @@ import ./rect { Rect }
 
 pub type Refusal = flawed(Item, Flaw) | clash(Item, Item)
 
-// Every edit goes through `Yard.of`, and a saved yard is checked as it's read, so no two things
-// are ever in the same place.
+// Every edit and every saved yard goes through `Yard.of`, so no two things are ever in one place.
 pub type Yard { pub readonly items: List<Item> }
   claim every item in @items { item.flaw() is none }
-  // allow(slow-guard): a yard has a few hundred items at most, and is the person's own.
   claim every later in 0..@items.size {
     every earlier in 0..later { can_coexist(@items[earlier], @items[later]) }
   }
 
-pub Yard is Json
+pub data SavedYard { items: List<Item> }
+SavedYard is Json
+
+pub Yard is StandIn {
+  fn stand_in(self) -> SavedYard { SavedYard { items: @items } }
+
+  fn from_stand_in(take saved: SavedYard) -> Yard? {
+    Yard.of(saved.items) catch _ { return none }
+  }
+}
 
 fn can_coexist(a: Item, b: Item) -> Bool { a.id != b.id and not a.clashes_with(b) }
 

@@ -46,3 +46,10 @@ test "sizes that couldn't be built are refused" {
   expect yard_of([tank(0, 0, Int.max_value(), 100)]) fails Refusal.flawed(_, :off_site)
   expect yard_of([block(:tank, 0, 0, 100, 90, 100)]) fails Refusal.flawed(_, :not_round)
 }
+
+test "a saved yard reads back, unless two of its items have one id" {
+  yard = yard_of([tank(0, 0, 200, 300), tank(200, 0, 200, 300)])
+  text = json.encode(yard)
+  expect json.try_decode<Yard>(text) == yard
+  expect json.try_decode<Yard>(text.replace(`"id":2`, `"id":1`)) is none
+}
