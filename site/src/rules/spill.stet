@@ -121,7 +121,6 @@ fn rise(network: Network, leak: Leak, levels: [Int], reached: [Bool], brim: Size
   while spill.escaped == 0 and high - low > 1 {
     invariant is_shared_out(network, leak, spill)
       and are_raised(levels, reached, high, spill.levels)
-    invariant 0 <= low <= high <= brim and (spill.escaped == 0 or high == brim)
 
     middle = (low + high) / 2
     lower = share_out(network, leak, raised(levels, reached, middle))

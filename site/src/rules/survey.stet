@@ -23,7 +23,8 @@ pub type Survey {
 }
 
 spec fn is_sound(terrain: Terrain, trial: Trial) -> Bool {
-  accounts_for(trial.spill, trial.tank.contents())
+  trial.leak.liters == trial.tank.contents()
+    and accounts_for(trial.spill, trial.leak.liters)
     and has_room(terrain.network, trial.spill)
     and is_at_rest(terrain.network, trial.spill.levels)
     and is_drained(trial.leak, trial.spill)
