@@ -117,3 +117,27 @@ test "the bar, the tank's gauge and the covered plinths match the ledger" {
   tab.click("Fail Feints")
   expect tab.count(css("rect.film")) == 0 and tab.attribute(css(".pool"), "data-basin") == "B"
 }
+
+test "a covered divider is drawn under the liquid, and counted in the working" {
+  tab = open_at_rest()
+  expect tab.attribute(css("path.film"), "d") == ""
+  tab.click("Raise 1 wall to 0.59 m")
+  expect tab.attribute(css("path.film"), "d") == "M1100 0h20v800h-20z"
+  tab.click(css("details:nth-of-type(2) summary"))
+  expect tab.texts(css("details[open] li")) == [
+    "38.40 m² of floor × 0.59 m 22,656 L",
+    "Above covered walls +64 L",
+    "Low wines −3,133 L",
+    "Feints −2,451 L",
+    "Room up to 0.59 m 17,136 L",
+  ]
+}
+
+test "the section stands a tank on its plinth, and draws the needed wall to scale" {
+  tab = open_at_rest()
+  ground = tab.bounding_box(css(".section .earth")).y
+  per_cm = tab.bounding_boxes(css(".section .wall"))[0].height / 70.0
+  contents = tab.bounding_box(css(".section .contents"))
+  edges = [contents.y + contents.height, contents.y, tab.bounding_box(css(".section .extension")).y]
+  expect edges.map(y => ((ground - y) / per_cm).round()) == [30.0, 70.0, 59.0]
+}

@@ -96,3 +96,15 @@ test "holding an arrow against a wall complains once" {
   for _ in 0..7 { tab.press("left") }
   expect drawn(tab, "Spirit vat 1") == [20, 50, 340, 340] and tab.count(css(".toast")) == 1
 }
+
+test "dragging the ground pans, and clicking it clears the selection" {
+  tab = open_at_rest()
+  select(tab, "Feints")
+  before = pixel_of(tab, 0, 0)
+  drag(tab, (1300, 400), (1200, 400))
+  expect pixel_of(tab, 0, 0).0 < before.0 and tab.value("Name") == "Feints"
+  tab.click("Show all")
+  expect pixel_of(tab, 0, 0) == before
+  drag(tab, (1300, 400), (1300, 400))
+  expect tab.count(css(".inspector")) == 0 and tab.is_disabled("Undo")
+}

@@ -39,3 +39,11 @@ test "only the low outer walls of the tank's own bund are raised" {
   fix = remedy(yard, survey, survey.trials[0]) else panic("no remedy")
   expect fix.applied_to(yard).map(it => it.height) == [90, 40, 40, 40, 10, 15, 15, 15, 15, 300]
 }
+
+test "a low wall isn't raised if a high one stands right behind it" {
+  yard =
+    yard_of(bund(0, 0, 600, 400, 20) + [block(:wall, 620, -20, 20, 440, 90), tank(0, 0, 200, 300)])
+  survey = Survey(yard)
+  fix = remedy(yard, survey, survey.trials[0]) else panic("no remedy")
+  expect fix.low_walls(yard).map(wall => wall.id) == [1, 2, 3]
+}
