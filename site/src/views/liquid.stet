@@ -84,7 +84,7 @@ pub view Overflow() {
 // Its size only hints at the amount, since nothing is known about the ground outside.
 live puddle_radius = {
   least = if scenario.trial is some(it) and it.leak.basin == outside {
-    F64(it.tank.rect.width) * 0.8
+    F64(it.tank.rect.width) * 0.5
   } else {
     0.0
   }

@@ -46,7 +46,7 @@ view Escape(worst: Trial) {
         "No wall that can be built here would contain it, so it needs a bigger bund."
       }
     } else {
-      "It's the worst case, since no walls close it in. Draw a bund around it, or close the gap in the one it has."
+      "It's the worst case, and no walls close it in. Draw a bund around it, or close the gap in the one it has."
     }
   </p>
 }
