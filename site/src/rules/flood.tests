@@ -1,0 +1,159 @@
+// A plain model of a leak, worked out square by square and centimeter by centimeter. All that it
+// shares with the page is a tank's area and contents.
+import ./item { Item }
+import ./rect { Rect }
+import ./yard { Yard }
+import ./yards { square, squares }
+
+// The squares are in reading order, with a border of open ground.
+const side = squares + 2
+const unreached = 9_999
+
+// `tops` has the height of wall on each square, and `bays` has its compartment if it's open. The
+// outside is 0. `rims` has, for each compartment, how deep it has to be to reach each square.
+pub data Ground { yard: Yard, tops: List<Int>, bays: List<Int?>, rims: List<List<Int>> }
+
+fn square_at(x: Int, y: Int) -> Int { (y / square + 1) * side + x / square + 1 }
+
+fn beside(at: Int) -> List<Int> {
+  var found = List<Int>()
+  for (x, y) in [(1, 0), (-1, 0), (0, 1), (0, -1)] {
+    if 0 <= at % side + x < side and 0 <= at / side + y < side { found.push(at + y * side + x) }
+  }
+
+  found
+}
+
+pub fn Ground.new(yard: Yard) -> Ground {
+  var tops = List.filled(side * side, 0)
+  for wall in yard.items.filter(it => it.kind == :wall) {
+    Rect { x, y, width, depth } = wall.rect
+    for south in y..y + depth by square {
+      for east in x..x + width by square {
+        tops[square_at(east, south)] = max(tops[square_at(east, south)], wall.height)
+      }
+    }
+  }
+
+  var bays: List<Int?> = List.filled(tops.size, none), rims = List<List<Int>>()
+  for start in 0..tops.size {
+    if tops[start] > 0 or bays[start] is not none { continue }
+    rim = rims_from(tops, start)
+    for at in 0..tops.size {
+      if rim[at] == 0 { bays[at] = rims.size }
+    }
+
+    rims.push(rim)
+  }
+
+  Ground { yard, tops, bays, rims }
+}
+
+// Liquid goes along the tops of walls, and stops where it drops onto another floor.
+fn rims_from(tops: [Int], start: Int) -> List<Int> {
+  var rim = List.filled(tops.size, unreached), waiting = Deque<Int>()
+  rim[start] = 0
+  waiting.push_back(start)
+  while waiting.pop_front() is some(at) {
+    for next in beside(at) {
+      if max(rim[at], tops[next]) >= rim[next] { continue }
+      rim[next] = max(rim[at], tops[next])
+      if rim[next] == 0 or tops[next] > 0 { waiting.push_back(next) }
+    }
+  }
+
+  rim
+}
+
+pub fn Ground.bay_of(self, item: Item) -> Int {
+  @bays[square_at(item.rect.x, item.rect.y)] else panic("it's on a wall")
+}
+
+// How far the liquid has to rise in one compartment to get straight into another.
+pub fn Ground.pass(self, from: Int, to: Int) -> Int {
+  var lowest = unreached
+  for at, bay in @bays {
+    if bay == to { lowest = min(lowest, @rims[from][at]) }
+  }
+
+  lowest
+}
+
+// Whether a single wall of this height has one compartment on each side of it.
+pub fn Ground.is_across(self, from: Int, to: Int, height: Int) -> Bool {
+  for at, top in @tops {
+    if top != height { continue }
+    for step in [1, -1, side, -side] {
+      if @bays[at - step] == from and @bays[at + step] == to { return true }
+    }
+  }
+
+  false
+}
+
+// In cm² × µm, of which a liter is ten million.
+fn Ground.submerged(self, item: Item, microns: Int) -> Int {
+  plinths = @yard.items.filter(it => it.kind == :plinth and it.rect.overlaps(item.rect))
+  base = if item.kind == :plinth { 0 } else { plinths.sum(it => it.height) }
+  item.area() * (microns - base * 10_000).clamp(0, item.height * 10_000)
+}
+
+// The whole liters that lie on a compartment's floor, around what stands there.
+pub fn Ground.on_floor(self, bay: Int, microns: Int) -> Int {
+  things = @yard.items.filter(it => it.kind != :wall and @bay_of(it) == bay)
+  floor = @bays.count(it => it == bay) * square * square
+  (floor * microns - things.sum(it => @submerged(it, microns))) / 10_000_000
+}
+
+pub fn Ground.in_tank(self, tank: Item, microns: Int) -> Int {
+  @submerged(tank, microns) / 10_000_000
+}
+
+// How deep the liquid is, in centimeters, in each compartment that it has got to.
+pub type Depths = Map<Int, Int>
+
+// The liters that lie on top of walls. A square takes ten for each centimeter.
+pub fn Ground.on_walls(self, depths: Depths) -> Int {
+  var liters = 0
+  for at, top in @tops {
+    var depth = top
+    for bay, level in depths {
+      if top > 0 and @rims[bay][at] < level { depth = level }
+    }
+
+    liters += 10 * (depth - top)
+  }
+
+  liters
+}
+
+pub fn Ground.stored(self, tank: Item, depths: Depths) -> Int {
+  @in_tank(tank, depths[@bay_of(tank)] * 10_000)
+    + depths.keys().sum(bay => @on_floor(bay, depths[bay] * 10_000))
+    + @on_walls(depths)
+}
+
+pub data Way { from: Int, to: Int, height: Int }
+
+// There are several if they tie.
+pub fn Ground.lowest_ways(self, depths: Depths) -> List<Way> {
+  var ways = List<Way>()
+  for from, _ in depths {
+    for to in 0..@rims.size {
+      if not depths.has(to) { ways.push(Way { from, to, height: @pass(from, to) }) }
+    }
+  }
+
+  lowest = ways.map(it => it.height).min()
+  ways.filter(it => it.height == lowest)
+}
+
+pub fn filled_to(depths: Depths, height: Int) -> Depths {
+  Map.of(depths.keys(), bay => (bay, max(depths[bay], height)))
+}
+
+pub fn with_dry(depths: Depths, bay: Int) -> Depths {
+  var more = copy depths
+  more[bay] = 0
+  more
+}

@@ -1,0 +1,82 @@
+// Compares each leak in a drawn yard with the model in flood.tests.
+import ./flood { Depths, Ground, Way, filled_to, with_dry }
+import ./item { Item }
+import ./survey { Survey, Trial }
+import ./yards { drawn_yard }
+
+// The depths at which this many liters come to rest. The trial's route only settles the ties.
+fn settled(ground: Ground, trial: Trial, liters: Int) -> Depths {
+  var depths = with_dry(Depths(), ground.bay_of(trial.tank))
+  for crossing in trial.route {
+    way = Way { from: crossing.from, to: crossing.to, height: crossing.height }
+    expect ground.lowest_ways(depths).has(way)
+    if ground.stored(trial.tank, filled_to(depths, way.height)) >= liters {
+      var depth = 0
+      while ground.stored(trial.tank, filled_to(depths, depth)) < liters { depth += 1 }
+      return filled_to(depths, depth)
+    }
+
+    depths = with_dry(filled_to(depths, way.height), way.to)
+  }
+
+  expect depths.has(0)
+  depths
+}
+
+fn capacity(ground: Ground, trial: Trial) -> Int {
+  ground.stored(trial.tank, settled(ground, trial, Int.max_value()))
+}
+
+test "each compartment is as deep as the model says" (seed: Int) {
+  yard = drawn_yard(seed)
+  ground = Ground(yard)
+  for trial in Survey(yard).trials {
+    depths = settled(ground, trial, trial.tank.contents())
+    expect trial.spill.levels.map(it => it.ceil_div(10_000))
+      == List.filled_by(ground.rims.size, bay => depths.get(bay) else 0)
+  }
+}
+
+test "a tank loses, or has to spare, just what the model says" (seed: Int) {
+  yard = drawn_yard(seed)
+  ground = Ground(yard)
+  for trial in Survey(yard).trials {
+    margin = capacity(ground, trial) - trial.tank.contents()
+    expect (trial.spill.escaped, trial.spare) == (max(0, -margin), max(0, margin))
+  }
+}
+
+// Tries every choice between equally low walls. If the only ways are along the tops of walls, which
+// of them is taken is left open.
+fn can_store_less(ground: Ground, tank: Item, depths: Depths, liters: Int) -> Bool {
+  if ground.stored(tank, depths) >= liters { return false }
+  if depths.has(0) { return true }
+  ways = ground.lowest_ways(depths)
+  filled = filled_to(depths, ways[0].height)
+  across = ways.filter(it => ground.is_across(it.from, it.to, it.height))
+  if not leads_out(ground, filled, ways[0].height) {
+    return can_store_less(ground, tank, with_dry(filled, ways[0].to), liters)
+  }
+
+  if across.is_empty() {
+    ways.all(way => can_store_less(ground, tank, with_dry(filled, way.to), liters))
+  } else {
+    across.any(way => can_store_less(ground, tank, with_dry(filled, way.to), liters))
+  }
+}
+
+// If nothing gets out at a height, all that's joined at it fills, whichever way is taken first.
+fn leads_out(ground: Ground, depths: Depths, height: Int) -> Bool {
+  if depths.has(0) { return true }
+  way = ground.lowest_ways(depths)[0]
+  way.height <= height and leads_out(ground, with_dry(depths, way.to), height)
+}
+
+test "no other way over an equally low wall would store less" (seed: Int) {
+  yard = drawn_yard(seed)
+  ground = Ground(yard)
+  for trial in Survey(yard).trials {
+    start = with_dry(Depths(), ground.bay_of(trial.tank))
+    expect not can_store_less(ground, trial.tank, start, capacity(ground, trial))
+  }
+}

@@ -1,0 +1,120 @@
+// Draws yards at random, on a grid of one-meter squares. Their bunds are often joined, nested or
+// crossed, and there are few wall heights, so that walls often tie.
+import random { Rng }
+import ./helpers { block, tank, yard_of }
+import ./item { Item }
+import ./rect { Rect }
+import ./survey { Survey, Trial }
+import ./yard { Yard }
+
+pub const square = 100
+
+// Everything stands within this many squares east and south of (0, 0).
+pub const squares = 22
+
+// Most walls are on these lines, so that they meet.
+const lines = [0, 4, 8, 12, 16, 20]
+
+pub fn drawn_yard(seed: Int) -> Yard {
+  var rng = random.new(seed), items = List<Item>()
+  if rng.chance(0.7) { items.extend(drawn_bund(edit rng, (0, 20), (0, 20))) }
+  if rng.chance(0.3) { items.extend(drawn_bund(edit rng, (4, 12), (8, 16))) }
+  for _ in 0..=rng.below(2) {
+    (xs, ys) = (drawn_span(edit rng), drawn_span(edit rng))
+    items.extend(drawn_bund(edit rng, xs, ys))
+  }
+
+  for _ in 0..rng.below(5) { items.push(drawn_divider(edit rng)) }
+  for _ in 0..30 {
+    things = drawn_things(edit rng)
+    is_clear = things.all(thing => not items.any(it => it.rect.overlaps(thing.rect)))
+    if is_clear { items.extend(things) }
+  }
+
+  rng.shuffle(edit items)
+  yard_of(items)
+}
+
+fn drawn_height(edit rng: Rng) -> Int { 10 + 10 * rng.below(6) }
+
+fn drawn_span(edit rng: Rng) -> (Int, Int) {
+  from = rng.below(lines.size - 1)
+  to = from + 1 + rng.below(lines.size - 1 - from)
+  if rng.chance(0.4) { (lines[from / 2], lines[5 - from / 2]) } else { (lines[from], lines[to]) }
+}
+
+// `at` is across the wall, and `span` is along it, with both ends included.
+fn wall(runs_east: Bool, at: Int, span: (Int, Int), thickness: Int, height: Int) -> Item {
+  (across, along, length) = (at * square, span.0 * square, (span.1 - span.0 + 1) * square)
+  if runs_east {
+    block(:wall, along, across, length, thickness * square, height)
+  } else {
+    block(:wall, across, along, thickness * square, length, height)
+  }
+}
+
+fn drawn_bund(edit rng: Rng, xs: (Int, Int), ys: (Int, Int)) -> List<Item> {
+  usual = drawn_height(edit rng)
+  var walls = List<Item>()
+  for (runs_east, at) in [(true, ys.0), (true, ys.1), (false, xs.0), (false, xs.1)] {
+    height = if rng.chance(0.6) { usual } else { drawn_height(edit rng) }
+    walls.push(wall(runs_east, at, if runs_east { xs } else { ys }, 1, height))
+  }
+
+  walls
+}
+
+// It may stop short, stick out of its bund, or stand back to back with another wall.
+fn drawn_divider(edit rng: Rng) -> Item {
+  at = if rng.chance(0.6) { lines[rng.below(lines.size)] } else { rng.below(squares - 1) }
+  span = if rng.chance(0.5) { (0, 20) } else { drawn_span(edit rng) }
+  wall(rng.chance(0.5), at, span, if rng.chance(0.2) { 2 } else { 1 }, drawn_height(edit rng))
+}
+
+// A tank or a pump, which may be on a plinth.
+fn drawn_things(edit rng: Rng) -> List<Item> {
+  (x, y) = (rng.below(squares - 3) * square, rng.below(squares - 3) * square)
+  size = [1, 2, 3, 3, 3][rng.below(5)] * square
+  load = if rng.chance(0.6) {
+    height = if rng.chance(0.1) { drawn_height(edit rng) } else { 100 + rng.below(2_900) }
+    Item {
+      ..tank(x, y, size, height),
+      percent_full: [100, 100, 100, 100, 90, 35, 1, 0][rng.below(8)],
+    }
+  } else {
+    block(:pump, x, y, size, square, drawn_height(edit rng))
+  }
+
+  if rng.chance(0.7) { return [load] }
+  [load, block(:plinth, x, y, size, size, drawn_height(edit rng) - 5)]
+}
+
+// The tests that use these yards would still pass if they were all empty.
+test "drawn yards have every kind of leak" {
+  var kinds = Map<Text, Int>()
+  for seed in 0..200 {
+    survey = Survey(drawn_yard(seed))
+    for trial in survey.trials {
+      for kind in kinds_of(survey, trial) { kinds.get_or_insert(kind, 0) += 1 }
+    }
+  }
+
+  expect kinds.size == 7 and kinds.all((_, count) => count >= 10)
+}
+
+fn kinds_of(survey: Survey, trial: Trial) -> List<Text> {
+  first = trial.spill.crossings.first() else return []
+  (basins, last) = (survey.layout.basins, trial.route[trial.route.size - 1])
+  walls = survey.terrain.network.sills.filter(it => it.a == first.from or it.b == first.from)
+  solids = basins[first.from].solids
+  kinds = [
+    ("is held after it overflows", trial.spill.escaped == 0),
+    ("crosses three walls", trial.spill.crossings.size >= 3),
+    ("first crosses a higher divider", first.height > last.height),
+    ("has a choice of walls", walls.count(it => it.height == first.height) > 1),
+    ("starts in an inner bund", walls.all(it => it.a != 0)),
+    ("starts on a plinth", trial.leak.tank.base > 0),
+    ("covers something", solids.any(it => it.top < first.height)),
+  ]
+  kinds.filter(it => it.1).map(it => Text(it.0))
+}
