@@ -4,6 +4,13 @@ import ./rect { Rect }
 
 // The cells are numbered in reading order, and those around the edge are always open ground.
 pub type Grid { xs: List<Int>, ys: List<Int> }
+  claim is_rising(@xs) and is_rising(@ys)
+
+spec fn is_rising(lines: [Int]) -> Bool {
+  every later in 0..lines.size {
+    every earlier in 0..later { lines[earlier] < lines[later] }
+  }
+}
 
 pub fn Grid.new(walls: [Rect]) -> Grid {
   rects = [site.grown(1)] + walls
@@ -14,6 +21,8 @@ pub fn Grid.new(walls: [Rect]) -> Grid {
 }
 
 fn in_order(lines: [Int]) -> List<Int> {
+  claim is_rising(result)
+
   var distinct = List<Int>()
   for line in lines.sorted() {
     if distinct.last() != line { distinct.push(line) }
@@ -26,15 +35,39 @@ fn Grid.columns(self) -> Int { @xs.size - 1 }
 
 pub fn Grid.cell_count(self) -> Int { @columns() * (@ys.size - 1) }
 
+// A point on a line belongs to the cell that's south or east of it.
+pub spec fn Grid.is_in(self, cell: Int, x: Int, y: Int) -> Bool {
+  columns = @xs.size - 1
+  if columns <= 0 or cell < 0 or cell / columns >= @ys.size - 1 { return false }
+  (column, row) = (cell % columns, cell / columns)
+  @xs[column] <= x < @xs[column + 1] and @ys[row] <= y < @ys[row + 1]
+}
+
+// No point is in two cells.
+pub proof fn cells_are_apart(grid: Grid, a: Int, b: Int, x: Int, y: Int) {
+  require grid.is_in(a, x, y) and grid.is_in(b, x, y)
+  claim a == b
+}
+
 pub fn Grid.rect_of(self, cell: Int) -> Rect {
+  claim every x: Int, y: Int {
+    if cell >= 0 {
+      @is_in(cell, x, y)
+        == (result.x <= x < result.x + result.width and result.y <= y < result.y + result.depth)
+    }
+  }
+
   (column, row) = (cell % @columns(), cell / @columns())
   (x, y) = (@xs[column], @ys[row])
   Rect { x, y, width: @xs[column + 1] - x, depth: @ys[row + 1] - y }
 }
 
-// A point on a line belongs to the cell that's south or east of it.
 pub fn Grid.cell_at(self, x: Int, y: Int) -> Int {
-  (line_before(@ys, y)) * @columns() + line_before(@xs, x)
+  claim @is_in(result, x, y)
+
+  (column, row) = (line_before(@xs, x), line_before(@ys, y))
+  if not (0 <= column < @columns() and 0 <= row < @ys.size - 1) { panic("it's off the site") }
+  row * @columns() + column
 }
 
 fn line_before(lines: [Int], position: Int) -> Int {
@@ -70,6 +103,17 @@ pub fn Grid.neighbors(self, cell: Int) -> [Int; 4] {
 // Marks every cell that can be reached from `start` without crossing one that's already marked,
 // and returns them.
 pub fn Grid.flood(self, start: Int, edit is_marked: List<Bool>) -> List<Int> {
+  claim is_marked.size == (old is_marked).size and result.has(start)
+  claim every cell in result {
+    0 <= cell < is_marked.size and (cell == start or not (old is_marked)[cell])
+  }
+
+  claim every cell in 0..is_marked.size {
+    is_marked[cell] == ((old is_marked)[cell] or result.has(cell))
+  }
+
+  claim every cell in result { result.count(it => it == cell) == 1 }
+
   var found: List<Int> = [start], next = 0
   is_marked[start] = true
   while next < found.size {

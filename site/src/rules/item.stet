@@ -47,6 +47,14 @@ pub fn Item.flaw(self) -> Flaw? {
 // The ground that it covers, in cm². A circle is rounded up, so that no part of a tank is left over
 // to count as storage. 355/113 is a little more than π.
 pub fn Item.area(self) -> Int {
+  claim if @kind != :tank { result == @rect.width * @rect.depth }
+
+  // π is a little less than 3.1415927.
+  claim if @kind == :tank and @rect.width == @rect.depth {
+    spec square = @rect.width * @rect.width
+    square * 31_415_927 <= result * 40_000_000 < square * 31_415_930 + 40_000_000
+  }
+
   if @kind == :tank { (@rect.area() * 355).ceil_div(4 * 113) } else { @rect.area() }
 }
 

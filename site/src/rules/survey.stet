@@ -1,6 +1,6 @@
 // Fails each tank in turn, and finds the worst.
 import ./item { Item }
-import ./layout { Layout, solid_of }
+import ./layout { Layout, is_solid_of, solid_of }
 import ./network { Crossing }
 import ./reserves { reserves }
 import ./spill { Leak, Spill, accounts_for, has_room, is_at_rest, is_drained, pour }
@@ -22,9 +22,15 @@ pub type Survey {
   pub readonly trials: List<Trial>,
 }
 
+// The leak is all that's in the tank, and comes from that tank, in the basin where it stands.
+pub spec fn is_leak_of(yard: Yard, layout: Layout, tank: Item, leak: Leak) -> Bool {
+  leak.liters == tank.contents()
+    and is_solid_of(yard, tank, leak.tank)
+    and layout.is_home(leak.basin, tank)
+}
+
 spec fn is_sound(terrain: Terrain, trial: Trial) -> Bool {
-  trial.leak.liters == trial.tank.contents()
-    and accounts_for(trial.spill, trial.leak.liters)
+  accounts_for(trial.spill, trial.leak.liters)
     and has_room(terrain.network, trial.spill)
     and is_at_rest(terrain.network, trial.spill.levels)
     and is_drained(trial.leak, trial.spill)
@@ -39,6 +45,8 @@ spec fn is_no_better(a: Trial, b: Trial) -> Bool {
 
 pub fn Survey.new(yard: Yard) -> Survey {
   claim is_permutation(result.trials.map(it => it.tank), yard.items.filter(it => it.kind == :tank))
+  claim result.layout.lists_everything(yard) and result.terrain.is_over(result.layout)
+  claim every trial in result.trials { is_leak_of(yard, result.layout, trial.tank, trial.leak) }
   claim every trial in result.trials { is_sound(result.terrain, trial) }
   claim every trial in result.trials { is_no_better(result.trials[0], trial) }
 
@@ -47,22 +55,21 @@ pub fn Survey.new(yard: Yard) -> Survey {
   ties = reserves(terrain.network)
   var trials = List<Trial>()
   for tank in yard.all(:tank) {
-    leak = Leak {
-      tank: solid_of(yard, tank),
-      basin: layout.basin_of(tank),
-      liters: tank.contents(),
-    }
-
-    trials.push(try_tank(terrain, ties, tank, leak))
+    trials.push(try_tank(terrain, ties, tank, leak_of(yard, layout, tank)))
   }
 
   trials.sort_by(trial => (-trial.spill.escaped, trial.leak.liters == 0, trial.spare))
   Survey { layout, terrain, reserves: ties, trials }
 }
 
+pub fn leak_of(yard: Yard, layout: Layout, tank: Item) -> Leak {
+  claim if yard.items.has(tank) { is_leak_of(yard, layout, tank, result) }
+
+  Leak { tank: solid_of(yard, tank), basin: layout.basin_of(tank), liters: tank.contents() }
+}
+
 fn try_tank(terrain: Terrain, ties: [Int], tank: Item, leak: Leak) -> Trial {
-  proved require leak.liters == tank.contents()
-  claim result.tank == tank and is_sound(terrain, result)
+  claim result.tank == tank and result.leak == leak and is_sound(terrain, result)
 
   spill = pour(terrain.network, leak, ties)
   flood = pour(terrain.network, Leak { ..leak, liters: endless }, ties)

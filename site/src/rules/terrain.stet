@@ -16,7 +16,16 @@ pub type Terrain {
   pub readonly network: Network,
 }
 
+// The walls' heights change nothing about a basin's floor, or what stands on it.
+pub spec fn Terrain.is_over(self, layout: Layout) -> Bool {
+  @network.basins.size == layout.basins.size and every i, basin in @network.basins {
+    basin.floor == layout.basins[i].floor and basin.solids == layout.basins[i].solids
+  }
+}
+
 pub fn Terrain.new(layout: Layout, walls: [Item]) -> Terrain {
+  claim result.is_over(layout)
+
   grid = layout.grid
   tops = wall_tops(grid, walls)
   shores = find_shores(layout, tops)

@@ -51,6 +51,13 @@ pub fn Yard.all(self, kind: Kind) -> List<Item> { @items.filter(item => item.kin
 
 // How far an item's underside is above the ground.
 pub fn Yard.base_of(self, item: Item) -> Int {
+  claim result == 0 or any plinth in @items { item.stands_on(plinth) }
+  claim if item.flaw() is none {
+    every plinth in @items {
+      if item.stands_on(plinth) { result == plinth.height }
+    }
+  }
+
   @items.first_where(other => item.stands_on(other))?.height else 0
 }
 
