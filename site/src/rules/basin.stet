@@ -13,9 +13,40 @@ pub data Solid { id: Int, area: Int, base: Int, top: Int } where area >= 0 and 0
 
 // The top of a low wall, which becomes floor once the liquid is over `rim`. That's the same as
 // `top`, unless the wall is hidden behind a higher one.
-pub data Ledge { area: Int, top: Int, rim: Int }
+pub data Ledge { area: Int, top: Int, rim: Int } where area >= 0 and 0 <= top <= rim
 
-pub data Basin { floor: Int, ledges: List<Ledge> = [], solids: List<Solid> = [] }
+pub type Basin {
+  pub readonly floor: Int,
+  pub readonly ledges: List<Ledge> = [],
+  pub readonly solids: List<Solid> = [],
+}
+  claim fit_on(@floor, @solids)
+
+// The area that these solids take out of a liquid's surface.
+spec fn cut_area(solids: [Solid], level: Int) -> Int {
+  solids.sum(it => if it.base * 10_000 <= level < it.top * 10_000 { it.area } else { 0 })
+}
+
+// They never take up more than the floor's area, at any height where one of them starts.
+spec fn fit_on(floor: Int, solids: [Solid]) -> Bool {
+  floor >= 0 and every solid in solids { cut_area(solids, solid.base * 10_000) <= floor }
+}
+
+// Nothing in a yard overlaps, so only a mistake in finding a compartment can overfill one.
+pub fn Basin.new(floor: Size, take solids: List<Solid>) -> Basin {
+  claim result.floor == floor and result.solids == old solids
+
+  for solid in solids {
+    taken = solids.sum(it => if it.base <= solid.base < it.top { it.area } else { 0 })
+    if taken > floor {
+      panic("more stands in a compartment than its floor has room for")
+    }
+  }
+
+  Basin { floor, solids }
+}
+
+pub fn Basin.add_ledge(edit self, ledge: Ledge) { @ledges.push(ledge) }
 
 // The exact volume of the part of a solid that's below a level.
 pub spec fn submerged(solid: Solid, level: Int) -> Int {
@@ -62,6 +93,32 @@ fn Basin.volume_below(self, level: Int) -> Int {
 pub spec fn free_liters(basin: Basin, level: Int) -> Int {
   taken = basin.solids.sum(solid => submerged(solid, level))
   max(0, enclosed(basin, level) - taken) / 10_000_000
+}
+
+// A higher level never has less room.
+pub proof fn room_grows(basin: Basin, low: Int, high: Int) {
+  require low <= high
+  claim free_liters(basin, low) <= free_liters(basin, high)
+  decreases high - low
+
+  if low < high {
+    room_grows(basin, low, high - 1)
+    surface_is_open(basin.floor, basin.solids, high - 1)
+    prove basin.solids.sum(it => submerged(it, high))
+      == basin.solids.sum(it => submerged(it, high - 1)) + cut_area(basin.solids, high - 1)
+    prove enclosed(basin, high) >= enclosed(basin, high - 1) + basin.floor
+  }
+}
+
+proof fn surface_is_open(floor: Int, solids: [Solid], level: Int) {
+  require fit_on(floor, solids)
+  claim cut_area(solids, level) <= floor
+  decreases level + 1
+
+  if level >= 0 and not solids.any(it => it.base * 10_000 == level) {
+    surface_is_open(floor, solids, level - 1)
+    prove cut_area(solids, level) <= cut_area(solids, level - 1)
+  }
 }
 
 pub fn Basin.room(self, level: Int) -> Int {

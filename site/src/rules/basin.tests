@@ -31,3 +31,11 @@ test "the working has a line for each solid" {
   expect bay.working(50 * cm)
     == Working { over_floor: 10_000, over_walls: 0, taken: [1_200, 600], room: 8_200 }
 }
+
+test "a floor can be covered by a plinth, and again by what's on the plinth" {
+  solids: List<Solid> = [
+    Solid { id: 1, area: 40_000, base: 0, top: 30 },
+    Solid { id: 2, area: 40_000, base: 30, top: 50 },
+  ]
+  expect [50, 60].map(it => Basin(40_000, solids).room(it * cm)) == [0, 400]
+}

@@ -72,23 +72,23 @@ pub fn Layout.new(yard: Yard) -> Layout {
   walls = yard.all(:wall).map(wall => wall.rect)
   grid = Grid(walls)
   floors = open_floors(grid, walls)
-  var basins = floors.map(cells => Basin { floor: cells.sum(cell => grid.rect_of(cell).area()) })
+  var solids = List.filled(floors.size, List<Solid>())
   for at, item in yard.items {
-    invariant basins.size == floors.size
+    invariant solids.size == floors.size
     invariant every it in yard.items[..at] { it.kind == :wall or has_one_home(grid, floors, it) }
-    invariant every basin in 0..basins.size {
-      lists(
-        yard,
-        yard.items[..at].filter(it => it.kind != :wall and is_on_floor(grid, floors, basin, it)),
-        basins[basin].solids,
-      )
+    invariant every basin in 0..solids.size {
+      done =
+        yard.items[..at].filter(it => it.kind != :wall and is_on_floor(grid, floors, basin, it))
+      lists(yard, done, solids[basin])
     }
 
     if item.kind != :wall {
-      basins[basin_under(grid, floors, item)].solids.push(solid_of(yard, item))
+      solids[basin_under(grid, floors, item)].push(solid_of(yard, item))
     }
   }
 
+  areas = floors.map(cells => cells.sum(cell => grid.rect_of(cell).area()))
+  basins = List.filled_by(floors.size, basin => Basin(areas[basin], solids[basin]))
   Layout { grid, floors, basins }
 }
 

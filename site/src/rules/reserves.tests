@@ -9,7 +9,7 @@ fn escaped_from(network: Network, liters: Size) -> Int {
 
 // Each floor is in square meters, so a meter of depth is a thousand liters for each.
 fn network_of(floors: [Int], sills: List<Sill>) -> Network {
-  Network { basins: [Basin { floor: 0 }] + floors.map(it => Basin { floor: it * 10_000 }), sills }
+  Network { basins: [Basin(0, [])] + floors.map(it => Basin(it * 10_000, [])), sills }
 }
 
 test "a divider that's as high as the outer wall doesn't save a spill" {

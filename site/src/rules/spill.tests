@@ -7,12 +7,8 @@ const no_ties = [0; 4]
 const tank = Solid { id: 1, area: 20_000, base: 0, top: 2_000 }
 
 fn three_bays(sills: List<Sill>) -> Network {
-  bays = [
-    Basin { floor: 100_000, solids: [tank] },
-    Basin { floor: 50_000 },
-    Basin { floor: 200_000 },
-  ]
-  Network { basins: [Basin { floor: 0 }] + bays, sills }
+  bays = [Basin(100_000, [tank]), Basin(50_000, []), Basin(200_000, [])]
+  Network { basins: [Basin(0, [])] + bays, sills }
 }
 
 // The bays are in a row, inside an outer wall of 1 m.

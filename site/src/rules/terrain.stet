@@ -33,7 +33,7 @@ pub fn Terrain.new(layout: Layout, walls: [Item]) -> Terrain {
   for cell, shore in shores {
     if shore.height == 0 { continue }
     ledge = Ledge { area: grid.rect_of(cell).area(), top: tops[cell], rim: shore.height }
-    basins[shore.basin].ledges.push(ledge)
+    basins[shore.basin].add_ledge(ledge)
   }
 
   Terrain { grid, shores, network: Network { basins, sills: find_sills(grid, shores) } }
