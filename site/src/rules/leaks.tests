@@ -1,6 +1,7 @@
 // Compares each leak in a drawn yard with the model in flood.tests.
 import ./flood { Depths, Ground, Way, filled_to, with_dry }
 import ./item { Item }
+import ./spill { Spill }
 import ./survey { Survey, Trial }
 import ./yards { drawn_yard }
 
@@ -78,5 +79,23 @@ test "no other way over an equally low wall would store less" (seed: Int) {
   for trial in Survey(yard).trials {
     start = with_dry(Depths(), ground.bay_of(trial.tank))
     expect not can_store_less(ground, trial.tank, start, capacity(ground, trial))
+  }
+}
+
+test "each compartment has the liters that its depth says" (seed: Int) {
+  yard = drawn_yard(seed)
+  ground = Ground(yard)
+  for trial in Survey(yard).trials {
+    Spill { levels, held, in_tank, .. } = trial.spill
+    depths = settled(ground, trial, trial.tank.contents())
+    for bay, level in levels {
+      // The last micrometer may be partly filled, and a wall's top may be counted on either side.
+      pool = Map.of(depths.keys().filter(it => levels[it] == level), it => (it, depths[it]))
+      expect ground.on_floor(bay, max(level - 1, 0)) <= held[bay]
+      expect held[bay] <= ground.on_floor(bay, level) + ground.on_walls(pool)
+    }
+
+    around = levels[ground.bay_of(trial.tank)]
+    expect in_tank == min(trial.tank.contents(), ground.in_tank(trial.tank, around))
   }
 }

@@ -1,5 +1,5 @@
 // Where a leak ends up once it has stopped moving.
-import ./basin { Solid, free_liters, submerged }
+import ./basin { Solid, free_liters, room_grows, submerged }
 import ./network { Crossing, Network, Sill, outside }
 
 // A tank that has split at its base, the basin that it stands in, and what it had in it.
@@ -52,11 +52,38 @@ pub spec fn is_drained(leak: Leak, spill: Spill) -> Bool {
       == min(leak.liters, submerged(leak.tank, spill.levels[leak.basin]) / 10_000_000)
 }
 
-spec fn is_shared_out(network: Network, leak: Leak, spill: Spill) -> Bool {
-  accounts_for(spill, leak.liters)
-    and has_room(network, spill)
-    and is_drained(leak, spill)
-    and (spill.escaped == 0 or is_full(network, spill))
+// The liters that fit below these levels, in the basins and in the failed tank.
+pub spec fn storage(network: Network, leak: Leak, levels: [Int]) -> Int {
+  require leak.basin < levels.size and levels.size == network.basins.size
+
+  submerged(leak.tank, levels[leak.basin]) / 10_000_000
+    + range_list(0, levels.size).sum(i => free_liters(network.basins[i], levels[i]))
+}
+
+// The lowest liquid is the last to come to rest. These are the levels when it had a micrometer
+// still to rise.
+spec fn just_before(levels: [Int]) -> [Int] {
+  levels.map(level => if level > 0 and levels.all(it => it <= 0 or it >= level) {
+    level - 1
+  } else {
+    level
+  })
+}
+
+// No level is higher than the liquid needs, and each compartment holds what its level says, but for
+// that last micrometer. A tank of over 1,000 m² can take a few liters more than its share of it.
+pub spec fn is_level_true(network: Network, leak: Leak, spill: Spill) -> Bool {
+  before = just_before(spill.levels)
+  leak.basin < before.size
+    and before.size == network.basins.size
+    and spill.held.size == before.size
+    and if leak.liters == 0 {
+      every level in spill.levels { level == 0 }
+    } else {
+      storage(network, leak, before) < leak.liters and every i in 0..before.size {
+        spill.held[i] >= free_liters(network.basins[i], before[i]) - leak.tank.area / 10_000_000
+      }
+    }
 }
 
 // Fills the tank's compartment up to its lowest wall, and then the one beyond that wall, and so on.
@@ -68,7 +95,7 @@ pub fn pour(network: Network, leak: Leak, reserves: [Int]) -> Spill {
   require leak.basin < network.basins.size
   claim accounts_for(result, leak.liters)
   claim has_room(network, result) and is_at_rest(network, result.levels)
-  claim is_drained(leak, result)
+  claim is_drained(leak, result) and is_level_true(network, leak, result)
   claim every crossing in result.crossings { result.levels[crossing.from] >= crossing.level() }
 
   // Nothing escapes from a bund before it's full, and then only over a wall that leads outside.
@@ -77,57 +104,105 @@ pub fn pour(network: Network, leak: Leak, reserves: [Int]) -> Spill {
   }
 
   var reached = List.filled(network.basins.size, false)
-  var spill = share_out(network, leak, List.filled(network.basins.size, 0))
-  var crossings = List<Crossing>()
+  var levels = List.filled(network.basins.size, 0)
+  var crossings = List<Crossing>(), is_held = holds(network, leak, levels)
   reached[leak.basin] = true
 
-  while spill.escaped > 0 and not reached[outside] {
-    invariant is_shared_out(network, leak, spill) and is_at_rest(network, spill.levels)
-    invariant reached.size == network.basins.size
-    invariant every i in 0..reached.size {
-      spill.levels[i] >= 0 and (reached[i] or spill.levels[i] == 0)
+  while not is_held and not reached[outside] {
+    invariant is_at_rest(network, levels) and reached.size == network.basins.size
+    invariant is_held == (storage(network, leak, levels) >= leak.liters)
+    invariant if leak.liters == 0 {
+      every level in levels { level == 0 }
+    } else {
+      storage(network, leak, just_before(levels)) < leak.liters
     }
 
+    invariant every i in 0..reached.size { levels[i] >= 0 and (reached[i] or levels[i] == 0) }
     invariant every crossing in crossings {
-      crossing.from < reached.size and spill.levels[crossing.from] >= crossing.level()
+      crossing.from < reached.size and levels[crossing.from] >= crossing.level()
     }
 
     invariant not reached[outside] or leak.basin == outside or crossings.last()?.to == outside
 
     way = network.ways_out(reached).min_by(it => (it.height, reserves[it.to]))
       else panic("a compartment has no walls")
-    spill = rise(network, leak, spill.levels, reached, way.level())
-    if spill.escaped > 0 {
+    levels = rise(network, leak, levels, reached, way.level())
+    is_held = holds(network, leak, levels)
+    if not is_held {
       crossings.push(way)
       reached[way.to] = true
     }
   }
 
-  Spill { ..spill, crossings }
+  Spill { ..share_out(network, leak, levels), crossings }
+}
+
+// Whether the whole leak fits below these levels.
+fn holds(network: Network, leak: Leak, levels: [Int]) -> Bool {
+  require leak.basin < network.basins.size and levels.size == network.basins.size
+  claim result == (storage(network, leak, levels) >= leak.liters)
+
+  var liters = leak.tank.retained(levels[leak.basin])
+  for i, basin in network.basins { liters += basin.room(levels[i]) }
+  liters >= leak.liters
+}
+
+proof fn storage_grows(network: Network, leak: Leak, low: [Int], high: [Int]) {
+  require leak.basin < low.size and low.size == network.basins.size and high.size == low.size
+  require every i in 0..low.size { low[i] <= high[i] }
+  claim storage(network, leak, low) <= storage(network, leak, high)
+
+  prove every i in 0..low.size {
+    free_liters(network.basins[i], low[i]) <= free_liters(network.basins[i], high[i])
+  } by {
+    room_grows(network.basins[i], low[i], high[i])
+  }
 }
 
 // Raises the liquid in the basins that it has reached until it's all held, or it's at the `brim`.
-fn rise(network: Network, leak: Leak, levels: [Int], reached: [Bool], brim: Size) -> Spill {
+fn rise(network: Network, leak: Leak, levels: [Int], reached: [Bool], brim: Size) -> List<Int> {
   require leak.basin < network.basins.size
     and levels.size == network.basins.size
     and reached.size == levels.size
-  claim is_shared_out(network, leak, result)
+  proved require storage(network, leak, levels) < leak.liters
+  proved require every i in 0..levels.size { levels[i] >= 0 and (reached[i] or levels[i] == 0) }
+  claim storage(network, leak, just_before(result)) < leak.liters
   claim any level in 0..=brim {
-    are_raised(levels, reached, level, result.levels) and (result.escaped == 0 or level == brim)
+    are_raised(levels, reached, level, result)
+      and (storage(network, leak, result) >= leak.liters or level == brim)
   }
 
   var low = 0, high = brim
-  var spill = share_out(network, leak, raised(levels, reached, brim))
-  while spill.escaped == 0 and high - low > 1 {
-    invariant is_shared_out(network, leak, spill)
-      and are_raised(levels, reached, high, spill.levels)
+  spec var too_low = levels
+  is_held = holds(network, leak, raised(levels, reached, brim))
+  while is_held and high - low > 1 {
+    invariant 0 <= low <= high <= brim and are_raised(levels, reached, low, too_low)
+    invariant storage(network, leak, too_low) < leak.liters
+    invariant if is_held {
+      storage(network, leak, raised_to(levels, reached, high)) >= leak.liters
+    } else {
+      high == brim
+    }
 
     middle = (low + high) / 2
-    lower = share_out(network, leak, raised(levels, reached, middle))
-    if lower.escaped == 0 { (high, spill) = (middle, lower) } else { low = middle }
+    tried = raised(levels, reached, middle)
+    if holds(network, leak, tried) {
+      high = middle
+    } else {
+      low = middle
+      spec too_low = tried
+    }
   }
 
-  spill
+  risen = raised(levels, reached, high)
+  proof storage_grows(network, leak, just_before(risen), if is_held { too_low } else { risen })
+  risen
+}
+
+spec fn raised_to(levels: [Int], reached: [Bool], level: Int) -> [Int] {
+  require reached.size == levels.size
+
+  range_list(0, levels.size).map(i => if reached[i] { max(levels[i], level) } else { levels[i] })
 }
 
 spec fn are_raised(before: [Int], reached: [Bool], level: Int, after: [Int]) -> Bool {
@@ -138,23 +213,81 @@ spec fn are_raised(before: [Int], reached: [Bool], level: Int, after: [Int]) -> 
 
 fn raised(levels: [Int], reached: [Bool], level: Int) -> List<Int> {
   require reached.size == levels.size
-  claim are_raised(levels, reached, level, result)
+  claim are_raised(levels, reached, level, result) and result == raised_to(levels, reached, level)
 
   List.filled_by(levels.size, i => if reached[i] { max(levels[i], level) } else { levels[i] })
 }
 
-// Fills the tank and each basin up to its level, for as long as the liquid lasts.
+// Fills the tank and each basin up to its level, for as long as the liquid lasts. The last
+// micrometer is filled last, since it can take a lot, when it opens a gap behind a wall.
 fn share_out(network: Network, leak: Leak, take levels: List<Int>) -> Spill {
   require leak.basin < network.basins.size and levels.size == network.basins.size
-  claim is_shared_out(network, leak, result) and result.levels == old levels
-
-  in_tank = min(leak.liters, leak.tank.retained(levels[leak.basin]))
-  var held = List<Int>(), rest = leak.liters - in_tank
-  for i, basin in network.basins {
-    liters = min(rest, basin.room(levels[i]))
-    held.push(liters)
-    rest -= liters
+  claim result.levels == old levels and accounts_for(result, leak.liters)
+  claim has_room(network, result) and is_drained(leak, result)
+  claim result.escaped == max(0, leak.liters - storage(network, leak, result.levels))
+  claim result.escaped == 0 or is_full(network, result)
+  claim if storage(network, leak, just_before(result.levels)) < leak.liters {
+    is_level_true(network, leak, result)
   }
 
+  lowest = levels.filter(it => it > 0).min()
+  before = levels.map(level => if level == lowest { level - 1 } else { level })
+  prove before == just_before(levels)
+  in_tank = min(leak.liters, leak.tank.retained(levels[leak.basin]))
+  var held = List.filled(levels.size, 0), rest = leak.liters - in_tank
+  fill(network, before, edit held, edit rest)
+  prove leak.tank.area / 10_000_000 + 1
+    >= in_tank - submerged(leak.tank, before[leak.basin]) / 10_000_000
+  proof shortfall_is_shared(network, before, held)
+  prove every i in 0..levels.size {
+    free_liters(network.basins[i], before[i]) <= free_liters(network.basins[i], levels[i])
+  } by {
+    room_grows(network.basins[i], before[i], levels[i])
+  }
+
+  fill(network, levels, edit held, edit rest)
   Spill { levels, held, in_tank, escaped: rest }
+}
+
+// No basin lacks more than they all do together.
+proof fn shortfall_is_shared(network: Network, levels: [Int], held: [Int]) {
+  require levels.size == network.basins.size and held.size == levels.size
+  require every i in 0..held.size { held[i] <= free_liters(network.basins[i], levels[i]) }
+  claim every at in 0..held.size {
+    free_liters(network.basins[at], levels[at]) - held[at]
+      <= range_list(0, levels.size).sum(i => free_liters(network.basins[i], levels[i])) - held.sum()
+  }
+
+  prove range_list(0, levels.size).sum(i => free_liters(network.basins[i], levels[i]) - held[i])
+    == range_list(0, levels.size).sum(i => free_liters(network.basins[i], levels[i])) - held.sum()
+  prove every at in 0..held.size {
+    free_liters(network.basins[at], levels[at]) - held[at]
+      <= range_list(0, levels.size).sum(i => free_liters(network.basins[i], levels[i]) - held[i])
+  } by {
+    sum_without(
+      range_list(0, levels.size),
+      at,
+      i => free_liters(network.basins[i], levels[i]) - held[i],
+    )
+  }
+}
+
+// Tops up each basin in turn, out of the `rest`.
+fn fill(network: Network, levels: [Int], edit held: List<Int>, edit rest: Int) {
+  require levels.size == network.basins.size and held.size == levels.size
+  proved require rest >= 0
+    and every i in 0..held.size { held[i] <= free_liters(network.basins[i], levels[i]) }
+  claim held.size == levels.size and rest >= 0 and held.sum() + rest == (old held).sum() + old rest
+  claim every i in 0..held.size {
+    (old held)[i] <= held[i] <= free_liters(network.basins[i], levels[i])
+  }
+
+  claim rest == 0
+    or every i in 0..held.size { held[i] == free_liters(network.basins[i], levels[i]) }
+
+  for i, basin in network.basins {
+    liters = min(rest, basin.room(levels[i]) - held[i])
+    held[i] += liters
+    rest -= liters
+  }
 }

@@ -45,3 +45,16 @@ test "a leak that's partway through has the rest still in its tank" {
   expect survey.partway(trial, 500).escaped == 0
   expect survey.partway(trial, 1_000) == trial.spill
 }
+
+test "a gap behind a wall is filled by the overflow, and not out of the compartment before it" {
+  // The tank's 8 m² hold 5,599 liters at 70 cm. The 14 m² to the west hold 2,800 at 20 cm, and the
+  // last 73 liters go over a wall of that height, into a gap that has room for 152.
+  walls = bund(0, 0, 610, 400, 90) + [
+    block(:wall, 350, 0, 20, 400, 20),
+    block(:wall, 370, 0, 20, 400, 1),
+    block(:wall, 390, 0, 20, 400, 70),
+  ]
+  spill =
+    Survey(yard_of(walls + [Item { ..tank(410, 0, 200, 310), percent_full: 87 }])).trials[0].spill
+  expect (spill.held, spill.in_tank) == ([0, 2_873, 3_400], 2_199)
+}
