@@ -38,6 +38,22 @@ pub fn Network.ways_out(self, reached: [Bool]) -> List<Crossing> {
   ways
 }
 
+// Of several ways that are equally low, it's the one to the basin that has the least in `reserves`.
+pub fn Network.lowest_way(self, reached: [Bool], reserves: [Int]) -> Crossing? {
+  require reached.size == @basins.size
+  claim if result is some(way) {
+    way.from < reached.size
+      and way.to < reached.size
+      and reached[way.from]
+      and not reached[way.to]
+      and every sill in @sills {
+        reached[sill.a] == reached[sill.b] or way.height <= sill.height
+      }
+  }
+
+  @ways_out(reached).min_by(it => (it.height, reserves[it.to]))
+}
+
 pub fn Network.lowest_wall(self, basin: Int) -> Int {
   heights = @sills.filter(sill => sill.a == basin or sill.b == basin).map(sill => Int(sill.height))
   heights.min() else panic("a compartment has no walls")

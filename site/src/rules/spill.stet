@@ -86,6 +86,34 @@ pub spec fn is_level_true(network: Network, leak: Leak, spill: Spill) -> Bool {
     }
 }
 
+// The most that can leak from this tank before any escapes. It doesn't depend on the leak's liters.
+pub spec fn capacity(network: Network, leak: Leak, reserves: [Int]) -> Int {
+  require leak.basin < network.basins.size
+
+  basins = range_list(0, network.basins.size)
+  storage(
+    network,
+    leak,
+    brim_levels(network, reserves, basins.map(it => it == leak.basin), basins.map(_ => 0)),
+  )
+}
+
+// The levels at which the first drop gets outside, if the liquid keeps coming.
+spec fn brim_levels(network: Network, reserves: [Int], reached: [Bool], levels: [Int]) -> [Int] {
+  require reached.size == network.basins.size and levels.size == reached.size
+  claim result.size == levels.size and every i in 0..levels.size { result[i] >= levels[i] }
+  decreases reached.count(it => not it)
+
+  if reached[outside] { return levels }
+  way = network.lowest_way(reached, reserves) else return levels
+  brim_levels(
+    network,
+    reserves,
+    reached.with_item_at(way.to, true),
+    raised_to(levels, reached, way.height * 10_000),
+  )
+}
+
 // Fills the tank's compartment up to its lowest wall, and then the one beyond that wall, and so on.
 // Compartments that are full to the wall between them rise together.
 //
@@ -96,6 +124,7 @@ pub fn pour(network: Network, leak: Leak, reserves: [Int]) -> Spill {
   claim accounts_for(result, leak.liters)
   claim has_room(network, result) and is_at_rest(network, result.levels)
   claim is_drained(leak, result) and is_level_true(network, leak, result)
+  claim result.escaped == max(0, leak.liters - capacity(network, leak, reserves))
   claim every crossing in result.crossings { result.levels[crossing.from] >= crossing.level() }
 
   // Nothing escapes from a bund before it's full, and then only over a wall that leads outside.
@@ -107,6 +136,9 @@ pub fn pour(network: Network, leak: Leak, reserves: [Int]) -> Spill {
   var levels = List.filled(network.basins.size, 0)
   var crossings = List<Crossing>(), is_held = holds(network, leak, levels)
   reached[leak.basin] = true
+  spec brim = brim_levels(network, reserves, reached, levels)
+  prove capacity(network, leak, reserves) == storage(network, leak, brim)
+  proof storage_grows(network, leak, levels, brim)
 
   while not is_held and not reached[outside] {
     invariant is_at_rest(network, levels) and reached.size == network.basins.size
@@ -122,11 +154,19 @@ pub fn pour(network: Network, leak: Leak, reserves: [Int]) -> Spill {
       crossing.from < reached.size and levels[crossing.from] >= crossing.level()
     }
 
+    invariant if is_held {
+      storage(network, leak, brim) >= leak.liters
+    } else {
+      brim == brim_levels(network, reserves, reached, levels)
+    }
+
     invariant not reached[outside] or leak.basin == outside or crossings.last()?.to == outside
 
-    way = network.ways_out(reached).min_by(it => (it.height, reserves[it.to]))
-      else panic("a compartment has no walls")
+    way = network.lowest_way(reached, reserves) else panic("a compartment has no walls")
+    spec full = raised_to(levels, reached, way.level())
+    prove brim == brim_levels(network, reserves, reached.with_item_at(way.to, true), full)
     levels = rise(network, leak, levels, reached, way.level())
+    proof storage_grows(network, leak, levels, brim)
     is_held = holds(network, leak, levels)
     if not is_held {
       crossings.push(way)

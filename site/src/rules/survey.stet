@@ -1,9 +1,11 @@
 // Fails each tank in turn, and finds the worst.
 import ./item { Item }
 import ./layout { Layout, is_solid_of, solid_of }
-import ./network { Crossing }
+import ./network { Crossing, Network }
 import ./reserves { reserves }
-import ./spill { Leak, Spill, accounts_for, has_room, is_at_rest, is_drained, pour }
+import ./spill {
+  Leak, Spill, accounts_for, capacity, has_room, is_at_rest, is_drained, is_level_true, pour,
+}
 import ./terrain { Terrain }
 import ./yard { Yard }
 
@@ -34,6 +36,15 @@ spec fn is_sound(terrain: Terrain, trial: Trial) -> Bool {
     and has_room(terrain.network, trial.spill)
     and is_at_rest(terrain.network, trial.spill.levels)
     and is_drained(trial.leak, trial.spill)
+    and is_level_true(terrain.network, trial.leak, trial.spill)
+}
+
+// What escapes, or else what's to spare, is the whole difference between the leak and its room.
+spec fn is_measured(network: Network, ties: [Int], trial: Trial) -> Bool {
+  if trial.leak.basin >= network.basins.size { return false }
+  room = capacity(network, trial.leak, ties)
+  trial.spill.escaped == max(0, trial.leak.liters - room)
+    and trial.spare == max(0, min(room, endless) - trial.leak.liters)
 }
 
 // The worse of two tanks is the one that lets more escape, or else has less room to spare.
@@ -48,6 +59,7 @@ pub fn Survey.new(yard: Yard) -> Survey {
   claim result.layout.lists_everything(yard) and result.terrain.is_over(result.layout)
   claim every trial in result.trials { is_leak_of(yard, result.layout, trial.tank, trial.leak) }
   claim every trial in result.trials { is_sound(result.terrain, trial) }
+  claim every trial in result.trials { is_measured(result.terrain.network, result.reserves, trial) }
   claim every trial in result.trials { is_no_better(result.trials[0], trial) }
 
   layout = Layout(yard)
@@ -70,6 +82,7 @@ pub fn leak_of(yard: Yard, layout: Layout, tank: Item) -> Leak {
 
 fn try_tank(terrain: Terrain, ties: [Int], tank: Item, leak: Leak) -> Trial {
   claim result.tank == tank and result.leak == leak and is_sound(terrain, result)
+  claim is_measured(terrain.network, ties, result)
 
   spill = pour(terrain.network, leak, ties)
   flood = pour(terrain.network, Leak { ..leak, liters: endless }, ties)
@@ -79,6 +92,14 @@ fn try_tank(terrain: Terrain, ties: [Int], tank: Item, leak: Leak) -> Trial {
     spill,
     spare: max(0, endless - flood.escaped - leak.liters),
     route: flood.crossings,
+  }
+}
+
+// A tank that's held could have had its liters to spare as well, and not one more.
+pub proof fn spare_is_exact(network: Network, ties: [Int], trial: Trial, liters: Size) {
+  require is_measured(network, ties, trial) and trial.spill.escaped == 0 and liters <= endless
+  claim if pour(network, Leak { ..trial.leak, liters }, ties) returns spill {
+    (spill.escaped == 0) == (liters <= trial.leak.liters + trial.spare)
   }
 }
 
