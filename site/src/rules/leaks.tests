@@ -99,3 +99,15 @@ test "each compartment has the liters that its depth says" (seed: Int) {
     expect in_tank == min(trial.tank.contents(), ground.in_tank(trial.tank, around))
   }
 }
+
+// The ledger has a line for each compartment that the whole leak gets to, at every moment of it.
+test "a leak that's partway through is on its way to where it ends up" (seed: Int, moment: u8) {
+  survey = Survey(drawn_yard(seed))
+  for trial in survey.trials {
+    early = survey.partway(trial, Int(moment) * 1_000 / 255)
+    expect early.crossings == trial.spill.crossings[..early.crossings.size]
+    expect trial.spill.crossings == trial.route[..trial.spill.crossings.size]
+    for bay, level in early.levels { expect level <= trial.spill.levels[bay] }
+    expect survey.partway(trial, 1_000) == trial.spill
+  }
+}

@@ -17,6 +17,11 @@ pub data Crossing { from: Size, to: Size, height: Size }
 
 pub fn Crossing.level(self) -> Int { @height * microns_per_cm }
 
+pub spec fn Network.has_sill(self, crossing: Crossing) -> Bool {
+  Crossing { from, to, height } = crossing
+  @sills.has(Sill { a: from, b: to, height }) or @sills.has(Sill { a: to, b: from, height })
+}
+
 // Every way out of the basins that have been reached, into one that hasn't.
 pub fn Network.ways_out(self, reached: [Bool]) -> List<Crossing> {
   require reached.size == @basins.size
@@ -24,6 +29,7 @@ pub fn Network.ways_out(self, reached: [Bool]) -> List<Crossing> {
     way.from < reached.size and way.to < reached.size and reached[way.from] and not reached[way.to]
   }
 
+  claim every way in result { @has_sill(way) }
   claim every sill in @sills {
     reached[sill.a] == reached[sill.b] or any way in result { way.height == sill.height }
   }
@@ -46,6 +52,7 @@ pub fn Network.lowest_way(self, reached: [Bool], reserves: [Int]) -> Crossing? {
       and way.to < reached.size
       and reached[way.from]
       and not reached[way.to]
+      and @has_sill(way)
       and every sill in @sills {
         reached[sill.a] == reached[sill.b] or way.height <= sill.height
       }

@@ -45,6 +45,29 @@ spec fn is_full(network: Network, spill: Spill) -> Bool {
   }
 }
 
+spec fn is_on_route(start: Int, crossings: [Crossing], basin: Int) -> Bool {
+  basin == start or any crossing in crossings { crossing.to == basin }
+}
+
+// Each step is over a wall that's there, from a basin that has been reached to one that hasn't.
+spec fn is_route(network: Network, start: Int, crossings: [Crossing]) -> Bool {
+  every at, crossing in crossings {
+    network.has_sill(crossing)
+      and is_on_route(start, crossings[..at], crossing.from)
+      and not is_on_route(start, crossings[..at], crossing.to)
+  }
+}
+
+// Liquid lies only in the compartments on its route, which are the ones that the ledger lists.
+pub spec fn keeps_to_route(network: Network, start: Int, spill: Spill) -> Bool {
+  is_route(network, start, spill.crossings)
+    and spill.held.size == spill.levels.size
+    and every i in 0..spill.held.size {
+      (i != outside and is_on_route(start, spill.crossings, i))
+        or (spill.held[i] == 0 and spill.levels[i] == 0)
+    }
+}
+
 // The failed tank drains until it's level with the liquid around it.
 pub spec fn is_drained(leak: Leak, spill: Spill) -> Bool {
   leak.basin < spill.levels.size
@@ -125,6 +148,7 @@ pub fn pour(network: Network, leak: Leak, reserves: [Int]) -> Spill {
   claim has_room(network, result) and is_at_rest(network, result.levels)
   claim is_drained(leak, result) and is_level_true(network, leak, result)
   claim result.escaped == max(0, leak.liters - capacity(network, leak, reserves))
+  claim keeps_to_route(network, leak.basin, result)
   claim every crossing in result.crossings { result.levels[crossing.from] >= crossing.level() }
 
   // Nothing escapes from a bund before it's full, and then only over a wall that leads outside.
@@ -150,6 +174,8 @@ pub fn pour(network: Network, leak: Leak, reserves: [Int]) -> Spill {
     }
 
     invariant every i in 0..reached.size { levels[i] >= 0 and (reached[i] or levels[i] == 0) }
+    invariant is_route(network, leak.basin, crossings)
+    invariant every i in 0..reached.size { reached[i] == is_on_route(leak.basin, crossings, i) }
     invariant every crossing in crossings {
       crossing.from < reached.size and levels[crossing.from] >= crossing.level()
     }
@@ -174,6 +200,7 @@ pub fn pour(network: Network, leak: Leak, reserves: [Int]) -> Spill {
     }
   }
 
+  prove every basin in network.basins { free_liters(basin, 0) == 0 }
   Spill { ..share_out(network, leak, levels), crossings }
 }
 

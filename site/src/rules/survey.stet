@@ -4,7 +4,8 @@ import ./layout { Layout, is_solid_of, solid_of }
 import ./network { Crossing, Network }
 import ./reserves { reserves }
 import ./spill {
-  Leak, Spill, accounts_for, capacity, has_room, is_at_rest, is_drained, is_level_true, pour,
+  Leak, Spill, accounts_for, capacity, has_room, is_at_rest, is_drained, is_level_true,
+  keeps_to_route, pour,
 }
 import ./terrain { Terrain }
 import ./yard { Yard }
@@ -37,6 +38,7 @@ spec fn is_sound(terrain: Terrain, trial: Trial) -> Bool {
     and is_at_rest(terrain.network, trial.spill.levels)
     and is_drained(trial.leak, trial.spill)
     and is_level_true(terrain.network, trial.leak, trial.spill)
+    and keeps_to_route(terrain.network, trial.leak.basin, trial.spill)
 }
 
 // What escapes, or else what's to spare, is the whole difference between the leak and its room.
@@ -107,6 +109,12 @@ pub proof fn spare_is_exact(network: Network, ties: [Int], trial: Trial, liters:
 pub fn Survey.partway(self, trial: Trial, thousandths: Int) -> Spill {
   require 0 <= thousandths <= 1_000
   claim accounts_for(result, trial.leak.liters)
+  claim has_room(@terrain.network, result) and is_at_rest(@terrain.network, result.levels)
+  claim keeps_to_route(@terrain.network, trial.leak.basin, result)
+  claim result.escaped == max(
+    0,
+    trial.leak.liters * thousandths / 1_000 - capacity(@terrain.network, trial.leak, @reserves),
+  )
 
   liters = trial.leak.liters * thousandths / 1_000
   spill = pour(@terrain.network, Leak { ..trial.leak, liters }, @reserves)
