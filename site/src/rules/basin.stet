@@ -124,6 +124,8 @@ proof fn surface_is_open(floor: Int, solids: [Solid], level: Int) {
 pub fn Basin.room(self, level: Int) -> Int {
   claim result == free_liters(self, level)
 
+  // Most of a large site stays dry.
+  if level == 0 { return 0 }
   var volume = @volume_below(level)
   for solid in @solids { volume -= solid.volume_below(level) }
   max(volume, 0) / liter

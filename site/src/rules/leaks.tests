@@ -3,7 +3,7 @@ import ./flood { Depths, Ground, Way, filled_to, with_dry }
 import ./item { Item }
 import ./spill { Spill }
 import ./survey { Survey, Trial }
-import ./yards { drawn_yard }
+import ./yards { drawn_yard, with_strays }
 
 // The depths at which this many liters come to rest. The trial's route only settles the ties.
 fn settled(ground: Ground, trial: Trial, liters: Int) -> Depths {
@@ -110,4 +110,10 @@ test "a leak that's partway through is on its way to where it ends up" (seed: In
     for bay, level in early.levels { expect level <= trial.spill.levels[bay] }
     expect survey.partway(trial, 1_000) == trial.spill
   }
+}
+
+test "walls that touch nothing change no leak, whatever they're in line with" (seed: Int) {
+  yard = drawn_yard(seed)
+  spills = Survey(yard).trials.map(it => (it.tank.id, it.spill, it.spare))
+  expect Survey(with_strays(yard)).trials.map(it => (it.tank.id, it.spill, it.spare)) == spills
 }

@@ -7,6 +7,8 @@ const unknown = Int.max_value()
 
 // For each basin, the fewest liters that could be poured into it before any more would escape.
 pub fn reserves(network: Network) -> List<Int> {
+  claim result.size == network.basins.size
+
   drains = drain_heights(network)
   stored = List.filled_by(drains.size, basin => stored_below(network, basin, drains[basin]))
 

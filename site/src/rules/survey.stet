@@ -24,6 +24,7 @@ pub type Survey {
   pub readonly reserves: List<Int>,
   pub readonly trials: List<Trial>,
 }
+  claim @reserves.size == @terrain.network.basins.size
 
 // The leak is all that's in the tank, and comes from that tank, in the basin where it stands.
 pub spec fn is_leak_of(yard: Yard, layout: Layout, tank: Item, leak: Leak) -> Bool {

@@ -58,3 +58,17 @@ test "a gap behind a wall is filled by the overflow, and not out of the compartm
     Survey(yard_of(walls + [Item { ..tank(410, 0, 200, 310), percent_full: 87 }])).trials[0].spill
   expect (spill.held, spill.in_tank) == ([0, 2_873, 3_400], 2_199)
 }
+
+test "a wall that's far away doesn't change the way that a spill goes" {
+  // The tank is southwest, and only the southeast bay has a low outer wall. The spill gets there by
+  // way of the other two, so three bays of 6 m² fill to 0.40 m, and the last to 0.20 m.
+  walls = bund(0, 0, 620, 420, 90)[..3] + [
+    block(:wall, 620, -20, 20, 240, 90),
+    block(:wall, 620, 220, 20, 220, 20),
+    block(:wall, 0, 200, 620, 20, 40),
+    block(:wall, 300, 0, 20, 200, 90),
+    block(:wall, 300, 220, 20, 200, 90),
+  ]
+  stray = block(:wall, 5_000, each(210, 5_000), 300, 20, 10)
+  expect ranking([tank(0, 220, 200, 300), stray] + walls) == [(1, 9_424 - 8_399, 0)]
+}

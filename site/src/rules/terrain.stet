@@ -49,7 +49,8 @@ fn wall_tops(grid: Grid, walls: [Item]) -> List<Int> {
 }
 
 // Floods every basin at once, through each of the walls' heights in turn. The nearest basin gets to
-// a cell first, and the outside wins a tie.
+// a cell first, and the outside wins a tie. It takes the cell's whole patch, so that no wall
+// elsewhere can change which basin has what.
 fn find_shores(layout: Layout, tops: [Int]) -> List<Shore> {
   var shores = List.filled(tops.size, Shore { basin: 0, height: 0 })
   var is_seen = tops.map(top => top == 0)
@@ -65,9 +66,11 @@ fn find_shores(layout: Layout, tops: [Int]) -> List<Shore> {
     while waiting.get_or_insert(level, Deque()).pop_front() is some(cell) {
       for next in layout.grid.neighbors(cell) {
         if is_seen[next] { continue }
-        is_seen[next] = true
-        shores[next] = Shore { basin: shores[cell].basin, height: max(level, tops[next]) }
-        waiting.get_or_insert(shores[next].height, Deque()).push_back(next)
+        shore = Shore { basin: shores[cell].basin, height: max(level, tops[next]) }
+        for part in layout.patches[next] {
+          (is_seen[part], shores[part]) = (true, shore)
+          waiting.get_or_insert(shore.height, Deque()).push_back(part)
+        }
       }
     }
   }
@@ -87,7 +90,8 @@ fn find_sills(grid: Grid, shores: [Shore]) -> List<Sill> {
     }
   }
 
-  lowest.map(((a, b), height) => Sill { a, b, height })
+  // The order picks between ways that are just as bad, so it mustn't depend on the grid.
+  lowest.map(((a, b), height) => Sill { a, b, height }).sorted_by(sill => (sill.a, sill.b))
 }
 
 // The tops of the walls that are under the liquid.

@@ -35,6 +35,16 @@ pub fn drawn_yard(seed: Int) -> Yard {
   yard_of(items)
 }
 
+// Adds walls that stand well clear, with faces in line with the middle of every square.
+pub fn with_strays(yard: Yard) -> Yard {
+  var items = copy yard.items
+  for at in 30..squares * square by square {
+    items.extend([block(:wall, at, -900, 30, 200, 10), block(:wall, -900, at, 200, 30, 10)])
+  }
+
+  yard_of(items)
+}
+
 fn drawn_height(edit rng: Rng) -> Int { 10 + 10 * rng.below(6) }
 
 fn drawn_span(edit rng: Rng) -> (Int, Int) {
