@@ -58,14 +58,49 @@ fn bund_around(network: Network, start: Int) -> List<Int> {
   found
 }
 
+// A wall can be an outer wall in one place and a divider in another. Raising that past some other
+// wall can cut off a compartment, so that a tank which was held gets out. This gives the least
+// height that's above all such trouble, since the real wall will be built with a margin.
 fn Rebuild.least_height(self) -> Int? {
   claim match result {
     some(height) => @holds_at(height) and (height == 1 or not @holds_at(height - 1))
     none => not @holds_at(max_height)
   }
 
+  claim if result is some(height) { 1 <= height <= max_height }
+  claim if result is some(height) {
+    every wall in @walls {
+      every turn in [wall.height, wall.height + 1] {
+        if height <= turn <= max_height { @holds_at(turn) }
+      }
+    }
+  }
+
   if not @holds_at(max_height) { return none }
+  turns = @walls.flat_map(wall => [wall.height, wall.height + 1]).sorted()
+  prove every wall in @walls { turns.has(wall.height) and turns.has(wall.height + 1) }
   var too_low = 0, enough = max_height
+  for at, turn in reverse turns {
+    invariant too_low == 0 and 1 <= enough <= max_height and @holds_at(enough)
+    invariant enough == max_height or turns[at..].has(enough)
+    invariant every it in turns[at..] {
+      it <= 0 or it > max_height or (it >= enough and @holds_at(it))
+    }
+
+    if not (0 < turn < enough) { continue }
+
+    if not @holds_at(turn) {
+      too_low = turn
+      break
+    }
+
+    enough = turn
+  }
+
+  prove every turn in turns {
+    if too_low < turn <= max_height { @holds_at(turn) }
+  }
+
   while enough - too_low > 1 {
     middle = (too_low + enough) / 2
     if @holds_at(middle) { enough = middle } else { too_low = middle }

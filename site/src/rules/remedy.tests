@@ -47,3 +47,13 @@ test "a low wall isn't raised if a high one stands right behind it" {
   fix = remedy(yard, survey, survey.trials[0]) else panic("no remedy")
   expect fix.low_walls(yard).map(wall => wall.id) == [1, 2, 3]
 }
+
+test "the height allows for a wall that cuts off a compartment as it's raised" {
+  // The wall east of the tank is an outer wall farther south. From 0.40 to 0.49 m it lets the
+  // spill into 24 m², which is enough. From 0.50 m, the 15,708 liters go west instead, and have
+  // only 20.8 m², less 400 liters for the divider.
+  var own = bund(-120, 0, 520, 400, 90)[..3] + [block(:wall, -20, 0, 20, 400, 50)]
+  own[2].height = 20
+  east = bund(420, 0, 300, 800, 20)
+  expect height_needed([tank(0, 0, 200, 500)] + own + east) == 78
+}
