@@ -163,6 +163,8 @@ pub fn Layout.basin_of(self, item: Item) -> Size {
 // The walls that keep these compartments from the outside, as opposed to dividing them. Each wall
 // is knocked down in turn, lowest first, and put back if that lets the outside in.
 pub fn Layout.outer_walls(self, walls: [Item], compartments: [Int]) -> List<Item> {
+  claim every wall in result { walls.has(wall) }
+
   var standing = walls.list()
   for wall in walls.sorted_by(it => it.height) {
     others = standing.filter(it => it.id != wall.id)

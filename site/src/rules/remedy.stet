@@ -5,7 +5,7 @@ import ./network { Network, outside }
 import ./rect
 import ./reserves { reserves }
 import ./spill { Leak, pour }
-import ./survey { Survey, Trial }
+import ./survey { Survey, Trial, leak_of }
 import ./terrain { Terrain }
 import ./yard { Yard }
 
@@ -19,20 +19,66 @@ data Rebuild { layout: Layout, walls: List<Item>, outer: List<Int>, work: Work, 
 
 // It's none if the tank is empty or has no bund around it, or if no wall could be high enough.
 pub fn remedy(yard: Yard, survey: Survey, trial: Trial) -> Remedy? {
+  claim if trial.leak.basin == outside or trial.leak.liters == 0 {
+    result is none
+  } else {
+    spec nearby = neighborhood(yard, survey, trial.leak.basin)
+    match result {
+      some(fix) => is_held(nearby, trial, fix.walls, fix.height)
+        and (fix.height == 1 or not is_held(nearby, trial, fix.walls, fix.height - 1))
+      none => not is_held(
+        nearby,
+        trial,
+        outer_ids(Layout(nearby), nearby.all(:wall), Layout(nearby).basin_of(trial.tank)),
+        max_height,
+      )
+    }
+  }
+
+  claim if result is some(fix) {
+    1 <= fix.height <= max_height and every id in fix.walls {
+      any item in yard.items { item.id == id and item.kind == :wall }
+    }
+  }
+
   if trial.leak.basin == outside or trial.leak.liters == 0 { return none }
 
   // The leak is run a dozen times, so leave out the rest of a large site.
   nearby = neighborhood(yard, survey, trial.leak.basin)
   (layout, walls) = (Layout(nearby), nearby.all(:wall))
-  leak = Leak { ..trial.leak, basin: layout.basin_of(trial.tank) }
-  bund = bund_around(Terrain(layout, walls).network, leak.basin)
-  outer = layout.outer_walls(walls, bund).map(wall => wall.id)
+  leak = leak_of(nearby, layout, trial.tank)
+  outer = outer_ids(layout, walls, leak.basin)
   work: Work = if trial.spill.escaped > 0 { :raise } else { :cut_down }
   Remedy { height: try Rebuild { layout, walls, outer, work, leak }.least_height(), walls: outer }
 }
 
+// What `remedy` claims: the tank loses nothing once these walls are raised to a height, or cut down
+// to it if the tank was held. Only claims call this, and it's kept apart from `Rebuild` to check
+// it.
+fn is_held(yard: Yard, trial: Trial, ids: [Int], height: Int) -> Bool {
+  walls = yard.all(:wall).map(wall => {
+    is_changed = if trial.spill.escaped > 0 { wall.height < height } else { wall.height > height }
+    if ids.has(wall.id) and is_changed { Item { ..wall, height } } else { wall }
+  })
+
+  layout = Layout(yard)
+  network = Terrain(layout, walls).network
+  pour(network, leak_of(yard, layout, trial.tank), reserves(network)).escaped == 0
+}
+
+fn outer_ids(layout: Layout, walls: [Item], basin: Int) -> List<Int> {
+  claim every id in result {
+    any wall in walls { wall.id == id }
+  }
+
+  bund = bund_around(Terrain(layout, walls).network, basin)
+  layout.outer_walls(walls, bund).map(wall => wall.id)
+}
+
 // A compartment's bund, with everything that's in it or joined to it.
 fn neighborhood(yard: Yard, survey: Survey, basin: Int) -> Yard {
+  claim every item in result.items { yard.items.has(item) }
+
   cells = bund_around(survey.terrain.network, basin).flat_map(it => survey.layout.floors[it])
   var covered = cells.map(cell => survey.layout.grid.rect_of(cell)), found = List<Item>()
   loop {
@@ -125,10 +171,18 @@ fn rebuilt(item: Item, outer: [Int], work: Work, height: Int) -> Item {
 }
 
 pub fn Remedy.low_walls(self, yard: Yard) -> List<Item> {
+  claim every item in yard.items {
+    result.has(item) == (@walls.has(item.id) and item.height < @height)
+  }
+
   yard.items.filter(item => @walls.has(item.id) and item.height < @height)
 }
 
 // The yard's items, with the walls that were too low built up.
 pub fn Remedy.applied_to(self, yard: Yard) -> List<Item> {
+  claim result.size == yard.items.size and every i, item in yard.items {
+    result[i] == if @low_walls(yard).has(item) { Item { ..item, height: @height } } else { item }
+  }
+
   yard.items.map(item => rebuilt(item, @walls, :raise, @height))
 }
