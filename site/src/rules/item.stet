@@ -2,6 +2,8 @@
 import json { Json }
 import ./rect { Rect }
 
+part overlaps
+
 // These limits keep every volume well inside an Int. A site is 400 m square.
 pub const site = Rect { x: -20_000, y: -20_000, width: 40_000, depth: 40_000 }
 pub const max_height = 3_000
@@ -30,6 +32,18 @@ Item is Json
 pub type Flaw = too_narrow | too_low | too_high | off_site | not_round | too_short | overfilled
 
 pub fn Item.flaw(self) -> Flaw? {
+  claim (result is none)
+    == (@rect.width >= 5
+      and @rect.depth >= 5
+      and 1 <= @height <= 3_000
+      and 0 <= @percent_full <= 100
+      and -20_000 <= @rect.x
+      and @rect.x + @rect.width <= 20_000
+      and -20_000 <= @rect.y
+      and @rect.y + @rect.depth <= 20_000
+      and (@kind != :tank or @rect.width == @rect.depth)
+      and (@kind != :wall or @rect.width != @rect.depth))
+
   Rect { x, y, width, depth } = @rect
   if width < min_width or depth < min_width { return :too_narrow }
   if @height < 1 { return :too_low }
@@ -62,6 +76,8 @@ pub fn Item.area(self) -> Int {
 pub fn Item.contents(self) -> Int { @area() * @height * @percent_full / 100_000 }
 
 pub fn Item.stands_on(self, other: Item) -> Bool {
+  claim result == is_carried(self, other)
+
   @kind is :tank | :pump and other.kind == :plinth and other.rect.contains(@rect)
 }
 
@@ -71,6 +87,16 @@ pub fn Item.clashes_with(self, other: Item) -> Bool {
   if @kind == :wall and other.kind == :wall { return false }
   if @stands_on(other) or other.stands_on(self) { return false }
   @shares_ground_with(other)
+}
+
+spec fn is_carried(load: Item, plinth: Item) -> Bool {
+  (inner, outer) = (load.rect, plinth.rect)
+  load.kind is :tank | :pump
+    and plinth.kind == :plinth
+    and outer.x <= inner.x
+    and inner.x + inner.width <= outer.x + outer.width
+    and outer.y <= inner.y
+    and inner.y + inner.depth <= outer.y + outer.depth
 }
 
 // Any footprint is all the points within some radius of a core, which is one point for a tank. The

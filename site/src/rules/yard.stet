@@ -25,9 +25,16 @@ pub Yard is StandIn {
 
 fn can_coexist(a: Item, b: Item) -> Bool { a.id != b.id and not a.clashes_with(b) }
 
+spec fn can_be_built(items: [Item]) -> Bool {
+  (every item in items { item.flaw() is none }) and every later in 0..items.size {
+    every earlier in 0..later { can_coexist(items[earlier], items[later]) }
+  }
+}
+
 pub fn Yard.empty() -> Yard { Yard { items: [] } }
 
 pub fn Yard.of(take items: List<Item>) -> Yard fails Refusal {
+  claim succeeds == can_be_built(old items)
   claim if succeeds { result.items == old items }
 
   for item in items {
