@@ -117,3 +117,10 @@ test "walls that touch nothing change no leak, whatever they're in line with" (s
   spills = Survey(yard).trials.map(it => (it.tank.id, it.spill, it.spare))
   expect Survey(with_strays(yard)).trials.map(it => (it.tank.id, it.spill, it.spare)) == spills
 }
+
+test "each overflow has a stretch of wall to be drawn on" (seed: Int) {
+  survey = Survey(drawn_yard(seed))
+  for crossing in survey.trials.flat_map(it => it.route) {
+    expect not survey.terrain.lips(crossing).is_empty()
+  }
+}

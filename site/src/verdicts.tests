@@ -1,0 +1,88 @@
+// Reads back the findings for yards that the first example says nothing about.
+import json
+import test_tabs { BrowserTab, css }
+import ./driving { open_at_rest, verdict }
+import ./rules/helpers { block, bund, tank, yard_of }
+import ./rules/item { Item }
+import ./rules/survey { Survey }
+import ./rules/yard { Yard }
+import ./rules/yards { drawn_yard }
+
+with test_tabs
+
+fn open_yard(yard: Yard) -> BrowserTab {
+  tab = open_at_rest()
+  tab.store(:local, "yard", json.encode(yard))
+  tab.reload()
+  tab
+}
+
+// The big tank has 9,424 L, and spills west, from B into A. Its bund is 24 m², less 80 L for the
+// divider, and two of its walls are low. The small one has 2,356 L, in a bund of 4 m².
+fn two_leaky_bunds() -> Yard {
+  var walls = bund(0, 0, 600, 400, 90) + [block(:wall, 380, 0, 20, 400, 10)]
+  (walls[2].height, walls[3].height) = (20, 30)
+  tanks = [
+    Item { ..tank(1_000, 0, 100, 300), name: "Small" },
+    Item { ..tank(400, 0, 200, 300), name: "Big" },
+  ]
+  yard_of(tanks + walls + bund(1_000, 0, 200, 200, 50))
+}
+
+test "a spill that runs against the lettering is listed in the order that it goes" {
+  tab = open_yard(two_leaky_bunds())
+  expect tab.texts(css(".ledger .line")) == [
+    "Left in the tank 628 L",
+    "Compartment B 0.20 m deep 971 L",
+    "Compartment A 0.20 m deep 3,120 L",
+    "Escaped 4,705 L",
+    "The tank held 9,424 L",
+  ]
+  expect tab.has_text(
+    css(".verdict"),
+    "over the 0.20 m wall of compartment A. Raising the 2 lowest outer walls to 0.40 m would",
+  )
+}
+
+test "each tank that isn't held has a wall height of its own" {
+  tab = open_yard(two_leaky_bunds())
+  expect tab.texts(css(".ranking td")).chunks(3).map(row => row.join(" | "))
+    == ["Big | 4,705 L escapes | 0.40 m", "Small | 357 L escapes | 0.59 m"]
+  expect tab.texts(css(".section .needed")) == ["0.40 m needed"]
+  tab.click("Fail Small")
+  expect tab.texts(css(".section .needed")) == ["0.59 m needed"]
+}
+
+test "once the worst tank's walls are raised, the verdict goes on to the next" {
+  tab = open_yard(two_leaky_bunds())
+  tab.click("Raise 2 walls to 0.40 m")
+  expect verdict(tab) == "Small would lose 357 L"
+  tab.click("Raise 4 walls to 0.59 m")
+  expect tab.has_text(css(".verdict"), "2 tanks tried, all held")
+  expect tab.has_text(
+    css(".verdict"),
+    "Small, with 3 L to spare. Its outer walls need be no higher than 0.59 m",
+  )
+}
+
+test "a bund that loses a single liter doesn't hold" {
+  // It's 9,424 L to the brim, and a liter of that is lost to rounding.
+  tab = open_yard(yard_of([tank(0, 0, 200, 300)] + bund(0, 0, 589, 400, 40)))
+  expect verdict(tab) == "Tank would lose 1 L"
+  expect tab.texts(css(".ranking td")) == ["Tank", "1 L escapes", "0.41 m"]
+}
+
+test "the ledger of a drawn yard has all of its worst tank's liters" {
+  set_time_limit(2m)
+
+  // Their worst tanks cross no wall, one, two and seven.
+  yard = drawn_yard(each(7, 1, 9, 0))
+  worst = Survey(yard).trials[0]
+  tab = open_yard(yard)
+  for progress in [350, 1_000] {
+    tab.type("How far the leak has got", "{progress}")
+    amounts = tab.texts(css(".ledger .line b"))
+      .map(it => it.replace(",", "").replace(" L", "").to_int() else -1)
+    expect amounts[..amounts.size - 1].sum() == worst.tank.contents()
+  }
+}
