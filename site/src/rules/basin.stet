@@ -104,9 +104,11 @@ pub proof fn room_grows(basin: Basin, low: Int, high: Int) {
   if low < high {
     room_grows(basin, low, high - 1)
     surface_is_open(basin.floor, basin.solids, high - 1)
+
+    // A micrometer adds at least the floor's area, and the solids take no more than that.
+    prove enclosed(basin, high) >= enclosed(basin, high - 1) + basin.floor
     prove basin.solids.sum(it => submerged(it, high))
       == basin.solids.sum(it => submerged(it, high - 1)) + cut_area(basin.solids, high - 1)
-    prove enclosed(basin, high) >= enclosed(basin, high - 1) + basin.floor
   }
 }
 
@@ -117,7 +119,6 @@ proof fn surface_is_open(floor: Int, solids: [Solid], level: Int) {
 
   if level >= 0 and not solids.any(it => it.base * 10_000 == level) {
     surface_is_open(floor, solids, level - 1)
-    prove cut_area(solids, level) <= cut_area(solids, level - 1)
   }
 }
 

@@ -76,7 +76,6 @@ pub fn Layout.new(yard: Yard) -> Layout {
   floors = open_floors(grid, walls)
   var solids = List.filled(floors.size, List<Solid>())
   for at, item in yard.items {
-    invariant solids.size == floors.size
     invariant every it in yard.items[..at] { it.kind == :wall or has_one_home(grid, floors, it) }
     invariant every basin in 0..solids.size {
       done =
@@ -106,7 +105,6 @@ fn open_floors(grid: Grid, walls: [Rect]) -> List<List<Int>> {
 
   var is_marked = walled_cells(grid, walls), floors = List<List<Int>>()
   for cell in 0..grid.cell_count() {
-    invariant are_apart(floors)
     invariant every cells in floors {
       every it in cells { 0 <= it < is_marked.size and is_marked[it] }
     }

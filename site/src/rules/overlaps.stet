@@ -22,7 +22,6 @@ pub proof fn no_ground_is_shared(a: Item, b: Item, x: Int, y: Int) {
   (b_x, b_y) = (x - 2 * b.rect.x - b.rect.width, y - 2 * b.rect.y - b.rect.depth)
   if a.kind == :tank { is_in_square(a_x, a_y, a.rect.width) }
   if b.kind == :tank { is_in_square(b_x, b_y, b.rect.width) }
-  prove a.rect.overlaps(b.rect)
   (p, q) = (a.doubled_core(), b.doubled_core())
   dx = max(0, max(p.x - q.right(), q.x - p.right()))
   dy = max(0, max(p.y - q.bottom(), q.y - p.bottom()))
@@ -34,8 +33,6 @@ pub proof fn no_ground_is_shared(a: Item, b: Item, x: Int, y: Int) {
   } else if b.kind == :tank {
     is_no_farther(dx, dy, b_x, b_y)
   }
-
-  prove a.shares_ground_with(b)
 }
 
 proof fn is_in_square(x: Int, y: Int, radius: Int) {
@@ -55,11 +52,9 @@ proof fn circles_meet(a_x: Int, a_y: Int, r: Int, b_x: Int, b_y: Int, s: Int) {
 
   (u, v) = (s * a_x + r * b_x, s * a_y + r * b_y)
   (a, b, dot) = (a_x * a_x + a_y * a_y, b_x * b_x + b_y * b_y, a_x * b_x + a_y * b_y)
+
+  // The left side is never negative, so `dot` is more than -r × s.
   prove u * u + v * v == s * s * a + r * r * b + 2 * r * s * dot
   prove s * s * a < s * s * r * r and r * r * b < r * r * s * s
   prove u * u >= 0 and v * v >= 0
-  prove 2 * r * s * dot + s * s * r * r + r * r * s * s > 0
-  prove 2 * r * s * dot + s * s * r * r + r * r * s * s == 2 * (r * s) * (r * s + dot)
-  prove r * s > 0
-  prove r * s + dot > 0
 }

@@ -53,8 +53,7 @@ pub fn remedy(yard: Yard, survey: Survey, trial: Trial) -> Remedy? {
 }
 
 // What `remedy` claims: the tank loses nothing once these walls are raised to a height, or cut down
-// to it if the tank was held. Only claims call this, and it's kept apart from `Rebuild` to check
-// it.
+// to it if the tank was held. Only claims call this. It checks `Rebuild`, so keep the two apart.
 fn is_held(yard: Yard, trial: Trial, ids: [Int], height: Int) -> Bool {
   walls = yard.all(:wall).map(wall => {
     is_changed = if trial.spill.escaped > 0 { wall.height < height } else { wall.height > height }
@@ -141,10 +140,6 @@ fn Rebuild.least_height(self) -> Int? {
     }
 
     enough = turn
-  }
-
-  prove every turn in turns {
-    if too_low < turn <= max_height { @holds_at(turn) }
   }
 
   while enough - too_low > 1 {

@@ -303,8 +303,6 @@ fn share_out(network: Network, leak: Leak, take levels: List<Int>) -> Spill {
   in_tank = min(leak.liters, leak.tank.retained(levels[leak.basin]))
   var held = List.filled(levels.size, 0), rest = leak.liters - in_tank
   fill(network, before, edit held, edit rest)
-  prove leak.tank.area / 10_000_000 + 1
-    >= in_tank - submerged(leak.tank, before[leak.basin]) / 10_000_000
   proof shortfall_is_shared(network, before, held)
   prove every i in 0..levels.size {
     free_liters(network.basins[i], before[i]) <= free_liters(network.basins[i], levels[i])
@@ -325,8 +323,6 @@ proof fn shortfall_is_shared(network: Network, levels: [Int], held: [Int]) {
       <= range_list(0, levels.size).sum(i => free_liters(network.basins[i], levels[i])) - held.sum()
   }
 
-  prove range_list(0, levels.size).sum(i => free_liters(network.basins[i], levels[i]) - held[i])
-    == range_list(0, levels.size).sum(i => free_liters(network.basins[i], levels[i])) - held.sum()
   prove every at in 0..held.size {
     free_liters(network.basins[at], levels[at]) - held[at]
       <= range_list(0, levels.size).sum(i => free_liters(network.basins[i], levels[i]) - held[i])
