@@ -57,3 +57,9 @@ test "the height allows for a wall that cuts off a compartment as it's raised" {
   east = bund(420, 0, 300, 800, 20)
   expect height_needed([tank(0, 0, 200, 500)] + own + east) == 78
 }
+
+test "a bund inside another gets the height of the outermost walls" {
+  // The inner 8 m² hold 5,599 liters at 70 cm, and the rest is 4.3 cm deep on the 89.44 m² around.
+  inner = [tank(0, 0, 200, 300)] + bund(0, 0, 200, 400, 70)
+  expect height_needed(inner + bund(-100, -100, 1_000, 1_000, each(2, 50))) == 5
+}

@@ -72,3 +72,16 @@ test "a wall that's far away doesn't change the way that a spill goes" {
   stray = block(:wall, 5_000, each(210, 5_000), 300, 20, 10)
   expect ranking([tank(0, 220, 200, 300), stray] + walls) == [(1, 9_424 - 8_399, 0)]
 }
+
+test "a spill may be sent along the top of a wall, where that's the worse way" {
+  // It's the yard above, with north and south swapped. The spill now goes round the end of the high
+  // divider, so it fills just its own bay and the last.
+  walls = bund(0, 0, 620, 420, 90)[..3] + [
+    block(:wall, 620, -20, 20, 220, 20),
+    block(:wall, 620, 200, 20, 240, 90),
+    block(:wall, 0, 200, 620, 20, 40),
+    block(:wall, 300, 0, 20, 200, 90),
+    block(:wall, 300, 220, 20, 200, 90),
+  ]
+  expect ranking([tank(0, 0, 200, 300)] + walls) == [(1, 9_424 - 3_599, 0)]
+}
