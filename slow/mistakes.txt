@@ -1,0 +1,171 @@
+Mistakes for plant-mistakes. Each has a title, a file in site/src, some of its code, and the slip.
+
+a covered divider isn't drawn under the liquid
+rules/terrain.stet
+- if shore.height > 0 and levels[shore.basin] > shore.height * microns_per_cm {
++ if shore.height > 0 and levels[shore.basin] > shore.height * microns_per_cm * 2 {
+
+the working leaves out the liters above covered walls
+views/ledger.stet
+- if working.over_walls > 0 {
++ if working.over_walls < 0 {
+
+the section draws a tank's contents from the ground
+views/section.stet
+- top={F64(base) + F64(in_tank) * 1_000.0
++ top={F64(in_tank) * 1_000.0
+
+the section draws the needed wall too high
+views/section.stet
+- base={F64(last.exit.height)} top={F64(cm)}
++ base={F64(last.exit.height)} top={F64(cm + last.exit.height)}
+
+a click on the ground keeps the selection
+state/pointer.stet
+- :looking => if is_tap { editor.select(none) }
++ :looking => if not is_tap { editor.select(none) }
+
+the lower of two walls that are back to back is taken for the outer one
+rules/layout.stet
+- walls.sorted_by(it => it.height)
++ walls.sorted_by(it => -it.height)
+
+pumps take up no room
+rules/layout.stet
+-     if item.kind != :wall {
++     if item.kind is :tank | :plinth {
+
+a plinth doesn't lift a pump
+rules/item.stet
+-   @kind is :tank | :pump and other.kind
++   @kind is :tank and other.kind
+
+a tank's fill is ignored above 90%
+rules/item.stet
+- @height * @percent_full / 100_000
++ @height * (if @percent_full > 90 { 100 } else { @percent_full }) / 100_000
+
+a tank may overlap by a little
+rules/item.stet
+- dx * dx + dy * dy < reach * reach
++ dx * dx + dy * dy < reach * reach - 9
+
+things that only touch are refused
+rules/item.stet
+- dx * dx + dy * dy < reach * reach
++ dx * dx + dy * dy <= reach * reach
+
+the lower of two walls that cross sets the height there
+rules/terrain.stet
+- tops[cell] = max(tops[cell], wall.height)
++ tops[cell] = if tops[cell] == 0 { wall.height } else { min(tops[cell], wall.height) }
+
+a hidden wall counts as floor before the liquid can get to it
+rules/terrain.stet
+- top: tops[cell], rim: shore.height
++ top: tops[cell], rim: tops[cell]
+
+a sill takes the height of just one side
+rules/terrain.stet
+- height = max(here.height, there.height)
++ height = here.height
+
+a tie goes the better way
+rules/network.stet
+- (it.height, reserves[it.to])
++ (it.height, -reserves[it.to])
+
+a tie ignores the compartments that fill along with the next
+rules/reserves.stet
+- liters += network.basins[way.to].room(height * microns_per_cm)
++ liters += 0
+
+the search for a level stops early
+rules/spill.stet
+- high - low > 1 {
++ high - low > 2 {
+
+a tank that's held has one liter too many to spare
+rules/survey.stet
+- spare: max(0, endless - flood.escaped - leak.liters)
++ spare: max(0, endless - flood.escaped - leak.liters + 1)
+
+a held tank's walls are raised and not cut down
+rules/remedy.stet
+- if trial.spill.escaped > 0 { :raise } else { :cut_down }
++ if trial.spill.escaped >= 0 { :raise } else { :cut_down }
+
+the height is worked out without the walls that are joined to a bund
+rules/remedy.stet
+- covered = found.map(item => item.rect)
++ break
+
+only the tank's own compartment is taken for its bund
+rules/remedy.stet
+- layout.outer_walls(walls, bund)
++ layout.outer_walls(walls, bund[..1])
+
+the working gives the room up to the highest wall
+rules/network.stet
+- heights.min() else
++ heights.max() else
+
+the working puts a solid's liters on the wrong line
+rules/basin.stet
+- taken.push(before - max(volume, 0) / liter)
++ taken.insert(0, before - max(volume, 0) / liter)
+
+the playback leaks too fast
+rules/survey.stet
+-   liters = trial.leak.liters * thousandths / 1_000
++   liters = min(trial.leak.liters, trial.leak.liters * thousandths / 990)
+
+the verdict says that all are held when one loses a single liter
+views/verdict.stet
+- count(trial => trial.spill.escaped > 0)
++ count(trial => trial.spill.escaped > 1)
+
+the verdict names the wrong compartment as the way out
+views/verdict.stet
+- {letter(exit.from)}
++ {letter(worst.spill.crossings.size)}
+
+the verdict counts every outer wall as too low
+views/verdict.stet
+- the {walls.size} lowest
++ the {remedy.walls.size} lowest
+
+the verdict gives the wrong liters to spare
+views/verdict.stet
+- {liters(worst.spare)}
++ {liters(worst.spill.escaped)}
+
+the ledger leaves out compartments that are lettered before the tank's
+views/ledger.stet
+- .filter(it => it != outside)
++ .filter(it => it >= max(trial.leak.basin, outside + 1))
+
+the ledger's total is a full tank's
+views/ledger.stet
+- amount={trial.tank.contents()}
++ amount={trial.tank.area() * trial.tank.height / 1_000}
+
+the table gives every tank the worst one's wall height
+views/ranking.stet
+- scenario.remedy_for(trial)?.height
++ scenario.remedy_for(scenario.worst else trial)?.height
+
+only the worst tank has its walls worked out
+state/scenario.stet
+- it.spill.escaped > 0 or it.tank.id == @worst?.tank.id
++ it.tank.id == @worst?.tank.id
+
+the section gives the worst tank's wall height for another
+views/section.stet
+- scenario.remedy_for(it)?.height
++ scenario.remedy_for(scenario.worst else it)?.height
+
+a depth is rounded down
+words.stet
+- meters(microns.ceil_div(microns_per_cm))
++ meters(microns / microns_per_cm)
