@@ -85,3 +85,16 @@ test "a spill may be sent along the top of a wall, where that's the worse way" {
   ]
   expect ranking([tank(0, 0, 200, 300)] + walls) == [(1, 9_424 - 3_599, 0)]
 }
+
+test "a divider is crossed directly, even if its end is open to a third compartment" {
+  // The high walls only meet the divider at its corners. The tank's 12 m² fill to 0.40 m, and the
+  // 12 m² across the divider to 0.10 m. The compartment to the north stays dry.
+  walls = bund(0, 0, 620, 620, 90)[..3] + [
+    block(:wall, 620, -20, 20, 240, 90),
+    block(:wall, 620, 220, 20, 420, 10),
+    block(:wall, 0, 200, 300, 20, 90),
+    block(:wall, 320, 200, 300, 20, 90),
+    block(:wall, 300, 220, 20, 400, 40),
+  ]
+  expect ranking([tank(0, 220, 200, 300)] + walls) == [(1, 9_424 - 5_999, 0)]
+}

@@ -3,7 +3,7 @@ import ./basin { Ledge, microns_per_cm }
 import ./grid { Grid }
 import ./item { Item }
 import ./layout { Layout }
-import ./network { Crossing, Network, Sill }
+import ./network { Crossing, Network, Sill, outside }
 import ./rect { Rect }
 
 // Each cell belongs to the basin whose liquid would cover it at the lowest level, which is its
@@ -67,7 +67,9 @@ fn find_shores(layout: Layout, tops: [Int]) -> List<Shore> {
       for next in layout.grid.neighbors(cell) {
         if is_seen[next] { continue }
         shore = Shore { basin: shores[cell].basin, height: max(level, tops[next]) }
-        for part in layout.patches[next] {
+        patch = layout.patches[next]
+        if is_between_others(layout.grid, shores, tops, patch, shore.basin) { continue }
+        for part in patch {
           (is_seen[part], shores[part]) = (true, shore)
           waiting.get_or_insert(shore.height, Deque()).push_back(part)
         }
@@ -76,6 +78,17 @@ fn find_shores(layout: Layout, tops: [Int]) -> List<Shore> {
   }
 
   shores
+}
+
+// Whether a patch of wall has other floors along both its long sides. A compartment that took it
+// from its end would hide the way straight across.
+fn is_between_others(grid: Grid, shores: [Shore], tops: [Int], patch: [Int], basin: Int) -> Bool {
+  if basin == outside { return false }
+  (first, last) = (patch[0], patch[patch.size - 1])
+  (northwest, southeast) = (grid.rect_of(first), grid.rect_of(last))
+  side = if southeast.right() - northwest.x < southeast.bottom() - northwest.y { 1 } else { 0 }
+  flanks = [grid.neighbors(first)[side], grid.neighbors(last)[3 - side]]
+  flanks.all(cell => tops[cell] == 0 and shores[cell].basin != basin)
 }
 
 fn find_sills(grid: Grid, shores: [Shore]) -> List<Sill> {
