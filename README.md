@@ -17,15 +17,23 @@ The yard is kept in the browser, with Undo. It can also be printed, or saved as 
     stet run --watch                # serves it at http://127.0.0.1:8080
     stet prove --thorough
     stet test --thorough --scripts  # the page tests need Chromium
+    slow/plant-mistakes             # checks the checks, in about 15 minutes
 
 ## Open questions
 
 The brief is silent on these, so they're decisions that an engineer should check.
 
-- **There's no safety margin.** A height is the least that works, to the centimeter. Nothing is
-  allowed for rain, foam or surge, and no code of practice, such as the 110% rule, is checked.
+- **There's no safety margin.** A height works, and a centimeter less doesn't. Nothing is allowed for
+  rain, foam or surge, and no code of practice, such as the 110% rule, is checked.
+- **A height has to work with a margin on top.** If an outer wall is also a divider, raising it can cut
+  off a compartment, so that 0.40 m holds, 0.50 m doesn't, and 0.78 m holds again. The page looks
+  for the least height from which every greater one works, so it gives 0.78 m and not 0.40 m.
+- **A bund inside another counts as part of it.** The height is for the outermost walls, with the inner
+  ones as they are. If those hold the tank by themselves, it's 0.01 m, which says nothing about them.
 - **Ties go the worse way.** If several walls are equally low, all of the overflow takes the route
-  that lets the most escape. So a divider that's as high as the outer wall saves nothing.
+  that lets the most escape. So a divider that's as high as the outer wall saves nothing. A route
+  straight over a wall is considered. One along its top, round the end of a higher wall, may be
+  considered on just one side, so a yard and its mirror image can get different answers.
 - **A tank splits at its base,** one tank at a time, and drains until it's level with the spill. The
   ground is level and sealed, and nothing floats or falls over.
 
@@ -33,49 +41,79 @@ The brief is silent on these, so they're decisions that an engineer should check
 
 1. Every liter ends up in a compartment, left in the failed tank or listed as escaped.
 2. The room that's taken by tanks, plinths and pumps never counts as storage. Room is rounded down to
-   a whole liter, and depths are rounded up to a centimeter.
+   a whole liter, and depths are rounded up to a centimeter. A gap behind a wall is room only once the
+   liquid stands above that wall.
 3. The worst case is chosen after every tank has been tried. It's the one that loses the most or, if
    all are held, the one with the fewest liters to spare. Empty tanks come last.
 4. The wall height is for the outer walls of that tank's bund. If it escapes, it's how high the lower
    ones have to be raised. If it's held, it's how far the higher ones could be cut down.
 5. Nothing overlaps, except that walls may meet and cross, and a tank or a pump may stand wholly on a
    plinth. An edit or a file that would break this is refused.
+6. A wall that stands apart from a bund, on open ground, changes nothing about a leak in that bund.
 
 Walls run east to west or north to south, tanks are upright cylinders, and everything else is a block.
 The site is 400 m square, and a thing can be up to 30 m high.
 
 ## What's proved
 
-These hold for every calculation that finishes. That none of them panics is only tested.
+These hold for every calculation that finishes. That none of them panics is only tested. They take
+each compartment's floor, the tops of its walls and the lowest wall to each neighbor as they were
+found. Finding those is only tested.
 
-- For every tank, and at every moment of the playback, the liters in the compartments, in the tank and
-  escaped add up to what the tank held, and none is negative (`spill.stet`, `survey.stet`).
-- No compartment is given more than the space between its walls and below its level, less the
-  submerged part of everything that's listed as standing in it. The lines of its working add up to that
-  room (`basin.stet`, `spill.stet`).
-- Given the lowest wall between each two compartments, liquid never stands above one unless it's just
-  as high on the other side, and only crosses one that it has risen to. Nothing escapes from a bund
-  unless every compartment is full to its level and the spill has crossed a wall to the outside
-  (`spill.stet`).
-- Every tank is tried exactly once, and none loses more than the one that's reported as the worst. If
-  another loses as much and isn't empty, it has no less to spare (`survey.stet`).
-- The search for a wall height gives one at which a rerun of the leak loses nothing, while a centimeter
-  less would lose some. It gives up only if 30 m wouldn't do (`remedy.stet`).
-- Every yard passes the checks on sizes and overlaps, which are run at each edit and each load
-  (`yard.stet`).
+- **Every liter is counted.** For every tank, and at every moment of the playback, the liters in the
+  compartments, in the tank and escaped add up to what the tank held, and none is negative. Liquid lies
+  only in compartments on its route, which enters each of them once (`spill.stet`, `survey.stet`).
+- **Tanks, plinths and pumps never count as storage.** Each is listed once, in the one compartment
+  whose floor its center is on, with its own area and height, on top of any plinth that carries it. A
+  tank's area is never less than its circle's. No compartment is given more than the space below its
+  level, less the submerged part of all these. The lines of its working add up to that room
+  (`item.stet`, `layout.stet`, `terrain.stet`, `basin.stet`, `spill.stet`).
+- **Liquid rests where the walls allow.** It never stands above a wall unless it's just as high on the
+  other side, and only crosses one that it has risen to. Nothing escapes from a bund unless every
+  compartment is full to its level and the spill has crossed a wall to the outside (`spill.stet`).
+- **A finished leak's depths are true.** It wouldn't fit if the last liquid to settle were a micrometer
+  lower, and each compartment is full to its level but for that micrometer. Around a failed tank of
+  over 1,000 m², one may be short by a further liter for each 1,000 m² (`spill.stet`).
+- **The worst case comes from trying every tank.** Each is tried exactly once, with its own contents,
+  size and compartment, and none loses more than the one that's reported as the worst. If another loses
+  as much and isn't empty, it has no less to spare (`survey.stet`).
+- **The liters to spare are exact.** A leak that's larger by that many would still be held, and one
+  liter more wouldn't, for any leak of up to a trillion liters (`survey.stet`).
+- **The wall height contains the tank.** With the walls that it names raised or cut down to it, a rerun
+  of the leak loses nothing, while a centimeter less would lose some. A tank that has a bund and isn't
+  empty gets no height only if 30 m wouldn't do. The search also makes sure of each greater height that
+  equals a wall's, or is a centimeter over it. These reruns are on the part of the yard around that
+  bund. The button's change raises the named walls that are lower, and nothing else (`remedy.stet`).
+- **Nothing overlaps.** A yard is accepted just if it passes the checks on sizes and clashes, at each
+  edit and each load. If two of its things then share a point of a half-centimeter grid, both are walls,
+  or one is a tank or a pump that's wholly on a plinth (`yard.stet`, `item.stet`, `overlaps.stet`).
+
+## What's checked as it runs
+
+What stands in a compartment has to fit on its floor, and the calculation panics if it doesn't. The
+proofs about depths and liters to spare rest on that.
 
 ## What's only tested
 
-- **The geometry that feeds those proofs:** a tank's area and contents, whether two shapes overlap,
-  finding the compartments, listing what stands in each, and finding the lowest wall between each two.
-  Besides examples worked by hand, generated yards are compared with a plain model that floods them
-  square by square (`model.tests`). That also checks the liters to spare.
-- **That a tie goes the worse way,** against a search of every choice (`reserves.tests`).
-- **Which walls count as outer,** and the rebuilding of a bund for each rerun. On generated yards, the
-  walls are raised as advised, and the whole yard is tried again.
+`yards.tests` draws yards with joined, nested and crossed bunds, walls that tie or stand back to back,
+pumps and plinths. `flood.tests` is a plain model that floods them square by square.
+
+- **The geometry that feeds the proofs:** finding the compartments, their floors, the tops of their
+  walls and the lowest wall between each two. Each compartment's depth, and each tank's loss or liters
+  to spare, have to equal the model's. So do a compartment's liters, but for the last micrometer and
+  for what lies on top of a wall, which may be counted on either side (`leaks.tests`, `model.tests`). A
+  tank's contents, and that things which only touch are accepted, are checked against examples.
+- **That a tie goes the worse way,** against a search of every choice (`reserves.tests`, `leaks.tests`).
+- **That a far-off wall changes nothing,** by adding dozens to each drawn yard (`leaks.tests`).
+- **Which walls count as outer, and that a height is right for the whole yard.** The walls of drawn yards
+  are raised or cut down as advised, a centimeter less, and higher by various margins, and every tank is
+  tried again (`heights.tests`).
 - **All that the page shows and does.** Page tests read back the verdict, the table, the ledger, the
   working and both drawings. They also cover interrupted drags, half-typed fields, two tabs, damaged
   saves, a phone's width and a yard of 36 tanks and 60 walls.
+
+`slow/plant-mistakes` puts each slip in `slow/mistakes.txt` into a copy of the project, and fails unless
+it's caught.
 
 ## The code
 
