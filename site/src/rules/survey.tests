@@ -98,3 +98,27 @@ test "a divider is crossed directly, even if its end is open to a third compartm
   ]
   expect ranking([tank(0, 220, 200, 300)] + walls) == [(1, 9_424 - 5_999, 0)]
 }
+
+test "a spill gets out at the open end of a divider, whichever side of it the tank is on" {
+  // The north wall stops on each side of a divider of 0.40 m, whose top runs through to the
+  // outside. So the tank has its own 12 m² × 0.40 m, and the 12 m² across the divider save nothing.
+  walls = bund(0, 0, 620, 400, 90)[1..] + [
+    block(:wall, -20, -20, 320, 20, 90),
+    block(:wall, 320, -20, 320, 20, 90),
+    block(:wall, 300, -20, 20, 440, 40),
+  ]
+  expect ranking([tank(each(0, 420), 0, 200, 300)] + walls) == [(1, 9_424 - 4_799, 0)]
+}
+
+test "a divider is crossed directly, even if another wall is in line with its middle" {
+  // It's the yard with the third compartment, and a buttress against the outside of its south wall.
+  walls = bund(0, 0, 620, 620, 90)[..3] + [
+    block(:wall, 620, -20, 20, 240, 90),
+    block(:wall, 620, 220, 20, 420, 10),
+    block(:wall, 0, 200, 300, 20, 90),
+    block(:wall, 320, 200, 300, 20, 90),
+    block(:wall, 300, 220, 20, 400, 40),
+    block(:wall, 310, 640, 20, 100, 90),
+  ]
+  expect ranking([tank(0, 220, 200, 300)] + walls) == [(1, 9_424 - 5_999, 0)]
+}
