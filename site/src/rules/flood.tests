@@ -79,12 +79,13 @@ pub fn Ground.pass(self, from: Int, to: Int) -> Int {
   lowest
 }
 
-// Whether a single wall of this height has one compartment on each side of it.
-pub fn Ground.is_across(self, from: Int, to: Int, height: Int) -> Bool {
+// Whether liquid at this height gets from one compartment to another over no more than two squares
+// of wall. That's straight over a wall, even a doubled one, or off its open end.
+pub fn Ground.is_close(self, from: Int, to: Int, height: Int) -> Bool {
   for at, top in @tops {
-    if top != height { continue }
-    for step in [1, -1, side, -side] {
-      if @bays[at - step] == from and @bays[at + step] == to { return true }
+    if not (0 < top <= height and beside(at).any(it => @bays[it] == from)) { continue }
+    for next in [at] + beside(at).filter(it => 0 < @tops[it] <= height) {
+      if beside(next).any(it => @bays[it] == to) { return true }
     }
   }
 

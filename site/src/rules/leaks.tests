@@ -3,7 +3,10 @@ import ./flood { Depths, Ground, Way, filled_to, with_dry }
 import ./item { Item }
 import ./spill { Spill }
 import ./survey { Survey, Trial }
-import ./yards { drawn_yard, with_strays }
+import ./yard { Yard }
+import ./yards { drawn_yard, patchwork_yard, reflections, with_buttresses, with_strays }
+
+fn either_yard(seed: Int) -> Yard { each(drawn_yard(seed), patchwork_yard(seed)) }
 
 // The depths at which this many liters come to rest. The trial's route only settles the ties.
 fn settled(ground: Ground, trial: Trial, liters: Int) -> Depths {
@@ -29,7 +32,7 @@ fn capacity(ground: Ground, trial: Trial) -> Int {
 }
 
 test "each compartment is as deep as the model says" (seed: Int) {
-  yard = drawn_yard(seed)
+  yard = either_yard(seed)
   ground = Ground(yard)
   for trial in Survey(yard).trials {
     depths = settled(ground, trial, trial.tank.contents())
@@ -39,7 +42,7 @@ test "each compartment is as deep as the model says" (seed: Int) {
 }
 
 test "a tank loses, or has to spare, just what the model says" (seed: Int) {
-  yard = drawn_yard(seed)
+  yard = either_yard(seed)
   ground = Ground(yard)
   for trial in Survey(yard).trials {
     margin = capacity(ground, trial) - trial.tank.contents()
@@ -47,22 +50,22 @@ test "a tank loses, or has to spare, just what the model says" (seed: Int) {
   }
 }
 
-// Tries every choice between equally low walls. If the only ways are along the tops of walls, which
-// of them is taken is left open.
+// Tries every choice between equally low walls. If the only ways are far along the tops of walls,
+// which of them is taken is left open.
 fn can_store_less(ground: Ground, tank: Item, depths: Depths, liters: Int) -> Bool {
   if ground.stored(tank, depths) >= liters { return false }
   if depths.has(0) { return true }
   ways = ground.lowest_ways(depths)
   filled = filled_to(depths, ways[0].height)
-  across = ways.filter(it => ground.is_across(it.from, it.to, it.height))
+  close = ways.filter(it => ground.is_close(it.from, it.to, it.height))
   if not leads_out(ground, filled, ways[0].height) {
     return can_store_less(ground, tank, with_dry(filled, ways[0].to), liters)
   }
 
-  if across.is_empty() {
+  if close.is_empty() {
     ways.all(way => can_store_less(ground, tank, with_dry(filled, way.to), liters))
   } else {
-    across.any(way => can_store_less(ground, tank, with_dry(filled, way.to), liters))
+    close.any(way => can_store_less(ground, tank, with_dry(filled, way.to), liters))
   }
 }
 
@@ -74,7 +77,7 @@ fn leads_out(ground: Ground, depths: Depths, height: Int) -> Bool {
 }
 
 test "no other way over an equally low wall would store less" (seed: Int) {
-  yard = drawn_yard(seed)
+  yard = either_yard(seed)
   ground = Ground(yard)
   for trial in Survey(yard).trials {
     start = with_dry(Depths(), ground.bay_of(trial.tank))
@@ -83,7 +86,7 @@ test "no other way over an equally low wall would store less" (seed: Int) {
 }
 
 test "each compartment has the liters that its depth says" (seed: Int) {
-  yard = drawn_yard(seed)
+  yard = either_yard(seed)
   ground = Ground(yard)
   for trial in Survey(yard).trials {
     Spill { levels, held, in_tank, .. } = trial.spill
@@ -102,7 +105,7 @@ test "each compartment has the liters that its depth says" (seed: Int) {
 
 // The ledger has a line for each compartment that the whole leak gets to, at every moment of it.
 test "a leak that's partway through is on its way to where it ends up" (seed: Int, moment: u8) {
-  survey = Survey(drawn_yard(seed))
+  survey = Survey(either_yard(seed))
   for trial in survey.trials {
     early = survey.partway(trial, Int(moment) * 1_000 / 255)
     expect early.crossings == trial.spill.crossings[..early.crossings.size]
@@ -113,13 +116,29 @@ test "a leak that's partway through is on its way to where it ends up" (seed: In
 }
 
 test "walls that touch nothing change no leak, whatever they're in line with" (seed: Int) {
-  yard = drawn_yard(seed)
+  yard = either_yard(seed)
   spills = Survey(yard).trials.map(it => (it.tank.id, it.spill, it.spare))
   expect Survey(with_strays(yard)).trials.map(it => (it.tank.id, it.spill, it.spare)) == spills
 }
 
+// Each tank's liters to spare, less those that escape.
+fn margins(yard: Yard) -> List<(Int, Int)> {
+  Survey(yard).trials.map(it => (it.tank.id, it.spare - it.spill.escaped)).sorted()
+}
+
+test "a yard's mirror image loses the same liters, and has the same to spare" (seed: Int) {
+  yard = either_yard(seed)
+  expected = margins(yard)
+  for image in reflections(yard) { expect margins(image) == expected }
+}
+
+test "a buttress changes no leak, whatever it's in line with" (seed: Int) {
+  yard = patchwork_yard(seed)
+  expect margins(with_buttresses(yard)) == margins(yard)
+}
+
 test "each overflow has a stretch of wall to be drawn on" (seed: Int) {
-  survey = Survey(drawn_yard(seed))
+  survey = Survey(either_yard(seed))
   for crossing in survey.trials.flat_map(it => it.route) {
     expect not survey.terrain.lips(crossing).is_empty()
   }

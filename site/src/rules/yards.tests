@@ -35,6 +35,58 @@ pub fn drawn_yard(seed: Int) -> Yard {
   yard_of(items)
 }
 
+// A bund of nine bays, built one short length at a time. Each length has its own height, and may
+// stop at a junction or run through it, so the top of a low wall is often open at its end.
+pub fn patchwork_yard(seed: Int) -> Yard {
+  var rng = random.new(seed), items = List<Item>()
+  edges = [0, 7, 14, 21]
+  for i in 0..4 {
+    for j in 0..3 {
+      for runs_east in [true, false] {
+        is_outer = i == 0 or i == 3
+        from = edges[j] + if rng.chance(0.4) or (is_outer and j == 0) { 0 } else { 1 }
+        to = edges[j + 1] - if rng.chance(0.4) or is_outer { 0 } else { 1 }
+        height = drawn_height(edit rng) + if is_outer and rng.chance(0.7) { 60 } else { 0 }
+        items.push(wall(runs_east, edges[i], (from, to), 1, height))
+        if i < 3 and rng.chance(0.1) {
+          items.push(wall(runs_east, edges[i] + 1, (from, to), 1, drawn_height(edit rng)))
+        }
+      }
+    }
+  }
+
+  for bay in rng.sample(List.filled_by(9, it => it), 3) {
+    (x, y) = (edges[bay % 3] + 3, edges[bay / 3] + 3)
+    items.push(tank(x * square, y * square, 3 * square, 100 + rng.below(2_000)))
+  }
+
+  yard_of(items)
+}
+
+// The same yard, with east and west swapped, or north and south, or east and south.
+pub fn reflections(yard: Yard) -> List<Yard> {
+  size = squares * square
+  [
+    reshaped(yard, it => Rect { ..it, x: size - it.right() }),
+    reshaped(yard, it => Rect { ..it, y: size - it.bottom() }),
+    reshaped(yard, it => Rect { x: it.y, y: it.x, width: it.depth, depth: it.width }),
+  ]
+}
+
+fn reshaped(yard: Yard, change: fn(Rect) -> Rect) -> Yard {
+  Yard.of(yard.items.map(it => Item { ..it, rect: change(it.rect) }))
+}
+
+// Adds low walls against the outside of a patchwork, in line with the middle of each divider.
+pub fn with_buttresses(yard: Yard) -> Yard {
+  var items = copy yard.items
+  for at in [730, 1_430] {
+    items.extend([block(:wall, at, -200, 30, 200, 1), block(:wall, -200, at, 200, 30, 1)])
+  }
+
+  yard_of(items)
+}
+
 // Adds walls that stand well clear, with faces in line with the middle of every square.
 pub fn with_strays(yard: Yard) -> Yard {
   var items = copy yard.items
