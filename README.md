@@ -32,8 +32,8 @@ The brief is silent on these, so they're decisions that an engineer should check
   ones as they are. If those hold the tank by themselves, it's 0.01 m, which says nothing about them.
 - **Ties go the worse way.** If several walls are equally low, all of the overflow takes the route
   that lets the most escape. So a divider that's as high as the outer wall saves nothing. A route
-  straight over a wall is considered. One along its top, round the end of a higher wall, may be
-  considered on just one side, so a yard and its mirror image can get different answers.
+  can go over a wall, or along its top and off an open end, however narrow that is. Where equal
+  dividers cross, it doesn't skip to the diagonal compartment.
 - **A tank splits at its base,** one tank at a time, and drains until it's level with the spill. The
   ground is level and sealed, and nothing floats or falls over.
 
@@ -95,8 +95,9 @@ proofs about depths and liters to spare rest on that.
 
 ## What's only tested
 
-`yards.tests` draws yards with joined, nested and crossed bunds, walls that tie or stand back to back,
-pumps and plinths. `flood.tests` is a plain model that floods them square by square.
+`yards.tests` draws yards with joined, nested and crossed bunds, walls that tie, stand back to back
+or are open at their ends, pumps and plinths. `flood.tests` is a plain model that floods them square
+by square.
 
 - **The geometry that feeds the proofs:** finding the compartments, their floors, the tops of their
   walls and the lowest wall between each two. Each compartment's depth, and each tank's loss or liters
@@ -104,7 +105,9 @@ pumps and plinths. `flood.tests` is a plain model that floods them square by squ
   for what lies on top of a wall, which may be counted on either side (`leaks.tests`, `model.tests`). A
   tank's contents, and that things which only touch are accepted, are checked against examples.
 - **That a tie goes the worse way,** against a search of every choice (`reserves.tests`, `leaks.tests`).
-- **That a far-off wall changes nothing,** by adding dozens to each drawn yard (`leaks.tests`).
+- **That a far-off wall or a buttress changes nothing,** by adding them to drawn yards, and that a
+  yard's mirror image gets the same answers (`leaks.tests`). With odd sizes, rounding can still make
+  those differ by a few liters.
 - **Which walls count as outer, and that a height is right for the whole yard.** The walls of drawn yards
   are raised or cut down as advised, a centimeter less, and higher by various margins, and every tank is
   tried again (`heights.tests`).
@@ -118,8 +121,8 @@ it's caught.
 ## The code
 
 `site/src/rules` has the calculation and the edits, with no vars or views. A yard becomes a `Layout`
-of compartments, then a `Terrain` with the walls' heights, and then a `Survey` of every tank.
-`site/src/state` has the vars, and `site/src/views` draws them.
+of compartments and `Patch`es of wall, then a `Terrain` with the walls' heights, and then a `Survey`
+of every tank. `site/src/state` has the vars, and `site/src/views` draws them.
 
 It uses Stet's look, data table, gestures, zoom buttons, undo, file button, icons, dialog, menus, toasts,
 tooltips and shortcuts. It leaves these parts:

@@ -2,8 +2,8 @@ Mistakes for plant-mistakes. Each has a title, a file in site/src, some of its c
 
 a covered divider isn't drawn under the liquid
 rules/terrain.stet
-- if shore.height > 0 and levels[shore.basin] > shore.height * microns_per_cm {
-+ if shore.height > 0 and levels[shore.basin] > shore.height * microns_per_cm * 2 {
+- if levels[shore.basins[0]] > shore.height * microns_per_cm {
++ if levels[shore.basins[0]] > shore.height * microns_per_cm * 2 {
 
 the working leaves out the liters above covered walls
 views/ledger.stet
@@ -57,18 +57,33 @@ rules/item.stet
 
 the lower of two walls that cross sets the height there
 rules/terrain.stet
-- tops[cell] = max(tops[cell], wall.height)
-+ tops[cell] = if tops[cell] == 0 { wall.height } else { min(tops[cell], wall.height) }
+- heights.max() else
++ heights.min() else
 
 a hidden wall counts as floor before the liquid can get to it
 rules/terrain.stet
-- top: tops[cell], rim: shore.height
-+ top: tops[cell], rim: tops[cell]
+- top: tops[at], rim: shore.height
++ top: tops[at], rim: tops[at]
 
 a sill takes the height of just one side
 rules/terrain.stet
-- height = max(here.height, there.height)
-+ height = here.height
+- height: max(here.height, there.height)
++ height: here.height
+
+a divider's top goes to the compartment that's lettered first
+rules/terrain.stet
+- else { arrived }
++ else { [arrived[0]] }
+
+a compartment at a divider's end takes the whole of its top
+rules/terrain.stet
+- if direction.0 == 0 { patch.rect.depth } else { patch.rect.width }
++ if direction.0 == 0 { patch.rect.width } else { patch.rect.depth }
+
+a spill skips to the bay that's diagonal
+rules/terrain.stet
+- if there.basins.has(from) or here.have_met(from, to) { continue }
++ if there.basins.has(from) or (to == from and here.have_met(from, to)) { continue }
 
 a tie goes the better way
 rules/network.stet

@@ -73,7 +73,7 @@ fn joined_up(rect: Rect, walls: [Item]) -> Rect {
     return joined_east(rect, walls.filter(it => not runs_east(it)).map(it => it.rect))
   }
 
-  flipped(joined_east(flipped(rect), walls.filter(runs_east).map(it => flipped(it.rect))))
+  joined_east(rect.flipped(), walls.filter(runs_east).map(it => it.rect.flipped())).flipped()
 }
 
 fn joined_east(rect: Rect, across: [Rect]) -> Rect {
@@ -85,10 +85,6 @@ fn joined_east(rect: Rect, across: [Rect]) -> Rect {
 fn nearest(faces: [Int], end: Int) -> Int {
   faces.filter(face => (face - end).abs() <= reach + thickness).min_by(face => (face - end).abs())
     else end
-}
-
-fn flipped(rect: Rect) -> Rect {
-  Rect { x: rect.y, y: rect.x, width: rect.depth, depth: rect.width }
 }
 
 // Gives each item an id of its own, and a name such as "Tank 3".

@@ -2,17 +2,17 @@
 import ./basin { Basin, Solid }
 import ./grid { Grid }
 import ./item { Item }
+import ./patches { Patch, find_patches }
 import ./rect { Rect }
 import ./yard { Yard }
 
 // `floors` has the open cells of each basin: first the outside, and then the compartments in
-// reading order. `basins` has what stands in each. `patches` has, for each cell of wall, the cells
-// that would be one with it if the grid weren't also cut for walls elsewhere on the site.
+// reading order. `basins` has what stands in each, and `patches` has the tops of the walls.
 pub type Layout {
   pub readonly grid: Grid,
   pub readonly floors: List<List<Int>>,
   pub readonly basins: List<Basin>,
-  pub readonly patches: Map<Int, List<Int>>,
+  pub readonly patches: List<Patch>,
 }
   claim @basins.size == @floors.size and are_apart(@floors)
 
@@ -90,7 +90,7 @@ pub fn Layout.new(yard: Yard) -> Layout {
 
   areas = floors.map(cells => cells.sum(cell => grid.rect_of(cell).area()))
   basins = List.filled_by(floors.size, basin => Basin(areas[basin], solids[basin]))
-  Layout { grid, floors, basins, patches: find_patches(grid, walls) }
+  Layout { grid, floors, basins, patches: find_patches(grid, floors, walls) }
 }
 
 pub fn solid_of(yard: Yard, item: Item) -> Solid {
@@ -113,23 +113,6 @@ fn open_floors(grid: Grid, walls: [Rect]) -> List<List<Int>> {
   }
 
   floors
-}
-
-fn find_patches(grid: Grid, walls: [Rect]) -> Map<Int, List<Int>> {
-  var is_marked = walled_cells(grid, walls).map(it => not it), patches = Map<Int, List<Int>>()
-  for first in walls {
-    start = grid.cell_at(first.x, first.y)
-    if is_marked[start] { continue }
-    cells = Set.of(grid.flood(start, edit is_marked))
-    joined = walls.filter(wall => cells.has(grid.cell_at(wall.x, wall.y)))
-    own = Grid(joined)
-    for piece in joined.flat_map(wall => own.cells_under(wall)) {
-      patch = grid.cells_under(own.rect_of(piece))
-      for cell in patch { patches[cell] = patch }
-    }
-  }
-
-  patches
 }
 
 fn walled_cells(grid: Grid, walls: [Rect]) -> List<Bool> {

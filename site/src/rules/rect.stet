@@ -25,6 +25,15 @@ pub fn Rect.grown(self, margin: Int) -> Rect {
 
 pub fn Rect.moved(self, dx: Int, dy: Int) -> Rect { Rect { ..self, x: @x + dx, y: @y + dy } }
 
+// Its mirror image, with east and south swapped.
+pub fn Rect.flipped(self) -> Rect { Rect { x: @y, y: @x, width: @depth, depth: @width } }
+
+// The part that two overlapping rectangles have in common.
+pub fn Rect.shared_with(self, other: Rect) -> Rect {
+  (x, y) = (max(@x, other.x), max(@y, other.y))
+  Rect { x, y, width: min(@right(), other.right()) - x, depth: min(@bottom(), other.bottom()) - y }
+}
+
 // The smallest rectangle that holds all of these.
 pub fn around(rects: [Rect]) -> Rect? {
   x = try rects.map(rect => rect.x).min()

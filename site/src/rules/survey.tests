@@ -60,8 +60,8 @@ test "a gap behind a wall is filled by the overflow, and not out of the compartm
 }
 
 test "a wall that's far away doesn't change the way that a spill goes" {
-  // The tank is southwest, and only the southeast bay has a low outer wall. The spill gets there by
-  // way of the other two, so three bays of 6 m² fill to 0.40 m, and the last to 0.20 m.
+  // The tank is southwest, and only the southeast bay has a low outer wall. The spill gets there
+  // round the end of the high divider, so its own 6 m² fill to 0.40 m, and the last to 0.20 m.
   walls = bund(0, 0, 620, 420, 90)[..3] + [
     block(:wall, 620, -20, 20, 240, 90),
     block(:wall, 620, 220, 20, 220, 20),
@@ -70,12 +70,11 @@ test "a wall that's far away doesn't change the way that a spill goes" {
     block(:wall, 300, 220, 20, 200, 90),
   ]
   stray = block(:wall, 5_000, each(210, 5_000), 300, 20, 10)
-  expect ranking([tank(0, 220, 200, 300), stray] + walls) == [(1, 9_424 - 8_399, 0)]
+  expect ranking([tank(0, 220, 200, 300), stray] + walls) == [(1, 9_424 - 3_599, 0)]
 }
 
 test "a spill may be sent along the top of a wall, where that's the worse way" {
-  // It's the yard above, with north and south swapped. The spill now goes round the end of the high
-  // divider, so it fills just its own bay and the last.
+  // It's the yard above, with north and south swapped.
   walls = bund(0, 0, 620, 420, 90)[..3] + [
     block(:wall, 620, -20, 20, 220, 20),
     block(:wall, 620, 200, 20, 240, 90),
@@ -121,4 +120,16 @@ test "a divider is crossed directly, even if another wall is in line with its mi
     block(:wall, 310, 640, 20, 100, 90),
   ]
   expect ranking([tank(0, 220, 200, 300)] + walls) == [(1, 9_424 - 5_999, 0)]
+}
+
+test "where equal dividers cross, a spill doesn't skip to the bay that's diagonal" {
+  // Only the southeast bay has a low outer wall. The tank's 6 m² and those next door fill to
+  // 0.40 m first.
+  walls = bund(0, 0, 620, 420, 90)[..3] + [
+    block(:wall, 620, -20, 20, 240, 90),
+    block(:wall, 620, 220, 20, 220, 20),
+    block(:wall, 0, 200, 620, 20, 40),
+    block(:wall, 300, 0, 20, 420, 40),
+  ]
+  expect ranking([tank(0, 0, 200, 300)] + walls) == [(1, 9_424 - 5_999, 0)]
 }

@@ -1,18 +1,26 @@
 // Adds the walls' heights to a layout, to find where liquid would pass from one basin to the next.
 import ./basin { Ledge, microns_per_cm }
-import ./grid { Grid }
 import ./item { Item }
 import ./layout { Layout }
 import ./network { Crossing, Network, Sill, outside }
+import ./patches { Patch }
 import ./rect { Rect }
 
-// Each cell belongs to the basin whose liquid would cover it at the lowest level, which is its
-// `height`. Going by cells deals with doubled walls, corners and notches without a rule for each.
-pub data Shore { basin: Size, height: Size }
+// Each patch of wall belongs to the basins whose liquid would cover it first, at `height`. Going by
+// patches deals with doubled walls, corners and notches without a rule for each. `sources` has
+// those same basins, grouped by the side that they come from.
+data Shore { basins: List<Size>, height: Size, sources: List<List<Size>> = [] }
+
+// A stretch of wall that liquid pours over, and the way that it's going, such as (1, 0) for east.
+pub data Lip { rect: Rect, direction: (Int, Int) }
+
+// Every way from one basin to another, with the stretches of wall that it goes over.
+type Spillways = Map<Crossing, List<Lip>>
 
 pub type Terrain {
-  pub readonly grid: Grid,
-  pub readonly shores: List<Shore>,
+  patches: List<Patch>,
+  shores: List<Shore>,
+  spillways: Spillways,
   pub readonly network: Network,
 }
 
@@ -26,116 +34,139 @@ pub spec fn Terrain.is_over(self, layout: Layout) -> Bool {
 pub fn Terrain.new(layout: Layout, walls: [Item]) -> Terrain {
   claim result.is_over(layout)
 
-  grid = layout.grid
-  tops = wall_tops(grid, walls)
-  shores = find_shores(layout, tops)
+  patches = layout.patches
+  tops = patches.map(patch => top_of(patch, walls))
+  shores = find_shores(patches, tops)
   var basins = copy layout.basins
-  for cell, shore in shores {
-    if shore.height == 0 { continue }
-    ledge = Ledge { area: grid.rect_of(cell).area(), top: tops[cell], rim: shore.height }
-    basins[shore.basin].add_ledge(ledge)
+  for at, shore in shores {
+    ledge = Ledge { area: patches[at].rect.area(), top: tops[at], rim: shore.height }
+    basins[shore.basins[0]].add_ledge(ledge)
   }
 
-  Terrain { grid, shores, network: Network { basins, sills: find_sills(grid, shores) } }
-}
-
-fn wall_tops(grid: Grid, walls: [Item]) -> List<Int> {
-  var tops = List.filled(grid.cell_count(), 0)
-  for wall in walls {
-    for cell in grid.cells_under(wall.rect) { tops[cell] = max(tops[cell], wall.height) }
+  spillways = find_spillways(patches, shores)
+  Terrain {
+    patches,
+    shores,
+    spillways,
+    network: Network { basins, sills: lowest(spillways.keys()) },
   }
-
-  tops
 }
 
-// Floods every basin at once, through each of the walls' heights in turn. The nearest basin gets to
-// a cell first, and the outside wins a tie. It takes the cell's whole patch, so that no wall
-// elsewhere can change which basin has what.
-fn find_shores(layout: Layout, tops: [Int]) -> List<Shore> {
-  var shores = List.filled(tops.size, Shore { basin: 0, height: 0 })
-  var is_seen = tops.map(top => top == 0)
-  var waiting = Map<Int, Deque<Int>>()
-  for basin, cells in layout.floors {
-    for cell in cells {
-      shores[cell].basin = basin
-      waiting.get_or_insert(0, Deque()).push_back(cell)
+fn top_of(patch: Patch, walls: [Item]) -> Size {
+  heights =
+    walls.filter_map(wall => if wall.rect.contains(patch.rect) { wall.height } else { none })
+  heights.max() else panic("a patch has no wall")
+}
+
+// Liquid from these basins covers a patch once it has risen to `height`, and then run `distance`.
+data Front { height: Size, distance: Int, patch: Size, basins: List<Size> }
+
+fn is_sooner(a: Front, b: Front) -> Bool {
+  (a.height, a.distance, a.patch) < (b.height, b.distance, b.patch)
+}
+
+fn length(patch: Patch, direction: (Int, Int)) -> Int {
+  if direction.0 == 0 { patch.rect.depth } else { patch.rect.width }
+}
+
+// Floods every basin at once. Compartments that get to a patch together share it, so that neither
+// their lettering nor the way that the yard faces decides anything. The outside wins a tie.
+fn find_shores(patches: [Patch], tops: [Size]) -> List<Shore> {
+  var shores: List<Shore?> = List.filled(patches.size, none), fronts = Heap<Front>()
+  for at, patch in patches {
+    for border in patch.borders {
+      :floor(basin) = border.place else continue
+      distance = length(patch, border.direction)
+      fronts.push(Front { height: tops[at], distance, patch: at, basins: [basin] }, is_sooner)
     }
   }
 
-  for level in Set.of(tops).keys().sorted() {
-    while waiting.get_or_insert(level, Deque()).pop_front() is some(cell) {
-      for next in layout.grid.neighbors(cell) {
-        if is_seen[next] { continue }
-        shore = Shore { basin: shores[cell].basin, height: max(level, tops[next]) }
-        patch = layout.patches[next]
-        if is_between_others(layout.grid, shores, tops, patch, shore.basin) { continue }
-        for part in patch {
-          (is_seen[part], shores[part]) = (true, shore)
-          waiting.get_or_insert(shore.height, Deque()).push_back(part)
+  while fronts.pop(is_sooner) is some(front) {
+    if shores[front.patch] is not none { continue }
+    var sources: List<List<Size>> = [front.basins]
+    while fronts.peek() is some(tied) and not is_sooner(front, tied) {
+      sources.push(copy tied.basins)
+      fronts.pop(is_sooner)
+    }
+
+    arrived = Set.of(sources.flat_map(it => it)).keys().sorted()
+    basins: List<Size> = if arrived.has(outside) { [outside] } else { arrived }
+    for border in patches[front.patch].borders {
+      :patch(next) = border.place else continue
+      if shores[next] is not none { continue }
+      run = if tops[next] > front.height { 0 } else { front.distance }
+      height = max(front.height, tops[next])
+      distance = run + length(patches[next], border.direction)
+      fronts.push(Front { height, distance, patch: next, basins }, is_sooner)
+    }
+
+    shores[front.patch] = Shore { basins, height: front.height, sources }
+  }
+
+  shores.map(it => it else panic("no liquid can get to a wall"))
+}
+
+// Whether two basins have met before they get here, or have both met a third. So where dividers
+// cross, a spill doesn't skip the compartments beside it to get to the one that's diagonal.
+fn Shore.have_met(self, a: Size, b: Size) -> Bool {
+  @basins.any(
+    third => [a, b].all(basin => @sources.any(source => source.has(basin) and source.has(third)))
+  )
+}
+
+fn find_spillways(patches: [Patch], shores: [Shore]) -> Spillways {
+  var spillways = Spillways()
+  for at, patch in patches {
+    for border in patch.borders {
+      rect = patch.rect
+      direction = border.direction
+      match border.place {
+        :patch(next) => {
+          higher = if shores[next].height > shores[at].height { patches[next].rect } else { rect }
+          add_ways(edit spillways, shores[at], shores[next], Lip { rect: higher, direction })
+        }
+        :floor(basin) => {
+          floor = Shore { basins: [basin], height: 0 }
+          back = (-direction.0, -direction.1)
+          add_ways(edit spillways, shores[at], floor, Lip { rect, direction })
+          add_ways(edit spillways, floor, shores[at], Lip { rect, direction: back })
         }
       }
     }
   }
 
-  shores
+  spillways
 }
 
-// Whether a patch of wall has other floors along both its long sides. A compartment that took it
-// from its end would hide the way straight across.
-fn is_between_others(grid: Grid, shores: [Shore], tops: [Int], patch: [Int], basin: Int) -> Bool {
-  if basin == outside { return false }
-  (first, last) = (patch[0], patch[patch.size - 1])
-  (northwest, southeast) = (grid.rect_of(first), grid.rect_of(last))
-  side = if southeast.right() - northwest.x < southeast.bottom() - northwest.y { 1 } else { 0 }
-  flanks = [grid.neighbors(first)[side], grid.neighbors(last)[3 - side]]
-  flanks.all(cell => tops[cell] == 0 and shores[cell].basin != basin)
-}
-
-fn find_sills(grid: Grid, shores: [Shore]) -> List<Sill> {
-  var lowest = Map<(Size, Size), Size>()
-  for cell, here in shores {
-    for next in grid.neighbors(cell) {
-      there = shores[next]
-      if here.basin >= there.basin { continue }
-      height = max(here.height, there.height)
-      edit least = lowest.get_or_insert((here.basin, there.basin), height)
-      least = min(least, height)
+fn add_ways(edit spillways: Spillways, here: Shore, there: Shore, lip: Lip) {
+  for from in here.basins {
+    for to in there.basins {
+      if there.basins.has(from) or here.have_met(from, to) { continue }
+      way = Crossing { from, to, height: max(here.height, there.height) }
+      spillways.get_or_insert(way, []).push(lip)
     }
   }
+}
 
-  // The order picks between ways that are just as bad, so it mustn't depend on the grid.
-  lowest.map(((a, b), height) => Sill { a, b, height }).sorted_by(sill => (sill.a, sill.b))
+// The order picks between ways that are just as bad, so it mustn't depend on the patches.
+fn lowest(ways: [Crossing]) -> List<Sill> {
+  var heights = Map<(Size, Size), Size>()
+  for way in ways.filter(it => it.from < it.to) {
+    edit least = heights.get_or_insert((way.from, way.to), way.height)
+    least = min(least, way.height)
+  }
+
+  heights.map(((a, b), height) => Sill { a, b, height }).sorted_by(sill => (sill.a, sill.b))
 }
 
 // The tops of the walls that are under the liquid.
 pub fn Terrain.covered(self, levels: [Int]) -> List<Rect> {
   var rects = List<Rect>()
-  for cell, shore in @shores {
-    if shore.height > 0 and levels[shore.basin] > shore.height * microns_per_cm {
-      rects.push(@grid.rect_of(cell))
-    }
+  for at, shore in @shores {
+    if levels[shore.basins[0]] > shore.height * microns_per_cm { rects.push(@patches[at].rect) }
   }
 
   rects
 }
 
-// A stretch of wall that liquid pours over, and the way that it's going, such as (1, 0) for east.
-pub data Lip { rect: Rect, direction: (Int, Int) }
-
-pub fn Terrain.lips(self, crossing: Crossing) -> List<Lip> {
-  var lips = List<Lip>()
-  for cell, here in @shores {
-    if here.basin != crossing.from { continue }
-    for side, next in @grid.neighbors(cell) {
-      there = @shores[next]
-      if there.basin != crossing.to or max(here.height, there.height) != crossing.height {
-        continue
-      }
-
-      rect = @grid.rect_of(if here.height == crossing.height { cell } else { next })
-      lips.push(Lip { rect, direction: grid.sides[side] })
-    }
-  }
-
-  lips
-}
+pub fn Terrain.lips(self, crossing: Crossing) -> List<Lip> { @spillways.get(crossing) else [] }
