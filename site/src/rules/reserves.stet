@@ -48,10 +48,13 @@ fn stored_below(network: Network, start: Int, height: Int) -> Int {
   var reached = List.filled(network.basins.size, false)
   reached[start] = true
   var liters = network.basins[start].room(height * microns_per_cm)
-  while network.ways_out(reached).first_where(way => way.height < height) is some(way) {
-    reached[way.to] = true
-    liters += network.basins[way.to].room(height * microns_per_cm)
+  loop {
+    ways = network.ways_out(reached).filter(way => way.height < height)
+    if ways.is_empty() { return liters }
+    for way in ways {
+      if reached[way.to] { continue }
+      reached[way.to] = true
+      liters += network.basins[way.to].room(height * microns_per_cm)
+    }
   }
-
-  liters
 }
