@@ -1,5 +1,6 @@
 import ./helpers { block, bund, tank, yard_of }
 import ./layout { Layout }
+import ./measure { with_measure }
 
 fn floors(yard: Yard) -> List<Int> { Layout(yard).basins[1..].map(basin => basin.floor) }
 
@@ -33,4 +34,21 @@ test "a plinth carries its tank, but a tank leaves its plinth behind" {
   yard = yard_of([block(:plinth, 0, 0, 200, 200, 30), tank(50, 50, 100, 300)])
   expect moved(yard, yard.items[0], 500, 0).items.map(it => it.rect.x) == [500, 550]
   expect moved(yard, yard.items[1], 500, 0).items.map(it => it.rect.x) == [0, 550]
+}
+
+test "a wall that's been made thinner still takes its corners with it" {
+  yard = yard_of(bund(0, 0, 600, 400, 50))
+  thinned = with_measure(yard, yard.items[3], :thickness, 15)
+  expect floors(moved(thinned, thinned.items[3], 100, 0)) == [700 * 400]
+}
+
+test "making a bund smaller doesn't open the one that shares its wall" {
+  annex = bund(620, 100, 300, 200, 50)
+  yard = yard_of(bund(0, 0, 600, 400, 50) + annex[..2] + annex[3..])
+  expect floors(moved(yard, yard.items[0], 0, 200)) == [300 * 200, 600 * 200]
+}
+
+test "a wall that's made thinner stays joined to one that ends at its face" {
+  yard = yard_of(bund(0, 0, 600, 400, 50) + [block(:wall, 200, 0, 20, 400, 30)])
+  expect floors(with_measure(yard, yard.items[0], :thickness, 15)) == [200 * 405, 380 * 405]
 }
