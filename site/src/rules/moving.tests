@@ -1,6 +1,10 @@
+import random { Rng }
+import ./adding { sketch, with_added }
 import ./helpers { block, bund, tank, yard_of }
+import ./item { site }
 import ./layout { Layout }
 import ./measure { with_measure }
+import ./network { outside }
 
 fn floors(yard: Yard) -> List<Int> { Layout(yard).basins[1..].map(basin => basin.floor) }
 
@@ -51,4 +55,60 @@ test "making a bund smaller doesn't open the one that shares its wall" {
 test "a wall that's made thinner stays joined to one that ends at its face" {
   yard = yard_of(bund(0, 0, 600, 400, 50) + [block(:wall, 200, 0, 20, 400, 30)])
   expect floors(with_measure(yard, yard.items[0], :thickness, 15)) == [200 * 405, 380 * 405]
+}
+
+// Bunds of a few sizes, drawn with the tool, so that they cross, nest and share walls.
+fn drawn_bunds(seed: Int) -> Yard {
+  var rng = random.new(seed), yard = Yard.empty()
+  for _ in 0..=rng.below(4) {
+    (x, y) = (rng.below(4) * 200, rng.below(4) * 200)
+    to = (x + rng.between(1, 3) * 200, y + rng.between(1, 3) * 200)
+    yard = with_added(yard, sketch(yard, :bund, (x, y), to))
+  }
+
+  yard
+}
+
+// Moves a wall sideways, or changes its thickness. It's none if that's refused.
+fn after_an_edit(edit rng: Rng, yard: Yard, wall: Item) -> Yard? {
+  shift = rng.between(-60, 60) * 5
+  (if rng.chance(0.4) {
+    with_measure(yard, wall, :thickness, rng.between(5, 40))
+  } else if runs_east(wall) {
+    moved(yard, wall, 0, shift)
+  } else {
+    moved(yard, wall, shift, 0)
+  }) catch _ {
+    return none
+  }
+}
+
+// Points all over the bunds' floors.
+fn sheltered(yard: Yard) -> List<Rect> {
+  layout = Layout(yard)
+  cells = layout.floors[1..].flat_map(it => it).map(cell => layout.grid.rect_of(cell))
+  cells.map(it => Rect { ..it, width: 1, depth: 1 })
+}
+
+test "moving or thinning a wall opens no ground to the outside, but what it passes over" (
+  seed: Int,
+) {
+  var rng = random.new(seed), yard = drawn_bunds(seed)
+  for _ in 0..8 {
+    at = rng.below(yard.items.size)
+    after = after_an_edit(edit rng, yard, yard.items[at]) else continue
+    span = rect.around([yard.items[at].rect, after.items[at].rect]) else panic("no wall")
+    path = if runs_east(yard.items[at]) {
+      Rect { ..span, x: site.x, width: site.width }
+    } else {
+      Rect { ..span, y: site.y, depth: site.depth }
+    }
+
+    layout = Layout(after)
+    for point in sheltered(yard).filter(it => not it.overlaps(path.grown(40))) {
+      expect not layout.floors[outside].has(layout.grid.cell_at(point.x, point.y))
+    }
+
+    yard = after
+  }
 }
