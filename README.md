@@ -6,7 +6,8 @@ written in Stet, whose pages are experimental, and it has been tried only in Chr
 
 - **Lay out the yard.** Choose Bund, Wall, Tank, Plinth or Pump, and click or drag on the plan. Any
   ground that walls close off becomes a compartment. Drag a thing to move it, or click it to type its
-  real size. Walls stay joined at their corners, and a plinth carries its tank.
+  real size. A plinth carries its tank. Walls stay joined where they meet, unless you shorten one, or
+  slide it along its length by typing its position.
 - **Click a tank to fail it.** The spill plays on the plan and from the side. The ledger says where
   every liter is, and each compartment opens to show its working.
 - **Read the verdict.** It names the worst tank and the wall height that would contain it, and one

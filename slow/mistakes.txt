@@ -85,6 +85,11 @@ rules/terrain.stet
 - if there.basins.has(from) or here.have_met(from, to) { continue }
 + if there.basins.has(from) or (to == from and here.have_met(from, to)) { continue }
 
+a wall that's moved past another's end leaves it behind
+rules/moving.stet
+- if shortfall(nearest, joint) > 0 {
++ if shortfall(nearest, joint) > 100 {
+
 a tie goes the better way
 rules/network.stet
 - (it.height, reserves[it.to])

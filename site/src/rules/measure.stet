@@ -1,6 +1,6 @@
 // The sizes and positions that an engineer types in. They're all in centimeters.
 import ./item { Item, Kind, site }
-import ./moving { moved, replaced, runs_east }
+import ./moving { moved, rejoined, replaced, runs_east }
 import ./rect { Rect }
 import ./yard { Refusal, Yard }
 
@@ -45,6 +45,7 @@ pub fn with_measure(yard: Yard, item: Item, measure: Measure, cm: Int) -> Yard f
     :east => moved(yard, item, cm - measured(item, :east), 0)
     :south => moved(yard, item, 0, cm - measured(item, :south))
     :height => replaced(yard, Item { ..item, height: cm })
+    :thickness => rejoined(yard, replaced(yard, Item { ..item, rect: resized(item, measure, cm) }))
     else => replaced(yard, Item { ..item, rect: resized(item, measure, cm) })
   }
 }

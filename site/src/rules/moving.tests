@@ -57,6 +57,12 @@ test "a wall that's made thinner stays joined to one that ends at its face" {
   expect floors(with_measure(yard, yard.items[0], :thickness, 15)) == [200 * 405, 380 * 405]
 }
 
+test "a divider that slides on to the next length of a wall stretches neither" {
+  north = [block(:wall, -20, -20, 300, 20, 50), block(:wall, 280, -20, 340, 20, 70)]
+  yard = yard_of(north + bund(0, 0, 600, 400, 50)[1..] + [block(:wall, 100, -20, 20, 440, 30)])
+  expect moved(yard, yard.items[5], 300, 0).items[..5] == yard.items[..5]
+}
+
 // Bunds of a few sizes, drawn with the tool, so that they cross, nest and share walls.
 fn drawn_bunds(seed: Int) -> Yard {
   var rng = random.new(seed), yard = Yard.empty()
