@@ -70,3 +70,14 @@ test "things can be added and copied without a pointer" {
   tab.press("d")
   expect tab.has_text(css(".verdict"), "6 tanks tried")
 }
+
+test "a second bund that's placed for someone is whole, and clear of the first" {
+  tab = open_at_rest()
+  choose_from_menu(tab, "Start an empty yard")
+  for _ in 0..2 {
+    tab.click("Bund tool")
+    tab.click("Place it for me")
+  }
+
+  expect tab.count(css(".piece")) == 8 and tab.texts(css(".compartment .name")) == ["A", "B"]
+}
