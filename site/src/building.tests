@@ -1,7 +1,11 @@
+import json
 import test_tabs { css }
 import ./driving {
   choose_from_menu, drag, drawn, enter, open_at_rest, pixel_of, point, pull, select, verdict,
 }
+import ./rules/adding { Tool }
+import ./rules/rect
+import ./rules/yard { Yard }
 
 with test_tabs
 
@@ -80,4 +84,21 @@ test "a second bund that's placed for someone is whole, and clear of the first" 
   }
 
   expect tab.count(css(".piece")) == 8 and tab.texts(css(".compartment .name")) == ["A", "B"]
+}
+
+test "whatever is placed for someone has its usual size, wherever the view is" {
+  set_time_limit(2m)
+  (tool, tab) = (each(Tool.all), open_at_rest())
+  if each(true, false) { choose_from_menu(tab, "Start an empty yard") }
+  for _ in 0..3 {
+    count = tab.count(css(".piece"))
+    tab.click("{tool.label} tool")
+    tab.click("Place it for me")
+    saved = json.decode<Yard>(tab.stored(:local, "yard") else "")
+    added = saved.items[count..].map(it => it.rect)
+    extent = rect.around(added) else panic("nothing was added")
+    (pieces, walls) = if tool == :bund { (4, 40) } else { (1, 0) }
+    expect (added.size, extent.width, extent.depth)
+      == (pieces, tool.width + walls, tool.depth + walls)
+  }
 }
