@@ -45,6 +45,11 @@ pub fn sketch(yard: Yard, tool: Tool, from: (Int, Int), to: (Int, Int)) -> List<
   }))
 }
 
+// A thing of the usual size that isn't fitted to the walls around it, so that it can go anywhere.
+pub fn freestanding(yard: Yard, tool: Tool, at: (Int, Int)) -> List<Item> {
+  named(yard, sketch(Yard.empty(), tool, at, at))
+}
+
 fn spanned(tool: Tool, x: Int, y: Int, dx: Int, dy: Int) -> Rect {
   corners = Rect { x: min(x, x + dx), y: min(y, y + dy), width: dx.abs(), depth: dy.abs() }
   match tool {

@@ -1,6 +1,6 @@
 // The drawing tool that's in hand, and what it adds.
 import widgets/toasts
-import ../rules/adding { Tool, copy_of, in_free_spot, sketch, with_added }
+import ../rules/adding { Tool, copy_of, freestanding, in_free_spot, sketch, with_added }
 import ../rules/item { Item, max_height }
 import ./camera
 import ./document
@@ -23,8 +23,10 @@ pub fn set_height(cm: Int) { @height = cm.clamp(1, max_height) }
 
 pub fn sketched(from: (Int, Int), to: (Int, Int)) -> List<Item> {
   in_hand = @tool else return []
-  sketch(document.saved, in_hand, from, to).map(it => Item { ..it, height: @height })
+  at_height(sketch(document.saved, in_hand, from, to))
 }
+
+fn at_height(items: [Item]) -> List<Item> { items.map(it => Item { ..it, height: @height }) }
 
 // The tool stays in hand if there's no room, for another try.
 pub fn add(items: [Item]) {
@@ -45,8 +47,9 @@ fn add_nearby(items: [Item]) {
 
 // This is for someone who isn't using a pointer.
 pub fn add_in_view() {
+  in_hand = @tool else return
   middle = camera.point_under(camera.size.0 / 2.0, camera.size.1 / 2.0)
-  add_nearby(sketched(middle, middle))
+  add_nearby(at_height(freestanding(document.saved, in_hand, middle)))
 }
 
 pub fn duplicate(item: Item) { add_nearby(copy_of(document.saved, item)) }
