@@ -40,6 +40,11 @@ test "a copy of a plinth brings its tank, and finds room" {
   expect after.base_of(after.items[3]) == 30
 }
 
+test "a thing can be added to a file that has the largest id" {
+  yard = Yard.of([Item { ..tank(0, 0, 200, 300), id: Int.max_value() }])
+  expect drawn(yard, :pump, (900, 0), (900, 0)).items.size == 2
+}
+
 type Near = Int where -300 <= it <= 900
 
 test "whatever is drawn is either added or refused" (
