@@ -45,6 +45,12 @@ test "a thing can be added to a file that has the largest id" {
   expect drawn(yard, :pump, (900, 0), (900, 0)).items.size == 2
 }
 
+test "new things get ids of their own, however a file is numbered" (ids: Set<Int>, tool: Tool) {
+  yard =
+    Yard.of(List.filled_by(ids.size, i => Item { ..tank(i * 20, 0, 10, 10), id: ids.keys()[i] }))
+  expect drawn(yard, tool, (0, 900), (0, 900)).items.size > yard.items.size
+}
+
 type Near = Int where -300 <= it <= 900
 
 test "whatever is drawn is either added or refused" (
