@@ -98,7 +98,8 @@ fn named(yard: Yard, items: [Item]) -> List<Item> {
   for item in items {
     var number = all.count(it => it.kind == item.kind) + 1
     while all.any(it => it.name == "{item.kind.label} {number}") { number += 1 }
-    id = (all.map(it => it.id).max() else 0) + 1
+    var id = all.size + 1
+    while all.any(it => it.id == id) { id += 1 }
     all.push(Item { ..item, id, name: "{item.kind.label} {number}" })
   }
 
