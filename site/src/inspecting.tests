@@ -54,6 +54,13 @@ test "a size that doesn't fit is explained, and the field goes back" {
   expect drawn(tab, "Low wines") == [670, 50, 260, 260] and tab.is_disabled("Undo")
 }
 
+test "a height that's typed in millimeters is refused for being too high" {
+  tab = open_at_rest()
+  select(tab, "East wall")
+  enter(tab, "Height (m)", "600")
+  expect tab.has_text(css(".toast"), "East wall can't be more than 30.00 m high.")
+}
+
 test "a half-typed entry goes to the item that it was typed for" {
   tab = open_at_rest()
   select(tab, "Feints")
