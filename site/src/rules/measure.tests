@@ -24,6 +24,26 @@ test "a wall's length is along it, whichever way it runs" {
   expect with_measure(yard, yard.items[0], :length, 10) fails Refusal.flawed(_, :too_short)
 }
 
+test "a size that's out of range is refused for what's wrong with it" (cm: Int) {
+  yard = yard_of([block(:pump, 0, 0, 100, 50, 40)])
+  pump = yard.items[0]
+  if cm < 1 {
+    expect with_measure(yard, pump, :height, cm) fails Refusal.flawed(_, :too_low)
+  }
+
+  if cm > 3_000 {
+    expect with_measure(yard, pump, :height, cm) fails Refusal.flawed(_, :too_high)
+  }
+
+  if cm < 5 {
+    expect with_measure(yard, pump, :width, cm) fails Refusal.flawed(_, :too_narrow)
+  }
+
+  if cm > 20_000 {
+    expect with_measure(yard, pump, :width, cm) fails Refusal.flawed(_, :off_site)
+  }
+}
+
 test "any number that's typed is either taken or refused" (measure: Measure, cm: Int) {
   yard = yard_of([tank(0, 0, 200, 300)])
   if not measures_of(:tank).has(measure) { return }
