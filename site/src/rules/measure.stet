@@ -40,7 +40,10 @@ pub fn measured(item: Item, measure: Measure) -> Int {
 }
 
 pub fn with_measure(yard: Yard, item: Item, measure: Measure, cm: Int) -> Yard fails Refusal {
-  if not (-site.width <= cm <= site.width) { fail Refusal.flawed(item, :off_site) }
+  if measure is :east | :south and not (-site.width <= cm <= site.width) {
+    fail Refusal.flawed(item, :off_site)
+  }
+
   match measure {
     :east => moved(yard, item, cm - measured(item, :east), 0)
     :south => moved(yard, item, 0, cm - measured(item, :south))
