@@ -65,6 +65,23 @@ test "once the worst tank's walls are raised, the verdict goes on to the next" {
   )
 }
 
+test "a height for the wall around a site isn't given as if it were for the tank's own bund" {
+  // The tank's own 24 m² need 0.40 m. Nothing gets as far as the wall around them.
+  walls = bund(0, 0, 600, 400, 70) + bund(-500, -500, 2_000, 2_000, 30)
+  tab = open_yard(yard_of([tank(0, 0, 200, 300)] + walls))
+  expect tab.has_text(
+    css(".verdict"),
+    "If the inner walls stay as they are, the outermost need be no higher than 0.01 m to contain it.",
+  )
+}
+
+test "the height for the worst tank isn't given as if it would do for the others" {
+  // The small tank has 829 L to spare, and needs 0.20 m. At that height the other loses 32,107 L.
+  walls = bund(0, 0, 200, 400, 30) + bund(220, 0, 1_000, 800, 90)
+  tab = open_yard(yard_of([tank(0, 0, 100, 200), tank(250, 0, 350, 500)] + walls))
+  expect tab.has_text(css(".verdict"), "0.20 m to contain it. Other tanks may need more.")
+}
+
 test "a bund that loses a single liter doesn't hold" {
   // It's 9,424 L to the brim, and a liter of that is lost to rounding.
   tab = open_yard(yard_of([tank(0, 0, 200, 300)] + bund(0, 0, 589, 400, 40)))
