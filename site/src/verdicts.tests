@@ -82,6 +82,27 @@ test "the height for the worst tank isn't given as if it would do for the others
   expect tab.has_text(css(".verdict"), "0.20 m to contain it. Other tanks may need more.")
 }
 
+test "walls that are cut down on the verdict's word hold every tank that it doesn't warn of" {
+  set_time_limit(2m)
+  (own, next_door) = (bund(0, 0, 200, 400, 30), bund(220, 0, 1_000, 800, 90))
+  small = Item { ..tank(0, 0, 100, 200), name: "Small" }
+  others: List<Item> = if each(false, true) { [tank(250, 0, 350, 500)] + next_door } else { [] }
+  site_wall: List<Item> = if each(false, true) { bund(-100, -100, 1_400, 1_000, 1) } else { [] }
+  tab = open_yard(yard_of([small] + own + others + site_wall))
+  advice = tab.texts(css(".verdict")).join("")
+  figure = tab.texts(css(".verdict strong")).join("").replace(" m", "").replace(".", "")
+  height = figure.to_int() else panic("no height")
+  cut = ([small] + own + others).map(it => {
+    is_cut = it.kind == :wall and not advice.contains("inner walls stay")
+    if is_cut { Item { ..it, height: min(it.height, height) } } else { it }
+  })
+
+  for trial in Survey(yard_of(cut + site_wall)).trials {
+    is_warned_of = trial.tank.name != "Small" and advice.contains("Other tanks may need more")
+    expect trial.spill.escaped == 0 or is_warned_of
+  }
+}
+
 test "a bund that loses a single liter doesn't hold" {
   // It's 9,424 L to the brim, and a liter of that is lost to rounding.
   tab = open_yard(yard_of([tank(0, 0, 200, 300)] + bund(0, 0, 589, 400, 40)))
