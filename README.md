@@ -30,7 +30,13 @@ The brief is silent on these, so they're decisions that an engineer should check
   off a compartment, so that 0.40 m holds, 0.50 m doesn't, and 0.78 m holds again. The page looks
   for the least height from which every greater one works, so it gives 0.78 m and not 0.40 m.
 - **A bund inside another counts as part of it.** The height is for the outermost walls, with the inner
-  ones as they are. If those hold the tank by themselves, it's 0.01 m, which says nothing about them.
+  ones as they are. If those hold the tank by themselves, it's 0.01 m. The verdict says which walls it
+  means, but a yard with a wall all around it gets no height for a tank's own bund. The alternative is
+  to give the height of the innermost bund.
+- **When every tank is held, the height is for the worst one alone.** That has the fewest liters to
+  spare, but needn't be the one that needs the highest wall. It can be 0.20 m while a tank in a joined
+  bund needs 0.61 m, so the verdict warns that others may need more. The alternative is one height that
+  holds them all.
 - **Ties go the worse way.** If several walls are equally low, all of the overflow takes the route
   that lets the most escape. So a divider that's as high as the outer wall saves nothing. A route
   can go over a wall, or along its top and off an open end, however narrow that is. Where equal

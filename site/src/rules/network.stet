@@ -61,6 +61,11 @@ pub fn Network.lowest_way(self, reached: [Bool], reserves: [Int]) -> Crossing? {
   @ways_out(reached).min_by(it => (it.height, reserves[it.to]))
 }
 
+// Whether a compartment has other compartments all around it, as one in an inner bund does.
+pub fn Network.is_inner(self, basin: Int) -> Bool {
+  not @sills.any(sill => sill.a == outside and sill.b == basin)
+}
+
 pub fn Network.lowest_wall(self, basin: Int) -> Int {
   heights = @sills.filter(sill => sill.a == basin or sill.b == basin).map(sill => Int(sill.height))
   heights.min() else panic("a compartment has no walls")

@@ -62,8 +62,14 @@ view Held(worst: Trial) {
   <h2>"The walls hold every tank"</h2>
   <p>
     if scenario.remedy_for(worst) is some(remedy) {
-      "The worst case is {worst.tank.name}, with {liters(worst.spare)} to spare. Its outer walls need be no higher than "
-      <strong>{meters(remedy.height)}</strong> " to contain it."
+      "The worst case is {worst.tank.name}, with {liters(worst.spare)} to spare. "
+      if scenario.survey.terrain.network.is_inner(worst.leak.basin) {
+        "If the inner walls stay as they are, the outermost"
+      } else {
+        "Its outer walls"
+      }
+      " need be no higher than " <strong>{meters(remedy.height)}</strong> " to contain it."
+      if scenario.survey.trials.size > 1 { " Other tanks may need more." }
     } else {
       "There's nothing in them to spill."
     }
