@@ -122,6 +122,18 @@ test "a divider is crossed directly, even if another wall is in line with its mi
   expect ranking([tank(0, 220, 200, 300)] + walls) == [(1, 9_424 - 5_999, 0)]
 }
 
+test "a spill that drops onto a lower wall gets out at that wall's open end" {
+  // A wall of 0.30 m stands behind the divider, and runs through to the outside. So the tank has
+  // its own 12 m² × 0.40 m, and what's beyond saves nothing.
+  walls = bund(0, 0, 620, 400, 90)[1..] + [
+    block(:wall, -20, -20, 340, 20, 90),
+    block(:wall, 340, -20, 300, 20, 90),
+    block(:wall, 300, 0, 20, 400, 40),
+    block(:wall, 320, -20, 20, 420, 30),
+  ]
+  expect ranking([tank(0, 0, 200, 300)] + walls) == [(1, 9_424 - 4_799, 0)]
+}
+
 test "where equal dividers cross, a spill doesn't skip to the bay that's diagonal" {
   // Only the southeast bay has a low outer wall. The tank's 6 m² and those next door fill to
   // 0.40 m first.
