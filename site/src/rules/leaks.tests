@@ -76,13 +76,21 @@ fn leads_out(ground: Ground, depths: Depths, height: Int) -> Bool {
   way.height <= height and leads_out(ground, with_dry(depths, way.to), height)
 }
 
-test "no other way over an equally low wall would store less" (seed: Int) {
-  yard = either_yard(seed)
+fn check_ties(yard: Yard) {
   ground = Ground(yard)
   for trial in Survey(yard).trials {
     start = with_dry(Depths(), ground.bay_of(trial.tank))
     expect not can_store_less(ground, trial.tank, start, capacity(ground, trial))
   }
+}
+
+test "no other way over an equally low wall would store less" (seed: Int) {
+  check_ties(either_yard(seed))
+}
+
+// Few yards have a doubled wall whose lower half is open at its end, as these do.
+test "nor would a way off the end of a lower wall" {
+  check_ties(patchwork_yard(each(765, 1_346, 524_289)))
 }
 
 test "each compartment has the liters that its depth says" (seed: Int) {
