@@ -67,8 +67,13 @@ rules/terrain.stet
 
 a sill takes the height of just one side
 rules/terrain.stet
-- height: max(here.height, there.height)
-+ height: here.height
+- height = max(here.height, there.height)
++ height = here.height
+
+a spill never turns to run off the end of a lower wall
+rules/terrain.stet
+- .filter(it => it.height <= height)
++ .filter(it => it.height > height + 3_000)
 
 a divider's top goes to the compartment that's lettered first
 rules/terrain.stet

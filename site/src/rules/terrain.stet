@@ -3,7 +3,7 @@ import ./basin { Ledge, microns_per_cm }
 import ./item { Item }
 import ./layout { Layout }
 import ./network { Crossing, Network, Sill, outside }
-import ./patches { Patch }
+import ./patches { Border, Patch, Place }
 import ./rect { Rect }
 
 // Each patch of wall belongs to the basins whose liquid would cover it first, at `height`. Going by
@@ -15,7 +15,7 @@ data Shore { basins: List<Size>, height: Size, sources: List<List<Size>> = [] }
 pub data Lip { rect: Rect, direction: (Int, Int) }
 
 // Every way from one basin to another, with the stretches of wall that it goes over.
-type Spillways = Map<Crossing, List<Lip>>
+type Spillways = Map<Crossing, Set<Lip>>
 
 pub type Terrain {
   patches: List<Patch>,
@@ -116,20 +116,18 @@ fn Shore.have_met(self, a: Size, b: Size) -> Bool {
 
 fn find_spillways(patches: [Patch], shores: [Shore]) -> Spillways {
   var spillways = Spillways()
-  for at, patch in patches {
-    for border in patch.borders {
-      rect = patch.rect
-      direction = border.direction
-      match border.place {
-        :patch(next) => {
-          higher = if shores[next].height > shores[at].height { patches[next].rect } else { rect }
-          add_ways(edit spillways, shores[at], shores[next], Lip { rect: higher, direction })
-        }
-        :floor(basin) => {
-          floor = Shore { basins: [basin], height: 0 }
-          back = (-direction.0, -direction.1)
-          add_ways(edit spillways, shores[at], floor, Lip { rect, direction })
-          add_ways(edit spillways, floor, shores[at], Lip { rect, direction: back })
+  for at, here in shores {
+    for border in patches[at].borders {
+      there = shore_at(shores, border.place)
+      higher = if border.place is :patch(next) and there.height > here.height { next } else { at }
+      lip = Lip { rect: patches[higher].rect, direction: border.direction }
+      height = max(here.height, there.height)
+      beyond = there.basins
+        + off_the_ends(patches, shores, border, height).filter(it => not here.basins.has(it))
+      for from in here.basins {
+        for to in beyond {
+          if there.basins.has(from) or here.have_met(from, to) { continue }
+          add_way(edit spillways, Crossing { from, to, height }, lip)
         }
       }
     }
@@ -138,14 +136,29 @@ fn find_spillways(patches: [Patch], shores: [Shore]) -> Spillways {
   spillways
 }
 
-fn add_ways(edit spillways: Spillways, here: Shore, there: Shore, lip: Lip) {
-  for from in here.basins {
-    for to in there.basins {
-      if there.basins.has(from) or here.have_met(from, to) { continue }
-      way = Crossing { from, to, height: max(here.height, there.height) }
-      spillways.get_or_insert(way, []).push(lip)
-    }
+fn shore_at(shores: [Shore], place: Place) -> Shore {
+  match place {
+    :floor(basin) => Shore { basins: [basin], height: 0 }
+    :patch(at) => shores[at]
   }
+}
+
+// Liquid that drops onto the wall next door can also turn, and run off either end of that.
+fn off_the_ends(patches: [Patch], shores: [Shore], entry: Border, height: Int) -> List<Size> {
+  :patch(at) = entry.place else return []
+  if shores[at].basins.has(outside) { return [] }
+  turns = patches[at].borders.filter(it => (it.direction.0 == 0) != (entry.direction.0 == 0))
+  turns
+    .map(it => shore_at(shores, it.place))
+    .filter(it => it.height <= height)
+    .flat_map(it => it.basins)
+}
+
+// Each way can be taken in either direction.
+fn add_way(edit spillways: Spillways, way: Crossing, lip: Lip) {
+  back = Lip { ..lip, direction: (-lip.direction.0, -lip.direction.1) }
+  spillways.get_or_insert(way, Set()).add(lip)
+  spillways.get_or_insert(Crossing { ..way, from: way.to, to: way.from }, Set()).add(back)
 }
 
 // The order picks between ways that are just as bad, so it mustn't depend on the patches.
@@ -169,4 +182,6 @@ pub fn Terrain.covered(self, levels: [Int]) -> List<Rect> {
   rects
 }
 
-pub fn Terrain.lips(self, crossing: Crossing) -> List<Lip> { @spillways.get(crossing) else [] }
+pub fn Terrain.lips(self, crossing: Crossing) -> List<Lip> {
+  @spillways.get(crossing)?.keys() else []
+}
