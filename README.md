@@ -39,10 +39,13 @@ The brief is silent on these, so they're decisions that an engineer should check
   holds them all.
 - **Ties go the worse way.** If several walls are equally low, all of the overflow takes the route
   that lets the most escape. So a divider that's as high as the outer wall saves nothing. A route
-  can go over a wall, or along its top and off an open end, however narrow that is. Where equal
-  dividers cross, it doesn't skip to the diagonal compartment.
+  can go over a wall, or along its top and off an open end, however narrow that is. It isn't followed
+  along a wall past a compartment that it could fall into, and where equal dividers cross, it doesn't
+  skip to the diagonal one.
 - **A tank splits at its base,** one tank at a time, and drains until it's level with the spill. The
   ground is level and sealed, and nothing floats or falls over.
+- **The browser keeps one yard.** Opening a file, an example or an empty yard replaces it without asking.
+  Undo brings it back, but not after a reload or an edit in another tab.
 
 ## The rules
 
@@ -65,7 +68,7 @@ The site is 400 m square, and a thing can be up to 30 m high.
 
 These hold for every calculation that finishes. That none of them panics is only tested. They take
 each compartment's floor, the tops of its walls and the lowest wall to each neighbor as they were
-found. Finding those is only tested.
+found, and likewise which of two equally low walls is the worse way. Finding those is only tested.
 
 - **Every liter is counted.** For every tank, and at every moment of the playback, the liters in the
   compartments, in the tank and escaped add up to what the tank held, and none is negative. Liquid lies
@@ -76,8 +79,8 @@ found. Finding those is only tested.
   level, less the submerged part of all these. The lines of its working add up to that room
   (`item.stet`, `layout.stet`, `terrain.stet`, `basin.stet`, `spill.stet`).
 - **Liquid rests where the walls allow.** It never stands above a wall unless it's just as high on the
-  other side, and only crosses one that it has risen to. Nothing escapes from a bund unless every
-  compartment is full to its level and the spill has crossed a wall to the outside (`spill.stet`).
+  other side, and only crosses one that it has risen to. Nothing escapes from a bund unless the
+  spill has filled each compartment on its route, and crossed a wall to the outside (`spill.stet`).
 - **A finished leak's depths are true.** It wouldn't fit if the last liquid to settle were a micrometer
   lower, and each compartment is full to its level but for that micrometer. Around a failed tank of
   over 1,000 m², one may be short by a further liter for each 1,000 m² (`spill.stet`).
@@ -86,11 +89,12 @@ found. Finding those is only tested.
   as much and isn't empty, it has no less to spare (`survey.stet`).
 - **The liters to spare are exact.** A leak that's larger by that many would still be held, and one
   liter more wouldn't, for any leak of up to a trillion liters (`survey.stet`).
-- **The wall height contains the tank.** With the walls that it names raised or cut down to it, a rerun
+- **The wall height contains the tank.** With the walls that it's for raised or cut down to it, a rerun
   of the leak loses nothing, while a centimeter less would lose some. A tank that has a bund and isn't
   empty gets no height only if 30 m wouldn't do. The search also makes sure of each greater height that
   equals a wall's, or is a centimeter over it. These reruns are on the part of the yard around that
-  bund. The button's change raises the named walls that are lower, and nothing else (`remedy.stet`).
+  bund, and say nothing of other tanks. The button raises those walls that are lower, and changes
+  nothing else (`remedy.stet`). That they're the right walls is only tested.
 - **Nothing overlaps.** A yard is accepted just if it passes the checks on sizes and clashes, at each
   edit and each load. If two of its things then share a point of a half-centimeter grid, both are walls,
   or one is a tank or a pump that's wholly on a plinth (`yard.stet`, `item.stet`, `overlaps.stet`).
@@ -111,13 +115,15 @@ by square.
   to spare, have to equal the model's. So do a compartment's liters, but for the last micrometer and
   for what lies on top of a wall, which may be counted on either side (`leaks.tests`, `model.tests`). A
   tank's contents, and that things which only touch are accepted, are checked against examples.
-- **That a tie goes the worse way,** against a search of every choice (`reserves.tests`, `leaks.tests`).
+- **That a tie goes the worse way,** against a search of every choice of a way over one wall or two
+  (`reserves.tests`, `leaks.tests`).
 - **That a far-off wall or a buttress changes nothing,** by adding them to drawn yards, and that a
   yard's mirror image gets the same answers (`leaks.tests`). With odd sizes, rounding can still make
   those differ by a few liters.
 - **Which walls count as outer, and that a height is right for the whole yard.** The walls of drawn yards
   are raised or cut down as advised, a centimeter less, and higher by various margins, and every tank is
   tried again (`heights.tests`).
+- **That walls stay joined,** by moving and thinning the walls of drawn bunds (`moving.tests`).
 - **All that the page shows and does.** Page tests read back the verdict, the table, the ledger, the
   working and both drawings. They also cover interrupted drags, half-typed fields, two tabs, damaged
   saves, a phone's width and a yard of 36 tanks and 60 walls.
