@@ -103,6 +103,21 @@ test "walls that are cut down on the verdict's word hold every tank that it does
   }
 }
 
+// Day is west of the divider, and has the least to spare. Vat is east of it.
+fn day_and_vat(outer_height: Int) -> List<Item> {
+  bund(0, 0, 2_020, 500, outer_height) + [
+    block(:wall, 300, 0, 20, 500, 120),
+    Item { ..tank(25, 125, 250, 280), name: "Day" },
+    Item { ..tank(900, 10, 480, 460), name: "Vat" },
+  ]
+}
+
+test "when all are held, the height is enough for a tank that isn't the worst" {
+  tab = open_yard(yard_of(day_and_vat(100)))
+  expect tab.has_text(css(".verdict"), "The worst case is Day, with 1,255 L to spare.")
+  expect tab.texts(css(".verdict strong")) == ["0.98 m"]
+}
+
 test "a bund that loses a single liter doesn't hold" {
   // It's 9,424 L to the brim, and a liter of that is lost to rounding.
   tab = open_yard(yard_of([tank(0, 0, 200, 300)] + bund(0, 0, 589, 400, 40)))
