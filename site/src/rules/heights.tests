@@ -1,11 +1,12 @@
 // Tries the advised wall heights on drawn yards, by rebuilding the whole yard and surveying it
 // again.
 import ./flood { Ground }
+import ./helpers { block, bund, tank, yard_of }
 import ./item { Item, max_height }
 import ./remedy { Remedy, remedy }
 import ./survey { Survey, Trial }
 import ./yard { Yard }
-import ./yards { drawn_yard }
+import ./yards { drawn_yard, patchwork_yard }
 
 data Advice { trial: Trial, fix: Remedy }
 
@@ -52,6 +53,78 @@ test "a margin on top of the advised height never lets the tank out" (seed: Int,
       if advice.fix.height < height <= max_height { expect not loses_at(yard, advice, height) }
     }
   }
+}
+
+// Drains each tank that would escape until it's held, with up to a third of its room to spare.
+fn all_held(yard: Yard) -> Yard {
+  var items = copy yard.items
+  for trial in Survey(yard).trials.filter(it => it.spill.escaped > 0) {
+    percent =
+      trial.tank.percent_full * (trial.leak.liters - trial.spill.escaped) / trial.leak.liters
+    for edit item in items {
+      if item.id == trial.tank.id { item.percent_full = percent * (9 - item.id % 4) / 9 }
+    }
+  }
+
+  Yard.of(items)
+}
+
+fn worst_when_cut(yard: Yard, walls: [Int], height: Int) -> Trial {
+  items = yard.items.map(it => {
+    if walls.has(it.id) and it.height > height { Item { ..it, height } } else { it }
+  })
+
+  Survey(Yard.of(items)).trials[0]
+}
+
+fn check_cut(yard: Yard) {
+  survey = Survey(yard)
+  expect survey.trials.all(it => it.spill.escaped == 0)
+  worst = survey.trials.first() else return
+  cut = remedy(yard, survey, worst)
+  expect (cut is none) == survey.trials.all(it => it.leak.liters == 0)
+  Remedy { height, walls } = cut else return
+  highest = yard.all(:wall).map(it => it.height).max() else panic("no walls")
+  for tried in height..=highest { expect worst_when_cut(yard, walls, tried).spill.escaped == 0 }
+  expect height == 1 or worst_when_cut(yard, walls, height - 1).spill.escaped > 0
+}
+
+test "when all are held, no tank gets out at the height given or any above it" (seed: Int) {
+  set_time_limit(2m)
+  check_cut(all_held(each(drawn_yard(seed), patchwork_yard(seed))))
+}
+
+type PlinthHeight = Int where 1 <= it <= 89
+type TankHeight = Int where 400 <= it <= 460
+
+// A wall that plugs a gap in the outer bund runs on into the inner one, where the spill covers it.
+// The higher it's left, the less room there is, until the overflow is above the plinth next door.
+fn submerged_outer_wall(plinth_height: Int, tank_height: Int) -> Yard {
+  var inner = bund(0, 0, 400, 400, 100)
+  inner[3].height = 90
+  yard_of(
+    inner + bund(-20, -20, 640, 440, 200)[1..] + [
+      block(:wall, -40, -40, 290, 20, 200),
+      block(:wall, 250, -40, 100, 340, 200),
+      block(:wall, 350, -40, 290, 20, 200),
+      block(:plinth, 420, 0, 200, 400, plinth_height),
+      tank(0, 0, 200, tank_height),
+    ]
+  )
+}
+
+test "nor does it if an outer wall takes up room under the spill" (
+  plinth_height: PlinthHeight,
+  tank_height: TankHeight,
+) {
+  set_time_limit(2m)
+  check_cut(submerged_outer_wall(plinth_height, tank_height))
+}
+
+test "a tank that's held at 0.26 m and at 0.32 m, but not between them, needs 0.32 m" {
+  yard = submerged_outer_wall(30, 440)
+  survey = Survey(yard)
+  expect remedy(yard, survey, survey.trials[0])?.height == 32
 }
 
 // How many squares of the yard's floors these walls would keep from the outside.
