@@ -11,7 +11,7 @@ written in Stet, whose pages are experimental, and it has been tried only in Chr
 - **Click a tank to fail it.** The spill plays on the plan and from the side. The ledger says where
   every liter is, and each compartment opens to show its working.
 - **Read the verdict.** It names the worst tank and the wall height that would contain it, and one
-  button raises the walls to that.
+  button raises the walls to that. If all are held, it says how low those walls could be.
 
 The yard is kept in the browser, with Undo. It can also be printed, or saved as a file.
 
@@ -33,10 +33,6 @@ The brief is silent on these, so they're decisions that an engineer should check
   ones as they are. If those hold the tank by themselves, it's 0.01 m. The verdict says which walls it
   means, but a yard with a wall all around it gets no height for a tank's own bund. The alternative is
   to give the height of the innermost bund.
-- **When every tank is held, the height is for the worst one alone.** That has the fewest liters to
-  spare, but needn't be the one that needs the highest wall. It can be 0.20 m while a tank in a joined
-  bund needs 0.61 m, so the verdict warns that others may need more. The alternative is one height that
-  holds them all.
 - **Ties go the worse way.** If several walls are equally low, all of the overflow takes the route
   that lets the most escape. So a divider that's as high as the outer wall saves nothing. A route
   can go over a wall, or along its top and off an open end, however narrow that is. It isn't followed
@@ -56,7 +52,9 @@ The brief is silent on these, so they're decisions that an engineer should check
 3. The worst case is chosen after every tank has been tried. It's the one that loses the most or, if
    all are held, the one with the fewest liters to spare. Empty tanks come last.
 4. The wall height is for the outer walls of that tank's bund. If it escapes, it's how high the lower
-   ones have to be raised. If it's held, it's how far the higher ones could be cut down.
+   ones have to be raised. If all are held, it's the least to which the higher ones could be cut down so
+   that it, and every greater height, holds every tank in the yard. The verdict names the tank that sets
+   it, which would be the worst case at a centimeter less. None sets a height of 0.01 m.
 5. Nothing overlaps, except that walls may meet and cross, and a tank or a pump may stand wholly on a
    plinth. An edit or a file that would break this is refused.
 6. A wall that stands apart from a bund, on open ground, changes nothing about a leak in that bund.

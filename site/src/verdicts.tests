@@ -17,6 +17,8 @@ fn open_yard(yard: Yard) -> BrowserTab {
   tab
 }
 
+fn advice(tab: BrowserTab) -> Text { tab.texts(css(".verdict [role=status] p")).join("") }
+
 // The big tank has 9,424 L, and spills west, from B into A. Its bund is 24 m², less 80 L for the
 // divider, and two of its walls are low. The small one has 2,356 L, in a bund of 4 m².
 fn two_leaky_bunds() -> Yard {
@@ -71,36 +73,35 @@ test "a height for the wall around a site isn't given as if it were for the tank
   tab = open_yard(yard_of([tank(0, 0, 200, 300)] + walls))
   expect tab.has_text(
     css(".verdict"),
-    "If the inner walls stay as they are, the outermost need be no higher than 0.01 m to contain it.",
+    "If the inner walls stay as they are, the outermost need be no higher than 0.01 m to hold every tank.",
   )
+  expect not tab.has_text(css(".verdict"), "set by")
 }
 
-test "the height for the worst tank isn't given as if it would do for the others" {
+test "the height allows for a tank in a bund that's joined to the worst one's" {
   // The small tank has 829 L to spare, and needs 0.20 m. At that height the other loses 32,107 L.
   walls = bund(0, 0, 200, 400, 30) + bund(220, 0, 1_000, 800, 90)
-  tab = open_yard(yard_of([tank(0, 0, 100, 200), tank(250, 0, 350, 500)] + walls))
-  expect tab.has_text(css(".verdict"), "0.20 m to contain it. Other tanks may need more.")
+  tab = open_yard(
+    yard_of([tank(0, 0, 100, 200), Item { ..tank(250, 0, 350, 500), name: "Big" }] + walls)
+  )
+  expect tab.has_text(css(".verdict"), "0.61 m to hold every tank. That height is set by Big.")
 }
 
-test "walls that are cut down on the verdict's word hold every tank that it doesn't warn of" {
+test "walls that are cut down on the verdict's word hold every tank" {
   set_time_limit(2m)
   (own, next_door) = (bund(0, 0, 200, 400, 30), bund(220, 0, 1_000, 800, 90))
   small = Item { ..tank(0, 0, 100, 200), name: "Small" }
   others: List<Item> = if each(false, true) { [tank(250, 0, 350, 500)] + next_door } else { [] }
   site_wall: List<Item> = if each(false, true) { bund(-100, -100, 1_400, 1_000, 1) } else { [] }
   tab = open_yard(yard_of([small] + own + others + site_wall))
-  advice = tab.texts(css(".verdict")).join("")
   figure = tab.texts(css(".verdict strong")).join("").replace(" m", "").replace(".", "")
   height = figure.to_int() else panic("no height")
   cut = ([small] + own + others).map(it => {
-    is_cut = it.kind == :wall and not advice.contains("inner walls stay")
+    is_cut = it.kind == :wall and not advice(tab).contains("inner walls stay")
     if is_cut { Item { ..it, height: min(it.height, height) } } else { it }
   })
 
-  for trial in Survey(yard_of(cut + site_wall)).trials {
-    is_warned_of = trial.tank.name != "Small" and advice.contains("Other tanks may need more")
-    expect trial.spill.escaped == 0 or is_warned_of
-  }
+  for trial in Survey(yard_of(cut + site_wall)).trials { expect trial.spill.escaped == 0 }
 }
 
 // Day is west of the divider, and has the least to spare. Vat is east of it.
@@ -112,10 +113,38 @@ fn day_and_vat(outer_height: Int) -> List<Item> {
   ]
 }
 
+const day_and_vat_advice =
+  "The worst case is Day, with 1,255 L to spare. Its outer walls need be no higher than 0.98 m "
+    + "to hold every tank. That height is set by Vat."
+
 test "when all are held, the height is enough for a tank that isn't the worst" {
   tab = open_yard(yard_of(day_and_vat(100)))
-  expect tab.has_text(css(".verdict"), "The worst case is Day, with 1,255 L to spare.")
-  expect tab.texts(css(".verdict strong")) == ["0.98 m"]
+  expect advice(tab) == day_and_vat_advice
+}
+
+test "a centimeter under that height lets out the tank that sets it" {
+  tab = open_yard(yard_of(day_and_vat(98)))
+  expect tab.texts(css(".ranking td"))[..2] == ["Vat", "60 L spare"]
+  tab.store(:local, "yard", json.encode(yard_of(day_and_vat(97))))
+  expect verdict(tab) == "Vat would lose 790 L" and tab.is_visible("Raise 4 walls to 0.98 m")
+}
+
+test "a tank that needs more of another bund's walls doesn't set the height" {
+  far = bund(3_000, 0, 800, 800, 200) + [Item { ..tank(3_200, 200, 400, 800), name: "Far" }]
+  tab = open_yard(yard_of(day_and_vat(100) + far))
+  expect advice(tab) == day_and_vat_advice
+  expect tab.texts(css(".ranking td"))[4..] == ["Far", "27,468 L spare"]
+}
+
+test "the worst tank can be the one that sets the height" {
+  tanks = [
+    Item { ..tank(0, 0, 300, 500), name: "Big" },
+    Item { ..tank(500, 0, 200, 300), name: "Little" },
+  ]
+  tab = open_yard(yard_of(bund(0, 0, 1_000, 600, 100) + tanks))
+  expect advice(tab)
+    == "The worst case is Big, with 21,514 L to spare. Its outer walls need be no higher than 0.63 m "
+      + "to hold every tank. That height is set by Big."
 }
 
 test "a bund that loses a single liter doesn't hold" {

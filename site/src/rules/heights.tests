@@ -3,20 +3,20 @@
 import ./flood { Ground }
 import ./helpers { block, bund, tank, yard_of }
 import ./item { Item, max_height }
-import ./remedy { Remedy, remedy }
+import ./remedy { Cut, Remedy, deepest_cut, remedy }
 import ./survey { Survey, Trial }
 import ./yard { Yard }
 import ./yards { drawn_yard, patchwork_yard }
 
 data Advice { trial: Trial, fix: Remedy }
 
-// Every tank that has something in it and a bund around it should get a height.
+// Every tank that gets out of a bund should get a height.
 fn advice_for(yard: Yard) -> List<Advice> {
   survey = Survey(yard)
   var found = List<Advice>()
   for trial in survey.trials {
     fix = remedy(yard, survey, trial)
-    expect (fix is none) == (trial.leak.basin == 0 or trial.tank.contents() == 0)
+    expect (fix is none) == (trial.leak.basin == 0 or trial.spill.escaped == 0)
     if fix is some(it) { found.push(Advice { trial, fix: it }) }
   }
 
@@ -27,16 +27,13 @@ fn loses_at(yard: Yard, advice: Advice, height: Int) -> Bool {
   Advice { trial, fix } = advice
   var items = copy yard.items
   for edit item in items {
-    is_changed = if trial.spill.escaped > 0 { item.height < height } else { item.height > height }
-    if fix.walls.has(item.id) and is_changed { item.height = height }
+    if fix.walls.has(item.id) and item.height < height { item.height = height }
   }
 
   Survey(Yard.of(items)).trials.any(it => it.tank.id == trial.tank.id and it.spill.escaped > 0)
 }
 
-test "walls that are raised or cut down as advised hold, and a centimeter less wouldn't" (
-  seed: Int,
-) {
+test "walls that are raised as advised hold, and a centimeter less wouldn't" (seed: Int) {
   yard = drawn_yard(seed)
   for advice in advice_for(yard) {
     height = advice.fix.height
@@ -80,13 +77,17 @@ fn worst_when_cut(yard: Yard, walls: [Int], height: Int) -> Trial {
 fn check_cut(yard: Yard) {
   survey = Survey(yard)
   expect survey.trials.all(it => it.spill.escaped == 0)
-  worst = survey.trials.first() else return
-  cut = remedy(yard, survey, worst)
+  cut = deepest_cut(yard, survey)
   expect (cut is none) == survey.trials.all(it => it.leak.liters == 0)
-  Remedy { height, walls } = cut else return
+  Cut { height, walls, set_by } = cut else return
   highest = yard.all(:wall).map(it => it.height).max() else panic("no walls")
   for tried in height..=highest { expect worst_when_cut(yard, walls, tried).spill.escaped == 0 }
-  expect height == 1 or worst_when_cut(yard, walls, height - 1).spill.escaped > 0
+  if height == 1 {
+    expect set_by is none
+  } else {
+    worst = worst_when_cut(yard, walls, height - 1)
+    expect worst.spill.escaped > 0 and set_by == worst.tank
+  }
 }
 
 test "when all are held, no tank gets out at the height given or any above it" (seed: Int) {
@@ -123,8 +124,7 @@ test "nor does it if an outer wall takes up room under the spill" (
 
 test "a tank that's held at 0.26 m and at 0.32 m, but not between them, needs 0.32 m" {
   yard = submerged_outer_wall(30, 440)
-  survey = Survey(yard)
-  expect remedy(yard, survey, survey.trials[0])?.height == 32
+  expect deepest_cut(yard, Survey(yard))?.height == 32
 }
 
 // How many squares of the yard's floors these walls would keep from the outside.
@@ -133,16 +133,21 @@ fn floor_inside(ground: Ground, walls: [Item]) -> Int {
   List.filled_by(bays.size, at => ground.tops[at] == 0 and bays[at] != 0).count(it => it)
 }
 
+fn check_outer(yard: Yard, failed: Item, ids: [Int]) {
+  ground = Ground(yard)
+  walls = yard.items.filter(it => ids.has(it.id))
+  expect walls.all(it => it.kind == :wall) and Ground(Yard.of(walls)).bay_of(failed) != 0
+  enclosed = floor_inside(ground, walls)
+  for wall in walls {
+    expect floor_inside(ground, walls.filter(it => it != wall)) < enclosed
+  }
+}
+
 test "the outer walls close the tank in by themselves, and it takes all of them" (seed: Int) {
   yard = drawn_yard(seed)
-  ground = Ground(yard)
-  for advice in advice_for(yard) {
-    tank = advice.trial.tank
-    walls = yard.items.filter(it => advice.fix.walls.has(it.id))
-    expect walls.all(it => it.kind == :wall) and Ground(Yard.of(walls)).bay_of(tank) != 0
-    enclosed = floor_inside(ground, walls)
-    for wall in walls {
-      expect floor_inside(ground, walls.filter(it => it != wall)) < enclosed
-    }
-  }
+  for advice in advice_for(yard) { check_outer(yard, advice.trial.tank, advice.fix.walls) }
+
+  held = all_held(yard)
+  survey = Survey(held)
+  if deepest_cut(held, survey) is some(cut) { check_outer(held, survey.trials[0].tank, cut.walls) }
 }

@@ -1,9 +1,10 @@
-// The height of outer wall that would contain a tank.
+// The height of outer wall that would contain a tank, or all of them.
+import ./basin { microns_per_cm }
 import ./item { Item, max_height }
 import ./layout { Layout }
 import ./network { Network, outside }
 import ./rect
-import ./reserves { reserves }
+import ./reserves { drain_heights, reserves }
 import ./spill { Leak, pour }
 import ./survey { Survey, Trial, leak_of }
 import ./terrain { Terrain }
@@ -12,26 +13,31 @@ import ./yard { Yard }
 // `walls` has the ids of the outer walls of the tank's bund.
 pub data Remedy { height: Int, walls: List<Int> }
 
+// How low the outer walls of the worst tank's bund could be, in a yard that holds every tank.
+// `set_by` would be the worst case at a centimeter less.
+pub data Cut { height: Int, walls: List<Int>, set_by: Item? }
+
 // A bund that leaks has its low walls raised. One that holds has its high walls cut down, to find
 // how much of them it needs.
 type Work = raise | cut_down
-data Rebuild { layout: Layout, walls: List<Item>, outer: List<Int>, work: Work, leak: Leak }
+data Rebuild { layout: Layout, walls: List<Item>, outer: List<Int>, work: Work }
 
-// It's none if the tank is empty or has no bund around it, or if no wall could be high enough.
+// It's none if the tank is held or has no bund around it, or if no wall could be high enough.
 pub fn remedy(yard: Yard, survey: Survey, trial: Trial) -> Remedy? {
-  claim if trial.leak.basin == outside or trial.leak.liters == 0 {
+  claim if trial.leak.basin == outside or trial.spill.escaped == 0 {
     result is none
   } else {
     spec nearby = neighborhood(yard, survey, trial.leak.basin)
     match result {
-      some(fix) => is_held(nearby, trial, fix.walls, fix.height)
-        and (fix.height == 1 or not is_held(nearby, trial, fix.walls, fix.height - 1))
-      none => not is_held(
+      some(fix) => loss(nearby, trial.tank, fix.walls, :raise, fix.height) == 0
+        and (fix.height == 1 or loss(nearby, trial.tank, fix.walls, :raise, fix.height - 1) > 0)
+      none => loss(
         nearby,
-        trial,
+        trial.tank,
         outer_ids(Layout(nearby), nearby.all(:wall), Layout(nearby).basin_of(trial.tank)),
+        :raise,
         max_height,
-      )
+      ) > 0
     }
   }
 
@@ -41,29 +47,75 @@ pub fn remedy(yard: Yard, survey: Survey, trial: Trial) -> Remedy? {
     }
   }
 
-  if trial.leak.basin == outside or trial.leak.liters == 0 { return none }
+  if trial.leak.basin == outside or trial.spill.escaped == 0 { return none }
 
   // The leak is run a dozen times, so leave out the rest of a large site.
   nearby = neighborhood(yard, survey, trial.leak.basin)
-  (layout, walls) = (Layout(nearby), nearby.all(:wall))
-  leak = leak_of(nearby, layout, trial.tank)
-  outer = outer_ids(layout, walls, leak.basin)
-  work: Work = if trial.spill.escaped > 0 { :raise } else { :cut_down }
-  Remedy { height: try Rebuild { layout, walls, outer, work, leak }.least_height(), walls: outer }
+  rebuild = Rebuild(nearby, trial.tank, :raise)
+  leak = leak_of(nearby, rebuild.layout, trial.tank)
+  height = try rebuild.least_height([leak], rebuild.turns(), max_height)
+  Remedy { height, walls: rebuild.outer }
 }
 
-// What `remedy` claims: the tank loses nothing once these walls are raised to a height, or cut down
-// to it if the tank was held. Only claims call this. It checks `Rebuild`, so keep the two apart.
-fn is_held(yard: Yard, trial: Trial, ids: [Int], height: Int) -> Bool {
+// It's none if the worst tank escapes, or if there's nothing to spill.
+pub fn deepest_cut(yard: Yard, survey: Survey) -> Cut? {
+  claim (result is not none)
+    == (survey.trials.first() is some(worst) and worst.spill.escaped == 0 and worst.leak.liters > 0)
+  claim if result is some(cut) {
+    spec nearby = neighborhood(yard, survey, survey.trials[0].leak.basin)
+    (every tank in nearby.all(:tank) { loss(nearby, tank, cut.walls, :cut_down, cut.height) == 0 })
+      and match cut.set_by {
+        none => cut.height == 1
+        some(setter) => {
+          spec most = loss(nearby, setter, cut.walls, :cut_down, cut.height - 1)
+          cut.height > 1
+            and most > 0
+            and nearby.all(:tank).has(setter)
+            and every tank in nearby.all(:tank) {
+              loss(nearby, tank, cut.walls, :cut_down, cut.height - 1) <= most
+            }
+        }
+      }
+  }
+
+  worst = try survey.trials.first()
+  if worst.spill.escaped != 0 or worst.leak.liters == 0 { return none }
+
+  // The walls can't matter to a tank that's any farther off.
+  nearby = neighborhood(yard, survey, worst.leak.basin)
+  rebuild = Rebuild(nearby, worst.tank, :cut_down)
+  tanks = nearby.all(:tank)
+  leaks = tanks.map(tank => leak_of(nearby, rebuild.layout, tank))
+  top = rebuild.outer_walls().map(wall => wall.height).max() else panic("a bund has no walls")
+  turns = rebuild.turns() + List.filled_by(rebuild.submerged_depth(), cm => cm + 1)
+  height = rebuild.least_height(leaks, turns, top) else panic("a tank that was held gets out")
+  if height == 1 { return Cut { height, walls: rebuild.outer, set_by: none } }
+
+  lower = rebuild.at(height - 1)
+  losses = leaks.map(leak => lower.escape_of(leak))
+  most = losses.find(losses.max() else panic("no tanks")) else panic("no tanks")
+  Cut { height, walls: rebuild.outer, set_by: tanks[most] }
+}
+
+// What a tank loses once these walls are raised to a height, or cut down to it. Only claims call
+// this. It checks `Rebuild`, so keep the two apart.
+fn loss(yard: Yard, tank: Item, ids: [Int], work: Work, height: Int) -> Int {
   walls = yard.all(:wall).map(wall => {
-    is_changed = if trial.spill.escaped > 0 { wall.height < height } else { wall.height > height }
+    is_changed = if work == :raise { wall.height < height } else { wall.height > height }
     if ids.has(wall.id) and is_changed { Item { ..wall, height } } else { wall }
   })
 
   layout = Layout(yard)
   network = Terrain(layout, walls).network
-  pour(network, leak_of(yard, layout, trial.tank), reserves(network)).escaped == 0
+  pour(network, leak_of(yard, layout, tank), reserves(network)).escaped
 }
+
+fn Rebuild.new(yard: Yard, tank: Item, work: Work) -> Rebuild {
+  (layout, walls) = (Layout(yard), yard.all(:wall))
+  Rebuild { layout, walls, outer: outer_ids(layout, walls, layout.basin_of(tank)), work }
+}
+
+fn Rebuild.outer_walls(self) -> List<Item> { @walls.filter(wall => @outer.has(wall.id)) }
 
 fn outer_ids(layout: Layout, walls: [Item], basin: Int) -> List<Int> {
   claim every id in result {
@@ -104,37 +156,54 @@ fn bund_around(network: Network, start: Int) -> List<Int> {
 }
 
 // A wall can be an outer wall in one place and a divider in another. Raising that past some other
-// wall can cut off a compartment, so that a tank which was held gets out. This gives the least
-// height that's above all such trouble, since the real wall will be built with a margin.
-fn Rebuild.least_height(self) -> Int? {
+// wall can cut off a compartment, so that a tank which was held gets out. These are the heights at
+// which that can happen.
+fn Rebuild.turns(self) -> List<Int> {
+  claim every wall in @walls { result.has(wall.height) and result.has(wall.height + 1) }
+
+  @walls.flat_map(wall => [wall.height, wall.height + 1])
+}
+
+// An outer wall can also run on into an inner bund, and lie under the spill there. Each centimeter
+// of it then takes room away, so any height could be trouble. This is the deepest that such a spill
+// could be, or 0 if no outer wall does that.
+fn Rebuild.submerged_depth(self) -> Int {
+  terrain = @terrain_at(1)
+  drains = drain_heights(terrain.network)
+  covered = terrain.covered(drains.map(cm => cm * microns_per_cm))
+  if not @outer_walls().any(wall => covered.any(it => wall.rect.contains(it))) { return 0 }
+  drains.max() else panic("there are no basins")
+}
+
+// The least height up to `top` that holds all these leaks, and is above any trouble at the `turns`,
+// since the real wall will be built with a margin.
+fn Rebuild.least_height(self, leaks: [Leak], turns: [Int], top: Int) -> Int? {
+  require top >= 1
   claim match result {
-    some(height) => @holds_at(height) and (height == 1 or not @holds_at(height - 1))
-    none => not @holds_at(max_height)
+    some(height) => @holds_at(leaks, height) and (height == 1 or not @holds_at(leaks, height - 1))
+    none => not @holds_at(leaks, top)
   }
 
-  claim if result is some(height) { 1 <= height <= max_height }
+  claim if result is some(height) { 1 <= height <= top }
   claim if result is some(height) {
-    every wall in @walls {
-      every turn in [wall.height, wall.height + 1] {
-        if height <= turn <= max_height { @holds_at(turn) }
-      }
+    every turn in turns {
+      if height <= turn <= top { @holds_at(leaks, turn) }
     }
   }
 
-  if not @holds_at(max_height) { return none }
-  turns = @walls.flat_map(wall => [wall.height, wall.height + 1]).sorted()
-  prove every wall in @walls { turns.has(wall.height) and turns.has(wall.height + 1) }
-  var too_low = 0, enough = max_height
-  for at, turn in reverse turns {
-    invariant too_low == 0 and 1 <= enough <= max_height and @holds_at(enough)
-    invariant enough == max_height or turns[at..].has(enough)
-    invariant every it in turns[at..] {
-      it <= 0 or it > max_height or (it >= enough and @holds_at(it))
+  if not @holds_at(leaks, top) { return none }
+  rising = turns.sorted()
+  var too_low = 0, enough = top
+  for at, turn in reverse rising {
+    invariant too_low == 0 and 1 <= enough <= top and @holds_at(leaks, enough)
+    invariant enough == top or rising[at..].has(enough)
+    invariant every it in rising[at..] {
+      it <= 0 or it > top or (it >= enough and @holds_at(leaks, it))
     }
 
     if not (0 < turn < enough) { continue }
 
-    if not @holds_at(turn) {
+    if not @holds_at(leaks, turn) {
       too_low = turn
       break
     }
@@ -144,18 +213,31 @@ fn Rebuild.least_height(self) -> Int? {
 
   while enough - too_low > 1 {
     middle = (too_low + enough) / 2
-    if @holds_at(middle) { enough = middle } else { too_low = middle }
+    if @holds_at(leaks, middle) { enough = middle } else { too_low = middle }
   }
 
   enough
 }
 
-// The leak is run again from the start, since a higher wall can send it another way.
-fn Rebuild.holds_at(self, height: Int) -> Bool {
-  walls = @walls.map(wall => rebuilt(wall, @outer, @work, height))
-  network = Terrain(@layout, walls).network
-  pour(network, @leak, reserves(network)).escaped == 0
+// Each leak is run again from the start, since a higher wall can send it another way.
+fn Rebuild.holds_at(self, leaks: [Leak], height: Int) -> Bool {
+  built = @at(height)
+  leaks.all(leak => built.escape_of(leak) == 0)
 }
+
+fn Rebuild.terrain_at(self, height: Int) -> Terrain {
+  Terrain(@layout, @walls.map(wall => rebuilt(wall, @outer, @work, height)))
+}
+
+// A bund with its outer walls at one height.
+data Built { network: Network, reserves: List<Int> }
+
+fn Rebuild.at(self, height: Int) -> Built {
+  network = @terrain_at(height).network
+  Built { network, reserves: reserves(network) }
+}
+
+fn Built.escape_of(self, leak: Leak) -> Int { pour(@network, leak, @reserves).escaped }
 
 fn rebuilt(item: Item, outer: [Int], work: Work, height: Int) -> Item {
   if not outer.has(item.id) { return item }

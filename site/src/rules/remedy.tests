@@ -3,7 +3,9 @@ import ./helpers { block, bund, tank, yard_of }
 fn height_needed(items: [Item]) -> Int? {
   yard = yard_of(items)
   survey = Survey(yard)
-  remedy(yard, survey, survey.trials[0])?.height
+  worst = survey.trials[0]
+  if worst.spill.escaped == 0 { return deepest_cut(yard, survey)?.height }
+  remedy(yard, survey, worst)?.height
 }
 
 test "the height is the same whether the walls are now too low or too high" {
@@ -62,4 +64,20 @@ test "a bund inside another gets the height of the outermost walls" {
   // The inner 8 m² hold 5,599 liters at 70 cm, and the rest is 4.3 cm deep on the 89.44 m² around.
   inner = [tank(0, 0, 200, 300)] + bund(0, 0, 200, 400, 70)
   expect height_needed(inner + bund(-100, -100, 1_000, 1_000, each(2, 50))) == 5
+}
+
+test "a tank sets the height from another bund that shares only a length of wall" {
+  // One north wall runs along both. The worst tank's 2,356 liters are 58.9 cm deep on 4 m², and the
+  // other's 94,248 are 94.2 cm deep on 100 m².
+  walls = [block(:wall, -20, -20, 1_640, 20, 100)]
+    + bund(0, 0, 200, 200, 100)[1..]
+    + bund(600, 0, 1_000, 1_000, 100)[1..]
+  yard = yard_of([tank(0, 0, 100, 300), tank(600, 0, 400, 750)] + walls)
+  expect deepest_cut(yard, Survey(yard))
+    == Cut { height: 95, walls: [3, 4, 5, 6], set_by: yard.items[1] }
+}
+
+test "of two tanks that would lose alike, the height is set by the one that would be the worst" {
+  yard = yard_of([tank(300, 0, 200, 300), tank(0, 0, 200, 300)] + bund(0, 0, 600, 400, 90))
+  expect deepest_cut(yard, Survey(yard))?.set_by == yard.items[0]
 }

@@ -20,7 +20,7 @@ pub fn reserves(network: Network) -> List<Int> {
 }
 
 // For each basin, how high it has to be filled for the liquid to find a way outside.
-fn drain_heights(network: Network) -> List<Int> {
+pub fn drain_heights(network: Network) -> List<Int> {
   least_cost(network, (_, height, beyond) => max(height, beyond))
 }
 

@@ -1,5 +1,5 @@
 // Which tank has failed, and how far its leak has got.
-import ../rules/remedy { Remedy, remedy }
+import ../rules/remedy { Remedy, deepest_cut, remedy }
 import ../rules/survey { Survey, Trial }
 import ./document
 
@@ -19,11 +19,9 @@ pub live trial: Trial? = @survey.trials.first_where(it => it.tank.id == @picked)
 pub live is_leaking = @progress < finished
 pub live spill = @trial.map(it => @survey.partway(it, @progress))
 
-// Only the worst tank and those that aren't held have their walls worked out.
-live remedies = Map.of(
-  @survey.trials.filter(it => it.spill.escaped > 0 or it.tank.id == @worst?.tank.id),
-  it => (it.tank.id, remedy(document.yard, @survey, it)),
-)
+pub live cut = deepest_cut(document.yard, @survey)
+
+live remedies = Map.of(@survey.trials, it => (it.tank.id, remedy(document.yard, @survey, it)))
 
 pub fn remedy_for(trial: Trial) -> Remedy? { @remedies.get(trial.tank.id) else none }
 

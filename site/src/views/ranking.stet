@@ -14,7 +14,7 @@ fn row_of(trial: Trial) -> Row {
     id: trial.tank.id,
     name: trial.tank.name,
     margin: trial.spare - trial.spill.escaped,
-    wall: if trial.spill.escaped > 0 { scenario.remedy_for(trial)?.height } else { none },
+    wall: scenario.remedy_for(trial)?.height,
   }
 }
 

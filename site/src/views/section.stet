@@ -21,11 +21,7 @@ live route: List<Bay> = if scenario.trial is some(it) {
   []
 }
 
-live needed: Int? = if scenario.trial is some(it) and it.spill.escaped > 0 {
-  scenario.remedy_for(it)?.height
-} else {
-  none
-}
+live needed: Int? = if scenario.trial is some(it) { scenario.remedy_for(it)?.height } else { none }
 
 // Heights are stretched so that the walls fill the drawing, and the tanks run off the top.
 live pixels_per_cm =

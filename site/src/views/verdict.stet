@@ -61,15 +61,15 @@ fn low_walls(remedy: Remedy) -> Text {
 view Held(worst: Trial) {
   <h2>"The walls hold every tank"</h2>
   <p>
-    if scenario.remedy_for(worst) is some(remedy) {
+    if scenario.cut is some(cut) {
       "The worst case is {worst.tank.name}, with {liters(worst.spare)} to spare. "
       if scenario.survey.terrain.network.is_inner(worst.leak.basin) {
         "If the inner walls stay as they are, the outermost"
       } else {
         "Its outer walls"
       }
-      " need be no higher than " <strong>{meters(remedy.height)}</strong> " to contain it."
-      if scenario.survey.trials.size > 1 { " Other tanks may need more." }
+      " need be no higher than " <strong>{meters(cut.height)}</strong> " to hold every tank."
+      if cut.set_by is some(tank) { " That height is set by {tank.name}." }
     } else {
       "There's nothing in them to spill."
     }
@@ -83,7 +83,7 @@ fn raise_walls(remedy: Remedy) {
 
 view Actions(worst: Trial) {
   <div class="row">
-    if worst.spill.escaped > 0 and scenario.remedy_for(worst) is some(remedy) {
+    if scenario.remedy_for(worst) is some(remedy) {
       <button class="primary" on.click={raise_walls(remedy)}>
         "Raise {remedy.low_walls(document.yard).size.with_noun("wall", "walls")} to {meters(remedy.height)}"
       </button>
