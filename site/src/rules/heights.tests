@@ -3,7 +3,7 @@
 import ./flood { Ground }
 import ./helpers { block, bund, tank, yard_of }
 import ./item { Item, max_height }
-import ./remedy { Cut, Remedy, deepest_cut, remedy }
+import ./remedy { Cut, Remedy, deepest_cut, remedies }
 import ./survey { Survey, Trial }
 import ./yard { Yard }
 import ./yards { drawn_yard, patchwork_yard }
@@ -13,9 +13,10 @@ data Advice { trial: Trial, fix: Remedy }
 // Every tank that gets out of a bund should get a height.
 fn advice_for(yard: Yard) -> List<Advice> {
   survey = Survey(yard)
+  fixes = remedies(yard, survey)
   var found = List<Advice>()
   for trial in survey.trials {
-    fix = remedy(yard, survey, trial)
+    fix = fixes[trial.tank.id]
     expect (fix is none) == (trial.leak.basin == 0 or trial.spill.escaped == 0)
     if fix is some(it) { found.push(Advice { trial, fix: it }) }
   }

@@ -22,8 +22,22 @@ pub data Cut { height: Int, walls: List<Int>, set_by: Item? }
 type Work = raise | cut_down
 data Rebuild { layout: Layout, walls: List<Item>, outer: List<Int>, work: Work }
 
+// The remedy for each tank, by its id.
+pub fn remedies(yard: Yard, survey: Survey) -> Map<Int, Remedy?> {
+  // This runs at every edit. However many tanks leak in a bund, it's laid out once and built once
+  // at each height, and no time goes on finding where a leak comes to rest.
+  tested claim Layout.new.calls.size
+    <= Set.of(
+      survey.trials.map(it => bund_around(survey.terrain.network, it.leak.basin).sorted())
+    ).size
+  tested claim before Rebuild.at(rebuild, height) { Rebuild.at(rebuild, height).calls.size == 1 }
+  claim pour never called
+
+  Map.of(survey.trials, it => (it.tank.id, remedy(yard, survey, it)))
+}
+
 // It's none if the tank is held or has no bund around it, or if no wall could be high enough.
-pub fn remedy(yard: Yard, survey: Survey, trial: Trial) -> Remedy? {
+fn remedy(yard: Yard, survey: Survey, trial: Trial) -> Remedy? {
   claim if trial.leak.basin == outside or trial.spill.escaped == 0 {
     result is none
   } else {

@@ -1,5 +1,5 @@
 // Which tank has failed, and how far its leak has got.
-import ../rules/remedy { Remedy, deepest_cut, remedy }
+import ../rules/remedy { Remedy, deepest_cut, remedies }
 import ../rules/survey { Survey, Trial }
 import ./document
 
@@ -21,9 +21,9 @@ pub live spill = @trial.map(it => @survey.partway(it, @progress))
 
 pub live cut = deepest_cut(document.yard, @survey)
 
-live remedies = Map.of(@survey.trials, it => (it.tank.id, remedy(document.yard, @survey, it)))
+live fixes = remedies(document.yard, @survey)
 
-pub fn remedy_for(trial: Trial) -> Remedy? { @remedies.get(trial.tank.id) else none }
+pub fn remedy_for(trial: Trial) -> Remedy? { @fixes.get(trial.tank.id) else none }
 
 pub fn pick(id: Int?) {
   @picked = id
