@@ -15,8 +15,8 @@ fn advice_for(yard: Yard) -> List<Advice> {
   survey = Survey(yard)
   fixes = remedies(yard, survey)
   var found = List<Advice>()
-  for trial in survey.trials {
-    fix = fixes[trial.tank.id]
+  for at, trial in survey.trials {
+    fix = fixes[at]
     expect (fix is none) == (trial.leak.basin == 0 or trial.spill.escaped == 0)
     if fix is some(it) { found.push(Advice { trial, fix: it }) }
   }
@@ -50,6 +50,19 @@ test "a margin on top of the advised height never lets the tank out" (seed: Int,
     for height in [advice.fix.height + margin, 10, 11, 20, 21, 30, 31, 40, 41, 50, 51, 60, 61] {
       if advice.fix.height < height <= max_height { expect not loses_at(yard, advice, height) }
     }
+  }
+}
+
+test "a tank gets the height that it would if no other tank leaked" (seed: Int) {
+  yard = each(drawn_yard(seed), patchwork_yard(seed))
+  for advice in advice_for(yard) {
+    items = yard.items.map(it => if it == advice.trial.tank {
+      it
+    } else {
+      Item { ..it, percent_full: 0 }
+    })
+
+    expect advice_for(Yard.of(items)).map(it => it.fix) == [advice.fix]
   }
 }
 

@@ -3,7 +3,7 @@
 import ./helpers { block, bund, tank, yard_of }
 import ./item { Item }
 import ./rect { Rect }
-import ./remedy { Remedy, remedy }
+import ./remedy { Remedy, remedies }
 import ./survey { Survey }
 import ./yard { Yard }
 
@@ -106,9 +106,10 @@ test "walls that are raised as advised hold the tank, and a centimeter less woul
 ) {
   yard = yard_with(dividers, things, outer)
   survey = Survey(yard)
-  for trial in survey.trials {
+  fixes = remedies(yard, survey)
+  for at, trial in survey.trials {
     if trial.spill.escaped == 0 { continue }
-    fix = remedy(yard, survey, trial) else panic("no remedy")
+    fix = fixes[at] else panic("no remedy")
     expect escaped_after(fix, yard, trial.tank.id) == 0
     expect escaped_after(Remedy { ..fix, height: fix.height - 1 }, yard, trial.tank.id) != 0
   }

@@ -5,7 +5,7 @@ import ./layout { Layout }
 import ./network { Network, outside }
 import ./rect
 import ./reserves { drain_heights, reserves }
-import ./spill { Leak, pour }
+import ./spill { Leak, overflow, pour }
 import ./survey { Survey, Trial, leak_of }
 import ./terrain { Terrain }
 import ./yard { Yard }
@@ -20,55 +20,81 @@ pub data Cut { height: Int, walls: List<Int>, set_by: Item? }
 // A bund that leaks has its low walls raised. One that holds has its high walls cut down, to find
 // how much of them it needs.
 type Work = raise | cut_down
-data Rebuild { layout: Layout, walls: List<Item>, outer: List<Int>, work: Work }
 
-// The remedy for each tank, by its id.
-pub fn remedies(yard: Yard, survey: Survey) -> Map<Int, Remedy?> {
+// `yard` is just the part of the site that's around the bund.
+type Rebuild { yard: Yard, layout: Layout, walls: List<Item>, outer: List<Int>, work: Work }
+  claim @layout == Layout(@yard) and @walls == @yard.all(:wall)
+
+// A bund with its outer walls at one height.
+data Built { network: Network, reserves: List<Int> }
+
+// The tanks in a bund try many of the same heights, so what's been built is kept.
+type Search { rebuild: Rebuild, built: Map<Int, Built> = Map() }
+  claim every height, kept in @built { kept == @rebuild.at(height) }
+
+// Each trial's remedy. That's none if the tank is held or has no bund around it, or if no wall
+// could be high enough.
+pub fn remedies(yard: Yard, survey: Survey) -> List<Remedy?> {
+  claim result.size == survey.trials.size
+  claim every at, trial in survey.trials { is_remedy(yard, survey, trial, result[at]) }
+
   // This runs at every edit. However many tanks leak in a bund, it's laid out once and built once
   // at each height, and no time goes on finding where a leak comes to rest.
   tested claim Layout.new.calls.size
     <= Set.of(
       survey.trials.map(it => bund_around(survey.terrain.network, it.leak.basin).sorted())
     ).size
-  tested claim before Rebuild.at(rebuild, height) { Rebuild.at(rebuild, height).calls.size == 1 }
+  tested claim before Rebuild.at(rebuild, height) { Rebuild.at(rebuild, height) never called }
   claim pour never called
 
-  Map.of(survey.trials, it => (it.tank.id, remedy(yard, survey, it)))
+  var found = List<Remedy?>(), searches = Map<Int, Search>()
+  for trial in survey.trials {
+    if trial.leak.basin == outside or trial.spill.escaped == 0 {
+      found.push(none)
+      continue
+    }
+
+    first = first_in_bund(survey, trial)
+    if not searches.has(first) {
+      searches[first] = Search { rebuild: Rebuild(yard, survey, survey.trials[first], :raise) }
+    }
+
+    found.push(searches[first].remedy(trial.tank))
+  }
+
+  found
 }
 
-// It's none if the tank is held or has no bund around it, or if no wall could be high enough.
-fn remedy(yard: Yard, survey: Survey, trial: Trial) -> Remedy? {
-  claim if trial.leak.basin == outside or trial.spill.escaped == 0 {
-    result is none
-  } else {
-    spec nearby = neighborhood(yard, survey, trial.leak.basin)
-    match result {
-      some(fix) => loss(nearby, trial.tank, fix.walls, :raise, fix.height) == 0
-        and (fix.height == 1 or loss(nearby, trial.tank, fix.walls, :raise, fix.height - 1) > 0)
-      none => loss(
-        nearby,
-        trial.tank,
-        outer_ids(Layout(nearby), nearby.all(:wall), Layout(nearby).basin_of(trial.tank)),
-        :raise,
-        max_height,
-      ) > 0
-    }
+spec fn is_remedy(yard: Yard, survey: Survey, trial: Trial, found: Remedy?) -> Bool {
+  if trial.leak.basin == outside or trial.spill.escaped == 0 { return found is none }
+  first = survey.trials[first_in_bund(survey, trial)]
+  nearby = neighborhood(yard, survey, first.leak.basin)
+  match found {
+    some(fix) => 1 <= fix.height <= max_height
+      and loss(nearby, trial.tank, fix.walls, :raise, fix.height) == 0
+      and (fix.height == 1 or loss(nearby, trial.tank, fix.walls, :raise, fix.height - 1) > 0)
+      and every id in fix.walls {
+        any item in yard.items { item.id == id and item.kind == :wall }
+      }
+    none => loss(
+      nearby,
+      trial.tank,
+      outer_ids(Layout(nearby), nearby.all(:wall), Layout(nearby).basin_of(first.tank)),
+      :raise,
+      max_height,
+    ) > 0
   }
+}
 
-  claim if result is some(fix) {
-    1 <= fix.height <= max_height and every id in fix.walls {
-      any item in yard.items { item.id == id and item.kind == :wall }
-    }
-  }
+// Where a tank's bund first comes in the trials.
+fn first_in_bund(survey: Survey, trial: Trial) -> Size {
+  bund = bund_around(survey.terrain.network, trial.leak.basin)
+  survey.trials.find_where(it => bund.has(it.leak.basin)) else panic("a tank wasn't tried")
+}
 
-  if trial.leak.basin == outside or trial.spill.escaped == 0 { return none }
-
-  // The leak is run a dozen times, so leave out the rest of a large site.
-  nearby = neighborhood(yard, survey, trial.leak.basin)
-  rebuild = Rebuild(nearby, trial.tank, :raise)
-  leak = leak_of(nearby, rebuild.layout, trial.tank)
-  height = try rebuild.least_height([leak], rebuild.turns(), max_height)
-  Remedy { height, walls: rebuild.outer }
+fn Search.remedy(edit self, tank: Item) -> Remedy? {
+  (leak, turns) = (leak_of(@rebuild.yard, @rebuild.layout, tank), @rebuild.turns())
+  Remedy { height: try @least_height([leak], turns, max_height), walls: @rebuild.outer }
 }
 
 // It's none if the worst tank escapes, or if there's nothing to spill.
@@ -95,14 +121,13 @@ pub fn deepest_cut(yard: Yard, survey: Survey) -> Cut? {
   worst = try survey.trials.first()
   if worst.spill.escaped != 0 or worst.leak.liters == 0 { return none }
 
-  // The walls can't matter to a tank that's any farther off.
-  nearby = neighborhood(yard, survey, worst.leak.basin)
-  rebuild = Rebuild(nearby, worst.tank, :cut_down)
-  tanks = nearby.all(:tank)
-  leaks = tanks.map(tank => leak_of(nearby, rebuild.layout, tank))
+  rebuild = Rebuild(yard, survey, worst, :cut_down)
+  tanks = rebuild.yard.all(:tank)
+  leaks = tanks.map(tank => leak_of(rebuild.yard, rebuild.layout, tank))
   top = rebuild.outer_walls().map(wall => wall.height).max() else panic("a bund has no walls")
   turns = rebuild.turns() + List.filled_by(rebuild.submerged_depth(), cm => cm + 1)
-  height = rebuild.least_height(leaks, turns, top) else panic("a tank that was held gets out")
+  var search = Search { rebuild }
+  height = search.least_height(leaks, turns, top) else panic("a tank that was held gets out")
   if height == 1 { return Cut { height, walls: rebuild.outer, set_by: none } }
 
   lower = rebuild.at(height - 1)
@@ -124,9 +149,13 @@ fn loss(yard: Yard, tank: Item, ids: [Int], work: Work, height: Int) -> Int {
   pour(network, leak_of(yard, layout, tank), reserves(network)).escaped
 }
 
-fn Rebuild.new(yard: Yard, tank: Item, work: Work) -> Rebuild {
-  (layout, walls) = (Layout(yard), yard.all(:wall))
-  Rebuild { layout, walls, outer: outer_ids(layout, walls, layout.basin_of(tank)), work }
+// Leaks are run a dozen times, so this leaves out the rest of a large site. The bund's walls can't
+// matter to a tank that's any farther off.
+fn Rebuild.new(yard: Yard, survey: Survey, trial: Trial, work: Work) -> Rebuild {
+  nearby = neighborhood(yard, survey, trial.leak.basin)
+  (layout, walls) = (Layout(nearby), nearby.all(:wall))
+  outer = outer_ids(layout, walls, layout.basin_of(trial.tank))
+  Rebuild { yard: nearby, layout, walls, outer, work }
 }
 
 fn Rebuild.outer_walls(self) -> List<Item> { @walls.filter(wall => @outer.has(wall.id)) }
@@ -191,33 +220,35 @@ fn Rebuild.submerged_depth(self) -> Int {
 
 // The least height up to `top` that holds all these leaks, and is above any trouble at the `turns`,
 // since the real wall will be built with a margin.
-fn Rebuild.least_height(self, leaks: [Leak], turns: [Int], top: Int) -> Int? {
+fn Search.least_height(edit self, leaks: [Leak], turns: [Int], top: Int) -> Int? {
   require top >= 1
+  claim @rebuild == old @rebuild
   claim match result {
-    some(height) => @holds_at(leaks, height) and (height == 1 or not @holds_at(leaks, height - 1))
-    none => not @holds_at(leaks, top)
+    some(height) =>
+      @rebuild.holds_at(leaks, height) and (height == 1 or not @rebuild.holds_at(leaks, height - 1))
+    none => not @rebuild.holds_at(leaks, top)
   }
 
   claim if result is some(height) { 1 <= height <= top }
   claim if result is some(height) {
     every turn in turns {
-      if height <= turn <= top { @holds_at(leaks, turn) }
+      if height <= turn <= top { @rebuild.holds_at(leaks, turn) }
     }
   }
 
-  if not @holds_at(leaks, top) { return none }
+  if not @try_height(leaks, top) { return none }
   rising = turns.sorted()
   var too_low = 0, enough = top
   for at, turn in reverse rising {
-    invariant too_low == 0 and 1 <= enough <= top and @holds_at(leaks, enough)
+    invariant too_low == 0 and 1 <= enough <= top and @rebuild.holds_at(leaks, enough)
     invariant enough == top or rising[at..].has(enough)
     invariant every it in rising[at..] {
-      it <= 0 or it > top or (it >= enough and @holds_at(leaks, it))
+      it <= 0 or it > top or (it >= enough and @rebuild.holds_at(leaks, it))
     }
 
     if not (0 < turn < enough) { continue }
 
-    if not @holds_at(leaks, turn) {
+    if not @try_height(leaks, turn) {
       too_low = turn
       break
     }
@@ -227,31 +258,35 @@ fn Rebuild.least_height(self, leaks: [Leak], turns: [Int], top: Int) -> Int? {
 
   while enough - too_low > 1 {
     middle = (too_low + enough) / 2
-    if @holds_at(leaks, middle) { enough = middle } else { too_low = middle }
+    if @try_height(leaks, middle) { enough = middle } else { too_low = middle }
   }
 
   enough
 }
 
 // Each leak is run again from the start, since a higher wall can send it another way.
-fn Rebuild.holds_at(self, leaks: [Leak], height: Int) -> Bool {
-  built = @at(height)
+fn Search.try_height(edit self, leaks: [Leak], height: Int) -> Bool {
+  claim @rebuild == old @rebuild and result == @rebuild.holds_at(leaks, height)
+
+  if not @built.has(height) { @built[height] = @rebuild.at(height) }
+  built = @built[height]
   leaks.all(leak => built.escape_of(leak) == 0)
+}
+
+spec fn Rebuild.holds_at(self, leaks: [Leak], height: Int) -> Bool {
+  every leak in leaks { @at(height).escape_of(leak) == 0 }
 }
 
 fn Rebuild.terrain_at(self, height: Int) -> Terrain {
   Terrain(@layout, @walls.map(wall => rebuilt(wall, @outer, @work, height)))
 }
 
-// A bund with its outer walls at one height.
-data Built { network: Network, reserves: List<Int> }
-
 fn Rebuild.at(self, height: Int) -> Built {
   network = @terrain_at(height).network
   Built { network, reserves: reserves(network) }
 }
 
-fn Built.escape_of(self, leak: Leak) -> Int { pour(@network, leak, @reserves).escaped }
+fn Built.escape_of(self, leak: Leak) -> Int { overflow(@network, leak, @reserves) }
 
 fn rebuilt(item: Item, outer: [Int], work: Work, height: Int) -> Item {
   if not outer.has(item.id) { return item }

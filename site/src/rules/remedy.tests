@@ -3,9 +3,8 @@ import ./helpers { block, bund, tank, yard_of }
 fn height_needed(items: [Item]) -> Int? {
   yard = yard_of(items)
   survey = Survey(yard)
-  worst = survey.trials[0]
-  if worst.spill.escaped == 0 { return deepest_cut(yard, survey)?.height }
-  remedy(yard, survey, worst)?.height
+  if survey.trials[0].spill.escaped == 0 { return deepest_cut(yard, survey)?.height }
+  remedies(yard, survey)[0]?.height
 }
 
 test "the height is the same whether the walls are now too low or too high" {
@@ -38,7 +37,7 @@ test "only the low outer walls of the tank's own bund are raised" {
   walls[0].height = 90
   yard = yard_of(walls + bund(900, 0, 100, 100, 15) + [tank(0, 0, 200, 300)])
   survey = Survey(yard)
-  fix = remedy(yard, survey, survey.trials[0]) else panic("no remedy")
+  fix = remedies(yard, survey)[0] else panic("no remedy")
   expect fix.applied_to(yard).map(it => it.height) == [90, 40, 40, 40, 10, 15, 15, 15, 15, 300]
 }
 
@@ -46,7 +45,7 @@ test "a low wall isn't raised if a high one stands right behind it" {
   yard =
     yard_of(bund(0, 0, 600, 400, 20) + [block(:wall, 620, -20, 20, 440, 90), tank(0, 0, 200, 300)])
   survey = Survey(yard)
-  fix = remedy(yard, survey, survey.trials[0]) else panic("no remedy")
+  fix = remedies(yard, survey)[0] else panic("no remedy")
   expect fix.low_walls(yard).map(wall => wall.id) == [1, 2, 3]
 }
 

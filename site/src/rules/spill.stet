@@ -204,14 +204,44 @@ pub fn pour(network: Network, leak: Leak, reserves: [Int]) -> Spill {
   Spill { ..share_out(network, leak, levels), crossings }
 }
 
+// The liters that `pour` would let escape. It's much quicker, since it doesn't find the depths.
+pub fn overflow(network: Network, leak: Leak, reserves: [Int]) -> Int {
+  require leak.basin < network.basins.size
+  claim result == max(0, leak.liters - capacity(network, leak, reserves))
+
+  var reached = List.filled(network.basins.size, false)
+  var levels = List.filled(network.basins.size, 0)
+  reached[leak.basin] = true
+  spec brim = brim_levels(network, reserves, reached, levels)
+  prove capacity(network, leak, reserves) == storage(network, leak, brim)
+
+  while not reached[outside] {
+    invariant reached.size == network.basins.size and levels.size == reached.size
+    invariant brim == brim_levels(network, reserves, reached, levels)
+
+    way = network.lowest_way(reached, reserves) else panic("a compartment has no walls")
+    levels = raised(levels, reached, way.level())
+    reached[way.to] = true
+  }
+
+  max(0, leak.liters - liters_below(network, leak, levels))
+}
+
 // Whether the whole leak fits below these levels.
 fn holds(network: Network, leak: Leak, levels: [Int]) -> Bool {
   require leak.basin < network.basins.size and levels.size == network.basins.size
   claim result == (storage(network, leak, levels) >= leak.liters)
 
+  liters_below(network, leak, levels) >= leak.liters
+}
+
+fn liters_below(network: Network, leak: Leak, levels: [Int]) -> Int {
+  require leak.basin < network.basins.size and levels.size == network.basins.size
+  claim result == storage(network, leak, levels)
+
   var liters = leak.tank.retained(levels[leak.basin])
   for i, basin in network.basins { liters += basin.room(levels[i]) }
-  liters >= leak.liters
+  liters
 }
 
 proof fn storage_grows(network: Network, leak: Leak, low: [Int], high: [Int]) {

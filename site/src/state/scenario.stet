@@ -23,7 +23,9 @@ pub live cut = deepest_cut(document.yard, @survey)
 
 live fixes = remedies(document.yard, @survey)
 
-pub fn remedy_for(trial: Trial) -> Remedy? { @fixes.get(trial.tank.id) else none }
+pub fn remedy_for(trial: Trial) -> Remedy? {
+  @fixes[try @survey.trials.find_where(it => it.tank.id == trial.tank.id)]
+}
 
 pub fn pick(id: Int?) {
   @picked = id
