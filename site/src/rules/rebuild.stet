@@ -1,0 +1,218 @@
+// Reruns leaks with a bund's outer walls at other heights, to find the least that holds them.
+part of remedy
+
+// A bund that leaks has its low walls raised. One that holds has its high walls cut down, to find
+// how much of them it needs.
+type Work = raise | cut_down
+
+// `yard` is the part of the site that's around a bund, and `outer` has the ids of its outer walls.
+type Bund { yard: Yard, layout: Layout, outer: List<Int> }
+  claim Layout(@yard) returns _ and @layout == Layout(@yard)
+
+// A bund with its outer walls at one height.
+data Built { network: Network, reserves: List<Int> }
+
+// The tanks in a bund try many of the same heights, so what's been built is kept.
+type Search { bund: Bund, work: Work, built: Map<Int, Built> = Map() }
+  claim every height, kept in @built { as_built(@bund, @work, height) == kept }
+
+// Leaks are run a dozen times, so this leaves out the rest of a large site. The bund's walls can't
+// matter to a tank that's any farther off.
+fn Bund.new(yard: Yard, survey: Survey, trial: Trial) -> Bund {
+  claim every item in result.yard.items { yard.items.has(item) }
+  claim every id in result.outer {
+    any item in yard.items { item.id == id and item.kind == :wall }
+  }
+
+  nearby = neighborhood(yard, survey, trial.leak.basin)
+  layout = Layout(nearby)
+  Bund {
+    yard: nearby,
+    layout,
+    outer: outer_ids(layout, nearby.all(:wall), layout.basin_of(trial.tank)),
+  }
+}
+
+fn outer_ids(layout: Layout, walls: [Item], basin: Int) -> List<Int> {
+  claim every id in result {
+    any wall in walls { wall.id == id }
+  }
+
+  bund = bund_around(Terrain(layout, walls).network, basin)
+  layout.outer_walls(walls, bund).map(wall => wall.id)
+}
+
+// A compartment's bund, with everything that's in it or joined to it.
+fn neighborhood(yard: Yard, survey: Survey, basin: Int) -> Yard {
+  claim every item in result.items { yard.items.has(item) }
+
+  cells = bund_around(survey.terrain.network, basin).flat_map(it => survey.layout.floors[it])
+  var covered = cells.map(cell => survey.layout.grid.rect_of(cell)), found = List<Item>()
+  loop {
+    extent = rect.around(covered) else panic("a compartment has no floor")
+    touching = yard.items.filter(item => item.rect.touches(extent))
+    if touching.size == found.size { break }
+    found = touching
+    covered = found.map(item => item.rect)
+  }
+
+  Yard.of(found) catch _ { panic("part of a yard can't be built") }
+}
+
+// The compartments that share walls with this one, directly or through others.
+fn bund_around(network: Network, start: Int) -> List<Int> {
+  var reached = List.filled(network.basins.size, false), found: List<Int> = [start]
+  reached[start] = true
+  while network.ways_out(reached).first_where(way => way.to != outside) is some(way) {
+    reached[way.to] = true
+    found.push(way.to)
+  }
+
+  found
+}
+
+fn Bund.outer_walls(self) -> List<Item> { @yard.items.filter(item => @outer.has(item.id)) }
+
+fn Bund.leak_of(self, tank: Item) -> Leak {
+  claim as_failed(self, tank) == result
+
+  leak_of(@yard, @layout, tank)
+}
+
+fn Bund.walls_at(self, work: Work, height: Int) -> List<Item> {
+  claim changed(@yard.all(:wall), @outer, work, height) == result
+
+  @yard.all(:wall).map(wall => rebuilt(wall, @outer, work, height))
+}
+
+fn rebuilt(item: Item, outer: [Int], work: Work, height: Int) -> Item {
+  if not outer.has(item.id) { return item }
+  match work {
+    :raise => Item { ..item, height: max(item.height, height) }
+    :cut_down => Item { ..item, height: min(item.height, height) }
+  }
+}
+
+fn Bund.at(self, work: Work, height: Int) -> Built {
+  claim as_built(self, work, height) == result
+
+  network = Terrain(@layout, @walls_at(work, height)).network
+  Built { network, reserves: reserves(network) }
+}
+
+// A wall can be an outer wall in one place and a divider in another. Raising that past some other
+// wall can cut off a compartment, so that a tank which was held gets out. These are the heights at
+// which that can happen.
+fn Bund.turns(self) -> List<Int> {
+  claim every wall in @yard.all(:wall) { result.has(wall.height) and result.has(wall.height + 1) }
+
+  @yard.all(:wall).flat_map(wall => [wall.height, wall.height + 1])
+}
+
+// An outer wall can also run on into an inner bund, and lie under the spill there. Each centimeter
+// of it then takes room away, so any height could be trouble. This is the deepest that such a spill
+// could be, or 0 if no outer wall does that.
+fn Bund.submerged_depth(self) -> Int {
+  terrain = Terrain(@layout, @walls_at(:cut_down, 1))
+  drains = drain_heights(terrain.network)
+  covered = terrain.covered(drains.map(cm => cm * microns_per_cm))
+  if not @outer_walls().any(wall => covered.any(it => wall.rect.contains(it))) { return 0 }
+  drains.max() else panic("there are no basins")
+}
+
+// The least height up to `top` that holds all these leaks, and is above any trouble at the `turns`,
+// since the real wall will be built with a margin.
+fn Search.least_height(edit self, leaks: [Leak], turns: [Int], top: Int) -> Int? {
+  require top >= 1
+  claim @bund == old @bund and @work == old @work
+  claim match result {
+    some(height) => holds_at(@bund, @work, leaks, height) == true
+      and (height == 1 or holds_at(@bund, @work, leaks, height - 1) == false)
+    none => holds_at(@bund, @work, leaks, top) == false
+  }
+
+  claim if result is some(height) { 1 <= height <= top }
+  claim if result is some(height) {
+    every turn in turns {
+      if height <= turn <= top { holds_at(@bund, @work, leaks, turn) == true }
+    }
+  }
+
+  if not @try_height(leaks, top) { return none }
+  rising = turns.sorted()
+  var too_low = 0, enough = top
+  for at, turn in reverse rising {
+    invariant too_low == 0 and 1 <= enough <= top and holds_at(@bund, @work, leaks, enough) == true
+    invariant enough == top or rising[at..].has(enough)
+    invariant every it in rising[at..] {
+      it <= 0 or it > top or (it >= enough and holds_at(@bund, @work, leaks, it) == true)
+    }
+
+    if not (0 < turn < enough) { continue }
+
+    if not @try_height(leaks, turn) {
+      too_low = turn
+      break
+    }
+
+    enough = turn
+  }
+
+  while enough - too_low > 1 {
+    middle = (too_low + enough) / 2
+    if @try_height(leaks, middle) { enough = middle } else { too_low = middle }
+  }
+
+  enough
+}
+
+// Each leak is run again from the start, since a higher wall can send it another way.
+fn Search.try_height(edit self, leaks: [Leak], height: Int) -> Bool {
+  claim @bund == old @bund and @work == old @work
+  claim holds_at(@bund, @work, leaks, height) == result
+
+  if not @built.has(height) { @built[height] = @bund.at(@work, height) }
+  built = @built[height]
+  leaks.all(leak => built.overflow(leak) == 0)
+}
+
+fn Built.overflow(self, leak: Leak) -> Int {
+  claim escape(self, leak) == result
+
+  overflow(@network, leak, @reserves)
+}
+
+// Only claims call the rest of this file. It checks the code above, so keep the two apart. To a
+// proof, each result is none if working it out would panic.
+
+// What a tank loses once the outer walls are raised to a height, or cut down to it.
+spec fn loss(bund: Bund, work: Work, tank: Item, height: Int) -> Int? {
+  escape(try as_built(bund, work, height), try as_failed(bund, tank))
+}
+
+spec fn holds_at(bund: Bund, work: Work, leaks: [Leak], height: Int) -> Bool? {
+  built = try as_built(bund, work, height)
+  if every leak in leaks { escape(built, leak) == 0 } { return true }
+  if any leak in leaks { escape(built, leak) is some(liters) and liters > 0 } { return false }
+  none
+}
+
+spec fn escape(built: Built, leak: Leak) -> Int? {
+  if leak.basin >= built.network.basins.size { return none }
+  max(0, leak.liters - capacity(built.network, leak, built.reserves))
+}
+
+fn as_failed(bund: Bund, tank: Item) -> Leak? { leak_of(bund.yard, bund.layout, tank) }
+
+fn as_built(bund: Bund, work: Work, height: Int) -> Built? {
+  network =
+    Terrain(bund.layout, try changed(bund.yard.all(:wall), bund.outer, work, height)).network
+  Built { network, reserves: reserves(network) }
+}
+
+fn changed(walls: [Item], ids: [Int], work: Work, height: Int) -> List<Item>? {
+  walls.map(wall => {
+    is_changed = if work == :raise { wall.height < height } else { wall.height > height }
+    if ids.has(wall.id) and is_changed { Item { ..wall, height } } else { wall }
+  })
+}
