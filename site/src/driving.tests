@@ -1,5 +1,7 @@
 // Steps that the page tests share.
+import json
 import test_tabs { BrowserTab, css, open_blank_tab }
+import ./rules/yard { Yard }
 
 // With motion reduced, a leak is shown at its end.
 pub fn open_at_rest() -> BrowserTab {
@@ -7,6 +9,13 @@ pub fn open_at_rest() -> BrowserTab {
   tab.resize(1366, 800)
   tab.set_reduced_motion(true)
   tab.visit("/")
+  tab
+}
+
+pub fn open_yard(yard: Yard) -> BrowserTab {
+  tab = open_at_rest()
+  tab.store(:local, "yard", json.encode(yard))
+  tab.reload()
   tab
 }
 

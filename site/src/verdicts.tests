@@ -1,7 +1,7 @@
 // Reads back the findings for yards that the first example says nothing about.
 import json
 import test_tabs { BrowserTab, css }
-import ./driving { open_at_rest, verdict }
+import ./driving { open_yard, verdict }
 import ./rules/helpers { block, bund, tank, yard_of }
 import ./rules/item { Item }
 import ./rules/survey { Survey }
@@ -9,13 +9,6 @@ import ./rules/yard { Yard }
 import ./rules/yards { drawn_yard }
 
 with test_tabs
-
-fn open_yard(yard: Yard) -> BrowserTab {
-  tab = open_at_rest()
-  tab.store(:local, "yard", json.encode(yard))
-  tab.reload()
-  tab
-}
 
 fn advice(tab: BrowserTab) -> Text { tab.texts(css(".verdict [role=status] p")).join("") }
 
