@@ -1,6 +1,8 @@
 // Opens another yard over the one that's there.
-import test_tabs { css }
+import json
+import test_tabs { BrowserTab, css }
 import ./driving { choose_from_menu, open_yard, select, verdict }
+import ./rules/examples { Example }
 import ./rules/helpers { bund, tank, yard_of }
 import ./rules/item { Item }
 import ./rules/yard { Yard }
@@ -19,4 +21,72 @@ test "a look at an example and a reload don't lose a yard" {
   choose_from_menu(tab, four_bays)
   tab.reload()
   expect verdict(tab) == mine_leaks
+}
+
+fn open_file(tab: BrowserTab, text: Str) {
+  tab.add_file("yard.json", "application/json", text.bytes)
+  tab.type(css("input[type=file]"), "yard.json")
+}
+
+fn is_asking(tab: BrowserTab) -> Bool { tab.count(css("dialog")) == 1 }
+
+fn stored(tab: BrowserTab) -> Yard? { json.try_decode<Yard>(try tab.stored(:local, "yard")) }
+
+// An example in which nothing but one name has been changed.
+fn renamed_example() -> Yard {
+  var items = copy Example.four_bays.yard().items
+  items[0].name = "My wall"
+  Yard.of(items)
+}
+
+type Opening = empty | example | file_of_mine
+
+fn start(tab: BrowserTab, opening: Opening) -> Yard {
+  match opening {
+    :empty => {
+      choose_from_menu(tab, "Start an empty yard")
+      Yard.empty()
+    }
+    :example => {
+      choose_from_menu(tab, four_bays)
+      Example.four_bays.yard()
+    }
+    :file_of_mine => {
+      open_file(tab, json.encode(my_yard()))
+      my_yard()
+    }
+  }
+}
+
+test "however another yard is opened, own work stays until the answer, which is then obeyed" {
+  set_time_limit(2m)
+  own = each(my_yard(), renamed_example(), yard_of(bund(0, 0, 400, 400, 50)[..1]))
+  opening = each(Opening.all)
+  if own == my_yard() and opening == :file_of_mine { return }
+  tab = open_yard(own)
+  for answer in ["Cancel", "Replace", "Save and replace"] {
+    next = start(tab, opening)
+    expect is_asking(tab) and stored(tab) == own and tab.count(css(".piece")) == own.items.size
+    expect tab.is_disabled("Undo")
+    tab.click(answer)
+    expect not is_asking(tab) and stored(tab) == if answer == "Cancel" { own } else { next }
+    saved = tab.downloads().filter_map(file => json.try_decode<Yard>(file.text()))
+    expect saved == if answer == "Save and replace" { [own].list() } else { [] }
+    if answer != "Cancel" { tab.click("Undo") }
+    expect stored(tab) == own and tab.is_disabled("Undo")
+  }
+}
+
+test "nothing is asked if there's no work to lose" {
+  set_time_limit(2m)
+  tab = open_yard(my_yard())
+  open_file(tab, json.encode(my_yard()))
+  expect not is_asking(tab) and tab.is_disabled("Undo")
+  for present in [Yard.empty()] + Example.all.map(it => it.yard()) {
+    for opening in Opening.all {
+      tab.store(:local, "yard", json.encode(present))
+      next = start(tab, opening)
+      expect not is_asking(tab) and stored(tab) == next
+    }
+  }
 }
