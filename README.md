@@ -40,8 +40,6 @@ The brief is silent on these, so they're decisions that an engineer should check
   skip to the diagonal one.
 - **A tank splits at its base,** one tank at a time, and drains until it's level with the spill. The
   ground is level and sealed, and nothing floats or falls over.
-- **The browser keeps one yard.** Opening a file, an example or an empty yard replaces it without asking.
-  Undo brings it back, but not after a reload or an edit in another tab.
 
 ## The rules
 
@@ -58,6 +56,10 @@ The brief is silent on these, so they're decisions that an engineer should check
 5. Nothing overlaps, except that walls may meet and cross, and a tank or a pump may stand wholly on a
    plinth. An edit or a file that would break this is refused.
 6. A wall that stands apart from a bund, on open ground, changes nothing about a leak in that bund.
+7. The browser keeps one yard. Opening a file, an example or an empty yard asks first, unless the present
+   yard is empty, is an unchanged example or is the one being opened. You can save it as a file and
+   replace it, replace it, or cancel, and nothing changes until you choose. Undo brings back a replaced
+   yard, but not after a reload or an edit in another tab.
 
 Walls run east to west or north to south, tanks are upright cylinders, and everything else is a block.
 The site is 400 m square, and a thing can be up to 30 m high.

@@ -6,6 +6,7 @@ import ./views/ledger { Ledger }
 import ./views/plan { Plan }
 import ./views/playback { Playback }
 import ./views/ranking { Ranking }
+import ./views/replace_question { ReplaceQuestion }
 import ./views/section { Section }
 import ./views/toolbox { Toolbox }
 import ./views/top_bar { TopBar }
@@ -27,6 +28,7 @@ view Page() {
         "Heights are the least that work, with no margin for rain, foam or surge."
       </p>
     </aside>
+    <ReplaceQuestion/>
     <toasts.ToastList/>
     <tooltips.Tooltips/>
   </div>

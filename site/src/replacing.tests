@@ -1,7 +1,7 @@
 // Opens another yard over the one that's there.
 import json
-import test_tabs { BrowserTab, css }
-import ./driving { choose_from_menu, open_yard, select, verdict }
+import test_tabs { BrowserTab, css, open_tab }
+import ./driving { choose_from_menu, open_at_rest, open_yard, pull, select, select, verdict }
 import ./rules/examples { Example }
 import ./rules/helpers { bund, tank, yard_of }
 import ./rules/item { Item }
@@ -89,4 +89,63 @@ test "nothing is asked if there's no work to lose" {
       expect not is_asking(tab) and stored(tab) == next
     }
   }
+}
+
+test "keys don't reach the plan during the question, and Escape cancels it" {
+  tab = open_yard(my_yard())
+  select(tab, "Mine")
+  choose_from_menu(tab, four_bays)
+
+  // A click outside the question doesn't answer it, but may take the focus.
+  if each(false, true) {
+    tab.point_at(css("dialog"), -30.0, -30.0)
+    tab.pointer_down()
+    tab.pointer_up()
+  }
+
+  for key in ["delete", "backspace", "left", "d", "t", "ctrl+z"] { tab.press(key) }
+  expect is_asking(tab)
+  tab.press("escape")
+  expect not is_asking(tab) and stored(tab) == my_yard() and tab.value("Name") == "Mine"
+  tab.reload()
+  expect verdict(tab) == mine_leaks
+}
+
+test "a yard that was saved on the way to an example opens again, with no question" {
+  tab = open_yard(my_yard())
+  choose_from_menu(tab, four_bays)
+  tab.click("Save and replace")
+  expect tab.downloads().size == 1 and tab.has_text(css(".verdict"), "4 tanks tried, all held")
+  open_file(tab, tab.downloads()[0].text())
+  expect not is_asking(tab) and verdict(tab) == mine_leaks
+}
+
+test "the first example is own work once it's changed, but a bad file still asks nothing" {
+  tab = open_at_rest()
+  tab.click("Raise 1 wall to 0.59 m")
+  open_file(tab, "not a yard")
+  expect tab.has_text(css(".toast"), "Nothing was changed") and not is_asking(tab)
+  choose_from_menu(tab, "Start an empty yard")
+  tab.click("Replace")
+  expect verdict(tab) == "There are no tanks yet" and tab.downloads().is_empty()
+  tab.click("Undo")
+  expect tab.texts(css(".wall-height"))[3] == "0.59 m"
+}
+
+test "a drag that's under way when the question comes changes nothing" {
+  tab = open_yard(my_yard())
+  pull(tab, (200, 200), (250, 250))
+  tab.press_in("Yard", "enter")
+  tab.press_in(four_bays, "enter")
+  tab.pointer_up()
+  expect is_asking(tab) and stored(tab) == my_yard() and tab.is_disabled("Undo")
+}
+
+test "what another tab does during the question is saved too" {
+  (first, second) = (open_yard(my_yard()), open_tab("/"))
+  choose_from_menu(first, four_bays)
+  second.click("Raise 4 walls to 0.59 m")
+  raised = stored(second)
+  first.click("Save and replace")
+  expect json.try_decode<Yard>(first.downloads()[0].text()) == raised and raised != my_yard()
 }

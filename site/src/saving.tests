@@ -48,6 +48,7 @@ test "Undo can't erase what another tab has done" {
   (first, second) = (open_tab("/"), open_tab("/"))
   first.click("Raise 1 wall to 0.59 m")
   choose_from_menu(second, "Start an empty yard")
+  second.click("Replace")
   expect verdict(first) == "There are no tanks yet" and first.is_disabled("Undo")
 }
 

@@ -5,6 +5,7 @@ import ../rules/dragging { step }
 import ./camera
 import ./document
 import ./editor
+import ./files
 import ./pointer
 import ./tools
 
@@ -40,6 +41,7 @@ pub fn press(event: KeyEvent) {
 
 // The arrows are left alone when there's nothing to move, and only Escape interrupts a drag.
 fn is_usable(action: Action) -> Bool {
+  if files.is_asking { return false }
   if pointer.is_busy { return action == :escape }
   editor.selected is not none or action is not (:nudge(_, _) | :remove | :duplicate)
 }

@@ -2,14 +2,39 @@
 import browser
 import json
 import widgets/toasts
+import ../rules/examples { Example }
 import ../rules/yard { Yard }
 import ./camera
 import ./document
 import ./editor
+import ./pointer
 import ./scenario
 import ./tools
 
+pub type Answer = save_and_replace | replace | cancel
+
+// The yard that's to be opened, while the page asks whether it may replace the present one.
+var waiting: Yard? = none
+
+pub live is_asking = @waiting is not none
+
 pub fn open(next: Yard) {
+  // A file can finish loading during a drag, which mustn't change the yard behind the question.
+  pointer.abandon()
+  if is_own_work(document.saved) and document.saved != next { @waiting = next } else { swap_in(next) }
+}
+
+fn is_own_work(yard: Yard) -> Bool {
+  not yard.items.is_empty() and not Example.all.any(example => example.yard() == yard)
+}
+
+pub fn answer(choice: Answer) {
+  next = @waiting.take() else return
+  if choice == :save_and_replace { download() }
+  if choice != :cancel { swap_in(next) }
+}
+
+fn swap_in(next: Yard) {
   document.commit(next)
   editor.select(none)
   tools.take_up(none)
