@@ -1,6 +1,6 @@
 // Reads back what a print has.
 import test_tabs { BrowserTab, css }
-import ./driving { open_yard }
+import ./driving { choose_from_menu, open_yard }
 import ./rules/helpers { bund, tank, yard_of }
 import ./rules/item { Item }
 import ./rules/yard { Yard }
@@ -27,4 +27,51 @@ test "a print of 30 tanks has 30 rows" {
   printed = rows(tab)
   expect printed.size == 30
   expect (printed[0], printed[29]) == ("T30 10,536 L escapes 1.16 m", "T1 1,425 L escapes 0.59 m")
+}
+
+fn names(tab: BrowserTab) -> List<Text> { tab.texts(css(".ranking td:first-child")) }
+
+// It's printed as the browser's own command would, without a word to the page's menu.
+fn check_print(tab: BrowserTab, expected: [Text]) {
+  screen = tab.screen()
+  tab.set_printing(true)
+  expect names(tab) == expected and not tab.is_visible(css(".table-footer"))
+  tab.set_printing(false)
+  expect tab.screen() == screen
+}
+
+fn worst_first(count: Int) -> List<Text> { List.filled_by(count, i => "T{count - i}") }
+
+test "a print lists every tank once, whichever page of the table is on the screen" {
+  set_time_limit(2m)
+  count = each(1, 25, 26, 30, 51)
+  tab = open_yard(leaking_tanks(count))
+  all = worst_first(count)
+  for i, page in all.chunks(25) {
+    if i > 0 { tab.click("Next page") }
+    expect names(tab) == page and tab.is_visible(css(".table-footer")) == (count > 25)
+    check_print(tab, all)
+  }
+}
+
+test "it does so in the screen's order, and with any number of rows to a page" {
+  tab = open_yard(leaking_tanks(30))
+  tab.type("Rows per page", "10")
+  for _ in 0..2 { tab.click(css(".table-sort", text: "If it fails")) }
+  expect names(tab) == worst_first(10).reversed()
+  check_print(tab, worst_first(30).reversed())
+}
+
+test "it does so while a dialog is open" {
+  tab = open_yard(leaking_tanks(30))
+  if each(true, false) {
+    tab.click("How it works")
+  } else {
+    choose_from_menu(tab, "Start an empty yard")
+  }
+
+  check_print(tab, worst_first(30))
+  expect tab.is_visible(css("dialog"))
+  tab.set_printing(true)
+  expect not tab.is_visible(css("dialog"))
 }
