@@ -60,6 +60,8 @@ The brief is silent on these, so they're decisions that an engineer should check
    yard is empty, is an unchanged example or is the one being opened. You can save it as a file and
    replace it, replace it, or cancel, and nothing changes until you choose. Undo brings back a replaced
    yard, but not after a reload or an edit in another tab.
+8. A print lists every tank that was tried, once, in the order of the table on the screen. It leaves out
+   the table's page buttons, and any dialog that's open.
 
 Walls run east to west or north to south, tanks are upright cylinders, and everything else is a block.
 The site is 400 m square, and a thing can be up to 30 m high.

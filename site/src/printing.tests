@@ -44,7 +44,7 @@ fn worst_first(count: Int) -> List<Text> { List.filled_by(count, i => "T{count -
 
 test "a print lists every tank once, whichever page of the table is on the screen" {
   set_time_limit(2m)
-  count = each(1, 25, 26, 30, 51)
+  count = each(1, 25, 26, 30, 101)
   tab = open_yard(leaking_tanks(count))
   all = worst_first(count)
   for i, page in all.chunks(25) {

@@ -24,11 +24,17 @@ plan never moves under a finger.
   .top img { display: none }
 }
 
+@media screen {
+  .ranking .whole { display: none }
+}
+
 @media print {
+  /* An open dialog would otherwise be printed in place of the page. */
+  .app dialog, .ranking:has(.whole) > :not(h2, .whole) { display: none }
   .app { display: block; height: auto }
   .top button, .workbar, .toolbox, .plan button, .playback, .scale-bar, .verdict button, .selection, .handle { display: none }
   .plan { flex: none; height: 9cm }
   .section svg { max-width: 100% }
-  .findings { overflow: visible; border: 0; > * { break-inside: avoid } }
+  .findings { overflow: visible; border: 0; > :not(:has(.whole)) { break-inside: avoid } }
   .plan, .verdict, .ledger { print-color-adjust: exact }
 }

@@ -35,24 +35,35 @@ pub view Ranking() {
   if @rows.is_empty() { return }
   <section class="ranking">
     <h2>"Pick a tank to fail"</h2>
-    <data_table.Table table={@table} label="Every tank" cards={false}>
-      view cell(row, field) {
-        match field {
-          "name" => <button
-            class="plain row-link"
-            aria-label="Fail {row.name}"
-            aria-current={scenario.trial?.tank.id == row.id}
-            on.click={scenario.pick(row.id)}
-          >
-            {row.name}
-          </button>
-          "margin" => <Margin amount={row.margin}/>
-          else => "{row.wall.map(meters) else "–"}"
-        }
-      }
-    </data_table.Table>
-    if @table.page_count > 1 { <data_table.Footer table={@table}/> }
+    <data_table.Table table={@table} label="Every tank" cards={false} cell={Cell}/>
+    if @table.page_count > 1 {
+      <data_table.Footer table={@table}/>
+      <WholeTable rows={@table.matching_rows()} columns={@columns}/>
+    }
   </section>
+}
+
+// A print has this in place of a table that's in pages. The styles swap them, since the browser can
+// print at any time.
+view WholeTable(rows: List<Row>, columns: List<data_table.Column>) {
+  live table = data_table.table(rows, row => "{row.id}", columns, data_table.Query { page_size: rows.size })
+
+  <data_table.Table class="whole" table={@table} label="Every tank" cards={false} cell={Cell}/>
+}
+
+view Cell(row: Row, field: Text) {
+  match field {
+    "name" => <button
+      class="plain row-link"
+      aria-label="Fail {row.name}"
+      aria-current={scenario.trial?.tank.id == row.id}
+      on.click={scenario.pick(row.id)}
+    >
+      {row.name}
+    </button>
+    "margin" => <Margin amount={row.margin}/>
+    else => "{row.wall.map(meters) else "–"}"
+  }
 }
 
 view Margin(amount: Int) {
