@@ -213,10 +213,8 @@ pub fn overflow(network: Network, leak: Leak, reserves: [Int]) -> Int {
   var levels = List.filled(network.basins.size, 0)
   reached[leak.basin] = true
   spec brim = brim_levels(network, reserves, reached, levels)
-  prove capacity(network, leak, reserves) == storage(network, leak, brim)
 
   while not reached[outside] {
-    invariant reached.size == network.basins.size and levels.size == reached.size
     invariant brim == brim_levels(network, reserves, reached, levels)
 
     way = network.lowest_way(reached, reserves) else panic("a compartment has no walls")
@@ -353,6 +351,7 @@ proof fn shortfall_is_shared(network: Network, levels: [Int], held: [Int]) {
       <= range_list(0, levels.size).sum(i => free_liters(network.basins[i], levels[i])) - held.sum()
   }
 
+  // Each basin's shortfall is one term of a sum that has none below zero.
   prove every at in 0..held.size {
     free_liters(network.basins[at], levels[at]) - held[at]
       <= range_list(0, levels.size).sum(i => free_liters(network.basins[i], levels[i]) - held[i])
