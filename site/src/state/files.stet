@@ -21,7 +21,11 @@ pub live is_asking = @waiting is not none
 pub fn open(next: Yard) {
   // A file can finish loading during a drag, which mustn't change the yard behind the question.
   pointer.abandon()
-  if is_own_work(document.saved) and document.saved != next { @waiting = next } else { swap_in(next) }
+  if is_own_work(document.saved) and document.saved != next {
+    @waiting = next
+  } else {
+    swap_in(next)
+  }
 }
 
 fn is_own_work(yard: Yard) -> Bool {

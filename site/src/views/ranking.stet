@@ -46,7 +46,8 @@ pub view Ranking() {
 // A print has this in place of a table that's in pages. The styles swap them, since the browser can
 // print at any time.
 view WholeTable(rows: List<Row>, columns: List<data_table.Column>) {
-  live table = data_table.table(rows, row => "{row.id}", columns, data_table.Query { page_size: rows.size })
+  live table =
+    data_table.table(rows, row => "{row.id}", columns, data_table.Query { page_size: rows.size })
 
   <data_table.Table class="whole" table={@table} label="Every tank" cards={false} cell={Cell}/>
 }
