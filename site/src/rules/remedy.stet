@@ -88,7 +88,17 @@ spec fn is_least_raise(bund: Bund, tank: Item, found: Remedy?) -> Bool {
       and loss(bund, :raise, tank, fix.height) == 0
       and (fix.height == 1
         or loss(bund, :raise, tank, fix.height - 1) is some(liters) and liters > 0)
+      and is_held_at_turns(bund, :raise, tank, fix.height, max_height)
     none => loss(bund, :raise, tank, max_height) is some(liters) and liters > 0
+  }
+}
+
+// The tank is held at each height in this range that equals a wall's, or is a centimeter over it.
+spec fn is_held_at_turns(bund: Bund, work: Work, tank: Item, low: Int, high: Int) -> Bool {
+  every wall in bund.yard.all(:wall) {
+    every turn in [wall.height, wall.height + 1] {
+      if low <= turn <= high { loss(bund, work, tank, turn) == 0 }
+    }
   }
 }
 
@@ -137,11 +147,17 @@ fn Bund.deepest_cut(self) -> Cut {
   }
 }
 
-// No tank loses anything at the height. A centimeter lower, the one that sets it loses the most.
+// No tank loses anything at the height, or at a turn between that and the walls as they stand. A
+// centimeter lower, the one that sets it loses the most.
 spec fn is_deepest(bund: Bund, cut: Cut) -> Bool {
   tanks = bund.yard.all(:tank)
   cut.walls == bund.outer
     and (every tank in tanks { loss(bund, :cut_down, tank, cut.height) == 0 })
+    and (every tank in tanks {
+      every wall in bund.outer_walls() {
+        is_held_at_turns(bund, :cut_down, tank, cut.height, wall.height)
+      }
+    })
     and match cut.set_by {
       none => cut.height == 1
       some(setter) => cut.height > 1
