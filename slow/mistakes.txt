@@ -117,16 +117,16 @@ rules/survey.stet
 
 a held tank's walls are raised and not cut down
 rules/remedy.stet
-- if trial.spill.escaped > 0 { :raise } else { :cut_down }
-+ if trial.spill.escaped >= 0 { :raise } else { :cut_down }
+- Search { bund: self, work: :cut_down }
++ Search { bund: self, work: :raise }
 
 the height is worked out without the walls that are joined to a bund
-rules/remedy.stet
+rules/rebuild.stet
 - covered = found.map(item => item.rect)
 + break
 
 only the tank's own compartment is taken for its bund
-rules/remedy.stet
+rules/rebuild.stet
 - layout.outer_walls(walls, bund)
 + layout.outer_walls(walls, bund[..1])
 
@@ -182,8 +182,8 @@ views/ranking.stet
 
 only the worst tank has its walls worked out
 state/scenario.stet
-- it.spill.escaped > 0 or it.tank.id == @worst?.tank.id
-+ it.tank.id == @worst?.tank.id
+- find_where(it => it.tank.id == trial.tank.id)
++ find_where(it => it.tank.id == trial.tank.id and it.tank.id == @worst?.tank.id)
 
 the section gives the worst tank's wall height for another
 views/section.stet
@@ -194,3 +194,43 @@ a depth is rounded down
 words.stet
 - meters(microns.ceil_div(microns_per_cm))
 + meters(microns / microns_per_cm)
+
+the all-held height is for the first tank alone
+rules/remedy.stet
+- search.least_height(leaks, turns, top)
++ search.least_height(leaks[..1], turns, top)
+
+the all-held height overlooks an outer wall that's under the spill
+rules/rebuild.stet
+- covered.any(it => wall.rect.contains(it))
++ covered.any(it => it.contains(wall.rect))
+
+tanks in different bunds share a search
+rules/remedy.stet
+- find_where(it => bund.has(it.leak.basin))
++ find_where(it => bund.has(it.leak.basin) or it.spill.escaped > 0)
+
+a bund is built afresh for each tank
+rules/rebuild.stet
+- if not @built.has(height) {
++ if not @built.has(height) or height > 0 {
+
+the verdict names the worst tank as the one that sets the height
+views/verdict.stet
+- set by {tank.name}.
++ set by {if tank.id == worst.tank.id { tank.name } else { worst.tank.name }}.
+
+an example that's been changed is replaced without a question
+state/files.stet
+- example.yard() == yard
++ example.yard().items.size == yard.items.size
+
+a drag goes on behind the question
+state/files.stet
+- pointer.abandon()
++ pointer.leave()
+
+a print has no more than a hundred tanks
+views/ranking.stet
+- page_size: rows.size
++ page_size: min(rows.size, 100)
