@@ -18,28 +18,16 @@ The yard is kept in the browser, with Undo. It can also be printed, or saved as 
     stet run --watch                # serves it at http://127.0.0.1:8080
     stet prove --thorough
     stet test --thorough --scripts  # the page tests need Chromium
-    slow/plant-mistakes             # checks the checks, in about 15 minutes
+    slow/plant-mistakes             # checks the checks, in about half an hour
+    slow/time-edits                 # times an edit in the built page, with 36 tanks in one bund
 
-## Open questions
+## Open question
 
-The brief is silent on these, so they're decisions that an engineer should check.
-
-- **There's no safety margin.** A height works, and a centimeter less doesn't. Nothing is allowed for
-  rain, foam or surge, and no code of practice, such as the 110% rule, is checked.
-- **A height has to work with a margin on top.** If an outer wall is also a divider, raising it can cut
-  off a compartment, so that 0.40 m holds, 0.50 m doesn't, and 0.78 m holds again. The page looks
-  for the least height from which every greater one works, so it gives 0.78 m and not 0.40 m.
-- **A bund inside another counts as part of it.** The height is for the outermost walls, with the inner
-  ones as they are. If those hold the tank by themselves, it's 0.01 m. The verdict says which walls it
-  means, but a yard with a wall all around it gets no height for a tank's own bund. The alternative is
-  to give the height of the innermost bund.
-- **Ties go the worse way.** If several walls are equally low, all of the overflow takes the route
-  that lets the most escape. So a divider that's as high as the outer wall saves nothing. A route
-  can go over a wall, or along its top and off an open end, however narrow that is. It isn't followed
-  along a wall past a compartment that it could fall into, and where equal dividers cross, it doesn't
-  skip to the diagonal one.
-- **A tank splits at its base,** one tank at a time, and drains until it's level with the spill. The
-  ground is level and sealed, and nothing floats or falls over.
+**Should a height for a tank that escapes be checked at every centimeter above it, as the all-held one
+is?** It can fail with a margin on top, if an outer wall runs on into an inner bund and lies under the
+spill there, and the compartment that takes the overflow has less free floor than that wall covers. One
+such yard is told 0.19 m, and loses up to 31 L from 0.25 to 0.30 m. The owner asked for these heights to
+stay as they are, so they have. Once the walls are built in the plan, the verdict does show that loss.
 
 ## The rules
 
@@ -62,9 +50,26 @@ The brief is silent on these, so they're decisions that an engineer should check
    yard, but not after a reload or an edit in another tab.
 8. A print lists every tank that was tried, once, in the order of the table on the screen. It leaves out
    the table's page buttons, and any dialog that's open.
+9. With one bund inside another, the verdict's height is for the outermost walls, and it says so. The
+   inner ones stay as they are, and get no height. If they hold every tank by themselves, it's 0.01 m.
+10. If several walls are equally low, all of the overflow takes the way that lets the most escape,
+    however narrow. So a divider that's as high as the outer wall saves nothing. A route can go over a
+    wall, or along its top and off an open end. It isn't followed along a wall past a compartment that it
+    could fall into, and where equal dividers cross, it doesn't skip to the diagonal one.
+11. No safety margin is added. A height works, and a centimeter less doesn't.
+12. A height has to work with any margin on top. If an outer wall is also a divider, raising it can cut
+    off a compartment, so that 0.40 m holds, 0.50 m doesn't, and 0.78 m holds again. The page then gives
+    0.78 m. The open question has the one known exception.
 
-Walls run east to west or north to south, tanks are upright cylinders, and everything else is a block.
-The site is 400 m square, and a thing can be up to 30 m high.
+## Limits
+
+- A tank fails at its base, one tank at a time, and drains until it's level with the spill. The ground
+  is level and sealed, and nothing floats or falls over.
+- Nothing is allowed for rain, foam or surge, and no code of practice, such as the 110% rule, is checked.
+- Walls are square to the site, tanks are upright cylinders, and everything else is a block. The site is
+  400 m square, and a thing can be up to 30 m high.
+- Mirror images of a yard may differ by a few liters of rounding.
+- The plan isn't panned by keyboard.
 
 ## What's proved
 
@@ -91,12 +96,16 @@ found, and likewise which of two equally low walls is the worse way. Finding tho
   as much and isn't empty, it has no less to spare (`survey.stet`).
 - **The liters to spare are exact.** A leak that's larger by that many would still be held, and one
   liter more wouldn't, for any leak of up to a trillion liters (`survey.stet`).
-- **The wall height contains the tank.** With the walls that it's for raised or cut down to it, a rerun
-  of the leak loses nothing, while a centimeter less would lose some. A tank that has a bund and isn't
-  empty gets no height only if 30 m wouldn't do. The search also makes sure of each greater height that
-  equals a wall's, or is a centimeter over it. These reruns are on the part of the yard around that
-  bund, and say nothing of other tanks. The button raises those walls that are lower, and changes
-  nothing else (`remedy.stet`). That they're the right walls is only tested.
+- **The height for a tank that escapes contains it.** With the walls that it's for raised to it, a rerun
+  of the leak loses nothing, while a centimeter less would lose some. A tank that gets out of a bund has
+  no height only if 30 m wouldn't do. The button raises those walls that are lower, and changes nothing
+  else (`remedy.stet`).
+- **The all-held height holds every tank around that bund.** With the walls cut down to it, none of them
+  loses a liter. Unless it's 0.01 m, a tank is named, which at a centimeter less would lose some, and no
+  less than any other (`remedy.stet`).
+- **Both also work at each greater height that equals a wall's, or is a centimeter over it.** The reruns
+  are on the part of the yard around the bund. The heights in between, that they're the right walls and
+  the right part of the yard, and that no tank farther off is affected are only tested.
 - **Nothing overlaps.** A yard is accepted just if it passes the checks on sizes and clashes, at each
   edit and each load. If two of its things then share a point of a half-centimeter grid, both are walls,
   or one is a tank or a pump that's wholly on a plinth (`yard.stet`, `item.stet`, `overlaps.stet`).
@@ -104,7 +113,8 @@ found, and likewise which of two equally low walls is the worse way. Finding tho
 ## What's checked as it runs
 
 What stands in a compartment has to fit on its floor, and the calculation panics if it doesn't. The
-proofs about depths and liters to spare rest on that.
+proofs about depths and liters to spare rest on that. It also panics if a yard that holds every tank
+doesn't when just the part around the worst one's bund is rerun.
 
 ## What's only tested
 
@@ -123,8 +133,13 @@ by square.
   yard's mirror image gets the same answers (`leaks.tests`). With odd sizes, rounding can still make
   those differ by a few liters.
 - **Which walls count as outer, and that a height is right for the whole yard.** The walls of drawn yards
-  are raised or cut down as advised, a centimeter less, and higher by various margins, and every tank is
-  tried again (`heights.tests`).
+  are raised as advised, a centimeter less, and higher by various margins. Those of yards that hold are
+  cut down to every centimeter from one below the height given, and every tank is tried again
+  (`heights.tests`).
+- **That the tanks in a bund share the work of finding their heights,** by counting the calls on drawn
+  yards (`remedy.stet`). `slow/time-edits` measures the result.
+- **That own work is never replaced unasked,** for each way of opening a yard and each answer
+  (`replacing.tests`), and **that a print lists every tank** (`printing.tests`).
 - **That walls stay joined,** by moving and thinning the walls of drawn bunds (`moving.tests`).
 - **All that the page shows and does.** Page tests read back the verdict, the table, the ledger, the
   working and both drawings. They also cover interrupted drags, half-typed fields, two tabs, damaged
@@ -137,7 +152,8 @@ it's caught.
 
 `site/src/rules` has the calculation and the edits, with no vars or views. A yard becomes a `Layout`
 of compartments and `Patch`es of wall, then a `Terrain` with the walls' heights, and then a `Survey`
-of every tank. `site/src/state` has the vars, and `site/src/views` draws them.
+of every tank. `remedy.stet` and `rebuild.stet` find the heights from that. `site/src/state` has the
+vars, and `site/src/views` draws them.
 
 It uses Stet's look, data table, gestures, zoom buttons, undo, file button, icons, dialog, menus, toasts,
 tooltips and shortcuts. It leaves these parts:
