@@ -18,7 +18,7 @@ The yard is kept in the browser, with Undo. It can also be printed, or saved as 
     stet run --watch                # serves it at http://127.0.0.1:8080
     stet prove --thorough
     stet test --thorough --scripts  # the page tests need Chromium
-    slow/plant-mistakes             # checks the checks, in about half an hour
+    slow/plant-mistakes             # checks the checks, in about 25 minutes
     slow/time-edits                 # times an edit in the built page, with 36 tanks in one bund
 
 ## Open question
