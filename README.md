@@ -12,6 +12,8 @@ written in Stet, whose pages are experimental, and it has been tried only in Chr
   every liter is, and each compartment opens to show its working.
 - **Read the verdict.** It names the worst tank and the wall height that would contain it, and one
   button raises the walls to that. If all are held, it says how low those walls could be.
+- **Read the design check.** It tries every bund against an insurer's rule, such as 110% of a tank or 25%
+  of them all, with rain and freeboard, and gives the height to build its walls to.
 
 The yard is kept in the browser, with Undo. It can also be printed, or saved as a file.
 
@@ -23,11 +25,10 @@ The yard is kept in the browser, with Undo. It can also be printed, or saved as 
 
 ## Open question
 
-**Should a height for a tank that escapes be checked at every centimeter above it, as the all-held one
-is?** It can fail with a margin on top, if an outer wall runs on into an inner bund and lies under the
-spill there, and the compartment that takes the overflow has less free floor than that wall covers. One
-such yard is told 0.19 m, and loses up to 31 L from 0.25 to 0.30 m. The owner asked for these heights to
-stay as they are, so they have. Once the walls are built in the plan, the verdict does show that loss.
+**Should a bund that passes be given a height above its walls, if building them higher could fail it?**
+A higher wall can bring in the rain of a crowded compartment next door. The ticket gives a passing bund
+the height that its walls could be cut down to, but also says that every greater height passes. The page
+keeps to the second: it gives the height from which all of them pass, and says why that's above the walls.
 
 ## The rules
 
@@ -56,16 +57,42 @@ stay as they are, so they have. Once the walls are built in the plan, the verdic
     however narrow. So a divider that's as high as the outer wall saves nothing. A route can go over a
     wall, or along its top and off an open end. It isn't followed along a wall past a compartment that it
     could fall into, and where equal dividers cross, it doesn't skip to the diagonal one.
-11. No safety margin is added. A height works, and a centimeter less doesn't.
+11. The verdict adds no safety margin. A height works, and a centimeter less doesn't.
 12. A height has to work with any margin on top. If an outer wall is also a divider, raising it can cut
     off a compartment, so that 0.40 m holds, 0.50 m doesn't, and 0.78 m holds again. The page then gives
-    0.78 m. The open question has the one known exception.
+    0.78 m. The same goes for an outer wall that lies under the spill, and takes up room as it's raised.
+
+## The design check
+
+13. A yard has four figures, in whole percent, millimeters and centimeters: a share of one tank (100 to
+    200%, at first 110%), a share of all tanks (0 to 100%, 25%), rain (0 to 500 mm, none) and freeboard
+    (0 to 1.00 m, 0.10 m). Anything else is refused, typed or in a file. A change to one is an edit like
+    any other, and makes even an empty yard someone's own work. They never change the verdict's answer,
+    the tank table or the ledger.
+14. Compartments that share dividers are one bund. One whose walls touch none of those around it, even
+    at a corner, is checked as if it stood alone. A tank belongs to the innermost bund around it, and a
+    bund with no tanks of its own isn't checked. A tank in no bund fails the check.
+15. A tank's *test leak* is the greater of the first share of its capacity, and the second share of the
+    capacity of all its bund's tanks that are no larger. How full they are doesn't matter. If the two are
+    equal, the first is said to set it.
+16. Its *room* is the most that could leak before any left the bund, with every way out lower by the
+    freeboard, down to nothing. Dividers keep their heights, and so do the walls of a bund inside this
+    one, which is room if the leak gets over them.
+17. Its *rain* falls on the whole floor of each compartment on that leak's way out, even one whose way
+    out is down to nothing. Test leak and rain are rounded up to a liter, and room less both is what's to
+    spare. At a tie, the leak takes the ways that leave the least to spare, so it may fill compartments
+    that catch more rain than they have room for before it leaves.
+18. A bund passes if none of its own tanks is short. None of them then loses a liter in the verdict.
+19. A bund's height is the least for its own outer walls such that it passes there and at every greater
+    height, up to 30 m. The lower ones are raised to it or, if it passes, the higher ones cut down.
+20. The verdict always has a line with the check's result. A print has the four figures and every bund,
+    with its working.
 
 ## Limits
 
 - A tank fails at its base, one tank at a time, and drains until it's level with the spill. The ground
   is level and sealed, and nothing floats or falls over.
-- Nothing is allowed for rain, foam or surge, and no code of practice, such as the 110% rule, is checked.
+- Only the design check allows for rain, foam or surge, and only by the figures that it's given.
 - Walls are square to the site, tanks are upright cylinders, and everything else is a block. The site is
   400 m square, and a thing can be up to 30 m high.
 - Mirror images of a yard may differ by a few liters of rounding.
