@@ -117,8 +117,8 @@ rules/survey.stet
 
 a held tank's walls are raised and not cut down
 rules/remedy.stet
-- Search { bund: self, work: :cut_down }
-+ Search { bund: self, work: :raise }
+- Search(self, :cut_down)
++ Search(self, :raise)
 
 the height is worked out without the walls that are joined to a bund
 rules/rebuild.stet
@@ -197,8 +197,8 @@ words.stet
 
 the all-held height is for the first tank alone
 rules/remedy.stet
-- search.least_height(leaks, turns, top)
-+ search.least_height(leaks[..1], turns, top)
+- search.least_height(leaks, top)
++ search.least_height(leaks[..1], top)
 
 the all-held height overlooks an outer wall that's under the spill
 rules/rebuild.stet

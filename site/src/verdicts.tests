@@ -2,6 +2,7 @@
 import json
 import test_tabs { BrowserTab, css }
 import ./driving { open_yard, verdict }
+import ./rules/heights { low_wall_under_spill }
 import ./rules/helpers { block, bund, tank, yard_of }
 import ./rules/item { Item }
 import ./rules/survey { Survey }
@@ -138,6 +139,12 @@ test "the worst tank can be the one that sets the height" {
   expect advice(tab)
     == "The worst case is Big, with 21,514 L to spare. Its outer walls need be no higher than 0.63 m "
       + "to hold every tank. That height is set by Big."
+}
+
+test "the verdict and the table allow for a low wall that would be raised under the spill" {
+  tab = open_yard(low_wall_under_spill(30, 457))
+  expect tab.has_text(css(".verdict"), "Raising the 3 lowest outer walls to 0.31 m")
+  expect tab.texts(css(".ranking td")) == ["Tank", "16 L escapes", "0.31 m"]
 }
 
 test "a bund that loses a single liter doesn't hold" {

@@ -141,6 +141,39 @@ test "a tank that's held at 0.26 m and at 0.32 m, but not between them, needs 0.
   expect deepest_cut(yard, Survey(yard))?.height == 32
 }
 
+// The yard's high walls are outer walls too, and one of its low ones runs on under the spill.
+pub fn low_wall_under_spill(plinth_height: Int, tank_height: Int) -> Yard {
+  yard_of([
+    block(:wall, -20, -20, 440, 20, 100),
+    block(:wall, -20, 400, 440, 20, 100),
+    block(:wall, -20, -20, 20, 440, 100),
+    block(:wall, 400, -20, 20, 140, 100),
+    block(:wall, 400, 120, 20, 260, 90),
+    block(:wall, 400, 380, 20, 40, 100),
+    block(:wall, 200, 80, 440, 20, 15),
+    block(:wall, 420, 400, 220, 20, 1),
+    block(:wall, 620, 80, 20, 340, 15),
+    block(:plinth, 420, 100, 200, 290, plinth_height),
+    tank(0, 200, 200, tank_height),
+  ])
+}
+
+test "a tank that escapes, and is held at 0.09 m but not at 0.25 m, needs 0.31 m" {
+  yard = low_wall_under_spill(30, 457)
+  [advice] = advice_for(yard) else panic("no advice")
+  expect (advice.trial.spill.escaped, advice.fix.height) == (16, 31)
+  expect not loses_at(yard, advice, 9) and loses_at(yard, advice, 25)
+}
+
+test "a tank that escapes is held at every centimeter from its height up" {
+  set_time_limit(2m)
+  yard = low_wall_under_spill(each(20, 30, 60), each(452..=462))
+  for advice in advice_for(yard) {
+    expect loses_at(yard, advice, advice.fix.height - 1)
+    for height in advice.fix.height..=102 { expect not loses_at(yard, advice, height) }
+  }
+}
+
 // How many squares of the yard's floors these walls would keep from the outside.
 fn floor_inside(ground: Ground, walls: [Item]) -> Int {
   bays = Ground(Yard.of(walls)).bays

@@ -13,8 +13,15 @@ type Bund { yard: Yard, layout: Layout, outer: List<Int> }
 data Built { network: Network, reserves: List<Int> }
 
 // The tanks in a bund try many of the same heights, so what's been built is kept.
-type Search { bund: Bund, work: Work, built: Map<Int, Built> = Map() }
+type Search { bund: Bund, work: Work, turns: List<Int>, built: Map<Int, Built> = Map() }
   claim every height, kept in @built { as_built(@bund, @work, height) == kept }
+  claim has_turns(@bund, @turns)
+
+fn Search.new(bund: Bund, work: Work) -> Search {
+  claim result.bund == bund and result.work == work
+
+  Search { bund, work, turns: bund.turns(work) }
+}
 
 // Leaks are run a dozen times, so this leaves out the rest of a large site. The bund's walls can't
 // matter to a tank that's any farther off.
@@ -102,18 +109,19 @@ fn Bund.at(self, work: Work, height: Int) -> Built {
 
 // A wall can be an outer wall in one place and a divider in another. Raising that past some other
 // wall can cut off a compartment, so that a tank which was held gets out. These are the heights at
-// which that can happen.
-fn Bund.turns(self) -> List<Int> {
-  claim every wall in @yard.all(:wall) { result.has(wall.height) and result.has(wall.height + 1) }
+// which that can happen, and those at which such a wall could be under the spill.
+fn Bund.turns(self, work: Work) -> List<Int> {
+  claim has_turns(self, result)
 
   @yard.all(:wall).flat_map(wall => [wall.height, wall.height + 1])
+    + List.filled_by(@submerged_depth(work), cm => cm + 1)
 }
 
 // An outer wall can also run on into an inner bund, and lie under the spill there. Each centimeter
 // of it then takes room away, so any height could be trouble. This is the deepest that such a spill
 // could be, or 0 if no outer wall does that.
-fn Bund.submerged_depth(self) -> Int {
-  terrain = Terrain(@layout, @walls_at(:cut_down, 1))
+fn Bund.submerged_depth(self, work: Work) -> Int {
+  terrain = Terrain(@layout, @walls_at(work, 1))
   drains = drain_heights(terrain.network)
   covered = terrain.covered(drains.map(cm => cm * microns_per_cm))
   if not @outer_walls().any(wall => covered.any(it => wall.rect.contains(it))) { return 0 }
@@ -122,9 +130,9 @@ fn Bund.submerged_depth(self) -> Int {
 
 // The least height up to `top` that holds all these leaks, and is above any trouble at the `turns`,
 // since the real wall will be built with a margin.
-fn Search.least_height(edit self, leaks: [Leak], turns: [Int], top: Int) -> Int? {
+fn Search.least_height(edit self, leaks: [Leak], top: Int) -> Int? {
   require top >= 1
-  claim @bund == old @bund and @work == old @work
+  claim @bund == old @bund and @work == old @work and @turns == old @turns
   claim match result {
     some(height) => holds_at(@bund, @work, leaks, height) == true
       and (height == 1 or holds_at(@bund, @work, leaks, height - 1) == false)
@@ -133,13 +141,13 @@ fn Search.least_height(edit self, leaks: [Leak], turns: [Int], top: Int) -> Int?
 
   claim if result is some(height) { 1 <= height <= top }
   claim if result is some(height) {
-    every turn in turns {
+    every turn in @turns {
       if height <= turn <= top { holds_at(@bund, @work, leaks, turn) == true }
     }
   }
 
   if not @try_height(leaks, top) { return none }
-  rising = turns.sorted()
+  rising = @turns.sorted()
   var too_low = 0, enough = top
   for at, turn in reverse rising {
     invariant too_low == 0 and 1 <= enough <= top and holds_at(@bund, @work, leaks, enough) == true
@@ -168,7 +176,7 @@ fn Search.least_height(edit self, leaks: [Leak], turns: [Int], top: Int) -> Int?
 
 // Each leak is run again from the start, since a higher wall can send it another way.
 fn Search.try_height(edit self, leaks: [Leak], height: Int) -> Bool {
-  claim @bund == old @bund and @work == old @work
+  claim @bund == old @bund and @work == old @work and @turns == old @turns
   claim holds_at(@bund, @work, leaks, height) == result
 
   if not @built.has(height) { @built[height] = @bund.at(@work, height) }
@@ -184,6 +192,10 @@ fn Built.overflow(self, leak: Leak) -> Int {
 
 // Only claims call the rest of this file. It checks the code above, so keep the two apart. To a
 // proof, each result is none if working it out would panic.
+
+spec fn has_turns(bund: Bund, turns: [Int]) -> Bool {
+  every wall in bund.yard.all(:wall) { turns.has(wall.height) and turns.has(wall.height + 1) }
+}
 
 // What a tank loses once the outer walls are raised to a height, or cut down to it.
 spec fn loss(bund: Bund, work: Work, tank: Item, height: Int) -> Int? {

@@ -51,7 +51,7 @@ pub fn remedies(yard: Yard, survey: Survey) -> List<Remedy?> {
 
     first = first_in_bund(survey, trial) else panic("a tank wasn't tried")
     if not searches.has(first) {
-      searches[first] = Search { bund: Bund(yard, survey, survey.trials[first]), work: :raise }
+      searches[first] = Search(Bund(yard, survey, survey.trials[first]), :raise)
     }
 
     found.push(searches[first].remedy(trial.tank))
@@ -70,8 +70,8 @@ fn Search.remedy(edit self, tank: Item) -> Remedy? {
   proved require @work == :raise
   claim @bund == old @bund and @work == old @work and is_least_raise(@bund, tank, result)
 
-  (leak, turns) = (@bund.leak_of(tank), @bund.turns())
-  Remedy { height: try @least_height([leak], turns, max_height), walls: @bund.outer }
+  leak = @bund.leak_of(tank)
+  Remedy { height: try @least_height([leak], max_height), walls: @bund.outer }
 }
 
 spec fn is_remedy(yard: Yard, survey: Survey, trial: Trial, found: Remedy?) -> Bool {
@@ -132,9 +132,8 @@ fn Bund.deepest_cut(self) -> Cut {
   tanks = @yard.all(:tank)
   leaks = tanks.map(tank => @leak_of(tank))
   top = @outer_walls().map(wall => wall.height).max() else panic("a bund has no walls")
-  turns = @turns() + List.filled_by(@submerged_depth(), cm => cm + 1)
-  var search = Search { bund: self, work: :cut_down }
-  height = search.least_height(leaks, turns, top) else panic("a tank that was held gets out")
+  var search = Search(self, :cut_down)
+  height = search.least_height(leaks, top) else panic("a tank that was held gets out")
   if height == 1 { return Cut { height, walls: @outer, set_by: none } }
 
   lower = @at(:cut_down, height - 1)
