@@ -5,6 +5,7 @@
 @import "./styles/section.css";
 @import "./styles/editing.css";
 @import "./styles/findings.css";
+@import "./styles/design.css";
 @import "./styles/small.css";
 
 @palette { color: #a8541f; gray: warm }

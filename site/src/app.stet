@@ -2,6 +2,7 @@ import widgets/toasts
 import widgets/tooltips
 import ./state/commands
 import ./state/document
+import ./views/design { DesignCheck }
 import ./views/ledger { Ledger }
 import ./views/plan { Plan }
 import ./views/playback { Playback }
@@ -23,7 +24,7 @@ view Page() {
           "The yard that was saved here couldn't be read, so this is an example."
         </p>
       }
-      <Verdict/><Ranking/><Ledger/>
+      <Verdict/><Ranking/><Ledger/><DesignCheck/>
       <p class="caveat">
         "Heights are the least that work, with no margin for rain, foam or surge."
       </p>

@@ -19,6 +19,11 @@ pub fn open_yard(yard: Yard) -> BrowserTab {
   tab
 }
 
+pub fn open_file(tab: BrowserTab, text: Str) {
+  tab.add_file("yard.json", "application/json", text.bytes)
+  tab.type(css("input[type=file]"), "yard.json")
+}
+
 pub fn verdict(tab: BrowserTab) -> Text { tab.texts(css(".verdict h2")).join("") }
 
 pub fn choose_from_menu(tab: BrowserTab, item: Str) {

@@ -1,7 +1,7 @@
 // Opens another yard over the one that's there.
 import json
 import test_tabs { BrowserTab, css, open_tab }
-import ./driving { choose_from_menu, open_at_rest, open_yard, pull, select, select, verdict }
+import ./driving { choose_from_menu, open_at_rest, open_file, open_yard, pull, select, verdict }
 import ./rules/examples { Example }
 import ./rules/helpers { bund, tank, yard_of }
 import ./rules/item { Item }
@@ -21,11 +21,6 @@ test "a look at an example and a reload don't lose a yard" {
   choose_from_menu(tab, four_bays)
   tab.reload()
   expect verdict(tab) == mine_leaks
-}
-
-fn open_file(tab: BrowserTab, text: Str) {
-  tab.add_file("yard.json", "application/json", text.bytes)
-  tab.type(css("input[type=file]"), "yard.json")
 }
 
 fn is_asking(tab: BrowserTab) -> Bool { tab.count(css("dialog")) == 1 }

@@ -1,5 +1,6 @@
 // How the page writes its numbers and names.
 import ./rules/basin { microns_per_cm }
+import ./rules/figures { Figure }
 import ./rules/item { Flaw, Item, max_height, min_width, site }
 import ./rules/yard { Refusal }
 
@@ -21,6 +22,40 @@ pub fn letter(basin: Int) -> Text {
   } else {
     "{letter((basin - 1) / 26)}{Char(u8(65 + (basin - 1) % 26))}"
   }
+}
+
+pub table figure_unit(figure: Figure) -> Str {
+  :one_tank or :all_tanks => "%"
+  :rain                   => "mm"
+  :freeboard              => "m"
+}
+
+table figure_steps(figure: Figure) -> Str {
+  :one_tank or :all_tanks => "percent"
+  :rain                   => "millimeters"
+  :freeboard              => "centimeters"
+}
+
+// A figure as it's typed, without its unit.
+pub fn figure_number(figure: Figure, amount: Int) -> Text {
+  if figure == :freeboard { "{Meters.units(amount)}" } else { "{amount}" }
+}
+
+// It's none unless the entry is a whole number of the figure's steps.
+pub fn read_figure(figure: Figure, entry: Str) -> Int? {
+  hundredths = (try Meters.read(entry)).units
+  if figure == :freeboard { return hundredths }
+  if hundredths % 100 == 0 { hundredths / 100 } else { none }
+}
+
+pub fn figure_text(figure: Figure, amount: Int) -> Text {
+  space = if figure is :one_tank | :all_tanks { "" } else { " " }
+  "{figure_number(figure, amount)}{space}{figure_unit(figure)}"
+}
+
+pub fn explain_range(figure: Figure) -> Text {
+  (least, most) = (figure_text(figure, figure.least), figure_text(figure, figure.most))
+  "{figure.label} has to be from {least} to {most}, in whole {figure_steps(figure)}."
 }
 
 pub fn explain(refusal: Refusal) -> Text {

@@ -25,12 +25,13 @@ plan never moves under a finger.
 }
 
 @media screen {
-  .ranking .whole { display: none }
+  .ranking .whole, .design .on-paper { display: none }
 }
 
 @media print {
   /* An open dialog would otherwise be printed in place of the page. */
   .app dialog, .ranking:has(.whole) > :not(h2, .whole) { display: none }
+  .design .figures:not(.on-paper) { display: none }
   .app { display: block; height: auto }
   .top button, .workbar, .toolbox, .plan button, .playback, .scale-bar, .verdict button, .selection, .handle { display: none }
   .plan { flex: none; height: 9cm }

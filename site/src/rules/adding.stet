@@ -106,7 +106,9 @@ fn named(yard: Yard, items: [Item]) -> List<Item> {
   all[yard.items.size..].list()
 }
 
-pub fn with_added(yard: Yard, items: [Item]) -> Yard fails Refusal { Yard.of(yard.items + items) }
+pub fn with_added(yard: Yard, items: [Item]) -> Yard fails Refusal {
+  yard.with_items(yard.items + items)
+}
 
 // A copy of an item, and of whatever stands on it.
 pub fn copy_of(yard: Yard, item: Item) -> List<Item> { named(yard, with_load(yard, item)) }

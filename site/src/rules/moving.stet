@@ -73,7 +73,7 @@ fn rebuilt(yard: Yard, change: fn(Item) -> Item) -> Yard fails Refusal {
     }
   }
 
-  Yard.of(items)
+  yard.with_items(items)
 }
 
 pub fn with_load(yard: Yard, item: Item) -> List<Item> {

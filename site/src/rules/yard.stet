@@ -1,25 +1,26 @@
 // A yard that could really be built.
 import json { Json }
+import ./figures { Figures }
 import ./item { Flaw, Item, Kind }
 import ./rect { Rect }
 
 pub type Refusal = flawed(Item, Flaw) | clash(Item, Item)
 
 // Every edit and every saved yard goes through `Yard.of`, so no two things are ever in one place.
-pub type Yard { pub readonly items: List<Item> }
+pub type Yard { pub readonly items: List<Item>, pub readonly figures: Figures = Figures {} }
   claim every item in @items { item.flaw() is none }
   claim every later in 0..@items.size {
     every earlier in 0..later { can_coexist(@items[earlier], @items[later]) }
   }
 
-pub data SavedYard { items: List<Item> }
+pub data SavedYard { items: List<Item>, figures: Figures = Figures {} }
 SavedYard is Json
 
 pub Yard is StandIn {
-  fn stand_in(self) -> SavedYard { SavedYard { items: @items } }
+  fn stand_in(self) -> SavedYard { SavedYard { items: @items, figures: @figures } }
 
   fn from_stand_in(take saved: SavedYard) -> Yard? {
-    Yard.of(saved.items) catch _ { return none }
+    Yard.of(saved.items).with_figures(saved.figures) catch _ { return none }
   }
 }
 
@@ -50,6 +51,20 @@ pub fn Yard.of(take items: List<Item>) -> Yard fails Refusal {
   }
 
   Yard { items }
+}
+
+// An edit goes through this, so that it keeps the yard's figures.
+pub fn Yard.with_items(self, take items: List<Item>) -> Yard fails Refusal {
+  claim succeeds == can_be_built(old items)
+  claim if succeeds { result.items == old items and result.figures == @figures }
+
+  Yard.of(items).with_figures(@figures)
+}
+
+pub fn Yard.with_figures(self, figures: Figures) -> Yard {
+  claim result.items == @items and result.figures == figures
+
+  Yard { ..self, figures }
 }
 
 pub fn Yard.find(self, id: Int) -> Item? { @items.first_where(item => item.id == id) }

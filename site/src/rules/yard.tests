@@ -47,6 +47,26 @@ test "sizes that couldn't be built are refused" {
   expect yard_of([block(:tank, 0, 0, 100, 90, 100)]) fails Refusal.flawed(_, :not_round)
 }
 
+test "a saved yard keeps its figures, and is refused if one isn't a whole number in its range" {
+  figures = Figures { one_tank: 120, all_tanks: 30, rain: 75, freeboard: 25 }
+  text = json.encode(Yard.empty().with_figures(figures))
+  expect json.try_decode<Yard>(text)?.figures == figures
+  (right, wrong) = each(
+    ("120", "99"),
+    ("120", "201"),
+    ("30", "-1"),
+    ("30", "101"),
+    ("30", "12.5"),
+    ("75", "-1"),
+    ("75", "501"),
+    ("25", "-1"),
+    ("25", "101"),
+    ("25", "0.1"),
+  )
+
+  expect json.try_decode<Yard>(text.replace(right, wrong)) is none
+}
+
 test "a saved yard reads back, unless two of its items have one id" {
   yard = yard_of([tank(0, 0, 200, 300), tank(200, 0, 200, 300)])
   text = json.encode(yard)

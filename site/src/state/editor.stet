@@ -1,11 +1,12 @@
-// The item that's selected, and the changes that can be made to it.
+// The item that's selected, and the changes that can be made to it or to the yard's figures.
 import widgets/toasts
 import ../rules/dragging { dragged }
+import ../rules/figures { Figure }
 import ../rules/item { Item }
 import ../rules/measure { Measure, with_measure }
 import ../rules/moving { replaced }
 import ../rules/yard { Refusal, Yard }
-import ../words { explain }
+import ../words { explain, explain_range, read_figure }
 import ./document
 import ./scenario
 
@@ -56,7 +57,13 @@ pub fn nudge(id: Int, dx: Int, dy: Int) {
   change_item(id, (yard, item) => dragged(yard, item, :whole, (dx, dy)))
 }
 
+pub fn set_figure(figure: Figure, entry: Str) {
+  amount = read_figure(figure, entry) else return warn(explain_range(figure))
+  figures = document.saved.figures.changed(figure, amount) else return warn(explain_range(figure))
+  document.commit(document.saved.with_figures(figures))
+}
+
 pub fn remove(id: Int) {
-  change_item(id, (yard, _) => Yard.of(yard.items.filter(item => item.id != id)))
+  change_item(id, (yard, _) => yard.with_items(yard.items.filter(item => item.id != id)))
   select(none)
 }

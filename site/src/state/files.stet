@@ -29,7 +29,7 @@ pub fn open(next: Yard) {
 }
 
 fn is_own_work(yard: Yard) -> Bool {
-  not yard.items.is_empty() and not Example.all.any(example => example.yard() == yard)
+  yard != Yard.empty() and not Example.all.any(example => example.yard() == yard)
 }
 
 pub fn answer(choice: Answer) {

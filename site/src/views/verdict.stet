@@ -2,7 +2,6 @@
 import icons { Icon }
 import ../rules/remedy { Remedy }
 import ../rules/survey { Trial }
-import ../rules/yard { Yard }
 import ../state/document
 import ../state/scenario
 import ../words { letter, liters, meters }
@@ -77,7 +76,7 @@ view Held(worst: Trial) {
 }
 
 fn raise_walls(remedy: Remedy) {
-  document.commit(Yard.of(remedy.applied_to(document.yard)))
+  document.commit(document.yard.with_items(remedy.applied_to(document.yard)))
   scenario.pick(none)
 }
 
