@@ -12,9 +12,23 @@ pub data Course { pools: List<Int>, exit: Int, cost: Int }
 
 type Choice = undecided | filled | dry
 
-pub fn Tie.cheapest(self, start: Int) -> Course {
-  var best: Course? = none
-  var waiting = List.filled(1, @filling(List.filled(@costs.size, Choice.undecided), start))
+// The cheapest course from each pool.
+pub fn Tie.courses(self) -> List<Course> {
+  var courses = List<Course>()
+  for start in 0..@costs.size { courses.push(@cheapest(start, courses)) }
+  courses
+}
+
+// `earlier` has the courses from the pools before this one. Any that fills this pool is one to
+// beat, and none that fills an earlier pool can be cheaper than that pool's own.
+fn Tie.cheapest(self, start: Int, earlier: [Course]) -> Course {
+  var best: Course? = copy earlier.filter(it => it.pools.has(start)).min_by(it => it.cost)
+  var at_first = List.filled(@costs.size, Choice.undecided)
+  for pool, course in earlier {
+    if not is_cheaper(course.cost, best) { at_first[pool] = :dry }
+  }
+
+  var waiting = List.filled(1, @filling(at_first, start))
   while waiting.pop() is some(choices) {
     if @course_of(choices) is some(course) and is_cheaper(course.cost, best) { best = course }
     next = chosen(choices, :filled)
@@ -23,10 +37,18 @@ pub fn Tie.cheapest(self, start: Int) -> Course {
 
     (bound, tolls) = @lower_bound(choices) else continue
     if not is_cheaper(bound, best) { continue }
-    likeliest = next.min_by(pool => tolls[pool]) else panic("there's a next pool")
-    var without = copy choices
-    without[likeliest] = :dry
-    waiting.extend([without, @filling(choices, likeliest)])
+
+    // Filling a pool adds the rest of its toll to the bound, which rules out most of them.
+    var narrowed = copy choices
+    for pool in chosen(choices, :undecided) {
+      if not is_cheaper(bound + tolls[pool], best) { narrowed[pool] = :dry }
+    }
+
+    open = next.filter(pool => narrowed[pool] == :undecided)
+    likeliest = open.min_by(pool => (tolls[pool], @costs[pool])) else continue
+    with_it = @filling(narrowed, likeliest)
+    narrowed[likeliest] = :dry
+    waiting.extend([narrowed, with_it])
   }
 
   best else panic("a pool has no way out")
@@ -57,7 +79,7 @@ fn Tie.course_of(self, choices: [Choice]) -> Course? {
 }
 
 // No course that keeps to these choices costs less. Each pool's cost is a toll that's paid only
-// once: first toward getting out, and then toward each pool that's worth going to. The tolls that
+// once: first toward each pool that's worth going to, and then toward getting out. The tolls that
 // are left come with the bound, which is none if there's no way out.
 fn Tie.lower_bound(self, choices: [Choice]) -> (Int, List<Int>)? {
   var tolls = List.filled_by(choices.size, pool => if choices[pool] == :undecided {
@@ -66,14 +88,14 @@ fn Tie.lower_bound(self, choices: [Choice]) -> (Int, List<Int>)? {
     0
   })
 
-  leaving = try @pay_toward(@exits, none, choices, edit tolls)
-  var bound = chosen(choices, :filled).sum(pool => @costs[pool]) + leaving
+  var bound = chosen(choices, :filled).sum(pool => @costs[pool])
   for prize in chosen(choices, :undecided).filter(pool => @costs[pool] < 0) {
     goals: List<Int?> = List.filled_by(choices.size, pool => if pool == prize { 0 } else { none })
     paid = @pay_toward(goals, -@costs[prize], choices, edit tolls) else continue
     bound += @costs[prize] + paid
   }
 
+  bound += try @pay_toward(@exits, none, choices, edit tolls)
   (bound, tolls)
 }
 

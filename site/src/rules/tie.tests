@@ -33,15 +33,13 @@ fn check_course(tie: Tie, start: Int, course: Course) {
 
 test "no set of pools that could be filled is cheaper" (seed: Int) {
   tie = drawn_tie(seed, 3, each(-70, -40, 0))
-  start = seed.floor_mod(9)
-  course = tie.cheapest(start)
-  check_course(tie, start, course)
+  courses = tie.courses()
+  for start, course in courses { check_course(tie, start, course) }
   for set in 0..512 {
     pools = List.filled_by(9, it => it).filter(it => (set >> it) & 1 == 1)
     leaving = pools.filter_map(it => tie.exits[it]).min() else continue
-    if pools.sum(it => tie.costs[it]) + leaving < course.cost {
-      expect not is_joined(tie, start, pools)
-    }
+    cost = pools.sum(it => tie.costs[it]) + leaving
+    if pools.any(start => cost < courses[start].cost) { expect not is_joined(tie, pools[0], pools) }
   }
 }
 
@@ -52,10 +50,10 @@ test "two pools are worth a detour that neither is worth alone" {
     exits: [0, none, none, none],
   }
 
-  expect tie.cheapest(0) == Course { pools: [0, 1, 2, 3], exit: 0, cost: 0 }
+  expect tie.courses()[0] == Course { pools: [0, 1, 2, 3], exit: 0, cost: 0 }
 }
 
 test "64 pools are far too many to try every set of, but are still settled" {
   tie = drawn_tie(each(1, 2, 3), 8, each(-70, -40, -20, 0))
-  for start in [0, 27, 63] { check_course(tie, start, tie.cheapest(start)) }
+  for start, course in tie.courses() { check_course(tie, start, course) }
 }
