@@ -75,6 +75,9 @@ pub fn Item.area(self) -> Int {
 // The whole liters that a tank has in it.
 pub fn Item.contents(self) -> Int { @area() * @height * @percent_full / 100_000 }
 
+// The whole liters that a tank holds when it's full.
+pub fn Item.capacity(self) -> Int { @area() * @height / 1_000 }
+
 pub fn Item.stands_on(self, other: Item) -> Bool {
   claim result == is_carried(self, other)
 

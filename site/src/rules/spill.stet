@@ -233,7 +233,7 @@ fn holds(network: Network, leak: Leak, levels: [Int]) -> Bool {
   liters_below(network, leak, levels) >= leak.liters
 }
 
-fn liters_below(network: Network, leak: Leak, levels: [Int]) -> Int {
+pub fn liters_below(network: Network, leak: Leak, levels: [Int]) -> Int {
   require leak.basin < network.basins.size and levels.size == network.basins.size
   claim result == storage(network, leak, levels)
 
