@@ -66,18 +66,6 @@ fn neighborhood(yard: Yard, survey: Survey, basin: Int) -> Yard {
   Yard.of(found) catch _ { panic("part of a yard can't be built") }
 }
 
-// The compartments that share walls with this one, directly or through others.
-fn bund_around(network: Network, start: Int) -> List<Int> {
-  var reached = List.filled(network.basins.size, false), found: List<Int> = [start]
-  reached[start] = true
-  while network.ways_out(reached).first_where(way => way.to != outside) is some(way) {
-    reached[way.to] = true
-    found.push(way.to)
-  }
-
-  found
-}
-
 fn Bund.outer_walls(self) -> List<Item> { @yard.items.filter(item => @outer.has(item.id)) }
 
 fn Bund.leak_of(self, tank: Item) -> Leak {

@@ -1,5 +1,6 @@
 // The height of outer wall that would contain a tank, or all of them.
 import ./basin { microns_per_cm }
+import ./enclosure { bund_around }
 import ./item { Item, max_height }
 import ./layout { Layout }
 import ./network { Network, outside }

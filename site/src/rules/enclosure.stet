@@ -1,0 +1,96 @@
+// Sorts the tanks into the bunds that the design check tries them in.
+import ./item { Item }
+import ./layout { Layout }
+import ./network { Network, outside }
+import ./rect { Rect }
+import ./terrain { Terrain }
+import ./yard { Yard }
+
+// A bund as if it stood alone: `yard` has it and whatever is inside it, but no wall that's around
+// it. `basins` has its own compartments in that `layout`, and `letters` has their numbers in the
+// whole yard's.
+pub type Enclosure {
+  pub readonly yard: Yard,
+  pub readonly layout: Layout,
+  pub readonly network: Network,
+  pub readonly basins: List<Int>,
+  pub readonly letters: List<Int>,
+  pub readonly tanks: List<Item>,
+}
+  claim Layout(@yard) returns _ and @layout == Layout(@yard)
+
+// Every bund that has a tank of its own.
+pub fn enclosures(yard: Yard, layout: Layout) -> List<Enclosure> {
+  claim is_permutation(
+    result.flat_map(it => it.tanks),
+    yard.all(:tank).filter(it => not layout.is_home(outside, it)),
+  )
+
+  var waiting = yard.all(:tank).filter(it => layout.basin_of(it) != outside)
+  var found = List<Enclosure>()
+  while waiting.first() is some(tank) {
+    found.push(Enclosure(yard, layout, copy tank, edit waiting))
+  }
+
+  found
+}
+
+// The innermost bund around this tank, which takes its own tanks from those that are `waiting`.
+fn Enclosure.new(whole: Yard, plan: Layout, tank: Item, edit waiting: List<Item>) -> Enclosure {
+  claim is_permutation(result.tanks + waiting, old waiting)
+
+  joined = joined_walls(whole.all(:wall).map(it => it.rect), wall_beside(plan, plan.basin_of(tank)))
+  extent = rect.around(joined) else panic("a compartment has no walls")
+  yard = Yard.of(whole.items.filter(it => extent.contains(it.rect))) catch _ {
+    panic("part of a yard can't be built")
+  }
+
+  layout = Layout(yard)
+  network = copy Terrain(layout, yard.all(:wall)).network
+  basins = bund_around(network, layout.basin_of(tank))
+    .filter(basin => joined.any(wall => wall.overlaps(wall_beside(layout, basin))))
+  letters = basins.map(basin => same_basin(layout, basin, plan)).sorted()
+  tanks = waiting.filter(it => letters.has(plan.basin_of(it)))
+  waiting.retain(it => not letters.has(plan.basin_of(it)))
+  Enclosure { yard, layout, network, basins, letters, tanks }
+}
+
+// The compartments that share walls with this one, directly or through others.
+pub fn bund_around(network: Network, start: Int) -> List<Int> {
+  var reached = List.filled(network.basins.size, false), found: List<Int> = [start]
+  reached[start] = true
+  while network.ways_out(reached).first_where(way => way.to != outside) is some(way) {
+    reached[way.to] = true
+    found.push(way.to)
+  }
+
+  found
+}
+
+// The first square centimeter of a compartment's floor, in reading order.
+fn first_spot(layout: Layout, basin: Int) -> Rect {
+  Rect { ..layout.grid.rect_of(layout.floors[basin][0]), width: 1, depth: 1 }
+}
+
+// A spot on the walls that are around a compartment, and so not on any that stand inside it.
+fn wall_beside(layout: Layout, basin: Int) -> Rect { first_spot(layout, basin).moved(0, -1) }
+
+fn same_basin(layout: Layout, basin: Int, other: Layout) -> Int {
+  Rect { x, y, .. } = first_spot(layout, basin)
+  cell = other.grid.cell_at(x, y)
+  other.floors.find_where(cells => cells.has(cell)) else panic("a floor is under a wall")
+}
+
+// The walls that are on this spot, and all that touch them, directly or through others.
+fn joined_walls(walls: [Rect], spot: Rect) -> List<Rect> {
+  var joined = walls.filter(it => it.overlaps(spot)), next = 0
+  var rest = walls.filter(it => not it.overlaps(spot))
+  while next < joined.size {
+    wall = joined[next]
+    joined.extend(rest.filter(it => it.touches(wall)))
+    rest.retain(it => not it.touches(wall))
+    next += 1
+  }
+
+  joined
+}
