@@ -1,0 +1,38 @@
+// The yards that the design check was specified by.
+import ./helpers { block, bund, tank }
+import ./item { Item }
+
+fn named(name: Str, item: Item) -> Item { Item { ..item, name } }
+
+pub fn big_and_little(percent_full: Int = 100) -> List<Item> {
+  bund(0, 0, 1_000, 600, 100) + [
+    named("Big", Item { ..tank(0, 0, 300, 500), percent_full }),
+    named("Little", tank(500, 0, 200, 300)),
+  ]
+}
+
+pub fn eight_tanks() -> List<Item> {
+  bund(0, 0, 1_000, 500, 60)
+    + List.filled_by(8, i => named("T{i + 1}", tank(i % 4 * 250, i / 4 * 250, 200, 300)))
+}
+
+pub fn divided_vat() -> List<Item> {
+  bund(0, 0, 1_220, 500, 80)
+    + [block(:wall, 500, 0, 20, 500, 60), named("Vat", tank(100, 100, 300, 400))]
+}
+
+pub fn day_and_six_vats() -> List<Item> {
+  bund(0, 0, 2_820, 500, 100)
+    + List.filled_by(6, i => named("Vat {i + 1}", tank(400 + i * 400, 100, 300, 500)))
+    + [block(:wall, 300, 0, 20, 500, 150), named("Day", tank(50, 100, 200, 300))]
+}
+
+// The inner bund's walls come first.
+pub fn mine_in_a_site() -> List<Item> {
+  bund(200, 200, 400, 400, 50)
+    + bund(0, 0, 2_000, 1_000, 30)
+    + [named("Mine", tank(300, 300, 200, 300))]
+}
+
+// It's on the site at 1,000, and off it at 2,100.
+pub fn loose(x: Int) -> Item { named("Loose", tank(x, 300, 200, 300)) }
