@@ -5,6 +5,7 @@ import ./item { Item }
 import ./layout { Layout, is_solid_of }
 import ./network { outside }
 import ./rating { Rating, TestLeak, is_rated, is_test_leak, ratings, test_leak }
+import ./remedy { Need, need_of }
 import ./spill { Leak }
 import ./survey { leak_of }
 import ./yard { Yard }
@@ -13,7 +14,7 @@ import ./yard { Yard }
 pub data Outcome { tank: Item, test: TestLeak, rating: Rating }
 
 // `outcomes` has one for each of the bund's own tanks, with the worst first.
-pub data Finding { bund: Enclosure, outcomes: List<Outcome> }
+pub data Finding { bund: Enclosure, outcomes: List<Outcome>, need: Need }
 
 pub fn Finding.worst(self) -> read Outcome { @outcomes[0] }
 
@@ -79,5 +80,6 @@ fn check(take bund: Enclosure, figures: Figures) -> Finding {
   var outcomes =
     List.filled_by(tanks.size, i => Outcome { tank: tanks[i], test: tests[i], rating: rated[i] })
   outcomes.sort_by(it => it.rating.spare())
-  Finding { bund, outcomes }
+  need = need_of(bund, figures, leaks, outcomes[0].rating.spare() >= 0)
+  Finding { bund, outcomes, need }
 }

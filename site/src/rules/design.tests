@@ -1,5 +1,6 @@
 import ./cases { big_and_little, day_and_six_vats, divided_vat, eight_tanks, loose, mine_in_a_site }
-import ./helpers { bund, tank, yard_of }
+import ./helpers { block, bund, tank, yard_of }
+import ./heights { low_wall_under_spill }
 
 fn design_of(items: [Item], figures: Figures = Figures {}) -> Design {
   yard = yard_of(items).with_figures(figures)
@@ -69,4 +70,55 @@ test "a bund passes with nothing to spare, and not a liter short" {
   (one_tank, rain, spare) = each((101, 305, 0), (100, 311, -1))
   design = design_of(items, figures: Figures { one_tank, rain })
   expect design.findings[0].spare() == spare and design.passes() == (spare == 0)
+}
+
+fn needs(items: [Item], figures: Figures = Figures {}) -> List<Text> {
+  design_of(items, figures: figures).findings.map(finding => match finding.need {
+    :cut_to(fix) => "cut to {fix.height}"
+    :raise_to(fix) => "raise {fix.walls.size} to {fix.height}"
+    :out_of_reach => "out of reach"
+  })
+}
+
+test "each bund gets the least height for its own outer walls" {
+  expect needs(big_and_little(percent_full: each(100, 50, 0))) == ["cut to 79"]
+  expect needs(big_and_little(), figures: Figures { rain: 75, freeboard: 25 }) == ["raise 4 to 102"]
+  expect needs(eight_tanks()) == ["raise 4 to 78"]
+  expect needs(eight_tanks(), figures: Figures { all_tanks: 0 }) == ["cut to 48"]
+  expect needs(divided_vat(), figures: Figures { rain: 50, freeboard: 19 }) == ["cut to 80"]
+  expect needs(divided_vat(), figures: Figures { rain: 50, freeboard: 20 }) == ["raise 4 to 81"]
+  expect needs(day_and_six_vats()) == ["cut to 80"]
+  expect needs(mine_in_a_site() + [loose(1_000)]) == ["raise 4 to 75", "cut to 16"]
+}
+
+test "no height will do for a tank of 30 m that nearly fills its bund" {
+  // Its 94,248 L and a tenth more fit under 29.9 m on 3.47 m², but twice that doesn't on 4 m².
+  items = bund(0, 0, 200, 200, 100) + [tank(0, 0, 200, 3_000)]
+  expect needs(items) == ["raise 4 to 2602"]
+  expect needs(items, figures: Figures { one_tank: 200 }) == ["out of reach"]
+}
+
+// Behind a divider of 0.60 m is a bay that's all plinth, which has rain but no room until 0.80 m.
+fn plinth_next_door(outer_height: Int) -> List<Item> {
+  bund(0, 0, 3_020, 500, outer_height) + [
+    block(:wall, 500, 0, 20, 500, 60),
+    block(:plinth, 520, 0, 2_500, 500, 80),
+    tank(0, 0, 200, 300),
+  ]
+}
+
+test "a bund that passes gets a height above its walls, if it would fall short on the way up" {
+  // From 0.70 m the rain is 15,000 L. With the test leak that's 0.84 m deep, over 151 m² less the
+  // plinth's 100 m³ and the divider's 0.6.
+  figures = Figures { rain: 100 }
+  passes =
+    [61, 62, 69, 70, 93, 94].map(it => design_of(plinth_next_door(it), figures: figures).passes())
+  expect passes == [false, true, true, false, false, true]
+  expect needs(plinth_next_door(each(20, 65, 70)), figures: figures) == ["raise 4 to 94"]
+  expect needs(plinth_next_door(200), figures: figures) == ["cut to 94"]
+}
+
+test "a height allows for an outer wall that would be raised under the leak" {
+  figures = Figures { one_tank: 100, freeboard: 0 }
+  expect needs(low_wall_under_spill(30, 457).items, figures: figures) == ["raise 7 to 31"]
 }

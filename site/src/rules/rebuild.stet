@@ -5,6 +5,9 @@ part of remedy
 // how much of them it needs.
 type Work = raise | cut_down
 
+// The leaks have to be held, or else to pass the design check with these figures.
+type Goal = held | passed(Figures)
+
 // `yard` is the part of the site that's around a bund, and `outer` has the ids of its outer walls.
 type Bund { yard: Yard, layout: Layout, outer: List<Int> }
   claim Layout(@yard) returns _ and @layout == Layout(@yard)
@@ -13,14 +16,21 @@ type Bund { yard: Yard, layout: Layout, outer: List<Int> }
 data Built { network: Network, reserves: List<Int> }
 
 // The tanks in a bund try many of the same heights, so what's been built is kept.
-type Search { bund: Bund, work: Work, turns: List<Int>, built: Map<Int, Built> = Map() }
+type Search { bund: Bund, work: Work, goal: Goal, turns: List<Int>, built: Map<Int, Built> = Map() }
   claim every height, kept in @built { as_built(@bund, @work, height) == kept }
   claim has_turns(@bund, @turns)
 
-fn Search.new(bund: Bund, work: Work) -> Search {
-  claim result.bund == bund and result.work == work
+fn Search.new(bund: Bund, work: Work, goal: Goal) -> Search {
+  claim result.bund == bund and result.work == work and result.goal == goal
 
-  Search { bund, work, turns: bund.turns(work) }
+  var turns = bund.turns() + List.filled_by(bund.submerged_depth(work), cm => cm + 1)
+
+  // A way out that's lower by the freeboard ties with the dividers at other heights.
+  if goal is :passed(figures) {
+    turns += bund.turns().flat_map(it => [it - figures.freeboard, it + figures.freeboard])
+  }
+
+  Search { bund, work, goal, turns }
 }
 
 // Leaks are run a dozen times, so this leaves out the rest of a large site. The bund's walls can't
@@ -97,12 +107,11 @@ fn Bund.at(self, work: Work, height: Int) -> Built {
 
 // A wall can be an outer wall in one place and a divider in another. Raising that past some other
 // wall can cut off a compartment, so that a tank which was held gets out. These are the heights at
-// which that can happen, and those at which such a wall could be under the spill.
-fn Bund.turns(self, work: Work) -> List<Int> {
+// which that can happen.
+fn Bund.turns(self) -> List<Int> {
   claim has_turns(self, result)
 
   @yard.all(:wall).flat_map(wall => [wall.height, wall.height + 1])
-    + List.filled_by(@submerged_depth(work), cm => cm + 1)
 }
 
 // An outer wall can also run on into an inner bund, and lie under the spill there. Each centimeter
@@ -116,35 +125,37 @@ fn Bund.submerged_depth(self, work: Work) -> Int {
   drains.max() else panic("there are no basins")
 }
 
-// The least height up to `top` that holds all these leaks, and is above any trouble at the `turns`,
-// since the real wall will be built with a margin.
-fn Search.least_height(edit self, leaks: [Leak], top: Int) -> Int? {
-  require top >= 1
-  claim @bund == old @bund and @work == old @work and @turns == old @turns
+// The least height from `bottom` to `top` at which all these leaks meet the goal, and that's above
+// any trouble at the turns, since the real wall will be built with a margin.
+fn Search.least_height(edit self, leaks: [Leak], bottom: Int, top: Int) -> Int? {
+  require 1 <= bottom <= top
+  claim is_same_search(self, old self)
   claim match result {
-    some(height) => holds_at(@bund, @work, leaks, height) == true
-      and (height == 1 or holds_at(@bund, @work, leaks, height - 1) == false)
-    none => holds_at(@bund, @work, leaks, top) == false
+    some(height) => meets(@bund, @work, @goal, leaks, height) == true
+      and (height == bottom or meets(@bund, @work, @goal, leaks, height - 1) == false)
+    none => meets(@bund, @work, @goal, leaks, top) == false
   }
 
-  claim if result is some(height) { 1 <= height <= top }
+  claim if result is some(height) { bottom <= height <= top }
   claim if result is some(height) {
     every turn in @turns {
-      if height <= turn <= top { holds_at(@bund, @work, leaks, turn) == true }
+      if height <= turn <= top { meets(@bund, @work, @goal, leaks, turn) == true }
     }
   }
 
   if not @try_height(leaks, top) { return none }
   rising = @turns.sorted()
-  var too_low = 0, enough = top
+  var too_low = bottom - 1, enough = top
   for at, turn in reverse rising {
-    invariant too_low == 0 and 1 <= enough <= top and holds_at(@bund, @work, leaks, enough) == true
+    invariant too_low == bottom - 1
+      and bottom <= enough <= top
+      and meets(@bund, @work, @goal, leaks, enough) == true
     invariant enough == top or rising[at..].has(enough)
     invariant every it in rising[at..] {
-      it <= 0 or it > top or (it >= enough and holds_at(@bund, @work, leaks, it) == true)
+      it < bottom or it > top or (it >= enough and meets(@bund, @work, @goal, leaks, it) == true)
     }
 
-    if not (0 < turn < enough) { continue }
+    if not (bottom <= turn < enough) { continue }
 
     if not @try_height(leaks, turn) {
       too_low = turn
@@ -164,12 +175,15 @@ fn Search.least_height(edit self, leaks: [Leak], top: Int) -> Int? {
 
 // Each leak is run again from the start, since a higher wall can send it another way.
 fn Search.try_height(edit self, leaks: [Leak], height: Int) -> Bool {
-  claim @bund == old @bund and @work == old @work and @turns == old @turns
-  claim holds_at(@bund, @work, leaks, height) == result
+  claim is_same_search(self, old self)
+  claim meets(@bund, @work, @goal, leaks, height) == result
 
   if not @built.has(height) { @built[height] = @bund.at(@work, height) }
   built = @built[height]
-  leaks.all(leak => built.overflow(leak) == 0)
+  match @goal {
+    :held => leaks.all(leak => built.overflow(leak) == 0)
+    :passed(figures) => ratings(built.network, figures, leaks).all(it => it.spare() >= 0)
+  }
 }
 
 fn Built.overflow(self, leak: Leak) -> Int {
@@ -181,6 +195,10 @@ fn Built.overflow(self, leak: Leak) -> Int {
 // Only claims call the rest of this file. It checks the code above, so keep the two apart. To a
 // proof, each result is none if working it out would panic.
 
+spec fn is_same_search(a: Search, b: Search) -> Bool {
+  a.bund == b.bund and a.work == b.work and a.goal == b.goal and a.turns == b.turns
+}
+
 spec fn has_turns(bund: Bund, turns: [Int]) -> Bool {
   every wall in bund.yard.all(:wall) { turns.has(wall.height) and turns.has(wall.height + 1) }
 }
@@ -190,8 +208,13 @@ spec fn loss(bund: Bund, work: Work, tank: Item, height: Int) -> Int? {
   escape(try as_built(bund, work, height), try as_failed(bund, tank))
 }
 
-spec fn holds_at(bund: Bund, work: Work, leaks: [Leak], height: Int) -> Bool? {
+spec fn meets(bund: Bund, work: Work, goal: Goal, leaks: [Leak], height: Int) -> Bool? {
   built = try as_built(bund, work, height)
+  if goal is :passed(figures) {
+    rated = try as_rated(built, figures, leaks)
+    return every it in rated { it.leak.liters + it.rain <= it.room }
+  }
+
   if every leak in leaks { escape(built, leak) == 0 } { return true }
   if any leak in leaks { escape(built, leak) is some(liters) and liters > 0 } { return false }
   none
@@ -203,6 +226,10 @@ spec fn escape(built: Built, leak: Leak) -> Int? {
 }
 
 fn as_failed(bund: Bund, tank: Item) -> Leak? { leak_of(bund.yard, bund.layout, tank) }
+
+fn as_rated(built: Built, figures: Figures, leaks: [Leak]) -> List<Rating>? {
+  ratings(built.network, figures, leaks)
+}
 
 fn as_built(bund: Bund, work: Work, height: Int) -> Built? {
   network =

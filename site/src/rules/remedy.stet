@@ -1,9 +1,11 @@
 // The height of outer wall that would contain a tank, or all of them.
 import ./basin { microns_per_cm }
-import ./enclosure { bund_around }
+import ./enclosure { Enclosure, bund_around }
+import ./figures { Figures }
 import ./item { Item, max_height }
 import ./layout { Layout }
 import ./network { Network, outside }
+import ./rating { Rating, ratings }
 import ./rect
 import ./reserves { drain_heights, reserves }
 import ./spill { Leak, capacity, overflow, pour }
@@ -12,6 +14,7 @@ import ./terrain { Terrain }
 import ./yard { Yard }
 
 part rebuild
+part sizing
 
 // `walls` has the ids of the outer walls of the tank's bund.
 pub data Remedy { height: Int, walls: List<Int> }
@@ -41,6 +44,7 @@ pub fn remedies(yard: Yard, survey: Survey) -> List<Remedy?> {
     invariant every i in 0..at { is_remedy(yard, survey, survey.trials[i], found[i]) }
     invariant every i, search in searches {
       search.work == :raise
+        and search.goal == :held
         and bund_of(yard, survey, i) == search.bund
         and has_walls(yard, search.bund.outer)
     }
@@ -52,7 +56,7 @@ pub fn remedies(yard: Yard, survey: Survey) -> List<Remedy?> {
 
     first = first_in_bund(survey, trial) else panic("a tank wasn't tried")
     if not searches.has(first) {
-      searches[first] = Search(Bund(yard, survey, survey.trials[first]), :raise)
+      searches[first] = Search(Bund(yard, survey, survey.trials[first]), :raise, :held)
     }
 
     found.push(searches[first].remedy(trial.tank))
@@ -68,11 +72,11 @@ fn first_in_bund(survey: Survey, trial: Trial) -> Size? {
 }
 
 fn Search.remedy(edit self, tank: Item) -> Remedy? {
-  proved require @work == :raise
-  claim @bund == old @bund and @work == old @work and is_least_raise(@bund, tank, result)
+  proved require @work == :raise and @goal == :held
+  claim is_same_search(self, old self) and is_least_raise(@bund, tank, result)
 
   leak = @bund.leak_of(tank)
-  Remedy { height: try @least_height([leak], max_height), walls: @bund.outer }
+  Remedy { height: try @least_height([leak], 1, max_height), walls: @bund.outer }
 }
 
 spec fn is_remedy(yard: Yard, survey: Survey, trial: Trial, found: Remedy?) -> Bool {
@@ -133,8 +137,8 @@ fn Bund.deepest_cut(self) -> Cut {
   tanks = @yard.all(:tank)
   leaks = tanks.map(tank => @leak_of(tank))
   top = @outer_walls().map(wall => wall.height).max() else panic("a bund has no walls")
-  var search = Search(self, :cut_down)
-  height = search.least_height(leaks, top) else panic("a tank that was held gets out")
+  var search = Search(self, :cut_down, :held)
+  height = search.least_height(leaks, 1, top) else panic("a tank that was held gets out")
   if height == 1 { return Cut { height, walls: @outer, set_by: none } }
 
   lower = @at(:cut_down, height - 1)
