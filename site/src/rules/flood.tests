@@ -69,6 +69,10 @@ pub fn Ground.bay_of(self, item: Item) -> Int {
   @bays[square_at(item.rect.x, item.rect.y)] else panic("it's on a wall")
 }
 
+pub fn Ground.is_around(self, item: Item) -> Bool {
+  @bays[square_at(item.rect.x, item.rect.y)] is some(bay) and bay != 0
+}
+
 // How far the liquid has to rise in one compartment to get straight into another.
 pub fn Ground.pass(self, from: Int, to: Int) -> Int {
   var lowest = unreached
