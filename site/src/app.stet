@@ -26,7 +26,8 @@ view Page() {
       }
       <Verdict/><Ranking/><Ledger/><DesignCheck/>
       <p class="caveat">
-        "Heights are the least that work, with no margin for rain, foam or surge."
+        "Heights are the least that work. The verdict and the tank table have no margin for rain, "
+        "foam or surge. The design check has just the rain and the freeboard that you give it."
       </p>
     </aside>
     <ReplaceQuestion/>

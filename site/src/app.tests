@@ -37,6 +37,12 @@ test "the help says what's left out, and its keys don't reach the yard" {
   expect tab.count(css("dialog")) == 0 and tab.is_disabled("Undo")
 }
 
+test "the note about margins says which heights have one" {
+  tab = open_at_rest()
+  expect tab.has_text(css(".caveat"), "The verdict and the tank table have no margin for rain")
+  expect tab.has_text(css(".caveat"), "The design check has just the rain and the freeboard")
+}
+
 test "the page fits a phone, and the plan stays put when something is selected" {
   tab = open_at_rest()
   tab.resize(each(360, 980, 1_366), 740)

@@ -21,7 +21,7 @@ test "the ledger accounts for every liter" {
 
 test "a compartment shows the working for its room" {
   tab = open_at_rest()
-  tab.click(css("details:first-of-type summary"))
+  tab.click(css(".ledger details:first-of-type summary"))
   expect tab.texts(css("details[open] li")) == [
     "48.00 m² of floor × 0.70 m 33,600 L",
     "Vat 1 plinth −4,332 L",

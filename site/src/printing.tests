@@ -1,9 +1,10 @@
 // Reads back what a print has.
 import test_tabs { BrowserTab, css }
-import ./driving { choose_from_menu, open_yard }
+import ./driving { choose_from_menu, enter, open_yard }
 import ./rules/helpers { bund, tank, yard_of }
 import ./rules/item { Item }
 import ./rules/yard { Yard }
+import ./words { letter }
 
 with test_tabs
 
@@ -74,4 +75,21 @@ test "it does so while a dialog is open" {
   expect tab.is_visible(css("dialog"))
   tab.set_printing(true)
   expect not tab.is_visible(css("dialog"))
+}
+
+test "a print has the four figures, and each of 30 bunds with its working, open or not" {
+  tab = open_yard(leaking_tanks(30))
+  enter(tab, "Rain (mm)", "75")
+  tab.click(css(".bund:first-of-type summary"))
+  tab.set_printing(true)
+  expect tab.texts(css(".figures li"))
+    == ["Share of one tank 110%", "Share of all tanks 25%", "Rain 75 mm", "Freeboard 0.10 m"]
+  expect tab.is_visible("Design check failed: 30 bunds fall short.")
+  expect tab.texts(css(".bund h3 span")) == List.filled_by(30, i => "Bund {letter(30 - i)}")
+  workings = tab.texts(css(".bund .working li")).chunks(4).map(it => it.join("; "))
+  expect workings.size == 30
+  expect workings[29]
+    == "Room, below 0.10 m of freeboard 6,399 L; Rain, 75 mm on 16.00 m² −1,200 L; "
+      + "Test leak, 110% of 9,424 L in this tank −10,367 L; Short 5,168 L"
+  expect not tab.is_visible(css(".design :is(button, input, summary)"))
 }

@@ -31,11 +31,12 @@ plan never moves under a finger.
 @media print {
   /* An open dialog would otherwise be printed in place of the page. */
   .app dialog, .ranking:has(.whole) > :not(h2, .whole) { display: none }
-  .design .figures:not(.on-paper) { display: none }
+  .design :is(.figures:not(.on-paper), details, button) { display: none }
   .app { display: block; height: auto }
   .top button, .workbar, .toolbox, .plan button, .playback, .scale-bar, .verdict button, .selection, .handle { display: none }
   .plan { flex: none; height: 9cm }
   .section svg { max-width: 100% }
-  .findings { overflow: visible; border: 0; > :not(:has(.whole)) { break-inside: avoid } }
-  .plan, .verdict, .ledger { print-color-adjust: exact }
+  .findings { overflow: visible; border: 0; > :not(:has(.whole), .design), .bund { break-inside: avoid } }
+  .design :is(h2, .figures) { break-after: avoid }
+  .plan, .verdict, .ledger, .design { print-color-adjust: exact }
 }

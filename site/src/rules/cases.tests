@@ -1,4 +1,4 @@
-// The yards that the design check was specified by.
+// The yards that the design check was specified by, and one more.
 import ./helpers { block, bund, tank }
 import ./item { Item }
 
@@ -36,3 +36,12 @@ pub fn mine_in_a_site() -> List<Item> {
 
 // It's on the site at 1,000, and off it at 2,100.
 pub fn loose(x: Int) -> Item { named("Loose", tank(x, 300, 200, 300)) }
+
+// Behind a divider of 0.60 m is a bay that's all plinth, which has rain but no room until 0.80 m.
+pub fn plinth_next_door(outer_height: Int) -> List<Item> {
+  bund(0, 0, 3_020, 500, outer_height) + [
+    block(:wall, 500, 0, 20, 500, 60),
+    block(:plinth, 520, 0, 2_500, 500, 80),
+    tank(0, 0, 200, 300),
+  ]
+}

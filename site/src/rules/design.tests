@@ -1,5 +1,8 @@
-import ./cases { big_and_little, day_and_six_vats, divided_vat, eight_tanks, loose, mine_in_a_site }
-import ./helpers { block, bund, tank, yard_of }
+import ./cases {
+  big_and_little, day_and_six_vats, divided_vat, eight_tanks, loose, mine_in_a_site,
+  plinth_next_door,
+}
+import ./helpers { bund, tank, yard_of }
 import ./heights { low_wall_under_spill }
 
 fn design_of(items: [Item], figures: Figures = Figures {}) -> Design {
@@ -96,15 +99,6 @@ test "no height will do for a tank of 30 m that nearly fills its bund" {
   items = bund(0, 0, 200, 200, 100) + [tank(0, 0, 200, 3_000)]
   expect needs(items) == ["raise 4 to 2602"]
   expect needs(items, figures: Figures { one_tank: 200 }) == ["out of reach"]
-}
-
-// Behind a divider of 0.60 m is a bay that's all plinth, which has rain but no room until 0.80 m.
-fn plinth_next_door(outer_height: Int) -> List<Item> {
-  bund(0, 0, 3_020, 500, outer_height) + [
-    block(:wall, 500, 0, 20, 500, 60),
-    block(:plinth, 520, 0, 2_500, 500, 80),
-    tank(0, 0, 200, 300),
-  ]
 }
 
 test "a bund that passes gets a height above its walls, if it would fall short on the way up" {

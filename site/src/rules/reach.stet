@@ -55,7 +55,7 @@ pub fn worst_reaches(network: Network, drains: [Int], rain: Int) -> List<List<In
 
     for pool, course in tie.courses() {
       (_, onward) = exits[course.exit] else panic("a course has no exit")
-      reach = course.pools.flat_map(it => pools[it]) + reaches[onward]
+      reach = course.pools.flat_map(it => pools[it]) + copy reaches[onward]
       for basin in pools[pool] { reaches[basin] = reach }
     }
   }

@@ -5,6 +5,7 @@ import ../rules/figures { Figure }
 import ../rules/item { Item }
 import ../rules/measure { Measure, with_measure }
 import ../rules/moving { replaced }
+import ../rules/remedy { Remedy }
 import ../rules/yard { Refusal, Yard }
 import ../words { explain, explain_range, read_figure }
 import ./document
@@ -61,6 +62,11 @@ pub fn set_figure(figure: Figure, entry: Str) {
   amount = read_figure(figure, entry) else return warn(explain_range(figure))
   figures = document.saved.figures.changed(figure, amount) else return warn(explain_range(figure))
   document.commit(document.saved.with_figures(figures))
+}
+
+pub fn raise_walls(remedy: Remedy) {
+  document.commit(document.yard.with_items(remedy.applied_to(document.yard)))
+  scenario.pick(none)
 }
 
 pub fn remove(id: Int) {

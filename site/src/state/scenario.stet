@@ -1,4 +1,5 @@
 // Which tank has failed, and how far its leak has got.
+import ../rules/design { Design }
 import ../rules/remedy { Remedy, deepest_cut, remedies }
 import ../rules/survey { Survey, Trial }
 import ./document
@@ -20,6 +21,8 @@ pub live is_leaking = @progress < finished
 pub live spill = @trial.map(it => @survey.partway(it, @progress))
 
 pub live cut = deepest_cut(document.yard, @survey)
+
+pub live design = Design(document.yard, @survey.layout)
 
 live fixes = remedies(document.yard, @survey)
 

@@ -1,9 +1,121 @@
 // Every bund, checked against the design rule.
+import icons { Icon }
+import ../rules/design { Design, Finding, Outcome }
+import ../rules/remedy { Remedy }
+import ../state/document
+import ../state/editor
+import ../state/scenario
+import ../words { figure_text, letter, liters, meters, square_meters }
 import ./figure_fields { FigureFields }
+import ./ledger { Term }
+
+// It goes with the verdict, so that "all held" isn't taken for a pass.
+pub view DesignResult() {
+  live passes = scenario.design.passes()
+
+  <p class="design-result" class.fails={not @passes} role="status">
+    <Icon name={if @passes { icons.shield_check } else { icons.triangle_alert }}/>
+    {result_of(scenario.design)}
+  </p>
+}
+
+fn result_of(design: Design) -> Text {
+  if design.passes() { return "Design check passed: every bund meets the rule." }
+  faults = [
+    (design.short_count(), "bund falls short", "bunds fall short"),
+    (design.loose.size, "tank is in no bund", "tanks are in no bund"),
+  ]
+  found = faults.filter(it => it.0 > 0).map(((count, one, many)) => count.with_noun(one, many))
+  "Design check failed: {found.join(", and ")}."
+}
 
 pub view DesignCheck() {
+  live loose = scenario.design.loose.map(tank => tank.name)
+
   <section class="design">
     <h2>"Design check"</h2>
     <FigureFields/>
+    if not @loose.is_empty() {
+      <p class="alert danger">"In no bund, and so failing the check: {@loose.join(", ")}."</p>
+    } else if scenario.design.findings.is_empty() {
+      <p class="muted">"Each bund is checked once it has a tank."</p>
+    }
+    for finding in scenario.design.findings key finding.bund.letters[0] {
+      <Bund finding={finding}/>
+    }
   </section>
+}
+
+fn name_of(finding: Finding) -> Text { "Bund {finding.bund.letters.map(letter).join(", ")}" }
+
+fn margin(spare: Int) -> Text {
+  if spare < 0 { "{liters(-spare)} short" } else { "{liters(spare)} spare" }
+}
+
+view Bund(finding: Finding) {
+  <article
+    class="bund"
+    class.short={finding.spare() < 0}
+    aria-label={name_of(finding)}
+    tabindex="-1"
+  >
+    <h3><span>{name_of(finding)}</span> " " <b>{margin(finding.spare())}</b></h3>
+    <p>"Its worst tank is {finding.worst().tank.name}. " <Height finding={finding}/></p>
+    if finding.spare() < 0 and finding.need is :raise_to(remedy) {
+      <RaiseButton remedy={remedy}/>
+    }
+
+    // A print can't open the working, so it has a copy of its own.
+    <details><summary>"Working"</summary><Working outcome={finding.worst()}/></details>
+    <div class="on-paper"><Working outcome={finding.worst()}/></div>
+  </article>
+}
+
+view Height(finding: Finding) {
+  passes = finding.spare() >= 0
+
+  if passes and finding.need is not :cut_to(_) {
+    "It passes as it stands, but could fall short if its walls were raised. "
+  }
+
+  match finding.need {
+    :cut_to(fix) | :raise_to(fix) => {
+      "Its outer walls need " <strong>{meters(fix.height)}</strong>
+      if passes and finding.need is :raise_to(_) { " to be sure of any margin." } else { "." }
+    }
+    :out_of_reach => "Outer walls of 30 m wouldn't do."
+  }
+}
+
+view RaiseButton(remedy: Remedy) {
+  walls = remedy.low_walls(document.yard).size.with_noun("wall", "walls")
+
+  <button class="small" on.click={editor.raise_walls(remedy)}>
+    "Raise {walls} to {meters(remedy.height)}"
+  </button>
+}
+
+view Working(outcome: Outcome) {
+  Outcome { test, rating, .. } = outcome
+  figures = document.yard.figures
+  share = figure_text(test.share, figures.get(test.share))
+  tanks = if test.share == :one_tank { "this tank" } else { "all tanks no larger" }
+
+  <ul class="working">
+    <Term label="Room, below {meters(figures.freeboard)} of freeboard" amount={rating.room}/>
+    <Term
+      label="Rain, {figure_text(:rain, figures.rain)} on {square_meters(rating.floor)}"
+      sign="−"
+      amount={rating.rain}
+    />
+    <Term
+      label="Test leak, {share} of {liters(test.capacity)} in {tanks}"
+      sign="−"
+      amount={test.liters}
+    />
+    <Term
+      label={if rating.spare() < 0 { "Short" } else { "To spare" }}
+      amount={rating.spare().abs()}
+    />
+  </ul>
 }

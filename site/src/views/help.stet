@@ -19,9 +19,16 @@ pub view Help(on.close) {
       </li>
     </ol>
     <p>
-      "The ground is taken to be level and sealed, and the walls to stay up. Nothing is allowed for "
-      "rain, firefighting water, foam or the surge from a sudden burst, and no code of practice is "
-      "checked. A real wall needs a margin above the height that's given here."
+      "The ground is taken to be level and sealed, and the walls to stay up. The verdict allows "
+      "nothing for rain, firefighting water, foam or the surge from a sudden burst, so a real wall "
+      "needs a margin above its height."
+    </p>
+    <p>
+      "The design check adds that margin, by the four figures that you give it and nothing else. Each "
+      "tank's test leak is a share of what it holds when it's full, or of all its bund's tanks that "
+      "are no larger, whichever is more. That has to fit, with the rain on every compartment that it "
+      "gets to, when each way out is lower by the freeboard. A bund that stands clear inside another "
+      "is checked by itself."
     </p>
     <h3>"Keys"</h3>
     <shortcuts.Sheet commands={commands.commands}/>

@@ -76,6 +76,6 @@ view Working(basin: Int, level: Int) {
   </ul>
 }
 
-view Term(label: Str, amount: Int, sign: Str = "") {
+pub view Term(label: Str, amount: Int, sign: Str = "") {
   <li><span>{label}</span> " " <span>"{sign}{liters(amount)}"</span></li>
 }

@@ -3,8 +3,10 @@ import icons { Icon }
 import ../rules/remedy { Remedy }
 import ../rules/survey { Trial }
 import ../state/document
+import ../state/editor
 import ../state/scenario
 import ../words { letter, liters, meters }
+import ./design { DesignResult }
 
 pub view Verdict() {
   live count = scenario.survey.trials.size
@@ -25,6 +27,7 @@ pub view Verdict() {
         if @leaks > 0 { <Escape worst={worst}/> } else { <Held worst={worst}/> }
       </div>
       <Actions worst={worst}/>
+      <DesignResult/>
     } else {
       <h2>"There are no tanks yet"</h2>
       <p>"Draw a bund, put a tank in it, and this will say whether the walls would hold a leak."</p>
@@ -75,15 +78,10 @@ view Held(worst: Trial) {
   </p>
 }
 
-fn raise_walls(remedy: Remedy) {
-  document.commit(document.yard.with_items(remedy.applied_to(document.yard)))
-  scenario.pick(none)
-}
-
 view Actions(worst: Trial) {
   <div class="row">
     if scenario.remedy_for(worst) is some(remedy) {
-      <button class="primary" on.click={raise_walls(remedy)}>
+      <button class="primary" on.click={editor.raise_walls(remedy)}>
         "Raise {remedy.low_walls(document.yard).size.with_noun("wall", "walls")} to {meters(remedy.height)}"
       </button>
     }
