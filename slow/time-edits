@@ -1,8 +1,9 @@
 #!/usr/bin/env python3
 """Times an edit in the built page, on 36 bays that all leak and on the same bays when they hold.
+Then it times them with dividers that all tie with the design check's way out, in heavy rain.
 
 Run it from the project's top, or give it the folder of a site that's already built. It fails if
-the leaks make an edit more than three times as slow.
+the leaks or the ties make an edit more than three times as slow.
 """
 import functools
 import http.server
@@ -38,19 +39,19 @@ MOVES = """(async () => {
 })()"""
 
 
-def bays(outer_height):
+def bays(outer_height, dividers=(6, 7, 8, 9, 10), **figures):
     items = []
 
     def add(kind, name, x, y, width, depth, height):
         rect = {"x": x, "y": y, "width": width, "depth": depth}
         items.append({"id": len(items) + 1, "kind": kind, "name": name, "rect": rect, "height": height})
 
-    for i, height in enumerate([outer_height, 6, 7, 8, 9, 10, outer_height]):
+    for i, height in enumerate([outer_height, *dividers, outer_height]):
         add("wall", "Wall", 420 * i - 20, -20, 20, 2540, height)
         add("wall", "Wall", -20, 420 * i - 20, 2540, 20, height)
     for i in range(36):
         add("tank", f"T{i + 1}", i % 6 * 420 + 30, i // 6 * 420 + 30, 300, 300, 900 + 10 * i)
-    return json.dumps({"items": items})
+    return json.dumps({"items": items, "figures": figures})
 
 
 class Tab:
@@ -89,9 +90,9 @@ class Files(http.server.SimpleHTTPRequestHandler):
         pass
 
 
-def time_move(tab, url, outer_height):
+def time_move(tab, url, yard):
     tab.visit(url)
-    tab.run(f"localStorage.setItem('yard', {json.dumps(bays(outer_height))})")
+    tab.run(f"localStorage.setItem('yard', {json.dumps(yard)})")
     tab.visit(url)
     verdict, times = tab.run(MOVES)
     print(f"{verdict}: {statistics.median(times):.0f} ms")
@@ -112,12 +113,13 @@ def main(site=None):
             stdin=subprocess.PIPE, stdout=subprocess.PIPE)
         try:
             tab, url = Tab(browser), f"http://127.0.0.1:{server.server_port}/"
-            leaking, holding = time_move(tab, url, 15), time_move(tab, url, 60)
+            leaking, holding = time_move(tab, url, bays(15)), time_move(tab, url, bays(60))
+            tied = time_move(tab, url, bays(60, dividers=[50] * 5, rain=250))
         finally:
             browser.terminate()
             browser.wait()
-    if leaking > 3 * holding:
-        sys.exit("The leaks make an edit more than three times as slow.")
+    if max(leaking, tied) > 3 * holding:
+        sys.exit("The leaks or the ties make an edit more than three times as slow.")
 
 
 main(*sys.argv[1:])
