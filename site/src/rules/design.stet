@@ -5,7 +5,7 @@ import ./item { Item }
 import ./layout { Layout, is_solid_of }
 import ./network { outside }
 import ./rating { Rating, TestLeak, is_rated, is_test_leak, ratings, test_leak }
-import ./remedy { Need, need_of }
+import ./remedy { Need, is_need_of, need_of }
 import ./spill { Leak }
 import ./survey { leak_of }
 import ./yard { Yard }
@@ -14,72 +14,130 @@ import ./yard { Yard }
 pub data Outcome { tank: Item, test: TestLeak, rating: Rating }
 
 // `outcomes` has one for each of the bund's own tanks, with the worst first.
-pub data Finding { bund: Enclosure, outcomes: List<Outcome>, need: Need }
+pub type Finding {
+  pub readonly bund: Enclosure,
+  pub readonly outcomes: List<Outcome>,
+  pub readonly need: Need,
+}
+  claim @outcomes.size > 0
+  claim every outcome in @outcomes { @outcomes[0].rating.spare() <= outcome.rating.spare() }
 
 pub fn Finding.worst(self) -> read Outcome { @outcomes[0] }
 
 // It's negative if the bund is short.
-pub fn Finding.spare(self) -> Int { @worst().rating.spare() }
+pub fn Finding.spare(self) -> Int {
+  claim (result >= 0) == all_fit(self)
+
+  @worst().rating.spare()
+}
+
+spec fn all_fit(finding: Finding) -> Bool {
+  every it in finding.outcomes { it.rating.leak.liters + it.rating.rain <= it.rating.room }
+}
 
 // `findings` has the worst bund first, and `loose` has the tanks that are in none.
 pub data Design { findings: List<Finding>, loose: List<Item> }
 
 pub fn Design.short_count(self) -> Int { @findings.count(it => it.spare() < 0) }
 
-pub fn Design.passes(self) -> Bool { @loose.is_empty() and @short_count() == 0 }
+pub fn Design.passes(self) -> Bool {
+  claim result == (@loose.is_empty() and every finding in @findings { all_fit(finding) })
+
+  @loose.is_empty() and @findings.all(it => it.spare() >= 0)
+}
 
 // `layout` is the yard's own.
 pub fn Design.new(yard: Yard, layout: Layout) -> Design {
   claim result.loose == yard.all(:tank).filter(it => layout.is_home(outside, it))
   claim every tank in yard.all(:tank) {
-    result.loose.has(tank) or any finding in result.findings { finding.bund.tanks.has(tank) }
+    layout.is_home(outside, tank) or is_listed(result.findings, tank)
   }
 
   claim every finding in result.findings { is_found(yard.figures, finding) }
-  claim every i in 1..result.findings.size {
-    result.findings[i - 1].spare() <= result.findings[i].spare()
-  }
+  claim is_worst_first(result.findings)
 
   var findings = List<Finding>()
-  for bund in take enclosures(yard, layout) { findings.push(check(bund, yard.figures)) }
-  findings.sort_by(it => (it.spare(), it.bund.letters[0]))
-  Design { findings, loose: yard.all(:tank).filter(it => layout.basin_of(it) == outside) }
+  bunds = enclosures(yard, layout)
+  for at, bund in bunds {
+    invariant findings.size == at
+    invariant every i, finding in findings {
+      finding.bund == bunds[i] and is_found(yard.figures, finding)
+    }
+
+    findings.push(check(bund, yard.figures))
+  }
+
+  prove every tank in bunds.flat_map(it => it.tanks) { is_listed(findings, tank) }
+  loose = yard.all(:tank).filter(it => layout.basin_of(it) == outside)
+  Design { findings: worst_first(findings), loose }
 }
 
-// Each of the bund's tanks is tried once, with its own test leak, and none is worse than the first.
+fn worst_first(take findings: List<Finding>) -> List<Finding> {
+  claim is_permutation(result, old findings) and is_worst_first(result)
+
+  findings.sort_by(it => it.bund.letters[0])
+  findings.sort_by(it => it.outcomes[0].rating.spare())
+  findings
+}
+
+spec fn is_worst_first(findings: [Finding]) -> Bool {
+  every i in 1..findings.size {
+    findings[i - 1].outcomes[0].rating.spare() <= findings[i].outcomes[0].rating.spare()
+  }
+}
+
+spec fn is_listed(findings: [Finding], tank: Item) -> Bool {
+  any finding in findings { finding.bund.tanks.has(tank) }
+}
+
+// Each of the bund's tanks is tried once, with its own test leak, and the height is for them all.
 spec fn is_found(figures: Figures, finding: Finding) -> Bool {
+  opaque
+
   is_permutation(finding.outcomes.map(it => it.tank), finding.bund.tanks)
-    and every outcome in finding.outcomes {
-      is_tried(figures, finding.bund, outcome)
-        and finding.outcomes[0].rating.spare() <= outcome.rating.spare()
-    }
+    and (every outcome in finding.outcomes { is_tried(figures, finding.bund, outcome) })
+    and is_need_of(finding.bund, figures, finding.outcomes.map(it => it.rating.leak), finding.need)
 }
 
 spec fn is_tried(figures: Figures, bund: Enclosure, outcome: Outcome) -> Bool {
-  Outcome { tank, test, rating } = outcome
-  is_test_leak(tank, bund.tanks, figures, test)
-    and rating.leak.liters == test.liters
-    and is_rated(bund.network, figures, rating)
+  is_test_leak(outcome.tank, bund.tanks, figures, outcome.test)
+    and is_from(bund, outcome.tank, outcome.test, outcome.rating.leak)
+    and is_rated(bund.network, figures, outcome.rating)
+}
+
+// The leak is the test leak, and comes from that tank, in the compartment where it stands.
+spec fn is_from(bund: Enclosure, tank: Item, test: TestLeak, leak: Leak) -> Bool {
+  leak.liters == test.liters
     and if bund.yard.items.has(tank) {
-      bund.layout.is_home(rating.leak.basin, tank)
-        and is_solid_of(bund.yard, tank, rating.leak.tank)
+      bund.layout.is_home(leak.basin, tank) and is_solid_of(bund.yard, tank, leak.tank)
     }
 }
 
 fn check(take bund: Enclosure, figures: Figures) -> Finding {
   claim result.bund == old bund and is_found(figures, result)
 
-  tanks = bund.tanks
-  tests = tanks.map(tank => test_leak(tank, tanks, figures))
-  leaks = List.filled_by(tanks.size, i => Leak {
-    ..leak_of(bund.yard, bund.layout, tanks[i]),
-    liters: tests[i].liters,
-  })
+  outcomes = try_tanks(bund, figures).sorted_by(it => it.rating.spare())
+  need = need_of(bund, figures, outcomes.map(it => it.rating.leak), outcomes[0].rating.spare() >= 0)
+  Finding { bund, outcomes, need }
+}
+
+fn try_tanks(bund: Enclosure, figures: Figures) -> List<Outcome> {
+  claim result.map(it => it.tank) == bund.tanks
+  claim every outcome in result { is_tried(figures, bund, outcome) }
+
+  var tests = List<TestLeak>(), leaks = List<Leak>()
+  for tank in bund.tanks {
+    invariant leaks.size == tests.size
+    invariant every i, test in tests {
+      is_test_leak(bund.tanks[i], bund.tanks, figures, test)
+        and is_from(bund, bund.tanks[i], test, leaks[i])
+    }
+
+    test = test_leak(tank, bund.tanks, figures)
+    leaks.push(Leak { ..leak_of(bund.yard, bund.layout, tank), liters: test.liters })
+    tests.push(test)
+  }
 
   rated = ratings(bund.network, figures, leaks)
-  var outcomes =
-    List.filled_by(tanks.size, i => Outcome { tank: tanks[i], test: tests[i], rating: rated[i] })
-  outcomes.sort_by(it => it.rating.spare())
-  need = need_of(bund, figures, leaks, outcomes[0].rating.spare() >= 0)
-  Finding { bund, outcomes, need }
+  List.filled_by(tests.size, i => Outcome { tank: bund.tanks[i], test: tests[i], rating: rated[i] })
 }

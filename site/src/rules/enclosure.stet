@@ -18,6 +18,8 @@ pub type Enclosure {
   pub readonly tanks: List<Item>,
 }
   claim Layout(@yard) returns _ and @layout == Layout(@yard)
+  claim Terrain(@layout, @yard.all(:wall)) returns _
+  claim @network == Terrain(@layout, @yard.all(:wall)).network
 
 // Every bund that has a tank of its own.
 pub fn enclosures(yard: Yard, layout: Layout) -> List<Enclosure> {
@@ -28,7 +30,10 @@ pub fn enclosures(yard: Yard, layout: Layout) -> List<Enclosure> {
 
   var waiting = yard.all(:tank).filter(it => layout.basin_of(it) != outside)
   var found = List<Enclosure>()
+  spec inside = waiting
   while waiting.first() is some(tank) {
+    invariant is_permutation(found.flat_map(it => it.tanks) + waiting, inside)
+
     found.push(Enclosure(yard, layout, copy tank, edit waiting))
   }
 

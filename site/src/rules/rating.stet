@@ -58,11 +58,15 @@ pub spec fn is_rated(network: Network, figures: Figures, rating: Rating) -> Bool
     and rating.floor == range_list(0, depths.size)
       .sum(i => if depths[i] is none { 0 } else { network.basins[i].floor })
     and rating.floor * figures.rain <= rating.rain * 10_000 < rating.floor * figures.rain + 10_000
-    and every sill in network.sills {
-      if sill.a == outside or sill.b == outside {
-        max(depths[sill.a] else 0, depths[sill.b] else 0) <= max(0, sill.height - figures.freeboard)
-      }
+    and is_below_freeboard(network, figures.freeboard, depths)
+}
+
+spec fn is_below_freeboard(network: Network, freeboard: Int, depths: [Int?]) -> Bool {
+  depths.size == network.basins.size and every sill in network.sills {
+    if sill.a == outside or sill.b == outside {
+      max(depths[sill.a] else 0, depths[sill.b] else 0) <= max(0, sill.height - freeboard)
     }
+  }
 }
 
 // A rating for each of these test leaks.
@@ -79,12 +83,18 @@ pub fn ratings(network: Network, figures: Figures, leaks: [Leak]) -> List<Rating
 }
 
 fn depths_of(reach: [Int], drains: [Int]) -> List<Int?> {
+  claim result.size == drains.size
+  claim every i, depth in result { depth is none or depth == drains[i] }
+
   var depths: List<Int?> = List.filled(drains.size, none)
   for basin in reach { depths[basin] = drains[basin] }
   depths
 }
 
 fn rate(network: Network, figures: Figures, leak: Leak, take depths: List<Int?>) -> Rating {
+  proved require is_below_freeboard(network, figures.freeboard, depths)
+  claim result.leak == leak and is_rated(network, figures, result)
+
   room = liters_below(network, leak, depths.map(it => (it else 0) * microns_per_cm))
   var floor = 0
   for i, basin in network.basins {

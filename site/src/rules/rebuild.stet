@@ -22,13 +22,14 @@ type Search { bund: Bund, work: Work, goal: Goal, turns: List<Int>, built: Map<I
 
 fn Search.new(bund: Bund, work: Work, goal: Goal) -> Search {
   claim result.bund == bund and result.work == work and result.goal == goal
+  claim if goal is :passed(figures) {
+    every height: Int {
+      if is_turn(bund, figures.freeboard, height) { result.turns.has(height) }
+    }
+  }
 
   var turns = bund.turns() + List.filled_by(bund.submerged_depth(work), cm => cm + 1)
-
-  // A way out that's lower by the freeboard ties with the dividers at other heights.
-  if goal is :passed(figures) {
-    turns += bund.turns().flat_map(it => [it - figures.freeboard, it + figures.freeboard])
-  }
+  if goal is :passed(figures) { turns += bund.turns_with(figures.freeboard) }
 
   Search { bund, work, goal, turns }
 }
@@ -112,6 +113,18 @@ fn Bund.turns(self) -> List<Int> {
   claim has_turns(self, result)
 
   @yard.all(:wall).flat_map(wall => [wall.height, wall.height + 1])
+}
+
+// A way out that's lower by the freeboard ties with the dividers at other heights too.
+fn Bund.turns_with(self, freeboard: Int) -> List<Int> {
+  claim every height: Int {
+    if is_turn(self, freeboard, height) { result.has(height) }
+  }
+
+  @yard.all(:wall).flat_map(wall => {
+    (less, more) = (wall.height - freeboard, wall.height + freeboard)
+    [less, less + 1, wall.height, wall.height + 1, more, more + 1]
+  })
 }
 
 // An outer wall can also run on into an inner bund, and lie under the spill there. Each centimeter

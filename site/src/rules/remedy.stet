@@ -139,6 +139,7 @@ fn Bund.deepest_cut(self) -> Cut {
   top = @outer_walls().map(wall => wall.height).max() else panic("a bund has no walls")
   var search = Search(self, :cut_down, :held)
   height = search.least_height(leaks, 1, top) else panic("a tank that was held gets out")
+  prove has_turns(self, search.turns)
   if height == 1 { return Cut { height, walls: @outer, set_by: none } }
 
   lower = @at(:cut_down, height - 1)

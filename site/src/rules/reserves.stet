@@ -21,6 +21,12 @@ pub fn reserves(network: Network) -> List<Int> {
 
 // For each basin, how high it has to be filled for the liquid to find a way outside.
 pub fn drain_heights(network: Network) -> List<Int> {
+  claim result.size == network.basins.size and result[outside] <= 0
+  claim every sill in network.sills {
+    result[sill.a] <= max(sill.height, result[sill.b])
+      and result[sill.b] <= max(sill.height, result[sill.a])
+  }
+
   least_cost(network, (_, height, beyond) => max(height, beyond))
 }
 

@@ -7,7 +7,7 @@ pub type Need = cut_to(Remedy) | raise_to(Remedy) | out_of_reach
 
 // `leaks` has the test leaks of the bund's own tanks.
 pub fn need_of(enclosure: Enclosure, figures: Figures, leaks: [Leak], passes: Bool) -> Need {
-  claim bund_alone(enclosure) is some(bund) and is_needed(bund, figures, leaks, result)
+  claim is_need_of(enclosure, figures, leaks, result)
   claim passes or result is not :cut_to(_)
 
   bund = Bund.alone(enclosure)
@@ -39,17 +39,57 @@ fn Bund.alone(enclosure: Enclosure) -> Bund {
 // Only claims call this.
 fn bund_alone(enclosure: Enclosure) -> Bund? { Bund.alone(enclosure) }
 
-// It passes at the height and not a centimeter under it, and at each turn that's above it.
-spec fn is_needed(bund: Bund, figures: Figures, leaks: [Leak], need: Need) -> Bool {
+// The leaks pass at the height, and not a centimeter under it. They also pass at each turn above
+// it, up to the walls as they stand if they're cut down, and from there on if they're raised.
+pub spec fn is_need_of(enclosure: Enclosure, figures: Figures, leaks: [Leak], need: Need) -> Bool {
+  bund = bund_alone(enclosure) else return false
   goal = Goal.passed(figures)
   match need {
     :out_of_reach => meets(bund, :raise, goal, leaks, max_height) == false
     :raise_to(fix) => fix.walls == bund.outer
-      and fix.height <= max_height
+      and 1 < fix.height <= max_height
       and meets(bund, :raise, goal, leaks, fix.height) == true
       and meets(bund, :raise, goal, leaks, fix.height - 1) == false
+      and passes_at_turns(bund, :raise, figures, leaks, fix.height, max_height)
     :cut_to(fix) => fix.walls == bund.outer
+      and fix.height >= 1
       and meets(bund, :cut_down, goal, leaks, fix.height) == true
       and (fix.height == 1 or meets(bund, :cut_down, goal, leaks, fix.height - 1) == false)
+      and every wall in bund.outer_walls() {
+        passes_at_turns(bund, :cut_down, figures, leaks, fix.height, wall.height)
+          and passes_at_turns(
+            bund,
+            :raise,
+            figures,
+            leaks,
+            max(fix.height, wall.height),
+            max_height,
+          )
+      }
+  }
+}
+
+// They pass at each height in this range that equals a wall's or is a centimeter over it, and at
+// those that are the freeboard above or below these.
+spec fn passes_at_turns(
+  bund: Bund,
+  work: Work,
+  figures: Figures,
+  leaks: [Leak],
+  low: Int,
+  high: Int,
+) -> Bool {
+  every height: Int {
+    if low <= height <= high and is_turn(bund, figures.freeboard, height) {
+      meets(bund, work, :passed(figures), leaks, height) == true
+    }
+  }
+}
+
+spec fn is_turn(bund: Bund, freeboard: Int, height: Int) -> Bool {
+  any wall in bund.yard.all(:wall) {
+    0 <= height - wall.height <= 1
+      or 0 <= height - freeboard - wall.height <= 1
+      or 0 <= height + freeboard - wall.height <= 1
   }
 }
