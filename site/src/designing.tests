@@ -35,7 +35,7 @@ test "a bund that passes has its worst tank, its height and its working, however
   tab.click(css(".bund summary"))
   expect working(tab) == [
     "Room, below 0.10 m of freeboard 51,171 L",
-    "Rain, 0 mm on 60.00 m² −0 L",
+    "Rain, 0 mm on 60.00 m² 0 L",
     "Test leak, 110% of 35,343 L in this tank −38,878 L",
     "To spare 12,293 L",
   ]
@@ -116,6 +116,15 @@ test "the site is listed while it has a tank of its own, and a tank outside it i
   expect result(tab) == "Design check failed: 1 bund falls short, and 1 tank is in no bund."
   tab.click("Raise 4 walls to 0.75 m")
   expect result(tab) == "Design check failed: 1 tank is in no bund."
+}
+
+test "a height to raise the lower walls to isn't given as if the higher ones could come down" {
+  var items = eight_tanks()
+  items[0].height = 100
+  tab = open_yard(yard_of(items))
+  expect tab.has_text(css(".bund"), "need 0.78 m, with the higher ones left as they are.")
+  tab.click("Raise 3 walls to 0.78 m")
+  expect result(tab) == passed and wall_heights(tab) == "1.00 0.78 0.78 0.78"
 }
 
 test "it says if 30 m won't do, and then has no button" {

@@ -79,12 +79,18 @@ view Height(finding: Finding) {
   }
 
   match finding.need {
-    :cut_to(fix) | :raise_to(fix) => {
+    :cut_to(fix) => { "Its outer walls need " <strong>{meters(fix.height)}</strong> "." }
+    :raise_to(fix) => {
       "Its outer walls need " <strong>{meters(fix.height)}</strong>
-      if passes and finding.need is :raise_to(_) { " to be sure of any margin." } else { "." }
+      if passes { " to be sure of any margin" }
+      if has_higher_walls(fix) { ", with the higher ones left as they are." } else { "." }
     }
     :out_of_reach => "Outer walls of 30 m wouldn't do."
   }
+}
+
+fn has_higher_walls(fix: Remedy) -> Bool {
+  document.yard.items.any(it => fix.walls.has(it.id) and it.height > fix.height)
 }
 
 view RaiseButton(remedy: Remedy) {
@@ -105,7 +111,7 @@ view Working(outcome: Outcome) {
     <Term label="Room, below {meters(figures.freeboard)} of freeboard" amount={rating.room}/>
     <Term
       label="Rain, {figure_text(:rain, figures.rain)} on {square_meters(rating.floor)}"
-      sign="−"
+      sign={if rating.rain > 0 { "−" } else { "" }}
       amount={rating.rain}
     />
     <Term
