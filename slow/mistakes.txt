@@ -117,8 +117,8 @@ rules/survey.stet
 
 a held tank's walls are raised and not cut down
 rules/remedy.stet
-- Search(self, :cut_down)
-+ Search(self, :raise)
+- Search(self, :cut_down, :held)
++ Search(self, :raise, :held)
 
 the height is worked out without the walls that are joined to a bund
 rules/rebuild.stet
@@ -197,8 +197,8 @@ words.stet
 
 the all-held height is for the first tank alone
 rules/remedy.stet
-- search.least_height(leaks, top)
-+ search.least_height(leaks[..1], top)
+- search.least_height(leaks, 1, top)
++ search.least_height(leaks[..1], 1, top)
 
 the all-held height overlooks an outer wall that's under the spill
 rules/rebuild.stet
@@ -234,3 +234,58 @@ a print has no more than a hundred tanks
 views/ranking.stet
 - page_size: rows.size
 + page_size: min(rows.size, 100)
+
+an escaping tank's height looks for a submerged wall as if the walls were cut down
+rules/rebuild.stet
+- @walls_at(work, 1)
++ @walls_at(if work == :raise { :cut_down } else { work }, 1)
+
+adding a thing resets the figures
+rules/adding.stet
+- yard.with_items(yard.items + items)
++ Yard.of(yard.items + items)
+
+an empty yard's figures aren't own work
+state/files.stet
+- yard != Yard.empty() and
++ not yard.items.is_empty() and
+
+a share of 12.5% is rounded, and not refused
+words.stet
+- if hundredths % 100 == 0 {
++ if hundredths % 50 == 0 {
+
+a test leak goes by how full the tank is
+rules/item.stet
+- -> Int { @area() * @height / 1_000 }
++ -> Int { @contents() }
+
+a tie is settled without the rain
+rules/rating.stet
+- worst_reaches(low, drains, figures.rain)
++ worst_reaches(low, drains, figures.rain / 1_000)
+
+a way through a tie is ruled out too soon
+rules/tie.stet
+- bound += @costs[prize] + paid
++ bound += @costs[prize] + 2 * paid
+
+a bund inside another shares its tanks with the outer one
+rules/enclosure.stet
+- joined.any(wall => wall.overlaps(wall_beside(layout, basin)))
++ joined.any(wall => wall.width > 0 or wall.overlaps(wall_beside(layout, basin)))
+
+a bund's height overlooks a divider that ties with the lowered way out
+rules/rebuild.stet
+- bund.turns_with(figures.freeboard)
++ bund.turns_with(figures.freeboard / 1_000)
+
+the design check passes with a tank in no bund
+views/design.stet
+- if design.passes() {
++ if design.short_count() == 0 {
+
+a print leaves out the bunds' working
+views/design.stet
+- <div class="on-paper"><Working
++ <div class="on-paper" hidden><Working
