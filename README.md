@@ -20,7 +20,7 @@ The yard is kept in the browser, with Undo. It can also be printed, or saved as 
     stet run --watch                # serves it at http://127.0.0.1:8080
     stet prove --thorough
     stet test --thorough --scripts  # the page tests need Chromium
-    slow/plant-mistakes             # checks the checks, in about 25 minutes
+    slow/plant-mistakes             # checks the checks, in about 40 minutes
     slow/time-edits                 # times an edit in the built page, with 36 tanks in one bund
 
 ## Open question
@@ -96,6 +96,9 @@ keeps to the second: it gives the height from which all of them pass, and says w
 - Walls are square to the site, tanks are upright cylinders, and everything else is a block. The site is
   400 m square, and a thing can be up to 30 m high.
 - Mirror images of a yard may differ by a few liters of rounding.
+- The design check's worst way through a tie is found by a search. That's quick for 36 bays. It can take
+  seconds for 60 or more, if their dividers all tie with the way out and the rain is more than the room
+  in about half of them.
 - The plan isn't panned by keyboard.
 
 ## What's proved
@@ -133,6 +136,18 @@ found, and likewise which of two equally low walls is the worse way. Finding tho
 - **Both also work at each greater height that equals a wall's, or is a centimeter over it.** The reruns
   are on the part of the yard around the bund. The heights in between, that they're the right walls and
   the right part of the yard, and that no tank farther off is affected are only tested.
+- **The design check tries every tank.** Each is either named as in no bund, or tried in one. Its test
+  leak follows rule 15 for the tanks that were found in that bund, and is never less than what's in it
+  today. A bund's worst tank has the least to spare, and the worst bund is first (`enclosure.stet`,
+  `rating.stet`, `design.stet`). Which tanks share a bund is only tested.
+- **The check passes just if no tank is loose, and each test leak fits in its room with the rain.** The
+  room is what fits, around all that stands there, below depths that never come within the freeboard of
+  a way out, and the rain is what falls on those compartments (`rating.stet`, `design.stet`). That these
+  are the compartments that the leak reaches, and the greatest depths, is only tested.
+- **A bund passes at its height, and not at a centimeter less.** It also passes at each greater height
+  that equals a wall's or is a centimeter over it, give or take the freeboard. It has no height only if
+  30 m fails (`sizing.stet`). The other greater heights, and that they're the right walls, are only
+  tested.
 - **Nothing overlaps.** A yard is accepted just if it passes the checks on sizes and clashes, at each
   edit and each load. If two of its things then share a point of a half-centimeter grid, both are walls,
   or one is a tank or a pump that's wholly on a plinth (`yard.stet`, `item.stet`, `overlaps.stet`).
@@ -141,7 +156,8 @@ found, and likewise which of two equally low walls is the worse way. Finding tho
 
 What stands in a compartment has to fit on its floor, and the calculation panics if it doesn't. The
 proofs about depths and liters to spare rest on that. It also panics if a yard that holds every tank
-doesn't when just the part around the worst one's bund is rerun.
+doesn't when just the part around the worst one's bund is rerun, or if the design check's result for a
+bund changes when it's rerun with its walls as they stand.
 
 ## What's only tested
 
@@ -162,15 +178,21 @@ by square.
 - **Which walls count as outer, and that a height is right for the whole yard.** The walls of drawn yards
   are raised as advised, a centimeter less, and higher by various margins. Those of yards that hold are
   cut down to every centimeter from one below the height given, and every tank is tried again
-  (`heights.tests`).
+  (`heights.tests`). A low wall that's under the spill is raised to every centimeter too.
+- **The design check's bunds, rooms and rain.** Each tank's liters to spare have to equal those of a model
+  that finds the bunds square by square, and tries every choice at every tie. It takes the lowest wall
+  between each two compartments from the page (`insurer.tests`, `rating.tests`, `tie.tests`).
+- **That no tank in a bund that passes loses a liter in the verdict,** that the figures change no leak,
+  and that a bund passes at heights above its own when the whole yard is checked again (`insurer.tests`).
 - **That the tanks in a bund share the work of finding their heights,** by counting the calls on drawn
   yards (`remedy.stet`). `slow/time-edits` measures the result.
 - **That own work is never replaced unasked,** for each way of opening a yard and each answer
-  (`replacing.tests`), and **that a print lists every tank** (`printing.tests`).
+  (`replacing.tests`), that **every edit keeps the figures** (`figures.tests`), and **that a print lists
+  every tank and every bund** (`printing.tests`).
 - **That walls stay joined,** by moving and thinning the walls of drawn bunds (`moving.tests`).
 - **All that the page shows and does.** Page tests read back the verdict, the table, the ledger, the
-  working and both drawings. They also cover interrupted drags, half-typed fields, two tabs, damaged
-  saves, a phone's width and a yard of 36 tanks and 60 walls.
+  design check, the working and both drawings. They also cover interrupted drags, half-typed fields, two
+  tabs, damaged saves, a phone's width and a yard of 36 tanks and 60 walls.
 
 `slow/plant-mistakes` puts each slip in `slow/mistakes.txt` into a copy of the project, and fails unless
 it's caught.
@@ -179,8 +201,9 @@ it's caught.
 
 `site/src/rules` has the calculation and the edits, with no vars or views. A yard becomes a `Layout`
 of compartments and `Patch`es of wall, then a `Terrain` with the walls' heights, and then a `Survey`
-of every tank. `remedy.stet` and `rebuild.stet` find the heights from that. `site/src/state` has the
-vars, and `site/src/views` draws them.
+of every tank. `remedy.stet` and `rebuild.stet` find the heights from that. A `Design` sorts the tanks
+into `Enclosure`s and gives each a `Rating`, and `sizing.stet` finds its heights by the same search.
+`site/src/state` has the vars, and `site/src/views` draws them.
 
 It uses Stet's look, data table, gestures, zoom buttons, undo, file button, icons, dialog, menus, toasts,
 tooltips and shortcuts. It leaves these parts:
@@ -188,4 +211,5 @@ tooltips and shortcuts. It leaves these parts:
 - `Zoomable`, since every drag in it pans, and here a drag also moves and draws things. The plan uses
   extra/gestures, as that guide suggests for a canvas.
 - extra/panes, since the plan zooms, and on a phone the two columns are interleaved.
-- extra/data_table for the ledger and its working, which are sums whose order mustn't change.
+- extra/data_table for the ledger and its working, which are sums whose order mustn't change, and for
+  the bunds, which are always worst first, and each have a sentence, a button and a working that opens.
