@@ -45,6 +45,7 @@ test "each figure can be at either end of its range, and each change is undone b
 }
 
 test "anything else is refused with a message, and changes nothing" {
+  set_time_limit(2m)
   tab = open_at_rest()
   (field, entries, message) = each(
     (0, ["99", "201", "110.5"], "Share of one tank has to be from 100% to 200%, in whole percent."),

@@ -79,7 +79,9 @@ view Height(finding: Finding) {
   }
 
   match finding.need {
-    :cut_to(fix) => { "Its outer walls need " <strong>{meters(fix.height)}</strong> "." }
+    :cut_to(fix) => {
+      "Its outer walls need " <strong>{meters(fix.height)}</strong> "."
+    }
     :raise_to(fix) => {
       "Its outer walls need " <strong>{meters(fix.height)}</strong>
       if passes { " to be sure of any margin" }
