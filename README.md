@@ -25,10 +25,11 @@ The yard is kept in the browser, with Undo. It can also be printed, or saved as 
 
 ## Open question
 
-**Should a bund that passes be given a height above its walls, if building them higher could fail it?**
-A higher wall can bring in the rain of a crowded compartment next door. The ticket gives a passing bund
-the height that its walls could be cut down to, but also says that every greater height passes. The page
-keeps to the second: it gives the height from which all of them pass, and says why that's above the walls.
+**What should the design check do with a tank that's ticked as out of service, but isn't empty?** The
+ticket leaves a ticked tank out, and all of its cases are drained. But no tank of a bund that passes may
+lose a liter (rule 18), and that rule is kept. So such a tank has no test leak, but a bund that's listed
+still has to hold what's in it, with no margin (rule 23). If it's in no bund, or in one that isn't listed,
+the check can pass, and says that it left out a tank that isn't empty. Should it fail there instead?
 
 ## The rules
 
@@ -71,10 +72,10 @@ keeps to the second: it gives the height from which all of them pass, and says w
     the tank table or the ledger.
 14. Compartments that share dividers are one bund. One whose walls touch none of those around it, even
     at a corner, is checked as if it stood alone. A tank belongs to the innermost bund around it, and a
-    bund with no tanks of its own isn't checked. A tank in no bund fails the check.
+    bund with no tanks of its own in service isn't checked. A tank in service in no bund fails the check.
 15. A tank's *test leak* is the greater of the first share of its capacity, and the second share of the
-    capacity of all its bund's tanks that are no larger. How full they are doesn't matter. If the two are
-    equal, the first is said to set it.
+    capacity of all its bund's tanks in service that are no larger. How full they are doesn't matter. If
+    the two are equal, the first is said to set it.
 16. Its *room* is the most that could leak before any left the bund, with every way out lower by the
     freeboard, down to nothing. Dividers keep their heights, and so do the walls of a bund inside this
     one, which is room if the leak gets over them.
@@ -84,9 +85,19 @@ keeps to the second: it gives the height from which all of them pass, and says w
     that catch more rain than they have room for before it leaves.
 18. A bund passes if none of its own tanks is short. None of them then loses a liter in the verdict.
 19. A bund's height is the least for its own outer walls such that it passes there and at every greater
-    height, up to 30 m. The lower ones are raised to it or, if it passes, the higher ones cut down.
+    height, up to 30 m. The lower ones are raised to it or, if it passes, the higher ones cut down. A bund
+    that passes gets a height above its walls if raising them could fail it, and the page says why.
 20. The verdict always has a line with the check's result. A print has the four figures and every bund,
     with its working.
+21. A tank can be ticked as *out of service*. That's off for a new tank and in older saved yards, is an
+    edit like any other, and is kept by a duplicate. The plan crosses the tank out. It still takes up
+    room, and the tick changes nothing in the verdict's answer, the tank table or the ledger.
+22. A tank that's out of service has no test leak. Every tank is tried by the design check, named as in no
+    bund or named as out of service, and just one of these, on the screen and in a print. If all are out
+    of service, the line with the verdict says that there's no tank to check, and not passed or failed.
+23. If such a tank isn't empty, it's named with its liters. Its bund, if it's listed, is short by at least
+    what would get out of it in today's leak, with no rain or freeboard, and its height holds that leak
+    too. A check that passes says how many such tanks it left out.
 
 ## Limits
 
