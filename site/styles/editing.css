@@ -20,9 +20,10 @@
   align-items: end;
   gap: 0.35rem 0.5rem;
 
-  label { flex: 0 0 5rem; min-width: 0; gap: 0.1rem; color: var(--muted-foreground); font-size: 0.8rem; white-space: nowrap }
-  label.name { flex: 0 1 12rem }
-  input { width: 100%; min-width: 0; padding-inline: 0.5rem 0.2rem; color: var(--foreground) }
+  label { flex: 0 1 5rem; grid-template-columns: 1fr; min-width: min-content; gap: 0.1rem; color: var(--muted-foreground); font-size: 0.8rem; white-space: nowrap }
+  label.name { flex: 0 100 12rem; min-width: 4rem }
+  label.tick { flex: 0 0 4.25rem; grid-template-columns: auto 1fr; align-items: center; gap: 0.35rem; line-height: 1.25; white-space: normal }
+  input:not([type="checkbox"]) { width: 100%; min-width: 0; padding-inline: 0.5rem 0.2rem; color: var(--foreground) }
   .buttons { display: flex; margin-left: auto }
 }
 

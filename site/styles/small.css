@@ -20,7 +20,7 @@ plan never moves under a finger.
 }
 
 @media screen and (max-width: 30rem) {
-  .top h1 { margin-left: 0; font-size: 1.1rem }
+  .top h1 { margin-left: 0; font-size: 1.1rem; line-height: 1; white-space: normal }
   .top img { display: none }
 }
 

@@ -4,11 +4,18 @@ import ./item { Item }
 
 fn named(name: Str, item: Item) -> Item { Item { ..item, name } }
 
+pub fn drained(item: Item) -> Item { Item { ..item, percent_full: 0 } }
+
 pub fn big_and_little(percent_full: Int = 100) -> List<Item> {
   bund(0, 0, 1_000, 600, 100) + [
     named("Big", Item { ..tank(0, 0, 300, 500), percent_full }),
     named("Little", tank(500, 0, 200, 300)),
   ]
+}
+
+pub fn old_vat_and_little() -> List<Item> {
+  bund(0, 0, 1_000, 600, 100)
+    + [named("Old vat", drained(tank(0, 0, 300, 500))), named("Little", tank(500, 0, 200, 300))]
 }
 
 pub fn eight_tanks() -> List<Item> {

@@ -17,7 +17,7 @@ pub table Kind | label: Str {
 }
 
 // A tank is an upright cylinder that just fits its `rect`, and everything else is a block. `height`
-// is the item's own, without any plinth under it. `percent_full` only matters for a tank.
+// is the item's own, without any plinth under it. The last two fields only matter for a tank.
 pub data Item {
   key id: Int,
   kind: Kind,
@@ -25,6 +25,7 @@ pub data Item {
   rect: Rect,
   height: Int,
   percent_full: Int = 100,
+  is_out_of_service: Bool = false,
 }
 
 Item is Json

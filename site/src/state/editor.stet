@@ -49,6 +49,10 @@ pub fn set_fill(id: Int, percent_full: Int) {
   change_item(id, (yard, item) => replaced(yard, Item { ..item, percent_full }))
 }
 
+pub fn set_out_of_service(id: Int, is_out_of_service: Bool) {
+  change_item(id, (yard, item) => replaced(yard, Item { ..item, is_out_of_service }))
+}
+
 pub fn rename(id: Int, name: Str) {
   if name.is_blank() { return }
   change_item(id, (yard, item) => replaced(yard, Item { ..item, name: name.trim() }))

@@ -24,6 +24,14 @@ pub view Inspector(item: Item) {
           on.change={editor.set_fill(item.id, value)}
         />
       </label>
+      <label class="tick">
+        <input
+          type="checkbox"
+          checked={item.is_out_of_service}
+          on.change={editor.set_out_of_service(item.id, checked)}
+        />
+        "Out of service"
+      </label>
     }
     <div class="buttons">
       <button
