@@ -11,16 +11,16 @@ import ./rules/item { Item }
 
 with test_tabs
 
-const passed = "Design check passed: every bund meets the rule."
-const one_short = "Design check failed: 1 bund falls short."
+pub const passed = "Design check passed: every bund meets the rule."
+pub const one_short = "Design check failed: 1 bund falls short."
 
-fn result(tab: BrowserTab) -> Text { tab.texts(css(".verdict .design-result")).join("") }
+pub fn result(tab: BrowserTab) -> Text { tab.texts(css(".verdict .design-result")).join("") }
 
-fn bunds(tab: BrowserTab) -> List<Text> {
+pub fn bunds(tab: BrowserTab) -> List<Text> {
   tab.texts(css(".bund h3, .bund p")).chunks(2).map(it => it.join(". "))
 }
 
-fn working(tab: BrowserTab) -> List<Text> { tab.texts(css(".bund .working li")) }
+pub fn working(tab: BrowserTab) -> List<Text> { tab.texts(css(".bund .working li")) }
 
 fn wall_heights(tab: BrowserTab) -> Text {
   tab.texts(css(".wall-height")).join(" ").replace(" m", "")

@@ -1,11 +1,15 @@
 // Ticks tanks as out of service.
 import json
 import test_tabs { BrowserTab, css }
+import ./designing { bunds, one_short, passed, result, working }
 import ./driving {
   choose_from_menu, drag, drawn, enter, open_at_rest, open_file, open_yard, select,
 }
-import ./rules/cases { old_vat_and_little }
+import ./rules/cases {
+  big_and_little, drained, eight_tanks, loose, mine_in_a_site, old_vat_and_little, retired,
+}
 import ./rules/helpers { yard_of }
+import ./rules/item { Item }
 
 with test_tabs
 
@@ -26,7 +30,7 @@ test "only a tank has the tick, and a new one's is off" {
   toggle(tab, "Feints")
   for name in ["East wall", "Vat 1 plinth", "Tanker pump"] {
     select(tab, name)
-    expect tab.value("Name") == name and not tab.is_visible(tick)
+    expect tab.value("Name") == name and tab.count(css(".inspector [type=checkbox]")) == 0
   }
 
   tab.press("t")
@@ -90,4 +94,85 @@ test "the tick can be reached on a phone or in a narrow window, and doesn't move
   expect tab.is_checked(tick) and tab.bounding_box(css("#plan")) == plan
   expect not tab.overflows_horizontally(css(".workbar"))
   expect not tab.overflows_horizontally(css("html"))
+}
+
+fn left_out(tab: BrowserTab) -> Text {
+  tab.texts(css(".design .left-out")).join("").replace("Out of service, and so left out: ", "")
+}
+
+test "a tank that's out of service has no test leak, but still takes up room" {
+  tab = open_yard(yard_of(old_vat_and_little()))
+  enter(tab, "Rain (mm)", "75")
+  enter(tab, "Freeboard (m)", "0.25")
+  toggle(tab, "Old vat")
+  expect bunds(tab)
+    == ["Bund A 24,831 L spare. Its worst tank is Little. Its outer walls need 0.54 m."]
+  expect result(tab) == passed and left_out(tab) == "Old vat."
+  expect tab.has_text(css(".verdict"), "2 tanks tried, all held")
+  expect tab.has_text(
+    css(".verdict"),
+    "43,506 L to spare. Its outer walls need be no higher than 0.18 m",
+  )
+
+  tab.click("Undo")
+  expect bunds(tab)
+    == ["Bund A 735 L short. Its worst tank is Old vat. Its outer walls need 1.02 m."]
+  expect result(tab) == one_short and left_out(tab) == "" and not tab.is_checked(tick)
+}
+
+test "it adds nothing to the share of all tanks" {
+  var items = eight_tanks()
+  for edit item in items[9..] { item.percent_full = 0 }
+  tab = open_yard(yard_of(items))
+  tab.click(css(".bund summary"))
+  expect bunds(tab) == ["Bund A 4,845 L short. Its worst tank is T1. Its outer walls need 0.78 m."]
+  for name in ["T6", "T7"] { toggle(tab, name) }
+  expect working(tab)[2..]
+    == ["Test leak, 25% of 56,544 L in all tanks no larger −14,136 L", "Short 133 L"]
+  expect tab.is_visible("Raise 4 walls to 0.61 m")
+  toggle(tab, "T8")
+  expect working(tab)[2] == "Test leak, 25% of 47,120 L in all tanks no larger −11,780 L"
+  expect bunds(tab) == ["Bund A 2,223 L spare. Its worst tank is T1. Its outer walls need 0.53 m."]
+  expect left_out(tab) == "T6, T7, T8."
+}
+
+test "it isn't named as in no bund, and nor is its duplicate" {
+  tab = open_yard(yard_of(big_and_little() + [Item { ..drained(loose(2_100)), name: "Spare" }]))
+  expect result(tab) == "Design check failed: 1 tank is in no bund."
+  expect tab.has_text(css(".design"), "In no bund")
+  toggle(tab, "Spare")
+  expect bunds(tab)
+    == ["Bund A 12,293 L spare. Its worst tank is Big. Its outer walls need 0.79 m."]
+  expect result(tab) == passed and left_out(tab) == "Spare."
+  expect not tab.has_text(css(".design"), "In no bund") and tab.count(css(".ranking tbody tr")) == 3
+  tab.click("Duplicate")
+  expect result(tab) == passed and left_out(tab) == "Spare, Tank 4."
+}
+
+test "a bund with no other tank isn't listed, and with none left the check has no result" {
+  var items = mine_in_a_site() + [loose(1_000)]
+  items[8].percent_full = 0
+  tab = open_yard(yard_of(items))
+  expect bunds(tab)[0].starts_with("Bund B 3,968 L short.")
+  toggle(tab, "Mine")
+  expect bunds(tab)
+    == ["Bund A 25,760 L spare. Its worst tank is Loose. Its outer walls need 0.16 m."]
+  expect result(tab) == passed
+  select(tab, "Loose")
+  tab.click("Delete")
+  expect bunds(tab).is_empty() and left_out(tab) == "Mine."
+  expect result(tab) == "Design check: there's no tank to check, as all are out of service."
+  expect tab.is_visible("Each bund is checked once it has a tank in service.")
+}
+
+test "30 names of 40 letters fit a phone, and are all in a print" {
+  names = List.filled_by(30, i => "{i}".pad_start(40, fill: 'W'))
+  tanks = List.filled_by(30, i => Item { ..retired(drained(loose(i * 300))), name: names[i] })
+  tab = open_yard(yard_of(tanks))
+  tab.resize(320, 740)
+  expect is_ticked(tab, names[0]) and left_out(tab) == "{names.join(", ")}."
+  expect not tab.overflows_horizontally(css(".design"))
+    and not tab.overflows_horizontally(css("html"))
+  tab.set_printing(true)
+  expect left_out(tab) == "{names.join(", ")}."
 }

@@ -26,6 +26,7 @@
   font-weight: 600;
 
   &.fails { --tone: var(--escape) }
+  &.idle { --tone: var(--muted-foreground) }
   svg { flex: none }
 }
 

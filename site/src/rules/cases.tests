@@ -6,6 +6,8 @@ fn named(name: Str, item: Item) -> Item { Item { ..item, name } }
 
 pub fn drained(item: Item) -> Item { Item { ..item, percent_full: 0 } }
 
+pub fn retired(item: Item) -> Item { Item { ..item, is_out_of_service: true } }
+
 pub fn big_and_little(percent_full: Int = 100) -> List<Item> {
   bund(0, 0, 1_000, 600, 100) + [
     named("Big", Item { ..tank(0, 0, 300, 500), percent_full }),

@@ -13,7 +13,7 @@ import ./yard { Yard }
 // How one tank fares in its bund.
 pub data Outcome { tank: Item, test: TestLeak, rating: Rating }
 
-// `outcomes` has one for each of the bund's own tanks, with the worst first.
+// `outcomes` has one for each of the bund's own tanks in service, with the worst first.
 pub type Finding {
   pub readonly bund: Enclosure,
   pub readonly outcomes: List<Outcome>,
@@ -35,8 +35,10 @@ spec fn all_fit(finding: Finding) -> Bool {
   every it in finding.outcomes { it.rating.leak.liters + it.rating.rain <= it.rating.room }
 }
 
-// `findings` has the worst bund first, and `loose` has the tanks that are in none.
-pub data Design { findings: List<Finding>, loose: List<Item> }
+// `findings` has the worst bund first, and `loose` has the tanks in service that are in none.
+pub data Design { findings: List<Finding>, loose: List<Item>, out_of_service: List<Item> }
+
+pub fn Design.has_tank_to_check(self) -> Bool { not (@findings.is_empty() and @loose.is_empty()) }
 
 pub fn Design.short_count(self) -> Int { @findings.count(it => it.spare() < 0) }
 
@@ -48,9 +50,11 @@ pub fn Design.passes(self) -> Bool {
 
 // `layout` is the yard's own.
 pub fn Design.new(yard: Yard, layout: Layout) -> Design {
-  claim result.loose == yard.all(:tank).filter(it => layout.is_home(outside, it))
+  claim result.out_of_service == yard.all(:tank).filter(it => it.is_out_of_service)
+  claim result.loose
+    == yard.all(:tank).filter(it => not it.is_out_of_service and layout.is_home(outside, it))
   claim every tank in yard.all(:tank) {
-    layout.is_home(outside, tank) or is_listed(result.findings, tank)
+    tank.is_out_of_service or layout.is_home(outside, tank) or is_listed(result.findings, tank)
   }
 
   claim every finding in result.findings { is_found(yard.figures, finding) }
@@ -68,8 +72,9 @@ pub fn Design.new(yard: Yard, layout: Layout) -> Design {
   }
 
   prove every tank in bunds.flat_map(it => it.tanks) { is_listed(findings, tank) }
-  loose = yard.all(:tank).filter(it => layout.basin_of(it) == outside)
-  Design { findings: worst_first(findings), loose }
+  loose = yard.all(:tank).filter(it => not it.is_out_of_service and layout.basin_of(it) == outside)
+  out_of_service = yard.all(:tank).filter(it => it.is_out_of_service)
+  Design { findings: worst_first(findings), loose, out_of_service }
 }
 
 fn worst_first(take findings: List<Finding>) -> List<Finding> {

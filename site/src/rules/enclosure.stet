@@ -8,7 +8,7 @@ import ./yard { Yard }
 
 // A bund as if it stood alone: `yard` has it and whatever is inside it, but no wall that's around
 // it. `basins` has its own compartments in that `layout`, and `letters` has their numbers in the
-// whole yard's.
+// whole yard's. `tanks` has its own that are in service.
 pub type Enclosure {
   pub readonly yard: Yard,
   pub readonly layout: Layout,
@@ -21,14 +21,15 @@ pub type Enclosure {
   claim Terrain(@layout, @yard.all(:wall)) returns _
   claim @network == Terrain(@layout, @yard.all(:wall)).network
 
-// Every bund that has a tank of its own.
+// Every bund that has a tank of its own in service.
 pub fn enclosures(yard: Yard, layout: Layout) -> List<Enclosure> {
   claim is_permutation(
     result.flat_map(it => it.tanks),
-    yard.all(:tank).filter(it => not layout.is_home(outside, it)),
+    yard.all(:tank).filter(it => not it.is_out_of_service and not layout.is_home(outside, it)),
   )
 
-  var waiting = yard.all(:tank).filter(it => layout.basin_of(it) != outside)
+  var waiting =
+    yard.all(:tank).filter(it => not it.is_out_of_service and layout.basin_of(it) != outside)
   var found = List<Enclosure>()
   spec inside = waiting
   while waiting.first() is some(tank) {

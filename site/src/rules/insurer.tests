@@ -12,13 +12,15 @@ import ./yard { Yard }
 import ./yards { drawn_yard, patchwork_yard }
 
 // The walls are multiples of 10 cm high, and so is the freeboard often, so that ways out tie. The
-// tanks are cut short in half of the yards, so that some bunds pass.
+// tanks are cut short in half of the yards, so that some bunds pass. Half of the yards have tanks
+// that are out of service.
 fn yard_with_figures(seed: Int) -> Yard {
   var rng = random.new(seed)
   yard = each(drawn_yard(seed), patchwork_yard(seed))
   shrink = [1, 10][rng.below(2)]
+  retiring = [0.0, 0.4][rng.below(2)]
   items = yard.items.map(it => if it.kind == :tank {
-    Item { ..it, height: it.height / shrink }
+    Item { ..it, height: it.height / shrink, is_out_of_service: rng.chance(retiring) }
   } else {
     it
   })
@@ -105,6 +107,7 @@ fn modeled_spare(yard: Yard, all: [Ground], tank: Item) -> Int? {
   (ground, sills) = (Ground(alone), copy Survey(alone).terrain.network.sills)
   bays = joined_to(sills, ground.bay_of(tank))
   sizes = alone.all(:tank)
+    .filter(it => not it.is_out_of_service)
     .filter(it => innermost(all, it) == ring and bays.has(ground.bay_of(it)))
     .map(it => Item { ..it, percent_full: 100 }.contents())
   own = Item { ..tank, percent_full: 100 }.contents()
@@ -120,7 +123,9 @@ test "each tank has to spare, or is short by, just what the model says" (seed: I
   yard = yard_with_figures(seed)
   (design, all) = (design_of(yard), rings(yard))
   outcomes = design.findings.flat_map(it => it.outcomes)
-  expect outcomes.size + design.loose.size == yard.all(:tank).size
+  named = outcomes.map(it => it.tank) + design.loose + design.out_of_service
+  expect named.sorted_by(it => it.id) == yard.all(:tank)
+  expect named.all(it => it.is_out_of_service == design.out_of_service.has(it))
   for outcome in outcomes {
     expect modeled_spare(yard, all, outcome.tank) == outcome.rating.spare()
   }

@@ -10,7 +10,7 @@ import ./spill { Leak, liters_below, storage }
 // It's the `share` of a capacity that's this many liters, rounded up.
 pub data TestLeak { liters: Int, share: Figure, capacity: Int }
 
-// `tanks` has all of the bund's own, with this one among them.
+// `tanks` has all of the bund's own that are in service, with this one among them.
 pub fn test_leak(tank: Item, tanks: [Item], figures: Figures) -> TestLeak {
   claim is_test_leak(tank, tanks, figures, result)
 

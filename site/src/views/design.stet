@@ -12,14 +12,19 @@ import ./ledger { Term }
 // It goes with the verdict, so that "all held" isn't taken for a pass.
 pub view DesignResult() {
   live passes = scenario.design.passes()
+  live is_idle = not scenario.design.has_tank_to_check()
 
-  <p class="design-result" class.fails={not @passes} role="status">
-    <Icon name={if @passes { icons.shield_check } else { icons.triangle_alert }}/>
+  <p class="design-result" class.fails={not @passes} class.idle={@is_idle} role="status">
+    <Icon name={if @is_idle { icons.info } else if @passes { icons.shield_check } else { icons.triangle_alert }}/>
     {result_of(scenario.design)}
   </p>
 }
 
 fn result_of(design: Design) -> Text {
+  if not design.has_tank_to_check() {
+    return "Design check: there's no tank to check, as all are out of service."
+  }
+
   if design.passes() { return "Design check passed: every bund meets the rule." }
   faults = [
     (design.short_count(), "bund falls short", "bunds fall short"),
@@ -31,6 +36,7 @@ fn result_of(design: Design) -> Text {
 
 pub view DesignCheck() {
   live loose = scenario.design.loose.map(tank => tank.name)
+  live left_out = scenario.design.out_of_service.map(tank => tank.name)
 
   <section class="design">
     <h2>"Design check"</h2>
@@ -38,7 +44,13 @@ pub view DesignCheck() {
     if not @loose.is_empty() {
       <p class="alert danger">"In no bund, and so failing the check: {@loose.join(", ")}."</p>
     } else if scenario.design.findings.is_empty() {
-      <p class="muted">"Each bund is checked once it has a tank."</p>
+      <p class="muted">
+        "Each bund is checked once it has a tank"
+        if @left_out.is_empty() { "." } else { " in service." }
+      </p>
+    }
+    if not @left_out.is_empty() {
+      <p class="alert left-out">"Out of service, and so left out: {@left_out.join(", ")}."</p>
     }
     for finding in scenario.design.findings key finding.bund.letters[0] {
       <Bund finding={finding}/>
