@@ -3,7 +3,7 @@ import json
 import test_tabs { BrowserTab, css }
 import ./designing { bunds, one_short, passed, result, working }
 import ./driving {
-  choose_from_menu, drag, drawn, enter, open_at_rest, open_file, open_yard, select,
+  choose_from_menu, drag, drawn, enter, open_at_rest, open_file, open_yard, select, verdict,
 }
 import ./rules/cases {
   big_and_little, drained, eight_tanks, loose, mine_in_a_site, old_vat_and_little, retired,
@@ -175,4 +175,39 @@ test "30 names of 40 letters fit a phone, and are all in a print" {
     and not tab.overflows_horizontally(css("html"))
   tab.set_printing(true)
   expect left_out(tab) == "{names.join(", ")}."
+}
+
+test "a bund doesn't pass while a ticked tank would spill out of it" {
+  tab = open_at_rest()
+  toggle(tab, "Spirit vat 1")
+  enter(tab, "Share of one tank (%)", "100")
+  enter(tab, "Freeboard (m)", "0")
+  expect verdict(tab) == "Spirit vat 1 would lose 6,481 L" and result(tab) == one_short
+  expect left_out(tab) == "Spirit vat 1 (still holds 57,199 L)."
+
+  // Low wines has 1,661 L to spare today, and would hold 1,487 L more if it were full.
+  expect bunds(tab) == [
+    "Bund A, B, C 6,481 L short. "
+      + "Spirit vat 1 is out of service, but 6,481 L of what's in it would get out. "
+      + "The worst tank in service is Low wines, at 174 L spare. "
+      + "Its outer walls need 0.59 m, with the higher ones left as they are. "
+      + "That allows for what's still in Spirit vat 1, with no margin.",
+  ]
+
+  tab.click(css(".bund button"))
+  expect result(tab) == "Design check passed, but it leaves out 1 tank that isn't empty."
+  tab.click("Undo")
+  enter(tab, "Full (%)", "0")
+  expect result(tab) == passed and left_out(tab) == "Spirit vat 1."
+}
+
+test "a pass owns up to full tanks that it leaves out, in no bund or in one that isn't listed" {
+  tab = open_yard(
+    yard_of(mine_in_a_site() + [loose(1_000), Item { ..loose(2_100), name: "Spare" }])
+  )
+  for name in ["Mine", "Spare"] { toggle(tab, name) }
+  expect result(tab) == "Design check passed, but it leaves out 2 tanks that aren't empty."
+  expect left_out(tab) == "Mine (still holds 9,424 L), Spare (still holds 9,424 L)."
+  expect bunds(tab)
+    == ["Bund A 25,760 L spare. Its worst tank is Loose. Its outer walls need 0.16 m."]
 }

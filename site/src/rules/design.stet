@@ -6,17 +6,23 @@ import ./layout { Layout, is_solid_of }
 import ./network { outside }
 import ./rating { Rating, TestLeak, is_rated, is_test_leak, ratings, test_leak }
 import ./remedy { Need, is_need_of, need_of }
-import ./spill { Leak }
+import ./reserves { reserves }
+import ./spill { Leak, overflow }
 import ./survey { leak_of }
 import ./yard { Yard }
 
 // How one tank fares in its bund.
 pub data Outcome { tank: Item, test: TestLeak, rating: Rating }
 
+// What's still in a tank that's out of service, and how much of that would get out of its bund.
+// It's no test leak, but a bund that passes mustn't lose a liter in the verdict.
+pub data Leftover { tank: Item, leak: Leak, escaped: Int }
+
 // `outcomes` has one for each of the bund's own tanks in service, with the worst first.
 pub type Finding {
   pub readonly bund: Enclosure,
   pub readonly outcomes: List<Outcome>,
+  pub readonly leftovers: List<Leftover>,
   pub readonly need: Need,
 }
   claim @outcomes.size > 0
@@ -28,11 +34,17 @@ pub fn Finding.worst(self) -> read Outcome { @outcomes[0] }
 pub fn Finding.spare(self) -> Int {
   claim (result >= 0) == all_fit(self)
 
-  @worst().rating.spare()
+  var least = @worst().rating.spare()
+  for leftover in @leftovers {
+    if leftover.escaped > 0 { least = min(least, -leftover.escaped) }
+  }
+
+  least
 }
 
 spec fn all_fit(finding: Finding) -> Bool {
-  every it in finding.outcomes { it.rating.leak.liters + it.rating.rain <= it.rating.room }
+  (every it in finding.outcomes { it.rating.leak.liters + it.rating.rain <= it.rating.room })
+    and every it in finding.leftovers { it.escaped <= 0 }
 }
 
 // `findings` has the worst bund first, and `loose` has the tanks in service that are in none.
@@ -81,14 +93,12 @@ fn worst_first(take findings: List<Finding>) -> List<Finding> {
   claim is_permutation(result, old findings) and is_worst_first(result)
 
   findings.sort_by(it => it.bund.letters[0])
-  findings.sort_by(it => it.outcomes[0].rating.spare())
+  findings.sort_by(it => it.spare())
   findings
 }
 
 spec fn is_worst_first(findings: [Finding]) -> Bool {
-  every i in 1..findings.size {
-    findings[i - 1].outcomes[0].rating.spare() <= findings[i].outcomes[0].rating.spare()
-  }
+  every i in 1..findings.size { findings[i - 1].spare() <= findings[i].spare() }
 }
 
 spec fn is_listed(findings: [Finding], tank: Item) -> Bool {
@@ -101,7 +111,13 @@ spec fn is_found(figures: Figures, finding: Finding) -> Bool {
 
   is_permutation(finding.outcomes.map(it => it.tank), finding.bund.tanks)
     and (every outcome in finding.outcomes { is_tried(figures, finding.bund, outcome) })
-    and is_need_of(finding.bund, figures, finding.outcomes.map(it => it.rating.leak), finding.need)
+    and is_need_of(
+      finding.bund,
+      figures,
+      finding.outcomes.map(it => it.rating.leak),
+      finding.leftovers.map(it => it.leak),
+      finding.need,
+    )
 }
 
 spec fn is_tried(figures: Figures, bund: Enclosure, outcome: Outcome) -> Bool {
@@ -122,8 +138,20 @@ fn check(take bund: Enclosure, figures: Figures) -> Finding {
   claim result.bund == old bund and is_found(figures, result)
 
   outcomes = try_tanks(bund, figures).sorted_by(it => it.rating.spare())
-  need = need_of(bund, figures, outcomes.map(it => it.rating.leak), outcomes[0].rating.spare() >= 0)
-  Finding { bund, outcomes, need }
+  leftovers = leftovers_in(bund)
+  passes = outcomes[0].rating.spare() >= 0 and leftovers.all(it => it.escaped == 0)
+  tests = outcomes.map(it => it.rating.leak)
+  need = need_of(bund, figures, tests, leftovers.map(it => it.leak), passes)
+  Finding { bund, outcomes, leftovers, need }
+}
+
+fn leftovers_in(bund: Enclosure) -> List<Leftover> {
+  if bund.undrained.is_empty() { return [] }
+  ties = reserves(bund.network)
+  bund.undrained.map(tank => {
+    leak = leak_of(bund.yard, bund.layout, tank)
+    Leftover { tank, leak, escaped: overflow(bund.network, leak, ties) }
+  })
 }
 
 fn try_tanks(bund: Enclosure, figures: Figures) -> List<Outcome> {

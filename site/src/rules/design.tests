@@ -1,6 +1,6 @@
 import ./cases {
   big_and_little, day_and_six_vats, divided_vat, eight_tanks, loose, mine_in_a_site,
-  plinth_next_door,
+  plinth_next_door, retired,
 }
 import ./helpers { bund, tank, yard_of }
 import ./heights { low_wall_under_spill }
@@ -115,4 +115,28 @@ test "a bund that passes gets a height above its walls, if it would fall short o
 test "a height allows for an outer wall that would be raised under the leak" {
   figures = Figures { one_tank: 100, freeboard: 0 }
   expect needs(low_wall_under_spill(30, 457).items, figures: figures) == ["raise 7 to 31"]
+}
+
+// Big is out of service. It has 35,343 L when it's full, and 56.858 m² to spread over.
+fn retired_big(percent_full: Int, wall_height: Int) -> List<Item> {
+  tanks = big_and_little(percent_full: percent_full)[4..].list()
+  bund(0, 0, 1_000, 600, wall_height) + [retired(tanks[0]), tanks[1]]
+}
+
+test "what's left in a tank that's out of service changes nothing, if it's held anyway" {
+  items = retired_big(each(0, 1, 48), 100)
+  expect sums(design_of(items)) == ["Little: 47637 - 0 - 10367 = 37270"]
+  expect needs(items) == ["cut to 30"]
+}
+
+test "a bund is short by what such a tank would lose, and its height holds that with no margin" {
+  (low, enough) = (design_of(retired_big(100, 62)), design_of(retired_big(100, 63)))
+  expect low.findings[0].spare() == -92 and not low.passes() and enough.passes()
+  expect needs(retired_big(100, each(10, 40, 62))) == ["raise 4 to 63"]
+  expect needs(retired_big(100, each(63, 100))) == ["cut to 63"]
+}
+
+test "that loss puts its own bund in order, and counts against no other" {
+  items = bund(-900, 0, 400, 400, 50) + [tank(-900, 0, 200, 300)] + retired_big(100, 40)
+  expect design_of(items).findings.map(it => it.spare()) == [-12_601, -3_968]
 }

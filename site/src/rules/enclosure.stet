@@ -8,7 +8,8 @@ import ./yard { Yard }
 
 // A bund as if it stood alone: `yard` has it and whatever is inside it, but no wall that's around
 // it. `basins` has its own compartments in that `layout`, and `letters` has their numbers in the
-// whole yard's. `tanks` has its own that are in service.
+// whole yard's. `tanks` has its own that are in service, and `undrained` has its others that aren't
+// empty.
 pub type Enclosure {
   pub readonly yard: Yard,
   pub readonly layout: Layout,
@@ -16,6 +17,7 @@ pub type Enclosure {
   pub readonly basins: List<Int>,
   pub readonly letters: List<Int>,
   pub readonly tanks: List<Item>,
+  pub readonly undrained: List<Item>,
 }
   claim Layout(@yard) returns _ and @layout == Layout(@yard)
   claim Terrain(@layout, @yard.all(:wall)) returns _
@@ -58,7 +60,9 @@ fn Enclosure.new(whole: Yard, plan: Layout, tank: Item, edit waiting: List<Item>
   letters = basins.map(basin => same_basin(layout, basin, plan)).sorted()
   tanks = waiting.filter(it => letters.has(plan.basin_of(it)))
   waiting.retain(it => not letters.has(plan.basin_of(it)))
-  Enclosure { yard, layout, network, basins, letters, tanks }
+  undrained = yard.all(:tank)
+    .filter(it => it.is_out_of_service and it.contents() > 0 and letters.has(plan.basin_of(it)))
+  Enclosure { yard, layout, network, basins, letters, tanks, undrained }
 }
 
 // The compartments that share walls with this one, directly or through others.

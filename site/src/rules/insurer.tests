@@ -148,6 +148,12 @@ test "a tank has no more room than in today's leak, so none in a bund that passe
   }
 }
 
+test "no tank loses a liter from a bund that passes, even if it's out of service" (seed: Int) {
+  yard = yard_with_figures(seed)
+  passing = design_of(yard).findings.filter(it => it.spare() >= 0).flat_map(it => it.bund.letters)
+  expect Survey(yard).trials.all(it => it.spill.escaped == 0 or not passing.has(it.leak.basin))
+}
+
 test "the figures change no leak" (seed: Int) {
   yard = yard_with_figures(seed)
   expect Survey(yard) == Survey(Yard.of(yard.items))

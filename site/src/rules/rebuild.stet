@@ -5,8 +5,9 @@ part of remedy
 // how much of them it needs.
 type Work = raise | cut_down
 
-// The leaks have to be held, or else to pass the design check with these figures.
-type Goal = held | passed(Figures)
+// The leaks have to be held, or else to pass the design check with these figures. In that case the
+// leftovers, which are what's in the tanks that are out of service, still have to be held.
+type Goal = held | passed(figures: Figures, leftovers: List<Leak>)
 
 // `yard` is the part of the site that's around a bund, and `outer` has the ids of its outer walls.
 type Bund { yard: Yard, layout: Layout, outer: List<Int> }
@@ -22,14 +23,14 @@ type Search { bund: Bund, work: Work, goal: Goal, turns: List<Int>, built: Map<I
 
 fn Search.new(bund: Bund, work: Work, goal: Goal) -> Search {
   claim result.bund == bund and result.work == work and result.goal == goal
-  claim if goal is :passed(figures) {
+  claim if goal is :passed(figures, _) {
     every height: Int {
       if is_turn(bund, figures.freeboard, height) { result.turns.has(height) }
     }
   }
 
   var turns = bund.turns() + List.filled_by(bund.submerged_depth(work), cm => cm + 1)
-  if goal is :passed(figures) { turns += bund.turns_with(figures.freeboard) }
+  if goal is :passed(figures, _) { turns += bund.turns_with(figures.freeboard) }
 
   Search { bund, work, goal, turns }
 }
@@ -195,7 +196,8 @@ fn Search.try_height(edit self, leaks: [Leak], height: Int) -> Bool {
   built = @built[height]
   match @goal {
     :held => leaks.all(leak => built.overflow(leak) == 0)
-    :passed(figures) => ratings(built.network, figures, leaks).all(it => it.spare() >= 0)
+    :passed(figures, leftovers) => leftovers.all(leak => built.overflow(leak) == 0)
+      and ratings(built.network, figures, leaks).all(it => it.spare() >= 0)
   }
 }
 
@@ -223,11 +225,16 @@ spec fn loss(bund: Bund, work: Work, tank: Item, height: Int) -> Int? {
 
 spec fn meets(bund: Bund, work: Work, goal: Goal, leaks: [Leak], height: Int) -> Bool? {
   built = try as_built(bund, work, height)
-  if goal is :passed(figures) {
+  if goal is :passed(figures, leftovers) {
+    if not try are_held(built, leftovers) { return false }
     rated = try as_rated(built, figures, leaks)
     return every it in rated { it.leak.liters + it.rain <= it.room }
   }
 
+  are_held(built, leaks)
+}
+
+spec fn are_held(built: Built, leaks: [Leak]) -> Bool? {
   if every leak in leaks { escape(built, leak) == 0 } { return true }
   if any leak in leaks { escape(built, leak) is some(liters) and liters > 0 } { return false }
   none

@@ -5,23 +5,31 @@ part of remedy
 // short, then it needs a height that's above that, like one that's short already.
 pub type Need = cut_to(Remedy) | raise_to(Remedy) | out_of_reach
 
-// `leaks` has the test leaks of the bund's own tanks.
-pub fn need_of(enclosure: Enclosure, figures: Figures, leaks: [Leak], passes: Bool) -> Need {
-  claim is_need_of(enclosure, figures, leaks, result)
+// `leaks` has the test leaks of the bund's own tanks in service, and `leftovers` has today's leaks
+// of its others.
+pub fn need_of(
+  enclosure: Enclosure,
+  figures: Figures,
+  leaks: [Leak],
+  leftovers: List<Leak>,
+  passes: Bool,
+) -> Need {
+  claim is_need_of(enclosure, figures, leaks, leftovers, result)
   claim passes or result is not :cut_to(_)
 
   bund = Bund.alone(enclosure)
+  goal = Goal.passed(figures, leftovers)
   heights = bund.outer_walls().map(wall => wall.height).sorted()
   var cut: Int? = none
   if passes {
-    var cutting = Search(bund, :cut_down, :passed(figures))
+    var cutting = Search(bund, :cut_down, goal)
     cut = cutting.least_height(leaks, 1, heights[heights.size - 1])
       else panic("a bund that passed falls short")
   }
 
   // Raising the walls to less than the lowest of them changes nothing.
   bottom = max(heights[0], cut else 1)
-  var raising = Search(bund, :raise, :passed(figures))
+  var raising = Search(bund, :raise, goal)
   raised = raising.least_height(leaks, bottom, max_height) else return :out_of_reach
   if raised > bottom {
     return :raise_to(Remedy { height: raised, walls: bund.outer })
@@ -41,30 +49,29 @@ fn bund_alone(enclosure: Enclosure) -> Bund? { Bund.alone(enclosure) }
 
 // The leaks pass at the height, and not a centimeter under it. They also pass at each turn above
 // it, up to the walls as they stand if they're cut down, and from there on if they're raised.
-pub spec fn is_need_of(enclosure: Enclosure, figures: Figures, leaks: [Leak], need: Need) -> Bool {
+pub spec fn is_need_of(
+  enclosure: Enclosure,
+  figures: Figures,
+  leaks: [Leak],
+  leftovers: List<Leak>,
+  need: Need,
+) -> Bool {
   bund = bund_alone(enclosure) else return false
-  goal = Goal.passed(figures)
+  goal = Goal.passed(figures, leftovers)
   match need {
     :out_of_reach => meets(bund, :raise, goal, leaks, max_height) == false
     :raise_to(fix) => fix.walls == bund.outer
       and 1 < fix.height <= max_height
       and meets(bund, :raise, goal, leaks, fix.height) == true
       and meets(bund, :raise, goal, leaks, fix.height - 1) == false
-      and passes_at_turns(bund, :raise, figures, leaks, fix.height, max_height)
+      and passes_at_turns(bund, :raise, goal, leaks, fix.height, max_height)
     :cut_to(fix) => fix.walls == bund.outer
       and fix.height >= 1
       and meets(bund, :cut_down, goal, leaks, fix.height) == true
       and (fix.height == 1 or meets(bund, :cut_down, goal, leaks, fix.height - 1) == false)
       and every wall in bund.outer_walls() {
-        passes_at_turns(bund, :cut_down, figures, leaks, fix.height, wall.height)
-          and passes_at_turns(
-            bund,
-            :raise,
-            figures,
-            leaks,
-            max(fix.height, wall.height),
-            max_height,
-          )
+        passes_at_turns(bund, :cut_down, goal, leaks, fix.height, wall.height)
+          and passes_at_turns(bund, :raise, goal, leaks, max(fix.height, wall.height), max_height)
       }
   }
 }
@@ -74,14 +81,15 @@ pub spec fn is_need_of(enclosure: Enclosure, figures: Figures, leaks: [Leak], ne
 spec fn passes_at_turns(
   bund: Bund,
   work: Work,
-  figures: Figures,
+  goal: Goal,
   leaks: [Leak],
   low: Int,
   high: Int,
 ) -> Bool {
+  :passed(figures, _) = goal else return false
   every height: Int {
     if low <= height <= high and is_turn(bund, figures.freeboard, height) {
-      meets(bund, work, :passed(figures), leaks, height) == true
+      meets(bund, work, goal, leaks, height) == true
     }
   }
 }

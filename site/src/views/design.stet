@@ -1,6 +1,7 @@
 // Every bund, checked against the design rule.
 import icons { Icon }
 import ../rules/design { Design, Finding, Outcome }
+import ../rules/item { Item }
 import ../rules/remedy { Remedy }
 import ../state/document
 import ../state/editor
@@ -15,7 +16,17 @@ pub view DesignResult() {
   live is_idle = not scenario.design.has_tank_to_check()
 
   <p class="design-result" class.fails={not @passes} class.idle={@is_idle} role="status">
-    <Icon name={if @is_idle { icons.info } else if @passes { icons.shield_check } else { icons.triangle_alert }}/>
+    <Icon
+      name={
+        if @is_idle {
+          icons.info
+        } else if @passes {
+          icons.shield_check
+        } else {
+          icons.triangle_alert
+        }
+      }
+    />
     {result_of(scenario.design)}
   </p>
 }
@@ -25,7 +36,13 @@ fn result_of(design: Design) -> Text {
     return "Design check: there's no tank to check, as all are out of service."
   }
 
-  if design.passes() { return "Design check passed: every bund meets the rule." }
+  if design.passes() {
+    undrained = design.out_of_service.count(tank => tank.contents() > 0)
+    if undrained == 0 { return "Design check passed: every bund meets the rule." }
+    tanks = undrained.with_noun("tank that isn't", "tanks that aren't")
+    return "Design check passed, but it leaves out {tanks} empty."
+  }
+
   faults = [
     (design.short_count(), "bund falls short", "bunds fall short"),
     (design.loose.size, "tank is in no bund", "tanks are in no bund"),
@@ -36,7 +53,7 @@ fn result_of(design: Design) -> Text {
 
 pub view DesignCheck() {
   live loose = scenario.design.loose.map(tank => tank.name)
-  live left_out = scenario.design.out_of_service.map(tank => tank.name)
+  live left_out = scenario.design.out_of_service.map(name_and_contents)
 
   <section class="design">
     <h2>"Design check"</h2>
@@ -58,6 +75,11 @@ pub view DesignCheck() {
   </section>
 }
 
+fn name_and_contents(tank: Item) -> Text {
+  if tank.contents() == 0 { return tank.name }
+  "{tank.name} (still holds {liters(tank.contents())})"
+}
+
 fn name_of(finding: Finding) -> Text { "Bund {finding.bund.letters.map(letter).join(", ")}" }
 
 fn margin(spare: Int) -> Text {
@@ -72,7 +94,7 @@ view Bund(finding: Finding) {
     tabindex="-1"
   >
     <h3><span>{name_of(finding)}</span> " " <b>{margin(finding.spare())}</b></h3>
-    <p>"Its worst tank is {finding.worst().tank.name}. " <Height finding={finding}/></p>
+    <p><Worst finding={finding}/><Height finding={finding}/></p>
     if finding.spare() < 0 and finding.need is :raise_to(remedy) {
       <RaiseButton remedy={remedy}/>
     }
@@ -81,6 +103,18 @@ view Bund(finding: Finding) {
     <details><summary>"Working"</summary><Working outcome={finding.worst()}/></details>
     <div class="on-paper"><Working outcome={finding.worst()}/></div>
   </article>
+}
+
+view Worst(finding: Finding) {
+  Outcome { tank, rating, .. } = finding.worst()
+  escapes = finding.leftovers.filter(it => it.escaped > 0)
+
+  if escapes.max_by(it => it.escaped) is some(worst) {
+    "{worst.tank.name} is out of service, but {liters(worst.escaped)} of what's in it would get out. "
+    "The worst tank in service is {tank.name}, at {margin(rating.spare())}. "
+  } else {
+    "Its worst tank is {tank.name}. "
+  }
 }
 
 view Height(finding: Finding) {
@@ -100,6 +134,10 @@ view Height(finding: Finding) {
       if has_higher_walls(fix) { ", with the higher ones left as they are." } else { "." }
     }
     :out_of_reach => "Outer walls of 30 m wouldn't do."
+  }
+
+  if not finding.leftovers.is_empty() {
+    " That allows for what's still in {finding.leftovers.map(it => it.tank.name).join(", ")}, with no margin."
   }
 }
 
