@@ -3,7 +3,7 @@ import json
 import test_tabs { BrowserTab, css }
 import ./designing { bunds, one_short, passed, result, working }
 import ./driving {
-  choose_from_menu, drag, drawn, enter, open_at_rest, open_file, open_yard, select, verdict,
+  choose_from_menu, drag, drawn, enter, open_at_rest, open_file, open_yard, piece, select, verdict,
 }
 import ./rules/cases {
   big_and_little, drained, eight_tanks, loose, mine_in_a_site, old_vat_and_little, retired,
@@ -210,4 +210,17 @@ test "a pass owns up to full tanks that it leaves out, in no bund or in one that
   expect left_out(tab) == "Mine (still holds 9,424 L), Spare (still holds 9,424 L)."
   expect bunds(tab)
     == ["Bund A 25,760 L spare. Its worst tank is Loose. Its outer walls need 0.16 m."]
+}
+
+test "the plan crosses out just the ticked tanks, failed or not, and in a print" {
+  tab = open_at_rest()
+  toggle(tab, "Feints")
+  select(tab, each("Feints", "Low wines"))
+  for is_printing in [false, true] {
+    tab.set_printing(is_printing)
+    expect tab.count(css(".cross")) == 1 and tab.is_visible(css("[aria-label='Feints'] .cross"))
+  }
+
+  expect tab.attribute(piece("Feints"), "aria-description") == "Out of service"
+  expect tab.attribute(piece("Low wines"), "aria-description") is none
 }

@@ -9,7 +9,7 @@
   cursor: grab;
 
   text { text-anchor: middle; dominant-baseline: central; font-size: 11px }
-  .body, .lid, .ground { vector-effect: non-scaling-stroke }
+  .body, .lid, .cross, .ground { vector-effect: non-scaling-stroke }
 }
 
 .ground { stroke: var(--muted-foreground); stroke-dasharray: 8 6 }
@@ -24,6 +24,16 @@
 .piece[data-kind="tank"] text { fill: #33190a }
 .piece[data-kind="tank"] .name { font-weight: 700 }
 .lid { fill: none; stroke: var(--copper-edge); opacity: 0.35 }
+
+/* A caption is edged in the tank's own color, so that it can be read over the cross. */
+.piece.retired {
+  --shell: #cfccc6;
+
+  .body { fill: var(--shell); stroke: #55514b }
+  .cross { stroke: #55514b; stroke-width: 2.5 }
+  text { stroke: var(--shell); stroke-width: 10; stroke-linejoin: round; paint-order: stroke }
+  &.failed { --shell: #4a2412; .cross { stroke: #fff } }
+}
 
 .wall-height {
   rect { fill: var(--wall) }

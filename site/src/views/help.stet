@@ -30,6 +30,11 @@ pub view Help(on.close) {
       "gets to, when each way out is lower by the freeboard. A bund that stands clear inside another "
       "is checked by itself."
     </p>
+    <p>
+      "A tank that you tick as out of service is crossed out on the plan. It has no test leak and adds "
+      "nothing to the share of all tanks, but it still takes up room. If it isn't empty, a bund that's "
+      "checked has to hold what's in it."
+    </p>
     <h3>"Keys"</h3>
     <shortcuts.Sheet commands={commands.commands}/>
     <footer><button class="primary" on.click={on.close()}>"Close"</button></footer>

@@ -34,14 +34,18 @@ pub view Shadow(item: Item) {
 }
 
 pub view Piece(item: Item) {
+  is_retired = item.kind == :tank and item.is_out_of_service
+
   <g
     class="piece"
     data-kind={item.kind.name}
     class.failed={scenario.trial?.tank.id == item.id}
+    class.retired={is_retired}
     class.selected={editor.selected?.id == item.id}
     role="button"
     tabindex="0"
     aria-label={item.name}
+    aria-description={if is_retired { "Out of service" } else { none }}
     on.pointerdown={pointer.grab(event, item.id, :whole)}
     on.keydown.enter={editor.choose(item)}
     on.keydown.space.prevent={editor.choose(item)}
@@ -60,6 +64,13 @@ view TankTop(tank: Item) {
   (x, y) = center(tank.rect)
 
   <circle class="lid" cx={x} cy={y} r={F64(tank.rect.width) * 0.41}/>
+  if tank.is_out_of_service {
+    <path
+      class="cross"
+      d="M -1 0 H 1 M 0 -1 V 1"
+      transform="translate({x} {y}) rotate(45) scale({F64(tank.rect.width) / 2.0})"
+    />
+  }
   if scenario.trial?.tank.id == tank.id and scenario.spill is some(spill) {
     radius = F64(tank.rect.width) * 0.455
     <circle
