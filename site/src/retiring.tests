@@ -191,7 +191,7 @@ test "a bund doesn't pass while a ticked tank would spill out of it" {
       + "Spirit vat 1 is out of service, but 6,481 L of what's in it would get out. "
       + "The worst tank in service is Low wines, at 174 L spare. "
       + "Its outer walls need 0.59 m, with the higher ones left as they are. "
-      + "That allows for what's still in Spirit vat 1, with no margin.",
+      + "That allows for what's still in Spirit vat 1, which gets no rain or freeboard.",
   ]
 
   tab.click(css(".bund button"))

@@ -137,7 +137,7 @@ view Height(finding: Finding) {
   }
 
   if not finding.leftovers.is_empty() {
-    " That allows for what's still in {finding.leftovers.map(it => it.tank.name).join(", ")}, with no margin."
+    " That allows for what's still in {finding.leftovers.map(it => it.tank.name).join(", ")}, which gets no rain or freeboard."
   }
 }
 
