@@ -7,8 +7,8 @@ import ./network { outside }
 import ./rating { Rating, TestLeak, is_rated, is_test_leak, ratings, test_leak }
 import ./remedy { Need, is_need_of, need_of }
 import ./reserves { reserves }
-import ./spill { Leak, overflow }
-import ./survey { leak_of }
+import ./spill { Leak, capacity, overflow }
+import ./survey { is_leak_of, leak_of }
 import ./yard { Yard }
 
 // How one tank fares in its bund.
@@ -65,28 +65,54 @@ pub fn Design.new(yard: Yard, layout: Layout) -> Design {
   claim result.out_of_service == yard.all(:tank).filter(it => it.is_out_of_service)
   claim result.loose
     == yard.all(:tank).filter(it => not it.is_out_of_service and layout.is_home(outside, it))
+
+  // Every tank is tried, loose or out of service, and just one of these.
   claim every tank in yard.all(:tank) {
-    tank.is_out_of_service or layout.is_home(outside, tank) or is_listed(result.findings, tank)
+    is_listed(result.findings, tank) != (tank.is_out_of_service or layout.is_home(outside, tank))
   }
 
   claim every finding in result.findings { is_found(yard.figures, finding) }
   claim is_worst_first(result.findings)
 
+  Design {
+    findings: check_all(enclosures(yard, layout), yard.figures),
+    loose: loose_tanks(yard, layout),
+    out_of_service: yard.all(:tank).filter(it => it.is_out_of_service),
+  }
+}
+
+fn loose_tanks(yard: Yard, layout: Layout) -> List<Item> {
+  claim result
+    == yard.all(:tank).filter(it => not it.is_out_of_service and layout.is_home(outside, it))
+
+  yard.all(:tank).filter(it => not it.is_out_of_service and layout.basin_of(it) == outside)
+}
+
+fn check_all(bunds: [Enclosure], figures: Figures) -> List<Finding> {
+  claim every tank in bunds.flat_map(it => it.tanks) { is_listed(result, tank) }
+  claim every finding in result {
+    every tank in finding.bund.tanks { bunds.flat_map(it => it.tanks).has(tank) }
+  }
+
+  claim every finding in result { is_found(figures, finding) }
+  claim is_worst_first(result)
+
   var findings = List<Finding>()
-  bunds = enclosures(yard, layout)
   for at, bund in bunds {
     invariant findings.size == at
     invariant every i, finding in findings {
-      finding.bund == bunds[i] and is_found(yard.figures, finding)
+      finding.bund == bunds[i] and is_found(figures, finding)
     }
 
-    findings.push(check(bund, yard.figures))
+    findings.push(check(bund, figures))
   }
 
   prove every tank in bunds.flat_map(it => it.tanks) { is_listed(findings, tank) }
-  loose = yard.all(:tank).filter(it => not it.is_out_of_service and layout.basin_of(it) == outside)
-  out_of_service = yard.all(:tank).filter(it => it.is_out_of_service)
-  Design { findings: worst_first(findings), loose, out_of_service }
+  prove every finding in findings {
+    every tank in finding.bund.tanks { bunds.flat_map(it => it.tanks).has(tank) }
+  }
+
+  worst_first(findings)
 }
 
 fn worst_first(take findings: List<Finding>) -> List<Finding> {
@@ -111,6 +137,7 @@ spec fn is_found(figures: Figures, finding: Finding) -> Bool {
 
   is_permutation(finding.outcomes.map(it => it.tank), finding.bund.tanks)
     and (every outcome in finding.outcomes { is_tried(figures, finding.bund, outcome) })
+    and are_leftovers_of(finding.bund, finding.leftovers)
     and is_need_of(
       finding.bund,
       figures,
@@ -118,6 +145,17 @@ spec fn is_found(figures: Figures, finding: Finding) -> Bool {
       finding.leftovers.map(it => it.leak),
       finding.need,
     )
+}
+
+// Each is all that's in an undrained tank, and whatever the bund has no room for escapes.
+spec fn are_leftovers_of(bund: Enclosure, leftovers: [Leftover]) -> Bool {
+  leftovers.map(it => it.tank) == bund.undrained and every it in leftovers {
+    is_leak_of(bund.yard, bund.layout, it.tank, it.leak)
+      and it.leak.basin < bund.network.basins.size
+      and if reserves(bund.network) returns ties {
+        it.escaped == max(0, it.leak.liters - capacity(bund.network, it.leak, ties))
+      }
+  }
 }
 
 spec fn is_tried(figures: Figures, bund: Enclosure, outcome: Outcome) -> Bool {
@@ -146,6 +184,8 @@ fn check(take bund: Enclosure, figures: Figures) -> Finding {
 }
 
 fn leftovers_in(bund: Enclosure) -> List<Leftover> {
+  claim are_leftovers_of(bund, result)
+
   if bund.undrained.is_empty() { return [] }
   ties = reserves(bund.network)
   bund.undrained.map(tank => {

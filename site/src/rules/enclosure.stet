@@ -22,6 +22,7 @@ pub type Enclosure {
   claim Layout(@yard) returns _ and @layout == Layout(@yard)
   claim Terrain(@layout, @yard.all(:wall)) returns _
   claim @network == Terrain(@layout, @yard.all(:wall)).network
+  claim every tank in @undrained { @yard.items.has(tank) }
 
 // Every bund that has a tank of its own in service.
 pub fn enclosures(yard: Yard, layout: Layout) -> List<Enclosure> {
