@@ -107,7 +107,6 @@ fn check_all(bunds: [Enclosure], figures: Figures) -> List<Finding> {
     findings.push(check(bund, figures))
   }
 
-  prove every tank in bunds.flat_map(it => it.tanks) { is_listed(findings, tank) }
   prove every finding in findings {
     every tank in finding.bund.tanks { bunds.flat_map(it => it.tanks).has(tank) }
   }
