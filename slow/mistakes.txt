@@ -289,3 +289,33 @@ a print leaves out the bunds' working
 views/design.stet
 - <div class="on-paper"><Working
 + <div class="on-paper" hidden><Working
+
+a tank that's out of service still adds to the share of all tanks
+rules/design.stet
+- test = test_leak(tank, bund.tanks, figures)
++ test = test_leak(tank, bund.tanks + bund.undrained, figures)
+
+a ticked tank's liquid counts against a bund that's around its own
+rules/enclosure.stet
+- it.contents() > 0 and letters.has(plan.basin_of(it))
++ it.contents() > 0
+
+a ticked tank's liquid only counts if it's brim-full
+rules/enclosure.stet
+- it.contents() > 0 and
++ it.percent_full == 100 and
+
+a bund's height overlooks what's in a ticked tank
+rules/rebuild.stet
+- leftovers.all(leak => built.overflow(leak) == 0)
++ leftovers.all(leak => built.overflow(leak) < 1_000)
+
+the design check passes with no tank to check
+rules/design.stet
+- @findings.is_empty() and @loose.is_empty()
++ @findings.is_empty() and @loose.is_empty() and @out_of_service.is_empty()
+
+a duplicate loses its tick
+rules/adding.stet
+- Item { ..item, id, name:
++ Item { ..item, id, is_out_of_service: false, name:

@@ -154,6 +154,16 @@ test "no tank loses a liter from a bund that passes, even if it's out of service
   expect Survey(yard).trials.all(it => it.spill.escaped == 0 or not passing.has(it.leak.basin))
 }
 
+test "a tick never leaves a bund with less to spare" (seed: Int) {
+  yard = yard_with_figures(seed)
+  unticked =
+    design_of(yard.with_items(yard.items.map(it => Item { ..it, is_out_of_service: false })))
+  for finding in design_of(yard).findings {
+    before = unticked.findings.first_where(it => it.bund.letters == finding.bund.letters)
+    expect before is some(it) and it.spare() <= finding.spare()
+  }
+}
+
 test "the figures change no leak" (seed: Int) {
   yard = yard_with_figures(seed)
   expect Survey(yard) == Survey(Yard.of(yard.items))
