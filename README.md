@@ -13,7 +13,8 @@ written in Stet, whose pages are experimental, and it has been tried only in Chr
 - **Read the verdict.** It names the worst tank and the wall height that would contain it, and one
   button raises the walls to that. If all are held, it says how low those walls could be.
 - **Read the design check.** It tries every bund against an insurer's rule, such as 110% of a tank or 25%
-  of them all, with rain and freeboard, and gives the height to build its walls to.
+  of them all, with rain and freeboard, and gives the height to build its walls to. Tick a tank as out of
+  service to leave it out.
 
 The yard is kept in the browser, with Undo. It can also be printed, or saved as a file.
 
@@ -147,14 +148,18 @@ found, and likewise which of two equally low walls is the worse way. Finding tho
 - **Both also work at each greater height that equals a wall's, or is a centimeter over it.** The reruns
   are on the part of the yard around the bund. The heights in between, that they're the right walls and
   the right part of the yard, and that no tank farther off is affected are only tested.
-- **The design check tries every tank.** Each is either named as in no bund, or tried in one. Its test
-  leak follows rule 15 for the tanks that were found in that bund, and is never less than what's in it
-  today. A bund's worst tank has the least to spare, and the worst bund is first (`enclosure.stet`,
-  `rating.stet`, `design.stet`). Which tanks share a bund is only tested.
-- **The check passes just if no tank is loose, and each test leak fits in its room with the rain.** The
-  room is what fits, around all that stands there, below depths that never come within the freeboard of
-  a way out, and the rain is what falls on those compartments (`rating.stet`, `design.stet`). That these
-  are the compartments that the leak reaches, and the greatest depths, is only tested.
+- **The design check tries every tank in service.** Each tank is out of service, in no bund or tried in
+  one, and just one of these, and it's the first just if it's ticked. A test leak follows rule 15 for the
+  tanks that were found in that bund, and is never less than what's in the tank today. A bund's worst
+  tank in service has the least to spare, and the worst bund is first (`enclosure.stet`, `rating.stet`,
+  `design.stet`). Which tanks share a bund, that none is in two, and how a ticked tank's loss ranks its
+  bund are only tested.
+- **The check passes just if no tank in service is loose, each test leak fits in its room with the rain,
+  and each listed bund holds what's in the ticked tanks that were found in it.** The room is what fits,
+  around all that stands there, below depths that never come within the freeboard of a way out, and the
+  rain is what falls on those compartments (`rating.stet`, `design.stet`). That these are the compartments
+  that the leak reaches, and the greatest depths, is only tested. So are finding a bund's ticked tanks,
+  and that the page shows no pass when there's no tank to check.
 - **A bund passes at its height, and not at a centimeter less.** It also passes at each greater height
   that equals a wall's or is a centimeter over it, give or take the freeboard. It has no height only if
   30 m fails (`sizing.stet`). The other greater heights, and that they're the right walls, are only
@@ -193,8 +198,11 @@ by square.
 - **The design check's bunds, rooms and rain.** Each tank's liters to spare have to equal those of a model
   that finds the bunds square by square, and tries every choice at every tie. It takes the lowest wall
   between each two compartments from the page (`insurer.tests`, `rating.tests`, `tie.tests`).
-- **That no tank in a bund that passes loses a liter in the verdict,** that the figures change no leak,
-  and that a bund passes at heights above its own when the whole yard is checked again (`insurer.tests`).
+- **That no tank in a bund that passes loses a liter in the verdict,** ticked or not, that the figures
+  change no leak, that a tick never makes a bund worse, and that a bund passes at heights above its own
+  when the whole yard is checked again (`insurer.tests`).
+- **That a tick is kept** by edits, duplicates and saves, changes nothing in the verdict's answer, and is
+  shown on the plan and in a print (`retiring.tests`).
 - **That the tanks in a bund share the work of finding their heights,** by counting the calls on drawn
   yards (`remedy.stet`). `slow/time-edits` measures the result.
 - **That own work is never replaced unasked,** for each way of opening a yard and each answer
