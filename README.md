@@ -152,8 +152,7 @@ found, and likewise which of two equally low walls is the worse way. Finding tho
   one, and just one of these, and it's the first just if it's ticked. A test leak follows rule 15 for the
   tanks that were found in that bund, and is never less than what's in the tank today. A bund's worst
   tank in service has the least to spare, and the worst bund is first (`enclosure.stet`, `rating.stet`,
-  `design.stet`). Which tanks share a bund, that none is in two, and how a ticked tank's loss ranks its
-  bund are only tested.
+  `design.stet`). Which tanks share a bund, and that none is in two, is only tested.
 - **The check passes just if no tank in service is loose, each test leak fits in its room with the rain,
   and each listed bund holds what's in the ticked tanks that were found in it.** The room is what fits,
   around all that stands there, below depths that never come within the freeboard of a way out, and the

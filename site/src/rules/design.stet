@@ -34,6 +34,12 @@ pub fn Finding.worst(self) -> read Outcome { @outcomes[0] }
 pub fn Finding.spare(self) -> Int {
   claim (result >= 0) == all_fit(self)
 
+  // It's the worst tank's, unless one that's out of service would lose more than that is short by.
+  claim result <= @outcomes[0].rating.spare()
+  claim every it in @leftovers { it.escaped <= 0 or result <= -it.escaped }
+  claim result == @outcomes[0].rating.spare()
+    or any it in @leftovers { it.escaped > 0 and result == -it.escaped }
+
   var least = @worst().rating.spare()
   for leftover in @leftovers {
     if leftover.escaped > 0 { least = min(least, -leftover.escaped) }
