@@ -115,54 +115,69 @@ the check can pass, and says that it left out a tank that isn't empty. Should it
 
 ## What's proved
 
-These hold for every calculation that finishes. That none of them panics is only tested. They take
-each compartment's floor, the tops of its walls and the lowest wall to each neighbor as they were
-found, and likewise which of two equally low walls is the worse way. Finding those is only tested.
+These hold for every calculation that finishes. They all rest on three things that are only tested:
+
+- that no calculation panics
+- that the yard's shape is read rightly: each compartment's floor, the tops of its walls, the lowest wall
+  to each neighbor, and which of two equally low walls is the worse way
+- that the right part of the yard is taken. The heights and the design check are worked out on a copy of
+  just one bund and its surroundings. No proof says that this copy has every wall, tank, plinth and pump
+  that it should, or that the right walls are counted as outer.
+
+### A leak
 
 - **Every liter is counted.** For every tank, and at every moment of the playback, the liters in the
   compartments, in the tank and escaped add up to what the tank held, and none is negative. Liquid lies
   only in compartments on its route, which enters each of them once (`spill.stet`, `survey.stet`).
-- **Tanks, plinths and pumps never count as storage.** Each is listed once, in the one compartment
-  whose floor its center is on, with its own area and height, on top of any plinth that carries it. A
-  tank's area is never less than its circle's. No compartment is given more than the space below its
-  level, less the submerged part of all these. The lines of its working add up to that room
-  (`item.stet`, `layout.stet`, `terrain.stet`, `basin.stet`, `spill.stet`).
+- **Tanks, plinths and pumps never count as storage in a leak.** Each is counted once, at its full size,
+  in the compartment where its center is, and on top of any plinth that carries it. No compartment is
+  given more than the space below its level, less what these take up. The lines of its working add up to
+  that room (`item.stet`, `layout.stet`, `terrain.stet`, `basin.stet`, `spill.stet`).
 - **Liquid rests where the walls allow.** It never stands above a wall unless it's just as high on the
   other side, and only crosses one that it has risen to. Nothing escapes from a bund unless the
   spill has filled each compartment on its route, and crossed a wall to the outside (`spill.stet`).
-- **A finished leak's depths are true.** It wouldn't fit if the last liquid to settle were a micrometer
-  lower, and each compartment is full to its level but for that micrometer. Around a failed tank of
-  over 1,000 m², one may be short by a further liter for each 1,000 m² (`spill.stet`).
+- **A finished leak's depths are right to a micrometer.** The liquid stands no higher than it has to, and
+  each compartment holds what its depth says. If the failed tank covers over 1,000 m², a compartment may
+  be short by a liter for each 1,000 m² (`spill.stet`).
 - **The worst case comes from trying every tank.** Each is tried exactly once, with its own contents,
   size and compartment, and none loses more than the one that's reported as the worst. If another loses
   as much and isn't empty, it has no less to spare (`survey.stet`).
 - **The liters to spare are exact.** A leak that's larger by that many would still be held, and one
   liter more wouldn't, for any leak of up to a trillion liters (`survey.stet`).
-- **The height for a tank that escapes contains it.** With the walls that it's for raised to it, a rerun
-  of the leak loses nothing, while a centimeter less would lose some. A tank that gets out of a bund has
-  no height only if 30 m wouldn't do. The button raises those walls that are lower, and changes nothing
-  else (`remedy.stet`).
-- **The all-held height holds every tank around that bund.** With the walls cut down to it, none of them
-  loses a liter. Unless it's 0.01 m, a tank is named, which at a centimeter less would lose some, and no
-  less than any other (`remedy.stet`).
-- **Both also work at each greater height that equals a wall's, or is a centimeter over it.** The reruns
-  are on the part of the yard around the bund. The heights in between, that they're the right walls and
-  the right part of the yard, and that no tank farther off is affected are only tested.
-- **The design check tries every tank in service.** Each tank is out of service, in no bund or tried in
-  one, and just one of these, and it's the first just if it's ticked. A test leak follows rule 15 for the
-  tanks that were found in that bund, and is never less than what's in the tank today. A bund's worst
-  tank in service has the least to spare, and the worst bund is first (`enclosure.stet`, `rating.stet`,
-  `design.stet`). Which tanks share a bund, and that none is in two, is only tested.
-- **The check passes just if no tank in service is loose, each test leak fits in its room with the rain,
-  and each listed bund holds what's in the ticked tanks that were found in it.** The room is what fits,
-  around all that stands there, below depths that never come within the freeboard of a way out, and the
-  rain is what falls on those compartments (`rating.stet`, `design.stet`). That these are the compartments
-  that the leak reaches, and the greatest depths, is only tested. So are finding a bund's ticked tanks,
-  and that the page shows no pass when there's no tank to check.
-- **A bund passes at its height, and not at a centimeter less.** It also passes at each greater height
-  that equals a wall's or is a centimeter over it, give or take the freeboard. It has no height only if
-  30 m fails (`sizing.stet`). The other greater heights, and that they're the right walls, are only
-  tested.
+
+### The design check
+
+- **It tries every tank in service.** Each tank is named as out of service, named as in no bund or tried,
+  and just one of these. Only ticked tanks are named as out of service. A test leak follows rule 15, and
+  is never less than what's in the tank today. A bund's worst tank in service has the least to spare, and
+  the worst bund is first (`enclosure.stet`, `rating.stet`, `design.stet`). Which tanks share a bund,
+  ticked or not, and that none is in two, is only tested.
+- **It passes just if three things hold:** every tank in service is in a bund, each test leak fits in its
+  room with the rain, and each listed bund holds what's in its ticked tanks. No room is counted within the
+  freeboard of a way out, and each compartment that gives room is charged its rain (`rating.stet`,
+  `design.stet`). That the leak really reaches those compartments, and could get no deeper in them, is only
+  tested. So is that the page shows no pass when there's no tank to check.
+
+### The heights
+
+Each height is proved for raising the outer walls that are lower, or for cutting down those that are
+higher, while the rest stay as they are. **Building them all to that one height isn't covered, and can
+let a tank out** (see REVIEWS.md).
+
+- **The height for a tank that escapes contains it.** With the lower walls raised to it, that tank loses
+  nothing, and at a centimeter less it would lose some. A tank that gets out of a bund has no height only
+  if 30 m wouldn't do. The button raises those walls, and changes nothing else (`remedy.stet`).
+- **When all are held, the verdict's height holds every tank around that bund.** With the higher walls cut
+  down to it, none of them loses a liter. Unless it's 0.01 m, the verdict names the tank that would lose
+  the most at a centimeter less (`remedy.stet`). That no tank farther off is affected is only tested.
+- **A bund passes the design check at its height, and not at a centimeter less.** It has no height only if
+  30 m fails (`sizing.stet`).
+- **A margin on top is proved only at some heights:** those that equal a wall's, or are a centimeter
+  over it, since that's where a spill can change its way. For the design check, so are those heights
+  plus or minus the freeboard. The rest are only tested.
+
+### The layout
+
 - **Nothing overlaps.** A yard is accepted just if it passes the checks on sizes and clashes, at each
   edit and each load. If two of its things then share a point of a half-centimeter grid, both are walls,
   or one is a tank or a pump that's wholly on a plinth (`yard.stet`, `item.stet`, `overlaps.stet`).
