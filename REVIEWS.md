@@ -70,3 +70,65 @@ Both times, the line says "passed, but it leaves out 1 tank that isn't empty", a
 - A site wall of 0.20 m has a floor of 20 × 10, and a tank of 2 × 3. Clear inside it is a bund of 4 × 4 with
   0.30 m walls, around a full, ticked tank of 3 × 9. The site's bund is listed with 7,696 L to spare, though
   23,319 L would go over that same wall.
+
+## 2027-01-09, a second review, at f4b906a
+
+I looked where the first didn't, in the built page in Chromium: a touch screen (emulated, 390 pixels wide),
+two tabs, plinths that meet walls, and prints in dark mode and during a leak. The code hasn't changed, so
+the four bugs above still stand. These gave no trouble:
+
+- Two tabs: edits in turn, a half-typed field, an edit behind the replace question, a frozen tab, and Back
+  to a page that had gone stale. Also opening one file twice, and "Save and replace".
+- The limits: a bund of 400 m with 30 m walls, and a tank of 5 cm. Yards of 600 casks, of 40 bunds in a site
+  wall, and of 36 bays with uneven walls each opened in under a second.
+- 2,500 random clicks, drags, keys and entries. None raised an error, and the verdict and the design check
+  read the same after each of 84 reloads.
+
+Sizes are written as above. Walls are 0.20 thick, and a plinth is given like a wall.
+
+### Bugs, worst first
+
+**5. A spill passes through a solid plinth, so a bund that would overflow is said to hold.**
+
+- *Input:* a bund with a floor of 12 × 5 at (0, 0) and 0.50 m walls. A tank of 2.5 × 3 is centered at
+  (2, 2.5). Draw a plinth from wall to wall, (4, 0, 1, 5, 0.60), which is higher than the walls.
+- *It did:* "The walls hold every tank", with 12,773 L to spare, and "Design check passed". It says that
+  0.27 m would do, and draws spirit 0.27 m deep on both sides of the plinth.
+- *Right:* the tank loses about 4,727 L, and the check fails. Only the 4 × 5 m on its side can fill, which
+  is 10,000 L of its 14,726 L. With a wall of the same size in the plinth's place, the page says just that,
+  and that the bund is 8,200 L short. README.md makes a plinth a block, and none of its limits says that
+  liquid gets past one.
+- *Also:* add a divider behind the plinth, (5, −0.2, 0.2, 5.4, 0.20), and 9,227 L goes over it, though the
+  plinth hides it from end to end. A plinth of the usual 0.30 m is held, but gets a height of 0.27 m, which
+  is below its own top. A wall in its place gets 0.31 m.
+
+**6. On a touch screen, a typed size is thrown away when the plan is touched next.**
+
+- *Input:* a bund with a floor of 10 × 6 at (0, 0) and 1.00 m walls. Tank T, 3 × 5, is centered at (3, 3),
+  and U, 2 × 3, at (7.5, 3). Tap T, tap its Height and type 9. Then, without Enter, tap the floor or U.
+- *It did:* the field went away with no message, and T stayed 5 m high. The page still said "The walls hold
+  every tank" and "Design check passed".
+- *Right:* T is 9 m high, "T would lose 6,760 L", and the check fails. The same steps with a mouse give
+  that, and so does tapping another field first.
+- *Also:* choose Bund, type a height of 0.3, and tap the plan. Its walls are built 0.60 m high. A tank typed
+  as 9 m is placed at 4 m, and a wall typed as 0.15 m is drawn at 0.40 m.
+
+**7. In a large yard, dragging a selected tank by its middle resizes it.**
+
+- *Input:* a bund with a floor of 4 × 4 at (0, 0) and 0.50 m walls, around a tank of 2 × 3 centered at (2, 2).
+  Another has a floor of 10 × 6 at (70, 0) and 1.00 m walls, around a tank of 3 × 5 at (73, 3). Open it in a
+  window 1,366 pixels wide, where the first tank is 18 pixels across. Click that tank, and drag it 0.5 m
+  west by its center, which is clear of the handle as it's drawn.
+- *It did:* the tank stayed where it was, and its diameter went from 2 m to 1 m. "T would lose 1,425 L"
+  became "The walls hold every tank", and the check passed. The inspector shows the new size, and that's
+  the only word of it.
+- *Right:* the tank moves, and still loses 1,425 L, as it does if it isn't selected. The page says "Drag
+  anything to move it". A drag selects the tank, so the second of two drags does this too.
+
+### For the owner to decide
+
+**A print that's made during a leak shows that moment, and doesn't say so.** Open the first example, and
+pause within two seconds, or print while it plays. Under "If Spirit vat 1 fails", the paper has "Escaped
+0 L", and B and C are dry, though its verdict says that the tank would lose 6,481 L. The playback's slider
+and the word "Leaking" aren't printed. The only hint is "Still in the tank" for "Left in the tank". Should
+a print always show the leak at rest?
