@@ -22,7 +22,7 @@ pub fn bunds(tab: BrowserTab) -> List<Text> {
 
 pub fn working(tab: BrowserTab) -> List<Text> { tab.texts(css(".bund .working li")) }
 
-fn wall_heights(tab: BrowserTab) -> Text {
+pub fn wall_heights(tab: BrowserTab) -> Text {
   tab.texts(css(".wall-height")).join(" ").replace(" m", "")
 }
 

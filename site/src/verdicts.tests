@@ -11,7 +11,7 @@ import ./rules/yards { drawn_yard }
 
 with test_tabs
 
-fn advice(tab: BrowserTab) -> Text { tab.texts(css(".verdict [role=status] p")).join("") }
+pub fn advice(tab: BrowserTab) -> Text { tab.texts(css(".verdict [role=status] p")).join("") }
 
 // The big tank has 9,424 L, and spills west, from B into A. Its bund is 24 m², less 80 L for the
 // divider, and two of its walls are low. The small one has 2,356 L, in a bund of 4 m².

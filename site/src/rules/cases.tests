@@ -1,4 +1,4 @@
-// The yards that the design check was specified by, and one more.
+// The yards that the tickets were specified by, and one more.
 import ./helpers { block, bund, tank }
 import ./item { Item }
 
@@ -53,4 +53,9 @@ pub fn plinth_next_door(outer_height: Int) -> List<Item> {
     block(:plinth, 520, 0, 2_500, 500, 80),
     tank(0, 0, 200, 300),
   ]
+}
+
+// A tank of 14,726 L in a floor of 12 × 5 m. It's centered this far east, and may be on a plinth.
+pub fn long_bund(things: [Item], east: Int = 200) -> List<Item> {
+  bund(0, 0, 1_200, 500, 50) + things + [named("T", tank(east - 125, 125, 250, 300))]
 }
