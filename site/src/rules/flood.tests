@@ -13,9 +13,9 @@ const unreached = 9_999
 // outside is 0. `rims` has, for each compartment, how deep it has to be to reach each square.
 pub data Ground { yard: Yard, tops: List<Int>, bays: List<Int?>, rims: List<List<Int>> }
 
-fn square_at(x: Int, y: Int) -> Int { (y / square + 1) * side + x / square + 1 }
+pub fn square_at(x: Int, y: Int) -> Int { (y / square + 1) * side + x / square + 1 }
 
-fn beside(at: Int) -> List<Int> {
+pub fn beside(at: Int) -> List<Int> {
   var found = List<Int>()
   for (x, y) in [(1, 0), (-1, 0), (0, 1), (0, -1)] {
     if 0 <= at % side + x < side and 0 <= at / side + y < side { found.push(at + y * side + x) }

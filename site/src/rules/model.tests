@@ -1,7 +1,7 @@
 // Compares the survey with a plain model, which floods a yard square by square and knows nothing
 // of compartments or sills.
 import ./helpers { block, bund, tank, yard_of }
-import ./item { Item }
+import ./item { Item, Kind }
 import ./rect { Rect }
 import ./remedy { Remedy, remedies }
 import ./survey { Survey }
@@ -9,6 +9,7 @@ import ./yard { Yard }
 
 const square = 20
 const squares = 16
+const floor = Rect { x: 0, y: 0, width: squares * square, depth: squares * square }
 
 type Square = Int where 0 <= it < squares
 type Step = Int where 1 <= it <= 8
@@ -33,7 +34,6 @@ fn thing_item(thing: Thing) -> Item {
 }
 
 fn yard_with(dividers: [Divider], things: [Thing], outer: Step) -> Yard {
-  floor = Rect { x: 0, y: 0, width: squares * square, depth: squares * square }
   var items = bund(0, 0, floor.width, floor.depth, outer * 10) + dividers.map(divider_item)
   for item in things.map(thing_item) {
     if floor.contains(item.rect) and not items.any(it => it.clashes_with(item)) { items.push(item) }
@@ -42,26 +42,92 @@ fn yard_with(dividers: [Divider], things: [Thing], outer: Step) -> Yard {
   yard_of(items)
 }
 
-fn square_under(item: Item) -> (Int, Int) {
+// Plinths and pumps run across the floor until they meet something. A plinth may carry a pump from
+// side to side, and a tank.
+data Strip { runs_east: Bool, x: Square, y: Square, height: Step, load: Load }
+
+type Load = bare | is_a_pump | pump(Step) | tank(Step) | both(Step)
+
+fn with_strips(yard: Yard, strips: [Strip]) -> Yard {
+  var items = copy yard.items
+  for strip in strips {
+    Strip { runs_east, x, y, height, load } = strip
+    kind = if load == :is_a_pump { Kind.pump } else { :plinth }
+    var piece = block(kind, x * square, y * square, 2 * square, 2 * square, height * 10)
+    if not has_room(items, piece) { continue }
+    for toward in [-1, 1] {
+      while has_room(items, longer(piece, runs_east, toward)) {
+        piece = longer(piece, runs_east, toward)
+      }
+    }
+
+    items.push(piece)
+    if load is :pump(step) | :both(step) {
+      items.push(Item {
+        ..piece,
+        kind: :pump,
+        rect: across(piece.rect, runs_east),
+        height: step * 10,
+      })
+    }
+
+    if load is :tank(step) | :both(step) {
+      items.push(tank(piece.rect.x, piece.rect.y, square, step * 350))
+    }
+  }
+
+  yard_of(items)
+}
+
+fn has_room(items: [Item], item: Item) -> Bool {
+  floor.contains(item.rect) and not items.any(it => it.rect.overlaps(item.rect))
+}
+
+fn longer(item: Item, runs_east: Bool, toward: Int) -> Item {
+  (dx, dy) = if runs_east { (toward * square, 0) } else { (0, toward * square) }
+  Item { ..item, rect: rect.around([item.rect, item.rect.moved(dx, dy)]) else panic("no rects") }
+}
+
+// It's the south or the east half of a strip.
+fn across(strip: Rect, runs_east: Bool) -> Rect {
+  strip.shared_with(if runs_east { strip.moved(0, square) } else { strip.moved(square, 0) })
+}
+
+type At = (Int, Int)
+
+fn square_under(item: Item) -> At {
   Rect { x, y, width, depth } = item.rect
   ((x + width / 2) / square, (y + depth / 2) / square)
 }
 
-fn wall_top(walls: [Item], at: (Int, Int)) -> Int {
-  rect = Rect { x: at.0 * square, y: at.1 * square, width: square, depth: square }
-  walls.filter(wall => wall.rect.overlaps(rect)).map(wall => wall.height).max() else 0
+fn beside(at: At) -> List<At> {
+  (x, y) = at
+  [(x - 1, y), (x + 1, y), (x, y - 1), (x, y + 1)]
 }
 
-// The liters that fit below the outer wall's top. It's none if the spill never gets to that wall.
-fn model_capacity(yard: Yard, failed: Item, brim: Int) -> F64? {
-  walls = yard.all(:wall)
-  var wet = Set.of([square_under(failed)]), stack: List<(Int, Int)> = [square_under(failed)]
+fn rect_of(at: At) -> Rect {
+  Rect { x: at.0 * square, y: at.1 * square, width: square, depth: square }
+}
+
+fn things_on(yard: Yard, at: At) -> List<Item> {
+  yard.items.filter(it => it.kind != :tank and it.rect.overlaps(rect_of(at)))
+}
+
+// Walls, plinths and pumps are all solid.
+fn top_of(yard: Yard, at: At) -> Int {
+  things_on(yard, at).map(it => yard.base_of(it) + it.height).max() else 0
+}
+
+// The liters that fit below the outer wall's top, for a spill that starts on a square. It's none if
+// the spill never gets to that wall.
+fn capacity_from(yard: Yard, failed: Item, start: At, brim: Int) -> F64? {
+  var wet = Set.of([start]), stack: List<At> = [start]
   var cubic_cm = 0.0, is_at_edge = false
-  while stack.pop() is some((x, y)) {
-    cubic_cm += F64(square * square * (brim - wall_top(walls, (x, y))))
-    for next in [(x - 1, y), (x + 1, y), (x, y - 1), (x, y + 1)] {
-      top = wall_top(walls, next)
-      if top == brim { is_at_edge = true }
+  while stack.pop() is some(at) {
+    cubic_cm += F64(square * square * (brim - top_of(yard, at)))
+    for next in beside(at) {
+      top = top_of(yard, next)
+      if top == brim and not floor.contains(rect_of(next)) { is_at_edge = true }
       if top < brim and not wet.has(next) {
         wet.add(next)
         stack.push(next)
@@ -69,13 +135,57 @@ fn model_capacity(yard: Yard, failed: Item, brim: Int) -> F64? {
     }
   }
 
-  for item in yard.items {
-    if item.kind == :wall or item.id == failed.id or not wet.has(square_under(item)) { continue }
-    area = F64(item.rect.area()) * (if item.kind == :tank { 3.14159265 / 4.0 } else { 1.0 })
+  for item in yard.all(:tank) {
+    if item.id == failed.id or not wet.has(square_under(item)) { continue }
+    area = F64(item.rect.area()) * 3.14159265 / 4.0
     cubic_cm -= area * F64((brim - yard.base_of(item)).clamp(0, item.height))
   }
 
   if is_at_edge { cubic_cm / 1_000.0 } else { none }
+}
+
+// Where a leak could first get below the brim, as it runs down from a plinth that's above that.
+fn landings(yard: Yard, failed: Item, brim: Int, over_dividers: Bool) -> List<At> {
+  var passed = Set.of([square_under(failed)]), stack: List<At> = [square_under(failed)]
+  var found = List<At>()
+  while stack.pop() is some(at) {
+    if top_of(yard, at) < brim {
+      found.push(at)
+      continue
+    }
+
+    for next in beside(at)
+        .filter(it => floor.contains(rect_of(it)) and top_of(yard, it) <= top_of(yard, at)) {
+      is_wall = things_on(yard, next).any(it => it.kind == :wall)
+      if passed.has(next) or (is_wall and not over_dividers) { continue }
+      passed.add(next)
+      stack.push(next)
+    }
+  }
+
+  found
+}
+
+fn capacities(yard: Yard, failed: Item, brim: Int, over_dividers: Bool) -> List<F64?> {
+  landings(yard, failed, brim, over_dividers).map(it => capacity_from(yard, failed, it, brim))
+}
+
+fn check_losses(yard: Yard, brim: Int) {
+  for trial in Survey(yard).trials {
+    sides = capacities(yard, trial.tank, brim, false)
+    farther = capacities(yard, trial.tank, brim, true)
+    if sides.is_empty() or farther.has(none) { continue }
+    room = F64(trial.tank.contents() - trial.spill.escaped + trial.spare)
+
+    // The leak takes the worse side, unless it's worse still beyond a divider that the plinth
+    // hides. The survey rounds down, by up to a liter for the tank and for each compartment.
+    expect sides.all(side => side is some(liters) and room <= liters + 0.1)
+    expect farther.any(
+      side => side is some(liters)
+        and liters - F64(trial.spill.held.size + 1) < room <= liters + 0.1
+    )
+    expect trial.spill.escaped == 0 or trial.spare == 0
+  }
 }
 
 test "each tank loses what a flood of small squares says" (
@@ -83,15 +193,17 @@ test "each tank loses what a flood of small squares says" (
   things: [Thing; 6],
   outer: Step,
 ) {
-  yard = yard_with(dividers, things, outer)
-  for trial in Survey(yard).trials {
-    capacity = model_capacity(yard, trial.tank, outer * 10) else continue
-    room = F64(trial.tank.contents() - trial.spill.escaped + trial.spare)
+  check_losses(yard_with(dividers, things, outer), outer * 10)
+}
 
-    // The survey rounds down, by up to a liter for the tank and for each compartment.
-    expect capacity - F64(trial.spill.held.size + 1) < room <= capacity + 0.1
-    expect trial.spill.escaped == 0 or trial.spare == 0
-  }
+test "it does so where plinths and pumps run across the floor" (
+  dividers: [Divider; 1],
+  things: [Thing; 3],
+  strips: [Strip; 4],
+  outer: Step,
+) {
+  set_time_limit(2m)
+  check_losses(with_strips(yard_with(dividers, things, outer), strips), outer * 10)
 }
 
 fn escaped_after(fix: Remedy, yard: Yard, tank_id: Int) -> Int? {

@@ -2,7 +2,7 @@
 // crossed, and there are few wall heights, so that walls often tie.
 import random { Rng }
 import ./helpers { block, tank, yard_of }
-import ./item { Item }
+import ./item { Item, Kind }
 import ./rect { Rect }
 import ./survey { Survey, Trial }
 import ./yard { Yard }
@@ -61,6 +61,53 @@ pub fn patchwork_yard(seed: Int) -> Yard {
   }
 
   yard_of(items)
+}
+
+// A drawn yard with few things in it, and then plinths and pumps that run on until they meet
+// something. A plinth may carry a pump, which may go from side to side, and a tank.
+pub fn obstructed_yard(seed: Int) -> Yard {
+  var rng = random.new(seed)
+  yard = if rng.chance(0.7) { drawn_yard(seed) } else { patchwork_yard(seed) }
+  var items = yard.all(:wall) + rng.sample(yard.all(:tank), min(2, yard.all(:tank).size))
+  for _ in 0..4 + rng.below(14) {
+    kind = if rng.chance(0.7) { Kind.plinth } else { :pump }
+    rect = drawn_strip(edit rng, items) else continue
+    strip = block(kind, rect.x, rect.y, rect.width, rect.depth, drawn_height(edit rng))
+    items.push(strip)
+    if kind == :pump { continue }
+    if rng.chance(0.5) {
+      items.push(tank(rect.x, rect.y, square, 500 + rng.below(2_500)))
+    }
+
+    rest =
+      rect.shared_with(if rng.chance(0.5) { rect.moved(square, 0) } else { rect.moved(0, square) })
+    if rest.area() > 0 and rng.chance(0.3) {
+      items.push(Item { ..strip, kind: :pump, rect: rest, height: drawn_height(edit rng) })
+    }
+  }
+
+  yard_of(items)
+}
+
+// It's none if it would start on something else.
+fn drawn_strip(edit rng: Rng, items: [Item]) -> Rect? {
+  size = (1 + rng.below(2)) * square
+  (x, y) = (rng.below(squares - 2) * square, rng.below(squares - 2) * square)
+  var strip = Rect { x, y, width: size, depth: size }
+  if not is_free(items, strip) { return none }
+  (dx, dy) = if rng.chance(0.5) { (square, 0) } else { (0, square) }
+  for toward in [-1, 1].filter(_ => rng.chance(0.9)) {
+    while is_free(items, strip.moved(toward * dx, toward * dy)) {
+      strip = try rect.around([strip, strip.moved(toward * dx, toward * dy)])
+    }
+  }
+
+  strip
+}
+
+fn is_free(items: [Item], rect: Rect) -> Bool {
+  Rect { x: 0, y: 0, width: squares * square, depth: squares * square }.contains(rect)
+    and not items.any(it => it.rect.overlaps(rect))
 }
 
 // The same yard, with east and west swapped, or north and south, or east and south.
