@@ -100,6 +100,19 @@ the check can pass, and says that it left out a tank that isn't empty. Should it
     what would get out of it in today's leak, with no rain or freeboard, and its height holds that leak
     too. A check that passes says how many such tanks it left out.
 
+## Plinths and pumps
+
+24. No liquid gets through a plinth or a pump. Where they close off part of a floor, or hide a wall, they
+    hold liquid back up to their tops, as a divider would. So does a pump on a plinth. Liquid gets past a
+    tank, and through any gap, but not between two corners that touch.
+25. Each part that's closed off is a compartment, with a letter. What lies on top of such a plinth has its
+    own line in the ledger, and the rain on it counts once a test leak gets there.
+26. A leak on such a plinth runs down to the worse side, and doesn't jump a wall. But if the plinth hides a
+    wall that's lower than its top, and than any other way from its sides to what's beyond, then that's a
+    side too, even if it's the outside.
+27. A plinth or a pump is never an outer wall, and no button changes its height. One that plugs a gap in a
+    bund, or stands outside it, holds nothing back.
+
 ## Limits
 
 - A tank fails at its base, one tank at a time, and drains until it's level with the spill. The ground
@@ -118,8 +131,8 @@ the check can pass, and says that it left out a tank that isn't empty. Should it
 These hold for every calculation that finishes. They all rest on three things that are only tested:
 
 - that no calculation panics
-- that the yard's shape is read rightly: each compartment's floor, the tops of its walls, the lowest wall
-  to each neighbor, and which of two equally low walls is the worse way
+- that the yard's shape is read rightly: each compartment's floor, the tops of its walls, which plinths
+  and pumps hold liquid back, the lowest way to each neighbor, and which of two equally low ways is the worse
 - that the right part of the yard is taken. The heights and the design check are worked out on a copy of
   just one bund and its surroundings. No proof says that this copy has every wall, tank, plinth and pump
   that it should, or that the right walls are counted as outer.
@@ -130,9 +143,11 @@ These hold for every calculation that finishes. They all rest on three things th
   compartments, in the tank and escaped add up to what the tank held, and none is negative. Liquid lies
   only in compartments on its route, which enters each of them once (`spill.stet`, `survey.stet`).
 - **Tanks, plinths and pumps never count as storage in a leak.** Each is counted once, at its full size,
-  in the compartment where its center is, and on top of any plinth that carries it. No compartment is
-  given more than the space below its level, less what these take up. The lines of its working add up to
-  that room (`item.stet`, `layout.stet`, `terrain.stet`, `basin.stet`, `spill.stet`).
+  in the compartment where its center is, and on top of any plinth that carries it. A plinth that holds
+  liquid back and carries a pump is counted in parts, by the cells of each floor that it covers. That those
+  make up the whole plinth is only tested. No compartment is given more than the space below its level,
+  less what these take up. The lines of its working add up to that room
+  (`item.stet`, `layout.stet`, `terrain.stet`, `basin.stet`, `spill.stet`).
 - **Liquid rests where the walls allow.** It never stands above a wall unless it's just as high on the
   other side, and only crosses one that it has risen to. Nothing escapes from a bund unless the
   spill has filled each compartment on its route, and crossed a wall to the outside (`spill.stet`).
@@ -172,9 +187,9 @@ let a tank out** (see REVIEWS.md).
   the most at a centimeter less (`remedy.stet`). That no tank farther off is affected is only tested.
 - **A bund passes the design check at its height, and not at a centimeter less.** It has no height only if
   30 m fails (`sizing.stet`).
-- **A margin on top is proved only at some heights:** those that equal a wall's, or are a centimeter
-  over it, since that's where a spill can change its way. For the design check, so are those heights
-  plus or minus the freeboard. The rest are only tested.
+- **A margin on top is proved only at some heights:** those that equal a wall's, or the top of a plinth
+  or a pump that holds liquid back, or are a centimeter over it, since that's where a spill can change its
+  way. For the design check, so are those heights plus or minus the freeboard. The rest are only tested.
 
 ### The layout
 
@@ -192,14 +207,17 @@ bund changes when it's rerun with its walls as they stand.
 ## What's only tested
 
 `yards.tests` draws yards with joined, nested and crossed bunds, walls that tie, stand back to back
-or are open at their ends, pumps and plinths. `flood.tests` is a plain model that floods them square
-by square.
+or are open at their ends, and pumps and plinths that may run from wall to wall. `flood.tests` is a plain
+model that floods them square by square.
 
 - **The geometry that feeds the proofs:** finding the compartments, their floors, the tops of their
   walls and the lowest wall between each two. Each compartment's depth, and each tank's loss or liters
   to spare, have to equal the model's. So do a compartment's liters, but for the last micrometer and
   for what lies on top of a wall, which may be counted on either side (`leaks.tests`, `model.tests`). A
   tank's contents, and that things which only touch are accepted, are checked against examples.
+- **That no liquid gets through a plinth or a pump,** by finding how high it would have to climb to each
+  square (`solidity.tests`), and **that a leak on a plinth takes the worse side** (`model.tests`,
+  `barriers.tests`). `flood.tests` takes from the page which of them hold liquid back, and these don't.
 - **That a tie goes the worse way,** against a search of every choice of a way over one wall or two
   (`reserves.tests`, `leaks.tests`).
 - **That a far-off wall or a buttress changes nothing,** by adding them to drawn yards, and that a
@@ -234,7 +252,8 @@ it's caught.
 
 `site/src/rules` has the calculation and the edits, with no vars or views. A yard becomes a `Layout`
 of compartments and `Patch`es of wall, then a `Terrain` with the walls' heights, and then a `Survey`
-of every tank. `remedy.stet` and `rebuild.stet` find the heights from that. A `Design` sorts the tanks
+of every tank. `barriers.stet` picks the plinths and pumps that hold liquid back, and the top of each is
+a basin of its own, with a `Tier` that says where it drains. `remedy.stet` and `rebuild.stet` find the heights from that. A `Design` sorts the tanks
 into `Enclosure`s and gives each a `Rating`, and `sizing.stet` finds its heights by the same search.
 `site/src/state` has the vars, and `site/src/views` draws them.
 

@@ -17,7 +17,8 @@ const west_side_short = "Bund A, B 8,200 L short. Its worst tank is T. Its outer
 
 test "plinths or a pump from wall to wall keep the far side dry" {
   set_time_limit(2m)
-  halves = [0, 250].map(y => block(:plinth, 400, y, 100, 250, 60))
+  half = block(:plinth, 400, 0, 100, 250, 60)
+  halves: List<Item> = [half, Item { ..half, name: "Other", rect: half.rect.moved(0, 250) }]
   things: List<Item> = each([plinth(100, 60)], [Item { ..plinth(100, 60), kind: :pump }], halves)
   tab = open_yard(yard_of(long_bund(things)))
   expect verdict(tab) == "T would lose 4,727 L" and result(tab) == one_short
@@ -29,7 +30,7 @@ test "plinths or a pump from wall to wall keep the far side dry" {
   tab.click("Raise 4 walls to 0.61 m")
   expect verdict(tab) == "The walls hold every tank" and wall_heights(tab) == "0.61 0.61 0.61 0.61"
   expect tab.texts(css(".section .bay-label"))
-    == ["A · 0.60 m deep", "Plinth", "B · 0.08 m deep", "Outside"]
+    == ["A · 0.60 m deep", things[0].kind.label, "B · 0.08 m deep", "Outside"]
   tab.click("Raise 4 walls to 0.71 m")
   expect result(tab) == passed
   select(tab, "Plinth")
@@ -79,4 +80,25 @@ test "if that plinth is low, the spill covers it" {
 test "a plinth keeps the spill from a low divider that it hides" {
   tab = open_yard(yard_of(long_bund([plinth(100, 60), block(:wall, 500, -20, 20, 540, 20)])))
   expect verdict(tab) == "T would lose 4,727 L" and tab.count(css(".pool")) == 1
+}
+
+test "the verdict doesn't take a plinth that hides a low outer wall for that wall" {
+  var items = long_bund([block(:plinth, 1_100, 0, 100, 500, 25)])
+  items[3].height = 20
+  tab = open_yard(yard_of(items))
+  expect verdict(tab) == "T would lose 977 L"
+  expect advice(tab).contains("over a plinth or a pump, at 0.25 m, and the lower wall behind that.")
+}
+
+test "a pump across a plinth keeps the plinth's far end dry, until it's deleted" {
+  tab = open_yard(yard_of(long_bund([plinth(300, 20), block(:pump, 500, 0, 100, 500, 40)])))
+  expect ledger(tab)[1..3] == ["Compartment A 0.50 m deep 7,545 L", "On Plinth 0.30 m deep 1,500 L"]
+  expect tab.attribute(css("path.film:not([d=''])"), "d") == "M400 0h100v500h-100z"
+  for name in ["Pump", "Plinth"] {
+    select(tab, name)
+    tab.click("Delete")
+    expect verdict(tab) == "The walls hold every tank"
+  }
+
+  expect tab.texts(css(".section .bay-label")) == ["A · 0.25 m deep", "Outside"]
 }

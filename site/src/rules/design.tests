@@ -102,13 +102,14 @@ test "no height will do for a tank of 30 m that nearly fills its bund" {
 }
 
 test "a bund that passes gets a height above its walls, if it would fall short on the way up" {
-  // From 0.70 m the rain is 15,000 L. With the test leak that's 0.84 m deep, over 151 m² less the
-  // plinth's 100 m³ and the divider's 0.6.
+  // From 0.90 m the way out ties with the plinth, and the rain is 15,000 L. With the test leak
+  // that's 0.84 m deep, over 151 m² less the plinth's 100 m³ and the divider's 0.6.
   figures = Figures { rain: 100 }
-  passes =
-    [61, 62, 69, 70, 93, 94].map(it => design_of(plinth_next_door(it), figures: figures).passes())
-  expect passes == [false, true, true, false, false, true]
-  expect needs(plinth_next_door(each(20, 65, 70)), figures: figures) == ["raise 4 to 94"]
+  passes = [61, 62, 69, 70, 89, 90, 93, 94].map(
+    it => design_of(plinth_next_door(it), figures: figures).passes()
+  )
+  expect passes == [false, true, true, true, true, false, false, true]
+  expect needs(plinth_next_door(each(20, 65, 70, 90)), figures: figures) == ["raise 4 to 94"]
   expect needs(plinth_next_door(200), figures: figures) == ["cut to 94"]
 }
 

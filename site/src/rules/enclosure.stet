@@ -56,7 +56,7 @@ fn Enclosure.new(whole: Yard, plan: Layout, tank: Item, edit waiting: List<Item>
 
   layout = Layout(yard)
   network = copy Terrain(layout, yard.all(:wall)).network
-  basins = bund_around(network, layout.basin_of(tank))
+  basins = behind_dividers(yard, layout, network, layout.basin_of(tank))
     .filter(basin => joined.any(wall => wall.overlaps(wall_beside(layout, basin))))
   letters = basins.map(basin => same_basin(layout, basin, plan)).sorted()
   tanks = waiting.filter(it => letters.has(plan.basin_of(it)))
@@ -78,13 +78,26 @@ pub fn bund_around(network: Network, start: Int) -> List<Int> {
   found
 }
 
+// The basins that share dividers with this one. That goes by the walls alone, since plinths on both
+// sides of a divider can keep any liquid from crossing it.
+fn behind_dividers(yard: Yard, layout: Layout, network: Network, start: Int) -> List<Int> {
+  if layout.barriers.is_empty() { return bund_around(network, start) }
+  walls = yard.all(:wall)
+  bare = Layout(Yard.of(walls) catch _ { panic("part of a yard can't be built") })
+  joined = bund_around(Terrain(bare, walls).network, layout.tiers[start].walled)
+  List.filled_by(layout.tiers.size, it => it).filter(it => joined.has(layout.tiers[it].walled))
+}
+
 // The first square centimeter of a compartment's floor, in reading order.
 fn first_spot(layout: Layout, basin: Int) -> Rect {
   Rect { ..layout.grid.rect_of(layout.floors[basin][0]), width: 1, depth: 1 }
 }
 
 // A spot on the walls that are around a compartment, and so not on any that stand inside it.
-fn wall_beside(layout: Layout, basin: Int) -> Rect { first_spot(layout, basin).moved(0, -1) }
+fn wall_beside(layout: Layout, basin: Int) -> Rect {
+  first = layout.tiers.partition_point(it => it.walled < layout.tiers[basin].walled)
+  first_spot(layout, first).moved(0, -1)
+}
 
 fn same_basin(layout: Layout, basin: Int, other: Layout) -> Int {
   Rect { x, y, .. } = first_spot(layout, basin)

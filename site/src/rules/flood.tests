@@ -1,6 +1,8 @@
 // A plain model of a leak, worked out square by square and centimeter by centimeter. All that it
-// shares with the page is a tank's area and contents.
+// shares with the page is a tank's area and contents, and which plinths and pumps get bays of their
+// own. solidity.tests checks that the others hold nothing back.
 import ./item { Item }
+import ./layout { Layout }
 import ./rect { Rect }
 import ./yard { Yard }
 import ./yards { square, squares }
@@ -10,8 +12,16 @@ const side = squares + 2
 const unreached = 9_999
 
 // `tops` has the height of wall on each square, and `bays` has its compartment if it's open. The
-// outside is 0. `rims` has, for each compartment, how deep it has to be to reach each square.
-pub data Ground { yard: Yard, tops: List<Int>, bays: List<Int?>, rims: List<List<Int>> }
+// outside is 0. `floors` has the height of those plinths and pumps, and `perches` has the bays that
+// liquid runs off. `rims` has, for each compartment, how deep it has to be to reach each square.
+pub data Ground {
+  yard: Yard,
+  tops: List<Int>,
+  floors: List<Int>,
+  perches: Set<Int>,
+  bays: List<Int?>,
+  rims: List<List<Int>>,
+}
 
 pub fn square_at(x: Int, y: Int) -> Int { (y / square + 1) * side + x / square + 1 }
 
@@ -24,41 +34,80 @@ pub fn beside(at: Int) -> List<Int> {
   found
 }
 
-pub fn Ground.new(yard: Yard) -> Ground {
-  var tops = List.filled(side * side, 0)
-  for wall in yard.items.filter(it => it.kind == :wall) {
-    Rect { x, y, width, depth } = wall.rect
+fn heights_of(yard: Yard, items: [Item]) -> List<Int> {
+  var heights = List.filled(side * side, 0)
+  for item in items {
+    Rect { x, y, width, depth } = item.rect
     for south in y..y + depth by square {
       for east in x..x + width by square {
-        tops[square_at(east, south)] = max(tops[square_at(east, south)], wall.height)
+        at = square_at(east, south)
+        heights[at] = max(heights[at], base_of(yard, item) + item.height)
       }
     }
   }
 
-  var bays: List<Int?> = List.filled(tops.size, none), rims = List<List<Int>>()
-  for start in 0..tops.size {
-    if tops[start] > 0 or bays[start] is not none { continue }
-    rim = rims_from(tops, start)
-    for at in 0..tops.size {
-      if rim[at] == 0 { bays[at] = rims.size }
-    }
-
-    rims.push(rim)
-  }
-
-  Ground { yard, tops, bays, rims }
+  heights
 }
 
-// Liquid goes along the tops of walls, and stops where it drops onto another floor.
-fn rims_from(tops: [Int], start: Int) -> List<Int> {
-  var rim = List.filled(tops.size, unreached), waiting = Deque<Int>()
-  rim[start] = 0
+fn base_of(yard: Yard, item: Item) -> Int {
+  plinths = yard.items.filter(it => it.kind == :plinth and it.rect.overlaps(item.rect))
+  if item.kind == :plinth { 0 } else { plinths.sum(it => it.height) }
+}
+
+// The open squares that can be reached from this one by steps of some kind.
+fn spread(tops: [Int], start: Int, can_step: fn(Int, Int) -> Bool) -> List<Int> {
+  var found: List<Int> = [start], is_found = List.filled(tops.size, false), done = 0
+  is_found[start] = true
+  while done < found.size {
+    at = found[done]
+    for next in beside(at) {
+      if tops[next] > 0 or is_found[next] or not can_step(at, next) { continue }
+      is_found[next] = true
+      found.push(next)
+    }
+
+    done += 1
+  }
+
+  found
+}
+
+pub fn Ground.new(yard: Yard) -> Ground {
+  tops = heights_of(yard, yard.all(:wall))
+  floors = heights_of(yard, Layout(yard).barriers)
+  var bays: List<Int?> = List.filled(tops.size, none), firsts = List<Int>(), perches = Set<Int>()
+  for corner in 0..tops.size {
+    if tops[corner] > 0 or bays[corner] is not none { continue }
+    for start in spread(tops, corner, (_, _) => true).sorted() {
+      if bays[start] is not none { continue }
+      for at in spread(tops, start, (from, to) => floors[from] == floors[to]) {
+        bays[at] = firsts.size
+        if beside(at).any(it => tops[it] == 0 and floors[it] < floors[at]) {
+          perches.add(firsts.size)
+        }
+      }
+
+      firsts.push(start)
+    }
+  }
+
+  ground = Ground { yard, tops, floors, bays, perches, rims: [] }
+  Ground { ..ground, rims: firsts.map(it => ground.rims_from(it)) }
+}
+
+// Liquid goes along the tops of walls and over perches, and stops where it drops onto another
+// floor.
+fn Ground.rims_from(self, start: Int) -> List<Int> {
+  var rim = List.filled(@tops.size, unreached), waiting = Deque<Int>()
+  rim[start] = @floors[start]
   waiting.push_back(start)
   while waiting.pop_front() is some(at) {
     for next in beside(at) {
-      if max(rim[at], tops[next]) >= rim[next] { continue }
-      rim[next] = max(rim[at], tops[next])
-      if rim[next] == 0 or tops[next] > 0 { waiting.push_back(next) }
+      height = max(rim[at], max(@tops[next], @floors[next]))
+      if height >= rim[next] { continue }
+      rim[next] = height
+      stops = @bays[next] is some(bay) and bay != @bays[start] and not @perches.has(bay)
+      if not stops { waiting.push_back(next) }
     }
   }
 
@@ -84,8 +133,15 @@ pub fn Ground.pass(self, from: Int, to: Int) -> Int {
 }
 
 // Whether liquid at this height gets from one compartment to another over no more than two squares
-// of wall. That's straight over a wall, even a doubled one, or off its open end.
+// of wall. That's straight over a wall, even a doubled one, or off its open end. A perch is only
+// close to the bays that it touches.
 pub fn Ground.is_close(self, from: Int, to: Int, height: Int) -> Bool {
+  if @perches.has(from) or @perches.has(to) {
+    return List
+      .filled_by(@bays.size, at => at)
+      .any(at => @bays[at] == from and beside(at).any(it => @bays[it] == to))
+  }
+
   for at, top in @tops {
     if not (0 < top <= height and beside(at).any(it => @bays[it] == from)) { continue }
     for next in [at] + beside(at).filter(it => 0 < @tops[it] <= height) {
@@ -98,16 +154,17 @@ pub fn Ground.is_close(self, from: Int, to: Int, height: Int) -> Bool {
 
 // In cm² × µm, of which a liter is ten million.
 fn Ground.submerged(self, item: Item, microns: Int) -> Int {
-  plinths = @yard.items.filter(it => it.kind == :plinth and it.rect.overlaps(item.rect))
-  base = if item.kind == :plinth { 0 } else { plinths.sum(it => it.height) }
-  item.area() * (microns - base * 10_000).clamp(0, item.height * 10_000)
+  item.area() * (microns - base_of(@yard, item) * 10_000).clamp(0, item.height * 10_000)
 }
 
 // The whole liters that lie on a compartment's floor, around what stands there.
 pub fn Ground.on_floor(self, bay: Int, microns: Int) -> Int {
-  things = @yard.items.filter(it => it.kind != :wall and @bay_of(it) == bay)
+  things = @yard.items
+    .filter(it => it.kind != :wall and @bay_of(it) == bay)
+    .filter(it => it.kind == :tank or @floors[square_at(it.rect.x, it.rect.y)] == 0)
   floor = @bays.count(it => it == bay) * square * square
-  (floor * microns - things.sum(it => @submerged(it, microns))) / 10_000_000
+  depth = max(0, microns - @floors[@bays.find(bay) else panic("no such bay")] * 10_000)
+  (floor * depth - things.sum(it => @submerged(it, microns))) / 10_000_000
 }
 
 pub fn Ground.in_tank(self, tank: Item, microns: Int) -> Int {

@@ -1,4 +1,4 @@
-// The plan, cut along every face of every wall, so that each cell is all wall or all ground.
+// The plan, cut along every face of every wall or barrier, so that each cell is all one thing.
 import ./item { site }
 import ./rect { Rect }
 
@@ -101,8 +101,13 @@ pub fn Grid.neighbors(self, cell: Int) -> [Int; 4] {
 }
 
 // Marks every cell that can be reached from `start` without crossing one that's already marked,
-// and returns them.
-pub fn Grid.flood(self, start: Int, edit is_marked: List<Bool>) -> List<Int> {
+// and returns them. `can_step` says whether it may go from a cell to the next.
+pub fn Grid.flood(
+  self,
+  start: Int,
+  edit is_marked: List<Bool>,
+  can_step: fn(Int, Int) -> Bool,
+) -> List<Int> {
   claim is_marked.size == (old is_marked).size and result.has(start)
   claim every cell in result {
     0 <= cell < is_marked.size and (cell == start or not (old is_marked)[cell])
@@ -117,8 +122,9 @@ pub fn Grid.flood(self, start: Int, edit is_marked: List<Bool>) -> List<Int> {
   var found: List<Int> = [start], next = 0
   is_marked[start] = true
   while next < found.size {
-    for cell in @neighbors(found[next]) {
-      if is_marked[cell] { continue }
+    from = found[next]
+    for cell in @neighbors(from) {
+      if is_marked[cell] or not can_step(from, cell) { continue }
       is_marked[cell] = true
       found.push(cell)
     }

@@ -6,7 +6,7 @@ import ./item { Item, max_height }
 import ./remedy { Cut, Remedy, deepest_cut, remedies }
 import ./survey { Survey, Trial }
 import ./yard { Yard }
-import ./yards { drawn_yard, patchwork_yard }
+import ./yards { drawn_yard, obstructed_yard, patchwork_yard }
 
 data Advice { trial: Trial, fix: Remedy }
 
@@ -35,7 +35,7 @@ fn loses_at(yard: Yard, advice: Advice, height: Int) -> Bool {
 }
 
 test "walls that are raised as advised hold, and a centimeter less wouldn't" (seed: Int) {
-  yard = drawn_yard(seed)
+  yard = each(drawn_yard(seed), obstructed_yard(seed))
   for advice in advice_for(yard) {
     height = advice.fix.height
     expect not loses_at(yard, advice, height)
@@ -44,7 +44,7 @@ test "walls that are raised as advised hold, and a centimeter less wouldn't" (se
 }
 
 test "a margin on top of the advised height never lets the tank out" (seed: Int, margin: u8) {
-  yard = drawn_yard(seed)
+  yard = each(drawn_yard(seed), obstructed_yard(seed))
   for advice in advice_for(yard) {
     // Every wall in these yards is a multiple of 10 cm high.
     for height in [advice.fix.height + margin, 10, 11, 20, 21, 30, 31, 40, 41, 50, 51, 60, 61] {
@@ -106,7 +106,7 @@ fn check_cut(yard: Yard) {
 
 test "when all are held, no tank gets out at the height given or any above it" (seed: Int) {
   set_time_limit(2m)
-  check_cut(all_held(each(drawn_yard(seed), patchwork_yard(seed))))
+  check_cut(all_held(each(drawn_yard(seed), patchwork_yard(seed), obstructed_yard(seed))))
 }
 
 type PlinthHeight = Int where 1 <= it <= 89

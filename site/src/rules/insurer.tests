@@ -1,6 +1,7 @@
 // Compares the design check of drawn yards with a plain model of the rule, and tries its heights.
 import random
 import ./design { Design, Finding }
+import ./enclosure { enclosures }
 import ./figures { Figures }
 import ./flood { Depths, Ground, filled_to, with_dry }
 import ./item { Item, max_height }
@@ -9,14 +10,14 @@ import ./network { Sill }
 import ./remedy { Remedy }
 import ./survey { Survey }
 import ./yard { Yard }
-import ./yards { drawn_yard, patchwork_yard }
+import ./yards { drawn_yard, obstructed_yard, patchwork_yard }
 
 // The walls are multiples of 10 cm high, and so is the freeboard often, so that ways out tie. The
 // tanks are cut short in half of the yards, so that some bunds pass. Half of the yards have tanks
 // that are out of service.
 fn yard_with_figures(seed: Int) -> Yard {
   var rng = random.new(seed)
-  yard = each(drawn_yard(seed), patchwork_yard(seed))
+  yard = each(drawn_yard(seed), patchwork_yard(seed), obstructed_yard(seed))
   shrink = [1, 10][rng.below(2)]
   retiring = [0.0, 0.4][rng.below(2)]
   items = yard.items.map(it => if it.kind == :tank {
@@ -162,6 +163,13 @@ test "a tick never leaves a bund with less to spare" (seed: Int) {
     before = unticked.findings.first_where(it => it.bund.letters == finding.bund.letters)
     expect before is some(it) and it.spare() <= finding.spare()
   }
+}
+
+test "plinths and pumps never change which tanks share a bund" (seed: Int) {
+  yard = obstructed_yard(seed)
+  bare = Yard.of(yard.items.filter(it => it.kind is :wall | :tank))
+  expect enclosures(yard, Layout(yard)).map(it => it.tanks)
+    == enclosures(bare, Layout(bare)).map(it => it.tanks)
 }
 
 test "the figures change no leak" (seed: Int) {

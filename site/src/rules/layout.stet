@@ -1,18 +1,25 @@
-// Finds the compartments that a yard's walls close off. Nothing here depends on a wall's height.
+// Finds the compartments that a yard's walls close off, and the parts of them that its plinths and
+// pumps do. Nothing here depends on a wall's height.
+import ./barriers { cell_tops, find_barriers }
 import ./basin { Basin, Solid }
 import ./grid { Grid }
 import ./item { Item }
+import ./network { outside }
 import ./patches { Patch, find_patches }
 import ./rect { Rect }
+import ./tiers { Tier, find_tiers, level_tiers }
 import ./yard { Yard }
 
-// `floors` has the open cells of each basin: first the outside, and then the compartments in
-// reading order. `basins` has what stands in each, and `patches` has the tops of the walls.
+// `floors` has the cells of each basin: first the outside, and then the compartments in reading
+// order, with the parts of each together. `basins` has what stands in each, and `patches` has the
+// tops of the walls. `barriers` has the plinths and pumps whose tops are basins.
 pub type Layout {
   pub readonly grid: Grid,
   pub readonly floors: List<List<Int>>,
   pub readonly basins: List<Basin>,
   pub readonly patches: List<Patch>,
+  pub readonly tiers: List<Tier>,
+  pub readonly barriers: List<Item>,
 }
   claim @basins.size == @floors.size and are_apart(@floors)
 
@@ -51,13 +58,48 @@ spec fn lists(yard: Yard, items: [Item], solids: [Solid]) -> Bool {
 }
 
 // Each tank, plinth and pump stands in just one basin. A basin lists those that stand in it, once
-// each, and nothing else.
+// each, then its parts of any plinths that are divided, and nothing else.
 pub spec fn Layout.lists_everything(self, yard: Yard) -> Bool {
-  (every item in yard.items { item.kind == :wall or has_one_home(@grid, @floors, item) })
+  (every item in yard.items {
+    not is_whole(@barriers, item) or has_one_home(@grid, @floors, item)
+  })
     and every basin in 0..@basins.size {
-      standing = yard.items.filter(it => it.kind != :wall and @is_home(basin, it))
-      lists(yard, standing, @basins[basin].solids)
+      standing = yard.items.filter(it => is_whole(@barriers, it) and @is_home(basin, it))
+      solids = @basins[basin].solids
+      standing.size <= solids.size
+        and lists(yard, standing, solids[..standing.size])
+        and are_parts(
+          @grid,
+          @floors[basin],
+          yard.items.filter(it => is_divided(@barriers, it)),
+          solids[standing.size..],
+        )
     }
+}
+
+// Each has the plinth's height, and just as much of its area as is on this floor.
+spec fn are_parts(grid: Grid, floor: [Int], plinths: [Item], parts: [Solid]) -> Bool {
+  here = plinths.filter(it => area_on(grid, floor, it) > 0)
+  parts.size == here.size and every i, part in parts {
+    (part.id, part.area, part.base, part.top)
+      == (here[i].id, area_on(grid, floor, here[i]), 0, here[i].height)
+  }
+}
+
+// A pump on a barrier is a basin of its own, so the plinth under it lies in several.
+pub fn is_divided(barriers: [Item], item: Item) -> Bool {
+  item.kind == :plinth and barriers.any(it => it.stands_on(item))
+}
+
+fn is_whole(barriers: [Item], item: Item) -> Bool {
+  item.kind != :wall and not is_divided(barriers, item)
+}
+
+fn area_on(grid: Grid, floor: [Int], item: Item) -> Int {
+  floor.sum(cell => {
+    rect = grid.rect_of(cell)
+    if item.rect.contains(rect) { rect.area() } else { 0 }
+  })
 }
 
 spec fn has_one_home(grid: Grid, floors: [List<Int>], item: Item) -> Bool {
@@ -71,26 +113,74 @@ spec fn is_only_home(grid: Grid, floors: [List<Int>], home: Int, item: Item) -> 
 pub fn Layout.new(yard: Yard) -> Layout {
   claim result.lists_everything(yard)
 
-  walls = yard.all(:wall).map(wall => wall.rect)
-  grid = Grid(walls)
-  floors = open_floors(grid, walls)
+  Ground { grid, floors, patches, tiers, barriers } = take ground_of(yard)
   var solids = List.filled(floors.size, List<Solid>())
   for at, item in yard.items {
-    invariant every it in yard.items[..at] { it.kind == :wall or has_one_home(grid, floors, it) }
+    invariant every it in yard.items[..at] {
+      not is_whole(barriers, it) or has_one_home(grid, floors, it)
+    }
+
     invariant every basin in 0..solids.size {
-      done =
-        yard.items[..at].filter(it => it.kind != :wall and is_on_floor(grid, floors, basin, it))
+      done = yard.items[..at].filter(
+        it => is_whole(barriers, it) and is_on_floor(grid, floors, basin, it)
+      )
       lists(yard, done, solids[basin])
     }
 
-    if item.kind != :wall {
+    if is_whole(barriers, item) {
       solids[basin_under(grid, floors, item)].push(solid_of(yard, item))
     }
   }
 
   areas = floors.map(cells => cells.sum(cell => grid.rect_of(cell).area()))
-  basins = List.filled_by(floors.size, basin => Basin(areas[basin], solids[basin]))
-  Layout { grid, floors, basins, patches: find_patches(grid, floors, walls) }
+  divided = yard.items.filter(it => is_divided(barriers, it))
+  basins = List.filled_by(
+    floors.size,
+    basin => Basin(areas[basin], solids[basin] + parts_on(grid, floors[basin], divided)),
+  )
+  Layout { grid, floors, basins, patches, tiers, barriers }
+}
+
+fn parts_on(grid: Grid, floor: [Int], plinths: [Item]) -> List<Solid> {
+  claim are_parts(grid, floor, plinths, result)
+
+  plinths
+    .filter(it => area_on(grid, floor, it) > 0)
+    .map(it => Solid { id: it.id, area: area_on(grid, floor, it), base: 0, top: it.height })
+}
+
+// A layout with nothing counted in it yet.
+data Ground {
+  grid: Grid,
+  floors: List<List<Int>>,
+  patches: List<Patch>,
+  tiers: List<Tier>,
+  barriers: List<Item> = [],
+}
+
+fn ground_of(yard: Yard) -> Ground {
+  claim are_apart(result.floors)
+
+  walls = yard.all(:wall).map(wall => wall.rect)
+  grid = Grid(walls)
+  floors = open_floors(grid, walls)
+  patches = find_patches(grid, floors, walls)
+
+  // A plinth or a pump is never an outer wall, so one that's in no bund holds nothing back.
+  barriers = find_barriers(yard, patches.map(it => it.rect))
+    .filter(it => basin_under(grid, floors, it) != outside)
+  if not barriers.is_empty() { return split_ground(yard, walls, barriers) }
+  Ground { grid, floors, patches, tiers: level_tiers(floors.size) }
+}
+
+fn split_ground(yard: Yard, walls: [Rect], take barriers: List<Item>) -> Ground {
+  claim are_apart(result.floors)
+
+  grid = Grid(walls + barriers.map(it => it.rect))
+  (walled, tops) = (open_floors(grid, walls), cell_tops(yard, grid, barriers))
+  floors = flat_floors(grid, walls, walled.flat_map(it => it.sorted()), tops)
+  patches = find_patches(grid, floors, walls)
+  Ground { grid, floors, patches, tiers: find_tiers(grid, walled, floors, tops), barriers }
 }
 
 pub fn solid_of(yard: Yard, item: Item) -> Solid {
@@ -103,13 +193,22 @@ pub fn solid_of(yard: Yard, item: Item) -> Solid {
 fn open_floors(grid: Grid, walls: [Rect]) -> List<List<Int>> {
   claim are_apart(result)
 
+  count = grid.cell_count()
+  flat_floors(grid, walls, List.filled_by(count, cell => cell), List.filled(count, 0))
+}
+
+// Each stretch of floor that's all one height, in the order that `starts` first has a cell of it.
+fn flat_floors(grid: Grid, walls: [Rect], starts: [Int], tops: [Size]) -> List<List<Int>> {
+  claim are_apart(result)
+
   var is_marked = walled_cells(grid, walls), floors = List<List<Int>>()
-  for cell in 0..grid.cell_count() {
+  for cell in starts {
     invariant every cells in floors {
       every it in cells { 0 <= it < is_marked.size and is_marked[it] }
     }
 
-    if not is_marked[cell] { floors.push(grid.flood(cell, edit is_marked)) }
+    if is_marked[cell] { continue }
+    floors.push(grid.flood(cell, edit is_marked, (from, to) => tops[from] == tops[to]))
   }
 
   floors
@@ -141,6 +240,11 @@ pub fn Layout.basin_of(self, item: Item) -> Size {
   basin_under(@grid, @floors, item)
 }
 
+// Which compartment a basin is, counting from 1. The top of a plinth or a pump isn't counted.
+pub fn Layout.number_of(self, basin: Int) -> Int {
+  @tiers[1..basin + 1].count(it => not it.is_top())
+}
+
 // The walls that keep these compartments from the outside, as opposed to dividing them. Each wall
 // is knocked down in turn, lowest first, and put back if that lets the outside in.
 pub fn Layout.outer_walls(self, walls: [Item], compartments: [Int]) -> List<Item> {
@@ -157,6 +261,6 @@ pub fn Layout.outer_walls(self, walls: [Item], compartments: [Int]) -> List<Item
 
 fn Layout.is_sealed(self, walls: [Item], compartments: [Int]) -> Bool {
   var is_marked = walled_cells(@grid, walls.map(wall => wall.rect))
-  _ = @grid.flood(0, edit is_marked)
+  _ = @grid.flood(0, edit is_marked, (_, _) => true)
   compartments.all(basin => not is_marked[@floors[basin][0]])
 }

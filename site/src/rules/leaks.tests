@@ -4,9 +4,13 @@ import ./item { Item }
 import ./spill { Spill }
 import ./survey { Survey, Trial }
 import ./yard { Yard }
-import ./yards { drawn_yard, patchwork_yard, reflections, with_buttresses, with_strays }
+import ./yards {
+  drawn_yard, obstructed_yard, patchwork_yard, reflections, with_buttresses, with_strays,
+}
 
-fn either_yard(seed: Int) -> Yard { each(drawn_yard(seed), patchwork_yard(seed)) }
+fn either_yard(seed: Int) -> Yard {
+  each(drawn_yard(seed), patchwork_yard(seed), obstructed_yard(seed))
+}
 
 // The depths at which this many liters come to rest. The trial's route only settles the ties.
 fn settled(ground: Ground, trial: Trial, liters: Int) -> Depths {

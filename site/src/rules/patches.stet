@@ -11,6 +11,11 @@ pub data Border { direction: (Int, Int), place: Place }
 
 pub data Patch { rect: Rect, borders: List<Border> }
 
+// A stretch of wall that liquid pours over, and the way that it's going, such as (1, 0) for east.
+pub data Lip { rect: Rect, direction: (Int, Int) }
+
+pub fn Lip.reversed(self) -> Lip { Lip { ..self, direction: (-@direction.0, -@direction.1) } }
+
 // `floors` has the open cells of each basin.
 pub fn find_patches(grid: Grid, floors: [List<Int>], walls: [Rect]) -> List<Patch> {
   rects = cut_up(grid, walls)

@@ -113,7 +113,13 @@ fn Bund.at(self, work: Work, height: Int) -> Built {
 fn Bund.turns(self) -> List<Int> {
   claim has_turns(self, result)
 
-  @yard.all(:wall).flat_map(wall => [wall.height, wall.height + 1])
+  @tops().flat_map(top => [top, top + 1])
+}
+
+// The heights of its walls, and of the plinths and pumps that hold liquid back.
+fn Bund.tops(self) -> List<Int> {
+  @yard.all(:wall).map(wall => wall.height)
+    + @layout.tiers.map(it => Int(it.height)).filter(it => it > 0)
 }
 
 // A way out that's lower by the freeboard ties with the dividers at other heights too.
@@ -122,9 +128,9 @@ fn Bund.turns_with(self, freeboard: Int) -> List<Int> {
     if is_turn(self, freeboard, height) { result.has(height) }
   }
 
-  @yard.all(:wall).flat_map(wall => {
-    (less, more) = (wall.height - freeboard, wall.height + freeboard)
-    [less, less + 1, wall.height, wall.height + 1, more, more + 1]
+  @tops().flat_map(top => {
+    (less, more) = (top - freeboard, top + freeboard)
+    [less, less + 1, top, top + 1, more, more + 1]
   })
 }
 
@@ -215,7 +221,12 @@ spec fn is_same_search(a: Search, b: Search) -> Bool {
 }
 
 spec fn has_turns(bund: Bund, turns: [Int]) -> Bool {
-  every wall in bund.yard.all(:wall) { turns.has(wall.height) and turns.has(wall.height + 1) }
+  every top in sill_heights(bund) { turns.has(top) and turns.has(top + 1) }
+}
+
+spec fn sill_heights(bund: Bund) -> [Int] {
+  bund.yard.all(:wall).map(wall => wall.height)
+    + bund.layout.tiers.map(it => Int(it.height)).filter(it => it > 0)
 }
 
 // What a tank loses once the outer walls are raised to a height, or cut down to it.

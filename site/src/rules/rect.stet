@@ -15,6 +15,12 @@ pub fn Rect.overlaps(self, other: Rect) -> Bool {
 
 pub fn Rect.touches(self, other: Rect) -> Bool { @grown(1).overlaps(other) }
 
+// Whether two rectangles that don't overlap meet along a side, and not just at a corner.
+pub fn Rect.borders(self, other: Rect) -> Bool {
+  common = @shared_with(other)
+  min(common.width, common.depth) == 0 and max(common.width, common.depth) > 0
+}
+
 pub fn Rect.contains(self, other: Rect) -> Bool {
   @x <= other.x and other.right() <= @right() and @y <= other.y and other.bottom() <= @bottom()
 }

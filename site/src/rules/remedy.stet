@@ -98,10 +98,11 @@ spec fn is_least_raise(bund: Bund, tank: Item, found: Remedy?) -> Bool {
   }
 }
 
-// The tank is held at each height in this range that equals a wall's, or is a centimeter over it.
+// The tank is held at each height in this range that equals a wall's or a barrier's, or is a
+// centimeter over it.
 spec fn is_held_at_turns(bund: Bund, work: Work, tank: Item, low: Int, high: Int) -> Bool {
-  every wall in bund.yard.all(:wall) {
-    every turn in [wall.height, wall.height + 1] {
+  every top in sill_heights(bund) {
+    every turn in [top, top + 1] {
       if low <= turn <= high { loss(bund, work, tank, turn) == 0 }
     }
   }

@@ -76,8 +76,8 @@ pub spec fn is_need_of(
   }
 }
 
-// They pass at each height in this range that equals a wall's or is a centimeter over it, and at
-// those that are the freeboard above or below these.
+// They pass at each height in this range that equals a wall's or a barrier's, or is a centimeter
+// over it, and at those that are the freeboard above or below these.
 spec fn passes_at_turns(
   bund: Bund,
   work: Work,
@@ -95,9 +95,9 @@ spec fn passes_at_turns(
 }
 
 spec fn is_turn(bund: Bund, freeboard: Int, height: Int) -> Bool {
-  any wall in bund.yard.all(:wall) {
-    0 <= height - wall.height <= 1
-      or 0 <= height - freeboard - wall.height <= 1
-      or 0 <= height + freeboard - wall.height <= 1
+  any top in sill_heights(bund) {
+    0 <= height - top <= 1
+      or 0 <= height - freeboard - top <= 1
+      or 0 <= height + freeboard - top <= 1
   }
 }

@@ -1,5 +1,5 @@
 // Looks for liquid that has got through something solid, in drawn yards. It goes by the height of
-// each square, and takes nothing from the page but where its liquid is.
+// each square, and takes nothing from the page but its compartments and routes.
 import ./flood { Ground, beside, square_at }
 import ./rect { Rect }
 import ./survey { Survey }

@@ -3,16 +3,14 @@ import ./basin { Ledge, microns_per_cm }
 import ./item { Item }
 import ./layout { Layout }
 import ./network { Crossing, Network, Sill, outside }
-import ./patches { Border, Patch, Place }
+import ./patches { Border, Lip, Patch, Place }
 import ./rect { Rect }
+import ./tiers { Tier }
 
 // Each patch of wall belongs to the basins whose liquid would cover it first, at `height`. Going by
 // patches deals with doubled walls, corners and notches without a rule for each. `sources` has
 // those same basins, grouped by the side that they come from.
 data Shore { basins: List<Size>, height: Size, sources: List<List<Size>> = [] }
-
-// A stretch of wall that liquid pours over, and the way that it's going, such as (1, 0) for east.
-pub data Lip { rect: Rect, direction: (Int, Int) }
 
 // Every way from one basin to another, with the stretches of wall that it goes over.
 type Spillways = Map<Crossing, Set<Lip>>
@@ -36,14 +34,15 @@ pub fn Terrain.new(layout: Layout, walls: [Item]) -> Terrain {
 
   patches = layout.patches
   tops = patches.map(patch => top_of(patch, walls))
-  shores = find_shores(patches, tops)
+  shores = find_shores(patches, layout.tiers, tops)
   var basins = copy layout.basins
   for at, shore in shores {
     ledge = Ledge { area: patches[at].rect.area(), top: tops[at], rim: shore.height }
     basins[shore.basins[0]].add_ledge(ledge)
   }
 
-  spillways = find_spillways(patches, shores)
+  var spillways = find_spillways(patches, layout.tiers, shores)
+  if not layout.barriers.is_empty() { add_ways_down(edit spillways, patches, layout.tiers, shores) }
   Terrain {
     patches,
     shores,
@@ -71,13 +70,14 @@ fn length(patch: Patch, direction: (Int, Int)) -> Int {
 
 // Floods every basin at once. Compartments that get to a patch together share it, so that neither
 // their lettering nor the way that the yard faces decides anything. The outside wins a tie.
-fn find_shores(patches: [Patch], tops: [Size]) -> List<Shore> {
+fn find_shores(patches: [Patch], tiers: [Tier], tops: [Size]) -> List<Shore> {
   var shores: List<Shore?> = List.filled(patches.size, none), fronts = Heap<Front>()
   for at, patch in patches {
     for border in patch.borders {
       :floor(basin) = border.place else continue
       distance = length(patch, border.direction)
-      fronts.push(Front { height: tops[at], distance, patch: at, basins: [basin] }, is_sooner)
+      height = max(tops[at], tiers[basin].height)
+      fronts.push(Front { height, distance, patch: at, basins: tiers[basin].sides }, is_sooner)
     }
   }
 
@@ -114,16 +114,16 @@ fn Shore.have_met(self, a: Size, b: Size) -> Bool {
   )
 }
 
-fn find_spillways(patches: [Patch], shores: [Shore]) -> Spillways {
+fn find_spillways(patches: [Patch], tiers: [Tier], shores: [Shore]) -> Spillways {
   var spillways = Spillways()
   for at, here in shores {
     for border in patches[at].borders {
-      there = shore_at(shores, border.place)
+      there = shore_at(tiers, shores, border.place)
       higher = if border.place is :patch(next) and there.height > here.height { next } else { at }
       lip = Lip { rect: patches[higher].rect, direction: border.direction }
       height = max(here.height, there.height)
       beyond = there.basins
-        + off_the_ends(patches, shores, border, height).filter(it => not here.basins.has(it))
+        + off_the_ends(patches, tiers, shores, border, height).filter(it => not here.basins.has(it))
       for from in here.basins {
         for to in beyond {
           if there.basins.has(from) or here.have_met(from, to) { continue }
@@ -136,29 +136,67 @@ fn find_spillways(patches: [Patch], shores: [Shore]) -> Spillways {
   spillways
 }
 
-fn shore_at(shores: [Shore], place: Place) -> Shore {
+// The top of a plinth or a pump meets a wall as a divider's would, for the compartments beside it.
+// So a leak that starts up there comes down into one of those, and doesn't jump the wall.
+fn shore_at(tiers: [Tier], shores: [Shore], place: Place) -> Shore {
   match place {
-    :floor(basin) => Shore { basins: [basin], height: 0 }
+    :floor(basin) => Shore { basins: tiers[basin].sides, height: tiers[basin].height }
     :patch(at) => shores[at]
   }
 }
 
 // Liquid that drops onto the wall next door can also turn, and run off either end of that.
-fn off_the_ends(patches: [Patch], shores: [Shore], entry: Border, height: Int) -> List<Size> {
+fn off_the_ends(
+  patches: [Patch],
+  tiers: [Tier],
+  shores: [Shore],
+  entry: Border,
+  height: Int,
+) -> List<Size> {
   :patch(at) = entry.place else return []
   if shores[at].basins.has(outside) { return [] }
   turns = patches[at].borders.filter(it => (it.direction.0 == 0) != (entry.direction.0 == 0))
   turns
-    .map(it => shore_at(shores, it.place))
+    .map(it => shore_at(tiers, shores, it.place))
     .filter(it => it.height <= height)
     .flat_map(it => it.basins)
 }
 
+// Liquid runs off a plinth or a pump onto the floors beside it. If that hides a wall, which is
+// lower than any other way from those floors to what's beyond it, then that's one more side to run
+// off.
+fn add_ways_down(edit spillways: Spillways, patches: [Patch], tiers: [Tier], shores: [Shore]) {
+  over_walls = spillways.keys()
+  for from, tier in tiers {
+    for drop in tier.drops {
+      add_way(edit spillways, Crossing { from, to: drop.to, height: tier.height }, drop.lip)
+    }
+  }
+
+  for at, shore in shores {
+    for border in patches[at].borders {
+      :floor(from) = border.place else continue
+      tier = tiers[from]
+      if not tier.is_top() or shore.height >= tier.height { continue }
+      for to in shore.basins.filter(it => not tier.sides.has(it)) {
+        is_hidden = not over_walls.any(
+          way => way.height <= shore.height
+            and tier.sides.has(way.from)
+            and tiers[way.to].walled == tiers[to].walled
+        )
+        lip = Lip { rect: patches[at].rect, direction: border.direction }.reversed()
+        if is_hidden {
+          add_way(edit spillways, Crossing { from, to, height: tier.height }, lip)
+        }
+      }
+    }
+  }
+}
+
 // Each way can be taken in either direction.
 fn add_way(edit spillways: Spillways, way: Crossing, lip: Lip) {
-  back = Lip { ..lip, direction: (-lip.direction.0, -lip.direction.1) }
   spillways.get_or_insert(way, Set()).add(lip)
-  spillways.get_or_insert(Crossing { ..way, from: way.to, to: way.from }, Set()).add(back)
+  spillways.get_or_insert(Crossing { ..way, from: way.to, to: way.from }, Set()).add(lip.reversed())
 }
 
 // The order picks between ways that are just as bad, so it mustn't depend on the patches.

@@ -3,6 +3,7 @@
 import random { Rng }
 import ./helpers { block, tank, yard_of }
 import ./item { Item, Kind }
+import ./layout { is_divided }
 import ./rect { Rect }
 import ./survey { Survey, Trial }
 import ./yard { Yard }
@@ -209,6 +210,19 @@ test "drawn yards have every kind of leak" {
   }
 
   expect kinds.size == 7 and kinds.all((_, count) => count >= 10)
+}
+
+test "obstructed yards have tanks on barriers, spills over them, and plinths that are divided" {
+  var on = 0, over = 0, divided = 0
+  for seed in 0..100 {
+    survey = Survey(obstructed_yard(seed))
+    (tiers, barriers) = (survey.layout.tiers, survey.layout.barriers)
+    on += survey.trials.count(it => tiers[it.leak.basin].sides.size > 1)
+    over += survey.trials.count(it => it.spill.crossings.any(way => tiers[way.to].is_top()))
+    divided += barriers.count(it => is_divided(barriers, it))
+  }
+
+  expect min(on, min(over, divided)) >= 10
 }
 
 fn kinds_of(survey: Survey, trial: Trial) -> List<Text> {

@@ -16,6 +16,9 @@ pub fn Span.middle(self) -> F64 { @left + @width / 2.0 }
 
 pub data Figure { item: Item, span: Span, base: Int }
 
+// `area` is as much of it as is in one bay.
+data Thing { item: Item, area: Int }
+
 // `exit` is the wall that's crossed after this compartment has filled.
 pub data Bay { key basin: Size, span: Span, exit: Crossing, figures: List<Figure> }
 
@@ -28,8 +31,12 @@ pub fn bays(yard: Yard, survey: Survey, trial: Trial, space: Span) -> List<Bay> 
   var found = List<Bay>(), left = space.left
   for i, basin in basins {
     span = Span { left, width: least_width + spare * F64(floors[i]) / F64(floors.sum()) }
-    items = survey.layout.basins[basin].solids.filter_map(solid => yard.find(solid.id))
-    figures = stacked(yard, items, span, span.width / F64(floors[i]))
+    things = survey.layout.basins[basin].solids.filter_map(solid => Thing {
+      item: try yard.find(solid.id),
+      area: solid.area,
+    })
+
+    figures = stacked(yard, things, span, span.width / F64(floors[i]))
     found.push(Bay { basin, span, exit: route[i], figures })
     left = span.right() + wall_width
   }
@@ -37,11 +44,11 @@ pub fn bays(yard: Yard, survey: Survey, trial: Trial, space: Span) -> List<Bay> 
   found
 }
 
-fn stacked(yard: Yard, items: [Item], span: Span, scale: F64) -> List<Figure> {
-  grounded = spaced(items.filter(item => yard.base_of(item) == 0), span, scale, 0)
+fn stacked(yard: Yard, things: [Thing], span: Span, scale: F64) -> List<Figure> {
+  grounded = spaced(things.filter(it => yard.base_of(it.item) == 0), span, scale, 0)
   grounded + grounded.flat_map(
     below => spaced(
-      items.filter(item => item.stands_on(below.item)),
+      things.filter(it => it.item.stands_on(below.item)),
       below.span,
       scale,
       below.item.height,
@@ -49,12 +56,12 @@ fn stacked(yard: Yard, items: [Item], span: Span, scale: F64) -> List<Figure> {
   )
 }
 
-fn spaced(items: [Item], span: Span, scale: F64, base: Int) -> List<Figure> {
-  gap = (span.width - F64(items.sum(item => item.area())) * scale) / F64(items.size + 1)
+fn spaced(things: [Thing], span: Span, scale: F64, base: Int) -> List<Figure> {
+  gap = (span.width - F64(things.sum(it => it.area)) * scale) / F64(things.size + 1)
   var figures = List<Figure>(), left = span.left + gap
-  for item in items {
-    width = F64(item.area()) * scale
-    figures.push(Figure { item, span: Span { left, width }, base })
+  for thing in things {
+    width = F64(thing.area) * scale
+    figures.push(Figure { item: thing.item, span: Span { left, width }, base })
     left += width + gap
   }
 

@@ -6,7 +6,7 @@ import ../rules/remedy { Remedy }
 import ../state/document
 import ../state/editor
 import ../state/scenario
-import ../words { figure_text, letter, liters, meters, square_meters }
+import ../words { figure_text, liters, meters, square_meters }
 import ./figure_fields { FigureFields }
 import ./ledger { Term }
 
@@ -80,7 +80,10 @@ fn name_and_contents(tank: Item) -> Text {
   "{tank.name} (still holds {liters(tank.contents())})"
 }
 
-fn name_of(finding: Finding) -> Text { "Bund {finding.bund.letters.map(letter).join(", ")}" }
+fn name_of(finding: Finding) -> Text {
+  compartments = finding.bund.letters.filter(it => scenario.top_of(it) is none)
+  "Bund {compartments.map(it => scenario.label_of(it)).join(", ")}"
+}
 
 fn margin(spare: Int) -> Text {
   if spare < 0 { "{liters(-spare)} short" } else { "{liters(spare)} spare" }

@@ -8,7 +8,9 @@ pub view Help(on.close) {
     <h2 tabindex="-1" autofocus>"How it works"</h2>
     <p>
       "A bund is a low wall that catches a leak. Any ground that walls close off is a compartment, "
-      "and its room is the space up to its lowest wall, less the tanks, plinths and pumps in it."
+      "and its room is the space up to its lowest wall, less the tanks, plinths and pumps in it. "
+      "A plinth or a pump that closes off part of a floor holds liquid back up to its top, as a divider "
+      "would, and a leak on top of it takes the worse side. It never counts as an outer wall."
     </p>
     <ol>
       <li>"A tank splits at its base, and drains until it's level with the spill around it."</li>

@@ -4,11 +4,21 @@ import ../rules/network { outside }
 import ../rules/survey { Trial }
 import ../state/document
 import ../state/scenario
-import ../words { depth, letter, liters, meters, square_meters }
+import ../words { depth, liters, meters, square_meters }
 
-// The compartments that the spill gets to, in the order that it does.
+// The compartments that the spill gets to, in the order that it does. The top of a plinth or a pump
+// is left out if the spill only runs over it.
 fn wet_basins(trial: Trial) -> List<Size> {
-  ([trial.leak.basin] + trial.spill.crossings.map(it => it.to)).filter(it => it != outside)
+  route = ([trial.leak.basin] + trial.spill.crossings.map(it => it.to)).filter(it => it != outside)
+  route.filter(it => scenario.top_of(it) is none or trial.spill.held[it] > 0)
+}
+
+fn place(basin: Int) -> Text {
+  if scenario.top_of(basin) is some(block) {
+    "On {block.name}"
+  } else {
+    "Compartment {scenario.label_of(basin)}"
+  }
 }
 
 pub view Ledger() {
@@ -32,8 +42,8 @@ pub view Ledger() {
         <summary>
           <Line
             tone="held"
-            label="Compartment {letter(basin)}"
-            note="{depth(spill.levels[basin])} deep"
+            label={place(basin)}
+            note="{depth(scenario.depth_in(basin, spill))} deep"
             amount={spill.held[basin]}
           />
         </summary>
@@ -60,7 +70,7 @@ view Working(basin: Int, level: Int) {
   height = max(network.lowest_wall(basin), level.ceil_div(microns_per_cm))
   working = compartment.working(height * microns_per_cm)
 
-  <ul class="working" aria-label="Room in compartment {letter(basin)}">
+  <ul class="working" aria-label="Room in compartment {scenario.label_of(basin)}">
     <Term
       label="{square_meters(compartment.floor)} of floor × {meters(height)}"
       amount={working.over_floor}

@@ -1,12 +1,13 @@
 // The spill, as it's drawn on the plan.
 import ../rules/basin { microns_per_cm }
-import ../rules/item { site }
+import ../rules/item { Item, site }
+import ../rules/layout { is_divided }
 import ../rules/network { Crossing, outside }
 import ../rules/rect { Rect }
 import ../state/camera
 import ../state/document
 import ../state/scenario
-import ../words { depth, letter, liters }
+import ../words { depth, liters }
 import ./pieces { Outline, Pinned }
 import ./spots { Spout, center, clearing, path_of, spout }
 
@@ -18,6 +19,10 @@ live terrain = scenario.survey.terrain
 
 live floors: List<List<Rect>> =
   @layout.floors.map(cells => cells.map(cell => @layout.grid.rect_of(cell)))
+
+live compartments = List
+  .filled_by(@floors.size, it => it)
+  .filter(it => it != outside and not @layout.tiers[it].is_top())
 
 live levels = scenario.spill?.levels else List.filled(@floors.size, 0)
 live crossings = scenario.spill?.crossings else []
@@ -36,7 +41,7 @@ fn inlet(basin: Int) -> Spout? {
 }
 
 pub view Floors() {
-  for basin in 1..@floors.size { <Floor basin={basin} floor={@floors[basin]}/> }
+  for basin in @compartments { <Floor basin={basin} floor={@floors[basin]}/> }
 }
 
 view Floor(basin: Int, floor: [Rect]) {
@@ -57,18 +62,27 @@ view Floor(basin: Int, floor: [Rect]) {
 
   if level > 0.0 {
     <clipPath id="wet-{basin}"><circle cx={x} cy={y} r={reach * spread}/></clipPath>
-    <g class="pool" data-basin={letter(basin)} clip-path="url(#wet-{basin})">
+    <g class="pool" data-basin={scenario.label_of(basin)} clip-path="url(#wet-{basin})">
       <path d={@path} fill-opacity={min(0.4 + level / 1_400_000.0, 0.95)}/>
       <path d={@path} fill="url(#ripples)"/>
     </g>
   }
 }
 
+fn is_covered(plinth: Item, basin: Int) -> Bool { @levels[basin] > plinth.height * microns_per_cm }
+
+fn covered_parts(plinth: Item) -> List<Rect> {
+  basins = List.filled_by(@floors.size, it => it).filter(it => is_covered(plinth, it))
+  basins.flat_map(it => @floors[it]).filter(it => plinth.rect.contains(it))
+}
+
 // The liquid that's on top of something: a wall that it's crossing, or a wall or plinth it covers.
 pub view Overflow() {
   <path class="film" d={path_of(@terrain.covered(@levels))}/>
   for plinth in document.yard.all(:plinth) {
-    if @levels[@layout.basin_of(plinth)] > plinth.height * microns_per_cm {
+    if is_divided(@layout.barriers, plinth) {
+      <path class="film" d={path_of(covered_parts(plinth))}/>
+    } else if is_covered(plinth, @layout.basin_of(plinth)) {
       <Outline class="film" item={plinth}/>
     }
   }
@@ -107,14 +121,14 @@ pub view Puddle() {
 pub view SpillLabels() {
   live obstacles = document.yard.items.map(item => item.rect)
 
-  for basin in 1..@floors.size {
+  for basin in @compartments {
     <FloorLabel basin={basin} floor={@floors[basin]} obstacles={@obstacles}/>
   }
   for crossing in @crossings key crossing.to {
     Spout { at, turn } = spout_of(crossing)
     <Pinned class="spout" class.escaping={crossing.to == outside} at={at} turn={turn}>
       <title>
-        "From {letter(crossing.from)} to {if crossing.to == outside { "the outside" } else { letter(crossing.to) }}"
+        "From {scenario.label_of(crossing.from)} to {if crossing.to == outside { "the outside" } else { scenario.label_of(crossing.to) }}"
       </title>
       <circle r="13"/>
       <path d="M-7 0H6M1-6 7 0 1 6"/>
@@ -151,7 +165,7 @@ view FloorLabel(basin: Int, floor: [Rect], obstacles: [Rect]) {
 
   <Pinned class="compartment" class.wet={level > 0} at={@spot.at}>
     <text class="name" y={if has_depth { -8 } else { 0 }}>
-      {letter(basin)}
+      {scenario.label_of(basin)}
     </text>
     if has_depth { <text y="11">"{depth(level)} deep"</text> }
   </Pinned>

@@ -1,11 +1,12 @@
 // The spill's route from the side, unrolled into a line from the failed tank to the outside.
 import ../rules/basin { microns_per_cm }
-import ../rules/network { outside }
+import ../rules/item { Item }
+import ../rules/network { Crossing, outside }
 import ../rules/spill { Spill }
 import ../state/camera
 import ../state/document
 import ../state/scenario
-import ../words { depth, letter, liters, meters }
+import ../words { depth, liters, meters }
 import ./bays { Bay, Figure, Span, bays, wall_width }
 
 const height = 164.0
@@ -95,6 +96,13 @@ view Standing(figure: Figure, in_tank: Int) {
   }
 }
 
+// The plinth or pump that the spill goes up onto or down from here. It's none for a wall.
+fn edge_of(crossing: Crossing) -> Item? {
+  [crossing.from, crossing.to]
+    .filter_map(it => scenario.top_of(it))
+    .first_where(it => document.yard.base_of(it) + it.height == crossing.height)
+}
+
 // The wall at the end of a bay, anything that's pouring over it, and the bay's labels.
 view Exit(bay: Bay, spill: Spill) {
   level = spill.levels.get(bay.basin) else return
@@ -102,7 +110,7 @@ view Exit(bay: Bay, spill: Spill) {
   wall = Span { left: bay.span.right(), width: wall_width }
   top = F64(bay.exit.height)
 
-  <Column class="wall" span={wall} top={top}/>
+  <Column class="wall" data-kind={edge_of(bay.exit)?.kind.name} span={wall} top={top}/>
   if in_cm(level) > top {
     <Column class="liquid over" span={wall} base={top} top={in_cm(level)}/>
   } else if spill.crossings.has(bay.exit) {
@@ -114,6 +122,7 @@ view Exit(bay: Bay, spill: Spill) {
   }
 
   is_last = bay.exit.to == outside
+  microns = scenario.depth_in(bay.basin, spill)
 
   <text
     class="wall-label"
@@ -122,12 +131,17 @@ view Exit(bay: Bay, spill: Spill) {
     y={y_of(top) - 11.0}
   >
     // The liquid may leave from an earlier bay, which is by then one pool with this one.
-    if bay.exit.from != bay.basin { "from {letter(bay.exit.from)}, " }
+    if bay.exit.from != bay.basin { "from {scenario.label_of(bay.exit.from)}, " }
     {meters(bay.exit.height)}
   </text>
   <text class="bay-label" x={bay.span.middle()} y={ground + 14.0}>
-    "{letter(bay.basin)} · {if level > 0 { depth(level) } else { "dry" }}"
-    if level > 0 and bay.span.width > 100.0 { " deep" }
+    {scenario.label_of(bay.basin)}
+    if microns > 0 {
+      " · {depth(microns)}"
+      if bay.span.width > 100.0 { " deep" }
+    } else if scenario.top_of(bay.basin) is none {
+      " · dry"
+    }
   </text>
 }
 

@@ -1,6 +1,6 @@
 // Where to put the marks and labels that describe a spill.
+import ../rules/patches { Lip }
 import ../rules/rect { Rect }
-import ../rules/terrain { Lip }
 
 const samples = 16
 

@@ -1,11 +1,12 @@
 // The worst tank, and the wall that would contain it.
 import icons { Icon }
+import ../rules/network { Crossing }
 import ../rules/remedy { Remedy }
 import ../rules/survey { Trial }
 import ../state/document
 import ../state/editor
 import ../state/scenario
-import ../words { letter, liters, meters }
+import ../words { liters, meters }
 import ./design { DesignResult }
 
 pub view Verdict() {
@@ -39,7 +40,7 @@ view Escape(worst: Trial) {
   <h2>"{worst.tank.name} would lose {liters(worst.spill.escaped)}"</h2>
   <p>
     if worst.spill.crossings.last() is some(exit) {
-      "It's the worst case, and gets out over the {meters(exit.height)} wall of compartment {letter(exit.from)}. "
+      "It's the worst case, and gets out over {way_out(exit)}. "
       if scenario.remedy_for(worst) is some(remedy) {
         "Raising {low_walls(remedy)} to "
         <strong>{meters(remedy.height)}</strong>
@@ -51,6 +52,17 @@ view Escape(worst: Trial) {
       "It's the worst case, and no walls close it in. Draw a bund around it, or close the gap in the one it has."
     }
   </p>
+}
+
+fn way_out(exit: Crossing) -> Text {
+  lips = scenario.survey.terrain.lips(exit)
+  is_wall = document.yard.all(:wall)
+    .any(wall => wall.height == exit.height and lips.any(it => it.rect.touches(wall.rect)))
+  if not is_wall and scenario.survey.layout.tiers.any(it => it.height == exit.height) {
+    return "a plinth or a pump, at {meters(exit.height)}, and the lower wall behind that"
+  }
+
+  "the {meters(exit.height)} wall of compartment {scenario.label_of(exit.from)}"
 }
 
 fn low_walls(remedy: Remedy) -> Text {
@@ -65,7 +77,9 @@ view Held(worst: Trial) {
   <p>
     if scenario.cut is some(cut) {
       "The worst case is {worst.tank.name}, with {liters(worst.spare)} to spare. "
-      if scenario.survey.terrain.network.is_inner(worst.leak.basin) {
+      if scenario.survey.layout.tiers[worst.leak.basin].sides.any(
+        it => scenario.survey.terrain.network.is_inner(it)
+      ) {
         "If the inner walls stay as they are, the outermost"
       } else {
         "Its outer walls"

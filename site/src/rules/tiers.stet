@@ -1,0 +1,71 @@
+// Where plinths or pumps hold liquid back, the floor between walls is split into a basin for each
+// stretch that's all one height. So a leak on top of a plinth is one that has a choice of ways
+// down.
+import ./grid { Grid, sides }
+import ./patches { Lip }
+
+// How far in from its edge a plinth is drawn as overflowing.
+const lip_width = 10
+
+// A stretch of a floor's edge, and the lower floor that it drops to.
+pub data Drop { to: Size, lip: Lip }
+
+// `walled` numbers the ground that the walls alone close off around a basin, and `height` is that
+// of its floor. `sides` has the compartments that liquid runs down to from there, or else just
+// itself.
+pub data Tier { walled: Size, height: Size = 0, drops: List<Drop> = [], sides: List<Size> }
+
+// The top of a plinth or a pump is no compartment, if liquid runs off it.
+pub fn Tier.is_top(self) -> Bool { not @drops.is_empty() }
+
+pub fn level_tiers(count: Size) -> List<Tier> {
+  List.filled_by(count, basin => Tier { walled: basin, sides: [basin] })
+}
+
+// `walled` has the cells that each set of walls closes off, and `floors` has those of each basin.
+pub fn find_tiers(
+  grid: Grid,
+  walled: [List<Int>],
+  floors: [List<Int>],
+  tops: [Size],
+) -> List<Tier> {
+  (homes, basins) = (owners(grid, walled), owners(grid, floors))
+  var tiers = floors.map(cells => Tier {
+    walled: homes[cells[0]] else panic("a floor is under a wall"),
+    height: tops[cells[0]],
+    drops: if tops[cells[0]] == 0 {
+      []
+    } else {
+      cells.flat_map(it => drops_from(grid, basins, tops, it))
+    },
+    sides: [],
+  })
+
+  for basin in List.filled_by(tiers.size, it => it).sorted_by(it => tiers[it].height) {
+    below = tiers[basin].drops.flat_map(it => tiers[it.to].sides)
+    tiers[basin].sides = if below.is_empty() { [basin] } else { Set.of(below).keys().sorted() }
+  }
+
+  tiers
+}
+
+fn owners(grid: Grid, floors: [List<Int>]) -> List<Size?> {
+  var found: List<Size?> = List.filled(grid.cell_count(), none)
+  for owner, cells in floors {
+    for cell in cells { found[cell] = owner }
+  }
+
+  found
+}
+
+fn drops_from(grid: Grid, basins: [Size?], tops: [Size], cell: Int) -> List<Drop> {
+  var drops = List<Drop>()
+  for side, next in grid.neighbors(cell) {
+    to = basins[next] else continue
+    if tops[next] >= tops[cell] { continue }
+    rect = grid.rect_of(cell).shared_with(grid.rect_of(next).grown(lip_width))
+    drops.push(Drop { to, lip: Lip { rect, direction: sides[side] } })
+  }
+
+  drops
+}
