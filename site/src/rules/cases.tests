@@ -59,3 +59,17 @@ pub fn plinth_next_door(outer_height: Int) -> List<Item> {
 pub fn long_bund(things: [Item], east: Int = 200) -> List<Item> {
   bund(0, 0, 1_200, 500, 50) + things + [named("T", tank(east - 125, 125, 250, 300))]
 }
+
+// An L-shaped bund, whose six outer walls come first. The sixth is low, and is a divider too.
+pub fn l_shaped_bund() -> List<Item> {
+  [
+    block(:wall, -20, -20, 1_460, 20, 100),
+    block(:wall, -20, -20, 20, 860, 100),
+    block(:wall, 1_420, -20, 20, 440, 100),
+    block(:wall, 400, 400, 1_040, 20, 100),
+    block(:wall, -20, 820, 440, 20, 100),
+    named("Low", block(:wall, 400, -20, 20, 860, 20)),
+    block(:wall, -20, 400, 440, 20, 100),
+    named("T", tank(100, 100, 200, 300)),
+  ]
+}
