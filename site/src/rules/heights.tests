@@ -88,12 +88,19 @@ fn worst_when_cut(yard: Yard, walls: [Int], height: Int) -> Trial {
   Survey(Yard.of(items)).trials[0]
 }
 
+fn holds_when_built(yard: Yard, walls: [Int], height: Int) -> Bool {
+  items = yard.items.map(it => if walls.has(it.id) { Item { ..it, height } } else { it })
+  Survey(Yard.of(items)).trials[0].spill.escaped == 0
+}
+
 fn check_cut(yard: Yard) {
   survey = Survey(yard)
   expect survey.trials.all(it => it.spill.escaped == 0)
   cut = deepest_cut(yard, survey)
   expect (cut is none) == survey.trials.all(it => it.leak.liters == 0)
-  Cut { height, walls, set_by } = cut else return
+  Cut { height, walls, set_by, staying } = cut else return
+  expect holds_when_built(yard, walls.filter(it => not staying.has(it)), height)
+  expect staying.is_empty() == holds_when_built(yard, walls, height)
   highest = yard.all(:wall).map(it => it.height).max() else panic("no walls")
   for tried in height..=highest { expect worst_when_cut(yard, walls, tried).spill.escaped == 0 }
   if height == 1 {

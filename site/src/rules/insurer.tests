@@ -1,9 +1,11 @@
 // Compares the design check of drawn yards with a plain model of the rule, and tries its heights.
 import random
+import ./cases { l_shaped_bund }
 import ./design { Design, Finding }
 import ./enclosure { enclosures }
 import ./figures { Figures }
 import ./flood { Depths, Ground, filled_to, with_dry }
+import ./helpers { yard_of }
 import ./item { Item, max_height }
 import ./layout { Layout }
 import ./network { Sill }
@@ -199,15 +201,18 @@ fn check_heights(yard: Yard, heights: [Int]) {
     }
 
     less = fix.height - 1
-    expect less == 0 or not passes_with(yard, finding, fix, it => if is_cut {
-      min(it, less)
-    } else {
-      max(it, less)
-    })
+    expect less == 0
+      or if is_cut {
+        not (passes_with(yard, finding, fix, it => min(it, less))
+          and passes_with(yard, finding, fix, _ => less))
+      } else {
+        not passes_with(yard, finding, fix, it => max(it, less))
+      }
 
     for height in ([fix.height] + heights).filter(it => fix.height <= it <= max_height) {
       expect passes_with(yard, finding, fix, it => max(it, height))
       expect finding.spare() < 0 or passes_with(yard, finding, fix, it => min(it, height))
+      expect not is_cut or passes_with(yard, finding, fix, _ => height)
     }
   }
 }
@@ -220,4 +225,15 @@ test "a bund passes at its height and above it, but not a centimeter under it" (
   yard = yard_with_figures(seed)
   ties = List.filled_by(6, it => 10 + 10 * it + yard.figures.freeboard)
   check_heights(yard, ties + [Int(other), max_height])
+}
+
+test "so does an L-shaped bund, whose low outer wall is a divider too" (
+  low: u8,
+  divider: u8,
+  other: u8,
+) {
+  set_time_limit(2m)
+  var items = l_shaped_bund()
+  (items[5].height, items[6].height) = (1 + low % 40, 1 + divider % 120)
+  check_heights(yard_of(items), [Int(other), items[6].height + 10])
 }

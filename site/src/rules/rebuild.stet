@@ -2,8 +2,8 @@
 part of remedy
 
 // A bund that leaks has its low walls raised. One that holds has its high walls cut down, to find
-// how much of them it needs.
-type Work = raise | cut_down
+// how much of them it needs. To level them is to do both, though those that are staying aren't raised.
+type Work = raise | cut_down | level(staying: List<Int>)
 
 // The leaks have to be held, or else to pass the design check with these figures. In that case the
 // leftovers, which are what's in the tanks that are out of service, still have to be held.
@@ -97,6 +97,7 @@ fn rebuilt(item: Item, outer: [Int], work: Work, height: Int) -> Item {
   match work {
     :raise => Item { ..item, height: max(item.height, height) }
     :cut_down => Item { ..item, height: min(item.height, height) }
+    :level(staying) => if staying.has(item.id) { Item { ..item, height: min(item.height, height) } } else { Item { ..item, height } }
   }
 }
 
@@ -229,7 +230,7 @@ spec fn sill_heights(bund: Bund) -> [Int] {
     + bund.layout.tiers.map(it => Int(it.height)).filter(it => it > 0)
 }
 
-// What a tank loses once the outer walls are raised to a height, or cut down to it.
+// What a tank loses once the outer walls are raised to a height, cut down to it, or both.
 spec fn loss(bund: Bund, work: Work, tank: Item, height: Int) -> Int? {
   escape(try as_built(bund, work, height), try as_failed(bund, tank))
 }
@@ -270,7 +271,12 @@ fn as_built(bund: Bund, work: Work, height: Int) -> Built? {
 
 fn changed(walls: [Item], ids: [Int], work: Work, height: Int) -> List<Item>? {
   walls.map(wall => {
-    is_changed = if work == :raise { wall.height < height } else { wall.height > height }
+    is_changed = match work {
+      :raise => wall.height < height
+      :cut_down => wall.height > height
+      :level(staying) => wall.height > height or not staying.has(wall.id)
+    }
+
     if ids.has(wall.id) and is_changed { Item { ..wall, height } } else { wall }
   })
 }

@@ -20,8 +20,9 @@ part sizing
 pub data Remedy { height: Int, walls: List<Int> }
 
 // How low the outer walls of the worst tank's bund could be, in a yard that holds every tank.
-// `set_by` would be the worst case at a centimeter less.
-pub data Cut { height: Int, walls: List<Int>, set_by: Item? }
+// `set_by` would be the worst case at a centimeter less, and `staying` has the ids of the lower ones
+// that can't be raised to that height.
+pub data Cut { height: Int, walls: List<Int>, set_by: Item?, staying: List<Int> = [] }
 
 // Each trial's remedy. That's none if the tank is held or has no bund around it, or if no wall
 // could be high enough.
@@ -124,7 +125,7 @@ pub fn deepest_cut(yard: Yard, survey: Survey) -> Cut? {
   claim (result is not none)
     == (survey.trials.first() is some(worst) and worst.spill.escaped == 0 and worst.leak.liters > 0)
   claim if result is some(cut) {
-    bund_of(yard, survey, 0) is some(bund) and is_deepest(bund, cut)
+    bund_of(yard, survey, 0) is some(bund) and is_deepest(bund, cut) and can_be_built_to(bund, cut.height, cut.staying)
   }
 
   worst = try survey.trials.first()
@@ -133,7 +134,7 @@ pub fn deepest_cut(yard: Yard, survey: Survey) -> Cut? {
 }
 
 fn Bund.deepest_cut(self) -> Cut {
-  claim is_deepest(self, result)
+  claim is_deepest(self, result) and can_be_built_to(self, result.height, result.staying)
 
   tanks = @yard.all(:tank)
   leaks = tanks.map(tank => @leak_of(tank))
@@ -174,6 +175,15 @@ spec fn is_deepest(bund: Bund, cut: Cut) -> Bool {
           loss(bund, :cut_down, tank, cut.height - 1) is some(liters) and liters <= most
         }
     }
+}
+
+// No tank loses anything with every outer wall built to the height, but for those that are named as
+// staying. They're lower than that, and are only named if a tank would get out otherwise.
+spec fn can_be_built_to(bund: Bund, height: Int, staying: List<Int>) -> Bool {
+  tanks = bund.yard.all(:tank)
+  (every tank in tanks { loss(bund, :level(staying), tank, height) == 0 })
+    and (every id in staying { any wall in bund.outer_walls() { wall.id == id and wall.height < height } })
+    and (staying.is_empty() or any tank in tanks { loss(bund, :level([]), tank, height) is some(liters) and liters > 0 })
 }
 
 pub fn Remedy.low_walls(self, yard: Yard) -> List<Item> {

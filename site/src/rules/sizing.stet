@@ -48,7 +48,8 @@ fn Bund.alone(enclosure: Enclosure) -> Bund {
 fn bund_alone(enclosure: Enclosure) -> Bund? { Bund.alone(enclosure) }
 
 // The leaks pass at the height, and not a centimeter under it. They also pass at each turn above
-// it, up to the walls as they stand if they're cut down, and from there on if they're raised.
+// it, up to the walls as they stand if they're cut down, and from there on if they're raised. A
+// height to cut down to has to work whether or not the lower walls are raised to it.
 pub spec fn is_need_of(
   enclosure: Enclosure,
   figures: Figures,
@@ -68,9 +69,11 @@ pub spec fn is_need_of(
     :cut_to(fix) => fix.walls == bund.outer
       and fix.height >= 1
       and meets(bund, :cut_down, goal, leaks, fix.height) == true
-      and (fix.height == 1 or meets(bund, :cut_down, goal, leaks, fix.height - 1) == false)
+      and meets(bund, :level([]), goal, leaks, fix.height) == true
+      and (fix.height == 1 or meets(bund, :cut_down, goal, leaks, fix.height - 1) == false or meets(bund, :level([]), goal, leaks, fix.height - 1) == false)
       and every wall in bund.outer_walls() {
         passes_at_turns(bund, :cut_down, goal, leaks, fix.height, wall.height)
+          and passes_at_turns(bund, :level([]), goal, leaks, fix.height, wall.height)
           and passes_at_turns(bund, :raise, goal, leaks, max(fix.height, wall.height), max_height)
       }
   }
