@@ -43,7 +43,8 @@ the check can pass, and says that it left out a tank that isn't empty. Should it
 4. The wall height is for the outer walls of that tank's bund. If it escapes, it's how high the lower
    ones have to be raised. If all are held, it's the least to which the higher ones could be cut down so
    that it, and every greater height, holds every tank in the yard. The verdict names the tank that sets
-   it, which would be the worst case at a centimeter less. None sets a height of 0.01 m.
+   it, which would be the worst case at a centimeter less. None sets a height of 0.01 m. It says if
+   higher walls have to stay as they are, and names any lower one that mustn't be raised to that height.
 5. Nothing overlaps, except that walls may meet and cross, and a tank or a pump may stand wholly on a
    plinth. An edit or a file that would break this is refused.
 6. A wall that stands apart from a bund, on open ground, changes nothing about a leak in that bund.
@@ -86,8 +87,9 @@ the check can pass, and says that it left out a tank that isn't empty. Should it
     that catch more rain than they have room for before it leaves.
 18. A bund passes if none of its own tanks is short. None of them then loses a liter in the verdict.
 19. A bund's height is the least for its own outer walls such that it passes there and at every greater
-    height, up to 30 m. The lower ones are raised to it or, if it passes, the higher ones cut down. A bund
-    that passes gets a height above its walls if raising them could fail it, and the page says why.
+    height, up to 30 m. The lower ones are raised to it, and the page says if higher ones are to stay. If
+    it passes, the higher ones are cut down, and the height works whether or not the lower ones are raised.
+    A bund that passes gets a height above its walls if raising them could fail it, and the page says why.
 20. The verdict always has a line with the check's result. A print has the four figures and every bund,
     with its working.
 21. A tank can be ticked as *out of service*. That's off for a new tank and in older saved yards, is an
@@ -120,6 +122,8 @@ the check can pass, and says that it left out a tank that isn't empty. Should it
 - Only the design check allows for rain, foam or surge, and only by the figures that it's given.
 - Walls are square to the site, tanks are upright cylinders, and everything else is a block. The site is
   400 m square, and a thing can be up to 30 m high.
+- A margin on top of the verdict's height is safe if walls are only raised, or only cut down. Building
+  them all to one greater height isn't checked there, as it is in the design check.
 - Mirror images of a yard may differ by a few liters of rounding.
 - The design check's worst way through a tie is found by a search. That's quick for 36 bays. It can take
   seconds for 60 or more, if their dividers all tie with the way out and the rain is more than the room
@@ -175,9 +179,8 @@ These hold for every calculation that finishes. They all rest on three things th
 
 ### The heights
 
-Each height is proved for raising the outer walls that are lower, or for cutting down those that are
-higher, while the rest stay as they are. **Building them all to that one height isn't covered, and can
-let a tank out** (see REVIEWS.md).
+A height to raise walls to is proved with the higher ones left as they are. That the page then says so is
+only tested.
 
 - **The height for a tank that escapes contains it.** With the lower walls raised to it, that tank loses
   nothing, and at a centimeter less it would lose some. A tank that gets out of a bund has no height only
@@ -185,8 +188,11 @@ let a tank out** (see REVIEWS.md).
 - **When all are held, the verdict's height holds every tank around that bund.** With the higher walls cut
   down to it, none of them loses a liter. Unless it's 0.01 m, the verdict names the tank that would lose
   the most at a centimeter less (`remedy.stet`). That no tank farther off is affected is only tested.
-- **A bund passes the design check at its height, and not at a centimeter less.** It has no height only if
-  30 m fails (`sizing.stet`).
+- **It also holds them with every outer wall built to it, but for those that it names.** It only names
+  lower ones, and only if a tank would get out with all of them at that height (`remedy.stet`).
+- **A bund passes the design check at its height, and not at a centimeter less.** If that's a height to cut
+  down to, it passes both with the lower walls left and with every outer wall built to it, and a
+  centimeter less fails one way or the other. It has no height only if 30 m fails (`sizing.stet`).
 - **A margin on top is proved only at some heights:** those that equal a wall's, or the top of a plinth
   or a pump that holds liquid back, or are a centimeter over it, since that's where a spill can change its
   way. For the design check, so are those heights plus or minus the freeboard. The rest are only tested.

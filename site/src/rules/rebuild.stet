@@ -2,7 +2,8 @@
 part of remedy
 
 // A bund that leaks has its low walls raised. One that holds has its high walls cut down, to find
-// how much of them it needs. To level them is to do both, though those that are staying aren't raised.
+// how much of them it needs. To level them is to do both, though those that are staying aren't
+// raised.
 type Work = raise | cut_down | level(staying: List<Int>)
 
 // The leaks have to be held, or else to pass the design check with these figures. In that case the
@@ -97,7 +98,11 @@ fn rebuilt(item: Item, outer: [Int], work: Work, height: Int) -> Item {
   match work {
     :raise => Item { ..item, height: max(item.height, height) }
     :cut_down => Item { ..item, height: min(item.height, height) }
-    :level(staying) => if staying.has(item.id) { Item { ..item, height: min(item.height, height) } } else { Item { ..item, height } }
+    :level(staying) => if staying.has(item.id) {
+      Item { ..item, height: min(item.height, height) }
+    } else {
+      Item { ..item, height }
+    }
   }
 }
 
@@ -199,13 +204,19 @@ fn Search.try_height(edit self, leaks: [Leak], height: Int) -> Bool {
   claim is_same_search(self, old self)
   claim meets(@bund, @work, @goal, leaks, height) == result
 
-  if not @built.has(height) { @built[height] = @bund.at(@work, height) }
+  @build(height)
   built = @built[height]
   match @goal {
     :held => leaks.all(leak => built.overflow(leak) == 0)
     :passed(figures, leftovers) => leftovers.all(leak => built.overflow(leak) == 0)
       and ratings(built.network, figures, leaks).all(it => it.spare() >= 0)
   }
+}
+
+fn Search.build(edit self, height: Int) {
+  claim is_same_search(self, old self) and @built.has(height)
+
+  if not @built.has(height) { @built[height] = @bund.at(@work, height) }
 }
 
 fn Built.overflow(self, leak: Leak) -> Int {
@@ -279,4 +290,14 @@ fn changed(walls: [Item], ids: [Int], work: Work, height: Int) -> List<Item>? {
 
     if ids.has(wall.id) and is_changed { Item { ..wall, height } } else { wall }
   })
+}
+
+// Leveling is just cutting down, if no wall is to be raised.
+proof fn level_is_cut(bund: Bund, staying: List<Int>, height: Int) {
+  require every wall in bund.outer_walls() { wall.height >= height or staying.has(wall.id) }
+  claim as_built(bund, :level(staying), height) == as_built(bund, :cut_down, height)
+
+  walls = bund.yard.all(:wall)
+  prove changed(walls, bund.outer, :level(staying), height)
+    == changed(walls, bund.outer, :cut_down, height)
 }

@@ -20,9 +20,9 @@ part sizing
 pub data Remedy { height: Int, walls: List<Int> }
 
 // How low the outer walls of the worst tank's bund could be, in a yard that holds every tank.
-// `set_by` would be the worst case at a centimeter less, and `staying` has the ids of the lower ones
-// that can't be raised to that height.
-pub data Cut { height: Int, walls: List<Int>, set_by: Item?, staying: List<Int> = [] }
+// `set_by` would be the worst case at a centimeter less, and `staying` has the ids of the lower
+// ones that can't be raised to that height.
+pub data Cut { height: Int, walls: List<Int>, set_by: Item?, staying: List<Int> }
 
 // Each trial's remedy. That's none if the tank is held or has no bund around it, or if no wall
 // could be high enough.
@@ -125,7 +125,9 @@ pub fn deepest_cut(yard: Yard, survey: Survey) -> Cut? {
   claim (result is not none)
     == (survey.trials.first() is some(worst) and worst.spill.escaped == 0 and worst.leak.liters > 0)
   claim if result is some(cut) {
-    bund_of(yard, survey, 0) is some(bund) and is_deepest(bund, cut) and can_be_built_to(bund, cut.height, cut.staying)
+    bund_of(yard, survey, 0) is some(bund)
+      and is_deepest(bund, cut)
+      and can_be_built_to(bund, cut.height, cut.staying)
   }
 
   worst = try survey.trials.first()
@@ -142,16 +144,52 @@ fn Bund.deepest_cut(self) -> Cut {
   var search = Search(self, :cut_down, :held)
   height = search.least_height(leaks, 1, top) else panic("a tank that was held gets out")
   prove has_turns(self, search.turns)
-  if height == 1 { return Cut { height, walls: @outer, set_by: none } }
+  prove every tank in tanks { is_held_at_turns(self, :cut_down, tank, height, top) }
+  staying = @must_stay(leaks, height)
+  prove can_be_built_to(self, height, staying)
+  if height == 1 { return Cut { height, walls: @outer, set_by: none, staying } }
 
-  lower = @at(:cut_down, height - 1)
+  search.build(height - 1)
+  lower = search.built[height - 1]
+  prove as_built(self, :cut_down, height - 1) == lower
   losses = leaks.map(leak => lower.overflow(leak))
   most = losses.max() else panic("a bund has no tanks")
   Cut {
     height,
     walls: @outer,
     set_by: tanks[losses.find(most) else panic("no tank loses the most")],
+    staying,
   }
+}
+
+// The lower outer walls are raised to the height all together, or else one by one, and these are
+// the ones that would let a tank out.
+fn Bund.must_stay(self, leaks: [Leak], height: Int) -> List<Int> {
+  proved require meets(self, :cut_down, :held, leaks, height) == true
+  claim meets(self, :level(result), :held, leaks, height) == true
+  claim result.is_empty() or meets(self, :level([]), :held, leaks, height) == false
+  claim every id in result {
+    any wall in @outer_walls() { wall.id == id and wall.height < height }
+  }
+
+  lower = @outer_walls().filter(wall => wall.height < height).map(wall => wall.id)
+  proof level_is_cut(self, lower, height)
+  if lower.is_empty() or @holds(leaks, [], height) { return [] }
+
+  var staying = copy lower
+  for id in lower {
+    others = staying.filter(it => it != id)
+    if not others.is_empty() and @holds(leaks, others, height) { staying = others }
+  }
+
+  staying
+}
+
+fn Bund.holds(self, leaks: [Leak], staying: List<Int>, height: Int) -> Bool {
+  claim meets(self, :level(staying), :held, leaks, height) == result
+
+  built = @at(:level(staying), height)
+  leaks.all(leak => built.overflow(leak) == 0)
 }
 
 // No tank loses anything at the height, or at a turn between that and the walls as they stand. A
@@ -182,8 +220,12 @@ spec fn is_deepest(bund: Bund, cut: Cut) -> Bool {
 spec fn can_be_built_to(bund: Bund, height: Int, staying: List<Int>) -> Bool {
   tanks = bund.yard.all(:tank)
   (every tank in tanks { loss(bund, :level(staying), tank, height) == 0 })
-    and (every id in staying { any wall in bund.outer_walls() { wall.id == id and wall.height < height } })
-    and (staying.is_empty() or any tank in tanks { loss(bund, :level([]), tank, height) is some(liters) and liters > 0 })
+    and (every id in staying {
+      any wall in bund.outer_walls() { wall.id == id and wall.height < height }
+    })
+    and (staying.is_empty() or any tank in tanks {
+      loss(bund, :level([]), tank, height) is some(liters) and liters > 0
+    })
 }
 
 pub fn Remedy.low_walls(self, yard: Yard) -> List<Item> {
@@ -192,6 +234,10 @@ pub fn Remedy.low_walls(self, yard: Yard) -> List<Item> {
   }
 
   yard.items.filter(item => @walls.has(item.id) and item.height < @height)
+}
+
+pub fn Remedy.has_higher_walls(self, yard: Yard) -> Bool {
+  yard.items.any(item => @walls.has(item.id) and item.height > @height)
 }
 
 // The yard's items, with the walls that were too low built up.

@@ -73,7 +73,7 @@ test "a tank sets the height from another bund that shares only a length of wall
     + bund(600, 0, 1_000, 1_000, 100)[1..]
   yard = yard_of([tank(0, 0, 100, 300), tank(600, 0, 400, 750)] + walls)
   expect deepest_cut(yard, Survey(yard))
-    == Cut { height: 95, walls: [3, 4, 5, 6], set_by: yard.items[1] }
+    == Cut { height: 95, walls: [3, 4, 5, 6], set_by: yard.items[1], staying: [] }
 }
 
 test "of two tanks that would lose alike, the height is set by the one that would be the worst" {

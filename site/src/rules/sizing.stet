@@ -20,22 +20,69 @@ pub fn need_of(
   bund = Bund.alone(enclosure)
   goal = Goal.passed(figures, leftovers)
   heights = bund.outer_walls().map(wall => wall.height).sorted()
+  (lowest, highest) = (heights[0], heights[heights.size - 1])
   var cut: Int? = none
   if passes {
     var cutting = Search(bund, :cut_down, goal)
-    cut = cutting.least_height(leaks, 1, heights[heights.size - 1])
-      else panic("a bund that passed falls short")
+    cut = cutting.least_height(leaks, 1, highest) else panic("a bund that passed falls short")
   }
 
   // Raising the walls to less than the lowest of them changes nothing.
-  bottom = max(heights[0], cut else 1)
+  bottom = max(lowest, cut else 1)
   var raising = Search(bund, :raise, goal)
   raised = raising.least_height(leaks, bottom, max_height) else return :out_of_reach
   if raised > bottom {
     return :raise_to(Remedy { height: raised, walls: bund.outer })
   }
 
-  :cut_to(Remedy { height: cut else panic("a bund that fell short passes"), walls: bund.outer })
+  least = cut else panic("a bund that fell short passes")
+  prove every wall in bund.outer_walls() { lowest <= wall.height <= highest }
+  prove passes_at_turns(bund, :cut_down, goal, leaks, least, highest)
+  prove passes_at_turns(bund, :raise, goal, leaks, bottom, max_height)
+  if lowest < highest {
+    return :cut_to(Remedy {
+      height: level_height(bund, goal, leaks, least, highest),
+      walls: bund.outer,
+    })
+  }
+
+  prove every height in least..=highest {
+    as_built(bund, :level([]), height) == as_built(bund, :cut_down, height)
+  } by {
+    level_is_cut(bund, [], height)
+  }
+
+  prove passes_at_turns(bund, :level([]), goal, leaks, least, highest)
+  :cut_to(Remedy { height: least, walls: bund.outer })
+}
+
+// A bund passes with its higher walls cut down to `least`, but that may depend on a lower one
+// staying low. This is the least height from there up that works whether or not the lower ones are
+// raised.
+fn level_height(bund: Bund, goal: Goal, leaks: [Leak], least: Int, top: Int) -> Int {
+  require 1 <= least <= top
+  proved require goal is :passed(_, _) and meets(bund, :cut_down, goal, leaks, least) == true
+  claim least <= result <= top and passes_both_ways(bund, goal, leaks, result)
+  claim result == least or falls_short_one_way(bund, goal, leaks, result - 1)
+  claim passes_at_turns(bund, :level([]), goal, leaks, result, top)
+
+  var leveling = Search(bund, :level([]), goal), bottom = least
+  loop {
+    invariant least <= bottom <= top and meets(bund, :cut_down, goal, leaks, bottom) == true
+    invariant bottom == least or falls_short_one_way(bund, goal, leaks, bottom - 1)
+    invariant leveling.bund == bund and leveling.work == :level([]) and leveling.goal == goal
+    invariant if goal is :passed(figures, _) {
+      every height: Int {
+        if is_turn(bund, figures.freeboard, height) { leveling.turns.has(height) }
+      }
+    }
+
+    height = leveling.least_height(leaks, bottom, top) else panic("a bund can't be leveled")
+    if height == bottom { return height }
+
+    var cutting = Search(bund, :cut_down, goal)
+    bottom = cutting.least_height(leaks, height, top) else panic("a bund that passed falls short")
+  }
 }
 
 fn Bund.alone(enclosure: Enclosure) -> Bund {
@@ -70,13 +117,25 @@ pub spec fn is_need_of(
       and fix.height >= 1
       and meets(bund, :cut_down, goal, leaks, fix.height) == true
       and meets(bund, :level([]), goal, leaks, fix.height) == true
-      and (fix.height == 1 or meets(bund, :cut_down, goal, leaks, fix.height - 1) == false or meets(bund, :level([]), goal, leaks, fix.height - 1) == false)
+      and (fix.height == 1
+        or meets(bund, :cut_down, goal, leaks, fix.height - 1) == false
+        or meets(bund, :level([]), goal, leaks, fix.height - 1) == false)
       and every wall in bund.outer_walls() {
         passes_at_turns(bund, :cut_down, goal, leaks, fix.height, wall.height)
           and passes_at_turns(bund, :level([]), goal, leaks, fix.height, wall.height)
           and passes_at_turns(bund, :raise, goal, leaks, max(fix.height, wall.height), max_height)
       }
   }
+}
+
+spec fn passes_both_ways(bund: Bund, goal: Goal, leaks: [Leak], height: Int) -> Bool {
+  meets(bund, :cut_down, goal, leaks, height) == true
+    and meets(bund, :level([]), goal, leaks, height) == true
+}
+
+spec fn falls_short_one_way(bund: Bund, goal: Goal, leaks: [Leak], height: Int) -> Bool {
+  meets(bund, :cut_down, goal, leaks, height) == false
+    or meets(bund, :level([]), goal, leaks, height) == false
 }
 
 // They pass at each height in this range that equals a wall's or a barrier's, or is a centimeter

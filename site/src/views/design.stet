@@ -134,7 +134,11 @@ view Height(finding: Finding) {
     :raise_to(fix) => {
       "Its outer walls need " <strong>{meters(fix.height)}</strong>
       if passes { " to be sure of any margin" }
-      if has_higher_walls(fix) { ", with the higher ones left as they are." } else { "." }
+      if fix.has_higher_walls(document.yard) {
+        ", with the higher ones left as they are."
+      } else {
+        "."
+      }
     }
     :out_of_reach => "Outer walls of 30 m wouldn't do."
   }
@@ -142,10 +146,6 @@ view Height(finding: Finding) {
   if not finding.leftovers.is_empty() {
     " That allows for what's still in {finding.leftovers.map(it => it.tank.name).join(", ")}, which gets no rain or freeboard."
   }
-}
-
-fn has_higher_walls(fix: Remedy) -> Bool {
-  document.yard.items.any(it => fix.walls.has(it.id) and it.height > fix.height)
 }
 
 view RaiseButton(remedy: Remedy) {

@@ -45,6 +45,7 @@ view Escape(worst: Trial) {
         "Raising {low_walls(remedy)} to "
         <strong>{meters(remedy.height)}</strong>
         " would contain it."
+        if remedy.has_higher_walls(document.yard) { " The higher walls have to stay as they are." }
       } else {
         "No wall that can be built here would contain it, so it needs a bigger bund."
       }
@@ -86,10 +87,18 @@ view Held(worst: Trial) {
       }
       " need be no higher than " <strong>{meters(cut.height)}</strong> " to hold every tank."
       if cut.set_by is some(tank) { " That height is set by {tank.name}." }
+      if not cut.staying.is_empty() { " It only works if {must_stay(cut.staying)} raised to it." }
     } else {
       "There's nothing in them to spill."
     }
   </p>
+}
+
+fn must_stay(ids: [Int]) -> Text {
+  match document.yard.items.filter(it => ids.has(it.id)).map(it => "“{it.name}”") {
+    [only] => "{only} stays as it is, and isn't"
+    names => "{names.join(" and ")} stay as they are, and aren't"
+  }
 }
 
 view Actions(worst: Trial) {
