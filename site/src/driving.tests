@@ -70,3 +70,22 @@ pub fn drag(tab: BrowserTab, from: (Int, Int), to: (Int, Int)) {
   pull(tab, from, to)
   tab.pointer_up()
 }
+
+pub fn open_by_touch(yard: Yard, width: Int = 390) -> BrowserTab {
+  tab = open_blank_tab()
+  tab.add_touch_screen()
+  tab.resize(width, 800)
+  tab.set_reduced_motion(true)
+  tab.visit("/")
+  tab.store(:local, "yard", json.encode(yard))
+  tab.reload()
+  tab
+}
+
+// It's a tap if the two points are the same.
+pub fn swipe(tab: BrowserTab, from: (Int, Int), to: (Int, Int)) {
+  (start, end) = (pixel_of(tab, from.0, from.1), pixel_of(tab, to.0, to.1))
+  tab.finger_down(css("#plan"), start.0, start.1)
+  if from != to { tab.finger_move(css("#plan"), end.0, end.1) }
+  tab.finger_up()
+}
