@@ -115,6 +115,12 @@ the check can pass, and says that it left out a tank that isn't empty. Should it
 27. A plinth or a pump is never an outer wall, and no button changes its height. One that plugs a gap in a
     bund, or stands outside it, holds nothing back.
 
+## Editing
+
+28. A drag from the middle of a thing moves it, or whatever is drawn on top of it there. A handle resizes it,
+    unless the middle of the thing under the pointer is as near, though a knob that's on a long wall always
+    counts. If a thing is tiny on the screen, its handles stand off from it. The selected thing starts to move after 4 pixels, even under a finger.
+
 ## Limits
 
 - A tank fails at its base, one tank at a time, and drains until it's level with the spill. The ground
@@ -246,6 +252,8 @@ model that floods them square by square.
 - **That own work is never replaced unasked,** for each way of opening a yard and each answer
   (`replacing.tests`), that **every edit keeps the figures** (`figures.tests`), and **that a print lists
   every tank and every bund** (`printing.tests`).
+- **That a drag from a thing's middle moves it, and one from its handle resizes it,** at any zoom, by mouse
+  and by emulated touch (`picking.tests`, `grabbing.tests`).
 - **That walls stay joined,** by moving and thinning the walls of drawn bunds (`moving.tests`).
 - **All that the page shows and does.** Page tests read back the verdict, the table, the ledger, the
   design check, the working and both drawings. They also cover interrupted drags, half-typed fields, two

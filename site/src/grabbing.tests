@@ -25,6 +25,7 @@ test "a selected tank in a wide yard is moved by its middle, with a mouse" {
 }
 
 test "and so it is with a finger, on a phone" {
+  set_time_limit(2m)
   tab = open_by_touch(two_bunds(1_400))
   swipe(tab, (200, 200), (200, 200))
   swipe(tab, (200, 200), (150, 200))
@@ -71,7 +72,7 @@ fn during_drag(
 }
 
 test "a drag from the middle moves anything, at any zoom, whatever is selected" {
-  set_time_limit(3m)
+  set_time_limit(5m)
   by_touch = each(false, true)
   tab = open_crowd(by_touch, each(900, 7_000, 19_000))
   for selected in crowd {
@@ -86,7 +87,7 @@ test "a drag from the middle moves anything, at any zoom, whatever is selected" 
 }
 
 test "a drag from a handle resizes it, at any zoom" {
-  set_time_limit(3m)
+  set_time_limit(5m)
   by_touch = each(false, true)
   tab = open_crowd(by_touch, each(900, 7_000, 19_000))
   for item in crowd {

@@ -30,7 +30,7 @@
 .piece { outline: none; cursor: move }
 .piece:hover .body { filter: brightness(1.08) }
 
-/* A wall is too thin to hit easily, so this widens it for the pointer. */
+/* A wall can be held from a few pixels away, and this shows the cursor there. */
 .reach { fill: none; stroke: transparent; stroke-width: 12; vector-effect: non-scaling-stroke; pointer-events: all }
 #plan .piece:focus-visible .body { stroke: var(--chosen); stroke-width: 6; stroke-dasharray: 5 4 }
 .selection { fill: none; stroke: var(--chosen); stroke-width: 3; vector-effect: non-scaling-stroke; pointer-events: none }

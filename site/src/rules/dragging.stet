@@ -13,17 +13,6 @@ pub type Grip = whole | start | end
 
 pub fn snapped(cm: Int) -> Int { (cm + step / 2).floor_div(step) * step }
 
-pub fn handles(item: Item) -> List<(Grip, Int, Int)> {
-  rect = item.rect
-  (middle_x, middle_y) = (rect.x + rect.width / 2, rect.y + rect.depth / 2)
-  match item.kind {
-    :tank => [(:end, rect.right(), middle_y)]
-    :plinth | :pump => [(:end, rect.right(), rect.bottom())]
-    :wall if runs_east(item) => [(:start, rect.x, middle_y), (:end, rect.right(), middle_y)]
-    :wall => [(:start, middle_x, rect.y), (:end, middle_x, rect.bottom())]
-  }
-}
-
 pub fn dragged(yard: Yard, item: Item, grip: Grip, by: (Int, Int)) -> Yard fails Refusal {
   (dx, dy) = (snapped(by.0), snapped(by.1))
   if grip != :whole { return resized(yard, item, grip, dx, dy) }

@@ -8,6 +8,10 @@ pub fn Rect.right(self) -> Int { @x + @width }
 pub fn Rect.bottom(self) -> Int { @y + @depth }
 pub fn Rect.area(self) -> Int { @width * @depth }
 
+pub fn Rect.center(self) -> (F64, F64) {
+  (F64(@x) + F64(@width) / 2.0, F64(@y) + F64(@depth) / 2.0)
+}
+
 // Rectangles that only share an edge don't overlap.
 pub fn Rect.overlaps(self, other: Rect) -> Bool {
   @x < other.right() and other.x < @right() and @y < other.bottom() and other.y < @bottom()

@@ -1,26 +1,21 @@
 // The outlines and handles that are drawn over the plan while it's being edited.
-import ../rules/dragging { handles }
+import ../rules/picking { handle_reach, handles }
 import ../rules/rect
 import ../rules/yard { Refusal }
+import ../state/camera
 import ../state/document
 import ../state/editor
 import ../state/pointer
 import ../words { Meters, meters }
 import ./pieces { Outline, Pinned }
-import ./spots { center }
 
 pub view Selection() {
   item = editor.selected else return
 
   <Outline class="selection" item={item}/>
-  for (grip, x, y) in handles(item) key grip {
-    <Pinned
-      class="handle"
-      data-grip={grip.name}
-      at={(F64(x), F64(y))}
-      on.pointerdown={pointer.grab(event, item.id, grip)}
-    >
-      <circle r="14" fill="transparent"/>
+  for handle in handles(item, camera.pixel) {
+    <Pinned class="handle" data-grip={handle.grip.name} at={handle.at}>
+      <circle r={handle_reach} fill="transparent"/>
       <circle class="knob" r="5.5"/>
     </Pinned>
   }
@@ -53,7 +48,7 @@ pub view Sketch() {
       item={item}
     />
   }
-  <Pinned class="dimensions" at={(center(extent).0, F64(extent.y))}>
+  <Pinned class="dimensions" at={(extent.center().0, F64(extent.y))}>
     <text y="-14">"{Meters.units(extent.width)} × {meters(extent.depth)}"</text>
   </Pinned>
 }

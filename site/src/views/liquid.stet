@@ -9,7 +9,7 @@ import ../state/document
 import ../state/scenario
 import ../words { depth, liters }
 import ./pieces { Outline, Pinned }
-import ./spots { Spout, center, clearing, path_of, spout }
+import ./spots { Spout, clearing, path_of, spout }
 
 // Liquid is drawn spreading across a floor until it's this deep, in micrometers.
 const spread_depth = 120_000.0
@@ -28,7 +28,7 @@ live levels = scenario.spill?.levels else List.filled(@floors.size, 0)
 live crossings = scenario.spill?.crossings else []
 live escaped = scenario.spill?.escaped else 0
 
-live middle = center(document.yard.extent() else site)
+live middle = (document.yard.extent() else site).center()
 
 fn spout_of(crossing: Crossing) -> Spout { spout(@terrain.lips(crossing), @middle) }
 
@@ -37,7 +37,7 @@ fn inlet(basin: Int) -> Spout? {
   if @crossings.first_where(it => it.to == basin) is some(crossing) { return spout_of(crossing) }
 
   trial = try scenario.trial
-  if trial.leak.basin == basin { Spout { at: center(trial.tank.rect), turn: 90 } } else { none }
+  if trial.leak.basin == basin { Spout { at: trial.tank.rect.center(), turn: 90 } } else { none }
 }
 
 pub view Floors() {

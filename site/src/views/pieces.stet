@@ -4,10 +4,8 @@ import ../rules/moving { runs_east }
 import ../rules/rect { Rect }
 import ../state/camera
 import ../state/editor
-import ../state/pointer
 import ../state/scenario
 import ../words { liters, meters }
-import ./spots { center }
 
 pub view Block(area: Rect, ...rect) {
   <rect x={area.x} y={area.y} width={area.width} height={area.depth} .../>
@@ -46,7 +44,6 @@ pub view Piece(item: Item) {
     tabindex="0"
     aria-label={item.name}
     aria-description={if is_retired { "Out of service" } else { none }}
-    on.pointerdown={pointer.grab(event, item.id, :whole)}
     on.keydown.enter={editor.choose(item)}
     on.keydown.space.prevent={editor.choose(item)}
   >
@@ -61,7 +58,7 @@ pub view Piece(item: Item) {
 }
 
 view TankTop(tank: Item) {
-  (x, y) = center(tank.rect)
+  (x, y) = tank.rect.center()
 
   <circle class="lid" cx={x} cy={y} r={F64(tank.rect.width) * 0.41}/>
   if tank.is_out_of_service {
@@ -95,7 +92,7 @@ view Caption(item: Item, detail: Str = "") {
 
   has_detail = not detail.is_empty() and pixels > 64.0
 
-  <Pinned class="caption" at={center(item.rect)}>
+  <Pinned class="caption" at={item.rect.center()}>
     <text class="name" y={if has_detail { -7 } else { 0 }}>
       {item.name}
     </text>
@@ -109,7 +106,7 @@ pub view WallHeight(wall: Item) {
 
   if F64(max(width, depth)) / camera.pixel < 90.0 { return }
 
-  (middle_x, middle_y) = center(wall.rect)
+  (middle_x, middle_y) = wall.rect.center()
   inset = 42.0 * camera.pixel
   at = if runs_east(wall) { (F64(x) + inset, middle_y) } else { (middle_x, F64(y) + inset) }
 

@@ -3,6 +3,7 @@ import page
 import extra/gestures
 import extra/zoomable/buttons
 import ../rules/item { site }
+import ../rules/picking { high_items, low_items }
 import ../state/camera
 import ../state/document
 import ../state/pointer
@@ -50,11 +51,11 @@ pub view Plan() {
   </div>
 }
 
-// They're drawn from the ground up, so that a higher wall covers a lower one where they meet.
+// They're drawn from the ground up.
 view Layers() {
   live yard = document.yard
-  live low = @yard.all(:plinth) + @yard.all(:wall).sorted_by(wall => wall.height)
-  live high = @yard.all(:pump) + @yard.all(:tank)
+  live low = low_items(@yard)
+  live high = high_items(@yard)
 
   <Puddle/>
   <Floors/>

@@ -4,10 +4,6 @@ import ../rules/rect { Rect }
 
 const samples = 16
 
-pub fn center(rect: Rect) -> (F64, F64) {
-  (F64(rect.x) + F64(rect.width) / 2.0, F64(rect.y) + F64(rect.depth) / 2.0)
-}
-
 // SVG path data that fills all of these.
 pub fn path_of(rects: [Rect]) -> Text {
   rects.map(it => "M{it.x} {it.y}h{it.width}v{it.depth}h{-it.width}z").join("")
@@ -20,7 +16,7 @@ pub data Clearing { at: (F64, F64), room: Int }
 pub fn clearing(floor: [Rect], obstacles: [Rect]) -> Clearing {
   extent = rect.around(floor) else panic("a compartment has no floor")
   nearby = obstacles.filter(it => it.touches(extent))
-  var best = Clearing { at: center(floor[0]), room: 0 }, best_score = (0, Int.min_value())
+  var best = Clearing { at: floor[0].center(), room: 0 }, best_score = (0, Int.min_value())
   for row in 1..samples {
     for column in 1..samples {
       (x, y) = (extent.x + extent.width * column / samples, extent.y + extent.depth * row / samples)
@@ -50,9 +46,9 @@ pub fn spout(lips: [Lip], middle: (F64, F64)) -> Spout {
     lip => (lips.filter(it => it.direction == lip.direction).sum(length), outward(lip, middle))
   ) else panic("a crossing has no lip")
   side = lips.filter(it => it.direction == main.direction).map(it => it.rect)
-  (x, y) = center(rect.around(side) else main.rect)
+  (x, y) = (rect.around(side) else main.rect).center()
   nearest = side.min_by(it => gap(it, x.to_int_clamped(), y.to_int_clamped())) else main.rect
-  (middle_x, middle_y) = center(nearest)
+  (middle_x, middle_y) = nearest.center()
   at = if main.direction.0 == 0 {
     (x.clamp(F64(nearest.x), F64(nearest.right())), middle_y)
   } else {
@@ -67,7 +63,7 @@ fn length(lip: Lip) -> Int {
 }
 
 fn outward(lip: Lip, middle: (F64, F64)) -> Int {
-  (x, y) = center(lip.rect)
+  (x, y) = lip.rect.center()
   ((x - middle.0) * F64(lip.direction.0) + (y - middle.1) * F64(lip.direction.1)).to_int_clamped()
 }
 
