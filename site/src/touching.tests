@@ -1,7 +1,8 @@
 // Types an entry, and then touches something else without pressing Enter.
-import test_tabs { css }
+import json
+import test_tabs { BrowserTab, css }
 import ./designing { one_short, result }
-import ./driving { open_by_touch, select, swipe, verdict }
+import ./driving { drag, open_by_touch, select, swipe, verdict }
 import ./rules/helpers { bund, tank, yard_of }
 import ./rules/item { Item }
 import ./rules/yard { Yard }
@@ -42,4 +43,51 @@ test "a tool's typed height is the one that it builds to" {
   tab.type("Height (m)", "0.3")
   swipe(tab, (800, 450), (800, 450))
   expect tab.texts(css(".wall-height")) == List.filled(4, "0.30 m")
+}
+
+// `opener` brings the field up, unless it's T's.
+data Entry { field: Text, text: Text, opener: Text? = none }
+
+type Step = on_plan(from: (Int, Int), to: (Int, Int)) | on_control(Text)
+
+// What's saved afterward, and what the page has complained of.
+fn outcome(tab: BrowserTab, entry: Entry, step: Step, by_touch: Bool) -> (Text?, List<Text>) {
+  tab.store(:local, "yard", json.encode(t_and_u()))
+  tab.reload()
+  select(tab, "T")
+  if entry.opener is some(control) { tab.click(control) }
+  tab.type(entry.field, entry.text)
+  tab.focus(entry.field)
+  match step {
+    :on_plan(from, to) => if by_touch { swipe(tab, from, to) } else { drag(tab, from, to) }
+    :on_control(control) => if by_touch { tab.tap(control) } else { tab.click(control) }
+  }
+
+  (tab.stored(:local, "yard"), tab.texts(css(".toast")))
+}
+
+test "whatever is touched next, an entry is taken or refused just as it is with a mouse" {
+  set_time_limit(5m)
+  tab = open_by_touch(t_and_u(), width: 1_366)
+  height = Entry { field: "Height (m)", text: "9" }
+  entries = [
+    height,
+    Entry { field: "Diameter (m)", text: "7" },
+    Entry { field: "Name", text: "Vat" },
+    Entry { field: "Rain (mm)", text: "75" },
+    Entry { ..height, opener: "Pump tool" },
+  ]
+
+  steps: List<Step> = [
+    :on_plan(on_u, on_u),
+    :on_plan(on_u, (850, 400)),
+    :on_control("Wall tool"),
+    :on_control("Fail U"),
+    :on_control("Yard"),
+  ]
+  tries = entries.map(it => (it, Step.on_plan(on_floor, on_floor))) + steps.map(it => (height, it))
+  for (entry, step) in tries {
+    by_mouse = outcome(tab, entry, step, false)
+    expect by_mouse != (json.encode(t_and_u()), []) and outcome(tab, entry, step, true) == by_mouse
+  }
 }
