@@ -120,6 +120,7 @@ the check can pass, and says that it left out a tank that isn't empty. Should it
 28. A drag from the middle of a thing moves it, or whatever is drawn on top of it there. A handle resizes it,
     unless the middle of the thing under the pointer is as near, though a knob that's on a long wall always
     counts. If a thing is tiny on the screen, its handles stand off from it. The selected thing starts to move after 4 pixels, even under a finger.
+29. Pressing the plan takes or refuses whatever has been typed in a field, as Enter would, by mouse or touch.
 
 ## Limits
 
@@ -254,6 +255,8 @@ model that floods them square by square.
   every tank and every bund** (`printing.tests`).
 - **That a drag from a thing's middle moves it, and one from its handle resizes it,** at any zoom, by mouse
   and by emulated touch (`picking.tests`, `grabbing.tests`).
+- **That a typed entry comes out the same by touch as by mouse** (`touching.tests`). That's with
+  Chromium's emulation of touch, and not on a real phone.
 - **That walls stay joined,** by moving and thinning the walls of drawn bunds (`moving.tests`).
 - **All that the page shows and does.** Page tests read back the verdict, the table, the ledger, the
   design check, the working and both drawings. They also cover interrupted drags, half-typed fields, two

@@ -82,7 +82,7 @@ test "whatever is touched next, an entry is taken or refused just as it is with 
     :on_plan(on_u, on_u),
     :on_plan(on_u, (850, 400)),
     :on_control("Wall tool"),
-    :on_control("Fail U"),
+    :on_control("Duplicate"),
     :on_control("Yard"),
   ]
   tries = entries.map(it => (it, Step.on_plan(on_floor, on_floor))) + steps.map(it => (height, it))

@@ -8,6 +8,7 @@ import ./camera
 import ./document
 import ./editor
 import ./tools
+import ./typing
 
 // A finger has to go farther than a mouse before it's dragging. That can be a meter of a large
 // yard, so the selected thing, which needs no tap, starts to move after this many pixels.
@@ -40,6 +41,7 @@ pub live outline: List<Item> = if @position is some(at) and @gesture != :abandon
 }
 
 pub fn press(event: PointerEvent) {
+  typing.finish_entry()
   @pointers.press(event)
   @origin = camera.point_under(event.x, event.y)
   @position = @origin
