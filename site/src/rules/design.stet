@@ -18,12 +18,14 @@ pub data Outcome { tank: Item, test: TestLeak, rating: Rating }
 // It's no test leak, but a bund that passes mustn't lose a liter in the verdict.
 pub data Leftover { tank: Item, leak: Leak, escaped: Int }
 
-// `outcomes` has one for each of the bund's own tanks in service, with the worst first.
+// `outcomes` has one for each of the bund's own tanks in service, with the worst first. With
+// `needs_inner_walls`, its height relies on walls that are inside the outer ones.
 pub type Finding {
   pub readonly bund: Enclosure,
   pub readonly outcomes: List<Outcome>,
   pub readonly leftovers: List<Leftover>,
   pub readonly need: Need,
+  pub readonly needs_inner_walls: Bool = false,
 }
   claim @outcomes.size > 0
   claim every outcome in @outcomes { @outcomes[0].rating.spare() <= outcome.rating.spare() }

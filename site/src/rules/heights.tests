@@ -98,7 +98,7 @@ fn check_cut(yard: Yard) {
   expect survey.trials.all(it => it.spill.escaped == 0)
   cut = deepest_cut(yard, survey)
   expect (cut is none) == survey.trials.all(it => it.leak.liters == 0)
-  Cut { height, walls, set_by, staying } = cut else return
+  Cut { height, walls, set_by, staying, .. } = cut else return
   expect holds_when_built(yard, walls.filter(it => not staying.has(it)), height)
   expect staying.is_empty() == holds_when_built(yard, walls, height)
   highest = yard.all(:wall).map(it => it.height).max() else panic("no walls")
@@ -114,6 +114,23 @@ fn check_cut(yard: Yard) {
 test "when all are held, no tank gets out at the height given or any above it" (seed: Int) {
   set_time_limit(2m)
   check_cut(all_held(each(drawn_yard(seed), patchwork_yard(seed), obstructed_yard(seed))))
+}
+
+// The yard with these walls at one height, and no others.
+pub fn with_only(yard: Yard, walls: [Int], height: Int) -> Yard {
+  kept = yard.items.filter(it => it.kind != :wall or walls.has(it.id))
+  yard.with_items(kept.map(it => if it.kind == :wall { Item { ..it, height } } else { it }))
+}
+
+test "unless the inner walls are said to stay, the outer ones hold their tanks without them" (
+  seed: Int,
+) {
+  yard = all_held(each(drawn_yard(seed), patchwork_yard(seed)))
+  cut = deepest_cut(yard, Survey(yard)) else return
+  if cut.needs_inner_walls or not cut.staying.is_empty() { return }
+  for trial in Survey(with_only(yard, cut.walls, cut.height)).trials {
+    expect trial.leak.basin == 0 or trial.spill.escaped == 0
+  }
 }
 
 type PlinthHeight = Int where 1 <= it <= 89

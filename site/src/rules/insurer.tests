@@ -5,6 +5,7 @@ import ./design { Design, Finding }
 import ./enclosure { enclosures }
 import ./figures { Figures }
 import ./flood { Depths, Ground, filled_to, with_dry }
+import ./heights { with_only }
 import ./helpers { yard_of }
 import ./item { Item, max_height }
 import ./layout { Layout }
@@ -236,4 +237,21 @@ test "so does an L-shaped bund, whose low outer wall is a divider too" (
   var items = l_shaped_bund()
   (items[5].height, items[6].height) = (1 + low % 40, 1 + divider % 120)
   check_heights(yard_of(items), [Int(other), items[6].height + 10])
+}
+
+// Without those walls more floor is rained on, so this has no rain.
+test "unless the inner walls are said to stay, a height that's cut down to passes without them" (
+  seed: Int,
+) {
+  set_time_limit(2m)
+  drawn = yard_with_figures(seed)
+  yard = drawn.with_figures(Figures { ..drawn.figures, rain: 0 })
+  for finding in design_of(yard).findings.filter(it => not it.needs_inner_walls) {
+    :cut_to(fix) = finding.need else continue
+    outcomes =
+      design_of(with_only(yard, fix.walls, fix.height)).findings.flat_map(it => it.outcomes)
+    for own in finding.outcomes {
+      expect outcomes.any(it => it.tank == own.tank and it.rating.room >= own.test.liters)
+    }
+  }
 }

@@ -21,8 +21,15 @@ pub data Remedy { height: Int, walls: List<Int> }
 
 // How low the outer walls of the worst tank's bund could be, in a yard that holds every tank.
 // `set_by` would be the worst case at a centimeter less, and `staying` has the ids of the lower
-// ones that can't be raised to that height.
-pub data Cut { height: Int, walls: List<Int>, set_by: Item?, staying: List<Int> }
+// ones that can't be raised to that height. With `needs_inner_walls`, the walls inside have to stay
+// too.
+pub data Cut {
+  height: Int,
+  walls: List<Int>,
+  set_by: Item?,
+  staying: List<Int>,
+  needs_inner_walls: Bool = false,
+}
 
 // Each trial's remedy. That's none if the tank is held or has no bund around it, or if no wall
 // could be high enough.
