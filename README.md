@@ -54,8 +54,10 @@ the check can pass, and says that it left out a tank that isn't empty. Should it
    yard, but not after a reload or an edit in another tab.
 8. A print lists every tank that was tried, once, in the order of the table on the screen. It leaves out
    the table's page buttons, and any dialog that's open.
-9. With one bund inside another, the verdict's height is for the outermost walls, and it says so. The
-   inner ones stay as they are, and get no height. If they hold every tank by themselves, it's 0.01 m.
+9. With one bund inside another, the verdict's height is for the outermost walls. The inner ones stay as
+   they are, and get no height. If they hold every tank by themselves, it's 0.01 m. The verdict and the
+   design check both say so if inner walls would hold some leak deeper than the way out, whether or not
+   they touch the outermost. The verdict also does if they go all around the worst tank.
 10. If several walls are equally low, all of the overflow takes the way that lets the most escape,
     however narrow. So a divider that's as high as the outer wall saves nothing. A route can go over a
     wall, or along its top and off an open end. It isn't followed along a wall past a compartment that it
@@ -248,6 +250,8 @@ model that floods them square by square.
   when the whole yard is checked again (`insurer.tests`).
 - **That a tick is kept** by edits, duplicates and saves, changes nothing in the verdict's answer, and is
   shown on the plan and in a print (`retiring.tests`).
+- **That the page says when inner walls have to stay,** by knocking them down in drawn yards where it
+  doesn't (`heights.tests`, `insurer.tests`, `staying.tests`).
 - **That the tanks in a bund share the work of finding their heights,** by counting the calls on drawn
   yards (`remedy.stet`). `slow/time-edits` measures the result.
 - **That own work is never replaced unasked,** for each way of opening a yard and each answer

@@ -24,6 +24,12 @@ pub fn letter(basin: Int) -> Text {
   }
 }
 
+// How a sentence about a height begins.
+pub table outer_walls(needs_inner_walls: Bool) -> Str {
+  true  => "If the inner walls stay as they are, the outermost"
+  false => "Its outer walls"
+}
+
 pub table figure_unit(figure: Figure) -> Str {
   :one_tank or :all_tanks => "%"
   :rain                   => "mm"

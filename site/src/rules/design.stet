@@ -5,7 +5,7 @@ import ./item { Item }
 import ./layout { Layout, is_solid_of }
 import ./network { outside }
 import ./rating { Rating, TestLeak, is_rated, is_test_leak, ratings, test_leak }
-import ./remedy { Need, is_need_of, need_of }
+import ./remedy { Need, is_need_of, need_of, needs_inner_walls }
 import ./reserves { reserves }
 import ./spill { Leak, capacity, overflow }
 import ./survey { is_leak_of, leak_of }
@@ -25,7 +25,7 @@ pub type Finding {
   pub readonly outcomes: List<Outcome>,
   pub readonly leftovers: List<Leftover>,
   pub readonly need: Need,
-  pub readonly needs_inner_walls: Bool = false,
+  pub readonly needs_inner_walls: Bool,
 }
   claim @outcomes.size > 0
   claim every outcome in @outcomes { @outcomes[0].rating.spare() <= outcome.rating.spare() }
@@ -186,8 +186,10 @@ fn check(take bund: Enclosure, figures: Figures) -> Finding {
   leftovers = leftovers_in(bund)
   passes = outcomes[0].rating.spare() >= 0 and leftovers.all(it => it.escaped == 0)
   tests = outcomes.map(it => it.rating.leak)
-  need = need_of(bund, figures, tests, leftovers.map(it => it.leak), passes)
-  Finding { bund, outcomes, leftovers, need }
+  rest = leftovers.map(it => it.leak)
+  need = need_of(bund, figures, tests, rest, passes)
+  needs_inner = needs_inner_walls(bund, need, tests + rest, figures.freeboard)
+  Finding { bund, outcomes, leftovers, need, needs_inner_walls: needs_inner }
 }
 
 fn leftovers_in(bund: Enclosure) -> List<Leftover> {

@@ -6,6 +6,7 @@ import ./item { Item, max_height }
 import ./layout { Layout }
 import ./network { Network, outside }
 import ./rating { Rating, ratings }
+import ./reach { lowered }
 import ./rect
 import ./reserves { drain_heights, reserves }
 import ./spill { Leak, capacity, overflow, pour }
@@ -13,6 +14,7 @@ import ./survey { Survey, Trial, leak_of }
 import ./terrain { Terrain }
 import ./yard { Yard }
 
+part inner
 part rebuild
 part sizing
 
@@ -139,7 +141,9 @@ pub fn deepest_cut(yard: Yard, survey: Survey) -> Cut? {
 
   worst = try survey.trials.first()
   if worst.spill.escaped != 0 or worst.leak.liters == 0 { return none }
-  Bund(yard, survey, worst).deepest_cut()
+  bund = Bund(yard, survey, worst)
+  cut = bund.deepest_cut()
+  Cut { ..cut, needs_inner_walls: bund.needs_inner_walls(survey, worst, cut.height) }
 }
 
 fn Bund.deepest_cut(self) -> Cut {

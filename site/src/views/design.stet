@@ -6,7 +6,7 @@ import ../rules/remedy { Remedy }
 import ../state/document
 import ../state/editor
 import ../state/scenario
-import ../words { figure_text, liters, meters, square_meters }
+import ../words { figure_text, liters, meters, outer_walls, square_meters }
 import ./figure_fields { FigureFields }
 import ./ledger { Term }
 
@@ -122,6 +122,7 @@ view Worst(finding: Finding) {
 
 view Height(finding: Finding) {
   passes = finding.spare() >= 0
+  walls = outer_walls(finding.needs_inner_walls)
 
   if passes and finding.need is not :cut_to(_) {
     "It passes as it stands, but could fall short if its walls were raised. "
@@ -129,10 +130,10 @@ view Height(finding: Finding) {
 
   match finding.need {
     :cut_to(fix) => {
-      "Its outer walls need " <strong>{meters(fix.height)}</strong> "."
+      "{walls} need " <strong>{meters(fix.height)}</strong> "."
     }
     :raise_to(fix) => {
-      "Its outer walls need " <strong>{meters(fix.height)}</strong>
+      "{walls} need " <strong>{meters(fix.height)}</strong>
       if passes { " to be sure of any margin" }
       if fix.has_higher_walls(document.yard) {
         ", with the higher ones left as they are."
