@@ -8,7 +8,7 @@ import ./driving {
 import ./rules/cases {
   big_and_little, drained, eight_tanks, loose, mine_in_a_site, old_vat_and_little, retired,
 }
-import ./rules/helpers { yard_of }
+import ./rules/helpers { bund, tank, yard_of }
 import ./rules/item { Item }
 
 with test_tabs
@@ -223,4 +223,44 @@ test "the plan crosses out just the ticked tanks, failed or not, and in a print"
 
   expect tab.attribute(piece("Feints"), "aria-description") == "Out of service"
   expect tab.attribute(piece("Low wines"), "aria-description") is none
+}
+
+const one_not_held = "Design check failed: 1 tank isn't held."
+
+fn not_held(tab: BrowserTab) -> Text {
+  tab.texts(css(".design .not-held")).join("").replace("Not held, and so failing the check: ", "")
+}
+
+test "a ticked tank that would lose a liter fails the check, until it's drained" {
+  tab = open_yard(yard_of(big_and_little() + [Item { ..retired(loose(2_100)), name: "Spare" }]))
+  for is_printing in [true, false] {
+    tab.set_printing(is_printing)
+    expect result(tab) == one_not_held and not_held(tab) == "Spare would lose 9,424 L."
+    expect bunds(tab)
+      == ["Bund A 12,293 L spare. Its worst tank is Big. Its outer walls need 0.79 m."]
+  }
+
+  select(tab, "Spare")
+  enter(tab, "Full (%)", "0")
+  expect result(tab) == passed and not_held(tab) == ""
+}
+
+test "it fails even if it's the only tank" {
+  tab = open_yard(yard_of([retired(loose(0))]))
+  expect result(tab) == one_not_held and not_held(tab) == "Loose would lose 9,424 L."
+  expect tab.count(css(".design-result.fails:not(.idle)")) == 1
+}
+
+fn old_in_a_site(site_height: Int) -> List<Item> {
+  bund(-200, -200, 2_000, 1_000, site_height)
+    + bund(0, 0, 400, 400, 30)
+    + [loose(1_000), Item { ..retired(tank(50, 50, 300, 900)), name: "Old" }]
+}
+
+test "and if its own bund isn't listed, until the site wall holds it" {
+  tab = open_yard(yard_of(old_in_a_site(20)))
+  expect result(tab) == one_not_held and not_held(tab) == "Old would lose 23,319 L."
+  expect tab.texts(css(".bund h3")) == ["Bund A 7,696 L spare"]
+  tab.store(:local, "yard", json.encode(yard_of(old_in_a_site(33))))
+  expect result(tab) == "Design check passed, but it leaves out 1 tank that isn't empty."
 }
