@@ -92,7 +92,7 @@ test "only walls are raised, even where a plinth is higher than the wall behind 
 fn design_sums(kind: Kind, height: Int) -> (Int, Int) {
   yard =
     yard_of(long_bund([block(kind, 400, 0, 100, 500, height)])).with_figures(Figures { rain: 100 })
-  rating = Design(yard, Layout(yard)).findings[0].worst().rating
+  rating = Design(yard, Survey(yard)).findings[0].worst().rating
   (rating.room, rating.rain)
 }
 

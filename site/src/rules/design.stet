@@ -8,7 +8,7 @@ import ./rating { Rating, TestLeak, is_rated, is_test_leak, ratings, test_leak }
 import ./remedy { Need, is_need_of, need_of, needs_inner_walls }
 import ./reserves { reserves }
 import ./spill { Leak, capacity, overflow }
-import ./survey { is_leak_of, leak_of }
+import ./survey { Survey, is_leak_of, leak_of }
 import ./yard { Yard }
 
 // How one tank fares in its bund.
@@ -68,23 +68,29 @@ pub fn Design.passes(self) -> Bool {
   @loose.is_empty() and @findings.all(it => it.spare() >= 0)
 }
 
-// `layout` is the yard's own.
-pub fn Design.new(yard: Yard, layout: Layout) -> Design {
+// `survey` is the yard's own.
+pub fn Design.new(yard: Yard, survey: Survey) -> Design {
   claim result.out_of_service == yard.all(:tank).filter(it => it.is_out_of_service)
   claim result.loose
-    == yard.all(:tank).filter(it => not it.is_out_of_service and layout.is_home(outside, it))
+    == yard.all(:tank).filter(it => not it.is_out_of_service and survey.layout.is_home(outside, it))
 
   // Every tank is tried, loose or out of service, and just one of these.
   claim every tank in yard.all(:tank) {
-    is_listed(result.findings, tank) != (tank.is_out_of_service or layout.is_home(outside, tank))
+    is_listed(result.findings, tank)
+      != (tank.is_out_of_service or survey.layout.is_home(outside, tank))
   }
 
   claim every finding in result.findings { is_found(yard.figures, finding) }
   claim is_worst_first(result.findings)
 
+  // It never passes while any tank would lose a liter.
+  claim if result.passes() {
+    every trial in survey.trials { trial.spill.escaped <= 0 }
+  }
+
   Design {
-    findings: check_all(enclosures(yard, layout), yard.figures),
-    loose: loose_tanks(yard, layout),
+    findings: check_all(enclosures(yard, survey.layout), yard.figures),
+    loose: loose_tanks(yard, survey.layout),
     out_of_service: yard.all(:tank).filter(it => it.is_out_of_service),
   }
 }

@@ -7,7 +7,7 @@ import ./heights { low_wall_under_spill }
 
 fn design_of(items: [Item], figures: Figures = Figures {}) -> Design {
   yard = yard_of(items).with_figures(figures)
-  Design(yard, Layout(yard))
+  Design(yard, Survey(yard))
 }
 
 // Each bund's worst tank, with its room, rain, test leak and liters to spare.

@@ -37,7 +37,7 @@ fn yard_with_figures(seed: Int) -> Yard {
   })
 }
 
-fn design_of(yard: Yard) -> Design { Design(yard, Layout(yard)) }
+fn design_of(yard: Yard) -> Design { Design(yard, Survey(yard)) }
 
 // Each set of walls that touch one another, standing by itself.
 fn rings(yard: Yard) -> List<Ground> {
@@ -156,6 +156,15 @@ test "no tank loses a liter from a bund that passes, even if it's out of service
   yard = yard_with_figures(seed)
   passing = design_of(yard).findings.filter(it => it.spare() >= 0).flat_map(it => it.bund.letters)
   expect Survey(yard).trials.all(it => it.spill.escaped == 0 or not passing.has(it.leak.basin))
+}
+
+test "the check never passes while a tank would lose a liter, however many are ticked" (seed: Int) {
+  drawn = yard_with_figures(seed)
+  ticked = drawn.with_items(drawn.items.map(it => Item { ..it, is_out_of_service: true }))
+  for yard in [drawn, ticked] {
+    survey = Survey(yard)
+    expect not Design(yard, survey).passes() or survey.trials.all(it => it.spill.escaped == 0)
+  }
 }
 
 test "a tick never leaves a bund with less to spare" (seed: Int) {

@@ -26,7 +26,7 @@ pub live spill = @trial.map(it => @survey.partway(it, @progress))
 
 pub live cut = deepest_cut(document.yard, @survey)
 
-pub live design = Design(document.yard, @survey.layout)
+pub live design = Design(document.yard, @survey)
 
 live fixes = remedies(document.yard, @survey)
 
