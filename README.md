@@ -26,11 +26,10 @@ The yard is kept in the browser, with Undo. It can also be printed, or saved as 
 
 ## Open question
 
-**What should the design check do with a tank that's ticked as out of service, but isn't empty?** The
-ticket leaves a ticked tank out, and all of its cases are drained. But no tank of a bund that passes may
-lose a liter (rule 18), and that rule is kept. So such a tank has no test leak, but a bund that's listed
-still has to hold what's in it, with no margin (rule 23). If it's in no bund, or in one that isn't listed,
-the check can pass, and says that it left out a tank that isn't empty. Should it fail there instead?
+**Should a plinth that stands against a low outer wall, from end to end, hold liquid back from it?** No
+liquid may get through a plinth, but a plinth never counts as an outer wall. For now it does hold, up to
+its top, if it's inside the bund (rule 24). It isn't raised or given a height, and a tank that stands on it
+is taken to leak straight over that wall (rule 26). One that plugs a gap holds nothing (rule 27).
 
 ## The rules
 
@@ -99,10 +98,12 @@ the check can pass, and says that it left out a tank that isn't empty. Should it
     room, and the tick changes nothing in the verdict's answer, the tank table or the ledger.
 22. A tank that's out of service has no test leak. Every tank is tried by the design check, named as in no
     bund or named as out of service, and just one of these, on the screen and in a print. If all are out
-    of service, the line with the verdict says that there's no tank to check, and not passed or failed.
+    of service and held, the line with the verdict says that there's no tank to check, and not passed or
+    failed.
 23. If such a tank isn't empty, it's named with its liters. Its bund, if it's listed, is short by at least
     what would get out of it in today's leak, with no rain or freeboard, and its height holds that leak
-    too. A check that passes says how many such tanks it left out.
+    too. If it would lose a liter in the verdict, wherever it stands, the check fails and names it with
+    that loss. A check that passes says how many such tanks it left out.
 
 ## Plinths and pumps
 
@@ -180,9 +181,11 @@ These hold for every calculation that finishes. They all rest on three things th
   is never less than what's in the tank today. A bund's worst tank in service has the least to spare, and
   the worst bund is first (`enclosure.stet`, `rating.stet`, `design.stet`). Which tanks share a bund,
   ticked or not, and that none is in two, is only tested.
-- **It passes just if three things hold:** every tank in service is in a bund, each test leak fits in its
-  room with the rain, and each listed bund holds what's in its ticked tanks. No room is counted within the
-  freeboard of a way out, and each compartment that gives room is charged its rain (`rating.stet`,
+- **It never passes while any tank would lose a liter in the verdict.** Each ticked tank that would is
+  named with its loss, and no tank that's held is (`design.stet`).
+- **Otherwise it passes just if three things hold:** every tank in service is in a bund, each test leak fits
+  in its room with the rain, and each listed bund holds what's in its ticked tanks. No room is counted within
+  the freeboard of a way out, and each compartment that gives room is charged its rain (`rating.stet`,
   `design.stet`). That the leak really reaches those compartments, and could get no deeper in them, is only
   tested. So is that the page shows no pass when there's no tank to check.
 

@@ -182,7 +182,9 @@ test "a bund doesn't pass while a ticked tank would spill out of it" {
   toggle(tab, "Spirit vat 1")
   enter(tab, "Share of one tank (%)", "100")
   enter(tab, "Freeboard (m)", "0")
-  expect verdict(tab) == "Spirit vat 1 would lose 6,481 L" and result(tab) == one_short
+  expect verdict(tab) == "Spirit vat 1 would lose 6,481 L"
+  expect result(tab) == "Design check failed: 1 bund falls short, and 1 tank isn't held."
+  expect not_held(tab) == "Spirit vat 1 would lose 6,481 L."
   expect left_out(tab) == "Spirit vat 1 (still holds 57,199 L)."
 
   // Low wines has 1,661 L to spare today, and would hold 1,487 L more if it were full.
@@ -201,10 +203,9 @@ test "a bund doesn't pass while a ticked tank would spill out of it" {
   expect result(tab) == passed and left_out(tab) == "Spirit vat 1."
 }
 
-test "a pass owns up to full tanks that it leaves out, in no bund or in one that isn't listed" {
-  tab = open_yard(
-    yard_of(mine_in_a_site() + [loose(1_000), Item { ..loose(2_100), name: "Spare" }])
-  )
+test "a pass owns up to full tanks that it leaves out, in bunds that aren't listed" {
+  spare = bund(2_100, 300, 400, 400, 60) + [Item { ..loose(2_100), name: "Spare" }]
+  tab = open_yard(yard_of(mine_in_a_site() + [loose(1_000)] + spare))
   for name in ["Mine", "Spare"] { toggle(tab, name) }
   expect result(tab) == "Design check passed, but it leaves out 2 tanks that aren't empty."
   expect left_out(tab) == "Mine (still holds 9,424 L), Spare (still holds 9,424 L)."

@@ -55,17 +55,21 @@ spec fn all_fit(finding: Finding) -> Bool {
     and every it in finding.leftovers { it.escaped <= 0 }
 }
 
-// `findings` has the worst bund first, and `loose` has the tanks in service that are in none.
-pub data Design { findings: List<Finding>, loose: List<Item>, out_of_service: List<Item> }
+// What a tank would lose in the verdict.
+pub data Loss { tank: Item, liters: Int }
 
-pub fn Design.has_tank_to_check(self) -> Bool { not (@findings.is_empty() and @loose.is_empty()) }
+// `findings` has the worst bund first, and `loose` has the tanks in service that are in none.
+// `losses` has those that are out of service and not held.
+pub data Design { findings: List<Finding>, loose: List<Item>, out_of_service: List<Item>, losses: List<Loss> }
+
+pub fn Design.has_tank_to_check(self) -> Bool { not (@findings.is_empty() and @loose.is_empty() and @losses.is_empty()) }
 
 pub fn Design.short_count(self) -> Int { @findings.count(it => it.spare() < 0) }
 
 pub fn Design.passes(self) -> Bool {
-  claim result == (@loose.is_empty() and every finding in @findings { all_fit(finding) })
+  claim result == (@loose.is_empty() and @losses.is_empty() and every finding in @findings { all_fit(finding) })
 
-  @loose.is_empty() and @findings.all(it => it.spare() >= 0)
+  @loose.is_empty() and @losses.is_empty() and @findings.all(it => it.spare() >= 0)
 }
 
 // `survey` is the yard's own.
@@ -88,11 +92,31 @@ pub fn Design.new(yard: Yard, survey: Survey) -> Design {
     every trial in survey.trials { trial.spill.escaped <= 0 }
   }
 
-  Design {
-    findings: check_all(enclosures(yard, survey.layout), yard.figures),
-    loose: loose_tanks(yard, survey.layout),
-    out_of_service: yard.all(:tank).filter(it => it.is_out_of_service),
+  claim every trial in survey.trials {
+    if trial.tank.is_out_of_service and trial.spill.escaped > 0 {
+      result.losses.has(Loss { tank: trial.tank, liters: trial.spill.escaped })
+    }
   }
+
+  claim every loss in result.losses {
+    loss.liters > 0 and any trial in survey.trials { trial.tank == loss.tank and trial.spill.escaped == loss.liters }
+  }
+
+  findings = check_all(enclosures(yard, survey.layout), yard.figures)
+  loose = loose_tanks(yard, survey.layout)
+
+  // A tank in service that isn't held should have failed its bund. It's named here if nothing has.
+  is_failing = not loose.is_empty() or findings.any(it => it.spare() < 0)
+  Design {
+    findings,
+    loose,
+    out_of_service: yard.all(:tank).filter(it => it.is_out_of_service),
+    losses: losses_of(survey).filter(it => it.tank.is_out_of_service or not is_failing),
+  }
+}
+
+fn losses_of(survey: Survey) -> List<Loss> {
+  survey.trials.filter(it => it.spill.escaped > 0).map(it => Loss { tank: it.tank, liters: it.spill.escaped })
 }
 
 fn loose_tanks(yard: Yard, layout: Layout) -> List<Item> {

@@ -46,6 +46,7 @@ fn result_of(design: Design) -> Text {
   faults = [
     (design.short_count(), "bund falls short", "bunds fall short"),
     (design.loose.size, "tank is in no bund", "tanks are in no bund"),
+    (design.losses.size, "tank isn't held", "tanks aren't held"),
   ]
   found = faults.filter(it => it.0 > 0).map(((count, one, many)) => count.with_noun(one, many))
   "Design check failed: {found.join(", and ")}."
@@ -53,6 +54,7 @@ fn result_of(design: Design) -> Text {
 
 pub view DesignCheck() {
   live loose = scenario.design.loose.map(tank => tank.name)
+  live losses = scenario.design.losses.map(it => "{it.tank.name} would lose {liters(it.liters)}")
   live left_out = scenario.design.out_of_service.map(name_and_contents)
 
   <section class="design">
@@ -65,6 +67,9 @@ pub view DesignCheck() {
         "Each bund is checked once it has a tank"
         if @left_out.is_empty() { "." } else { " in service." }
       </p>
+    }
+    if not @losses.is_empty() {
+      <p class="alert danger not-held">"Not held, and so failing the check: {@losses.join("; ")}."</p>
     }
     if not @left_out.is_empty() {
       <p class="alert left-out">"Out of service, and so left out: {@left_out.join(", ")}."</p>

@@ -35,7 +35,7 @@ pub view Help(on.close) {
     <p>
       "A tank that you tick as out of service is crossed out on the plan. It has no test leak and adds "
       "nothing to the share of all tanks, but it still takes up room. If it isn't empty, a bund that's "
-      "checked has to hold what's in it."
+      "checked has to hold what's in it, and the check fails if it would lose a liter, wherever it stands."
     </p>
     <h3>"Keys"</h3>
     <shortcuts.Sheet commands={commands.commands}/>
