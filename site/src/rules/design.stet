@@ -60,14 +60,24 @@ pub data Loss { tank: Item, liters: Int }
 
 // `findings` has the worst bund first, and `loose` has the tanks in service that are in none.
 // `losses` has those that are out of service and not held.
-pub data Design { findings: List<Finding>, loose: List<Item>, out_of_service: List<Item>, losses: List<Loss> }
+pub data Design {
+  findings: List<Finding>,
+  loose: List<Item>,
+  out_of_service: List<Item>,
+  losses: List<Loss>,
+}
 
-pub fn Design.has_tank_to_check(self) -> Bool { not (@findings.is_empty() and @loose.is_empty() and @losses.is_empty()) }
+pub fn Design.has_tank_to_check(self) -> Bool {
+  not (@findings.is_empty() and @loose.is_empty() and @losses.is_empty())
+}
 
 pub fn Design.short_count(self) -> Int { @findings.count(it => it.spare() < 0) }
 
 pub fn Design.passes(self) -> Bool {
-  claim result == (@loose.is_empty() and @losses.is_empty() and every finding in @findings { all_fit(finding) })
+  claim result
+    == (@loose.is_empty()
+      and @losses.is_empty()
+      and every finding in @findings { all_fit(finding) })
 
   @loose.is_empty() and @losses.is_empty() and @findings.all(it => it.spare() >= 0)
 }
@@ -99,7 +109,9 @@ pub fn Design.new(yard: Yard, survey: Survey) -> Design {
   }
 
   claim every loss in result.losses {
-    loss.liters > 0 and any trial in survey.trials { trial.tank == loss.tank and trial.spill.escaped == loss.liters }
+    loss.liters > 0 and any trial in survey.trials {
+      trial.tank == loss.tank and trial.spill.escaped == loss.liters
+    }
   }
 
   findings = check_all(enclosures(yard, survey.layout), yard.figures)
@@ -116,7 +128,9 @@ pub fn Design.new(yard: Yard, survey: Survey) -> Design {
 }
 
 fn losses_of(survey: Survey) -> List<Loss> {
-  survey.trials.filter(it => it.spill.escaped > 0).map(it => Loss { tank: it.tank, liters: it.spill.escaped })
+  survey.trials
+    .filter(it => it.spill.escaped > 0)
+    .map(it => Loss { tank: it.tank, liters: it.spill.escaped })
 }
 
 fn loose_tanks(yard: Yard, layout: Layout) -> List<Item> {

@@ -58,7 +58,21 @@ pub fn Network.lowest_way(self, reached: [Bool], reserves: [Int]) -> Crossing? {
       }
   }
 
-  @ways_out(reached).min_by(it => (it.height, reserves[it.to]))
+  // This runs at every step of every leak, so it makes no list of the ways.
+  var best: Crossing? = none
+  for at, sill in @sills {
+    invariant every it in @sills[..at] {
+      reached[it.a] == reached[it.b] or (best is some(way) and way.height <= it.height)
+    }
+
+    Sill { a, b, height } = sill
+    if reached[a] == reached[b] { continue }
+    (from, to) = if reached[a] { (a, b) } else { (b, a) }
+    if best is some(way) and (way.height, reserves[way.to]) <= (height, reserves[to]) { continue }
+    best = Crossing { from, to, height }
+  }
+
+  best
 }
 
 // Whether a compartment has other compartments all around it, as one in an inner bund does.

@@ -10,7 +10,7 @@ pub fn reserves(network: Network) -> List<Int> {
   claim result.size == network.basins.size
 
   drains = drain_heights(network)
-  stored = List.filled_by(drains.size, basin => stored_below(network, basin, drains[basin]))
+  stored = stored_below(network, drains)
 
   // A basin shares its reserve with those that fill along with it. Then they overflow together.
   least_cost(network, (basin, height, beyond) => {
@@ -49,18 +49,30 @@ fn least_cost(network: Network, step: fn(Int, Int, Int) -> Int) -> List<Int> {
   costs
 }
 
-// The liters in a basin at this height, and in all those that it covers a wall to reach.
-fn stored_below(network: Network, start: Int, height: Int) -> Int {
-  var reached = List.filled(network.basins.size, false)
+// The liters in each basin when it starts to drain, and in all those that it covers a wall to
+// reach. Those all drain at the same height, so they're added up once.
+fn stored_below(network: Network, drains: [Int]) -> List<Int> {
+  var stored = List.filled(drains.size, unknown)
+  for start, height in drains {
+    if stored[start] != unknown { continue }
+    pool = pool_below(network, start, height)
+    liters = pool.sum(basin => network.basins[basin].room(height * microns_per_cm))
+    for basin in pool { stored[basin] = liters }
+  }
+
+  stored
+}
+
+fn pool_below(network: Network, start: Int, height: Int) -> List<Int> {
+  var reached = List.filled(network.basins.size, false), pool: List<Int> = [start]
   reached[start] = true
-  var liters = network.basins[start].room(height * microns_per_cm)
   loop {
     ways = network.ways_out(reached).filter(way => way.height < height)
-    if ways.is_empty() { return liters }
+    if ways.is_empty() { return pool }
     for way in ways {
       if reached[way.to] { continue }
       reached[way.to] = true
-      liters += network.basins[way.to].room(height * microns_per_cm)
+      pool.push(way.to)
     }
   }
 }

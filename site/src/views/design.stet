@@ -69,7 +69,9 @@ pub view DesignCheck() {
       </p>
     }
     if not @losses.is_empty() {
-      <p class="alert danger not-held">"Not held, and so failing the check: {@losses.join("; ")}."</p>
+      <p class="alert danger not-held">
+        "Not held, and so failing the check: {@losses.join("; ")}."
+      </p>
     }
     if not @left_out.is_empty() {
       <p class="alert left-out">"Out of service, and so left out: {@left_out.join(", ")}."</p>

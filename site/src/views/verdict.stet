@@ -69,9 +69,10 @@ fn way_out(exit: Crossing) -> Text {
 // They may be outer walls, or inner ones that the spill fills up to on its way.
 fn needs_higher_walls(trial: Trial, remedy: Remedy) -> Bool {
   tiers = scenario.survey.layout.tiers
-  remedy.has_higher_walls(document.yard) or trial.spill.crossings.any(
-    it => it.height > remedy.height and tiers[it.from].walled != tiers[it.to].walled
-  )
+  remedy.has_higher_walls(document.yard)
+    or trial.spill.crossings.any(
+      it => it.height > remedy.height and tiers[it.from].walled != tiers[it.to].walled
+    )
 }
 
 fn low_walls(remedy: Remedy) -> Text {
