@@ -111,7 +111,8 @@ is taken to leak straight over that wall (rule 26). One that plugs a gap holds n
     hold liquid back up to their tops, as a divider would. So does a pump on a plinth. Liquid gets past a
     tank, and through any gap, but not between two corners that touch.
 25. Each part that's closed off is a compartment, with a letter. What lies on top of such a plinth has its
-    own line in the ledger, and the rain on it counts once a test leak gets there.
+    own line in the ledger. The rain on it goes to the compartment below, if there's just one, and otherwise
+    counts once a test leak gets onto it.
 26. A leak on such a plinth runs down to the worse side, and doesn't jump a wall. But if the plinth hides a
     wall that's lower than its top, and than any other way from its sides to what's beyond, then that's a
     side too, even if it's the outside.
@@ -185,9 +186,9 @@ These hold for every calculation that finishes. They all rest on three things th
   named with its loss, and no tank that's held is (`design.stet`).
 - **Otherwise it passes just if three things hold:** every tank in service is in a bund, each test leak fits
   in its room with the rain, and each listed bund holds what's in its ticked tanks. No room is counted within
-  the freeboard of a way out, and each compartment that gives room is charged its rain (`rating.stet`,
-  `design.stet`). That the leak really reaches those compartments, and could get no deeper in them, is only
-  tested. So is that the page shows no pass when there's no tank to check.
+  the freeboard of a way out, and each compartment that gives room is charged the rain on its catchment (`rating.stet`,
+  `design.stet`). That the leak really reaches those compartments, that it could get no deeper in them, and
+  that a catchment is the floor and the plinths that drain to it, are only tested. So is that the page shows no pass when there's no tank to check.
 
 ### The heights
 

@@ -6,6 +6,7 @@ import ./item { Kind }
 import ./layout { Layout }
 import ./remedy { remedies }
 import ./survey { Survey }
+import ./yards { obstructed_yard }
 
 fn barrier_count(things: [Item]) -> Int { Layout(yard_of(long_bund(things))).barriers.size }
 
@@ -89,9 +90,9 @@ test "only walls are raised, even where a plinth is higher than the wall behind 
   expect remedies(yard, Survey(yard))[0]?.walls == [1, 2, 3, 4]
 }
 
-fn design_sums(kind: Kind, height: Int) -> (Int, Int) {
+fn design_sums(kind: Kind, height: Int, east: Int = 400) -> (Int, Int) {
   yard =
-    yard_of(long_bund([block(kind, 400, 0, 100, 500, height)])).with_figures(Figures { rain: 100 })
+    yard_of(long_bund([block(kind, east, 0, 100, 500, height)])).with_figures(Figures { rain: 100 })
   rating = Design(yard, Survey(yard)).findings[0].worst().rating
   (rating.room, rating.rain)
 }
@@ -99,4 +100,16 @@ fn design_sums(kind: Kind, height: Int) -> (Int, Int) {
 test "a plinth isn't lowered by the freeboard, and its rain counts once the leak gets onto it" {
   expect design_sums(:plinth, each(45, 60)) == design_sums(:wall, 60)
   expect design_sums(:plinth, 30) == (22_499, 6_000)
+}
+
+test "the rain on a plinth along one side of a bund counts, even if the leak stays below it" {
+  expect design_sums(:plinth, 60, east: 1_100) == (21_999, 6_000)
+}
+
+test "the parts of each thing make up the whole of it" (seed: Int) {
+  yard = obstructed_yard(seed)
+  solids = Layout(yard).basins.flat_map(it => it.solids)
+  for item in yard.items.filter(it => it.kind != :wall) {
+    expect solids.filter(it => it.id == item.id).sum(it => it.area) == item.area()
+  }
 }

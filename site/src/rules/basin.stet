@@ -15,8 +15,10 @@ pub data Solid { id: Int, area: Int, base: Int, top: Int } where area >= 0 and 0
 // `top`, unless the wall is hidden behind a higher one.
 pub data Ledge { area: Int, top: Int, rim: Int } where area >= 0 and 0 <= top <= rim
 
+// `runoff` is the area whose rain drains in from above. It's negative if its own drains away.
 pub type Basin {
   pub readonly floor: Int,
+  pub readonly runoff: Int = 0,
   pub readonly ledges: List<Ledge> = [],
   pub readonly solids: List<Solid> = [],
 }
@@ -45,6 +47,11 @@ pub fn Basin.new(floor: Size, take solids: List<Solid>) -> Basin {
 
   Basin { floor, solids }
 }
+
+pub fn Basin.add_runoff(edit self, area: Int) { @runoff += area }
+
+// The area whose rain ends up here.
+pub fn Basin.catchment(self) -> Int { @floor + @runoff }
 
 pub fn Basin.add_ledge(edit self, ledge: Ledge) { @ledges.push(ledge) }
 

@@ -118,6 +118,20 @@ pub fn Ground.bay_of(self, item: Item) -> Int {
   @bays[square_at(item.rect.x, item.rect.y)] else panic("it's on a wall")
 }
 
+// For each square, the bay that's charged its rain. A perch's goes to the bay below, if it has just
+// one.
+pub fn Ground.rain_bays(self) -> List<Int?> {
+  charged = List.filled_by(@rims.size, bay => {
+    if not @perches.has(bay) { return bay }
+    start = @bays.find(bay) else panic("no such bay")
+    below = spread(@tops, start, (from, to) => @floors[to] <= @floors[from])
+    sides = Set.of(below.filter_map(at => @bays[at]).filter(it => not @perches.has(it))).keys()
+    if sides.size == 1 { sides[0] } else { bay }
+  })
+
+  @bays.map(bay => bay.map(it => charged[it]))
+}
+
 pub fn Ground.is_around(self, item: Item) -> Bool {
   @bays[square_at(item.rect.x, item.rect.y)] is some(bay) and bay != 0
 }

@@ -84,7 +84,8 @@ fn least_left(
       least,
       if next == 0 {
         // A millimeter of rain on a square is a liter.
-        ground.stored(tank, filled) - figures.rain * ground.bays.count(it => filled.has(it else 0))
+        ground.stored(tank, filled)
+          - figures.rain * ground.rain_bays().count(it => filled.has(it else 0))
       } else {
         least_left(ground, sills, figures, tank, with_dry(filled, next), edit tried)
       },

@@ -42,13 +42,13 @@ pub spec fn is_test_leak(tank: Item, tanks: [Item], figures: Figures, found: Tes
 }
 
 // `depths` has how deep each compartment on the leak's way out gets, in centimeters, and `floor` is
-// the area of them all.
+// the area whose rain they catch.
 pub data Rating { leak: Leak, depths: List<Int?>, room: Int, floor: Int, rain: Int }
 
 // It's negative if the tank is short.
 pub fn Rating.spare(self) -> Int { @room - @rain - @leak.liters }
 
-// The room is what fits below the depths, the rain is what falls on their floors, and no liquid
+// The room is what fits below the depths, the rain is what falls on their catchments, and no liquid
 // stands within the freeboard of a way out.
 pub spec fn is_rated(network: Network, figures: Figures, rating: Rating) -> Bool {
   depths = rating.depths
@@ -56,7 +56,7 @@ pub spec fn is_rated(network: Network, figures: Figures, rating: Rating) -> Bool
     and rating.leak.basin < depths.size
     and rating.room == storage(network, rating.leak, depths.map(it => (it else 0) * 10_000))
     and rating.floor == range_list(0, depths.size)
-      .sum(i => if depths[i] is none { 0 } else { network.basins[i].floor })
+      .sum(i => if depths[i] is none { 0 } else { network.basins[i].catchment() })
     and rating.floor * figures.rain <= rating.rain * 10_000 < rating.floor * figures.rain + 10_000
     and is_below_freeboard(network, figures.freeboard, depths)
 }
@@ -98,7 +98,7 @@ fn rate(network: Network, figures: Figures, leak: Leak, take depths: List<Int?>)
   room = liters_below(network, leak, depths.map(it => (it else 0) * microns_per_cm))
   var floor = 0
   for i, basin in network.basins {
-    if depths[i] is not none { floor += basin.floor }
+    if depths[i] is not none { floor += basin.catchment() }
   }
 
   Rating { leak, depths, room, floor, rain: (floor * figures.rain).ceil_div(rain_per_liter) }

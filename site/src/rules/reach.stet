@@ -29,7 +29,7 @@ pub fn lowered(network: Network, freeboard: Size) -> Network {
 pub fn worst_reaches(network: Network, drains: [Int], rain: Int) -> List<List<Int>> {
   costs = List.filled_by(drains.size, at => {
     basin = network.basins[at]
-    basin.room(drains[at] * microns_per_cm) * rain_per_liter - basin.floor * rain
+    basin.room(drains[at] * microns_per_cm) * rain_per_liter - basin.catchment() * rain
   })
 
   // Liquid that drops to a lower level never comes back, so the lowest levels are settled first.

@@ -41,6 +41,13 @@ pub fn Terrain.new(layout: Layout, walls: [Item]) -> Terrain {
     basins[shore.basins[0]].add_ledge(ledge)
   }
 
+  // A plinth or a pump with just one side sheds its rain there, however low the spill is.
+  for basin, tier in layout.tiers {
+    if not tier.is_top() or tier.sides.size > 1 { continue }
+    basins[basin].add_runoff(-layout.basins[basin].floor)
+    basins[tier.sides[0]].add_runoff(layout.basins[basin].floor)
+  }
+
   var spillways = find_spillways(patches, layout.tiers, shores)
   if not layout.barriers.is_empty() { add_ways_down(edit spillways, patches, layout.tiers, shores) }
   Terrain {
