@@ -6,8 +6,8 @@ written in Stet, whose pages are experimental, and it has been tried only in Chr
 
 - **Lay out the yard.** Choose Bund, Wall, Tank, Plinth or Pump, and click or drag on the plan. Any
   ground that walls close off becomes a compartment. Drag a thing to move it, or click it to type its
-  real size. A plinth carries its tank. Walls stay joined where they meet, unless you shorten one, or
-  slide it along its length by typing its position.
+  real size. A plinth carries its tank. Walls stay joined where they meet, unless you shorten one, slide
+  it along its length by typing its position, or drag it from a length that it meets out of line.
 - **Click a tank to fail it.** The spill plays on the plan and from the side. The ledger says where
   every liter is, and each compartment opens to show its working.
 - **Read the verdict.** It names the worst tank and the wall height that would contain it, and one
@@ -136,9 +136,16 @@ is taken to leak straight over that wall (rule 26). One that plugs a gap holds n
 - A margin on top of the verdict's height is safe if walls are only raised, or only cut down. Building
   them all to one greater height isn't checked there, as it is in the design check.
 - Mirror images of a yard may differ by a few liters of rounding.
-- The design check's worst way through a tie is found by a search. That's quick for 36 bays. It can take
-  seconds for 60 or more, if their dividers all tie with the way out and the rain is more than the room
-  in about half of them.
+- **A large tie can freeze the page for minutes.** The design check's worst way through a tie is found by a
+  search. That's quick for 36 bays, but not if there are many more, their dividers all tie with the way out,
+  and the rain is more than the room in about half of them. Laid out like a chessboard, 64 bays took 3 s and
+  81 took 32 s, and 100 hadn't answered after 7 minutes. Such a yard is saved, so a reload freezes too.
+- **A drag can open a joint that's out of line.** Two lengths of wall that meet end to end only move
+  together if they're in line. If one is dragged away from the other, the verdict says that the bund is open.
+- A print shows the moment of the leak that's on the screen. If that's partway, the ledger and the drawings
+  have less escaped than the verdict, and the only hint is "Still in the tank".
+- The top of a plinth that holds liquid back takes as long to work out as a compartment. With one in each of
+  36 bays, an edit takes about twice as long as without them.
 - The plan isn't panned by keyboard.
 
 ## What's proved
@@ -265,7 +272,8 @@ model that floods them square by square.
   and by emulated touch (`picking.tests`, `grabbing.tests`).
 - **That a typed entry comes out the same by touch as by mouse** (`touching.tests`). That's with
   Chromium's emulation of touch, and not on a real phone.
-- **That walls stay joined,** by moving and thinning the walls of drawn bunds (`moving.tests`).
+- **That walls stay joined,** by moving and thinning the walls of drawn bunds (`moving.tests`). Those have
+  no joint that's out of line (see Limits).
 - **All that the page shows and does.** Page tests read back the verdict, the table, the ledger, the
   design check, the working and both drawings. They also cover interrupted drags, half-typed fields, two
   tabs, damaged saves, a phone's width and a yard of 36 tanks and 60 walls.
