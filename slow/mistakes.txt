@@ -32,8 +32,8 @@ rules/layout.stet
 
 pumps take up no room
 rules/layout.stet
--     if item.kind != :wall {
-+     if item.kind is :tank | :plinth {
+- item.kind != :wall and not is_divided
++ item.kind is :tank | :plinth and not is_divided
 
 a plinth doesn't lift a pump
 rules/item.stet
@@ -97,13 +97,13 @@ rules/moving.stet
 
 a tie goes the better way
 rules/network.stet
-- (it.height, reserves[it.to])
-+ (it.height, -reserves[it.to])
+- (way.height, reserves[way.to]) <= (height, reserves[to])
++ (way.height, -reserves[way.to]) <= (height, -reserves[to])
 
 a tie ignores the compartments that fill along with the next
 rules/reserves.stet
-- liters += network.basins[way.to].room(height * microns_per_cm)
-+ liters += 0
+- liters = pool.sum(
++ liters = pool[..1].sum(
 
 the search for a level stops early
 rules/spill.stet
@@ -152,8 +152,8 @@ views/verdict.stet
 
 the verdict names the wrong compartment as the way out
 views/verdict.stet
-- {letter(exit.from)}
-+ {letter(worst.spill.crossings.size)}
+- label_of(exit.from)
++ label_of(scenario.worst?.spill.crossings.size else 0)
 
 the verdict counts every outer wall as too low
 views/verdict.stet
@@ -319,3 +319,53 @@ a duplicate loses its tick
 rules/adding.stet
 - Item { ..item, id, name:
 + Item { ..item, id, is_out_of_service: false, name:
+
+a barrier that only hides a wall is overlooked
+rules/barriers.stet
+- wall => rects.any(it => it.borders(wall))
++ wall => rects.any(it => it.overlaps(wall))
+
+a barrier is overlooked if liquid could drop into a well in it
+rules/barriers.stet
+- tops[from] <= tops[to]
++ tops[from] <= tops[to] + 9_000
+
+a pump on a barrier is measured from the ground
+rules/barriers.stet
+- top = yard.base_of(block) + block.height
++ top = max(yard.base_of(block), block.height)
+
+a leak on a barrier can't run off over a wall that it hides
+rules/terrain.stet
+- if is_hidden {
++ if is_hidden and from == to {
+
+a barrier's height isn't one of the turns
+rules/rebuild.stet
+- + @layout.tiers.map(it => Int(it.height)).filter(it => it > 0)
++ + @layout.tiers.map(it => Int(it.height)).filter(it => it < 0)
+
+a height for walls that differ is never tried with them all built to it
+rules/sizing.stet
+- if lowest < highest {
++ if lowest + 100 < highest {
+
+the verdict doesn't name a wall that has to stay low
+views/verdict.stet
+- if not cut.staying.is_empty() {
++ if cut.staying.size > 1 {
+
+inner walls are only said to stay if they're above the freeboard too
+rules/inner.stet
+- brim = max(0, height - freeboard)
++ brim = height + freeboard
+
+a handle is held in place of a middle that's nearer
+rules/picking.stet
+- { max(to_middle, reach * pixel) } else { to_middle }
++ { max(to_middle, reach * pixel) } else { to_middle + reach * pixel }
+
+a touch leaves an entry half-typed
+state/pointer.stet
+-   typing.finish_entry()
++   if not event.touch { typing.finish_entry() }
