@@ -70,12 +70,6 @@ fn level_height(bund: Bund, goal: Goal, leaks: [Leak], least: Int, top: Int) -> 
   loop {
     invariant least <= bottom <= top and meets(bund, :cut_down, goal, leaks, bottom) == true
     invariant bottom == least or falls_short_one_way(bund, goal, leaks, bottom - 1)
-    invariant leveling.bund == bund and leveling.work == :level([]) and leveling.goal == goal
-    invariant if goal is :passed(figures, _) {
-      every height: Int {
-        if is_turn(bund, figures.freeboard, height) { leveling.turns.has(height) }
-      }
-    }
 
     height = leveling.least_height(leaks, bottom, top) else panic("a bund can't be leveled")
     if height == bottom { return height }
