@@ -144,37 +144,52 @@ fn capacity_from(yard: Yard, failed: Item, start: At, brim: Int) -> F64? {
   if is_at_edge { cubic_cm / 1_000.0 } else { none }
 }
 
-// Where a leak could first get below the brim, as it runs down from a plinth that's above that.
-fn landings(yard: Yard, failed: Item, brim: Int, over_dividers: Bool) -> List<At> {
-  var passed = Set.of([square_under(failed)]), stack: List<At> = [square_under(failed)]
-  var found = List<At>()
+// The squares that a leak runs down over from this one, as far as the first that are below the
+// brim.
+fn runs_over(yard: Yard, start: At, brim: Int, over_dividers: Bool) -> List<At> {
+  var passed = Set.of([start]), stack: List<At> = [start]
   while stack.pop() is some(at) {
-    if top_of(yard, at) < brim {
-      found.push(at)
-      continue
-    }
-
-    for next in beside(at)
-        .filter(it => floor.contains(rect_of(it)) and top_of(yard, it) <= top_of(yard, at)) {
+    if top_of(yard, at) < brim { continue }
+    for next in beside(at).filter(it => floor.contains(rect_of(it))) {
       is_wall = things_on(yard, next).any(it => it.kind == :wall)
-      if passed.has(next) or (is_wall and not over_dividers) { continue }
+      if passed.has(next) or top_of(yard, next) > top_of(yard, at) { continue }
+      if is_wall and not over_dividers { continue }
       passed.add(next)
       stack.push(next)
     }
   }
 
-  found
+  passed.keys()
 }
 
+// The room on each side that a leak can run down to. A hollow that's above the brim has none, if
+// the outer wall is beside it.
 fn capacities(yard: Yard, failed: Item, brim: Int, over_dividers: Bool) -> List<F64?> {
-  landings(yard, failed, brim, over_dividers).map(it => capacity_from(yard, failed, it, brim))
+  var found = List<F64?>(), is_done = Set<At>()
+  for at in runs_over(yard, square_under(failed), brim, over_dividers) {
+    if top_of(yard, at) < brim {
+      found.push(capacity_from(yard, failed, at, brim))
+      continue
+    }
+
+    if is_done.has(at) or things_on(yard, at).any(it => it.kind == :wall) { continue }
+    onward = runs_over(yard, at, brim, false)
+    flat = onward.filter(it => top_of(yard, it) == top_of(yard, at))
+    if flat.size < onward.size { continue }
+    for it in flat { is_done.add(it) }
+    is_at_edge =
+      flat.flat_map(beside).any(it => not floor.contains(rect_of(it)) and top_of(yard, it) == brim)
+    found.push(if is_at_edge { 0.0 } else { none })
+  }
+
+  found
 }
 
 fn check_losses(yard: Yard, brim: Int) {
   for trial in Survey(yard).trials {
     sides = capacities(yard, trial.tank, brim, false)
     farther = capacities(yard, trial.tank, brim, true)
-    if sides.is_empty() or farther.has(none) { continue }
+    if farther.has(none) { continue }
     room = F64(trial.tank.contents() - trial.spill.escaped + trial.spare)
 
     // The leak takes the worse side, unless it's worse still beyond a divider that the plinth
@@ -204,6 +219,16 @@ test "it does so where plinths and pumps run across the floor" (
 ) {
   set_time_limit(2m)
   check_losses(with_strips(yard_with(dividers, things, outer), strips), outer * 10)
+}
+
+test "a leak can run along a pump, into a hollow that's as high as the outer wall" {
+  strips = [
+    Strip { runs_east: true, x: 0, y: 0, height: 1, load: :pump(1) },
+    Strip { runs_east: false, x: 0, y: 2, height: 2, load: :both(1) },
+  ]
+  yard = with_strips(yard_with([], [], 1), strips)
+  expect Survey(yard).trials.map(it => it.leak.liters - it.spill.escaped + it.spare) == [0]
+  check_losses(yard, 10)
 }
 
 fn escaped_after(fix: Remedy, yard: Yard, tank_id: Int) -> Int? {
