@@ -55,7 +55,7 @@ is taken to leak straight over that wall (rule 26). One that plugs a gap holds n
    the table's page buttons, and any dialog that's open.
 9. With one bund inside another, the verdict's height is for the outermost walls. The inner ones stay as
    they are, and get no height. If they hold every tank by themselves, it's 0.01 m. The verdict and the
-   design check both say so if inner walls would hold some leak deeper than the way out, whether or not
+   design check both say so if inner walls would keep some leak from the way out over those, whether or not
    they touch the outermost. The verdict also does if they go all around the worst tank.
 10. If several walls are equally low, all of the overflow takes the way that lets the most escape,
     however narrow. So a divider that's as high as the outer wall saves nothing. A route can go over a

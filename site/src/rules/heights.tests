@@ -133,6 +133,12 @@ test "unless the inner walls are said to stay, the outer ones hold their tanks w
   }
 }
 
+test "they're said to stay if they turn a leak aside, though it gets no deeper" {
+  // A wall that's drawn over an outer one keeps the leak from it, and sends it over another.
+  yard = all_held(drawn_yard(43_622_337_291))
+  expect deepest_cut(yard, Survey(yard))?.needs_inner_walls == true
+}
+
 type PlinthHeight = Int where 1 <= it <= 89
 type TankHeight = Int where 400 <= it <= 460
 

@@ -8,7 +8,7 @@ import ./network { Network, outside }
 import ./rating { Rating, ratings }
 import ./reach { lowered }
 import ./rect
-import ./reserves { drain_heights, reserves }
+import ./reserves { drain_heights, pool_below, reserves }
 import ./spill { Leak, capacity, overflow, pour }
 import ./survey { Survey, Trial, leak_of }
 import ./terrain { Terrain }

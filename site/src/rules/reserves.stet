@@ -63,7 +63,8 @@ fn stored_below(network: Network, drains: [Int]) -> List<Int> {
   stored
 }
 
-fn pool_below(network: Network, start: Int, height: Int) -> List<Int> {
+// A basin, and those that its liquid gets to over anything that's lower than the height.
+pub fn pool_below(network: Network, start: Int, height: Int) -> List<Int> {
   var reached = List.filled(network.basins.size, false), pool: List<Int> = [start]
   reached[start] = true
   loop {
