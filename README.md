@@ -21,7 +21,7 @@ The yard is kept in the browser, with Undo. It can also be printed, or saved as 
     stet run --watch                # serves it at http://127.0.0.1:8080
     stet prove --thorough
     stet test --thorough --scripts  # the page tests need Chromium
-    slow/plant-mistakes             # checks the checks, in about 40 minutes
+    slow/plant-mistakes             # checks the checks, in an hour or two, or just those with given words
     slow/time-edits                 # times an edit in the built page, with 36 tanks in one bund
 
 ## Open question
@@ -123,7 +123,8 @@ is taken to leak straight over that wall (rule 26). One that plugs a gap holds n
 
 28. A drag from the middle of a thing moves it, or whatever is drawn on top of it there. A handle resizes it,
     unless the middle of the thing under the pointer is as near, though a knob that's on a long wall always
-    counts. If a thing is tiny on the screen, its handles stand off from it. The selected thing starts to move after 4 pixels, even under a finger.
+    counts. If a thing is tiny on the screen, its handles stand off from it. The selected thing starts to
+    move after 4 pixels, even under a finger.
 29. Pressing the plan takes or refuses whatever has been typed in a field, as Enter would, by mouse or touch.
 
 ## Limits
