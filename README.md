@@ -24,13 +24,6 @@ The yard is kept in the browser, with Undo. It can also be printed, or saved as 
     slow/plant-mistakes             # checks the checks, in an hour or two, or just those with given words
     slow/time-edits                 # times an edit in the built page, with 36 tanks in one bund
 
-## Open question
-
-**Should a plinth that stands against a low outer wall, from end to end, hold liquid back from it?** No
-liquid may get through a plinth, but a plinth never counts as an outer wall. For now it does hold, up to
-its top, if it's inside the bund (rule 24). It isn't raised or given a height, and a tank that stands on it
-is taken to leak straight over that wall (rule 26). One that plugs a gap holds nothing (rule 27).
-
 ## The rules
 
 1. Every liter ends up in a compartment, left in the failed tank or listed as escaped.
@@ -134,6 +127,8 @@ is taken to leak straight over that wall (rule 26). One that plugs a gap holds n
 - Only the design check allows for rain, foam or surge, and only by the figures that it's given.
 - Walls are square to the site, tanks are upright cylinders, and everything else is a block. The site is
   400 m square, and a thing can be up to 30 m high.
+- A leak on a plinth that's higher than the walls beside it is taken to run down inside the bund, where
+  a real one could pour over them.
 - A margin on top of the verdict's height is safe if walls are only raised, or only cut down. Building
   them all to one greater height isn't checked there, as it is in the design check.
 - Mirror images of a yard may differ by a few liters of rounding.
