@@ -2,9 +2,9 @@
 import test_tabs { BrowserTab, css }
 import ./designing { bunds, one_short, passed, result, wall_heights }
 import ./driving { open_yard, select, verdict }
-import ./rules/cases { long_bund }
 import ./rules/helpers { block, yard_of }
 import ./rules/item { Item }
+import ./rules/samples { long_bund }
 import ./verdicts { advice }
 
 with test_tabs

@@ -2,12 +2,12 @@
 import json
 import test_tabs { BrowserTab, css }
 import ./driving { choose_from_menu, enter, open_at_rest, open_yard, select, verdict }
-import ./rules/cases {
+import ./rules/helpers { bund, tank, yard_of }
+import ./rules/item { Item }
+import ./rules/samples {
   big_and_little, day_and_six_vats, divided_vat, eight_tanks, loose, mine_in_a_site,
   plinth_next_door,
 }
-import ./rules/helpers { bund, tank, yard_of }
-import ./rules/item { Item }
 
 with test_tabs
 

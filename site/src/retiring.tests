@@ -5,11 +5,11 @@ import ./designing { bunds, one_short, passed, result, working }
 import ./driving {
   choose_from_menu, drag, drawn, enter, open_at_rest, open_file, open_yard, piece, select, verdict,
 }
-import ./rules/cases {
-  big_and_little, drained, eight_tanks, loose, mine_in_a_site, old_vat_and_little, retired,
-}
 import ./rules/helpers { bund, tank, yard_of }
 import ./rules/item { Item }
+import ./rules/samples {
+  big_and_little, drained, eight_tanks, loose, mine_in_a_site, old_vat_and_little, retired,
+}
 
 with test_tabs
 

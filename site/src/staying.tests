@@ -2,9 +2,9 @@
 import test_tabs { css }
 import ./designing { bunds }
 import ./driving { open_at_rest, open_yard, verdict }
-import ./rules/cases { l_shaped_bund }
 import ./rules/helpers { block, bund, tank, yard_of }
 import ./rules/item { Item }
+import ./rules/samples { l_shaped_bund }
 import ./rules/yard { Yard }
 import ./verdicts { advice }
 

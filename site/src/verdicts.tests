@@ -2,9 +2,9 @@
 import json
 import test_tabs { BrowserTab, css }
 import ./driving { open_yard, verdict }
-import ./rules/heights { low_wall_under_spill }
 import ./rules/helpers { block, bund, tank, yard_of }
 import ./rules/item { Item }
+import ./rules/samples { low_wall_under_spill }
 import ./rules/survey { Survey }
 import ./rules/yard { Yard }
 import ./rules/yards { drawn_yard }

@@ -1,8 +1,5 @@
-import ./helpers { block, bund, tank, yard_of }
-import ./layout { Layout }
+import ./helpers { block, bund, floors, tank, yard_of }
 import ./survey { Survey }
-
-fn floors(yard: Yard) -> List<Int> { Layout(yard).basins[1..].map(basin => basin.floor) }
 
 fn drawn(yard: Yard, tool: Tool, from: (Int, Int), to: (Int, Int)) -> Yard {
   with_added(yard, sketch(yard, tool, from, to))

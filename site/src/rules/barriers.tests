@@ -1,10 +1,9 @@
-import ./cases { long_bund }
-import ./design { Design }
 import ./figures { Figures }
-import ./helpers { block, bund, tank, yard_of }
+import ./helpers { block, bund, design_of, tank, yard_of }
 import ./item { Kind }
 import ./layout { Layout }
 import ./remedy { remedies }
+import ./samples { long_bund }
 import ./survey { Survey }
 import ./yards { obstructed_yard }
 
@@ -93,7 +92,7 @@ test "only walls are raised, even where a plinth is higher than the wall behind 
 fn design_sums(kind: Kind, height: Int, east: Int = 400) -> (Int, Int) {
   yard =
     yard_of(long_bund([block(kind, east, 0, 100, 500, height)])).with_figures(Figures { rain: 100 })
-  rating = Design(yard, Survey(yard)).findings[0].worst().rating
+  rating = design_of(yard).findings[0].worst().rating
   (rating.room, rating.rain)
 }
 

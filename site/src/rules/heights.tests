@@ -1,9 +1,10 @@
 // Tries the advised wall heights on drawn yards, by rebuilding the whole yard and surveying it
 // again.
 import ./flood { Ground }
-import ./helpers { block, bund, tank, yard_of }
+import ./helpers { block, bund, tank, with_heights, with_only, yard_of }
 import ./item { Item, max_height }
 import ./remedy { Cut, Remedy, deepest_cut, remedies }
+import ./samples { low_wall_under_spill }
 import ./survey { Survey, Trial }
 import ./yard { Yard }
 import ./yards { drawn_yard, obstructed_yard, patchwork_yard }
@@ -25,13 +26,8 @@ fn advice_for(yard: Yard) -> List<Advice> {
 }
 
 fn loses_at(yard: Yard, advice: Advice, height: Int) -> Bool {
-  Advice { trial, fix } = advice
-  var items = copy yard.items
-  for edit item in items {
-    if fix.walls.has(item.id) and item.height < height { item.height = height }
-  }
-
-  Survey(Yard.of(items)).trials.any(it => it.tank.id == trial.tank.id and it.spill.escaped > 0)
+  raised = with_heights(yard, advice.fix.walls, it => max(it, height))
+  Survey(raised).trials.any(it => it.tank.id == advice.trial.tank.id and it.spill.escaped > 0)
 }
 
 test "walls that are raised as advised hold, and a centimeter less wouldn't" (seed: Int) {
@@ -81,16 +77,11 @@ fn all_held(yard: Yard) -> Yard {
 }
 
 fn worst_when_cut(yard: Yard, walls: [Int], height: Int) -> Trial {
-  items = yard.items.map(it => {
-    if walls.has(it.id) and it.height > height { Item { ..it, height } } else { it }
-  })
-
-  Survey(Yard.of(items)).trials[0]
+  Survey(with_heights(yard, walls, it => min(it, height))).trials[0]
 }
 
 fn holds_when_built(yard: Yard, walls: [Int], height: Int) -> Bool {
-  items = yard.items.map(it => if walls.has(it.id) { Item { ..it, height } } else { it })
-  Survey(Yard.of(items)).trials[0].spill.escaped == 0
+  Survey(with_heights(yard, walls, _ => height)).trials[0].spill.escaped == 0
 }
 
 fn check_cut(yard: Yard) {
@@ -114,12 +105,6 @@ fn check_cut(yard: Yard) {
 test "when all are held, no tank gets out at the height given or any above it" (seed: Int) {
   set_time_limit(2m)
   check_cut(all_held(each(drawn_yard(seed), patchwork_yard(seed), obstructed_yard(seed))))
-}
-
-// The yard with these walls at one height, and no others.
-pub fn with_only(yard: Yard, walls: [Int], height: Int) -> Yard {
-  kept = yard.items.filter(it => it.kind != :wall or walls.has(it.id))
-  yard.with_items(kept.map(it => if it.kind == :wall { Item { ..it, height } } else { it }))
 }
 
 test "unless the inner walls are said to stay, the outer ones hold their tanks without them" (
@@ -169,23 +154,6 @@ test "nor does it if an outer wall takes up room under the spill" (
 test "a tank that's held at 0.26 m and at 0.32 m, but not between them, needs 0.32 m" {
   yard = submerged_outer_wall(30, 440)
   expect deepest_cut(yard, Survey(yard))?.height == 32
-}
-
-// The yard's high walls are outer walls too, and one of its low ones runs on under the spill.
-pub fn low_wall_under_spill(plinth_height: Int, tank_height: Int) -> Yard {
-  yard_of([
-    block(:wall, -20, -20, 440, 20, 100),
-    block(:wall, -20, 400, 440, 20, 100),
-    block(:wall, -20, -20, 20, 440, 100),
-    block(:wall, 400, -20, 20, 140, 100),
-    block(:wall, 400, 120, 20, 260, 90),
-    block(:wall, 400, 380, 20, 40, 100),
-    block(:wall, 200, 80, 440, 20, 15),
-    block(:wall, 420, 400, 220, 20, 1),
-    block(:wall, 620, 80, 20, 340, 15),
-    block(:plinth, 420, 100, 200, 290, plinth_height),
-    tank(0, 200, 200, tank_height),
-  ])
 }
 
 test "a tank that escapes, and is held at 0.09 m but not at 0.25 m, needs 0.31 m" {

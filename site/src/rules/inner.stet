@@ -1,8 +1,8 @@
 // Whether a height for a bund's outer walls relies on the walls inside them.
 part of remedy
 
-// It does if they keep some tank's leak from the way out over the outer ones, or if they go all around
-// the worst tank.
+// It does if they keep some tank's leak from the way out over the outer ones, or if they go all
+// around the worst tank.
 fn Bund.needs_inner_walls(self, survey: Survey, worst: Trial, height: Int) -> Bool {
   if @inner_walls().is_empty() { return false }
   network = survey.terrain.network

@@ -1,16 +1,15 @@
 // Compares the design check of drawn yards with a plain model of the rule, and tries its heights.
 import random
-import ./cases { l_shaped_bund }
 import ./design { Design, Finding }
 import ./enclosure { enclosures }
 import ./figures { Figures }
 import ./flood { Depths, Ground, filled_to, with_dry }
-import ./heights { with_only }
-import ./helpers { yard_of }
+import ./helpers { design_of, with_heights, with_only, yard_of }
 import ./item { Item, max_height }
 import ./layout { Layout }
 import ./network { Sill }
 import ./remedy { Remedy }
+import ./samples { l_shaped_bund }
 import ./survey { Survey }
 import ./yard { Yard }
 import ./yards { drawn_yard, obstructed_yard, patchwork_yard }
@@ -36,8 +35,6 @@ fn yard_with_figures(seed: Int) -> Yard {
     freeboard: [0, 0, 7, 10, 10, 20, 30][rng.below(7)],
   })
 }
-
-fn design_of(yard: Yard) -> Design { Design(yard, Survey(yard)) }
 
 // Each set of walls that touch one another, standing by itself.
 fn rings(yard: Yard) -> List<Ground> {
@@ -192,13 +189,7 @@ test "the figures change no leak" (seed: Int) {
 
 // Whether all of a bund's tanks pass when the whole yard is checked again, with its walls changed.
 fn passes_with(yard: Yard, finding: Finding, fix: Remedy, change: fn(Int) -> Int) -> Bool {
-  items = yard.items.map(it => if fix.walls.has(it.id) {
-    Item { ..it, height: change(it.height) }
-  } else {
-    it
-  })
-
-  design_of(yard.with_items(items)).findings
+  design_of(with_heights(yard, fix.walls, change)).findings
     .filter(it => it.bund.tanks.any(tank => finding.bund.tanks.has(tank)))
     .all(it => it.spare() >= 0)
 }

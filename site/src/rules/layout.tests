@@ -1,8 +1,6 @@
-import ./helpers { block, bund, tank, yard_of }
+import ./helpers { block, bund, floors, tank, yard_of }
 
-fn floor_areas(items: [Item]) -> List<Int> {
-  Layout(yard_of(items)).basins[1..].map(it => it.floor)
-}
+fn floor_areas(items: [Item]) -> List<Int> { floors(yard_of(items)) }
 
 test "four walls make a compartment, and three don't" {
   walls = bund(0, 0, 600, 400, 50)

@@ -1,12 +1,10 @@
 import random { Rng }
 import ./adding { sketch, with_added }
-import ./helpers { block, bund, tank, yard_of }
+import ./helpers { block, bund, floors, tank, yard_of }
 import ./item { site }
 import ./layout { Layout }
 import ./measure { with_measure }
 import ./network { outside }
-
-fn floors(yard: Yard) -> List<Int> { Layout(yard).basins[1..].map(basin => basin.floor) }
 
 test "moving an outer wall stretches the walls that end at it" {
   yard = yard_of(bund(0, 0, 600, 400, 50) + [block(:wall, 200, 0, 20, 400, 30)])

@@ -1,5 +1,5 @@
-import ./basin { Basin, Solid }
-import ./helpers { tank }
+import ./basin { Solid }
+import ./helpers { network_of, tank }
 import ./network { Sill }
 
 test "a test leak is the greater share, of the tanks that are no larger, however full they are" {
@@ -10,11 +10,6 @@ test "a test leak is the greater share, of the tanks that are no larger, however
     == TestLeak { liters: 10_367, share: :one_tank, capacity: 9_424 }
   expect test_leak(vat, tanks, Figures {})
     == TestLeak { liters: 55_371, share: :all_tanks, capacity: 221_482 }
-}
-
-// Each floor is in square meters, so a centimeter of depth is ten liters for each.
-fn network_of(floors: [Int], sills: List<Sill>) -> Network {
-  Network { basins: [Basin(0, [])] + floors.map(it => Basin(it * 10_000, [])), sills }
 }
 
 fn room_and_rain(network: Network, figures: Figures, basin: Size) -> (Int, Int) {

@@ -1,15 +1,11 @@
-import ./basin { Basin, Solid }
+import ./basin { Solid }
+import ./helpers { network_of }
 import ./network { Sill }
 import ./spill { Leak, pour }
 
 fn escaped_from(network: Network, liters: Size) -> Int {
   leak = Leak { tank: Solid { id: 1, area: 0, base: 0, top: 0 }, basin: 1, liters }
   pour(network, leak, reserves(network)).escaped
-}
-
-// Each floor is in square meters, so a meter of depth is a thousand liters for each.
-fn network_of(floors: [Int], sills: List<Sill>) -> Network {
-  Network { basins: [Basin(0, [])] + floors.map(it => Basin(it * 10_000, [])), sills }
 }
 
 test "a divider that's as high as the outer wall doesn't save a spill" {

@@ -1,6 +1,7 @@
-// The yards that the tickets were specified by, and one more.
-import ./helpers { block, bund, tank }
+// Small yards that several suites use, and whose answers were worked out by hand.
+import ./helpers { block, bund, tank, yard_of }
 import ./item { Item }
+import ./yard { Yard }
 
 fn named(name: Str, item: Item) -> Item { Item { ..item, name } }
 
@@ -72,4 +73,21 @@ pub fn l_shaped_bund() -> List<Item> {
     block(:wall, -20, 400, 440, 20, 100),
     named("T", tank(100, 100, 200, 300)),
   ]
+}
+
+// The yard's high walls are outer walls too, and one of its low ones runs on under the spill.
+pub fn low_wall_under_spill(plinth_height: Int, tank_height: Int) -> Yard {
+  yard_of([
+    block(:wall, -20, -20, 440, 20, 100),
+    block(:wall, -20, 400, 440, 20, 100),
+    block(:wall, -20, -20, 20, 440, 100),
+    block(:wall, 400, -20, 20, 140, 100),
+    block(:wall, 400, 120, 20, 260, 90),
+    block(:wall, 400, 380, 20, 40, 100),
+    block(:wall, 200, 80, 440, 20, 15),
+    block(:wall, 420, 400, 220, 20, 1),
+    block(:wall, 620, 80, 20, 340, 15),
+    block(:plinth, 420, 100, 200, 290, plinth_height),
+    tank(0, 200, 200, tank_height),
+  ])
 }
