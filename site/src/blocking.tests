@@ -1,17 +1,15 @@
 // Reads back yards in which plinths or pumps hold liquid back.
-import test_tabs { BrowserTab, css }
-import ./designing { bunds, one_short, passed, result, wall_heights }
-import ./driving { open_yard, select, verdict }
+import test_tabs { css }
+import ./driving {
+  advice, bunds, ledger, one_short, open_yard, passed, result, select, verdict, wall_heights,
+}
 import ./rules/helpers { block, yard_of }
 import ./rules/item { Item }
 import ./rules/samples { long_bund }
-import ./verdicts { advice }
 
 with test_tabs
 
 fn plinth(width: Int, height: Int) -> Item { block(:plinth, 400, 0, width, 500, height) }
-
-fn ledger(tab: BrowserTab) -> List<Text> { tab.texts(css(".ledger .line")) }
 
 const west_side_short = "Bund A, B 8,200 L short. Its worst tank is T. Its outer walls need 0.71 m."
 

@@ -1,7 +1,10 @@
 // Reads back the design check.
 import json
-import test_tabs { BrowserTab, css }
-import ./driving { choose_from_menu, enter, open_at_rest, open_yard, select, verdict }
+import test_tabs { css }
+import ./driving {
+  bunds, choose_from_menu, enter, one_short, open_at_rest, open_yard, passed, result, select,
+  verdict, wall_heights, working,
+}
 import ./rules/helpers { bund, tank, yard_of }
 import ./rules/item { Item }
 import ./rules/samples {
@@ -10,21 +13,6 @@ import ./rules/samples {
 }
 
 with test_tabs
-
-pub const passed = "Design check passed: every bund meets the rule."
-pub const one_short = "Design check failed: 1 bund falls short."
-
-pub fn result(tab: BrowserTab) -> Text { tab.texts(css(".verdict .design-result")).join("") }
-
-pub fn bunds(tab: BrowserTab) -> List<Text> {
-  tab.texts(css(".bund h3, .bund p")).chunks(2).map(it => it.join(". "))
-}
-
-pub fn working(tab: BrowserTab) -> List<Text> { tab.texts(css(".bund .working li")) }
-
-pub fn wall_heights(tab: BrowserTab) -> Text {
-  tab.texts(css(".wall-height")).join(" ").replace(" m", "")
-}
 
 test "a bund that passes has its worst tank, its height and its working, however full the tank is" {
   tab = open_yard(yard_of(big_and_little(percent_full: each(100, 50, 0))))

@@ -1,19 +1,25 @@
-// Steps that the page tests share.
+// What the page tests share: ways to open the page, to work it and to read it back.
 import json
 import test_tabs { BrowserTab, css, open_blank_tab }
 import ./rules/yard { Yard }
 
+pub const phone_width = 390
+
+pub const passed = "Design check passed: every bund meets the rule."
+pub const one_short = "Design check failed: 1 bund falls short."
+
 // With motion reduced, a leak is shown at its end.
-pub fn open_at_rest() -> BrowserTab {
+pub fn open_at_rest(by_touch: Bool = false, width: Int = 1_366) -> BrowserTab {
   tab = open_blank_tab()
-  tab.resize(1366, 800)
+  if by_touch { tab.add_touch_screen() }
+  tab.resize(width, 800)
   tab.set_reduced_motion(true)
   tab.visit("/")
   tab
 }
 
-pub fn open_yard(yard: Yard) -> BrowserTab {
-  tab = open_at_rest()
+pub fn open_yard(yard: Yard, by_touch: Bool = false, width: Int = 1_366) -> BrowserTab {
+  tab = open_at_rest(by_touch: by_touch, width: width)
   tab.store(:local, "yard", json.encode(yard))
   tab.reload()
   tab
@@ -23,8 +29,6 @@ pub fn open_file(tab: BrowserTab, text: Str) {
   tab.add_file("yard.json", "application/json", text.bytes)
   tab.type(css("input[type=file]"), "yard.json")
 }
-
-pub fn verdict(tab: BrowserTab) -> Text { tab.texts(css(".verdict h2")).join("") }
 
 pub fn choose_from_menu(tab: BrowserTab, item: Str) {
   tab.click("Yard")
@@ -71,21 +75,48 @@ pub fn drag(tab: BrowserTab, from: (Int, Int), to: (Int, Int)) {
   tab.pointer_up()
 }
 
-pub fn open_by_touch(yard: Yard, width: Int = 390) -> BrowserTab {
-  tab = open_blank_tab()
-  tab.add_touch_screen()
-  tab.resize(width, 800)
-  tab.set_reduced_motion(true)
-  tab.visit("/")
-  tab.store(:local, "yard", json.encode(yard))
-  tab.reload()
-  tab
-}
-
 // It's a tap if the two points are the same.
 pub fn swipe(tab: BrowserTab, from: (Int, Int), to: (Int, Int)) {
   (start, end) = (pixel_of(tab, from.0, from.1), pixel_of(tab, to.0, to.1))
   tab.finger_down(css("#plan"), start.0, start.1)
   if from != to { tab.finger_move(css("#plan"), end.0, end.1) }
   tab.finger_up()
+}
+
+pub fn verdict(tab: BrowserTab) -> Text { tab.texts(css(".verdict h2")).join("") }
+
+// What the verdict says under its heading.
+pub fn advice(tab: BrowserTab) -> Text { tab.texts(css(".verdict [role=status] p")).join("") }
+
+// The design check's line in the verdict.
+pub fn result(tab: BrowserTab) -> Text { tab.texts(css(".verdict .design-result")).join("") }
+
+// The heading and the words of each bund in the design check.
+pub fn bunds(tab: BrowserTab) -> List<Text> {
+  tab.texts(css(".bund h3, .bund p")).chunks(2).map(it => it.join(". "))
+}
+
+pub fn working(tab: BrowserTab) -> List<Text> { tab.texts(css(".bund .working li")) }
+
+pub fn ledger(tab: BrowserTab) -> List<Text> { tab.texts(css(".ledger .line")) }
+
+// The liters on each of the ledger's lines, with the total last.
+pub fn ledger_liters(tab: BrowserTab) -> List<Int> {
+  tab.texts(css(".ledger .line b"))
+    .map(it => it.replace(",", "").replace(" L", "").to_int() else -1)
+}
+
+pub fn tank_table(tab: BrowserTab) -> List<Text> {
+  tab.texts(css(".ranking td")).chunks(3).map(row => row.join(" | "))
+}
+
+// Everything that neither the four figures nor a tick may change.
+pub fn leak_answers(tab: BrowserTab) -> List<Text> {
+  tab.texts(
+    css(".verdict .eyebrow, .verdict h2, .verdict h2 + p, .verdict button, .ranking, .ledger")
+  )
+}
+
+pub fn wall_heights(tab: BrowserTab) -> Text {
+  tab.texts(css(".wall-height")).join(" ").replace(" m", "")
 }

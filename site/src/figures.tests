@@ -1,7 +1,7 @@
 // Changes, keeps and refuses the four figures of the design rule.
 import json
 import test_tabs { BrowserTab, css }
-import ./driving { choose_from_menu, drag, enter, open_at_rest, open_file, open_yard, select }
+import ./driving { choose_from_menu, drag, enter, leak_answers, open_at_rest, open_file, select }
 import ./rules/yard { Yard }
 
 with test_tabs
@@ -104,12 +104,10 @@ test "no other edit changes the figures" {
 test "the figures change nothing in the verdict's answer, the table or the ledger" {
   tab = open_at_rest()
   if each(false, true) { tab.click("Raise 1 wall to 0.59 m") }
-  answers =
-    css(".verdict .eyebrow, .verdict h2, .verdict h2 + p, .verdict button, .ranking, .ledger")
-  before = tab.texts(answers)
+  before = leak_answers(tab)
   expect before.size >= 5
   for at, entry in ["200", "100", "500", "1"] {
     enter(tab, fields[at], entry)
-    expect tab.texts(answers) == before
+    expect leak_answers(tab) == before
   }
 }

@@ -1,6 +1,6 @@
 // Reads back the figures for the first example. They were worked out by hand, from its sizes.
 import test_tabs { css }
-import ./driving { open_at_rest }
+import ./driving { ledger, ledger_liters, open_at_rest, tank_table }
 
 with test_tabs
 
@@ -9,7 +9,7 @@ test "the ledger accounts for every liter" {
 
   // A is 48 m² × 0.70 m, less plinths of 14.44 and 10.24 m² × 0.30 m, and vats of 9.079 and
   // 6.158 m² × 0.40 m. B is 38.4 m² less 5.309 and 4.155, × 0.55 m. C is 30.4 less 2.72, × 0.40 m.
-  expect tab.texts(css(".ledger .line")) == [
+  expect ledger(tab) == [
     "Left in the tank 3,631 L",
     "Compartment A 0.70 m deep 20,101 L",
     "Compartment B 0.55 m deep 15,914 L",
@@ -36,15 +36,14 @@ test "the ledger adds up at any moment of the leak" {
   tab = open_at_rest()
   for progress in [0, 135, 500, 905] {
     tab.type("How far the leak has got", "{progress}")
-    amounts = tab.texts(css(".ledger .line b"))
-      .map(it => it.replace(",", "").replace(" L", "").to_int() else -1)
+    amounts = ledger_liters(tab)
     expect amounts[..5].sum() == 57_199
   }
 }
 
 test "every tank is listed, the worst first" {
   tab = open_at_rest()
-  expect tab.texts(css(".ranking td")).chunks(3).map(row => row.join(" | ")) == [
+  expect tank_table(tab) == [
     "Spirit vat 1 | 6,481 L escapes | 0.59 m",
     "Low wines | 1,661 L spare | –",
     "Feints | 11,821 L spare | –",
@@ -55,7 +54,7 @@ test "every tank is listed, the worst first" {
 test "choosing another tank changes the ledger, but not the worst case" {
   tab = open_at_rest()
   tab.click("Fail Low wines")
-  expect tab.texts(css(".ledger .line")) == [
+  expect ledger(tab) == [
     "Left in the tank 2,920 L",
     "Compartment B 0.55 m deep 15,914 L",
     "Compartment C 0.34 m deep 9,411 L",

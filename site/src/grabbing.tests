@@ -1,7 +1,7 @@
 // Drags things that are small on the screen, by their middles and by their handles.
 import json
 import test_tabs { BrowserTab, css }
-import ./driving { drag, drawn, open_by_touch, open_yard, pixel_of, select, swipe, verdict }
+import ./driving { drag, drawn, open_yard, phone_width, pixel_of, select, swipe, verdict }
 import ./rules/helpers { block, bund, tank, yard_of }
 import ./rules/item { Item }
 import ./rules/rect { Rect }
@@ -26,7 +26,7 @@ test "a selected tank in a wide yard is moved by its middle, with a mouse" {
 
 test "and so it is with a finger, on a phone" {
   set_time_limit(2m)
-  tab = open_by_touch(two_bunds(1_400))
+  tab = open_yard(two_bunds(1_400), by_touch: true, width: phone_width)
   swipe(tab, (200, 200), (200, 200))
   swipe(tab, (200, 200), (150, 200))
   expect drawn(tab, "T") == [50, 100, 200, 200] and verdict(tab) == "T would lose 1,425 L"
@@ -44,7 +44,7 @@ const crowd: List<Item> = [
 fn open_crowd(by_touch: Bool, east: Int) -> BrowserTab {
   others = [block(:wall, -100, -40, 900, 20, 90), block(:wall, east, 0, 20, 1_000, 90)]
   yard = yard_of(crowd + others.map(it => Item { ..it, name: "Other" }))
-  if by_touch { open_by_touch(yard) } else { open_yard(yard) }
+  if by_touch { open_yard(yard, by_touch: true, width: phone_width) } else { open_yard(yard) }
 }
 
 // Where an item is drawn during a drag from a pixel of the plan, which is then given up.

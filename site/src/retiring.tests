@@ -1,9 +1,9 @@
 // Ticks tanks as out of service.
 import json
 import test_tabs { BrowserTab, css }
-import ./designing { bunds, one_short, passed, result, working }
 import ./driving {
-  choose_from_menu, drag, drawn, enter, open_at_rest, open_file, open_yard, piece, select, verdict,
+  bunds, choose_from_menu, drag, drawn, enter, leak_answers, one_short, open_at_rest, open_file,
+  open_yard, passed, piece, result, select, verdict, working,
 }
 import ./rules/helpers { bund, tank, yard_of }
 import ./rules/item { Item }
@@ -79,11 +79,9 @@ test "a tick changes nothing in the verdict's answer, the table or the ledger" {
   tab = open_at_rest()
   if each(false, true) { tab.click("Raise 1 wall to 0.59 m") }
   select(tab, "Spirit vat 1")
-  answers =
-    css(".verdict .eyebrow, .verdict h2, .verdict h2 + p, .verdict button, .ranking, .ledger")
-  before = tab.texts(answers)
+  before = leak_answers(tab)
   tab.click(tick)
-  expect before.size >= 5 and tab.is_checked(tick) and tab.texts(answers) == before
+  expect before.size >= 5 and tab.is_checked(tick) and leak_answers(tab) == before
 }
 
 test "the tick can be reached on a phone or in a narrow window, and doesn't move the plan" {

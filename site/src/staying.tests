@@ -1,12 +1,10 @@
 // Reads back which walls the page says have to stay, for its heights to work.
 import test_tabs { css }
-import ./designing { bunds }
-import ./driving { open_at_rest, open_yard, verdict }
+import ./driving { advice, bunds, open_at_rest, open_yard, verdict }
 import ./rules/helpers { block, bund, tank, yard_of }
 import ./rules/item { Item }
 import ./rules/samples { l_shaped_bund }
 import ./rules/yard { Yard }
-import ./verdicts { advice }
 
 with test_tabs
 

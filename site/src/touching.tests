@@ -1,8 +1,7 @@
 // Types an entry, and then touches something else without pressing Enter.
 import json
 import test_tabs { BrowserTab, css }
-import ./designing { one_short, result }
-import ./driving { drag, open_by_touch, select, swipe, verdict }
+import ./driving { drag, one_short, open_yard, phone_width, result, select, swipe, verdict }
 import ./rules/helpers { bund, tank, yard_of }
 import ./rules/item { Item }
 import ./rules/yard { Yard }
@@ -23,7 +22,7 @@ fn t_and_u() -> Yard {
 
 test "a tank's typed height is taken when the plan is tapped, and is one step to undo" {
   set_time_limit(2m)
-  tab = open_by_touch(t_and_u())
+  tab = open_yard(t_and_u(), by_touch: true, width: phone_width)
   swipe(tab, on_t, on_t)
   tab.type("Height (m)", "9")
   next = each(on_u, on_floor)
@@ -38,7 +37,7 @@ test "a tank's typed height is taken when the plan is tapped, and is one step to
 
 test "a tool's typed height is the one that it builds to" {
   set_time_limit(2m)
-  tab = open_by_touch(Yard.empty())
+  tab = open_yard(Yard.empty(), by_touch: true, width: phone_width)
   tab.tap("Bund tool")
   tab.type("Height (m)", "0.3")
   swipe(tab, (800, 450), (800, 450))
@@ -68,7 +67,7 @@ fn outcome(tab: BrowserTab, entry: Entry, step: Step, by_touch: Bool) -> (Text?,
 
 test "whatever is touched next, an entry is taken or refused just as it is with a mouse" {
   set_time_limit(5m)
-  tab = open_by_touch(t_and_u(), width: 1_366)
+  tab = open_yard(t_and_u(), by_touch: true)
   height = Entry { field: "Height (m)", text: "9" }
   entries = [
     height,

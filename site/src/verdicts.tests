@@ -1,7 +1,7 @@
 // Reads back the findings for yards that the first example says nothing about.
 import json
-import test_tabs { BrowserTab, css }
-import ./driving { open_yard, verdict }
+import test_tabs { css }
+import ./driving { advice, ledger, ledger_liters, open_yard, tank_table, verdict }
 import ./rules/helpers { block, bund, tank, yard_of }
 import ./rules/item { Item }
 import ./rules/samples { low_wall_under_spill }
@@ -10,8 +10,6 @@ import ./rules/yard { Yard }
 import ./rules/yards { drawn_yard }
 
 with test_tabs
-
-pub fn advice(tab: BrowserTab) -> Text { tab.texts(css(".verdict [role=status] p")).join("") }
 
 // The big tank has 9,424 L, and spills west, from B into A. Its bund is 24 m², less 80 L for the
 // divider, and two of its walls are low. The small one has 2,356 L, in a bund of 4 m².
@@ -27,7 +25,7 @@ fn two_leaky_bunds() -> Yard {
 
 test "a spill that runs against the lettering is listed in the order that it goes" {
   tab = open_yard(two_leaky_bunds())
-  expect tab.texts(css(".ledger .line")) == [
+  expect ledger(tab) == [
     "Left in the tank 628 L",
     "Compartment B 0.20 m deep 971 L",
     "Compartment A 0.20 m deep 3,120 L",
@@ -42,8 +40,7 @@ test "a spill that runs against the lettering is listed in the order that it goe
 
 test "each tank that isn't held has a wall height of its own" {
   tab = open_yard(two_leaky_bunds())
-  expect tab.texts(css(".ranking td")).chunks(3).map(row => row.join(" | "))
-    == ["Big | 4,705 L escapes | 0.40 m", "Small | 357 L escapes | 0.59 m"]
+  expect tank_table(tab) == ["Big | 4,705 L escapes | 0.40 m", "Small | 357 L escapes | 0.59 m"]
   expect tab.texts(css(".section .needed")) == ["0.40 m needed"]
   tab.click("Fail Small")
   expect tab.texts(css(".section .needed")) == ["0.59 m needed"]
@@ -163,8 +160,7 @@ test "the ledger of a drawn yard has all of its worst tank's liters" {
   tab = open_yard(yard)
   for progress in [350, 1_000] {
     tab.type("How far the leak has got", "{progress}")
-    amounts = tab.texts(css(".ledger .line b"))
-      .map(it => it.replace(",", "").replace(" L", "").to_int() else -1)
+    amounts = ledger_liters(tab)
     expect amounts[..amounts.size - 1].sum() == worst.tank.contents()
   }
 }
