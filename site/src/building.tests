@@ -1,3 +1,4 @@
+// Adds things to a yard with the drawing tools.
 import json
 import test_tabs { css }
 import ./driving {

@@ -1,3 +1,4 @@
+// Keeps a yard through Undo, reloads, files and other tabs.
 import test_tabs { css, open_tab }
 import ./driving { choose_from_menu, open_at_rest, verdict }
 

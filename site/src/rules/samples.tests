@@ -91,3 +91,15 @@ pub fn low_wall_under_spill(plinth_height: Int, tank_height: Int) -> Yard {
     tank(0, 200, 200, tank_height),
   ])
 }
+
+// The big tank has 9,424 L, and spills west, from B into A. Its bund is 24 m², less 80 L for the
+// divider, and two of its walls are low. The small one has 2,356 L, in a bund of 4 m².
+pub fn two_leaky_bunds() -> Yard {
+  var walls = bund(0, 0, 600, 400, 90) + [block(:wall, 380, 0, 20, 400, 10)]
+  (walls[2].height, walls[3].height) = (20, 30)
+  tanks = [
+    Item { ..tank(1_000, 0, 100, 300), name: "Small" },
+    Item { ..tank(400, 0, 200, 300), name: "Big" },
+  ]
+  yard_of(tanks + walls + bund(1_000, 0, 200, 200, 50))
+}

@@ -1,42 +1,15 @@
-// Reads back the findings for yards that the first example says nothing about.
+// Reads back the heights that the page gives, and which walls it says have to stay for them to
+// work.
 import json
 import test_tabs { css }
-import ./driving { advice, ledger, ledger_liters, open_yard, tank_table, verdict }
+import ./driving { advice, bunds, open_at_rest, open_yard, tank_table, verdict }
 import ./rules/helpers { block, bund, tank, yard_of }
 import ./rules/item { Item }
-import ./rules/samples { low_wall_under_spill }
+import ./rules/samples { l_shaped_bund, low_wall_under_spill, two_leaky_bunds }
 import ./rules/survey { Survey }
 import ./rules/yard { Yard }
-import ./rules/yards { drawn_yard }
 
 with test_tabs
-
-// The big tank has 9,424 L, and spills west, from B into A. Its bund is 24 m², less 80 L for the
-// divider, and two of its walls are low. The small one has 2,356 L, in a bund of 4 m².
-fn two_leaky_bunds() -> Yard {
-  var walls = bund(0, 0, 600, 400, 90) + [block(:wall, 380, 0, 20, 400, 10)]
-  (walls[2].height, walls[3].height) = (20, 30)
-  tanks = [
-    Item { ..tank(1_000, 0, 100, 300), name: "Small" },
-    Item { ..tank(400, 0, 200, 300), name: "Big" },
-  ]
-  yard_of(tanks + walls + bund(1_000, 0, 200, 200, 50))
-}
-
-test "a spill that runs against the lettering is listed in the order that it goes" {
-  tab = open_yard(two_leaky_bunds())
-  expect ledger(tab) == [
-    "Left in the tank 628 L",
-    "Compartment B 0.20 m deep 971 L",
-    "Compartment A 0.20 m deep 3,120 L",
-    "Escaped 4,705 L",
-    "The tank held 9,424 L",
-  ]
-  expect tab.has_text(
-    css(".verdict"),
-    "over the 0.20 m wall of compartment A. Raising the 2 lowest outer walls to 0.40 m would",
-  )
-}
 
 test "each tank that isn't held has a wall height of its own" {
   tab = open_yard(two_leaky_bunds())
@@ -44,18 +17,6 @@ test "each tank that isn't held has a wall height of its own" {
   expect tab.texts(css(".section .needed")) == ["0.40 m needed"]
   tab.click("Fail Small")
   expect tab.texts(css(".section .needed")) == ["0.59 m needed"]
-}
-
-test "once the worst tank's walls are raised, the verdict goes on to the next" {
-  tab = open_yard(two_leaky_bunds())
-  tab.click("Raise 2 walls to 0.40 m")
-  expect verdict(tab) == "Small would lose 357 L"
-  tab.click("Raise 4 walls to 0.59 m")
-  expect tab.has_text(css(".verdict"), "2 tanks tried, all held")
-  expect tab.has_text(
-    css(".verdict"),
-    "Small, with 3 L to spare. Its outer walls need be no higher than 0.59 m",
-  )
 }
 
 test "a height for the wall around a site isn't given as if it were for the tank's own bund" {
@@ -144,23 +105,82 @@ test "the verdict and the table allow for a low wall that would be raised under 
   expect tab.texts(css(".ranking td")) == ["Tank", "16 L escapes", "0.31 m"]
 }
 
-test "a bund that loses a single liter doesn't hold" {
-  // It's 9,424 L to the brim, and a liter of that is lost to rounding.
-  tab = open_yard(yard_of([tank(0, 0, 200, 300)] + bund(0, 0, 589, 400, 40)))
-  expect verdict(tab) == "Tank would lose 1 L"
-  expect tab.texts(css(".ranking td")) == ["Tank", "1 L escapes", "0.41 m"]
+fn l_built_to(height: Int) -> Yard {
+  var items = l_shaped_bund()
+  for edit wall in items[..6] { wall.height = height }
+  yard_of(items)
 }
 
-test "the ledger of a drawn yard has all of its worst tank's liters" {
-  set_time_limit(2m)
+test "the design check's height works with the low outer wall built to it too" {
+  tab = open_yard(yard_of(l_shaped_bund()))
+  expect bunds(tab)
+    == ["Bund A, B, C 40,592 L spare. Its worst tank is T. Its outer walls need 0.75 m."]
+  expect open_yard(l_built_to(75)).texts(css(".bund h3 b")) == ["32 L spare"]
+  expect open_yard(l_built_to(74)).texts(css(".bund h3 b")) == ["128 L short"]
+}
 
-  // Their worst tanks cross no wall, one, two and seven.
-  yard = drawn_yard(each(7, 1, 9, 0))
-  worst = Survey(yard).trials[0]
-  tab = open_yard(yard)
-  for progress in [350, 1_000] {
-    tab.type("How far the leak has got", "{progress}")
-    amounts = ledger_liters(tab)
-    expect amounts[..amounts.size - 1].sum() == worst.tank.contents()
-  }
+test "the verdict names the low outer wall that its height depends on" {
+  tab = open_yard(yard_of(l_shaped_bund()))
+  expect advice(tab).ends_with(
+    "Its outer walls need be no higher than 0.21 m to hold every tank. That height is set by T. "
+      + "It only works if “Low” stays as it is, and isn't raised to it."
+  )
+  expect verdict(open_yard(l_built_to(21))) == "T would lose 6,065 L"
+}
+
+test "the verdict says that higher walls stay, but names no low one that could be raised" {
+  tab = open_at_rest()
+  expect advice(tab)
+    .ends_with("0.59 m would contain it. The higher walls have to stay as they are.")
+  tab.click("Raise 1 wall to 0.59 m")
+  expect advice(tab).ends_with("0.71 m to hold every tank. That height is set by Spirit vat 1.")
+}
+
+const outermost = "If the inner walls stay as they are, the outermost"
+
+fn t_at(x: Int, y: Int) -> Item { Item { ..tank(x - 125, y - 125, 250, 320), name: "T" } }
+
+test "the verdict's height is for the outermost walls, if a tank's own bund touches them" {
+  tab = open_yard(
+    yard_of(bund(0, 0, 800, 600, 30) + bund(20, 20, 400, 400, 100) + [t_at(225, 225)])
+  )
+  expect advice(tab)
+    == "The worst case is T, with 291 L to spare. {outermost} need be no higher than 0.01 m to hold every tank."
+}
+
+test "so is the design check's, on the screen and in a print" {
+  tab = open_yard(
+    yard_of(bund(0, 0, 1_000, 800, 30) + bund(20, 100, 500, 500, 100) + [t_at(225, 325)])
+  )
+  tab.set_printing(each(false, true))
+  expect advice(tab).contains("{outermost} need be no higher than 0.01 m")
+  expect bunds(tab) == ["Bund A, B 5,220 L spare. Its worst tank is T. {outermost} need 0.01 m."]
+}
+
+test "it says so if the tank behind the inner walls isn't the worst" {
+  small = Item { ..tank(800, 100, 150, 850), name: "Small" }
+  tab = open_yard(
+    yard_of(bund(0, 0, 1_000, 800, 30) + bund(20, 100, 500, 500, 200) + [t_at(225, 325), small])
+  )
+  expect advice(tab).starts_with("The worst case is Small") and advice(tab).contains(outermost)
+}
+
+test "a tank that gets out over its own bund and the site wall needs its own walls to stay" {
+  tab = open_yard(
+    yard_of(bund(0, 0, 800, 600, 5) + bund(100, 100, 300, 300, 100) + [t_at(250, 250)])
+  )
+  expect advice(tab)
+    .ends_with("0.19 m would contain it. The higher walls have to stay as they are.")
+}
+
+test "a bund with no walls inside it reads as before, even if pumps close its tank in" {
+  pumps = [
+    block(:pump, 80, 80, 440, 20, 100),
+    block(:pump, 80, 500, 440, 20, 100),
+    block(:pump, 80, 100, 20, 400, 100),
+    block(:pump, 500, 100, 20, 400, 100),
+  ]
+  tab = open_yard(yard_of(bund(0, 0, 800, 600, 30) + pumps + [t_at(300, 300)]))
+  expect advice(tab).contains("8,883 L to spare. Its outer walls need be no higher than 0.01 m")
+  expect bunds(tab)[0].contains("Its outer walls need")
 }

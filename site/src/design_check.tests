@@ -1,4 +1,4 @@
-// Reads back the design check.
+// Reads back the design check: its result, and each bund's margin, height and working.
 import json
 import test_tabs { css }
 import ./driving {
