@@ -115,14 +115,14 @@ test "a height to raise the lower walls to isn't given as if the higher ones cou
   expect result(tab) == passed and wall_heights(tab) == "1.00 0.78 0.78 0.78"
 }
 
-test "it says if 30 m won't do, and then has no button" {
+test "a bund that needs walls of over 30 m says so, and has no button" {
   tab = open_yard(yard_of(bund(0, 0, 200, 200, 100) + [tank(0, 0, 200, 3_000)]))
   enter(tab, "Share of one tank (%)", "200")
   expect tab.has_text(css(".bund"), "Outer walls of 30 m wouldn't do.")
   expect result(tab) == one_short and tab.count(css(".bund button")) == 0
 }
 
-test "it says why a bund that passes needs more than it has" {
+test "a bund that passes says why it needs higher walls than it has" {
   tab = open_yard(yard_of(plinth_next_door(65)))
   enter(tab, "Rain (mm)", "100")
   expect result(tab) == passed and tab.count(css(".bund button")) == 0

@@ -132,7 +132,7 @@ test "a selected tank in a wide yard is moved by its middle, with a mouse" {
   expect drawn(tab, "T") == [50, 100, 200, 200] and verdict(tab) == "T would lose 1,425 L"
 }
 
-test "and so it is with a finger, on a phone" {
+test "a selected tank in a wide yard is moved by its middle, with a finger on a phone" {
   set_time_limit(2m)
   tab = open_yard(two_bunds(1_400), by_touch: true, width: phone_width)
   swipe(tab, (200, 200), (200, 200))
@@ -195,7 +195,7 @@ test "a drag from the middle moves anything, at any zoom, whatever is selected" 
   }
 }
 
-test "a drag from a handle resizes it, at any zoom" {
+test "a drag from a handle resizes anything, at any zoom" {
   set_time_limit(5m)
   by_touch = each(false, true)
   tab = open_crowd(by_touch, each(900, 7_000, 19_000))

@@ -44,7 +44,7 @@ test "each figure can be at either end of its range, and each change is undone b
   expect shown(tab) == least
 }
 
-test "anything else is refused with a message, and changes nothing" {
+test "a figure that's out of range or too fine is refused with a message, and changes nothing" {
   set_time_limit(2m)
   tab = open_at_rest()
   (field, entries, message) = each(
@@ -85,7 +85,7 @@ test "a file with a figure out of range is refused" {
   expect tab.has_text(css(".toast"), "Nothing was changed") and tab.is_disabled("Undo")
 }
 
-test "no other edit changes the figures" {
+test "no edit to the yard's items changes the figures" {
   tab = open_at_rest()
   enter(tab, "Rain (mm)", "75")
   tab.click("Raise 1 wall to 0.59 m")

@@ -118,7 +118,7 @@ test "a tank that's out of service has no test leak, but still takes up room" {
   expect result(tab) == one_short and left_out(tab) == "" and not tab.is_checked(tick)
 }
 
-test "it adds nothing to the share of all tanks" {
+test "a ticked tank adds nothing to the share of all tanks" {
   var items = eight_tanks()
   for edit item in items[9..] { item.percent_full = 0 }
   tab = open_yard(yard_of(items))
@@ -134,7 +134,7 @@ test "it adds nothing to the share of all tanks" {
   expect left_out(tab) == "T6, T7, T8."
 }
 
-test "it isn't named as in no bund, and nor is its duplicate" {
+test "neither a ticked tank nor its duplicate is named as in no bund" {
   tab = open_yard(yard_of(big_and_little() + [Item { ..drained(loose(2_100)), name: "Spare" }]))
   expect result(tab) == "Design check failed: 1 tank is in no bund."
   expect tab.has_text(css(".design"), "In no bund")
@@ -147,7 +147,7 @@ test "it isn't named as in no bund, and nor is its duplicate" {
   expect result(tab) == passed and left_out(tab) == "Spare, Tank 4."
 }
 
-test "a bund with no other tank isn't listed, and with none left the check has no result" {
+test "a bund with no tank in service isn't listed, and with none left the check has no result" {
   var items = mine_in_a_site() + [loose(1_000)]
   items[8].percent_full = 0
   tab = open_yard(yard_of(items))
@@ -244,7 +244,7 @@ test "a ticked tank that would lose a liter fails the check, until it's drained"
   expect result(tab) == passed and not_held(tab) == ""
 }
 
-test "it fails even if it's the only tank" {
+test "a ticked tank that isn't held fails the check, even if it's the only tank" {
   tab = open_yard(yard_of([retired(loose(0))]))
   expect result(tab) == one_not_held and not_held(tab) == "Loose would lose 9,424 L."
   expect tab.count(css(".design-result.fails:not(.idle)")) == 1
@@ -256,7 +256,7 @@ fn old_in_a_site(site_height: Int) -> List<Item> {
     + [loose(1_000), Item { ..retired(tank(50, 50, 300, 900)), name: "Old" }]
 }
 
-test "and if its own bund isn't listed, until the site wall holds it" {
+test "a ticked tank whose bund isn't listed fails the check, until the site wall holds it" {
   tab = open_yard(yard_of(old_in_a_site(20)))
   expect result(tab) == one_not_held and not_held(tab) == "Old would lose 23,319 L."
   expect tab.texts(css(".bund h3")) == ["Bund A 7,696 L spare"]

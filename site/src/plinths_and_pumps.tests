@@ -55,7 +55,7 @@ test "liquid gets past a plinth through a gap of a centimeter" {
   expect bunds(tab) == ["Bund A 5,804 L spare. Its worst tank is T. Its outer walls need 0.40 m."]
 }
 
-test "a tank on such a plinth leaks to the worse side" {
+test "a tank on a plinth from wall to wall leaks to the worse side" {
   tab = open_yard(yard_of(long_bund([plinth(300, 60)], east: 550)))
   expect verdict(tab) == "T would lose 4,726 L"
     and bunds(tab) == [west_side_short.replace("8,200", "8,199")]
@@ -67,7 +67,7 @@ test "a tank on such a plinth leaks to the worse side" {
   ]
 }
 
-test "if that plinth is low, the spill covers it" {
+test "a spill covers a low plinth that runs from wall to wall under its tank" {
   tab = open_yard(yard_of(long_bund([plinth(300, 30)], east: 550)))
   expect advice(tab).contains("10,773 L to spare. Its outer walls need be no higher than 0.33 m")
   expect bunds(tab)

@@ -55,7 +55,7 @@ test "a print lists every tank once, whichever page of the table is on the scree
   }
 }
 
-test "it does so in the screen's order, and with any number of rows to a page" {
+test "a print lists every tank in the screen's order, with any number of rows to a page" {
   tab = open_yard(leaking_tanks(30))
   tab.type("Rows per page", "10")
   for _ in 0..2 { tab.click(css(".table-sort", text: "If it fails")) }
@@ -63,7 +63,7 @@ test "it does so in the screen's order, and with any number of rows to a page" {
   check_print(tab, worst_first(30).reversed())
 }
 
-test "it does so while a dialog is open" {
+test "a print lists every tank while a dialog is open, and leaves the dialog out" {
   tab = open_yard(leaking_tanks(30))
   if each(true, false) {
     tab.click("How it works")

@@ -74,7 +74,7 @@ test "when all are held, the height is enough for a tank that isn't the worst" {
   expect advice(tab) == day_and_vat_advice
 }
 
-test "a centimeter under that height lets out the tank that sets it" {
+test "a centimeter under the verdict's height lets out the tank that sets it" {
   tab = open_yard(yard_of(day_and_vat(98)))
   expect tab.texts(css(".ranking td"))[..2] == ["Vat", "60 L spare"]
   tab.store(:local, "yard", json.encode(yard_of(day_and_vat(97))))
@@ -111,7 +111,7 @@ fn l_built_to(height: Int) -> Yard {
   yard_of(items)
 }
 
-test "the design check's height works with the low outer wall built to it too" {
+test "the design check's height works with a low outer wall built to it too" {
   tab = open_yard(yard_of(l_shaped_bund()))
   expect bunds(tab)
     == ["Bund A, B, C 40,592 L spare. Its worst tank is T. Its outer walls need 0.75 m."]
@@ -148,7 +148,7 @@ test "the verdict's height is for the outermost walls, if a tank's own bund touc
     == "The worst case is T, with 291 L to spare. {outermost} need be no higher than 0.01 m to hold every tank."
 }
 
-test "so is the design check's, on the screen and in a print" {
+test "the design check's height is for the outermost walls too, on the screen and in a print" {
   tab = open_yard(
     yard_of(bund(0, 0, 1_000, 800, 30) + bund(20, 100, 500, 500, 100) + [t_at(225, 325)])
   )
@@ -157,7 +157,7 @@ test "so is the design check's, on the screen and in a print" {
   expect bunds(tab) == ["Bund A, B 5,220 L spare. Its worst tank is T. {outermost} need 0.01 m."]
 }
 
-test "it says so if the tank behind the inner walls isn't the worst" {
+test "the verdict says that inner walls stay, even if the tank behind them isn't the worst" {
   small = Item { ..tank(800, 100, 150, 850), name: "Small" }
   tab = open_yard(
     yard_of(bund(0, 0, 1_000, 800, 30) + bund(20, 100, 500, 500, 200) + [t_at(225, 325), small])
@@ -173,7 +173,7 @@ test "a tank that gets out over its own bund and the site wall needs its own wal
     .ends_with("0.19 m would contain it. The higher walls have to stay as they are.")
 }
 
-test "a bund with no walls inside it reads as before, even if pumps close its tank in" {
+test "pumps that close a tank in aren't spoken of as inner walls" {
   pumps = [
     block(:pump, 80, 80, 440, 20, 100),
     block(:pump, 80, 500, 440, 20, 100),

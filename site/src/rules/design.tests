@@ -21,7 +21,7 @@ test "a bund holds 110% of its largest tank, however full that is" {
   expect sums(design) == ["Big: 51171 - 0 - 38878 = 12293"] and design.passes()
 }
 
-test "rain and freeboard can leave it short" {
+test "rain and freeboard can leave a bund short" {
   design = checked(big_and_little(), figures: Figures { rain: 75, freeboard: 25 })
   expect sums(design) == ["Big: 42643 - 4500 - 38878 = -735"] and not design.passes()
 }
@@ -128,14 +128,14 @@ test "what's left in a tank that's out of service changes nothing, if it's held 
   expect needs(items) == ["cut to 30"]
 }
 
-test "a bund is short by what such a tank would lose, and its height holds that with no margin" {
+test "a bund is short by what a ticked tank would lose, and its height holds that with no margin" {
   (low, enough) = (checked(retired_big(100, 62)), checked(retired_big(100, 63)))
   expect low.findings[0].spare() == -92 and not low.passes() and enough.passes()
   expect needs(retired_big(100, each(10, 40, 62))) == ["raise 4 to 63"]
   expect needs(retired_big(100, each(63, 100))) == ["cut to 63"]
 }
 
-test "that loss puts its own bund in order, and counts against no other" {
+test "a ticked tank's loss puts its own bund in order, and counts against no other" {
   items = bund(-900, 0, 400, 400, 50) + [tank(-900, 0, 200, 300)] + retired_big(100, 40)
   expect checked(items).findings.map(it => it.spare()) == [-12_601, -3_968]
 }

@@ -118,7 +118,7 @@ test "unless the inner walls are said to stay, the outer ones hold their tanks w
   }
 }
 
-test "they're said to stay if they turn a leak aside, though it gets no deeper" {
+test "inner walls are said to stay if they turn a leak aside, though it gets no deeper" {
   // A wall that's drawn over an outer one keeps the leak from it, and sends it over another.
   yard = all_held(drawn_yard(43_622_337_291))
   expect deepest_cut(yard, Survey(yard))?.needs_inner_walls == true
@@ -143,7 +143,7 @@ fn submerged_outer_wall(plinth_height: Int, tank_height: Int) -> Yard {
   )
 }
 
-test "nor does it if an outer wall takes up room under the spill" (
+test "no tank gets out at or above the height given, though an outer wall is under the spill" (
   plinth_height: PlinthHeight,
   tank_height: TankHeight,
 ) {

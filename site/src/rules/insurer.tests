@@ -229,7 +229,7 @@ test "a bund passes at its height and above it, but not a centimeter under it" (
   check_heights(yard, ties + [Int(other), max_height])
 }
 
-test "so does an L-shaped bund, whose low outer wall is a divider too" (
+test "an L-shaped bund whose low outer wall is a divider passes from its height up, and not under" (
   low: u8,
   divider: u8,
   other: u8,

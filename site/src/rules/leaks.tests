@@ -93,7 +93,7 @@ test "no other way over an equally low wall would store less" (seed: Int) {
 }
 
 // Few yards have a doubled wall whose lower half is open at its end, as these do.
-test "nor would a way off the end of a lower wall" {
+test "no way off the end of a lower wall would store less than the way that's taken" {
   check_ties(patchwork_yard(each(765, 1_346, 524_289)))
 }
 

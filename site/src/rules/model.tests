@@ -211,7 +211,7 @@ test "each tank loses what a flood of small squares says" (
   check_losses(yard_with(dividers, things, outer), outer * 10)
 }
 
-test "it does so where plinths and pumps run across the floor" (
+test "each tank loses what a flood of small squares says, with plinths and pumps across the floor" (
   dividers: [Divider; 1],
   things: [Thing; 3],
   strips: [Strip; 4],
