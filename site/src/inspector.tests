@@ -5,7 +5,7 @@ import ./driving {
   drag, drawn, enter, one_short, open_at_rest, open_yard, phone_width, piece, result, select, swipe,
   verdict,
 }
-import ./rules/helpers { bund, tank, yard_of }
+import ./rules/helpers { block, bund, named, tank, yard_of }
 import ./rules/item { Item }
 import ./rules/yard { Yard }
 
@@ -158,4 +158,18 @@ test "whatever is touched next, an entry is taken or refused just as it is with 
     by_mouse = outcome(tab, entry, step, false)
     expect by_mouse != (json.encode(t_and_u()), []) and outcome(tab, entry, step, true) == by_mouse
   }
+}
+
+test "a tank can't be typed partly off its plinth, or off the site" {
+  things = [block(:plinth, 100, 100, 300, 300, 30), named("T", tank(150, 150, 200, 300))]
+  tab = open_yard(yard_of(bund(0, 0, 1_000, 600, 100) + things))
+  (east, message) = each(
+    ("3.5", "Plinth and T would partly overlap. Keep things wholly on a plinth or wholly off it."),
+    ("199.5", "T has to stay on the site, which is 400 m square."),
+  )
+
+  select(tab, "T")
+  enter(tab, "East (m)", east)
+  expect tab.has_text(css(".toast"), message) and tab.value("East (m)") == "2.50"
+  expect drawn(tab, "T") == [150, 150, 200, 200] and tab.is_disabled("Undo")
 }

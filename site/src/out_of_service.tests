@@ -5,7 +5,7 @@ import ./driving {
   bunds, choose_from_menu, drag, drawn, enter, leak_answers, one_short, open_at_rest, open_file,
   open_yard, passed, piece, result, select, verdict, working,
 }
-import ./rules/helpers { bund, tank, yard_of }
+import ./rules/helpers { bund, named, tank, yard_of }
 import ./rules/item { Item }
 import ./rules/samples {
   big_and_little, drained, eight_tanks, loose, mine_in_a_site, old_vat_and_little, retired,
@@ -262,4 +262,21 @@ test "a ticked tank whose bund isn't listed fails the check, until the site wall
   expect tab.texts(css(".bund h3")) == ["Bund A 7,696 L spare"]
   tab.store(:local, "yard", json.encode(yard_of(old_in_a_site(33))))
   expect result(tab) == "Design check passed, but it leaves out 1 tank that isn't empty."
+}
+
+test "a check that fails in all three ways counts each, and names every tank outside the bund" {
+  var outside = List<Item>()
+  for at, name in ["U", "V", "W", "X"] {
+    outside.push(Item { ..tank(600 + 300 * at, 100, 200, 300), name, is_out_of_service: at >= 2 })
+  }
+
+  tab = open_yard(
+    yard_of(bund(0, 0, 400, 400, 50) + [named("T", tank(100, 100, 200, 300))] + outside)
+  )
+  expect result(tab)
+    == "Design check failed: 1 bund falls short, and 2 tanks are in no bund, and 2 tanks aren't held."
+  expect tab.texts(css(".design .danger")) == [
+    "In no bund, and so failing the check: U, V.",
+    "Not held, and so failing the check: W would lose 9,424 L; X would lose 9,424 L.",
+  ]
 }

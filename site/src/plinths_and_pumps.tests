@@ -100,3 +100,18 @@ test "a pump across a plinth keeps the plinth's far end dry, until it's deleted"
 
   expect tab.texts(css(".section .bay-label")) == ["A · 0.25 m deep", "Outside"]
 }
+
+test "the top of a pump that the spill covers has a line in the ledger, and a bay in the side view" {
+  tab = open_yard(yard_of(long_bund([block(:pump, 400, 0, 100, 500, 20)])))
+  expect ledger(tab) == [
+    "Left in the tank 1,286 L",
+    "Compartment A 0.27 m deep 3,956 L",
+    "On Pump 0.07 m deep 310 L",
+    "Compartment B 0.27 m deep 9,174 L",
+    "Escaped 0 L",
+    "The tank held 14,726 L",
+  ]
+  expect tab.texts(css(".section .bay-label"))
+    == ["A · 0.27 m deep", "Pump · 0.07 m deep", "B · 0.27 m deep", "Outside"]
+  expect tab.texts(css(".section .wall-label")) == ["0.20 m", "0.20 m", "from A, 0.50 m"]
+}

@@ -1,8 +1,8 @@
 // Reads back the verdict and the table of tanks. wall_heights.tests has more on their heights.
 import test_tabs { css }
-import ./driving { open_at_rest, open_yard, tank_table, verdict }
-import ./rules/helpers { bund, tank, yard_of }
-import ./rules/samples { two_leaky_bunds }
+import ./driving { advice, bunds, open_at_rest, open_yard, passed, result, tank_table, verdict }
+import ./rules/helpers { block, bund, named, tank, yard_of }
+import ./rules/samples { drained, two_leaky_bunds }
 
 with test_tabs
 
@@ -54,4 +54,24 @@ test "a bund that loses a single liter doesn't hold" {
   tab = open_yard(yard_of([tank(0, 0, 200, 300)] + bund(0, 0, 589, 400, 40)))
   expect verdict(tab) == "Tank would lose 1 L"
   expect tab.texts(css(".ranking td")) == ["Tank", "1 L escapes", "0.41 m"]
+}
+
+test "empty tanks get no height in the verdict, but the design check still tries them" {
+  tab = open_yard(
+    yard_of(bund(0, 0, 1_000, 600, 100) + [named("T", drained(tank(150, 150, 300, 500)))])
+  )
+  expect verdict(tab) == "The walls hold every tank"
+  expect advice(tab) == "There's nothing in them to spill." and result(tab) == passed
+  expect bunds(tab) == ["Bund A 15,121 L spare. Its worst tank is T. Its outer walls need 0.75 m."]
+}
+
+test "a tank that no wall could contain needs a bigger bund, and gets no height or button" {
+  things = [block(:plinth, 10, 10, 380, 380, 3_000), named("T", tank(50, 50, 300, 900))]
+  tab = open_yard(yard_of(bund(0, 0, 400, 400, 50) + things))
+  expect verdict(tab) == "T would lose 62,837 L"
+  expect advice(tab)
+    .ends_with("No wall that can be built here would contain it, so it needs a bigger bund.")
+  expect tab.count(css(".verdict button, .bund button")) == 0
+  expect tank_table(tab) == ["T | 62,837 L escapes | –"]
+  expect tab.texts(css(".bund h3")) == ["Bund A 69,355 L short"]
 }

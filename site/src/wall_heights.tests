@@ -2,8 +2,8 @@
 // work.
 import json
 import test_tabs { css }
-import ./driving { advice, bunds, open_at_rest, open_yard, tank_table, verdict }
-import ./rules/helpers { block, bund, tank, yard_of }
+import ./driving { advice, bunds, open_at_rest, open_yard, passed, result, tank_table, verdict }
+import ./rules/helpers { block, bund, named, tank, yard_of }
 import ./rules/item { Item }
 import ./rules/samples { l_shaped_bund, low_wall_under_spill, two_leaky_bunds }
 import ./rules/survey { Survey }
@@ -183,4 +183,34 @@ test "pumps that close a tank in aren't spoken of as inner walls" {
   tab = open_yard(yard_of(bund(0, 0, 800, 600, 30) + pumps + [t_at(300, 300)]))
   expect advice(tab).contains("8,883 L to spare. Its outer walls need be no higher than 0.01 m")
   expect bunds(tab)[0].contains("Its outer walls need")
+}
+
+// Left and Right are outer walls of the stem, and are dividers across the bar.
+fn t_shaped_bund() -> List<Item> {
+  [
+    block(:wall, -1_040, -20, 2_480, 20, 100),
+    block(:wall, -1_040, -20, 20, 440, 100),
+    block(:wall, 1_420, -20, 20, 440, 100),
+    block(:wall, -1_040, 400, 1_040, 20, 100),
+    block(:wall, 400, 400, 1_040, 20, 100),
+    block(:wall, -20, 820, 440, 20, 100),
+    named("Left", block(:wall, -20, -20, 20, 860, 20)),
+    named("Right", block(:wall, 400, -20, 20, 860, 20)),
+    block(:wall, -20, 400, 440, 20, 100),
+    named("T", tank(100, 100, 200, 600)),
+  ]
+}
+
+test "the verdict names both of the low outer walls that its height depends on" {
+  tab = open_yard(yard_of(t_shaped_bund()))
+  expect advice(tab)
+    == "The worst case is T, with 78,430 L to spare. Its outer walls need be no higher than 0.21 m "
+      + "to hold every tank. That height is set by T. "
+      + "It only works if “Left” and “Right” stay as they are, and aren't raised to it."
+  expect result(tab) == passed
+    and bunds(tab) == [
+      "Bund A, B, C, D 66,785 L spare. Its worst tank is T. "
+        + "It passes as it stands, but could fall short if its walls were raised. "
+        + "Its outer walls need 1.11 m to be sure of any margin.",
+    ]
 }

@@ -56,3 +56,5 @@ pub fn design_of(yard: Yard) -> Design { Design(yard, Survey(yard)) }
 pub fn network_of(areas: [Int], sills: List<Sill>) -> Network {
   Network { basins: [Basin(0, [])] + areas.map(it => Basin(it * 10_000, [])), sills }
 }
+
+pub fn named(name: Str, item: Item) -> Item { Item { ..item, name } }

@@ -1,9 +1,7 @@
 // Small yards that several suites use, and whose answers were worked out by hand.
-import ./helpers { block, bund, tank, yard_of }
+import ./helpers { block, bund, named, tank, yard_of }
 import ./item { Item }
 import ./yard { Yard }
-
-fn named(name: Str, item: Item) -> Item { Item { ..item, name } }
 
 pub fn drained(item: Item) -> Item { Item { ..item, percent_full: 0 } }
 
