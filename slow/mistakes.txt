@@ -352,11 +352,11 @@ rules/sizing.stet
 
 the verdict doesn't name a wall that has to stay low
 views/verdict.stet
-- if not cut.staying.is_empty() {
-+ if cut.staying.size > 1 {
+- if not cut.staying.lower.is_empty() {
++ if cut.staying.lower.size > 1 {
 
 inner walls are only said to stay if they're above the freeboard too
-rules/inner.stet
+rules/staying.stet
 - brim = max(0, height - freeboard)
 + brim = height + freeboard
 

@@ -2,6 +2,7 @@
 import ./rules/basin { microns_per_cm }
 import ./rules/figures { Figure }
 import ./rules/item { Flaw, Item, max_height, min_width, site }
+import ./rules/remedy { Staying }
 import ./rules/yard { Refusal }
 
 pub type Meters = Decimal(2)
@@ -25,9 +26,12 @@ pub fn letter(basin: Int) -> Text {
 }
 
 // How a sentence about a height begins.
-pub table outer_walls(needs_inner_walls: Bool) -> Str {
-  true  => "If the inner walls stay as they are, the outermost"
-  false => "Its outer walls"
+pub fn outer_walls(staying: Staying) -> Str {
+  if staying.inner {
+    "If the inner walls stay as they are, the outermost"
+  } else {
+    "Its outer walls"
+  }
 }
 
 pub table figure_unit(figure: Figure) -> Str {

@@ -5,7 +5,7 @@ import ./item { Item }
 import ./layout { Layout, is_solid_of }
 import ./network { outside }
 import ./rating { Rating, TestLeak, is_rated, is_test_leak, ratings, test_leak }
-import ./remedy { Need, is_need_of, need_of, needs_inner_walls }
+import ./remedy { Need, is_need_of, need_of }
 import ./reserves { reserves }
 import ./spill { Leak, capacity, overflow }
 import ./survey { Survey, is_leak_of, leak_of }
@@ -18,14 +18,12 @@ pub data Outcome { tank: Item, test: TestLeak, rating: Rating }
 // It's no test leak, but a bund that passes mustn't lose a liter in the verdict.
 pub data Leftover { tank: Item, leak: Leak, escaped: Int }
 
-// `outcomes` has one for each of the bund's own tanks in service, with the worst first. With
-// `needs_inner_walls`, its height relies on walls that are inside the outer ones.
+// `outcomes` has one for each of the bund's own tanks in service, with the worst first.
 pub type Finding {
   pub readonly bund: Enclosure,
   pub readonly outcomes: List<Outcome>,
   pub readonly leftovers: List<Leftover>,
   pub readonly need: Need,
-  pub readonly needs_inner_walls: Bool,
 }
   claim @outcomes.size > 0
   claim every outcome in @outcomes { @outcomes[0].rating.spare() <= outcome.rating.spare() }
@@ -232,8 +230,7 @@ fn check(take bund: Enclosure, figures: Figures) -> Finding {
   tests = outcomes.map(it => it.rating.leak)
   rest = leftovers.map(it => it.leak)
   need = need_of(bund, figures, tests, rest, passes)
-  needs_inner = needs_inner_walls(bund, need, tests + rest, figures.freeboard)
-  Finding { bund, outcomes, leftovers, need, needs_inner_walls: needs_inner }
+  Finding { bund, outcomes, leftovers, need }
 }
 
 fn leftovers_in(bund: Enclosure) -> List<Leftover> {

@@ -90,8 +90,8 @@ fn check_cut(yard: Yard) {
   cut = deepest_cut(yard, survey)
   expect (cut is none) == survey.trials.all(it => it.leak.liters == 0)
   Cut { height, walls, set_by, staying, .. } = cut else return
-  expect holds_when_built(yard, walls.filter(it => not staying.has(it)), height)
-  expect staying.is_empty() == holds_when_built(yard, walls, height)
+  expect holds_when_built(yard, walls.filter(it => not staying.lower.has(it)), height)
+  expect staying.lower.is_empty() == holds_when_built(yard, walls, height)
   highest = yard.all(:wall).map(it => it.height).max() else panic("no walls")
   for tried in height..=highest { expect worst_when_cut(yard, walls, tried).spill.escaped == 0 }
   if height == 1 {
@@ -112,7 +112,7 @@ test "unless the inner walls are said to stay, the outer ones hold their tanks w
 ) {
   yard = all_held(each(drawn_yard(seed), patchwork_yard(seed)))
   cut = deepest_cut(yard, Survey(yard)) else return
-  if cut.needs_inner_walls or not cut.staying.is_empty() { return }
+  if cut.staying.inner or not cut.staying.lower.is_empty() { return }
   for trial in Survey(with_only(yard, cut.walls, cut.height)).trials {
     expect trial.leak.basin == 0 or trial.spill.escaped == 0
   }
@@ -121,7 +121,7 @@ test "unless the inner walls are said to stay, the outer ones hold their tanks w
 test "inner walls are said to stay if they turn a leak aside, though it gets no deeper" {
   // A wall that's drawn over an outer one keeps the leak from it, and sends it over another.
   yard = all_held(drawn_yard(43_622_337_291))
-  expect deepest_cut(yard, Survey(yard))?.needs_inner_walls == true
+  expect deepest_cut(yard, Survey(yard))?.staying.inner == true
 }
 
 type PlinthHeight = Int where 1 <= it <= 89

@@ -247,8 +247,9 @@ test "unless the inner walls are said to stay, a height that's cut down to passe
   set_time_limit(2m)
   drawn = yard_with_figures(seed)
   yard = drawn.with_figures(Figures { ..drawn.figures, rain: 0 })
-  for finding in design_of(yard).findings.filter(it => not it.needs_inner_walls) {
+  for finding in design_of(yard).findings {
     :cut_to(fix) = finding.need else continue
+    if fix.staying.inner { continue }
     outcomes =
       design_of(with_only(yard, fix.walls, fix.height)).findings.flat_map(it => it.outcomes)
     for own in finding.outcomes {

@@ -14,24 +14,16 @@ import ./survey { Survey, Trial, leak_of }
 import ./terrain { Terrain }
 import ./yard { Yard }
 
-part inner
 part rebuild
 part sizing
+part staying
 
 // `walls` has the ids of the outer walls of the tank's bund.
-pub data Remedy { height: Int, walls: List<Int> }
+pub data Remedy { height: Int, walls: List<Int>, staying: Staying }
 
 // How low the outer walls of the worst tank's bund could be, in a yard that holds every tank.
-// `set_by` would be the worst case at a centimeter less, and `staying` has the ids of the lower
-// ones that can't be raised to that height. With `needs_inner_walls`, the walls inside have to stay
-// too.
-pub data Cut {
-  height: Int,
-  walls: List<Int>,
-  set_by: Item?,
-  staying: List<Int>,
-  needs_inner_walls: Bool = false,
-}
+// `set_by` would be the worst case at a centimeter less.
+pub data Cut { height: Int, walls: List<Int>, staying: Staying, set_by: Item? }
 
 // Each trial's remedy. That's none if the tank is held or has no bund around it, or if no wall
 // could be high enough.
@@ -69,7 +61,7 @@ pub fn remedies(yard: Yard, survey: Survey) -> List<Remedy?> {
       searches[first] = Search(Bund(yard, survey, survey.trials[first]), :raise, :held)
     }
 
-    found.push(searches[first].remedy(trial.tank))
+    found.push(searches[first].remedy(survey, trial))
   }
 
   found
@@ -81,12 +73,13 @@ fn first_in_bund(survey: Survey, trial: Trial) -> Size? {
   survey.trials.find_where(it => bund.has(it.leak.basin))
 }
 
-fn Search.remedy(edit self, tank: Item) -> Remedy? {
+fn Search.remedy(edit self, survey: Survey, trial: Trial) -> Remedy? {
   proved require @work == :raise and @goal == :held
-  claim is_same_search(self, old self) and is_least_raise(@bund, tank, result)
+  claim is_same_search(self, old self) and is_least_raise(@bund, trial.tank, result)
 
-  leak = @bund.leak_of(tank)
-  Remedy { height: try @least_height([leak], 1, max_height), walls: @bund.outer }
+  leak = @bund.leak_of(trial.tank)
+  height = try @least_height([leak], 1, max_height)
+  Remedy { height, walls: @bund.outer, staying: @bund.staying_for_escape(survey, trial, height) }
 }
 
 spec fn is_remedy(yard: Yard, survey: Survey, trial: Trial, found: Remedy?) -> Bool {
@@ -136,18 +129,16 @@ pub fn deepest_cut(yard: Yard, survey: Survey) -> Cut? {
   claim if result is some(cut) {
     bund_of(yard, survey, 0) is some(bund)
       and is_deepest(bund, cut)
-      and can_be_built_to(bund, cut.height, cut.staying)
+      and can_be_built_to(bund, cut.height, cut.staying.lower)
   }
 
   worst = try survey.trials.first()
   if worst.spill.escaped != 0 or worst.leak.liters == 0 { return none }
-  bund = Bund(yard, survey, worst)
-  cut = bund.deepest_cut()
-  Cut { ..cut, needs_inner_walls: bund.needs_inner_walls(survey, worst, cut.height) }
+  Bund(yard, survey, worst).deepest_cut(survey, worst)
 }
 
-fn Bund.deepest_cut(self) -> Cut {
-  claim is_deepest(self, result) and can_be_built_to(self, result.height, result.staying)
+fn Bund.deepest_cut(self, survey: Survey, worst: Trial) -> Cut {
+  claim is_deepest(self, result) and can_be_built_to(self, result.height, result.staying.lower)
 
   tanks = @yard.all(:tank)
   leaks = tanks.map(tank => @leak_of(tank))
@@ -156,51 +147,17 @@ fn Bund.deepest_cut(self) -> Cut {
   height = search.least_height(leaks, 1, top) else panic("a tank that was held gets out")
   prove has_turns(self, search.turns)
   prove every tank in tanks { is_held_at_turns(self, :cut_down, tank, height, top) }
-  staying = @must_stay(leaks, height)
-  prove can_be_built_to(self, height, staying)
-  if height == 1 { return Cut { height, walls: @outer, set_by: none, staying } }
+  staying = @staying_for_cut(survey, worst, leaks, height)
+  prove can_be_built_to(self, height, staying.lower)
+  if height == 1 { return Cut { height, walls: @outer, staying, set_by: none } }
 
   search.build(height - 1)
   lower = search.built[height - 1]
   prove as_built(self, :cut_down, height - 1) == lower
   losses = leaks.map(leak => lower.overflow(leak))
   most = losses.max() else panic("a bund has no tanks")
-  Cut {
-    height,
-    walls: @outer,
-    set_by: tanks[losses.find(most) else panic("no tank loses the most")],
-    staying,
-  }
-}
-
-// The lower outer walls are raised to the height all together, or else one by one, and these are
-// the ones that would let a tank out.
-fn Bund.must_stay(self, leaks: [Leak], height: Int) -> List<Int> {
-  proved require meets(self, :cut_down, :held, leaks, height) == true
-  claim meets(self, :level(result), :held, leaks, height) == true
-  claim result.is_empty() or meets(self, :level([]), :held, leaks, height) == false
-  claim every id in result {
-    any wall in @outer_walls() { wall.id == id and wall.height < height }
-  }
-
-  lower = @outer_walls().filter(wall => wall.height < height).map(wall => wall.id)
-  proof level_is_cut(self, lower, height)
-  if lower.is_empty() or @holds(leaks, [], height) { return [] }
-
-  var staying = copy lower
-  for id in lower {
-    others = staying.filter(it => it != id)
-    if not others.is_empty() and @holds(leaks, others, height) { staying = others }
-  }
-
-  staying
-}
-
-fn Bund.holds(self, leaks: [Leak], staying: List<Int>, height: Int) -> Bool {
-  claim meets(self, :level(staying), :held, leaks, height) == result
-
-  built = @at(:level(staying), height)
-  leaks.all(leak => built.overflow(leak) == 0)
+  set_by = tanks[losses.find(most) else panic("no tank loses the most")]
+  Cut { height, walls: @outer, staying, set_by }
 }
 
 // No tank loses anything at the height, or at a turn between that and the walls as they stand. A
@@ -245,10 +202,6 @@ pub fn Remedy.low_walls(self, yard: Yard) -> List<Item> {
   }
 
   yard.items.filter(item => @walls.has(item.id) and item.height < @height)
-}
-
-pub fn Remedy.has_higher_walls(self, yard: Yard) -> Bool {
-  yard.items.any(item => @walls.has(item.id) and item.height > @height)
 }
 
 // The yard's items, with the walls that were too low built up.

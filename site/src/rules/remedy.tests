@@ -72,8 +72,9 @@ test "a tank sets the height from another bund that shares only a length of wall
     + bund(0, 0, 200, 200, 100)[1..]
     + bund(600, 0, 1_000, 1_000, 100)[1..]
   yard = yard_of([tank(0, 0, 100, 300), tank(600, 0, 400, 750)] + walls)
+  staying = Staying { higher: false, inner: false, lower: [] }
   expect deepest_cut(yard, Survey(yard))
-    == Cut { height: 95, walls: [3, 4, 5, 6], set_by: yard.items[1], staying: [] }
+    == Cut { height: 95, walls: [3, 4, 5, 6], staying, set_by: yard.items[1] }
 }
 
 test "of two tanks that would lose alike, the height is set by the one that would be the worst" {

@@ -32,7 +32,8 @@ pub fn need_of(
   var raising = Search(bund, :raise, goal)
   raised = raising.least_height(leaks, bottom, max_height) else return :out_of_reach
   if raised > bottom {
-    return :raise_to(Remedy { height: raised, walls: bund.outer })
+    staying = bund.staying_for_design(:raise, leaks + leftovers, figures.freeboard, raised)
+    return :raise_to(Remedy { height: raised, walls: bund.outer, staying })
   }
 
   least = cut else panic("a bund that fell short passes")
@@ -40,10 +41,9 @@ pub fn need_of(
   prove passes_at_turns(bund, :cut_down, goal, leaks, least, highest)
   prove passes_at_turns(bund, :raise, goal, leaks, bottom, max_height)
   if lowest < highest {
-    return :cut_to(Remedy {
-      height: level_height(bund, goal, leaks, least, highest),
-      walls: bund.outer,
-    })
+    height = level_height(bund, goal, leaks, least, highest)
+    staying = bund.staying_for_design(:cut_down, leaks + leftovers, figures.freeboard, height)
+    return :cut_to(Remedy { height, walls: bund.outer, staying })
   }
 
   prove every height in least..=highest {
@@ -53,7 +53,8 @@ pub fn need_of(
   }
 
   prove passes_at_turns(bund, :level([]), goal, leaks, least, highest)
-  :cut_to(Remedy { height: least, walls: bund.outer })
+  staying = bund.staying_for_design(:cut_down, leaks + leftovers, figures.freeboard, least)
+  :cut_to(Remedy { height: least, walls: bund.outer, staying })
 }
 
 // A bund passes with its higher walls cut down to `least`, but that may depend on a lower one

@@ -129,7 +129,6 @@ view Worst(finding: Finding) {
 
 view Height(finding: Finding) {
   passes = finding.spare() >= 0
-  walls = outer_walls(finding.needs_inner_walls)
 
   if passes and finding.need is not :cut_to(_) {
     "It passes as it stands, but could fall short if its walls were raised. "
@@ -137,16 +136,12 @@ view Height(finding: Finding) {
 
   match finding.need {
     :cut_to(fix) => {
-      "{walls} need " <strong>{meters(fix.height)}</strong> "."
+      "{outer_walls(fix.staying)} need " <strong>{meters(fix.height)}</strong> "."
     }
     :raise_to(fix) => {
-      "{walls} need " <strong>{meters(fix.height)}</strong>
+      "{outer_walls(fix.staying)} need " <strong>{meters(fix.height)}</strong>
       if passes { " to be sure of any margin" }
-      if fix.has_higher_walls(document.yard) {
-        ", with the higher ones left as they are."
-      } else {
-        "."
-      }
+      if fix.staying.higher { ", with the higher ones left as they are." } else { "." }
     }
     :out_of_reach => "Outer walls of 30 m wouldn't do."
   }

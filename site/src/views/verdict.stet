@@ -45,7 +45,7 @@ view Escape(worst: Trial) {
         "Raising {low_walls(remedy)} to "
         <strong>{meters(remedy.height)}</strong>
         " would contain it."
-        if needs_higher_walls(worst, remedy) { " The higher walls have to stay as they are." }
+        if remedy.staying.higher { " The higher walls have to stay as they are." }
       } else {
         "No wall that can be built here would contain it, so it needs a bigger bund."
       }
@@ -66,15 +66,6 @@ fn way_out(exit: Crossing) -> Text {
   "the {meters(exit.height)} wall of compartment {scenario.label_of(exit.from)}"
 }
 
-// They may be outer walls, or inner ones that the spill fills up to on its way.
-fn needs_higher_walls(trial: Trial, remedy: Remedy) -> Bool {
-  tiers = scenario.survey.layout.tiers
-  remedy.has_higher_walls(document.yard)
-    or trial.spill.crossings.any(
-      it => it.height > remedy.height and tiers[it.from].walled != tiers[it.to].walled
-    )
-}
-
 fn low_walls(remedy: Remedy) -> Text {
   match remedy.low_walls(document.yard) {
     [only] => "“{only.name}”"
@@ -87,10 +78,12 @@ view Held(worst: Trial) {
   <p>
     if scenario.cut is some(cut) {
       "The worst case is {worst.tank.name}, with {liters(worst.spare)} to spare. "
-      {outer_walls(cut.needs_inner_walls)}
+      {outer_walls(cut.staying)}
       " need be no higher than " <strong>{meters(cut.height)}</strong> " to hold every tank."
       if cut.set_by is some(tank) { " That height is set by {tank.name}." }
-      if not cut.staying.is_empty() { " It only works if {must_stay(cut.staying)} raised to it." }
+      if not cut.staying.lower.is_empty() {
+        " It only works if {must_stay(cut.staying.lower)} raised to it."
+      }
     } else {
       "There's nothing in them to spill."
     }
