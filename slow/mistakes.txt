@@ -127,8 +127,8 @@ rules/rebuild.stet
 
 only the tank's own compartment is taken for its bund
 rules/rebuild.stet
-- layout.outer_walls(walls, bund)
-+ layout.outer_walls(walls, bund[..1])
+- Bund(nearby, layout, basins)
++ Bund(nearby, layout, basins[..1])
 
 the working gives the room up to the highest wall
 rules/network.stet
@@ -307,8 +307,8 @@ rules/enclosure.stet
 
 a bund's height overlooks what's in a ticked tank
 rules/rebuild.stet
-- leftovers.all(leak => built.overflow(leak) == 0)
-+ leftovers.all(leak => built.overflow(leak) < 1_000)
+- leftovers.all(leak => @overflow(leak) == 0)
++ leftovers.all(leak => @overflow(leak) < 1_000)
 
 the design check passes with no tank to check
 rules/design.stet

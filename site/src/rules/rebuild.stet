@@ -36,30 +36,31 @@ fn Search.new(bund: Bund, work: Work, goal: Goal) -> Search {
   Search { bund, work, goal, turns }
 }
 
-// Leaks are run a dozen times, so this leaves out the rest of a large site. The bund's walls can't
-// matter to a tank that's any farther off.
-fn Bund.new(yard: Yard, survey: Survey, trial: Trial) -> Bund {
+// `basins` has the bund's own, which its outer walls keep from the outside.
+fn Bund.new(take yard: Yard, take layout: Layout, basins: [Int]) -> Bund {
+  proved require Layout(yard) returns _ and layout == Layout(yard)
+  claim result.yard == old yard and has_walls(old yard, result.outer)
+
+  outer = layout.outer_walls(yard.all(:wall), basins).map(wall => wall.id)
+  Bund { yard, layout, outer }
+}
+
+// The verdict's bund for a tank, which reaches to the outermost walls. Leaks are run a dozen times,
+// so this leaves out the rest of a large site. Those walls can't matter to a tank that's any
+// farther off.
+fn Bund.around(yard: Yard, survey: Survey, trial: Trial) -> Bund {
   claim every item in result.yard.items { yard.items.has(item) }
-  claim every id in result.outer {
-    any item in yard.items { item.id == id and item.kind == :wall }
-  }
+  claim has_walls(yard, result.outer)
 
   nearby = neighborhood(yard, survey, trial.leak.basin)
   layout = Layout(nearby)
-  Bund {
-    yard: nearby,
-    layout,
-    outer: outer_ids(layout, nearby.all(:wall), layout.basin_of(trial.tank)),
-  }
+  basins = bund_around(Terrain(layout, nearby.all(:wall)).network, layout.basin_of(trial.tank))
+  Bund(nearby, layout, basins)
 }
 
-fn outer_ids(layout: Layout, walls: [Item], basin: Int) -> List<Int> {
-  claim every id in result {
-    any wall in walls { wall.id == id }
-  }
-
-  bund = bund_around(Terrain(layout, walls).network, basin)
-  layout.outer_walls(walls, bund).map(wall => wall.id)
+// The design check's bund, with no wall that's around it.
+fn Bund.alone(enclosure: Enclosure) -> Bund {
+  Bund(enclosure.yard, enclosure.layout, enclosure.basins)
 }
 
 // A compartment's bund, with everything that's in it or joined to it.
@@ -205,18 +206,23 @@ fn Search.try_height(edit self, leaks: [Leak], height: Int) -> Bool {
   claim meets(@bund, @work, @goal, leaks, height) == result
 
   @build(height)
-  built = @built[height]
-  match @goal {
-    :held => leaks.all(leak => built.overflow(leak) == 0)
-    :passed(figures, leftovers) => leftovers.all(leak => built.overflow(leak) == 0)
-      and ratings(built.network, figures, leaks).all(it => it.spare() >= 0)
-  }
+  @built[height].achieves(@goal, leaks)
 }
 
 fn Search.build(edit self, height: Int) {
   claim is_same_search(self, old self) and @built.has(height)
 
   if not @built.has(height) { @built[height] = @bund.at(@work, height) }
+}
+
+fn Built.achieves(self, goal: Goal, leaks: [Leak]) -> Bool {
+  claim is_met(self, goal, leaks) == result
+
+  match goal {
+    :held => leaks.all(leak => @overflow(leak) == 0)
+    :passed(figures, leftovers) => leftovers.all(leak => @overflow(leak) == 0)
+      and ratings(@network, figures, leaks).all(it => it.spare() >= 0)
+  }
 }
 
 fn Built.overflow(self, leak: Leak) -> Int {
@@ -247,7 +253,10 @@ spec fn loss(bund: Bund, work: Work, tank: Item, height: Int) -> Int? {
 }
 
 spec fn meets(bund: Bund, work: Work, goal: Goal, leaks: [Leak], height: Int) -> Bool? {
-  built = try as_built(bund, work, height)
+  is_met(try as_built(bund, work, height), goal, leaks)
+}
+
+spec fn is_met(built: Built, goal: Goal, leaks: [Leak]) -> Bool? {
   if goal is :passed(figures, leftovers) {
     if not try are_held(built, leftovers) { return false }
     rated = try as_rated(built, figures, leaks)

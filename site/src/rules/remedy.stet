@@ -58,7 +58,7 @@ pub fn remedies(yard: Yard, survey: Survey) -> List<Remedy?> {
 
     first = first_in_bund(survey, trial) else panic("a tank wasn't tried")
     if not searches.has(first) {
-      searches[first] = Search(Bund(yard, survey, survey.trials[first]), :raise, :held)
+      searches[first] = Search(Bund.around(yard, survey, survey.trials[first]), :raise, :held)
     }
 
     found.push(searches[first].remedy(survey, trial))
@@ -119,7 +119,7 @@ spec fn has_walls(yard: Yard, ids: [Int]) -> Bool {
 
 // The bund of the tank that has this place in the trials. Only claims call this.
 fn bund_of(yard: Yard, survey: Survey, at: Int) -> Bund? {
-  Bund(yard, survey, try survey.trials.get(at))
+  Bund.around(yard, survey, try survey.trials.get(at))
 }
 
 // It's none if the worst tank escapes, or if there's nothing to spill.
@@ -134,7 +134,7 @@ pub fn deepest_cut(yard: Yard, survey: Survey) -> Cut? {
 
   worst = try survey.trials.first()
   if worst.spill.escaped != 0 or worst.leak.liters == 0 { return none }
-  Bund(yard, survey, worst).deepest_cut(survey, worst)
+  Bund.around(yard, survey, worst).deepest_cut(survey, worst)
 }
 
 fn Bund.deepest_cut(self, survey: Survey, worst: Trial) -> Cut {

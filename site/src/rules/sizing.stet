@@ -80,12 +80,6 @@ fn level_height(bund: Bund, goal: Goal, leaks: [Leak], least: Int, top: Int) -> 
   }
 }
 
-fn Bund.alone(enclosure: Enclosure) -> Bund {
-  (yard, layout) = (enclosure.yard, enclosure.layout)
-  outer = layout.outer_walls(yard.all(:wall), enclosure.basins)
-  Bund { yard, layout, outer: outer.map(wall => wall.id) }
-}
-
 // Only claims call this.
 fn bund_alone(enclosure: Enclosure) -> Bund? { Bund.alone(enclosure) }
 

@@ -86,20 +86,15 @@ fn Bund.must_stay_low(self, leaks: [Leak], height: Int) -> List<Int> {
 
   lower = @outer_walls().filter(wall => wall.height < height).map(wall => wall.id)
   proof level_is_cut(self, lower, height)
-  if lower.is_empty() or @holds(leaks, [], height) { return [] }
+  if lower.is_empty() or @at(:level([]), height).achieves(:held, leaks) { return [] }
 
   var staying = copy lower
   for id in lower {
     others = staying.filter(it => it != id)
-    if not others.is_empty() and @holds(leaks, others, height) { staying = others }
+    if not others.is_empty() and @at(:level(others), height).achieves(:held, leaks) {
+      staying = others
+    }
   }
 
   staying
-}
-
-fn Bund.holds(self, leaks: [Leak], staying: List<Int>, height: Int) -> Bool {
-  claim meets(self, :level(staying), :held, leaks, height) == result
-
-  built = @at(:level(staying), height)
-  leaks.all(leak => built.overflow(leak) == 0)
 }
