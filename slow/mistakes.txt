@@ -347,8 +347,8 @@ rules/rebuild.stet
 
 a height for walls that differ is never tried with them all built to it
 rules/sizing.stet
-- if lowest < highest {
-+ if lowest + 100 < highest {
+- all(wall => wall.height >= top) {
++ all(wall => wall.height + 100 >= top) {
 
 the verdict doesn't name a wall that has to stay low
 views/verdict.stet

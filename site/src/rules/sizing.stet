@@ -19,42 +19,55 @@ pub fn need_of(
 
   bund = Bund.alone(enclosure)
   goal = Goal.passed(figures, leftovers)
-  heights = bund.outer_walls().map(wall => wall.height).sorted()
-  (lowest, highest) = (heights[0], heights[heights.size - 1])
-  var cut: Int? = none
-  if passes {
-    var cutting = Search(bund, :cut_down, goal)
-    cut = cutting.least_height(leaks, 1, highest) else panic("a bund that passed falls short")
-  }
+  (lowest, highest) = bund.lowest_and_highest()
+  cut: Int? = if passes { cut_height(bund, goal, leaks, 1, highest) } else { none }
 
   // Raising the walls to less than the lowest of them changes nothing.
   bottom = max(lowest, cut else 1)
-  var raising = Search(bund, :raise, goal)
-  raised = raising.least_height(leaks, bottom, max_height) else return :out_of_reach
+  raised = raised_height(bund, goal, leaks, bottom) else return :out_of_reach
   if raised > bottom {
     staying = bund.staying_for_design(:raise, leaks + leftovers, figures.freeboard, raised)
     return :raise_to(Remedy { height: raised, walls: bund.outer, staying })
   }
 
-  least = cut else panic("a bund that fell short passes")
-  prove every wall in bund.outer_walls() { lowest <= wall.height <= highest }
-  prove passes_at_turns(bund, :cut_down, goal, leaks, least, highest)
-  prove passes_at_turns(bund, :raise, goal, leaks, bottom, max_height)
-  if lowest < highest {
-    height = level_height(bund, goal, leaks, least, highest)
-    staying = bund.staying_for_design(:cut_down, leaks + leftovers, figures.freeboard, height)
-    return :cut_to(Remedy { height, walls: bund.outer, staying })
+  height = level_height(bund, goal, leaks, cut else panic("a bund that fell short passes"), highest)
+  staying = bund.staying_for_design(:cut_down, leaks + leftovers, figures.freeboard, height)
+  :cut_to(Remedy { height, walls: bund.outer, staying })
+}
+
+fn Bund.lowest_and_highest(self) -> (Int, Int) {
+  claim every wall in @outer_walls() { result.0 <= wall.height <= result.1 }
+  claim every end in [result.0, result.1] {
+    any wall in @outer_walls() { wall.height == end }
   }
 
-  prove every height in least..=highest {
-    as_built(bund, :level([]), height) == as_built(bund, :cut_down, height)
-  } by {
-    level_is_cut(bund, [], height)
+  heights = @outer_walls().map(wall => wall.height).sorted()
+  (heights[0], heights[heights.size - 1])
+}
+
+// The least height from `bottom` up to which a bund that passes could have its higher walls cut
+// down.
+fn cut_height(bund: Bund, goal: Goal, leaks: [Leak], bottom: Int, top: Int) -> Int {
+  require 1 <= bottom <= top
+  proved require goal is :passed(_, _)
+  claim is_least_to_pass(bund, :cut_down, goal, leaks, bottom, top, result)
+
+  var cutting = Search(bund, :cut_down, goal)
+  cutting.least_height(leaks, bottom, top) else panic("a bund that passed falls short")
+}
+
+// The least height from `bottom` up to which its lower walls can be raised, for it to pass with any
+// margin on top.
+fn raised_height(bund: Bund, goal: Goal, leaks: [Leak], bottom: Int) -> Int? {
+  require 1 <= bottom <= max_height
+  proved require goal is :passed(_, _)
+  claim match result {
+    some(height) => is_least_to_pass(bund, :raise, goal, leaks, bottom, max_height, height)
+    none => meets(bund, :raise, goal, leaks, max_height) == false
   }
 
-  prove passes_at_turns(bund, :level([]), goal, leaks, least, highest)
-  staying = bund.staying_for_design(:cut_down, leaks + leftovers, figures.freeboard, least)
-  :cut_to(Remedy { height: least, walls: bund.outer, staying })
+  var raising = Search(bund, :raise, goal)
+  raising.least_height(leaks, bottom, max_height)
 }
 
 // A bund passes with its higher walls cut down to `least`, but that may depend on a lower one
@@ -63,9 +76,16 @@ pub fn need_of(
 fn level_height(bund: Bund, goal: Goal, leaks: [Leak], least: Int, top: Int) -> Int {
   require 1 <= least <= top
   proved require goal is :passed(_, _) and meets(bund, :cut_down, goal, leaks, least) == true
+  proved require passes_at_turns(bund, :cut_down, goal, leaks, least, top)
   claim least <= result <= top and passes_both_ways(bund, goal, leaks, result)
   claim result == least or falls_short_one_way(bund, goal, leaks, result - 1)
   claim passes_at_turns(bund, :level([]), goal, leaks, result, top)
+
+  // Walls of one height have no lower ones among them, so another search would only take time.
+  if bund.outer_walls().all(wall => wall.height >= top) {
+    proof level_walls_are_cut(bund, goal, leaks, least, top)
+    return least
+  }
 
   var leveling = Search(bund, :level([]), goal), bottom = least
   loop {
@@ -74,13 +94,12 @@ fn level_height(bund: Bund, goal: Goal, leaks: [Leak], least: Int, top: Int) -> 
 
     height = leveling.least_height(leaks, bottom, top) else panic("a bund can't be leveled")
     if height == bottom { return height }
-
-    var cutting = Search(bund, :cut_down, goal)
-    bottom = cutting.least_height(leaks, height, top) else panic("a bund that passed falls short")
+    bottom = cut_height(bund, goal, leaks, height, top)
   }
 }
 
-// Only claims call this.
+// Only claims call the rest of this file.
+
 fn bund_alone(enclosure: Enclosure) -> Bund? { Bund.alone(enclosure) }
 
 // The leaks pass at the height, and not a centimeter under it. They also pass at each turn above
@@ -117,6 +136,21 @@ pub spec fn is_need_of(
   }
 }
 
+spec fn is_least_to_pass(
+  bund: Bund,
+  work: Work,
+  goal: Goal,
+  leaks: [Leak],
+  bottom: Int,
+  top: Int,
+  height: Int,
+) -> Bool {
+  bottom <= height <= top
+    and meets(bund, work, goal, leaks, height) == true
+    and (height == bottom or meets(bund, work, goal, leaks, height - 1) == false)
+    and passes_at_turns(bund, work, goal, leaks, height, top)
+}
+
 spec fn passes_both_ways(bund: Bund, goal: Goal, leaks: [Leak], height: Int) -> Bool {
   meets(bund, :cut_down, goal, leaks, height) == true
     and meets(bund, :level([]), goal, leaks, height) == true
@@ -150,5 +184,20 @@ spec fn is_turn(bund: Bund, freeboard: Int, height: Int) -> Bool {
     0 <= height - top <= 1
       or 0 <= height - freeboard - top <= 1
       or 0 <= height + freeboard - top <= 1
+  }
+}
+
+// Up to the lowest outer wall, a bund passes when it's leveled just as it does when it's cut down.
+proof fn level_walls_are_cut(bund: Bund, goal: Goal, leaks: [Leak], low: Int, high: Int) {
+  require low <= high and every wall in bund.outer_walls() { wall.height >= high }
+  claim meets(bund, :level([]), goal, leaks, low) == meets(bund, :cut_down, goal, leaks, low)
+  claim if passes_at_turns(bund, :cut_down, goal, leaks, low, high) {
+    passes_at_turns(bund, :level([]), goal, leaks, low, high)
+  }
+
+  prove every height in low..=high {
+    as_built(bund, :level([]), height) == as_built(bund, :cut_down, height)
+  } by {
+    level_is_cut(bund, [], height)
   }
 }
