@@ -66,25 +66,13 @@ fn Enclosure.new(whole: Yard, plan: Layout, tank: Item, edit waiting: List<Item>
   Enclosure { yard, layout, network, basins, letters, tanks, undrained }
 }
 
-// The compartments that share walls with this one, directly or through others.
-pub fn bund_around(network: Network, start: Int) -> List<Int> {
-  var reached = List.filled(network.basins.size, false), found: List<Int> = [start]
-  reached[start] = true
-  while network.ways_out(reached).first_where(way => way.to != outside) is some(way) {
-    reached[way.to] = true
-    found.push(way.to)
-  }
-
-  found
-}
-
 // The basins that share dividers with this one. That goes by the walls alone, since plinths on both
 // sides of a divider can keep any liquid from crossing it.
 fn behind_dividers(yard: Yard, layout: Layout, network: Network, start: Int) -> List<Int> {
-  if layout.barriers.is_empty() { return bund_around(network, start) }
+  if layout.barriers.is_empty() { return network.bund_around(start) }
   walls = yard.all(:wall)
   bare = Layout(Yard.of(walls) catch _ { panic("part of a yard can't be built") })
-  joined = bund_around(Terrain(bare, walls).network, layout.tiers[start].walled)
+  joined = Terrain(bare, walls).network.bund_around(layout.tiers[start].walled)
   List.filled_by(layout.tiers.size, it => it).filter(it => joined.has(layout.tiers[it].walled))
 }
 

@@ -44,6 +44,31 @@ pub fn Network.ways_out(self, reached: [Bool]) -> List<Crossing> {
   ways
 }
 
+// A basin, and then all those that can be reached from it by ways of some kind.
+fn Network.spread(self, start: Int, can_take: fn(Crossing) -> Bool) -> List<Int> {
+  var reached = List.filled(@basins.size, false), found: List<Int> = [start]
+  reached[start] = true
+  loop {
+    ways = @ways_out(reached).filter(can_take)
+    if ways.is_empty() { return found }
+    for way in ways {
+      if reached[way.to] { continue }
+      reached[way.to] = true
+      found.push(way.to)
+    }
+  }
+}
+
+// A basin, and those that share walls with it, directly or through others.
+pub fn Network.bund_around(self, start: Int) -> List<Int> {
+  @spread(start, way => way.to != outside)
+}
+
+// A basin, and those that its liquid gets to over anything that's lower than the height.
+pub fn Network.pool_below(self, start: Int, height: Int) -> List<Int> {
+  @spread(start, way => way.height < height)
+}
+
 // Of several ways that are equally low, it's the one to the basin that has the least in `reserves`.
 pub fn Network.lowest_way(self, reached: [Bool], reserves: [Int]) -> Crossing? {
   require reached.size == @basins.size

@@ -68,14 +68,7 @@ fn pools_at(network: Network, drains: [Int], level: Int) -> List<List<Int>> {
   var pools = List<List<Int>>()
   for start in 1..drains.size {
     if drains[start] != level or pools.any(pool => pool.has(start)) { continue }
-    var pool: List<Int> = [start]
-    loop {
-      next = ways_from(network, pool, level - 1)
-      if next.is_empty() { break }
-      pool.extend(next)
-    }
-
-    pools.push(pool)
+    pools.push(network.pool_below(start, level))
   }
 
   pools

@@ -54,7 +54,7 @@ fn Bund.around(yard: Yard, survey: Survey, trial: Trial) -> Bund {
 
   nearby = neighborhood(yard, survey, trial.leak.basin)
   layout = Layout(nearby)
-  basins = bund_around(Terrain(layout, nearby.all(:wall)).network, layout.basin_of(trial.tank))
+  basins = Terrain(layout, nearby.all(:wall)).network.bund_around(layout.basin_of(trial.tank))
   Bund(nearby, layout, basins)
 }
 
@@ -67,7 +67,7 @@ fn Bund.alone(enclosure: Enclosure) -> Bund {
 fn neighborhood(yard: Yard, survey: Survey, basin: Int) -> Yard {
   claim every item in result.items { yard.items.has(item) }
 
-  cells = bund_around(survey.terrain.network, basin).flat_map(it => survey.layout.floors[it])
+  cells = survey.terrain.network.bund_around(basin).flat_map(it => survey.layout.floors[it])
   var covered = cells.map(cell => survey.layout.grid.rect_of(cell)), found = List<Item>()
   loop {
     extent = rect.around(covered) else panic("a compartment has no floor")

@@ -1,6 +1,6 @@
 // The height of outer wall that would contain a tank, or all of them.
 import ./basin { microns_per_cm }
-import ./enclosure { Enclosure, bund_around }
+import ./enclosure { Enclosure }
 import ./figures { Figures }
 import ./item { Item, max_height }
 import ./layout { Layout }
@@ -8,7 +8,7 @@ import ./network { Network, outside }
 import ./rating { Rating, ratings }
 import ./reach { lowered }
 import ./rect
-import ./reserves { drain_heights, pool_below, reserves }
+import ./reserves { drain_heights, reserves }
 import ./spill { Leak, capacity, overflow, pour }
 import ./survey { Survey, Trial, leak_of }
 import ./terrain { Terrain }
@@ -35,7 +35,7 @@ pub fn remedies(yard: Yard, survey: Survey) -> List<Remedy?> {
   // at each height, and no time goes on finding where a leak comes to rest.
   tested claim Layout.new.calls.size
     <= Set.of(
-      survey.trials.map(it => bund_around(survey.terrain.network, it.leak.basin).sorted())
+      survey.trials.map(it => survey.terrain.network.bund_around(it.leak.basin).sorted())
     ).size
   tested claim before Bund.at(bund, work, height) { Bund.at(bund, work, height) never called }
   claim pour never called
@@ -69,7 +69,7 @@ pub fn remedies(yard: Yard, survey: Survey) -> List<Remedy?> {
 
 // Where a tank's bund first comes in the trials.
 fn first_in_bund(survey: Survey, trial: Trial) -> Size? {
-  bund = bund_around(survey.terrain.network, trial.leak.basin)
+  bund = survey.terrain.network.bund_around(trial.leak.basin)
   survey.trials.find_where(it => bund.has(it.leak.basin))
 }
 

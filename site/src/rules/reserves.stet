@@ -55,25 +55,10 @@ fn stored_below(network: Network, drains: [Int]) -> List<Int> {
   var stored = List.filled(drains.size, unknown)
   for start, height in drains {
     if stored[start] != unknown { continue }
-    pool = pool_below(network, start, height)
+    pool = network.pool_below(start, height)
     liters = pool.sum(basin => network.basins[basin].room(height * microns_per_cm))
     for basin in pool { stored[basin] = liters }
   }
 
   stored
-}
-
-// A basin, and those that its liquid gets to over anything that's lower than the height.
-pub fn pool_below(network: Network, start: Int, height: Int) -> List<Int> {
-  var reached = List.filled(network.basins.size, false), pool: List<Int> = [start]
-  reached[start] = true
-  loop {
-    ways = network.ways_out(reached).filter(way => way.height < height)
-    if ways.is_empty() { return pool }
-    for way in ways {
-      if reached[way.to] { continue }
-      reached[way.to] = true
-      pool.push(way.to)
-    }
-  }
 }

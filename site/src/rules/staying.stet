@@ -53,7 +53,7 @@ fn Bund.relies_on_inner_walls(self, survey: Survey, worst: Trial, height: Int) -
   network = survey.terrain.network
   if survey.layout.tiers[worst.leak.basin].sides.any(it => network.is_inner(it)) { return true }
 
-  basins = bund_around(network, worst.leak.basin)
+  basins = network.bund_around(worst.leak.basin)
   own = survey.trials.filter(it => basins.has(it.leak.basin) and it.leak.liters > 0)
   @is_shut_in(own.map(it => @layout.basin_of(it.tank)), height, 0)
 }
@@ -71,7 +71,7 @@ fn Bund.is_shut_in(self, basins: [Size], height: Int, freeboard: Size) -> Bool {
   network = lowered(Terrain(@layout, @walls_at(:level([]), height)).network, freeboard)
   exits = network.sills.filter(it => it.a == outside and it.height <= brim).map(it => Int(it.b))
   sides = basins.flat_map(it => @layout.tiers[it].sides).filter(it => not exits.has(it))
-  Set.of(sides).keys().any(side => not pool_below(network, side, brim).any(it => exits.has(it)))
+  Set.of(sides).keys().any(side => not network.pool_below(side, brim).any(it => exits.has(it)))
 }
 
 // The lower outer walls are raised to the height all together, or else one by one, and these are
