@@ -122,7 +122,7 @@ rules/remedy.stet
 
 the height is worked out without the walls that are joined to a bund
 rules/rebuild.stet
-- covered = found.map(item => item.rect)
+- covered = found.items.map(item => item.rect)
 + break
 
 only the tank's own compartment is taken for its bund

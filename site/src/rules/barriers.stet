@@ -1,6 +1,6 @@
 // Finds the plinths and pumps that hold liquid back. Most stand clear, and only take up room.
 import ./grid { Grid }
-import ./item { Item }
+import ./item { Item, gather_touching }
 import ./rect { Rect }
 import ./yard { Yard }
 
@@ -13,19 +13,7 @@ pub fn find_barriers(yard: Yard, patches: [Rect]) -> List<Item> {
 // Those that touch, or stand on one another, go together.
 fn clusters(take blocks: List<Item>) -> List<List<Item>> {
   var found = List<List<Item>>()
-  while blocks.pop() is some(first) {
-    var cluster: List<Item> = [first], next = 0
-    while next < cluster.size {
-      reach = cluster[next].rect.grown(1)
-      met = blocks.filter(it => it.rect.overlaps(reach))
-      if not met.is_empty() { blocks.retain(it => not it.rect.overlaps(reach)) }
-      cluster.extend(met)
-      next += 1
-    }
-
-    found.push(cluster)
-  }
-
+  while blocks.pop() is some(first) { found.push(gather_touching([first], edit blocks)) }
   found
 }
 

@@ -1,5 +1,5 @@
 // Sorts the tanks into the bunds that the design check tries them in.
-import ./item { Item }
+import ./item { Item, gather_touching }
 import ./layout { Layout }
 import ./network { Network, outside }
 import ./rect { Rect }
@@ -48,12 +48,9 @@ pub fn enclosures(yard: Yard, layout: Layout) -> List<Enclosure> {
 fn Enclosure.new(whole: Yard, plan: Layout, tank: Item, edit waiting: List<Item>) -> Enclosure {
   claim is_permutation(result.tanks + waiting, old waiting)
 
-  joined = joined_walls(whole.all(:wall).map(it => it.rect), wall_beside(plan, plan.basin_of(tank)))
+  joined = joined_walls(whole, wall_beside(plan, plan.basin_of(tank)))
   extent = rect.around(joined) else panic("a compartment has no walls")
-  yard = Yard.of(whole.items.filter(it => extent.contains(it.rect))) catch _ {
-    panic("part of a yard can't be built")
-  }
-
+  yard = whole.only(it => extent.contains(it.rect))
   layout = Layout(yard)
   network = copy Terrain(layout, yard.all(:wall)).network
   basins = behind_dividers(yard, layout, network, layout.basin_of(tank))
@@ -70,9 +67,8 @@ fn Enclosure.new(whole: Yard, plan: Layout, tank: Item, edit waiting: List<Item>
 // sides of a divider can keep any liquid from crossing it.
 fn behind_dividers(yard: Yard, layout: Layout, network: Network, start: Int) -> List<Int> {
   if layout.barriers.is_empty() { return network.bund_around(start) }
-  walls = yard.all(:wall)
-  bare = Layout(Yard.of(walls) catch _ { panic("part of a yard can't be built") })
-  joined = Terrain(bare, walls).network.bund_around(layout.tiers[start].walled)
+  walls = yard.only(it => it.kind == :wall)
+  joined = Terrain(Layout(walls), walls.items).network.bund_around(layout.tiers[start].walled)
   List.filled_by(layout.tiers.size, it => it).filter(it => joined.has(layout.tiers[it].walled))
 }
 
@@ -94,15 +90,8 @@ fn same_basin(layout: Layout, basin: Int, other: Layout) -> Int {
 }
 
 // The walls that are on this spot, and all that touch them, directly or through others.
-fn joined_walls(walls: [Rect], spot: Rect) -> List<Rect> {
-  var joined = walls.filter(it => it.overlaps(spot)), next = 0
-  var rest = walls.filter(it => not it.overlaps(spot))
-  while next < joined.size {
-    wall = joined[next]
-    joined.extend(rest.filter(it => it.touches(wall)))
-    rest.retain(it => not it.touches(wall))
-    next += 1
-  }
-
-  joined
+fn joined_walls(yard: Yard, spot: Rect) -> List<Rect> {
+  walls = yard.all(:wall)
+  var rest = walls.filter(it => not it.rect.overlaps(spot))
+  gather_touching(walls.filter(it => it.rect.overlaps(spot)), edit rest).map(it => it.rect)
 }

@@ -93,6 +93,20 @@ pub fn Item.clashes_with(self, other: Item) -> Bool {
   @shares_ground_with(other)
 }
 
+// Moves into the group all of the rest that touch it, directly or through others.
+pub fn gather_touching(take group: List<Item>, edit rest: List<Item>) -> List<Item> {
+  var next = 0
+  while next < group.size {
+    reach = group[next].rect.grown(1)
+    met = rest.filter(it => it.rect.overlaps(reach))
+    if not met.is_empty() { rest.retain(it => not it.rect.overlaps(reach)) }
+    group.extend(met)
+    next += 1
+  }
+
+  group
+}
+
 spec fn is_carried(load: Item, plinth: Item) -> Bool {
   (inner, outer) = (load.rect, plinth.rect)
   load.kind is :tank | :pump

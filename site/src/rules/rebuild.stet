@@ -68,16 +68,16 @@ fn neighborhood(yard: Yard, survey: Survey, basin: Int) -> Yard {
   claim every item in result.items { yard.items.has(item) }
 
   cells = survey.terrain.network.bund_around(basin).flat_map(it => survey.layout.floors[it])
-  var covered = cells.map(cell => survey.layout.grid.rect_of(cell)), found = List<Item>()
+  var covered = cells.map(cell => survey.layout.grid.rect_of(cell)), found = Yard.empty()
   loop {
     extent = rect.around(covered) else panic("a compartment has no floor")
-    touching = yard.items.filter(item => item.rect.touches(extent))
-    if touching.size == found.size { break }
+    touching = yard.only(item => item.rect.touches(extent))
+    if touching.items.size == found.items.size { break }
     found = touching
-    covered = found.map(item => item.rect)
+    covered = found.items.map(item => item.rect)
   }
 
-  Yard.of(found) catch _ { panic("part of a yard can't be built") }
+  found
 }
 
 fn Bund.outer_walls(self) -> List<Item> { @yard.items.filter(item => @outer.has(item.id)) }

@@ -67,6 +67,11 @@ pub fn Yard.with_figures(self, figures: Figures) -> Yard {
   Yard { ..self, figures }
 }
 
+// Part of the yard. Taking things away can't make the rest clash, so it's never refused.
+pub fn Yard.only(self, keep: fn(Item) -> Bool) -> Yard {
+  Yard { ..self, items: @items.filter(keep) }
+}
+
 pub fn Yard.find(self, id: Int) -> Item? { @items.first_where(item => item.id == id) }
 
 pub fn Yard.all(self, kind: Kind) -> List<Item> { @items.filter(item => item.kind == kind) }
