@@ -167,8 +167,8 @@ views/verdict.stet
 
 the ledger leaves out compartments that are lettered before the tank's
 views/ledger.stet
-- .filter(it => it != outside)
-+ .filter(it => it >= max(trial.leak.basin, outside + 1))
+- :compartment(_) => true
++ :compartment(_) => basin >= trial.leak.basin
 
 the ledger's total is a full tank's
 views/ledger.stet
@@ -297,7 +297,7 @@ rules/design.stet
 
 a ticked tank's liquid counts against a bund that's around its own
 rules/enclosure.stet
-- it.contents() > 0 and letters.has(plan.basin_of(it))
+- it.contents() > 0 and in_yard.has(plan.basin_of(it))
 + it.contents() > 0
 
 a ticked tank's liquid only counts if it's brim-full

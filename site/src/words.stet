@@ -3,6 +3,7 @@ import ./rules/basin { microns_per_cm }
 import ./rules/figures { Figure }
 import ./rules/item { Flaw, Item, max_height, min_width, site }
 import ./rules/remedy { Staying }
+import ./rules/surface { Surface }
 import ./rules/yard { Refusal }
 
 pub type Meters = Decimal(2)
@@ -16,12 +17,30 @@ pub fn liters(count: Int) -> Text { "{count.with_commas()} L" }
 // A level is rounded up, so that it never looks safer than it is.
 pub fn depth(microns: Int) -> Text { meters(microns.ceil_div(microns_per_cm)) }
 
-// Compartments are lettered as a spreadsheet's columns are.
-pub fn letter(basin: Int) -> Text {
-  if basin == 0 {
+// Compartments are lettered as a spreadsheet's columns are, by their numbers.
+pub fn letter(number: Int) -> Text {
+  if number == 0 {
     ""
   } else {
-    "{letter((basin - 1) / 26)}{Char(u8(65 + (basin - 1) % 26))}"
+    "{letter((number - 1) / 26)}{Char(u8(65 + (number - 1) % 26))}"
+  }
+}
+
+// A short name, for a drawing or the middle of a sentence.
+pub fn label(surface: Surface) -> Text {
+  match surface {
+    :open_ground => "the outside"
+    :compartment(number) => letter(number)
+    :top(block, _) => block.kind.label
+  }
+}
+
+// A full name, for a line of the ledger.
+pub fn place(surface: Surface) -> Text {
+  match surface {
+    :open_ground => "Outside"
+    :compartment(number) => "Compartment {letter(number)}"
+    :top(block, _) => "On {block.name}"
   }
 }
 

@@ -89,6 +89,14 @@ test "only walls are raised, even where a plinth is higher than the wall behind 
   expect remedies(yard, Survey(yard))[0]?.walls == [1, 2, 3, 4]
 }
 
+test "a top is told from a compartment, and isn't counted in their lettering" {
+  yard =
+    yard_of(long_bund([block(:plinth, 400, 0, 300, 500, 20), block(:pump, 400, 0, 100, 500, 40)]))
+  (plinth, pump) = (yard.items[4], yard.items[5])
+  expect Layout(yard).surfaces
+    == [:open_ground, :compartment(1), :top(pump, 60), :top(plinth, 20), :compartment(2)]
+}
+
 fn design_sums(kind: Kind, height: Int, east: Int = 400) -> (Int, Int) {
   yard =
     yard_of(long_bund([block(kind, east, 0, 100, 500, height)])).with_figures(Figures { rain: 100 })

@@ -1,4 +1,4 @@
-// How much liquid a compartment has room for.
+// How much liquid a basin has room for. That's any stretch of floor that fills to one level.
 //
 // Areas are in cm² and the heights of things in centimeters. A liquid's level is in micrometers,
 // which is fine enough to tell one liter from the next.
@@ -35,8 +35,8 @@ spec fn fit_on(floor: Int, solids: [Solid]) -> Bool {
 }
 
 // Nothing in a yard overlaps, so only a mistake in finding a compartment can overfill one.
-pub fn Basin.new(floor: Size, take solids: List<Solid>) -> Basin {
-  claim result.floor == floor and result.solids == old solids
+pub fn Basin.new(floor: Size, take solids: List<Solid>, runoff: Int = 0) -> Basin {
+  claim result.floor == floor and result.runoff == runoff and result.solids == old solids
 
   for solid in solids {
     taken = solids.sum(it => if it.base <= solid.base < it.top { it.area } else { 0 })
@@ -45,10 +45,8 @@ pub fn Basin.new(floor: Size, take solids: List<Solid>) -> Basin {
     }
   }
 
-  Basin { floor, solids }
+  Basin { floor, runoff, solids }
 }
-
-pub fn Basin.add_runoff(edit self, area: Int) { @runoff += area }
 
 // The area whose rain ends up here.
 pub fn Basin.catchment(self) -> Int { @floor + @runoff }

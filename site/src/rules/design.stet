@@ -167,7 +167,7 @@ fn check_all(bunds: [Enclosure], figures: Figures) -> List<Finding> {
 fn worst_first(take findings: List<Finding>) -> List<Finding> {
   claim is_permutation(result, old findings) and is_worst_first(result)
 
-  findings.sort_by(it => it.bund.letters[0])
+  findings.sort_by(it => it.bund.basins_in_yard[0])
   findings.sort_by(it => it.spare())
   findings
 }

@@ -7,15 +7,16 @@ import ./terrain { Terrain }
 import ./yard { Yard }
 
 // A bund as if it stood alone: `yard` has it and whatever is inside it, but no wall that's around
-// it. `basins` has its own compartments in that `layout`, and `letters` has their numbers in the
-// whole yard's. `tanks` has its own that are in service, and `undrained` has its others that aren't
-// empty.
+// it. `basins` has its own in that `layout`, and `basins_in_yard` has the same ones in the whole
+// yard's. `compartments` has the numbers of those that are compartments there. `tanks` has its own
+// that are in service, and `undrained` has its others that aren't empty.
 pub type Enclosure {
   pub readonly yard: Yard,
   pub readonly layout: Layout,
   pub readonly network: Network,
   pub readonly basins: List<Int>,
-  pub readonly letters: List<Int>,
+  pub readonly basins_in_yard: List<Int>,
+  pub readonly compartments: List<Int>,
   pub readonly tanks: List<Item>,
   pub readonly undrained: List<Item>,
 }
@@ -55,12 +56,22 @@ fn Enclosure.new(whole: Yard, plan: Layout, tank: Item, edit waiting: List<Item>
   network = copy Terrain(layout, yard.all(:wall)).network
   basins = behind_dividers(yard, layout, network, layout.basin_of(tank))
     .filter(basin => joined.any(wall => wall.overlaps(wall_beside(layout, basin))))
-  letters = basins.map(basin => same_basin(layout, basin, plan)).sorted()
-  tanks = waiting.filter(it => letters.has(plan.basin_of(it)))
-  waiting.retain(it => not letters.has(plan.basin_of(it)))
+  in_yard = basins.map(basin => same_basin(layout, basin, plan)).sorted()
+  compartments = in_yard.filter_map(basin => plan.surfaces[basin].number())
+  tanks = waiting.filter(it => in_yard.has(plan.basin_of(it)))
+  waiting.retain(it => not in_yard.has(plan.basin_of(it)))
   undrained = yard.all(:tank)
-    .filter(it => it.is_out_of_service and it.contents() > 0 and letters.has(plan.basin_of(it)))
-  Enclosure { yard, layout, network, basins, letters, tanks, undrained }
+    .filter(it => it.is_out_of_service and it.contents() > 0 and in_yard.has(plan.basin_of(it)))
+  Enclosure {
+    yard,
+    layout,
+    network,
+    basins,
+    basins_in_yard: in_yard,
+    compartments,
+    tanks,
+    undrained,
+  }
 }
 
 // The basins that share dividers with this one. That goes by the walls alone, since plinths on both

@@ -4,7 +4,7 @@ import ./helpers { block, bund, tank, yard_of }
 fn sorted_out(items: [Item]) -> List<Text> {
   yard = yard_of(items)
   enclosures(yard, Layout(yard))
-    .map(it => "{spaced(it.letters)}: {spaced(it.tanks.map(tank => tank.id))}")
+    .map(it => "{spaced(it.compartments)}: {spaced(it.tanks.map(tank => tank.id))}")
 }
 
 fn spaced(numbers: [Int]) -> Text { numbers.map(it => "{it}").join(" ") }

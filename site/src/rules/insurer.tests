@@ -152,7 +152,8 @@ test "a tank has no more room than in today's leak, so none in a bund that passe
 
 test "no tank loses a liter from a bund that passes, even if it's out of service" (seed: Int) {
   yard = yard_with_figures(seed)
-  passing = design_of(yard).findings.filter(it => it.spare() >= 0).flat_map(it => it.bund.letters)
+  passing =
+    design_of(yard).findings.filter(it => it.spare() >= 0).flat_map(it => it.bund.basins_in_yard)
   expect Survey(yard).trials.all(it => it.spill.escaped == 0 or not passing.has(it.leak.basin))
 }
 
@@ -170,7 +171,8 @@ test "a tick never leaves a bund with less to spare" (seed: Int) {
   unticked =
     design_of(yard.with_items(yard.items.map(it => Item { ..it, is_out_of_service: false })))
   for finding in design_of(yard).findings {
-    before = unticked.findings.first_where(it => it.bund.letters == finding.bund.letters)
+    before =
+      unticked.findings.first_where(it => it.bund.basins_in_yard == finding.bund.basins_in_yard)
     expect before is some(it) and it.spare() <= finding.spare()
   }
 }

@@ -4,21 +4,24 @@ import ./barriers { cell_tops, find_barriers }
 import ./basin { Basin, Solid }
 import ./grid { Grid }
 import ./item { Item }
-import ./network { outside }
+import ./network { Crossing, outside }
 import ./patches { Patch, find_patches }
 import ./rect { Rect }
-import ./tiers { Tier, find_tiers, level_tiers }
+import ./surface { Surface, find_surfaces }
+import ./tiers { Tier, find_runoffs, find_tiers, level_tiers }
 import ./yard { Yard }
 
-// `floors` has the cells of each basin: first the outside, and then the compartments in reading
-// order, with the parts of each together. `basins` has what stands in each, and `patches` has the
-// tops of the walls. `barriers` has the plinths and pumps whose tops are basins.
+// `floors`, `basins`, `tiers` and `surfaces` each have an entry for every basin: its cells, what
+// stands in it, where it drains and what it is. The outside is first, and the rest are in reading
+// order, with those that the same walls close off together. `patches` has the tops of the walls,
+// and `barriers` has the plinths and pumps that hold liquid back.
 pub type Layout {
   pub readonly grid: Grid,
   pub readonly floors: List<List<Int>>,
   pub readonly basins: List<Basin>,
-  pub readonly patches: List<Patch>,
   pub readonly tiers: List<Tier>,
+  pub readonly surfaces: List<Surface>,
+  pub readonly patches: List<Patch>,
   pub readonly barriers: List<Item>,
 }
   claim @basins.size == @floors.size and are_apart(@floors)
@@ -133,12 +136,18 @@ pub fn Layout.new(yard: Yard) -> Layout {
   }
 
   areas = floors.map(cells => cells.sum(cell => grid.rect_of(cell).area()))
+  runoffs = find_runoffs(tiers, areas)
   divided = yard.items.filter(it => is_divided(barriers, it))
   basins = List.filled_by(
     floors.size,
-    basin => Basin(areas[basin], solids[basin] + parts_on(grid, floors[basin], divided)),
+    basin => Basin(
+      areas[basin],
+      solids[basin] + parts_on(grid, floors[basin], divided),
+      runoff: runoffs[basin],
+    ),
   )
-  Layout { grid, floors, basins, patches, tiers, barriers }
+  surfaces = find_surfaces(tiers, basins, barriers)
+  Layout { grid, floors, basins, tiers, surfaces, patches, barriers }
 }
 
 fn parts_on(grid: Grid, floor: [Int], plinths: [Item]) -> List<Solid> {
@@ -240,27 +249,36 @@ pub fn Layout.basin_of(self, item: Item) -> Size {
   basin_under(@grid, @floors, item)
 }
 
-// Which compartment a basin is, counting from 1. The top of a plinth or a pump isn't counted.
-pub fn Layout.number_of(self, basin: Int) -> Int {
-  @tiers[1..basin + 1].count(it => not it.is_top())
+// The basins that are compartments.
+pub fn Layout.compartments(self) -> List<Int> {
+  List.filled_by(@surfaces.size, it => it).filter(it => @surfaces[it] is :compartment(_))
 }
 
-// The walls that keep these compartments from the outside, as opposed to dividing them. Each wall
+// The plinth or pump that liquid goes up onto or down from here. It's none for a wall.
+pub fn Layout.edge_at(self, crossing: Crossing) -> Item? {
+  for basin in [crossing.from, crossing.to] {
+    if @surfaces[basin] is :top(block, height) and height == crossing.height { return block }
+  }
+
+  none
+}
+
+// The walls that keep these basins from the outside, as opposed to dividing them. Each wall
 // is knocked down in turn, lowest first, and put back if that lets the outside in.
-pub fn Layout.outer_walls(self, walls: [Item], compartments: [Int]) -> List<Item> {
+pub fn Layout.outer_walls(self, walls: [Item], basins: [Int]) -> List<Item> {
   claim every wall in result { walls.has(wall) }
 
   var standing = walls.list()
   for wall in walls.sorted_by(it => it.height) {
     others = standing.filter(it => it.id != wall.id)
-    if @is_sealed(others, compartments) { standing = others }
+    if @is_sealed(others, basins) { standing = others }
   }
 
   standing
 }
 
-fn Layout.is_sealed(self, walls: [Item], compartments: [Int]) -> Bool {
+fn Layout.is_sealed(self, walls: [Item], basins: [Int]) -> Bool {
   var is_marked = walled_cells(@grid, walls.map(wall => wall.rect))
   _ = @grid.flood(0, edit is_marked, (_, _) => true)
-  compartments.all(basin => not is_marked[@floors[basin][0]])
+  basins.all(basin => not is_marked[@floors[basin][0]])
 }

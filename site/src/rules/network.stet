@@ -1,7 +1,8 @@
-// A yard as the liquid meets it: basins, and the walls between them.
+// A yard as the liquid meets it: basins, and the sills between them.
 import ./basin { Basin, microns_per_cm }
 
-// Basin 0 is all the ground that no wall surrounds. The others are the compartments.
+// Basin 0 is all the ground that no wall surrounds. Each of the others is a compartment, or the top
+// of a plinth or a pump that holds liquid back. surface.stet tells them apart.
 pub const outside = 0
 
 // The lowest place at which liquid can pass between two basins. Its height is in centimeters.
@@ -100,7 +101,7 @@ pub fn Network.lowest_way(self, reached: [Bool], reserves: [Int]) -> Crossing? {
   best
 }
 
-// Whether a compartment has other compartments all around it, as one in an inner bund does.
+// Whether a basin has others all around it, as one in an inner bund does.
 pub fn Network.is_inner(self, basin: Int) -> Bool {
   not @sills.any(sill => sill.a == outside and sill.b == basin)
 }

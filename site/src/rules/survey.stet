@@ -106,6 +106,14 @@ pub proof fn spare_is_exact(network: Network, ties: [Int], trial: Trial, liters:
   }
 }
 
+// Whether a crossing's height is that of a plinth or a pump, and not of any wall that it goes over.
+pub fn Survey.is_over_barrier(self, yard: Yard, crossing: Crossing) -> Bool {
+  lips = @terrain.lips(crossing)
+  is_over_wall = yard.all(:wall)
+    .any(wall => wall.height == crossing.height and lips.any(it => it.rect.touches(wall.rect)))
+  not is_over_wall and @layout.tiers.any(it => it.height == crossing.height)
+}
+
 // How things stand when this many thousandths of the tank have gone. The rest is still in the tank.
 pub fn Survey.partway(self, trial: Trial, thousandths: Int) -> Spill {
   require 0 <= thousandths <= 1_000

@@ -22,10 +22,12 @@ pub type Terrain {
   pub readonly network: Network,
 }
 
-// The walls' heights change nothing about a basin's floor, or what stands on it.
+// The walls' heights change nothing about a basin's floor, its rain or what stands on it.
 pub spec fn Terrain.is_over(self, layout: Layout) -> Bool {
   @network.basins.size == layout.basins.size and every i, basin in @network.basins {
-    basin.floor == layout.basins[i].floor and basin.solids == layout.basins[i].solids
+    basin.floor == layout.basins[i].floor
+      and basin.runoff == layout.basins[i].runoff
+      and basin.solids == layout.basins[i].solids
   }
 }
 
@@ -39,13 +41,6 @@ pub fn Terrain.new(layout: Layout, walls: [Item]) -> Terrain {
   for at, shore in shores {
     ledge = Ledge { area: patches[at].rect.area(), top: tops[at], rim: shore.height }
     basins[shore.basins[0]].add_ledge(ledge)
-  }
-
-  // A plinth or a pump with just one side sheds its rain there, however low the spill is.
-  for basin, tier in layout.tiers {
-    if not tier.is_top() or tier.sides.size > 1 { continue }
-    basins[basin].add_runoff(-layout.basins[basin].floor)
-    basins[tier.sides[0]].add_runoff(layout.basins[basin].floor)
   }
 
   var spillways = find_spillways(patches, layout.tiers, shores)

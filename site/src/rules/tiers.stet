@@ -49,6 +49,19 @@ pub fn find_tiers(
   tiers
 }
 
+// A plinth or a pump with just one side sheds its rain there, however low the spill is. For each
+// basin, this is the area that it gains by that, or less than nothing if it loses its own.
+pub fn find_runoffs(tiers: [Tier], areas: [Int]) -> List<Int> {
+  var runoffs = List.filled(tiers.size, 0)
+  for basin, tier in tiers {
+    if not tier.is_top() or tier.sides.size > 1 { continue }
+    runoffs[basin] -= areas[basin]
+    runoffs[tier.sides[0]] += areas[basin]
+  }
+
+  runoffs
+}
+
 fn owners(grid: Grid, floors: [List<Int>]) -> List<Size?> {
   var found: List<Size?> = List.filled(grid.cell_count(), none)
   for owner, cells in floors {

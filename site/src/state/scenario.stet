@@ -1,11 +1,9 @@
 // Which tank has failed, and how far its leak has got.
-import ../rules/basin { microns_per_cm }
 import ../rules/design { Design }
-import ../rules/item { Item }
 import ../rules/remedy { Remedy, deepest_cut, remedies }
-import ../rules/spill { Spill }
+import ../rules/surface { Surface }
 import ../rules/survey { Survey, Trial }
-import ../words { letter }
+import ../words { label }
 import ./document
 
 pub const finished = 1_000
@@ -34,33 +32,9 @@ pub fn remedy_for(trial: Trial) -> Remedy? {
   @fixes[try @survey.trials.find_where(it => it.tank.id == trial.tank.id)]
 }
 
-// A compartment goes by its letter, and the top of a plinth or a pump by what it is.
-pub fn label_of(basin: Int) -> Text {
-  if top_of(basin) is some(block) {
-    block.kind.label
-  } else {
-    letter(@survey.layout.number_of(basin))
-  }
-}
+pub fn surface_of(basin: Int) -> Surface { @survey.layout.surfaces[basin] }
 
-// The plinth or pump that this basin is the top of, if it isn't a compartment.
-pub fn top_of(basin: Int) -> Item? {
-  layout = @survey.layout
-  tier = try layout.tiers.get(basin)
-  if not tier.is_top() { return none }
-  solid = try layout.basins[basin].solids.first_where(it => it.top == tier.height)
-  document.yard.find(solid.id)
-}
-
-// A compartment's depth is from the ground, and that on a plinth or a pump is from its top.
-pub fn depth_in(basin: Int, spill: Spill) -> Int {
-  tier = @survey.layout.tiers[basin]
-  if tier.is_top() {
-    max(0, spill.levels[basin] - tier.height * microns_per_cm)
-  } else {
-    spill.levels[basin]
-  }
-}
+pub fn label_of(basin: Int) -> Text { label(surface_of(basin)) }
 
 pub fn pick(id: Int?) {
   @picked = id

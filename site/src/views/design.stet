@@ -6,7 +6,7 @@ import ../rules/remedy { Remedy }
 import ../state/document
 import ../state/editor
 import ../state/scenario
-import ../words { figure_text, liters, meters, outer_walls, square_meters }
+import ../words { figure_text, letter, liters, meters, outer_walls, square_meters }
 import ./figure_fields { FigureFields }
 import ./ledger { Term }
 
@@ -76,7 +76,7 @@ pub view DesignCheck() {
     if not @left_out.is_empty() {
       <p class="alert left-out">"Out of service, and so left out: {@left_out.join(", ")}."</p>
     }
-    for finding in scenario.design.findings key finding.bund.letters[0] {
+    for finding in scenario.design.findings key finding.bund.basins_in_yard[0] {
       <Bund finding={finding}/>
     }
   </section>
@@ -87,10 +87,7 @@ fn name_and_contents(tank: Item) -> Text {
   "{tank.name} (still holds {liters(tank.contents())})"
 }
 
-fn name_of(finding: Finding) -> Text {
-  compartments = finding.bund.letters.filter(it => scenario.top_of(it) is none)
-  "Bund {compartments.map(it => scenario.label_of(it)).join(", ")}"
-}
+fn name_of(finding: Finding) -> Text { "Bund {finding.bund.compartments.map(letter).join(", ")}" }
 
 fn margin(spare: Int) -> Text {
   if spare < 0 { "{liters(-spare)} short" } else { "{liters(spare)} spare" }

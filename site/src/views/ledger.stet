@@ -1,24 +1,19 @@
 // Where every liter of the failed tank is.
 import ../rules/basin { microns_per_cm }
-import ../rules/network { outside }
 import ../rules/survey { Trial }
 import ../state/document
 import ../state/scenario
-import ../words { depth, liters, meters, square_meters }
+import ../words { depth, liters, meters, place, square_meters }
 
-// The compartments that the spill gets to, in the order that it does. The top of a plinth or a pump
+// The basins that the spill gets to, in the order that it does. The top of a plinth or a pump
 // is left out if the spill only runs over it.
 fn wet_basins(trial: Trial) -> List<Size> {
-  route = ([trial.leak.basin] + trial.spill.crossings.map(it => it.to)).filter(it => it != outside)
-  route.filter(it => scenario.top_of(it) is none or trial.spill.held[it] > 0)
-}
-
-fn place(basin: Int) -> Text {
-  if scenario.top_of(basin) is some(block) {
-    "On {block.name}"
-  } else {
-    "Compartment {scenario.label_of(basin)}"
-  }
+  route = [trial.leak.basin] + trial.spill.crossings.map(it => it.to)
+  route.filter(basin => match scenario.surface_of(basin) {
+    :open_ground => false
+    :compartment(_) => true
+    :top(_, _) => trial.spill.held[basin] > 0
+  })
 }
 
 pub view Ledger() {
@@ -38,12 +33,13 @@ pub view Ledger() {
       amount={spill.in_tank}
     />
     for basin in wet_basins(trial) {
+      surface = scenario.surface_of(basin)
       <details>
         <summary>
           <Line
             tone="held"
-            label={place(basin)}
-            note="{depth(scenario.depth_in(basin, spill))} deep"
+            label={place(surface)}
+            note="{depth(surface.depth(spill.levels[basin]))} deep"
             amount={spill.held[basin]}
           />
         </summary>

@@ -20,9 +20,7 @@ live terrain = scenario.survey.terrain
 live floors: List<List<Rect>> =
   @layout.floors.map(cells => cells.map(cell => @layout.grid.rect_of(cell)))
 
-live compartments = List
-  .filled_by(@floors.size, it => it)
-  .filter(it => it != outside and not @layout.tiers[it].is_top())
+live compartments = @layout.compartments()
 
 live levels = scenario.spill?.levels else List.filled(@floors.size, 0)
 live crossings = scenario.spill?.crossings else []
@@ -127,9 +125,7 @@ pub view SpillLabels() {
   for crossing in @crossings key crossing.to {
     Spout { at, turn } = spout_of(crossing)
     <Pinned class="spout" class.escaping={crossing.to == outside} at={at} turn={turn}>
-      <title>
-        "From {scenario.label_of(crossing.from)} to {if crossing.to == outside { "the outside" } else { scenario.label_of(crossing.to) }}"
-      </title>
+      <title>"From {scenario.label_of(crossing.from)} to {scenario.label_of(crossing.to)}"</title>
       <circle r="13"/>
       <path d="M-7 0H6M1-6 7 0 1 6"/>
     </Pinned>

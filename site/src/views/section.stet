@@ -1,7 +1,6 @@
 // The spill's route from the side, unrolled into a line from the failed tank to the outside.
 import ../rules/basin { microns_per_cm }
-import ../rules/item { Item }
-import ../rules/network { Crossing, outside }
+import ../rules/network { outside }
 import ../rules/spill { Spill }
 import ../state/camera
 import ../state/document
@@ -96,21 +95,15 @@ view Standing(figure: Figure, in_tank: Int) {
   }
 }
 
-// The plinth or pump that the spill goes up onto or down from here. It's none for a wall.
-fn edge_of(crossing: Crossing) -> Item? {
-  [crossing.from, crossing.to]
-    .filter_map(it => scenario.top_of(it))
-    .first_where(it => document.yard.base_of(it) + it.height == crossing.height)
-}
-
 // The wall at the end of a bay, anything that's pouring over it, and the bay's labels.
 view Exit(bay: Bay, spill: Spill) {
   level = spill.levels.get(bay.basin) else return
   beyond = spill.levels.get(bay.exit.to) else return
   wall = Span { left: bay.span.right(), width: wall_width }
   top = F64(bay.exit.height)
+  edge = scenario.survey.layout.edge_at(bay.exit)
 
-  <Column class="wall" data-kind={edge_of(bay.exit)?.kind.name} span={wall} top={top}/>
+  <Column class="wall" data-kind={edge?.kind.name} span={wall} top={top}/>
   if in_cm(level) > top {
     <Column class="liquid over" span={wall} base={top} top={in_cm(level)}/>
   } else if spill.crossings.has(bay.exit) {
@@ -122,7 +115,8 @@ view Exit(bay: Bay, spill: Spill) {
   }
 
   is_last = bay.exit.to == outside
-  microns = scenario.depth_in(bay.basin, spill)
+  surface = scenario.surface_of(bay.basin)
+  microns = surface.depth(level)
 
   <text
     class="wall-label"
@@ -139,7 +133,7 @@ view Exit(bay: Bay, spill: Spill) {
     if microns > 0 {
       " · {depth(microns)}"
       if bay.span.width > 100.0 { " deep" }
-    } else if scenario.top_of(bay.basin) is none {
+    } else if surface is :compartment(_) {
       " · dry"
     }
   </text>

@@ -56,10 +56,7 @@ view Escape(worst: Trial) {
 }
 
 fn way_out(exit: Crossing) -> Text {
-  lips = scenario.survey.terrain.lips(exit)
-  is_wall = document.yard.all(:wall)
-    .any(wall => wall.height == exit.height and lips.any(it => it.rect.touches(wall.rect)))
-  if not is_wall and scenario.survey.layout.tiers.any(it => it.height == exit.height) {
+  if scenario.survey.is_over_barrier(document.yard, exit) {
     return "a plinth or a pump, at {meters(exit.height)}, and the lower wall behind that"
   }
 
