@@ -272,8 +272,8 @@ rules/tie.stet
 
 a bund inside another shares its tanks with the outer one
 rules/enclosure.stet
-- joined.any(wall => wall.overlaps(wall_beside(layout, basin)))
-+ joined.any(wall => wall.width > 0 or wall.overlaps(wall_beside(layout, basin)))
+- joined.any(wall => wall.overlaps(layout.wall_beside(basin)))
++ joined.any(wall => wall.width > 0 or wall.overlaps(layout.wall_beside(basin)))
 
 a bund's height overlooks a divider that ties with the lowered way out
 rules/rebuild.stet

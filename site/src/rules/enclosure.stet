@@ -49,13 +49,13 @@ pub fn enclosures(yard: Yard, layout: Layout) -> List<Enclosure> {
 fn Enclosure.new(whole: Yard, plan: Layout, tank: Item, edit waiting: List<Item>) -> Enclosure {
   claim is_permutation(result.tanks + waiting, old waiting)
 
-  joined = joined_walls(whole, wall_beside(plan, plan.basin_of(tank)))
+  joined = joined_walls(whole, plan.wall_beside(plan.basin_of(tank)))
   extent = rect.around(joined) else panic("a compartment has no walls")
   yard = whole.only(it => extent.contains(it.rect))
   layout = Layout(yard)
   network = copy Terrain(layout, yard.all(:wall)).network
   basins = behind_dividers(yard, layout, network, layout.basin_of(tank))
-    .filter(basin => joined.any(wall => wall.overlaps(wall_beside(layout, basin))))
+    .filter(basin => joined.any(wall => wall.overlaps(layout.wall_beside(basin))))
   in_yard = basins.map(basin => same_basin(layout, basin, plan)).sorted()
   compartments = in_yard.filter_map(basin => plan.surfaces[basin].number())
   tanks = waiting.filter(it => in_yard.has(plan.basin_of(it)))
@@ -77,25 +77,17 @@ fn Enclosure.new(whole: Yard, plan: Layout, tank: Item, edit waiting: List<Item>
 // The basins that share dividers with this one. That goes by the walls alone, since plinths on both
 // sides of a divider can keep any liquid from crossing it.
 fn behind_dividers(yard: Yard, layout: Layout, network: Network, start: Int) -> List<Int> {
+  // With no barriers, this layout is already that of the walls alone, which saves making another.
   if layout.barriers.is_empty() { return network.bund_around(start) }
+
   walls = yard.only(it => it.kind == :wall)
   joined = Terrain(Layout(walls), walls.items).network.bund_around(layout.tiers[start].walled)
   List.filled_by(layout.tiers.size, it => it).filter(it => joined.has(layout.tiers[it].walled))
 }
 
-// The first square centimeter of a compartment's floor, in reading order.
-fn first_spot(layout: Layout, basin: Int) -> Rect {
-  Rect { ..layout.grid.rect_of(layout.floors[basin][0]), width: 1, depth: 1 }
-}
-
-// A spot on the walls that are around a compartment, and so not on any that stand inside it.
-fn wall_beside(layout: Layout, basin: Int) -> Rect {
-  first = layout.tiers.partition_point(it => it.walled < layout.tiers[basin].walled)
-  first_spot(layout, first).moved(0, -1)
-}
-
+// The basin that's in the same place in another layout.
 fn same_basin(layout: Layout, basin: Int, other: Layout) -> Int {
-  Rect { x, y, .. } = first_spot(layout, basin)
+  Rect { x, y, .. } = layout.grid.rect_of(layout.floors[basin][0])
   cell = other.grid.cell_at(x, y)
   other.floors.find_where(cells => cells.has(cell)) else panic("a floor is under a wall")
 }

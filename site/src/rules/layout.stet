@@ -164,7 +164,7 @@ data Ground {
   floors: List<List<Int>>,
   patches: List<Patch>,
   tiers: List<Tier>,
-  barriers: List<Item> = [],
+  barriers: List<Item>,
 }
 
 fn ground_of(yard: Yard) -> Ground {
@@ -178,8 +178,13 @@ fn ground_of(yard: Yard) -> Ground {
   // A plinth or a pump is never an outer wall, so one that's in no bund holds nothing back.
   barriers = find_barriers(yard, patches.map(it => it.rect))
     .filter(it => basin_under(grid, floors, it) != outside)
-  if not barriers.is_empty() { return split_ground(yard, walls, barriers) }
-  Ground { grid, floors, patches, tiers: level_tiers(floors.size) }
+
+  // With nothing to split it by, the ground would come out the same again, and take twice as long.
+  if barriers.is_empty() {
+    return Ground { grid, floors, patches, tiers: level_tiers(floors), barriers }
+  }
+
+  split_ground(yard, walls, barriers)
 }
 
 fn split_ground(yard: Yard, walls: [Rect], take barriers: List<Item>) -> Ground {
@@ -261,6 +266,13 @@ pub fn Layout.edge_at(self, crossing: Crossing) -> Item? {
   }
 
   none
+}
+
+// A square centimeter of the walls that are around a basin. It's just north of their first corner,
+// so it can't be on a wall that only stands inside them, or on a plinth.
+pub fn Layout.wall_beside(self, basin: Int) -> Rect {
+  Rect { x, y, .. } = @grid.rect_of(@tiers[basin].corner)
+  Rect { x, y: y - 1, width: 1, depth: 1 }
 }
 
 // The walls that keep these basins from the outside, as opposed to dividing them. Each wall

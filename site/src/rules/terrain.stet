@@ -44,6 +44,8 @@ pub fn Terrain.new(layout: Layout, walls: [Item]) -> Terrain {
   }
 
   var spillways = find_spillways(patches, layout.tiers, shores)
+
+  // Only a barrier has ways down. Looking for none would slow every height that a search tries.
   if not layout.barriers.is_empty() { add_ways_down(edit spillways, patches, layout.tiers, shores) }
   Terrain {
     patches,

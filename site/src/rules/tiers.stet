@@ -10,17 +10,31 @@ const lip_width = 10
 // A stretch of a floor's edge, and the lower floor that it drops to.
 pub data Drop { to: Size, lip: Lip }
 
-// `walled` numbers the ground that the walls alone close off around a basin, and `height` is that
-// of its floor. `sides` has the compartments that liquid runs down to from there, or else just
-// itself.
-pub data Tier { walled: Size, height: Size = 0, drops: List<Drop> = [], sides: List<Size> }
+// `walled` numbers the ground that the walls alone close off around a basin, as the basins of a
+// yard with only those walls would be numbered. `corner` is that ground's first cell in reading
+// order. `height` is that of the basin's floor, and `sides` has the compartments that liquid runs
+// down to from there, or else just itself.
+pub data Tier {
+  walled: Size,
+  corner: Int,
+  height: Size = 0,
+  drops: List<Drop> = [],
+  sides: List<Size>,
+}
 
 // The top of a plinth or a pump is no compartment, if liquid runs off it.
 pub fn Tier.is_top(self) -> Bool { not @drops.is_empty() }
 
-pub fn level_tiers(count: Size) -> List<Tier> {
-  List.filled_by(count, basin => Tier { walled: basin, sides: [basin] })
+// With no barriers, each basin is all of the ground that its walls close off.
+pub fn level_tiers(floors: [List<Int>]) -> List<Tier> {
+  List.filled_by(floors.size, basin => Tier {
+    walled: basin,
+    corner: first_cell(floors[basin]),
+    sides: [basin],
+  })
 }
+
+fn first_cell(cells: [Int]) -> Int { cells.min() else panic("a floor has no cells") }
 
 // `walled` has the cells that each set of walls closes off, and `floors` has those of each basin.
 pub fn find_tiers(
@@ -30,15 +44,16 @@ pub fn find_tiers(
   tops: [Size],
 ) -> List<Tier> {
   (homes, basins) = (owners(grid, walled), owners(grid, floors))
-  var tiers = floors.map(cells => Tier {
-    walled: homes[cells[0]] else panic("a floor is under a wall"),
-    height: tops[cells[0]],
-    drops: if tops[cells[0]] == 0 {
+  corners = walled.map(it => first_cell(it))
+  var tiers = floors.map(cells => {
+    (home, height) = (homes[cells[0]] else panic("a floor is under a wall"), tops[cells[0]])
+    drops: List<Drop> = if height == 0 {
       []
     } else {
       cells.flat_map(it => drops_from(grid, basins, tops, it))
-    },
-    sides: [],
+    }
+
+    Tier { walled: home, corner: corners[home], height, drops, sides: [] }
   })
 
   for basin in List.filled_by(tiers.size, it => it).sorted_by(it => tiers[it].height) {
