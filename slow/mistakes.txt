@@ -207,8 +207,8 @@ rules/rebuild.stet
 
 tanks in different bunds share a search
 rules/remedy.stet
-- find_where(it => bund.has(it.leak.basin))
-+ find_where(it => bund.has(it.leak.basin) or it.spill.escaped > 0)
+- find_where(it => basins.has(it.leak.basin))
++ find_where(it => basins.has(it.leak.basin) or it.spill.escaped > 0)
 
 a bund is built afresh for each tank
 rules/rebuild.stet
@@ -292,8 +292,8 @@ views/design.stet
 
 a tank that's out of service still adds to the share of all tanks
 rules/design.stet
-- test = test_leak(tank, bund.tanks, figures)
-+ test = test_leak(tank, bund.tanks + bund.undrained, figures)
+- test = test_leak(tank, enclosure.tanks, figures)
++ test = test_leak(tank, enclosure.tanks + enclosure.undrained, figures)
 
 a ticked tank's liquid counts against a bund that's around its own
 rules/enclosure.stet
@@ -307,8 +307,8 @@ rules/enclosure.stet
 
 a bund's height overlooks what's in a ticked tank
 rules/rebuild.stet
-- leftovers.all(leak => @overflow(leak) == 0)
-+ leftovers.all(leak => @overflow(leak) < 1_000)
+- undrained.all(leak => @overflow(leak) == 0)
++ undrained.all(leak => @overflow(leak) < 1_000)
 
 the design check passes with no tank to check
 rules/design.stet

@@ -8,7 +8,7 @@ import ./driving {
 import ./rules/helpers { bund, named, tank, yard_of }
 import ./rules/item { Item }
 import ./rules/samples {
-  big_and_little, drained, eight_tanks, loose, mine_in_a_site, old_vat_and_little, retired,
+  big_and_little, drained, eight_tanks, loose, mine_in_a_site, old_vat_and_little, out_of_service,
 }
 
 with test_tabs
@@ -165,7 +165,8 @@ test "a bund with no tank in service isn't listed, and with none left the check 
 
 test "30 names of 40 letters fit a phone, and are all in a print" {
   names = List.filled_by(30, i => "{i}".pad_start(40, fill: 'W'))
-  tanks = List.filled_by(30, i => Item { ..retired(drained(loose(i * 300))), name: names[i] })
+  tanks =
+    List.filled_by(30, i => Item { ..out_of_service(drained(loose(i * 300))), name: names[i] })
   tab = open_yard(yard_of(tanks))
   tab.resize(320, 740)
   expect is_ticked(tab, names[0]) and left_out(tab) == "{names.join(", ")}."
@@ -231,7 +232,9 @@ fn not_held(tab: BrowserTab) -> Text {
 }
 
 test "a ticked tank that would lose a liter fails the check, until it's drained" {
-  tab = open_yard(yard_of(big_and_little() + [Item { ..retired(loose(2_100)), name: "Spare" }]))
+  tab = open_yard(
+    yard_of(big_and_little() + [Item { ..out_of_service(loose(2_100)), name: "Spare" }])
+  )
   for is_printing in [true, false] {
     tab.set_printing(is_printing)
     expect result(tab) == one_not_held and not_held(tab) == "Spare would lose 9,424 L."
@@ -245,7 +248,7 @@ test "a ticked tank that would lose a liter fails the check, until it's drained"
 }
 
 test "a ticked tank that isn't held fails the check, even if it's the only tank" {
-  tab = open_yard(yard_of([retired(loose(0))]))
+  tab = open_yard(yard_of([out_of_service(loose(0))]))
   expect result(tab) == one_not_held and not_held(tab) == "Loose would lose 9,424 L."
   expect tab.count(css(".design-result.fails:not(.idle)")) == 1
 }
@@ -253,7 +256,7 @@ test "a ticked tank that isn't held fails the check, even if it's the only tank"
 fn old_in_a_site(site_height: Int) -> List<Item> {
   bund(-200, -200, 2_000, 1_000, site_height)
     + bund(0, 0, 400, 400, 30)
-    + [loose(1_000), Item { ..retired(tank(50, 50, 300, 900)), name: "Old" }]
+    + [loose(1_000), Item { ..out_of_service(tank(50, 50, 300, 900)), name: "Old" }]
 }
 
 test "a ticked tank whose bund isn't listed fails the check, until the site wall holds it" {

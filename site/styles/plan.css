@@ -26,7 +26,7 @@
 .lid { fill: none; stroke: var(--copper-edge); opacity: 0.35 }
 
 /* A caption is edged in the tank's own color, so that it can be read over the cross. */
-.piece.retired {
+.piece.out-of-service {
   --shell: #cfccc6;
 
   .body { fill: var(--shell); stroke: #55514b }

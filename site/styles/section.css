@@ -11,10 +11,10 @@
   .wall, .back-wall { fill: var(--wall) }
   .back-wall { opacity: 0.3 }
   .liquid, .contents { fill: var(--spirit) }
-  .figure[data-kind="tank"] { fill: color-mix(in srgb, var(--copper) 75%, var(--background)); stroke: var(--copper-edge) }
+  .shape[data-kind="tank"] { fill: color-mix(in srgb, var(--copper) 75%, var(--background)); stroke: var(--copper-edge) }
   rect[data-kind="plinth"] { fill: var(--plinth); stroke: #0004 }
   rect[data-kind="pump"] { fill: var(--pump) }
-  .figure.failed { fill: #4a2412; stroke: var(--escape); stroke-width: 2 }
+  .shape.failed { fill: #4a2412; stroke: var(--escape); stroke-width: 2 }
 
   .stream { fill: none; stroke: var(--spirit); stroke-width: 4; stroke-linecap: round }
   .stream.escaping { stroke: var(--escape) }

@@ -6,7 +6,7 @@ import ./layout { Layout, is_solid_of }
 import ./network { outside }
 import ./rating { Rating, TestLeak, is_rated, is_test_leak, ratings, test_leak }
 import ./remedy { Need, is_need_of, need_of }
-import ./reserves { reserves }
+import ./reserves { find_reserves }
 import ./spill { Leak, capacity, overflow }
 import ./survey { Survey, is_leak_of, leak_of }
 import ./yard { Yard }
@@ -14,15 +14,15 @@ import ./yard { Yard }
 // How one tank fares in its bund.
 pub data Outcome { tank: Item, test: TestLeak, rating: Rating }
 
-// What's still in a tank that's out of service, and how much of that would get out of its bund.
-// It's no test leak, but a bund that passes mustn't lose a liter in the verdict.
-pub data Leftover { tank: Item, leak: Leak, escaped: Int }
+// A tank that's out of service but not empty, what's still in it, and how much of that would get
+// out of its bund. It's no test leak, but a bund that passes mustn't lose a liter in the verdict.
+pub data Undrained { tank: Item, leak: Leak, escaped: Int }
 
 // `outcomes` has one for each of the bund's own tanks in service, with the worst first.
 pub type Finding {
-  pub readonly bund: Enclosure,
+  pub readonly enclosure: Enclosure,
   pub readonly outcomes: List<Outcome>,
-  pub readonly leftovers: List<Leftover>,
+  pub readonly undrained: List<Undrained>,
   pub readonly need: Need,
 }
   claim @outcomes.size > 0
@@ -36,13 +36,13 @@ pub fn Finding.spare(self) -> Int {
 
   // It's the worst tank's, unless one that's out of service would lose more than that is short by.
   claim result <= @outcomes[0].rating.spare()
-  claim every it in @leftovers { it.escaped <= 0 or result <= -it.escaped }
+  claim every it in @undrained { it.escaped <= 0 or result <= -it.escaped }
   claim result == @outcomes[0].rating.spare()
-    or any it in @leftovers { it.escaped > 0 and result == -it.escaped }
+    or any it in @undrained { it.escaped > 0 and result == -it.escaped }
 
   var least = @worst().rating.spare()
-  for leftover in @leftovers {
-    if leftover.escaped > 0 { least = min(least, -leftover.escaped) }
+  for it in @undrained {
+    if it.escaped > 0 { least = min(least, -it.escaped) }
   }
 
   least
@@ -50,14 +50,15 @@ pub fn Finding.spare(self) -> Int {
 
 spec fn all_fit(finding: Finding) -> Bool {
   (every it in finding.outcomes { it.rating.leak.liters + it.rating.rain <= it.rating.room })
-    and every it in finding.leftovers { it.escaped <= 0 }
+    and every it in finding.undrained { it.escaped <= 0 }
 }
 
 // What a tank would lose in the verdict.
 pub data Loss { tank: Item, liters: Int }
 
 // `findings` has the worst bund first, and `loose` has the tanks in service that are in none.
-// `losses` has those that are out of service and not held.
+// `losses` has each tank that's out of service and not held. It has those in service that aren't
+// held too, but only if no bund is short and no tank is loose, which shouldn't happen.
 pub data Design {
   findings: List<Finding>,
   loose: List<Item>,
@@ -138,27 +139,27 @@ fn loose_tanks(yard: Yard, layout: Layout) -> List<Item> {
   yard.all(:tank).filter(it => not it.is_out_of_service and layout.basin_of(it) == outside)
 }
 
-fn check_all(bunds: [Enclosure], figures: Figures) -> List<Finding> {
-  claim every tank in bunds.flat_map(it => it.tanks) { is_listed(result, tank) }
+fn check_all(to_check: [Enclosure], figures: Figures) -> List<Finding> {
+  claim every tank in to_check.flat_map(it => it.tanks) { is_listed(result, tank) }
   claim every finding in result {
-    every tank in finding.bund.tanks { bunds.flat_map(it => it.tanks).has(tank) }
+    every tank in finding.enclosure.tanks { to_check.flat_map(it => it.tanks).has(tank) }
   }
 
   claim every finding in result { is_found(figures, finding) }
   claim is_worst_first(result)
 
   var findings = List<Finding>()
-  for at, bund in bunds {
+  for at, enclosure in to_check {
     invariant findings.size == at
     invariant every i, finding in findings {
-      finding.bund == bunds[i] and is_found(figures, finding)
+      finding.enclosure == to_check[i] and is_found(figures, finding)
     }
 
-    findings.push(check(bund, figures))
+    findings.push(check(enclosure, figures))
   }
 
   prove every finding in findings {
-    every tank in finding.bund.tanks { bunds.flat_map(it => it.tanks).has(tank) }
+    every tank in finding.enclosure.tanks { to_check.flat_map(it => it.tanks).has(tank) }
   }
 
   worst_first(findings)
@@ -167,7 +168,7 @@ fn check_all(bunds: [Enclosure], figures: Figures) -> List<Finding> {
 fn worst_first(take findings: List<Finding>) -> List<Finding> {
   claim is_permutation(result, old findings) and is_worst_first(result)
 
-  findings.sort_by(it => it.bund.basins_in_yard[0])
+  findings.sort_by(it => it.enclosure.basins_in_yard[0])
   findings.sort_by(it => it.spare())
   findings
 }
@@ -177,90 +178,93 @@ spec fn is_worst_first(findings: [Finding]) -> Bool {
 }
 
 spec fn is_listed(findings: [Finding], tank: Item) -> Bool {
-  any finding in findings { finding.bund.tanks.has(tank) }
+  any finding in findings { finding.enclosure.tanks.has(tank) }
 }
 
 // Each of the bund's tanks is tried once, with its own test leak, and the height is for them all.
 spec fn is_found(figures: Figures, finding: Finding) -> Bool {
   opaque
 
-  is_permutation(finding.outcomes.map(it => it.tank), finding.bund.tanks)
-    and (every outcome in finding.outcomes { is_tried(figures, finding.bund, outcome) })
-    and are_leftovers_of(finding.bund, finding.leftovers)
+  is_permutation(finding.outcomes.map(it => it.tank), finding.enclosure.tanks)
+    and (every outcome in finding.outcomes { is_tried(figures, finding.enclosure, outcome) })
+    and are_undrained_of(finding.enclosure, finding.undrained)
     and is_need_of(
-      finding.bund,
+      finding.enclosure,
       figures,
       finding.outcomes.map(it => it.rating.leak),
-      finding.leftovers.map(it => it.leak),
+      finding.undrained.map(it => it.leak),
       finding.need,
     )
 }
 
 // Each is all that's in an undrained tank, and whatever the bund has no room for escapes.
-spec fn are_leftovers_of(bund: Enclosure, leftovers: [Leftover]) -> Bool {
-  leftovers.map(it => it.tank) == bund.undrained and every it in leftovers {
-    is_leak_of(bund.yard, bund.layout, it.tank, it.leak)
-      and it.leak.basin < bund.network.basins.size
-      and if reserves(bund.network) returns ties {
-        it.escaped == max(0, it.leak.liters - capacity(bund.network, it.leak, ties))
+spec fn are_undrained_of(enclosure: Enclosure, undrained: [Undrained]) -> Bool {
+  undrained.map(it => it.tank) == enclosure.undrained and every it in undrained {
+    is_leak_of(enclosure.yard, enclosure.layout, it.tank, it.leak)
+      and it.leak.basin < enclosure.network.basins.size
+      and if find_reserves(enclosure.network) returns reserves {
+        it.escaped == max(0, it.leak.liters - capacity(enclosure.network, it.leak, reserves))
       }
   }
 }
 
-spec fn is_tried(figures: Figures, bund: Enclosure, outcome: Outcome) -> Bool {
-  is_test_leak(outcome.tank, bund.tanks, figures, outcome.test)
-    and is_from(bund, outcome.tank, outcome.test, outcome.rating.leak)
-    and is_rated(bund.network, figures, outcome.rating)
+spec fn is_tried(figures: Figures, enclosure: Enclosure, outcome: Outcome) -> Bool {
+  is_test_leak(outcome.tank, enclosure.tanks, figures, outcome.test)
+    and is_from(enclosure, outcome.tank, outcome.test, outcome.rating.leak)
+    and is_rated(enclosure.network, figures, outcome.rating)
 }
 
 // The leak is the test leak, and comes from that tank, in the compartment where it stands.
-spec fn is_from(bund: Enclosure, tank: Item, test: TestLeak, leak: Leak) -> Bool {
+spec fn is_from(enclosure: Enclosure, tank: Item, test: TestLeak, leak: Leak) -> Bool {
   leak.liters == test.liters
-    and if bund.yard.items.has(tank) {
-      bund.layout.is_home(leak.basin, tank) and is_solid_of(bund.yard, tank, leak.tank)
+    and if enclosure.yard.items.has(tank) {
+      enclosure.layout.is_home(leak.basin, tank) and is_solid_of(enclosure.yard, tank, leak.tank)
     }
 }
 
-fn check(take bund: Enclosure, figures: Figures) -> Finding {
-  claim result.bund == old bund and is_found(figures, result)
+fn check(take enclosure: Enclosure, figures: Figures) -> Finding {
+  claim result.enclosure == old enclosure and is_found(figures, result)
 
-  outcomes = try_tanks(bund, figures).sorted_by(it => it.rating.spare())
-  leftovers = leftovers_in(bund)
-  passes = outcomes[0].rating.spare() >= 0 and leftovers.all(it => it.escaped == 0)
+  outcomes = try_tanks(enclosure, figures).sorted_by(it => it.rating.spare())
+  undrained = try_undrained(enclosure)
+  passes = outcomes[0].rating.spare() >= 0 and undrained.all(it => it.escaped == 0)
   tests = outcomes.map(it => it.rating.leak)
-  rest = leftovers.map(it => it.leak)
-  need = need_of(bund, figures, tests, rest, passes)
-  Finding { bund, outcomes, leftovers, need }
+  need = need_of(enclosure, figures, tests, undrained.map(it => it.leak), passes)
+  Finding { enclosure, outcomes, undrained, need }
 }
 
-fn leftovers_in(bund: Enclosure) -> List<Leftover> {
-  claim are_leftovers_of(bund, result)
+fn try_undrained(enclosure: Enclosure) -> List<Undrained> {
+  claim are_undrained_of(enclosure, result)
 
-  if bund.undrained.is_empty() { return [] }
-  ties = reserves(bund.network)
-  bund.undrained.map(tank => {
-    leak = leak_of(bund.yard, bund.layout, tank)
-    Leftover { tank, leak, escaped: overflow(bund.network, leak, ties) }
+  if enclosure.undrained.is_empty() { return [] }
+  reserves = find_reserves(enclosure.network)
+  enclosure.undrained.map(tank => {
+    leak = leak_of(enclosure.yard, enclosure.layout, tank)
+    Undrained { tank, leak, escaped: overflow(enclosure.network, leak, reserves) }
   })
 }
 
-fn try_tanks(bund: Enclosure, figures: Figures) -> List<Outcome> {
-  claim result.map(it => it.tank) == bund.tanks
-  claim every outcome in result { is_tried(figures, bund, outcome) }
+fn try_tanks(enclosure: Enclosure, figures: Figures) -> List<Outcome> {
+  claim result.map(it => it.tank) == enclosure.tanks
+  claim every outcome in result { is_tried(figures, enclosure, outcome) }
 
   var tests = List<TestLeak>(), leaks = List<Leak>()
-  for tank in bund.tanks {
+  for tank in enclosure.tanks {
     invariant leaks.size == tests.size
     invariant every i, test in tests {
-      is_test_leak(bund.tanks[i], bund.tanks, figures, test)
-        and is_from(bund, bund.tanks[i], test, leaks[i])
+      is_test_leak(enclosure.tanks[i], enclosure.tanks, figures, test)
+        and is_from(enclosure, enclosure.tanks[i], test, leaks[i])
     }
 
-    test = test_leak(tank, bund.tanks, figures)
-    leaks.push(Leak { ..leak_of(bund.yard, bund.layout, tank), liters: test.liters })
+    test = test_leak(tank, enclosure.tanks, figures)
+    leaks.push(Leak { ..leak_of(enclosure.yard, enclosure.layout, tank), liters: test.liters })
     tests.push(test)
   }
 
-  rated = ratings(bund.network, figures, leaks)
-  List.filled_by(tests.size, i => Outcome { tank: bund.tanks[i], test: tests[i], rating: rated[i] })
+  rated = ratings(enclosure.network, figures, leaks)
+  List.filled_by(tests.size, i => Outcome {
+    tank: enclosure.tanks[i],
+    test: tests[i],
+    rating: rated[i],
+  })
 }

@@ -1,7 +1,7 @@
 import ./helpers { bund, design_of, tank, yard_of }
 import ./samples {
   big_and_little, day_and_six_vats, divided_vat, eight_tanks, loose, low_wall_under_spill,
-  mine_in_a_site, plinth_next_door, retired,
+  mine_in_a_site, out_of_service, plinth_next_door,
 }
 
 fn checked(items: [Item], figures: Figures = Figures {}) -> Design {
@@ -117,25 +117,25 @@ test "a height allows for an outer wall that would be raised under the leak" {
 }
 
 // Big is out of service. It has 35,343 L when it's full, and 56.858 m² to spread over.
-fn retired_big(percent_full: Int, wall_height: Int) -> List<Item> {
+fn big_out_of_service(percent_full: Int, wall_height: Int) -> List<Item> {
   tanks = big_and_little(percent_full: percent_full)[4..].list()
-  bund(0, 0, 1_000, 600, wall_height) + [retired(tanks[0]), tanks[1]]
+  bund(0, 0, 1_000, 600, wall_height) + [out_of_service(tanks[0]), tanks[1]]
 }
 
 test "what's left in a tank that's out of service changes nothing, if it's held anyway" {
-  items = retired_big(each(0, 1, 48), 100)
+  items = big_out_of_service(each(0, 1, 48), 100)
   expect sums(checked(items)) == ["Little: 47637 - 0 - 10367 = 37270"]
   expect needs(items) == ["cut to 30"]
 }
 
 test "a bund is short by what a ticked tank would lose, and its height holds that with no margin" {
-  (low, enough) = (checked(retired_big(100, 62)), checked(retired_big(100, 63)))
+  (low, enough) = (checked(big_out_of_service(100, 62)), checked(big_out_of_service(100, 63)))
   expect low.findings[0].spare() == -92 and not low.passes() and enough.passes()
-  expect needs(retired_big(100, each(10, 40, 62))) == ["raise 4 to 63"]
-  expect needs(retired_big(100, each(63, 100))) == ["cut to 63"]
+  expect needs(big_out_of_service(100, each(10, 40, 62))) == ["raise 4 to 63"]
+  expect needs(big_out_of_service(100, each(63, 100))) == ["cut to 63"]
 }
 
 test "a ticked tank's loss puts its own bund in order, and counts against no other" {
-  items = bund(-900, 0, 400, 400, 50) + [tank(-900, 0, 200, 300)] + retired_big(100, 40)
+  items = bund(-900, 0, 400, 400, 50) + [tank(-900, 0, 200, 300)] + big_out_of_service(100, 40)
   expect checked(items).findings.map(it => it.spare()) == [-12_601, -3_968]
 }

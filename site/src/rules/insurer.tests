@@ -21,9 +21,9 @@ fn yard_with_figures(seed: Int) -> Yard {
   var rng = random.new(seed)
   yard = each(drawn_yard(seed), patchwork_yard(seed), obstructed_yard(seed))
   shrink = [1, 10][rng.below(2)]
-  retiring = [0.0, 0.4][rng.below(2)]
+  share_ticked = [0.0, 0.4][rng.below(2)]
   items = yard.items.map(it => if it.kind == :tank {
-    Item { ..it, height: it.height / shrink, is_out_of_service: rng.chance(retiring) }
+    Item { ..it, height: it.height / shrink, is_out_of_service: rng.chance(share_ticked) }
   } else {
     it
   })
@@ -152,8 +152,9 @@ test "a tank has no more room than in today's leak, so none in a bund that passe
 
 test "no tank loses a liter from a bund that passes, even if it's out of service" (seed: Int) {
   yard = yard_with_figures(seed)
-  passing =
-    design_of(yard).findings.filter(it => it.spare() >= 0).flat_map(it => it.bund.basins_in_yard)
+  passing = design_of(yard).findings
+    .filter(it => it.spare() >= 0)
+    .flat_map(it => it.enclosure.basins_in_yard)
   expect Survey(yard).trials.all(it => it.spill.escaped == 0 or not passing.has(it.leak.basin))
 }
 
@@ -171,8 +172,9 @@ test "a tick never leaves a bund with less to spare" (seed: Int) {
   unticked =
     design_of(yard.with_items(yard.items.map(it => Item { ..it, is_out_of_service: false })))
   for finding in design_of(yard).findings {
-    before =
-      unticked.findings.first_where(it => it.bund.basins_in_yard == finding.bund.basins_in_yard)
+    before = unticked.findings.first_where(
+      it => it.enclosure.basins_in_yard == finding.enclosure.basins_in_yard
+    )
     expect before is some(it) and it.spare() <= finding.spare()
   }
 }
@@ -192,7 +194,7 @@ test "the figures change no leak" (seed: Int) {
 // Whether all of a bund's tanks pass when the whole yard is checked again, with its walls changed.
 fn passes_with(yard: Yard, finding: Finding, fix: Remedy, change: fn(Int) -> Int) -> Bool {
   design_of(with_heights(yard, fix.walls, change)).findings
-    .filter(it => it.bund.tanks.any(tank => finding.bund.tanks.has(tank)))
+    .filter(it => it.enclosure.tanks.any(tank => finding.enclosure.tanks.has(tank)))
     .all(it => it.spare() >= 0)
 }
 

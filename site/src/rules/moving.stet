@@ -7,13 +7,13 @@ pub fn runs_east(wall: Item) -> Bool { wall.rect.width > wall.rect.depth }
 
 // The yard with one item swapped for a changed copy of it.
 pub fn replaced(yard: Yard, changed: Item) -> Yard fails Refusal {
-  rebuilt(yard, item => if item.id == changed.id { changed } else { item })
+  with_each_changed(yard, item => if item.id == changed.id { changed } else { item })
 }
 
 pub fn moved(yard: Yard, item: Item, dx: Int, dy: Int) -> Yard fails Refusal {
   group = if item.kind == :wall { wall_line(yard, item) } else { with_load(yard, item) }
   joints = group.filter(it => it.kind == :wall)
-  after = rebuilt(yard, other => {
+  after = with_each_changed(yard, other => {
     if group.has(other) { return Item { ..other, rect: other.rect.moved(dx, dy) } }
     joint = joints.first_where(wall => is_joined(other, wall)) else return other
     Item { ..other, rect: stretched(other, joint.rect, dx, dy) }
@@ -65,7 +65,7 @@ fn lengthened(wall: Item, joint: Rect) -> Rect {
 }
 
 // A wall that got shorter than it's thick would pass for one that runs the other way.
-fn rebuilt(yard: Yard, change: fn(Item) -> Item) -> Yard fails Refusal {
+fn with_each_changed(yard: Yard, change: fn(Item) -> Item) -> Yard fails Refusal {
   items = yard.items.map(change)
   for i, item in items {
     if item.kind == :wall and runs_east(item) != runs_east(yard.items[i]) {

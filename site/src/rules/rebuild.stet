@@ -6,9 +6,9 @@ part of remedy
 // raised.
 type Work = raise | cut_down | level(staying: List<Int>)
 
-// The leaks have to be held, or else to pass the design check with these figures. In that case the
-// leftovers, which are what's in the tanks that are out of service, still have to be held.
-type Goal = held | passed(figures: Figures, leftovers: List<Leak>)
+// The leaks have to be held, or else to pass the design check with these figures. In that case
+// `undrained` has what's still in the tanks that are out of service, which only has to be held.
+type Goal = held | passed(figures: Figures, undrained: List<Leak>)
 
 // `yard` is the part of the site that's around a bund, and `outer` has the ids of its outer walls.
 type Bund { yard: Yard, layout: Layout, outer: List<Int> }
@@ -91,10 +91,10 @@ fn Bund.leak_of(self, tank: Item) -> Leak {
 fn Bund.walls_at(self, work: Work, height: Int) -> List<Item> {
   claim changed(@yard.all(:wall), @outer, work, height) == result
 
-  @yard.all(:wall).map(wall => rebuilt(wall, @outer, work, height))
+  @yard.all(:wall).map(wall => after_work(wall, @outer, work, height))
 }
 
-fn rebuilt(item: Item, outer: [Int], work: Work, height: Int) -> Item {
+fn after_work(item: Item, outer: [Int], work: Work, height: Int) -> Item {
   if not outer.has(item.id) { return item }
   match work {
     :raise => Item { ..item, height: max(item.height, height) }
@@ -111,7 +111,7 @@ fn Bund.at(self, work: Work, height: Int) -> Built {
   claim as_built(self, work, height) == result
 
   network = Terrain(@layout, @walls_at(work, height)).network
-  Built { network, reserves: reserves(network) }
+  Built { network, reserves: find_reserves(network) }
 }
 
 // A wall can be an outer wall in one place and a divider in another. Raising that past some other
@@ -220,7 +220,7 @@ fn Built.achieves(self, goal: Goal, leaks: [Leak]) -> Bool {
 
   match goal {
     :held => leaks.all(leak => @overflow(leak) == 0)
-    :passed(figures, leftovers) => leftovers.all(leak => @overflow(leak) == 0)
+    :passed(figures, undrained) => undrained.all(leak => @overflow(leak) == 0)
       and ratings(@network, figures, leaks).all(it => it.spare() >= 0)
   }
 }
@@ -257,8 +257,8 @@ spec fn meets(bund: Bund, work: Work, goal: Goal, leaks: [Leak], height: Int) ->
 }
 
 spec fn is_met(built: Built, goal: Goal, leaks: [Leak]) -> Bool? {
-  if goal is :passed(figures, leftovers) {
-    if not try are_held(built, leftovers) { return false }
+  if goal is :passed(figures, undrained) {
+    if not try are_held(built, undrained) { return false }
     rated = try as_rated(built, figures, leaks)
     return every it in rated { it.leak.liters + it.rain <= it.room }
   }
@@ -286,7 +286,7 @@ fn as_rated(built: Built, figures: Figures, leaks: [Leak]) -> List<Rating>? {
 fn as_built(bund: Bund, work: Work, height: Int) -> Built? {
   network =
     Terrain(bund.layout, try changed(bund.yard.all(:wall), bund.outer, work, height)).network
-  Built { network, reserves: reserves(network) }
+  Built { network, reserves: find_reserves(network) }
 }
 
 fn changed(walls: [Item], ids: [Int], work: Work, height: Int) -> List<Item>? {

@@ -8,7 +8,7 @@ import ./network { Network, outside }
 import ./rating { Rating, ratings }
 import ./reach { lowered }
 import ./rect
-import ./reserves { drain_heights, reserves }
+import ./reserves { drain_heights, find_reserves }
 import ./spill { Leak, capacity, overflow, pour }
 import ./survey { Survey, Trial, leak_of }
 import ./terrain { Terrain }
@@ -69,8 +69,8 @@ pub fn remedies(yard: Yard, survey: Survey) -> List<Remedy?> {
 
 // Where a tank's bund first comes in the trials.
 fn first_in_bund(survey: Survey, trial: Trial) -> Size? {
-  bund = survey.terrain.network.bund_around(trial.leak.basin)
-  survey.trials.find_where(it => bund.has(it.leak.basin))
+  basins = survey.terrain.network.bund_around(trial.leak.basin)
+  survey.trials.find_where(it => basins.has(it.leak.basin))
 }
 
 fn Search.remedy(edit self, survey: Survey, trial: Trial) -> Remedy? {
@@ -210,5 +210,5 @@ pub fn Remedy.applied_to(self, yard: Yard) -> List<Item> {
     result[i] == if @low_walls(yard).has(item) { Item { ..item, height: @height } } else { item }
   }
 
-  yard.items.map(item => rebuilt(item, @walls, :raise, @height))
+  yard.items.map(item => after_work(item, @walls, :raise, @height))
 }

@@ -6,7 +6,7 @@ import ./network { Network, outside }
 const unknown = Int.max_value()
 
 // For each basin, the fewest liters that could be poured into it before any more would escape.
-pub fn reserves(network: Network) -> List<Int> {
+pub fn find_reserves(network: Network) -> List<Int> {
   claim result.size == network.basins.size
 
   drains = drain_heights(network)

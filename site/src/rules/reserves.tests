@@ -5,7 +5,7 @@ import ./spill { Leak, pour }
 
 fn escaped_from(network: Network, liters: Size) -> Int {
   leak = Leak { tank: Solid { id: 1, area: 0, base: 0, top: 0 }, basin: 1, liters }
-  pour(network, leak, reserves(network)).escaped
+  pour(network, leak, find_reserves(network)).escaped
 }
 
 test "a divider that's as high as the outer wall doesn't save a spill" {

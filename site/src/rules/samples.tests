@@ -5,7 +5,7 @@ import ./yard { Yard }
 
 pub fn drained(item: Item) -> Item { Item { ..item, percent_full: 0 } }
 
-pub fn retired(item: Item) -> Item { Item { ..item, is_out_of_service: true } }
+pub fn out_of_service(item: Item) -> Item { Item { ..item, is_out_of_service: true } }
 
 pub fn big_and_little(percent_full: Int = 100) -> List<Item> {
   bund(0, 0, 1_000, 600, 100) + [

@@ -5,20 +5,20 @@ part of remedy
 // short, then it needs a height that's above that, like one that's short already.
 pub type Need = cut_to(Remedy) | raise_to(Remedy) | out_of_reach
 
-// `leaks` has the test leaks of the bund's own tanks in service, and `leftovers` has today's leaks
+// `leaks` has the test leaks of the bund's own tanks in service, and `undrained` has today's leaks
 // of its others.
 pub fn need_of(
   enclosure: Enclosure,
   figures: Figures,
   leaks: [Leak],
-  leftovers: List<Leak>,
+  undrained: List<Leak>,
   passes: Bool,
 ) -> Need {
-  claim is_need_of(enclosure, figures, leaks, leftovers, result)
+  claim is_need_of(enclosure, figures, leaks, undrained, result)
   claim passes or result is not :cut_to(_)
 
   bund = Bund.alone(enclosure)
-  goal = Goal.passed(figures, leftovers)
+  goal = Goal.passed(figures, undrained)
   (lowest, highest) = bund.lowest_and_highest()
   cut: Int? = if passes { cut_height(bund, goal, leaks, 1, highest) } else { none }
 
@@ -26,12 +26,12 @@ pub fn need_of(
   bottom = max(lowest, cut else 1)
   raised = raised_height(bund, goal, leaks, bottom) else return :out_of_reach
   if raised > bottom {
-    staying = bund.staying_for_design(:raise, leaks + leftovers, figures.freeboard, raised)
+    staying = bund.staying_for_design(:raise, leaks + undrained, figures.freeboard, raised)
     return :raise_to(Remedy { height: raised, walls: bund.outer, staying })
   }
 
   height = level_height(bund, goal, leaks, cut else panic("a bund that fell short passes"), highest)
-  staying = bund.staying_for_design(:cut_down, leaks + leftovers, figures.freeboard, height)
+  staying = bund.staying_for_design(:cut_down, leaks + undrained, figures.freeboard, height)
   :cut_to(Remedy { height, walls: bund.outer, staying })
 }
 
@@ -109,11 +109,11 @@ pub spec fn is_need_of(
   enclosure: Enclosure,
   figures: Figures,
   leaks: [Leak],
-  leftovers: List<Leak>,
+  undrained: List<Leak>,
   need: Need,
 ) -> Bool {
   bund = bund_alone(enclosure) else return false
-  goal = Goal.passed(figures, leftovers)
+  goal = Goal.passed(figures, undrained)
   match need {
     :out_of_reach => meets(bund, :raise, goal, leaks, max_height) == false
     :raise_to(fix) => fix.walls == bund.outer

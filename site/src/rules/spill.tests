@@ -1,7 +1,7 @@
 import ./basin { Basin }
 
 const cm = 10_000
-const no_ties = [0; 4]
+const equal_reserves = [0; 4]
 
 // The tank takes 2 m² of the first bay's 10, and the others are empty, with 5 m² and 20 m².
 const tank = Solid { id: 1, area: 20_000, base: 0, top: 2_000 }
@@ -20,7 +20,7 @@ fn leak_into_row(liters: Size, first_wall: Size, second_wall: Size) -> Spill {
     Sill { a: 1, b: 2, height: first_wall },
     Sill { a: 2, b: 3, height: second_wall },
   ])
-  pour(network, Leak { tank, basin: 1, liters }, no_ties)
+  pour(network, Leak { tank, basin: 1, liters }, equal_reserves)
 }
 
 test "a small leak stays put, and stands as high in the tank as around it" {
@@ -59,6 +59,6 @@ test "a compartment behind a wall that's higher than the outer one is no help" {
 }
 
 test "a tank with no wall around it loses everything" {
-  spill = pour(three_bays([]), Leak { tank, basin: outside, liters: 700 }, no_ties)
+  spill = pour(three_bays([]), Leak { tank, basin: outside, liters: 700 }, equal_reserves)
   expect (spill.held, spill.in_tank, spill.escaped) == ([0, 0, 0, 0], 0, 700)
 }

@@ -2,7 +2,7 @@
 import ./item { Item }
 import ./layout { Layout, is_solid_of, solid_of }
 import ./network { Crossing, Network }
-import ./reserves { reserves }
+import ./reserves { find_reserves }
 import ./spill {
   Leak, Spill, accounts_for, capacity, has_room, is_at_rest, is_drained, is_level_true,
   keeps_to_route, pour,
@@ -43,9 +43,9 @@ spec fn is_sound(terrain: Terrain, trial: Trial) -> Bool {
 }
 
 // What escapes, or else what's to spare, is the whole difference between the leak and its room.
-spec fn is_measured(network: Network, ties: [Int], trial: Trial) -> Bool {
+spec fn is_measured(network: Network, reserves: [Int], trial: Trial) -> Bool {
   if trial.leak.basin >= network.basins.size { return false }
-  room = capacity(network, trial.leak, ties)
+  room = capacity(network, trial.leak, reserves)
   trial.spill.escaped == max(0, trial.leak.liters - room)
     and trial.spare == max(0, min(room, endless) - trial.leak.liters)
 }
@@ -67,14 +67,14 @@ pub fn Survey.new(yard: Yard) -> Survey {
 
   layout = Layout(yard)
   terrain = Terrain(layout, yard.all(:wall))
-  ties = reserves(terrain.network)
+  reserves = find_reserves(terrain.network)
   var trials = List<Trial>()
   for tank in yard.all(:tank) {
-    trials.push(try_tank(terrain, ties, tank, leak_of(yard, layout, tank)))
+    trials.push(try_tank(terrain, reserves, tank, leak_of(yard, layout, tank)))
   }
 
   trials.sort_by(trial => (-trial.spill.escaped, trial.leak.liters == 0, trial.spare))
-  Survey { layout, terrain, reserves: ties, trials }
+  Survey { layout, terrain, reserves, trials }
 }
 
 pub fn leak_of(yard: Yard, layout: Layout, tank: Item) -> Leak {
@@ -83,12 +83,12 @@ pub fn leak_of(yard: Yard, layout: Layout, tank: Item) -> Leak {
   Leak { tank: solid_of(yard, tank), basin: layout.basin_of(tank), liters: tank.contents() }
 }
 
-fn try_tank(terrain: Terrain, ties: [Int], tank: Item, leak: Leak) -> Trial {
+fn try_tank(terrain: Terrain, reserves: [Int], tank: Item, leak: Leak) -> Trial {
   claim result.tank == tank and result.leak == leak and is_sound(terrain, result)
-  claim is_measured(terrain.network, ties, result)
+  claim is_measured(terrain.network, reserves, result)
 
-  spill = pour(terrain.network, leak, ties)
-  flood = pour(terrain.network, Leak { ..leak, liters: endless }, ties)
+  spill = pour(terrain.network, leak, reserves)
+  flood = pour(terrain.network, Leak { ..leak, liters: endless }, reserves)
   Trial {
     tank,
     leak,
@@ -99,9 +99,9 @@ fn try_tank(terrain: Terrain, ties: [Int], tank: Item, leak: Leak) -> Trial {
 }
 
 // A tank that's held could have had its liters to spare as well, and not one more.
-pub proof fn spare_is_exact(network: Network, ties: [Int], trial: Trial, liters: Size) {
-  require is_measured(network, ties, trial) and trial.spill.escaped == 0 and liters <= endless
-  claim if pour(network, Leak { ..trial.leak, liters }, ties) returns spill {
+pub proof fn spare_is_exact(network: Network, reserves: [Int], trial: Trial, liters: Size) {
+  require is_measured(network, reserves, trial) and trial.spill.escaped == 0 and liters <= endless
+  claim if pour(network, Leak { ..trial.leak, liters }, reserves) returns spill {
     (spill.escaped == 0) == (liters <= trial.leak.liters + trial.spare)
   }
 }

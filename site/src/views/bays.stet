@@ -14,13 +14,14 @@ pub data Span { left: F64, width: F64 }
 pub fn Span.right(self) -> F64 { @left + @width }
 pub fn Span.middle(self) -> F64 { @left + @width / 2.0 }
 
-pub data Figure { item: Item, span: Span, base: Int }
+// A tank, plinth or pump as it's drawn. `base` is the height of the plinth under it, if any.
+pub data Shape { item: Item, span: Span, base: Int }
 
 // `area` is as much of it as is in one bay.
 data Thing { item: Item, area: Int }
 
 // `exit` is the wall that's crossed after this compartment has filled.
-pub data Bay { key basin: Size, span: Span, exit: Crossing, figures: List<Figure> }
+pub data Bay { key basin: Size, span: Span, exit: Crossing, shapes: List<Shape> }
 
 // The bays share out `space`, but run past its end sooner than get too narrow to label.
 pub fn bays(yard: Yard, survey: Survey, trial: Trial, space: Span) -> List<Bay> {
@@ -36,15 +37,15 @@ pub fn bays(yard: Yard, survey: Survey, trial: Trial, space: Span) -> List<Bay> 
       area: solid.area,
     })
 
-    figures = stacked(yard, things, span, span.width / F64(floors[i]))
-    found.push(Bay { basin, span, exit: route[i], figures })
+    shapes = stacked(yard, things, span, span.width / F64(floors[i]))
+    found.push(Bay { basin, span, exit: route[i], shapes })
     left = span.right() + wall_width
   }
 
   found
 }
 
-fn stacked(yard: Yard, things: [Thing], span: Span, scale: F64) -> List<Figure> {
+fn stacked(yard: Yard, things: [Thing], span: Span, scale: F64) -> List<Shape> {
   grounded = spaced(things.filter(it => yard.base_of(it.item) == 0), span, scale, 0)
   grounded + grounded.flat_map(
     below => spaced(
@@ -56,14 +57,14 @@ fn stacked(yard: Yard, things: [Thing], span: Span, scale: F64) -> List<Figure> 
   )
 }
 
-fn spaced(things: [Thing], span: Span, scale: F64, base: Int) -> List<Figure> {
+fn spaced(things: [Thing], span: Span, scale: F64, base: Int) -> List<Shape> {
   gap = (span.width - F64(things.sum(it => it.area)) * scale) / F64(things.size + 1)
-  var figures = List<Figure>(), left = span.left + gap
+  var shapes = List<Shape>(), left = span.left + gap
   for thing in things {
     width = F64(thing.area) * scale
-    figures.push(Figure { item: thing.item, span: Span { left, width }, base })
+    shapes.push(Shape { item: thing.item, span: Span { left, width }, base })
     left += width + gap
   }
 
-  figures
+  shapes
 }

@@ -76,8 +76,8 @@ pub view DesignCheck() {
     if not @left_out.is_empty() {
       <p class="alert left-out">"Out of service, and so left out: {@left_out.join(", ")}."</p>
     }
-    for finding in scenario.design.findings key finding.bund.basins_in_yard[0] {
-      <Bund finding={finding}/>
+    for finding in scenario.design.findings key finding.enclosure.basins_in_yard[0] {
+      <BundCheck finding={finding}/>
     }
   </section>
 }
@@ -87,13 +87,15 @@ fn name_and_contents(tank: Item) -> Text {
   "{tank.name} (still holds {liters(tank.contents())})"
 }
 
-fn name_of(finding: Finding) -> Text { "Bund {finding.bund.compartments.map(letter).join(", ")}" }
+fn name_of(finding: Finding) -> Text {
+  "Bund {finding.enclosure.compartments.map(letter).join(", ")}"
+}
 
 fn margin(spare: Int) -> Text {
   if spare < 0 { "{liters(-spare)} short" } else { "{liters(spare)} spare" }
 }
 
-view Bund(finding: Finding) {
+view BundCheck(finding: Finding) {
   <article
     class="bund"
     class.short={finding.spare() < 0}
@@ -114,7 +116,7 @@ view Bund(finding: Finding) {
 
 view Worst(finding: Finding) {
   Outcome { tank, rating, .. } = finding.worst()
-  escapes = finding.leftovers.filter(it => it.escaped > 0)
+  escapes = finding.undrained.filter(it => it.escaped > 0)
 
   if escapes.max_by(it => it.escaped) is some(worst) {
     "{worst.tank.name} is out of service, but {liters(worst.escaped)} of what's in it would get out. "
@@ -143,8 +145,8 @@ view Height(finding: Finding) {
     :out_of_reach => "Outer walls of 30 m wouldn't do."
   }
 
-  if not finding.leftovers.is_empty() {
-    " That allows for what's still in {finding.leftovers.map(it => it.tank.name).join(", ")}, which gets no rain or freeboard."
+  if not finding.undrained.is_empty() {
+    " That allows for what's still in {finding.undrained.map(it => it.tank.name).join(", ")}, which gets no rain or freeboard."
   }
 }
 

@@ -32,18 +32,18 @@ pub view Shadow(item: Item) {
 }
 
 pub view Piece(item: Item) {
-  is_retired = item.kind == :tank and item.is_out_of_service
+  is_crossed_out = item.kind == :tank and item.is_out_of_service
 
   <g
     class="piece"
     data-kind={item.kind.name}
     class.failed={scenario.trial?.tank.id == item.id}
-    class.retired={is_retired}
+    class.out-of-service={is_crossed_out}
     class.selected={editor.selected?.id == item.id}
     role="button"
     tabindex="0"
     aria-label={item.name}
-    aria-description={if is_retired { "Out of service" } else { none }}
+    aria-description={if is_crossed_out { "Out of service" } else { none }}
     on.keydown.enter={editor.choose(item)}
     on.keydown.space.prevent={editor.choose(item)}
   >

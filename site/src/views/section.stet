@@ -6,7 +6,7 @@ import ../state/camera
 import ../state/document
 import ../state/scenario
 import ../words { depth, liters, meters }
-import ./bays { Bay, Figure, Span, bays, wall_width }
+import ./bays { Bay, Shape, Span, bays, wall_width }
 
 const height = 164.0
 const ground = 138.0
@@ -67,17 +67,17 @@ view Compartment(bay: Bay, spill: Spill) {
   level = in_cm(spill.levels.get(bay.basin) else return)
 
   <Column class="liquid" span={bay.span} top={level}/>
-  for figure in bay.figures key figure.item.id {
-    <Standing figure={figure} in_tank={spill.in_tank}/>
+  for shape in bay.shapes key shape.item.id {
+    <Standing shape={shape} in_tank={spill.in_tank}/>
   }
 }
 
-view Standing(figure: Figure, in_tank: Int) {
-  Figure { item, span, base } = figure
+view Standing(shape: Shape, in_tank: Int) {
+  Shape { item, span, base } = shape
   has_failed = scenario.trial?.tank.id == item.id
 
   <Column
-    class="figure"
+    class="shape"
     class.failed={has_failed}
     data-kind={item.kind.name}
     span={span}
