@@ -335,6 +335,11 @@ rules/barriers.stet
 - top = yard.base_of(block) + block.height
 + top = max(yard.base_of(block), block.height)
 
+a plinth's parts are let fall short of the whole
+rules/layout.stet
+- if counted != plinth.rect.area() {
++ if counted > plinth.rect.area() {
+
 a leak on a barrier can't run off over a wall that it hides
 rules/terrain.stet
 - if is_hidden {

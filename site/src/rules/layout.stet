@@ -61,11 +61,13 @@ spec fn lists(yard: Yard, items: [Item], solids: [Solid]) -> Bool {
 }
 
 // Each tank, plinth and pump stands in just one basin. A basin lists those that stand in it, once
-// each, then its parts of any plinths that are divided, and nothing else.
+// each, then its parts of any plinths that are divided, and nothing else. The parts of each of
+// those make up the whole of it.
 pub spec fn Layout.lists_everything(self, yard: Yard) -> Bool {
   (every item in yard.items {
     not is_whole(@barriers, item) or has_one_home(@grid, @floors, item)
   })
+    and (every item in yard.items { not is_divided(@barriers, item) or is_made_up(@basins, item) })
     and every basin in 0..@basins.size {
       standing = yard.items.filter(it => is_whole(@barriers, it) and @is_home(basin, it))
       solids = @basins[basin].solids
@@ -87,6 +89,11 @@ spec fn are_parts(grid: Grid, floor: [Int], plinths: [Item], parts: [Solid]) -> 
     (part.id, part.area, part.base, part.top)
       == (here[i].id, area_on(grid, floor, here[i]), 0, here[i].height)
   }
+}
+
+spec fn is_made_up(basins: [Basin], plinth: Item) -> Bool {
+  basins.sum(basin => basin.solids.filter(it => it.id == plinth.id).sum(it => it.area))
+    == plinth.rect.width * plinth.rect.depth
 }
 
 // A pump on a barrier is a basin of its own, so the plinth under it lies in several.
@@ -146,6 +153,7 @@ pub fn Layout.new(yard: Yard) -> Layout {
       runoff: runoffs[basin],
     ),
   )
+  check_parts(basins, divided)
   surfaces = find_surfaces(tiers, basins, barriers)
   Layout { grid, floors, basins, tiers, surfaces, patches, barriers }
 }
@@ -156,6 +164,18 @@ fn parts_on(grid: Grid, floor: [Int], plinths: [Item]) -> List<Solid> {
   plinths
     .filter(it => area_on(grid, floor, it) > 0)
     .map(it => Solid { id: it.id, area: area_on(grid, floor, it), base: 0, top: it.height })
+}
+
+// The grid is cut along a divided plinth's faces, so only a mistake in the floors can lose part of
+// one.
+fn check_parts(basins: [Basin], plinths: [Item]) {
+  claim every plinth in plinths { is_made_up(basins, plinth) }
+
+  for plinth in plinths {
+    counted =
+      basins.sum(basin => basin.solids.sum(it => if it.id == plinth.id { it.area } else { 0 }))
+    if counted != plinth.rect.area() { panic("a plinth's parts don't make up the whole of it") }
+  }
 }
 
 // A layout with nothing counted in it yet.
