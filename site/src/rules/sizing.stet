@@ -45,8 +45,7 @@ fn Bund.lowest_and_highest(self) -> (Int, Int) {
   (heights[0], heights[heights.size - 1])
 }
 
-// The least height from `bottom` up to which a bund that passes could have its higher walls cut
-// down.
+// How low the higher walls of a bund that passes could be cut, going no lower than `bottom`.
 fn cut_height(bund: Bund, goal: Goal, leaks: [Leak], bottom: Int, top: Int) -> Int {
   require 1 <= bottom <= top
   proved require goal is :passed(_, _)
@@ -56,8 +55,8 @@ fn cut_height(bund: Bund, goal: Goal, leaks: [Leak], bottom: Int, top: Int) -> I
   cutting.least_height(leaks, bottom, top) else panic("a bund that passed falls short")
 }
 
-// The least height from `bottom` up to which its lower walls can be raised, for it to pass with any
-// margin on top.
+// How high the lower walls have to be raised for it to pass with any margin on top. It's at least
+// `bottom`, and is none if 30 m wouldn't do.
 fn raised_height(bund: Bund, goal: Goal, leaks: [Leak], bottom: Int) -> Int? {
   require 1 <= bottom <= max_height
   proved require goal is :passed(_, _)

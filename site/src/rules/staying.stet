@@ -1,9 +1,9 @@
 // Which walls have to stay as they are, for a height to work.
 part of remedy
 
-// With `higher`, walls that are above the height mustn't be cut down to it. With `inner`, it relies
-// on walls that are inside the outer ones. `lower` has the ids of the outer walls that mustn't be
-// raised to it.
+// It's what the page has to say along with a height. With `higher`, walls that are above the height
+// are to be left, and not cut down to it. With `inner`, it relies on walls that are inside the
+// outer ones. `lower` has the ids of the outer walls that mustn't be raised to it.
 pub data Staying { higher: Bool, inner: Bool, lower: List<Int> }
 
 // For a tank that gets out, the lower outer walls are raised and all the rest are left. The higher
@@ -46,8 +46,8 @@ fn Bund.has_higher_walls(self, height: Int) -> Bool {
   @outer_walls().any(wall => wall.height > height)
 }
 
-// The verdict's height does if they keep some tank's leak from the way out over the outer ones, or
-// if they go all around the worst tank.
+// The verdict's height relies on them if they keep some tank's leak from the way out over the outer
+// ones, or if they go all around the worst tank.
 fn Bund.relies_on_inner_walls(self, survey: Survey, worst: Trial, height: Int) -> Bool {
   if @inner_walls().is_empty() { return false }
   network = survey.terrain.network
